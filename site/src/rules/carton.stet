@@ -1,0 +1,77 @@
+// A box of chocolates, which rides one line from left to right and then becomes a tile of the
+// display. It's called a carton because Stet has a Box of its own.
+import ./floor { Line, Point, Tick }
+import ./kinds { Kind }
+
+pub const hollows_across = 5
+pub const hollow_count = hollows_across * hollows_across
+pub const hollow_gap = 116
+pub const width = 640
+
+// The lines move this far in a tick, which is a third of the belts' speed.
+pub const speed = 8
+
+// The lines take turns to start a carton. Each has a berth for its ride, which is free again just
+// as its turn comes round.
+pub const ticks_between_cartons = 16
+pub const berth_count = 33 * floor.line_count
+pub const ride_ticks = berth_count * ticks_between_cartons
+pub const line_end_x = floor.line_start_x + ride_ticks * speed
+
+pub const tile_count = 1024
+
+pub type HollowId = Int where 0 <= it < hollow_count
+pub type Berth = Int where 0 <= it < berth_count
+pub type Tile = Int where 0 <= it < tile_count
+
+pub type Hollow { pub readonly meant_for: Kind, pub readonly holds: Kind? = none }
+  // No chocolate is ever in a hollow that's meant for another kind.
+  claim @holds is none or @holds == @meant_for
+
+pub fn Hollow.accepts(self, kind: Kind) -> Bool { @holds is none and @meant_for == kind }
+
+// A rush order is one for a tile that the viewer has just painted.
+pub data Order { tile: Tile, assortment: [Kind; hollow_count], is_rush: Bool = false }
+
+pub data Ride { line: Line, starts_at: Tick }
+
+pub fn Ride.ends_at(self) -> Tick { @starts_at + ride_ticks }
+
+pub fn Ride.middle(self, tick: Tick) -> Point {
+  Point { x: floor.line_start_x + (tick - @starts_at) * speed, y: floor.line_y(@line) }
+}
+
+pub fn Ride.place_of(self, hollow: HollowId, tick: Tick) -> Point {
+  middle = @middle(tick)
+  Point {
+    x: middle.x + (hollow % hollows_across - hollows_across / 2) * hollow_gap,
+    y: middle.y + (hollow / hollows_across - hollows_across / 2) * hollow_gap,
+  }
+}
+
+pub type Carton {
+  pub readonly tile: Tile,
+  pub readonly is_rush: Bool,
+  pub readonly ride: Ride,
+  pub readonly hollows: List<Hollow>,
+} where hollows.size == hollow_count
+
+pub fn Carton.new(order: Order, ride: Ride) -> Carton {
+  claim every i, hollow in result.hollows { hollow.accepts(order.assortment[i]) }
+
+  hollows = order.assortment.map(kind => Hollow { meant_for: kind })
+  Carton { tile: order.tile, is_rush: order.is_rush, ride, hollows }
+}
+
+pub fn Carton.count_of(self, kind: Kind) -> Int { @hollows.count(hollow => hollow.holds == kind) }
+
+pub fn Carton.gap_count(self) -> Int { @hollows.count(hollow => hollow.holds is none) }
+
+pub fn Carton.put(edit self, hollow: HollowId, kind: Kind) {
+  proved require @hollows[hollow].accepts(kind)
+  claim every counted: Kind {
+    @count_of(counted) == (old self).count_of(counted) + Int(counted == kind)
+  }
+
+  @hollows[hollow] = Hollow { meant_for: @hollows[hollow].meant_for, holds: kind }
+}
