@@ -49,6 +49,23 @@ pub fn Arm.held(self) -> Kind? {
   if @task is :carrying(plan) { plan.kind } else { none }
 }
 
+// The move that the hand is making. A resting hand's goes nowhere.
+pub fn Arm.move(self) -> (Waypoint, Waypoint) {
+  match @task {
+    :resting(at) => (at, at)
+    :fetching(plan) => (plan.start, plan.pickup)
+    :carrying(plan) => (plan.pickup, plan.drop)
+  }
+}
+
+// The hand goes in a straight line, and eases in and out.
+pub fn Arm.hand_at(self, tick: Tick) -> Point {
+  (from, to) = @move()
+  if tick >= to.tick { return to.place }
+  (spent, ticks) = (tick - from.tick, to.tick - from.tick)
+  from.place.toward(to.place, spent * spent * (3 * ticks - 2 * spent), ticks * ticks * ticks)
+}
+
 pub fn Arm.has_claimed_pocket(self, pocket: Pocket) -> Bool {
   @task is :fetching(plan) and plan.pocket == pocket
 }

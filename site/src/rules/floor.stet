@@ -26,6 +26,11 @@ pub fn Point.is_within(self, distance: Int, other: Point) -> Bool {
   @distance_squared(other) <= distance * distance
 }
 
+// The point that's `part` out of `whole` of the way to `other`.
+pub fn Point.toward(self, other: Point, part: Int, whole: Int) -> Point {
+  Point { x: @x + (other.x - @x) * part / whole, y: @y + (other.y - @y) * part / whole }
+}
+
 pub fn row_y(row: Int) -> Int { row * row_gap }
 
 pub fn line_y(line: Line) -> Int { row_y(line) + row_gap / 2 }

@@ -92,18 +92,11 @@ pub fn Track.pose_of(self, slat: Slat, tick: Tick) -> Pose {
   (behind, ahead) = (@stop_of(slat, tick).pose, @stop_of(slat, tick + ticks_per_stop).pose)
   ticks = tick.floor_mod(ticks_per_stop)
   pose = Pose {
-    middle: between(behind.middle, ahead.middle, ticks),
-    across: between(behind.across, ahead.across, ticks),
+    middle: behind.middle.toward(ahead.middle, ticks, ticks_per_stop),
+    across: behind.across.toward(ahead.across, ticks, ticks_per_stop),
   }
 
   if @is_flipped(slat) { pose.turned_around() } else { pose }
-}
-
-fn between(from: Point, to: Point, ticks: Int) -> Point {
-  Point {
-    x: from.x + (to.x - from.x) * ticks / ticks_per_stop,
-    y: from.y + (to.y - from.y) * ticks / ticks_per_stop,
-  }
 }
 
 pub fn Track.place_of(self, pocket: Pocket, tick: Tick) -> Point {

@@ -1,0 +1,210 @@
+// Every chocolate in the factory, and the only ways that one can move. Other modules decide what to
+// make and what to pick, but they can't write these fields, so the rules hold whatever they decide.
+import ./arm { Arm, Plan, Waypoint, is_reachable_in_time }
+import ./carton { Berth, Carton, Order, Ride, Tile }
+import ./floor { Line, Point, Tick }
+import ./kinds { Kind, kind_count }
+import ./track { Pocket, Track }
+
+// `made` and `shipped` have a count for each kind.
+pub type Factory {
+  pub readonly now: Tick = 0,
+  pub readonly track: Track,
+  pub readonly pockets: List<Kind?>,
+  pub readonly arms: List<Arm>,
+  pub readonly berths: List<Carton?>,
+  pub readonly display: List<Carton?>,
+  pub readonly made: [Int; kind_count] = [0; kind_count],
+  pub readonly shipped: [Int; kind_count] = [0; kind_count],
+}
+  claim @pockets.size == track.pocket_count
+  claim @berths.size == carton.berth_count and @display.size == carton.tile_count
+  // Every chocolate that was made is on a belt, in a hand, on a line, on display or shipped.
+  claim every kind: Kind {
+    @made[Int(kind)]
+      == @pockets.count(held => held == kind)
+        + @arms.count(picker => picker.held() == kind)
+        + @berths.sum(place => count_in(place, kind))
+        + @display.sum(place => count_in(place, kind))
+        + @shipped[Int(kind)]
+  }
+  // No two arms have claimed the same chocolate, or the same hollow.
+  claim every i, one in @arms {
+    every j, other in @arms { i == j or are_apart(one, other) }
+  }
+  // Each arm can keep the plan that it has committed to.
+  claim every picker in @arms { will_meet_chocolate(picker, @track, @pockets, @now) }
+  claim every picker in @arms { will_meet_hollow(picker, @berths, @now) }
+
+spec fn count_in(place: Carton?, kind: Kind) -> Int {
+  if place is some(box) { box.count_of(kind) } else { 0 }
+}
+
+spec fn are_apart(one: Arm, other: Arm) -> Bool {
+  share_pocket = one.task is :fetching(a) and other.task is :fetching(b) and a.pocket == b.pocket
+  share_hollow = one.plan() is some(a)
+    and other.plan() is some(b)
+    and a.berth == b.berth
+    and a.hollow == b.hollow
+  not share_pocket and not share_hollow
+}
+
+// The chocolate is still in its pocket, and the belt will bring it to the hand's place on time.
+spec fn will_meet_chocolate(picker: Arm, belts: Track, pockets: [Kind?], now: Tick) -> Bool {
+  :fetching(plan) = picker.task else return true
+  pockets[plan.pocket] == plan.kind
+    and belts.place_of(plan.pocket, plan.pickup.tick) == plan.pickup.place
+    and plan.start.tick <= now <= plan.pickup.tick
+    and is_reachable_in_time(picker.base, plan.start, plan.pickup)
+}
+
+// The hollow is empty and of the right kind, and its carton will be at the hand's place on time.
+spec fn will_meet_hollow(picker: Arm, berths: [Carton?], now: Tick) -> Bool {
+  plan = picker.plan() else return true
+  box = berths[plan.berth] else return false
+  box.hollows[plan.hollow].accepts(plan.kind)
+    and box.ride.place_of(plan.hollow, plan.drop.tick) == plan.drop.place
+    and now <= plan.drop.tick < box.ride.ends_at()
+    and is_reachable_in_time(picker.base, plan.pickup, plan.drop)
+}
+
+pub fn Factory.new(take belts: Track, bases: [Point]) -> Factory {
+  Factory {
+    track: belts,
+    pockets: List.filled(track.pocket_count, none),
+    arms: bases.map(base => Arm(base)),
+    berths: List.filled(carton.berth_count, none),
+    display: List.filled(carton.tile_count, none),
+  }
+}
+
+// ## Chocolates and cartons
+
+// Makes a chocolate in a pocket, if that's empty.
+pub fn Factory.deposit(edit self, pocket: Pocket, kind: Kind) {
+  if @pockets[pocket] is not none { return }
+  @pockets[pocket] = kind
+  @made[Int(kind)] += 1
+}
+
+// Starts an empty carton down a line, if the berth is free.
+pub fn Factory.load(edit self, berth: Berth, line: Line, order: Order) {
+  if @berths[berth] is not none { return }
+  @berths[berth] = Carton(order, Ride { line, starts_at: @now })
+}
+
+// Moves a carton to its tile of the display, if it has reached the end of its line.
+pub fn Factory.unload(edit self, berth: Berth) {
+  box = @berths[berth] else return
+  if @now < box.ride.ends_at() { return }
+  @ship(box.tile)
+  @display[box.tile] = @berths[berth].take()
+}
+
+// Sends away the carton that's on a tile, if there is one.
+pub fn Factory.ship(edit self, tile: Tile) {
+  claim @display[tile] is none
+  claim identical(self, Factory { ..old self, display: @display, shipped: @shipped })
+
+  box = @display[tile].take() else return
+  for kind in Kind.all { @shipped[Int(kind)] += box.count_of(kind) }
+}
+
+// ## Arms
+
+// Commits an arm to a plan, unless anything is wrong with it.
+pub fn Factory.commit(edit self, index: Size, plan: Plan) -> Bool {
+  require index < @arms.size
+  spec wanted = Arm { base: (old @arms)[index].base, task: :fetching(plan) }
+
+  // A sound plan is never refused.
+  claim result
+    == ((old @arms)[index].task is :resting(at)
+      and plan.start == Waypoint { place: at.place, tick: @now }
+      and will_meet_chocolate(wanted, @track, @pockets, @now)
+      and will_meet_hollow(wanted, @berths, @now)
+      and every other in old @arms { are_apart(wanted, other) })
+  claim if result { @arms[index] == wanted } else { identical(self, old self) }
+
+  if not (@can_start(@arms[index], plan) and @can_pick(plan) and @can_drop(plan)) { return false }
+  @arms[index].task = :fetching(plan)
+  true
+}
+
+fn Factory.can_start(self, picker: Arm, plan: Plan) -> Bool {
+  :resting(at) = picker.task else return false
+  plan.start == Waypoint { place: at.place, tick: @now } and plan.is_feasible(picker.base)
+}
+
+fn Factory.can_pick(self, plan: Plan) -> Bool {
+  @pockets[plan.pocket] == plan.kind
+    and @track.place_of(plan.pocket, plan.pickup.tick) == plan.pickup.place
+    and not @arms.any(other => other.has_claimed_pocket(plan.pocket))
+}
+
+fn Factory.can_drop(self, plan: Plan) -> Bool {
+  box = @berths[plan.berth] else return false
+  box.hollows[plan.hollow].accepts(plan.kind)
+    and box.ride.place_of(plan.hollow, plan.drop.tick) == plan.drop.place
+    and plan.drop.tick < box.ride.ends_at()
+    and not @arms.any(other => other.has_claimed_hollow(plan.berth, plan.hollow))
+}
+
+// Changes the belts. An arm whose chocolate will no longer come gives up its claim, and stops.
+pub fn Factory.set_track(edit self, take belts: Track) {
+  for edit picker in @arms {
+    :fetching(plan) = picker.task else continue
+    if belts.place_of(plan.pocket, plan.pickup.tick) != plan.pickup.place {
+      picker.task = :resting(Waypoint { place: picker.hand_at(@now), tick: @now })
+    }
+  }
+
+  @track = belts
+}
+
+// Makes every pickup and drop that's due, and then lets one tick pass.
+pub fn Factory.advance(edit self) {
+  claim @now == old @now + 1
+
+  for index in 0..@arms.size {
+    invariant @now == old @now and @arms.size == (old @arms).size
+    invariant every done in 0..index { not is_due(@arms[done], @now) }
+
+    match @arms[index].task {
+      :fetching(plan) if plan.pickup.tick == @now => @pick_up(index, plan)
+      :carrying(plan) if plan.drop.tick == @now => @drop(index, plan)
+      else => {}
+    }
+  }
+
+  @now += 1
+}
+
+spec fn is_due(picker: Arm, now: Tick) -> Bool {
+  match picker.task {
+    :resting(_) => false
+    :fetching(plan) => plan.pickup.tick == now
+    :carrying(plan) => plan.drop.tick == now
+  }
+}
+
+fn Factory.pick_up(edit self, index: Size, plan: Plan) {
+  proved require index < @arms.size and @arms[index].task == :fetching(plan)
+
+  // A chocolate is only picked up at the moment when it's under the hand.
+  proved require @now == plan.pickup.tick
+
+  @pockets[plan.pocket] = none
+  @arms[index].task = :carrying(plan)
+}
+
+fn Factory.drop(edit self, index: Size, plan: Plan) {
+  proved require index < @arms.size and @arms[index].task == :carrying(plan)
+
+  // A chocolate is only let go at the moment when its hollow is under the hand.
+  proved require @now == plan.drop.tick
+
+  edit box = @berths[plan.berth] else panic("a claimed carton has left")
+  box.put(plan.hollow, plan.kind)
+  @arms[index].task = :resting(plan.drop)
+}
