@@ -1,0 +1,89 @@
+// The hoppers, which stand over the belts and top up each slat that passes under them.
+import random { Rng }
+import ./factory { Factory }
+import ./floor { Point, lane_count }
+import ./kinds { Kind, kind_count }
+import ./layout
+import ./track { Slat, Spot, Track }
+
+pub const half_length = 480
+pub const half_width = floor.belt_half_width + 40
+
+// Each row has one, on its first run. A loop that's cut off from them all slowly runs out.
+pub const places: List<Point> = List.filled_by(floor.row_count, row => Point {
+  x: if row % 2 == 0 { layout.run_length / 2 } else { layout.row_length - layout.run_length / 2 },
+  y: floor.row_y(row),
+})
+
+// A hopper leaves a pocket of each slat empty, so that the chocolates look strewn.
+const chocolates_per_slat = lane_count - 1
+
+// It judges what's scarce by this many of the slats that it has just filled.
+const slats_in_view = 10
+
+pub fn covers(place: Point) -> Bool {
+  places.any(at => (place.x - at.x).abs() <= half_length and (place.y - at.y).abs() <= half_width)
+}
+
+pub type Hoppers { spots: List<Spot> = [], rng: Rng }
+
+pub fn Hoppers.new(belts: Track, seed: Int) -> Hoppers {
+  var hoppers = Hoppers { rng: random.new(seed) }
+  hoppers.survey(belts)
+  hoppers
+}
+
+// Call this whenever the track changes.
+pub fn Hoppers.survey(edit self, belts: Track) {
+  @spots = places.map(at => belts.nearest_spot(at, half_length) else panic("a hopper has no belt"))
+}
+
+// Fills all the belts, as if the hoppers had been running for a while.
+pub fn Hoppers.prime(edit self, edit factory: Factory) {
+  for slat in 0..layout.slat_count {
+    for pocket in @pockets_to_fill(factory, slat) {
+      factory.deposit(pocket, Kind.all[@rng.below(kind_count)])
+    }
+  }
+}
+
+// Making whichever kind is scarcest keeps the belts from clogging with those that nobody wants.
+pub fn Hoppers.pour(edit self, edit factory: Factory) {
+  if factory.now % track.ticks_per_stop != 0 { return }
+  for spot in copy @spots {
+    pockets = @pockets_to_fill(factory, factory.track.slat_at(spot, factory.now))
+    if pockets.is_empty() { continue }
+    var counts = count_in_view(factory, spot)
+    for pocket in pockets {
+      scarcest = Kind.all.min_by(kind => counts[Int(kind)]) else panic("there are no kinds")
+      factory.deposit(pocket, scarcest)
+      counts[Int(scarcest)] += 1
+    }
+  }
+}
+
+fn Hoppers.pockets_to_fill(edit self, factory: Factory, slat: Slat) -> List<track.Pocket> {
+  var empty = List<track.Pocket>()
+  for lane in 0..lane_count {
+    pocket = track.pocket_of(slat, lane)
+    if factory.pockets[pocket] is none { empty.push(pocket) }
+  }
+
+  for _ in 0..min(empty.size, lane_count - chocolates_per_slat) {
+    _ = empty.swap_remove(@rng.below(empty.size))
+  }
+
+  empty
+}
+
+fn count_in_view(factory: Factory, spot: Spot) -> [Int; kind_count] {
+  var counts = [0; kind_count]
+  for ago in 0..slats_in_view {
+    slat = factory.track.slat_at(spot, factory.now - ago * track.ticks_per_stop)
+    for lane in 0..lane_count {
+      if factory.pockets[track.pocket_of(slat, lane)] is some(kind) { counts[Int(kind)] += 1 }
+    }
+  }
+
+  counts
+}

@@ -1,0 +1,33 @@
+import ./layout { Setting }
+import ./routes { Routes }
+
+fn poured(settings: [Setting], ticks: Int) -> Factory {
+  var factory = Factory(Track(Routes(settings)), [])
+  var hoppers = Hoppers(factory.track, 1)
+  for _ in 0..ticks {
+    hoppers.pour(edit factory)
+    factory.advance()
+  }
+
+  factory
+}
+
+test "hoppers fill empty belts with an even mix, and then make no more" {
+  factory = poured([Setting.through; 10], 3000)
+  expect factory.made.sum() == 1920 * 13
+  expect factory.made.all(count => 2950 < count < 3300)
+}
+
+test "a loop that's cut off from the hoppers gets nothing" {
+  // Turning back at both ends of rows 1 and 2 leaves a loop between the two switches.
+  var settings = [Setting.through; 10]
+  (settings[0], settings[7]) = (:turn_back, :turn_back)
+  factory = poured(settings, 3000)
+  spot = factory.track.nearest_spot(Point { x: 12_000, y: 3000 }, 100) else panic("no belt")
+  for stop in 0..factory.track.loops[spot.ring].size {
+    slat = factory.track.slat_at(Spot { ring: spot.ring, stop }, 0)
+    for lane in 0..lane_count { expect factory.pockets[track.pocket_of(slat, lane)] is none }
+  }
+
+  expect factory.made.sum() > 20_000
+}
