@@ -83,6 +83,11 @@ pub fn has_time(from: Waypoint, to: Waypoint) -> Bool {
   ticks >= 0 and from.place.is_within(ticks * hand_speed, to.place)
 }
 
+// Enough ticks for a move, and at most one more than it needs.
+pub fn ticks_to_move(from: Point, to: Point) -> Int {
+  dip_ticks + F64(from.distance_squared(to)).sqrt().to_int_clamped(0, 2 * reach) / hand_speed + 1
+}
+
 // What "reachable in time" means, written without the helpers that the code uses.
 pub spec fn is_reachable_in_time(base: Point, from: Waypoint, to: Waypoint) -> Bool {
   (out_x, out_y) = (base.x - to.place.x, base.y - to.place.y)

@@ -139,7 +139,7 @@ fn Factory.can_start(self, picker: Arm, plan: Plan) -> Bool {
 fn Factory.can_pick(self, plan: Plan) -> Bool {
   @pockets[plan.pocket] == plan.kind
     and @track.place_of(plan.pocket, plan.pickup.tick) == plan.pickup.place
-    and not @arms.any(other => other.has_claimed_pocket(plan.pocket))
+    and not @is_pocket_claimed(plan.pocket)
 }
 
 fn Factory.can_drop(self, plan: Plan) -> Bool {
@@ -147,7 +147,15 @@ fn Factory.can_drop(self, plan: Plan) -> Bool {
   box.hollows[plan.hollow].accepts(plan.kind)
     and box.ride.place_of(plan.hollow, plan.drop.tick) == plan.drop.place
     and plan.drop.tick < box.ride.ends_at()
-    and not @arms.any(other => other.has_claimed_hollow(plan.berth, plan.hollow))
+    and not @is_hollow_claimed(plan.berth, plan.hollow)
+}
+
+pub fn Factory.is_pocket_claimed(self, pocket: Pocket) -> Bool {
+  @arms.any(picker => picker.has_claimed_pocket(pocket))
+}
+
+pub fn Factory.is_hollow_claimed(self, berth: Berth, hollow: carton.HollowId) -> Bool {
+  @arms.any(picker => picker.has_claimed_hollow(berth, hollow))
 }
 
 // Changes the belts. An arm whose chocolate will no longer come gives up its claim, and stops.

@@ -20,8 +20,7 @@ fn run_to(edit factory: Factory, tick: Tick) {
 
 // The pocket that passes the arms at tick 530, with lanes counted from the top.
 fn coming(factory: Factory, lane: track.Lane) -> Pocket {
-  slat = factory.track.slat_at(track.Spot { ring: 0, stop: 13 }, 530)
-  track.pocket_of(slat, if factory.track.is_flipped(slat) { 13 - lane } else { lane })
+  factory.track.pocket_at(track.Spot { ring: 0, stop: 13 }, lane, 530)
 }
 
 fn plan_for(

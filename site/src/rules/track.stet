@@ -78,6 +78,13 @@ fn Track.rider_at(self, spot: Spot, tick: Tick) -> Rider {
 // The slat that was the latest to reach this spot.
 pub fn Track.slat_at(self, spot: Spot, tick: Tick) -> Slat { @rider_at(spot, tick).slat }
 
+// The pocket of that slat that's in this lane, counting from the left of the way that the belt
+// runs.
+pub fn Track.pocket_at(self, spot: Spot, lane: Lane, tick: Tick) -> Pocket {
+  rider = @rider_at(spot, tick)
+  pocket_of(rider.slat, if rider.is_flipped { lane_count - 1 - lane } else { lane })
+}
+
 // The latest stop that this slat has reached.
 pub fn Track.stop_of(self, slat: Slat, tick: Tick) -> read Stop {
   start = @starts[slat]

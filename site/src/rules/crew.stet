@@ -1,0 +1,49 @@
+// Which sockets have an arm, and the work of giving each idle one a plan.
+import ./factory { Factory }
+import ./floor { Tick }
+import ./planner { Approach }
+import ./sockets { SocketId }
+import ./track { Track }
+
+// An arm that found nothing to do looks again after this long.
+const ticks_between_looks = 8
+
+// An arm takes this long to unfold from its socket, and a belt to settle after a change.
+pub const settling_ticks = 30
+
+// An arm that's taken away finishes its plan first, so its chocolate is never left in the air.
+pub data Post { is_staffed: Bool = false, changed_at: Tick = -settling_ticks }
+
+pub type Crew {
+  pub readonly posts: List<Post>,
+  approaches: List<List<Approach>> = [],
+  belts_settle_at: Tick = 0,
+}
+
+pub fn Crew.new(belts: Track) -> Crew {
+  var crew = Crew { posts: List.filled(sockets.count, Post {}) }
+  crew.survey(belts, 0)
+  crew
+}
+
+// Call this whenever the track changes.
+pub fn Crew.survey(edit self, belts: Track, now: Tick) {
+  @approaches = sockets.all.map(socket => planner.approaches(belts, socket))
+  @belts_settle_at = now + settling_ticks
+}
+
+pub fn Crew.set_staffed(edit self, id: SocketId, is_staffed: Bool, now: Tick) {
+  if @posts[id].is_staffed != is_staffed { @posts[id] = Post { is_staffed, changed_at: now } }
+}
+
+pub fn Crew.arm_count(self) -> Int { @posts.count(post => post.is_staffed) }
+
+pub fn Crew.assign(self, edit factory: Factory) {
+  for id, post in @posts {
+    if not post.is_staffed or factory.now < post.changed_at + settling_ticks { continue }
+    :resting(since) = factory.arms[id].task else continue
+    if (factory.now - since.tick) % ticks_between_looks != 1 { continue }
+    plan = planner.choose(factory, id, @approaches[id], @belts_settle_at) else continue
+    if not factory.commit(id, plan) { panic("the planner proposed a plan that can't be kept") }
+  }
+}

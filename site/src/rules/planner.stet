@@ -1,0 +1,141 @@
+// How an arm chooses a chocolate and a hollow. It only proposes: the factory decides.
+import ./arm { Plan, Waypoint, can_reach, has_time }
+import ./carton { Berth, Carton, HollowId, Ride }
+import ./factory { Factory }
+import ./floor { Point, Tick }
+import ./hoppers
+import ./kinds { kind_count }
+import ./sockets { Socket, SocketId }
+import ./track { Lane, Pocket, Spot, Track }
+
+// An arm won't hold a chocolate for longer than this, waiting for a carton to come.
+const longest_carry = 50
+
+// A place that chocolates pass through. Its lane is counted as on a slat that isn't flipped.
+pub data Approach { spot: Spot, lane: Lane, place: Point }
+
+// The places where an arm can pick: on its own side of the line, with nothing over them.
+pub fn approaches(belts: Track, socket: Socket) -> List<Approach> {
+  var found = List<Approach>()
+  nearby = belts.spots_where(
+    stop => stop.pose.middle.is_within(arm.reach + floor.belt_half_width + 100, socket.base)
+  )
+  overpass = nearby
+    .filter(spot => belts.stop_at(spot).shape == :overpass)
+    .map(spot => belts.stop_at(spot).pose.middle)
+  for spot in nearby {
+    stop = belts.stop_at(spot)
+    for lane in 0..floor.lane_count {
+      place = track.place_in_lane(stop.pose, lane)
+      if not can_reach(socket.base, place) or (place.y - socket.base.y) * socket.side < 0 {
+        continue
+      }
+
+      is_under_belt = stop.shape == :underpass
+        and overpass.any(middle => middle.is_within(floor.belt_half_width + 100, place))
+      if not is_under_belt and not hoppers.covers(place) {
+        found.push(Approach { spot, lane, place })
+      }
+    }
+  }
+
+  found
+}
+
+// A chocolate that the arm could fetch. Its cost is roughly the tick when it could be over the
+// line.
+data Offer { pocket: Pocket, pickup: Waypoint, cost: Int }
+
+// A plan for the carton that will be first to leave the arm's range, of those that it can help.
+// The pickup is at `not_before` or later.
+pub fn choose(factory: Factory, id: SocketId, approaches: [Approach], not_before: Tick) -> Plan? {
+  socket = sockets.all[id]
+  berths = berths_in_range(factory, socket)
+  if berths.is_empty() { return none }
+
+  start = Waypoint { place: factory.arms[id].hand_at(factory.now), tick: factory.now }
+  offers = best_offers(factory, socket, approaches, start, not_before)
+  for berth in berths {
+    if quickest_plan(factory, socket, berth, start, offers) is some(plan) { return plan }
+  }
+
+  none
+}
+
+// The cartons with gaps that are in range or about to be, with the farthest along first.
+fn berths_in_range(factory: Factory, socket: Socket) -> List<Berth> {
+  var found = List<(Int, Berth)>()
+  for berth, place in factory.berths {
+    box = place else continue
+    if box.ride.line != socket.line { continue }
+    ahead = socket.base.x - box.ride.middle(factory.now).x
+    if 0 < ahead < arm.reach + carton.width and box.gap_count() > 0 { found.push((ahead, berth)) }
+  }
+
+  found.sorted().map(((_, berth)) => berth)
+}
+
+// The handiest unclaimed chocolate of each kind.
+fn best_offers(
+  factory: Factory,
+  socket: Socket,
+  approaches: [Approach],
+  start: Waypoint,
+  not_before: Tick,
+) -> List<Offer?> {
+  var offers: List<Offer?> = List.filled(kind_count, none)
+  for approach in approaches {
+    // A slat is exactly at a stop on every fifth tick.
+    arrival = max(start.tick + arm.ticks_to_move(start.place, approach.place), not_before)
+    tick = arrival.round_up(track.ticks_per_stop)
+    pocket = factory.track.pocket_at(approach.spot, approach.lane, tick)
+    kind = factory.pockets[pocket] else continue
+    cost = tick + (approach.place.y - floor.line_y(socket.line)).abs() / arm.hand_speed
+    if offers[Int(kind)] is some(best) and best.cost <= cost { continue }
+    if factory.is_pocket_claimed(pocket) { continue }
+    offers[Int(kind)] = Offer { pocket, pickup: Waypoint { place: approach.place, tick }, cost }
+  }
+
+  offers
+}
+
+fn quickest_plan(
+  factory: Factory,
+  socket: Socket,
+  berth: Berth,
+  start: Waypoint,
+  offers: [Offer?],
+) -> Plan? {
+  box = try factory.berths[berth]
+  var quickest: Plan? = none
+  for hollow, wanted in box.hollows {
+    if wanted.holds is not none { continue }
+    offer = offers[Int(wanted.meant_for)] else continue
+    drop = earliest_drop(socket.base, offer.pickup, box.ride, hollow) else continue
+    if quickest is some(best) and best.drop.tick <= drop.tick { continue }
+    if factory.is_hollow_claimed(berth, hollow) { continue }
+    quickest = Plan {
+      kind: wanted.meant_for,
+      pocket: offer.pocket,
+      berth,
+      hollow,
+      start,
+      pickup: offer.pickup,
+      drop,
+    }
+  }
+
+  quickest
+}
+
+fn earliest_drop(base: Point, pickup: Waypoint, ride: Ride, hollow: HollowId) -> Waypoint? {
+  to_line = (ride.place_of(hollow, pickup.tick).y - pickup.place.y).abs()
+  for ticks in arm.dip_ticks + to_line / arm.hand_speed..=longest_carry {
+    tick = pickup.tick + ticks
+    drop = Waypoint { place: ride.place_of(hollow, tick), tick }
+    if drop.place.x > base.x - arm.clearance { break }
+    if can_reach(base, drop.place) and has_time(pickup, drop) { return drop }
+  }
+
+  none
+}
