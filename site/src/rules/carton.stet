@@ -42,7 +42,11 @@ pub fn Ride.middle(self, tick: Tick) -> Point {
 }
 
 pub fn Ride.place_of(self, hollow: HollowId, tick: Tick) -> Point {
-  middle = @middle(tick)
+  hollow_place(@middle(tick), hollow)
+}
+
+// The hollows come in rows from the top left.
+pub fn hollow_place(middle: Point, hollow: HollowId) -> Point {
   Point {
     x: middle.x + (hollow % hollows_across - hollows_across / 2) * hollow_gap,
     y: middle.y + (hollow / hollows_across - hollows_across / 2) * hollow_gap,
