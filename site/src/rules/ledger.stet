@@ -1,0 +1,29 @@
+// The figures that the page shows. Each is counted afresh, and none is worked out from the others.
+import ./carton { Carton }
+import ./factory { Factory }
+
+pub data Ledger {
+  made: Int = 0,
+  on_belts: Int = 0,
+  in_hands: Int = 0,
+  on_lines: Int = 0,
+  on_display: Int = 0,
+  shipped: Int = 0,
+  gaps: Int = 0,
+}
+
+pub fn Ledger.of(factory: Factory) -> Ledger {
+  Ledger {
+    made: factory.made.sum(),
+    on_belts: factory.pockets.count(held => held is not none),
+    in_hands: factory.arms.count(picker => picker.held() is not none),
+    on_lines: factory.berths.sum(chocolates_in),
+    on_display: factory.display.sum(chocolates_in),
+    shipped: factory.shipped.sum(),
+    gaps: factory.display.sum(place => place?.gap_count() else 0),
+  }
+}
+
+fn chocolates_in(place: Carton?) -> Int {
+  if place is some(box) { carton.hollow_count - box.gap_count() } else { 0 }
+}

@@ -1,0 +1,90 @@
+// The whole floor at work, and the changes that the viewer can make to it.
+import ./carton { ticks_between_cartons }
+import ./crew { Crew }
+import ./factory { Factory }
+import ./floor { Line, Point, Tick }
+import ./hoppers { Hoppers }
+import ./kinds { Kind }
+import ./layout { Setting }
+import ./orders { Orders }
+import ./routes { Routes }
+import ./sockets { SocketId }
+import ./track { Spot, Track }
+
+const opening_settings: [Setting; 10] = [
+  :cross, :through, :turn_back, :through, :cross, :through, :cross, :turn_back, :cross, :through,
+]
+
+// The third line opens short of arms, so that there's something to put right.
+const opening_arms: [Int; floor.line_count] = [15, 15, 11, 15, 15, 15, 15]
+
+pub type World {
+  pub readonly factory: Factory,
+  pub readonly crew: Crew,
+  pub readonly orders: Orders,
+  hoppers: Hoppers,
+}
+
+// The belts are full, and the first carton is about to start.
+pub fn World.new(seed: Int) -> World {
+  belts = Track(Routes(opening_settings))
+  var world = World {
+    crew: Crew(belts),
+    hoppers: Hoppers(belts, seed),
+    orders: Orders(),
+    factory: Factory(belts, sockets.all.map(socket => socket.base)),
+  }
+
+  world.hoppers.prime(edit world.factory)
+  for line, count in opening_arms {
+    for k in 0..count {
+      pair = k * (sockets.per_line / 2) / count
+      world.set_arm(line * sockets.per_line + pair * 2 + k % 2, true)
+    }
+  }
+
+  world
+}
+
+pub fn World.run(edit self, ticks: Tick) {
+  for _ in 0..ticks {
+    if @factory.now % ticks_between_cartons == 0 { @change_cartons() }
+    @hoppers.pour(edit @factory)
+    @crew.assign(edit @factory)
+    @factory.advance()
+  }
+}
+
+// The oldest carton goes on display, and a new one takes its berth.
+fn World.change_cartons(edit self) {
+  turn = @factory.now / ticks_between_cartons
+  berth = turn % carton.berth_count
+  @factory.unload(berth)
+
+  // A tile that's due for a new picture is cleared, but a repainted one stays till it's replaced.
+  order = @orders.next()
+  if not order.is_rush { @factory.ship(order.tile) }
+  @factory.load(berth, turn % floor.line_count, order)
+}
+
+pub fn World.set_arm(edit self, id: SocketId, is_there: Bool) {
+  @crew.set_staffed(id, is_there, @factory.now)
+}
+
+pub fn World.paint(edit self, place: Point, radius: Int, kind: Kind?) {
+  @orders.paint(place, radius, kind)
+}
+
+pub fn World.throw_switch(edit self, switch: Size) {
+  @reroute(@factory.track.routes.with_switch_thrown(switch))
+}
+
+pub fn World.reverse_loop(edit self, spot: Spot) {
+  @reroute(@factory.track.routes.with_loop_reversed(@factory.track.stop_at(spot).piece))
+}
+
+fn World.reroute(edit self, take routes: Routes) {
+  @factory.set_track(@factory.track.rerouted(routes, @factory.now))
+  @crew.survey(@factory.track, @factory.now)
+  @hoppers.survey(@factory.track)
+}

@@ -1,0 +1,90 @@
+import ./display
+import ./ledger { Ledger }
+
+// The gaps in the cartons on display that started down this line at `since` or later.
+fn gaps_from(world: World, line: Line, since: Tick = 0) -> Int {
+  world.factory.display
+    .filter_map(place => place)
+    .filter(box => box.ride.line == line and box.ride.starts_at >= since)
+    .sum(box => box.gap_count())
+}
+
+test "only the line that's short of arms leaves gaps, and more arms put it right" {
+  var world = World(1)
+  world.run(5000)
+  for line in 0..floor.line_count { expect (gaps_from(world, line) > 0) == (line == 2) }
+
+  for along in 20..30 { world.set_arm(2 * sockets.per_line + along, true) }
+  world.run(5000)
+  expect gaps_from(world, 2, since: 5000) == 0
+}
+
+test "a painted tile comes off the line as it was painted" {
+  var world = World(1)
+  world.run(1000)
+  world.paint(display.tile_middle(900), 340, :blueberry)
+  world.run(carton.ride_ticks + 20)
+  expect world.factory.display[900]?.count_of(:blueberry) == 25
+}
+
+test "with no arms, the same chocolates come around again and the cartons stay empty" {
+  var world = World(1)
+  for id in 0..sockets.count { world.set_arm(id, false) }
+  world.run(carton.ride_ticks + 10 * ticks_between_cartons)
+  expect Ledger.of(world.factory) == Ledger { made: 24_960, on_belts: 24_960, gaps: 250 }
+}
+
+test "once the display is full, its oldest cartons are shipped to make room" {
+  set_time_limit(2m)
+  var world = World(1)
+  world.run((carton.tile_count + 2) * ticks_between_cartons)
+  ledger = Ledger.of(world.factory)
+  expect ledger.shipped == 50 and ledger.on_belts > 20_000
+  expect_balanced(ledger)
+}
+
+fn expect_balanced(ledger: Ledger) {
+  expect ledger.made
+    == ledger.on_belts + ledger.in_hands + ledger.on_lines + ledger.on_display + ledger.shipped
+}
+
+type Meddling = throw(u8) | reverse(u8) | set_arm(SocketId, Bool) | paint(carton.Tile, Kind?)
+
+fn meddle(edit world: World, meddling: Meddling) {
+  match meddling {
+    :throw(switch) => world.throw_switch(switch % 10)
+    :reverse(ring) =>
+      world.reverse_loop(Spot { ring: Int(ring) % world.factory.track.loops.size, stop: 0 })
+    :set_arm(id, is_there) => world.set_arm(id, is_there)
+    :paint(tile, kind) => world.paint(display.tile_middle(tile), 500, kind)
+  }
+}
+
+// Watches the hands for one tick, as someone on the floor would.
+fn expect_honest_tick(edit world: World) {
+  (before, now) = (copy world.factory.arms, world.factory.now)
+  world.run(1)
+  for id, after in world.factory.arms {
+    hand = before[id].hand_at(now)
+
+    // Easing makes a hand's top speed half as much again as its average of 42.
+    expect after.hand_at(now + 1).is_within(64, hand) and hand.is_within(1402, after.base)
+    if before[id].task is :fetching(plan) and after.held() is not none {
+      expect world.factory.track.place_of(plan.pocket, now) == hand
+    }
+  }
+}
+
+test "hands never jump or grab at thin air, however the viewer meddles" (
+  steps: [(Meddling, u8); 4],
+) {
+  set_time_limit(2m)
+  var world = World(1)
+  for id in 0..sockets.count { world.set_arm(id, id % sockets.per_line < 6) }
+  world.run(300)
+  for (meddling, ticks) in steps {
+    meddle(edit world, meddling)
+    for _ in 0..ticks % 64 { expect_honest_tick(edit world) }
+    expect_balanced(Ledger.of(world.factory))
+  }
+}
