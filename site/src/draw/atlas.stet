@@ -1,0 +1,54 @@
+// A texture with a column for each kind of chocolate, and a row for each way that one is shown.
+// It's drawn once, and its mipmaps keep thousands of tiny chocolates from shimmering.
+import graphics { Sampler, Texture }
+import shading { Rgba, Vec2, black, direction, fract, log2, rgba, smoothstep, transparent, vec2 }
+import ../rules/carton
+import ../rules/kinds { Kind, kind_count }
+import ./shapes { coverage, over, shadow_way }
+import ./sweets
+
+// A cell is as wide on the floor as a hollow is.
+pub const cell_width = F32(carton.hollow_gap)
+const cell_pixels = 128
+const edge: F32 = 2.0 / 128.0
+
+// Loose chocolates lie at this many angles, of which the first is upright.
+pub const angle_count = 5
+const row_count = angle_count
+
+// A cell's number, counting along the rows.
+pub type Cell = u32
+
+pub fn loose(kind: Kind) -> Cell { u32(Int(kind)) }
+
+pub fn turned(cell: Cell, angle: u32) -> Cell { cell +% angle *% u32(kind_count) }
+
+pub fn create() -> Texture {
+  (width, height) = (kind_count * cell_pixels, row_count * cell_pixels)
+  sampler = Sampler { repeats: false, most_mipmaps: 6 }
+  graphics.create_texture_by_drawing(width, height, transparent, sampler: sampler, (edit pass) => {
+    pass.fill_with_alpha(:replace, pixel => {
+      cell = pixel.uv * vec2(F32(kind_count), F32(row_count))
+      kind = Kind.all[cell.x.to_int_clamped(0, kind_count - 1)]
+      chocolate(kind, cell.map(fract) * 2 - 1, shading.floor(cell.y) * 1.3)
+    })
+  })
+}
+
+// The premultiplied color at `uv` within a cell, for pixels that are this wide on the floor.
+pub fn sample(atlas: Texture, cell: Cell, uv: Vec2, pixel: F32) -> Rgba {
+  level = shading.clamp(log2(pixel * F32(cell_pixels) / cell_width) - 0.3, 0, 6)
+
+  // Staying half a texel inside the cell keeps its neighbors' colors out.
+  margin = min(F32(2).pow(level.ceil()) * 0.5 / F32(cell_pixels), 0.5)
+  inside = uv.map(part => shading.clamp(part, margin, 1 - margin))
+  corner = vec2(F32(cell % u32(kind_count)), F32(cell / u32(kind_count)))
+  atlas.sample((corner + inside) / vec2(F32(kind_count), F32(row_count)), mip_level: level)
+}
+
+fn chocolate(kind: Kind, at: Vec2, angle: F32) -> Rgba {
+  turn = direction(angle)
+  shadow = smoothstep(0.1, -0.1, sweets.outline(kind, (at - shadow_way * 0.13).rotate(turn)))
+  body = coverage(sweets.outline(kind, at.rotate(turn)), edge)
+  over(black.with_alpha(shadow * 0.7), sweets.color_at(kind, at, turn), body)
+}

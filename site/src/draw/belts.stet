@@ -1,0 +1,143 @@
+// Draws the belts a slat at a time. The GPU lays out each slat's chocolates.
+import gpu
+import graphics { RenderPass, Texture }
+import shading { Rgba, Vec2, abs, black, smoothstep, srgb, vec2 }
+import ../rules/factory { Factory }
+import ../rules/floor { lane_count }
+import ../rules/layout
+import ../rules/track { Slat, Track, ticks_per_stop }
+import ./atlas
+import ./shapes { brass, coverage, lit, over }
+import ./shot { Shot, vec }
+
+const belt_color = srgb(0xc4b8a4)
+const half_width = F32(floor.belt_half_width)
+const rail_width: F32 = 56
+const shadow_width: F32 = 220
+
+// A line across the belt. `across` reaches from its middle to the edge by the last lane.
+data Edge { middle: Vec2, across: Vec2 }
+
+// A slat's edges and center line, and four bits for each lane: 0 if it's empty, or else its kind
+// plus 1.
+data SlatView { back: Edge, center: Edge, front: Edge, low_lanes: u32, high_lanes: u32, id: u32 }
+
+pub fn draw(edit pass: RenderPass, shot: Shot, factory: Factory, sweets: Texture) {
+  var level = List<SlatView>(), raised = List<SlatView>()
+  for slat in 0..layout.slat_count {
+    stop = factory.track.stop_of(slat, shot.now)
+    if not shot.shows(vec(stop.pose.middle), 1200) { continue }
+    seen = slat_view(shot, factory, slat)
+    if stop.shape == :overpass { raised.push(seen) } else { level.push(seen) }
+  }
+
+  draw_slats(edit pass, shot, level, sweets)
+  draw_slats(edit pass, shot, raised, sweets)
+}
+
+fn slat_view(shot: Shot, factory: Factory, slat: Slat) -> SlatView {
+  SlatView {
+    back: edge_of(shot, factory.track, slat, -0.5),
+    center: edge_of(shot, factory.track, slat, 0),
+    front: edge_of(shot, factory.track, slat, 0.5),
+    low_lanes: packed_lanes(factory, slat, 0, 8),
+    high_lanes: packed_lanes(factory, slat, 8, lane_count),
+    id: u32(slat),
+  }
+}
+
+// A slat's edge is where its middle would be half a stop away, so neighbors meet even on a bend.
+fn edge_of(shot: Shot, belts: Track, slat: Slat, stops_ahead: F32) -> Edge {
+  flip: F32 = if belts.is_flipped(slat) { -1 } else { 1 }
+  progress = shot.cycle(ticks_per_stop) + stops_ahead * flip
+  tick = shot.now + progress.floor().to_int_clamped(-1, 1) * ticks_per_stop
+  (behind, ahead) =
+    (belts.stop_of(slat, tick).pose, belts.stop_of(slat, tick + ticks_per_stop).pose)
+  part = shading.fract(progress)
+  Edge {
+    middle: vec(behind.middle).mix(vec(ahead.middle), part),
+    across: vec(behind.across).mix(vec(ahead.across), part) * flip,
+  }
+}
+
+fn packed_lanes(factory: Factory, slat: Slat, from: track.Lane, to: Int) -> u32 {
+  var bits: u32 = 0
+  for lane in reverse from..to {
+    bits = bits <<% 4
+    if factory.pockets[track.pocket_of(slat, lane)] is some(kind) { bits |= atlas.loose(kind) + 1 }
+  }
+
+  bits
+}
+
+fn SlatView.place_in_lane(self, lane: u32) -> Vec2 {
+  @center.middle + @center.across * ((F32(lane) * 2 + 1) / F32(lane_count) - 1)
+}
+
+// The corners of a square, in the order of a strip of two triangles.
+fn corner_of(number: Size) -> Vec2 { vec2(F32(u32.wrap(number) % 2), F32(u32.wrap(number) / 2)) }
+
+fn draw_slats(edit pass: RenderPass, shot: Shot, views: [SlatView], sweets: Texture) {
+  slats = gpu.Buffer.of(views)
+  draw_surfaces(edit pass, shot, slats)
+  draw_chocolates(edit pass, shot, slats, sweets)
+}
+
+fn draw_surfaces(edit pass: RenderPass, shot: Shot, slats: gpu.Buffer<SlatView>) {
+  (camera, pixel) = (shot.camera, shot.pixel)
+  pass.draw(
+    :triangle_strip,
+    4,
+    slats.size,
+    :premultiplied,
+    (number, index) => {
+      (slat, corner) = (try slats.items().get(index), corner_of(number))
+      edge = if corner.y == 0 { slat.back } else { slat.front }
+      offset = (corner.x * 2 - 1) * (half_width + rail_width + shadow_width)
+      (camera.project(edge.middle + edge.across * (offset / half_width)), vec2(offset, corner.y))
+    },
+    (_, at, _) => surface_color(at.x, at.y, pixel),
+  )
+}
+
+// `offset` is measured from the middle of the belt, and `along` runs from 0.0 to 1.0 over a slat.
+fn surface_color(offset: F32, along: F32, pixel: F32) -> Rgba {
+  outside = abs(offset) - half_width - 8
+  seam = smoothstep(0.42, 0.5, abs(along - 0.5)) * smoothstep(30, 6, pixel)
+  surface = belt_color * (1 - seam * 0.3) * (1 - smoothstep(-90, 0, outside) * 0.35)
+  on_rail = shading.clamp(outside / rail_width * 2 - 1, -1, 1) * shading.sign(offset)
+  shadow = black.with_alpha(smoothstep(rail_width + shadow_width - 8, 0, outside).powi(2) * 0.85)
+  railed = over(
+    shadow,
+    lit(brass, vec2(0, abs(on_rail) * 1.6 - 0.5), 0.6),
+    coverage(outside - rail_width, pixel),
+  )
+  over(railed, surface, coverage(outside, pixel))
+}
+
+fn draw_chocolates(
+  edit pass: RenderPass,
+  shot: Shot,
+  slats: gpu.Buffer<SlatView>,
+  sweets: Texture,
+) {
+  (camera, pixel) = (shot.camera, shot.pixel)
+  pass.draw(
+    :triangle_strip,
+    4,
+    slats.size * lane_count,
+    :premultiplied,
+    (number, index) => {
+      slat = try slats.items().get(u32.wrap(index) / lane_count)
+      lane = u32.wrap(index) % lane_count
+      code = ((if lane < 8 { slat.low_lanes } else { slat.high_lanes }) >> (lane % 8 * 4)) & 15
+      if code == 0 { return none }
+
+      angle = (((slat.id *% lane_count +% lane) *% 2_654_435_761) >> 16) % atlas.angle_count
+      uv = corner_of(number)
+      at = slat.place_in_lane(lane) + (uv - 0.5) * atlas.cell_width
+      (camera.project(at), (uv, atlas.turned(code -% 1, angle)))
+    },
+    (_, (uv, cell), _) => atlas.sample(sweets, cell, uv, pixel),
+  )
+}
