@@ -1,0 +1,46 @@
+// What the window shows of the floor.
+import shading { Camera2d, Vec2, clamp, vec2 }
+import extra/gestures { Motion, Placement }
+
+// A rectangle of the floor, which is shown whole and in the middle of the window.
+pub data Framing { middle: Vec2, size: Vec2 }
+
+pub const everything = Framing { middle: vec2(23_700, 10_500), size: vec2(57_000, 30_000) }
+
+// The most pixels that one unit of the floor may cover.
+const closest_scale = 0.9
+
+// `window` is the window's size in pixels, here and below.
+pub fn Framing.scale(self, window: Vec2) -> F32 { min(window.x / @size.x, window.y / @size.y) }
+
+pub fn Framing.camera(self, window: Vec2) -> Camera2d {
+  size = window / @scale(window)
+  Camera2d { top_left: @middle - size / 2, size }
+}
+
+pub fn Framing.place_under(self, pixel: Vec2, window: Vec2) -> Vec2 {
+  @middle + (pixel - window / 2) / @scale(window)
+}
+
+// Pans and zooms with a gesture, but never so far that the factory is lost.
+pub fn Framing.moved_by(self, motion: Motion, window: Vec2) -> Framing {
+  origin = (window / 2 - @middle * @scale(window)).to_f64()
+  var placement = Placement { x: origin.x, y: origin.y, scale: F64(@scale(window)) }
+  placement.follow(motion, min_scale: F64(everything.scale(window)), max_scale: closest_scale)
+
+  scale = F32(placement.scale)
+  middle = (window / 2 - vec2(F32(placement.x), F32(placement.y))) / scale
+  limit = everything.size * 0.46
+  Framing {
+    middle: middle.max(everything.middle - limit).min(everything.middle + limit),
+    size: window / scale,
+  }
+}
+
+// A step of a glide. It zooms at a steady rate, and pans most while it's zoomed out.
+pub fn Framing.toward(self, goal: Framing, part: F32, window: Vec2) -> Framing {
+  (from, to) = (1 / @scale(window), 1 / goal.scale(window))
+  pixel = from * (to / from).pow(part)
+  panned = if (to / from - 1).abs() < 0.01 { part } else { (pixel - from) / (to - from) }
+  Framing { middle: @middle.mix(goal.middle, clamp(panned, 0, 1)), size: window * pixel }
+}

@@ -1,0 +1,70 @@
+// The page's state, and the task that runs the world and draws it.
+import browser
+import gpu
+import graphics { Texture }
+import shading { vec2 }
+import extra/gestures { Motion }
+import ./camera { Framing }
+import ./draw/atlas
+import ./draw/scene
+import ./draw/shot { Shot }
+import ./rules/floor
+import ./rules/world { World }
+
+// The page opens on a shift that's under way, with the first picture half made.
+pub const opening_ticks = 5800
+
+var screen: HTMLCanvasElement? = none
+var sweets: Texture? = none
+pub var lacks_gpu = false
+pub var is_paused = Window.matches_media("(prefers-reduced-motion: reduce)")
+var window = vec2(1280, 800)
+var framing = Framing { middle: vec2(27_600, 5200), size: vec2(24_500, 13_000) }
+
+pub fn attach(canvas: HTMLCanvasElement) { @screen = canvas }
+
+pub fn move_camera(motion: Motion) { @framing = @framing.moved_by(motion, @window) }
+
+// A browser may take its GPU away, as after a long sleep, and then have none for a while.
+task find_gpu {
+  loop {
+    @lacks_gpu = not await gpu.start()
+    if not @lacks_gpu {
+      @sweets = atlas.create()
+      await gpu.lost()
+      @sweets = none
+    }
+
+    await sleep(2s)
+  }
+}
+
+// The world has nothing on the GPU, so it just waits while that's away.
+task play {
+  run while @screen is some(canvas)
+
+  var world = World(1)
+  world.run(opening_ticks)
+  var last_frame = await Window.next_frame(), unspent_ticks = 0.0
+  loop {
+    now = await Window.next_frame()
+
+    // A hidden tab gets no frames, so the gap is limited.
+    seconds = min(now - last_frame, 100.0) / 1000.0
+    last_frame = now
+    texture = @sweets else continue
+
+    if not @is_paused { unspent_ticks += seconds * F64(floor.ticks_per_second) }
+    world.run(unspent_ticks.floor().to_int_clamped())
+    unspent_ticks -= unspent_ticks.floor()
+    scene.draw(canvas, next_shot(canvas, world, F32(unspent_ticks)), world, texture)
+  }
+}
+
+fn next_shot(canvas: HTMLCanvasElement, world: World, fraction: F32) -> Shot {
+  graphics.resize_to_display(canvas)
+  (width, height) = Window.size()
+  @window = vec2(F32(max(width, 1)), F32(max(height, 1)))
+  seen = @framing.camera(@window)
+  Shot { camera: seen, pixel: seen.size.x / F32(canvas.width), now: world.factory.now, fraction }
+}
