@@ -5,6 +5,7 @@ import extra/gestures { Motion, Placement }
 // A rectangle of the floor, which is shown whole and in the middle of the window.
 pub data Framing { middle: Vec2, size: Vec2 }
 
+pub const opening = Framing { middle: vec2(28_300, 5300), size: vec2(22_500, 13_000) }
 pub const everything = Framing { middle: vec2(23_700, 10_500), size: vec2(57_000, 30_000) }
 
 // The most pixels that one unit of the floor may cover.

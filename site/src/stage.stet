@@ -19,7 +19,7 @@ var sweets: Texture? = none
 pub var lacks_gpu = false
 pub var is_paused = Window.matches_media("(prefers-reduced-motion: reduce)")
 var window = vec2(1280, 800)
-var framing = Framing { middle: vec2(27_600, 5200), size: vec2(24_500, 13_000) }
+var framing = camera.opening
 
 pub fn attach(canvas: HTMLCanvasElement) { @screen = canvas }
 

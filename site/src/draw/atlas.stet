@@ -1,7 +1,7 @@
 // A texture with a column for each kind of chocolate, and a row for each way that one is shown.
 // It's drawn once, and its mipmaps keep thousands of tiny chocolates from shimmering.
 import graphics { Sampler, Texture }
-import shading { Rgba, Vec2, black, direction, fract, log2, rgba, smoothstep, transparent, vec2 }
+import shading { Rgb, Rgba, Vec2, black, direction, fract, log2, smoothstep, transparent, vec2 }
 import ../rules/carton
 import ../rules/kinds { Kind, kind_count }
 import ./shapes { coverage, over, shadow_way }
@@ -14,7 +14,12 @@ const edge: F32 = 2.0 / 128.0
 
 // Loose chocolates lie at this many angles, of which the first is upright.
 pub const angle_count = 5
-const row_count = angle_count
+
+// A gap is a hollow that was still empty at the end of its line. A sketch is of one that's to come.
+pub type Look = empty | filled | gap | sketch
+
+const row_count = angle_count + Look.all.size
+const tray_color = shading.srgb(0x24130f)
 
 // A cell's number, counting along the rows.
 pub type Cell = u32
@@ -23,6 +28,10 @@ pub fn loose(kind: Kind) -> Cell { u32(Int(kind)) }
 
 pub fn turned(cell: Cell, angle: u32) -> Cell { cell +% angle *% u32(kind_count) }
 
+pub fn hollow(kind: Kind, look: Look) -> Cell {
+  u32((angle_count + Int(look)) * kind_count + Int(kind))
+}
+
 pub fn create() -> Texture {
   (width, height) = (kind_count * cell_pixels, row_count * cell_pixels)
   sampler = Sampler { repeats: false, most_mipmaps: 6 }
@@ -30,7 +39,10 @@ pub fn create() -> Texture {
     pass.fill_with_alpha(:replace, pixel => {
       cell = pixel.uv * vec2(F32(kind_count), F32(row_count))
       kind = Kind.all[cell.x.to_int_clamped(0, kind_count - 1)]
-      chocolate(kind, cell.map(fract) * 2 - 1, shading.floor(cell.y) * 1.3)
+      (at, row) = (cell.map(fract) * 2 - 1, cell.y.to_int_clamped(0, row_count - 1))
+      sweet = chocolate(kind, at, if row < angle_count { F32(row) * 1.3 } else { 0 })
+      if row < angle_count { return sweet }
+      hollow_color(kind, Look.all[row - angle_count], at, sweet).opaque()
     })
   })
 }
@@ -51,4 +63,20 @@ fn chocolate(kind: Kind, at: Vec2, angle: F32) -> Rgba {
   shadow = smoothstep(0.1, -0.1, sweets.outline(kind, (at - shadow_way * 0.13).rotate(turn)))
   body = coverage(sweets.outline(kind, at.rotate(turn)), edge)
   over(black.with_alpha(shadow * 0.7), sweets.color_at(kind, at, turn), body)
+}
+
+// Each hollow is molded to its kind's shape, and lined with paper of its kind's color.
+fn hollow_color(kind: Kind, look: Look, at: Vec2, sweet: Rgba) -> Rgb {
+  (color, from_mold) = (sweets.color_of(kind), sweets.outline(kind, at))
+  paper = coverage(shapes.rounded_box(at, vec2(0.97, 0.97), 0.35), edge)
+  match look {
+    :filled => tray_color.mix(color * 0.5, paper) * (1 - sweet.a) + sweet.rgb()
+    :sketch => tray_color.mix(color * 0.16, coverage(from_mold + 0.1, edge)) * 0.8
+    :gap => shapes.gap_color.mix(tray_color, smoothstep(0.05, -0.3, from_mold))
+    :empty => {
+      lip = tray_color.mix(color * 0.55 + 0.015, coverage(from_mold - 0.02, edge))
+      lit_floor = smoothstep(0, -0.25, sweets.outline(kind, at - shadow_way * 0.3))
+      lip.mix((tray_color + color * 0.04) * lit_floor, coverage(from_mold + 0.07, edge))
+    }
+  }
 }

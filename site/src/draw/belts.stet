@@ -7,10 +7,10 @@ import ../rules/floor { lane_count }
 import ../rules/layout
 import ../rules/track { Slat, Track, ticks_per_stop }
 import ./atlas
-import ./shapes { brass, coverage, lit, over }
+import ./shapes { brass, corner_of, coverage, lit, over }
 import ./shot { Shot, vec }
 
-const belt_color = srgb(0xc4b8a4)
+const belt_color = srgb(0x4d5560)
 const half_width = F32(floor.belt_half_width)
 const rail_width: F32 = 56
 const shadow_width: F32 = 220
@@ -73,9 +73,6 @@ fn packed_lanes(factory: Factory, slat: Slat, from: track.Lane, to: Int) -> u32 
 fn SlatView.place_in_lane(self, lane: u32) -> Vec2 {
   @center.middle + @center.across * ((F32(lane) * 2 + 1) / F32(lane_count) - 1)
 }
-
-// The corners of a square, in the order of a strip of two triangles.
-fn corner_of(number: Size) -> Vec2 { vec2(F32(u32.wrap(number) % 2), F32(u32.wrap(number) / 2)) }
 
 fn draw_slats(edit pass: RenderPass, shot: Shot, views: [SlatView], sweets: Texture) {
   slats = gpu.Buffer.of(views)

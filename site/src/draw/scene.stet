@@ -4,7 +4,10 @@ import graphics { Frame, Texture }
 import shading { black }
 import ../rules/world { World }
 import ./belts
+import ./cartons
 import ./ground
+import ./machines
+import ./parts
 import ./shot { Shot }
 
 pub fn draw(canvas: HTMLCanvasElement, shot: Shot, world: World, sweets: Texture) {
@@ -13,5 +16,9 @@ pub fn draw(canvas: HTMLCanvasElement, shot: Shot, world: World, sweets: Texture
     pass.camera = shot.camera
     pass.fill(pixel => ground.color_at(pixel.position_2d(), pixel_width))
     belts.draw(edit pass, shot, world.factory, sweets)
+    parts.draw(edit pass, shot, machines.below_cartons(shot))
+    cartons.draw_at_rest(edit pass, shot, world, sweets)
+    parts.draw(edit pass, shot, machines.above_cartons(shot))
+    cartons.draw_in_flight(edit pass, shot, world, sweets)
   })
 }

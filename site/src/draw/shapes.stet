@@ -15,6 +15,11 @@ pub const plum = srgb(0x7a1f3d)
 // Gaps, and whatever points at them, have a color that no chocolate has.
 pub const gap_color = srgb(0x30ffff)
 
+// The corners of a square from (0, 0) to (1, 1), in the order of a strip of two triangles.
+pub fn corner_of(number: Size) -> Vec2 {
+  vec2(F32(u32.wrap(number) % 2), F32(u32.wrap(number) / 2))
+}
+
 pub fn rounded_box(at: Vec2, half_size: Vec2, radius: F32) -> F32 {
   corner = at.abs() - half_size + radius
   corner.max(Vec2.zero()).length() + min(max(corner.x, corner.y), 0) - radius

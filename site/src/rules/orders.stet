@@ -18,11 +18,7 @@ pub data Cell { picture: Kind, paint: Kind? = none }
 pub fn Cell.wanted(self) -> Kind { @paint else @picture }
 
 // `rush` has the tiles that have been repainted since they were last ordered, oldest first.
-pub type Orders {
-  pub readonly cells: List<Cell>,
-  pub readonly rush: List<Tile> = [],
-  swept: Int = 0,
-}
+pub type Orders { cells: List<Cell>, pub readonly rush: List<Tile> = [], swept: Int = 0 }
 
 pub fn Orders.new() -> Orders {
   cells = List.filled_by(tile_count * hollow_count, index => Cell {
@@ -56,12 +52,13 @@ pub fn Orders.next(edit self) -> Order {
   Order { tile, assortment: @assortment(tile) }
 }
 
+pub fn Orders.cells_of(self, tile: Tile) -> [Cell] {
+  @cells[tile * hollow_count..(tile + 1) * hollow_count]
+}
+
 fn Orders.assortment(self, tile: Tile) -> [Kind; hollow_count] {
   var kinds = [Kind.dark; hollow_count]
-  for hollow in 0..hollow_count {
-    kinds[hollow] = @cells[tile * hollow_count + hollow].wanted()
-  }
-
+  for hollow, cell in @cells_of(tile) { kinds[hollow] = cell.wanted() }
   kinds
 }
 

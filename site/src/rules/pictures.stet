@@ -46,7 +46,7 @@ fn heart(at: Vec2) -> Kind {
   if is_in_heart(at, 0.68) { return :cherry }
   if is_in_heart(at, 0.76) { return :rose }
   if is_in_heart(at, 0.83) { return :white }
-  stripes(turns(at) * 48, [:dark, :milk, :caramel, :milk])
+  stripes(turns(at) * 48, [:blueberry, :caramel, :pistachio, :milk])
 }
 
 fn sailboat(at: Vec2) -> Kind {

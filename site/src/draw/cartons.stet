@@ -1,0 +1,132 @@
+// Draws the cartons on the lines and on display, and a sketch of each tile that has none yet.
+import gpu
+import graphics { RenderPass, Texture }
+import math { pi }
+import shading { Quad, Rgb, Rgba, Vec2, black, fract, sin, smoothstep, srgb, vec2 }
+import ../rules/carton { Carton, Ride, Tile, hollow_count, hollows_across }
+import ../rules/display
+import ../rules/world { World }
+import ./atlas { Cell, Look }
+import ./shapes { brass, coverage, over, rounded_box, shadow_way }
+import ./shot { Shot, vec }
+
+// A carton takes this long to be lifted from the end of its line to its tile.
+pub const flight_ticks = 130
+
+const half_width = F32(carton.width / 2)
+const rush_color = srgb(0xff4fd0)
+
+// `lift` runs from 0.0 at rest to 1.0 at the top of its flight.
+data CartonView { middle: Vec2, rim: Rgb, lift: F32 = 0, shadow: F32 = 0 }
+
+// Each view has 25 of the cells, in the same order.
+data Batch { views: List<CartonView> = [], cells: List<Cell> = [] }
+
+pub fn draw_at_rest(edit pass: RenderPass, shot: Shot, world: World, sweets: Texture) {
+  var batch = Batch {}
+  for place in world.factory.berths {
+    box = place else continue
+    middle = middle_of(shot, box.ride, box.tile)
+    if not shot.shows(middle, half_width * 2) { continue }
+    batch.add(CartonView { middle, rim: rim_of(box), shadow: 0.8 }, box, :empty)
+  }
+
+  for tile, place in world.factory.display {
+    middle = vec(display.tile_middle(tile))
+    if not shot.shows(middle, half_width) { continue }
+    if place is some(box) and flown(shot, box.ride) == 1 {
+      // A rim dims once it has landed, so that the picture shows and not the grid.
+      gleam = smoothstep(90, 0, shot.ticks_since(box.ride.ends_at() + flight_ticks))
+      batch.add(CartonView { middle, rim: (brass * 0.14).mix(rim_of(box), gleam) }, box, :gap)
+    } else {
+      batch.add_sketch(middle, world, tile)
+    }
+  }
+
+  batch.draw(edit pass, shot, sweets)
+}
+
+pub fn draw_in_flight(edit pass: RenderPass, shot: Shot, world: World, sweets: Texture) {
+  var batch = Batch {}
+  for place in world.factory.display {
+    box = place else continue
+    if flown(shot, box.ride) == 1 { continue }
+    (middle, lift) = (middle_of(shot, box.ride, box.tile), sin(flown(shot, box.ride) * pi))
+    batch.add(CartonView { middle, rim: rim_of(box), lift, shadow: 0.6 }, box, :gap)
+  }
+
+  batch.draw(edit pass, shot, sweets)
+}
+
+// How much of its flight a carton has made, from 0.0 to 1.0.
+fn flown(shot: Shot, ride: Ride) -> F32 {
+  smoothstep(0, F32(flight_ticks), shot.ticks_since(ride.ends_at()))
+}
+
+// Where a carton is, whether that's on its line, in the air or on display.
+pub fn middle_of(shot: Shot, ride: Ride, tile: Tile) -> Vec2 {
+  on_line = vec(ride.middle(shot.now)) + vec2(shot.fraction * F32(carton.speed), 0)
+  on_line.mix(vec(display.tile_middle(tile)), flown(shot, ride))
+}
+
+fn rim_of(box: Carton) -> Rgb {
+  if box.is_rush { rush_color } else { brass }
+}
+
+fn Batch.add(edit self, seen: CartonView, box: Carton, unfilled: Look) {
+  @views.push(seen)
+  for hollow in box.hollows {
+    @cells.push(
+      if hollow.holds is some(kind) {
+        atlas.hollow(kind, :filled)
+      } else {
+        atlas.hollow(hollow.meant_for, unfilled)
+      }
+    )
+  }
+}
+
+fn Batch.add_sketch(edit self, middle: Vec2, world: World, tile: Tile) {
+  @views.push(CartonView { middle, rim: brass * 0.02 })
+  for cell in world.orders.cells_of(tile) { @cells.push(atlas.hollow(cell.wanted(), :sketch)) }
+}
+
+fn Batch.draw(self, edit pass: RenderPass, shot: Shot, sweets: Texture) {
+  (views, cells) = (gpu.Buffer.of(@views), gpu.Buffer.of(@cells))
+  (camera, pixel) = (shot.camera, shot.pixel)
+  pass.draw(
+    :triangle_strip,
+    4,
+    views.size,
+    :premultiplied,
+    (number, index) => {
+      seen = try views.items().get(index)
+      at = (shapes.corner_of(number) * 2 - 1) * (half_width + seen.shadow * (90 + seen.lift * 600))
+      (camera.project(seen.middle + at * (1 + seen.lift * 0.7)), at)
+    },
+    (_, at, index) => {
+      on_grid = (at / atlas.cell_width + 2.5).map(part => shading.clamp(part, 0, 4.999))
+      hollow =
+        u32(on_grid.y.to_int_clamped(0, 4)) * hollows_across + u32(on_grid.x.to_int_clamped(0, 4))
+      cell = try cells.items().get(u32.wrap(index) *% hollow_count +% hollow)
+      inside = atlas.sample(sweets, cell, on_grid.map(fract), pixel).rgb()
+      (try views.items().get(index)).color_at(at, inside, pixel)
+    },
+  )
+}
+
+fn CartonView.color_at(self, at: Vec2, inside: Rgb, pixel: F32) -> Rgba {
+  half_size = vec2(half_width, half_width)
+  from_edge = rounded_box(at, half_size, 40)
+  rim = @rim * (1 - at.dot(shadow_way) / half_width * 0.35)
+  color = rim.mix(inside, coverage(from_edge + 26, pixel))
+
+  // Tiles meet edge to edge, and rims that are thinner than a pixel would make a moiré.
+  if @shadow == 0 {
+    return color.mix(inside.mix(rim, 0.12), smoothstep(18, 36, pixel)).opaque()
+  }
+
+  blur = 25 + @lift * 70
+  shade = smoothstep(blur, -blur, rounded_box(at - shadow_way * (45 + @lift * 300), half_size, 60))
+  over(black.with_alpha(shade * @shadow), color, coverage(from_edge, pixel))
+}

@@ -1,0 +1,88 @@
+// The machinery that stays put: the lines, the presses that fold cartons, the hoppers, and the
+// display's frames.
+import math { tau }
+import shading { Vec2, direction, srgb, vec2 }
+import ../rules/carton
+import ../rules/display
+import ../rules/floor { Line }
+import ../rules/hoppers
+import ../rules/kinds { Kind, kind_count }
+import ./parts { Part, disc, rod, slab }
+import ./shapes { brass, cream, iron, plum, steel }
+import ./shot { Shot, vec }
+import ./sweets
+
+const line_color = srgb(0xd9c3a5)
+const velvet = srgb(0x1c0f12)
+const cleat_gap = F32(carton.speed * carton.ticks_between_cartons * floor.line_count)
+
+// The parts that cartons rest on.
+pub fn below_cartons(shot: Shot) -> List<Part> {
+  var all = List<Part>()
+  for line in 0..floor.line_count { add_line(edit all, shot, line) }
+  for panel in 0..display.panel_count { add_frame(edit all, vec(display.panel_middle(panel))) }
+  all
+}
+
+// The parts that cartons and chocolates pass under.
+pub fn above_cartons(shot: Shot) -> List<Part> {
+  var all = List<Part>()
+  for line in 0..floor.line_count { add_press(edit all, shot, line) }
+  for place in hoppers.places { add_hopper(edit all, shot, vec(place)) }
+  all
+}
+
+// Runs from 0.0 to 1.0 between the start of one of this line's cartons and the next.
+fn beat_of(shot: Shot, line: Line) -> F32 {
+  turn = shot.cycle(carton.ticks_between_cartons * floor.line_count)
+  shading.fract(turn - F32(line) / F32(floor.line_count))
+}
+
+fn add_line(edit all: List<Part>, shot: Shot, line: Line) {
+  y = F32(floor.line_y(line))
+  (start, end) = (vec2(F32(floor.line_start_x), y), vec2(F32(carton.line_end_x) + 480, y))
+  half_size = vec2((end.x - start.x) / 2, F32(floor.line_half_width))
+  bed = slab(start.mix(end, 0.5), half_size + 30, 160, plum, bevel: 50)
+  all.extend([bed.shadow(150), bed, slab(bed.middle, half_size - 22, 110, line_color, bevel: 8)])
+
+  // A cleat pushes each carton along.
+  for k in 0..carton.berth_count / floor.line_count {
+    x = start.x + (F32(k) + beat_of(shot, line)) * cleat_gap - F32(carton.width / 2 + 24)
+    all.push(rod(vec2(x, y - 240), vec2(x, y + 240), 22, plum))
+  }
+}
+
+fn add_frame(edit all: List<Part>, middle: Vec2) {
+  inside = vec2(1, 1) * F32(display.panel_width / 2)
+  frame = slab(middle, inside + 380, 260, brass, bevel: 190)
+  all.extend([frame.shadow(260), frame, slab(middle, inside + 130, 90, velvet, bevel: 4)])
+}
+
+// A press stamps once for each carton that comes out of it.
+fn add_press(edit all: List<Part>, shot: Shot, line: Line) {
+  middle = vec2(F32(floor.line_start_x) - 200, F32(floor.line_y(line)))
+  housing = slab(middle, vec2(600, 560), 200, plum, bevel: 150)
+  lift = shading.sin(beat_of(shot, line) * tau / 2)
+  ram = slab(middle, vec2(250, 250) + lift * 70, 70, brass, bevel: 80)
+  all.extend([housing.shadow(200), housing, slab(middle, vec2(380, 380), 110, iron, bevel: 6)])
+  all.extend([ram.shadow(lift * 110), ram, disc(middle, 110 + lift * 30, cream, bevel: 90)])
+}
+
+// A hopper has a carousel, with a vat for each kind.
+fn add_hopper(edit all: List<Part>, shot: Shot, middle: Vec2) {
+  half_size = vec2(F32(hoppers.half_length), F32(hoppers.half_width))
+  housing = slab(middle, half_size, 130, plum, bevel: 120)
+  all.extend([housing.shadow(190), housing])
+  for y in [F32(-560), 560] {
+    all.push(rod(middle + vec2(-260, y), middle + vec2(260, y), 34, brass))
+  }
+
+  all.extend([disc(middle, 420, brass, bevel: 50), disc(middle, 368, iron, bevel: 6)])
+  for kind in Kind.all {
+    way = direction((shot.cycle(420) + F32(Int(kind)) / F32(kind_count)) * tau)
+    all.push(rod(middle, middle + way * 250, 14, steel))
+    all.push(disc(middle + way * 255, 88, sweets.color_of(kind), bevel: 80))
+  }
+
+  all.push(disc(middle, 95, brass, bevel: 90))
+}
