@@ -3,6 +3,7 @@ import browser
 import graphics { Frame, Texture }
 import shading { black }
 import ../rules/world { World }
+import ./arms
 import ./belts
 import ./cartons
 import ./ground
@@ -19,6 +20,7 @@ pub fn draw(canvas: HTMLCanvasElement, shot: Shot, world: World, sweets: Texture
     parts.draw(edit pass, shot, machines.below_cartons(shot))
     cartons.draw_at_rest(edit pass, shot, world, sweets)
     parts.draw(edit pass, shot, machines.above_cartons(shot))
+    arms.draw(edit pass, shot, world, sweets)
     cartons.draw_in_flight(edit pass, shot, world, sweets)
   })
 }
