@@ -11,10 +11,10 @@ pub const reach = 1400
 pub const clearance = 250
 
 // The most that a hand covers in a tick, on average over a move.
-pub const hand_speed = 42
+pub const hand_speed = 30
 
 // Each move takes this much longer, for the hand to dip and then grip or let go.
-pub const dip_ticks = 6
+pub const dip_ticks = 8
 
 pub data Waypoint { place: Point, tick: Tick }
 

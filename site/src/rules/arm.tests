@@ -10,9 +10,9 @@ test "an arm reaches in front of it, as far as it's long" {
 }
 
 test "a move takes time for the distance, and then for the dip" {
-  (start, far) = (Waypoint { place: origin, tick: 100 }, Point { x: 252, y: 336 })
-  expect has_time(start, Waypoint { place: far, tick: 116 })
-  expect not has_time(start, Waypoint { place: far, tick: 115 })
-  expect not has_time(start, Waypoint { place: origin, tick: 105 })
+  (start, far) = (Waypoint { place: origin, tick: 100 }, Point { x: 180, y: 240 })
+  expect has_time(start, Waypoint { place: far, tick: 118 })
+  expect not has_time(start, Waypoint { place: far, tick: 117 })
+  expect not has_time(start, Waypoint { place: origin, tick: 107 })
   expect not has_time(start, Waypoint { place: far, tick: 0 })
 }

@@ -29,7 +29,7 @@ fn plan_for(
   lane: track.Lane = 13,
   hollow: carton.HollowId = 0,
   pickup: Tick = 530,
-  drop: Tick = 560,
+  drop: Tick = 565,
 ) -> Plan {
   pocket = coming(factory, lane)
   Plan {
@@ -51,9 +51,9 @@ test "a chocolate goes from the belt to a hand, a carton, the display and away" 
   run_to(edit factory, 530)
   expect factory.pockets[plan.pocket] == :rose
   expect factory.arms[0].hand_at(530) == factory.track.place_of(plan.pocket, 530)
-  run_to(edit factory, 560)
+  run_to(edit factory, 565)
   expect factory.pockets[plan.pocket] is none and factory.arms[0].held() == :rose
-  run_to(edit factory, 561)
+  run_to(edit factory, 566)
   expect factory.arms[0].held() is none and factory.berths[0]?.count_of(:rose) == 1
 
   factory.unload(0)
@@ -73,7 +73,7 @@ test "a second arm can't claim the same chocolate or the same hollow, but can wo
   expect not factory.commit(1, plan_for(factory, index: 1, hollow: 1))
   expect not factory.commit(1, plan_for(factory, index: 1, lane: 12))
   expect factory.commit(1, plan_for(factory, index: 1, lane: 12, hollow: 1))
-  run_to(edit factory, 561)
+  run_to(edit factory, 566)
   expect factory.berths[0]?.count_of(:rose) == 2
 }
 

@@ -9,7 +9,7 @@ import ./sockets { Socket, SocketId }
 import ./track { Lane, Pocket, Spot, Track }
 
 // An arm won't hold a chocolate for longer than this, waiting for a carton to come.
-const longest_carry = 50
+const longest_carry = 70
 
 // A place that chocolates pass through. Its lane is counted as on a slat that isn't flipped.
 pub data Approach { spot: Spot, lane: Lane, place: Point }

@@ -16,7 +16,7 @@ const opening_settings: [Setting; 10] = [
 ]
 
 // The third line opens short of arms, so that there's something to put right.
-const opening_arms: [Int; floor.line_count] = [15, 15, 11, 15, 15, 15, 15]
+const opening_arms: [Int; floor.line_count] = [20, 20, 15, 20, 20, 20, 20]
 
 pub type World {
   pub readonly factory: Factory,

@@ -67,8 +67,8 @@ fn expect_honest_tick(edit world: World) {
   for id, after in world.factory.arms {
     hand = before[id].hand_at(now)
 
-    // Easing makes a hand's top speed half as much again as its average of 42.
-    expect after.hand_at(now + 1).is_within(64, hand) and hand.is_within(1402, after.base)
+    // Easing makes a hand's top speed half as much again as its average of 30.
+    expect after.hand_at(now + 1).is_within(46, hand) and hand.is_within(1402, after.base)
     if before[id].task is :fetching(plan) and after.held() is not none {
       expect world.factory.track.place_of(plan.pocket, now) == hand
     }
