@@ -1,12 +1,22 @@
 // The page.
 import browser
 import extra/gestures
+import ./panels
 import ./stage
 
 view Page() {
-  <main>
+  <main class="dark">
     <Floor/>
-    if stage.lacks_gpu { <p role="alert">"This page needs a browser with WebGPU."</p> }
+    <header class="bar">
+      <h1 class="panel">"The Assortment Line"</h1>
+      <panels.LedgerPanel/>
+    </header>
+    <footer class="bar">
+      <panels.SpeedPanel/>
+    </footer>
+    if stage.lacks_gpu {
+      <p class="panel notice" role="alert">"This page needs a browser with WebGPU."</p>
+    }
   </main>
 }
 

@@ -9,19 +9,35 @@ import ./draw/atlas
 import ./draw/scene
 import ./draw/shot { Shot }
 import ./rules/floor
+import ./rules/ledger { Ledger }
 import ./rules/world { World }
 
 // The page opens on a shift that's under way, with the first picture half made.
 pub const opening_ticks = 5800
 
+// The figures change too fast to read if they're counted on every frame.
+const ms_between_counts = 250.0
+
+pub table Speed | label: Str | rate: F64 {
+  slow          | "¼×"       | 0.25
+  normal        | "1×"       | 1.0
+  fast          | "4×"       | 4.0
+}
+
 var screen: HTMLCanvasElement? = none
 var sweets: Texture? = none
 pub var lacks_gpu = false
 pub var is_paused = Window.matches_media("(prefers-reduced-motion: reduce)")
+pub var speed = Speed.normal
+pub var ledger = Ledger {}
 var window = vec2(1280, 800)
 var framing = camera.opening
 
 pub fn attach(canvas: HTMLCanvasElement) { @screen = canvas }
+
+pub fn toggle_pause() { @is_paused = not @is_paused }
+
+pub fn set_speed(chosen: Speed) { (@speed, @is_paused) = (chosen, false) }
 
 pub fn move_camera(motion: Motion) { @framing = @framing.moved_by(motion, @window) }
 
@@ -45,16 +61,24 @@ task play {
 
   var world = World(1)
   world.run(opening_ticks)
+  @ledger = Ledger.of(world.factory)
   var last_frame = await Window.next_frame(), unspent_ticks = 0.0
   loop {
     now = await Window.next_frame()
 
     // A hidden tab gets no frames, so the gap is limited.
     seconds = min(now - last_frame, 100.0) / 1000.0
+    if (now / ms_between_counts).floor() > (last_frame / ms_between_counts).floor() {
+      @ledger = Ledger.of(world.factory)
+    }
+
     last_frame = now
     texture = @sweets else continue
 
-    if not @is_paused { unspent_ticks += seconds * F64(floor.ticks_per_second) }
+    if not @is_paused {
+      unspent_ticks += seconds * @speed.rate * F64(floor.ticks_per_second)
+    }
+
     world.run(unspent_ticks.floor().to_int_clamped())
     unspent_ticks -= unspent_ticks.floor()
     scene.draw(canvas, next_shot(canvas, world, F32(unspent_ticks)), world, texture)

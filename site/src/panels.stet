@@ -1,0 +1,36 @@
+// The panels that float over the picture.
+import icons { Icon }
+import ./stage { Speed }
+
+pub view LedgerPanel() {
+  <dl class="panel ledger" aria-label="Where the chocolates are">
+    <Figure class="total" label="made" count={stage.ledger.made}/>
+    <Figure class="part" label="on belts" count={stage.ledger.on_belts}/>
+    <Figure class="part" label="in hand" count={stage.ledger.in_hands}/>
+    <Figure class="part" label="in boxes" count={stage.ledger.on_lines}/>
+    <Figure class="part" label="on display" count={stage.ledger.on_display}/>
+    <Figure class="part" label="shipped" count={stage.ledger.shipped}/>
+    <Figure class="gaps" label="gaps" count={stage.ledger.gaps}/>
+  </dl>
+}
+
+view Figure(label: Str, count: Int, ...div) {
+  <div ...><dt>{label}</dt><dd>{count.with_commas()}</dd></div>
+}
+
+pub view SpeedPanel() {
+  <div class="panel" role="group" aria-label="Speed">
+    <button
+      class="ghost icon"
+      aria-label={if stage.is_paused { "Play" } else { "Pause" }}
+      on.click={stage.toggle_pause()}
+    >
+      <Icon name={if stage.is_paused { icons.play } else { icons.pause }}/>
+    </button>
+    for speed in Speed.all {
+      <button class="ghost" aria-pressed={stage.speed == speed} on.click={stage.set_speed(speed)}>
+        {speed.label}
+      </button>
+    }
+  </div>
+}

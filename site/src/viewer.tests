@@ -1,0 +1,132 @@
+// Helpers for tests of the page's picture. A tab that asks for less motion opens paused, so a test
+// can run a world of its own to the same tick, and know what should be where.
+import shading { Rgb, Vec2, vec2 }
+import test_tabs { BrowserTab, TestColor, css, open_blank_tab, wait }
+import extra/gestures { Motion }
+import ./camera { Framing }
+import ./draw/shot { Shot, vec }
+import ./draw/cartons
+import ./rules/arm { Arm }
+import ./rules/factory { Factory }
+import ./rules/floor { Point }
+import ./rules/kinds { Kind }
+import ./rules/world { World }
+import ./stage
+
+pub const window = vec2(900, 640)
+pub const canvas = css("canvas")
+
+// A tab, and what its camera should be showing.
+pub data Viewer { tab: BrowserTab, framing: Framing = camera.opening }
+
+pub fn open_paused() -> Viewer {
+  tab = open_blank_tab()
+  tab.add_gpu()
+  tab.set_reduced_motion(true)
+  tab.resize(900, 640)
+  tab.visit("/")
+  tab.set_frame_rate(10)
+  viewer = Viewer { tab }
+  viewer.draw()
+  viewer
+}
+
+pub fn opening_world() -> World {
+  var world = World(1)
+  world.run(stage.opening_ticks)
+  world
+}
+
+// Drawing is slow, so it's off except when a test is about to look.
+pub fn Viewer.draw(self) {
+  @tab.set_gpu_drawing(true)
+  wait(200ms)
+  @tab.set_gpu_drawing(false)
+}
+
+pub fn Viewer.pixel_of(self, place: Point) -> Vec2 {
+  (vec(place) - @framing.middle) * @framing.scale(window) + window / 2
+}
+
+pub fn Viewer.point_at(self, place: Point) {
+  @tab.point_at(canvas, F64(@pixel_of(place).x), F64(@pixel_of(place).y))
+}
+
+// Drags a place to the middle of the window, and zooms in as far as it goes.
+pub fn Viewer.zoom_in_on(edit self, place: Point) {
+  while (window / 2 - @pixel_of(place)).length() > 1 {
+    @drag_by((window / 2 - @pixel_of(place)).map(part => shading.clamp(part, -200, 200).round()))
+  }
+
+  for _ in 0..12 { @tab.scroll_by(canvas, 0.0, -900.0) }
+  @framing = @framing.moved_by(Motion { x: 450, y: 320, scale: 1000 }, window)
+  @draw()
+}
+
+// It goes by way of a far point, so that a short drag isn't taken for a tap.
+pub fn Viewer.drag_by(edit self, pixels: Vec2) {
+  (dx, dy) = (F64(pixels.x), F64(pixels.y))
+  @tab.point_at(canvas, 450, 320)
+  @tab.pointer_down()
+  @tab.point_at(canvas, 480, 320)
+  @tab.point_at(canvas, 450 + dx, 320 + dy)
+  @tab.pointer_up()
+  @framing = @framing.moved_by(Motion { x: 450, y: 320, dx, dy }, window)
+}
+
+// Whether no hand, and no carton in flight, is near enough to hide a carton here or to shade it.
+pub fn is_in_the_clear(factory: Factory, place: Point) -> Bool {
+  shot = Shot { camera: camera.opening.camera(window), pixel: 1, now: factory.now, fraction: 0 }
+  factory.arms.all(
+    picker => picker.hand_at(factory.now) == Arm(picker.base).hand_at(0)
+      or not picker.hand_at(factory.now).is_within(700, place)
+  )
+    and factory.display.filter_map(tile => tile).all(box => {
+      factory.now > box.ride.ends_at() + cartons.flight_ticks
+        or (cartons.middle_of(shot, box.ride, box.tile) - vec(place)).length() > 1500
+    })
+}
+
+pub fn Viewer.shows(self, place: Point) -> Bool {
+  20 < @pixel_of(place).x < window.x - 20 and 20 < @pixel_of(place).y < window.y - 20
+}
+
+pub fn Viewer.color_at(self, place: Point) -> TestColor {
+  @tab.color_at(canvas, F64(@pixel_of(place).x), F64(@pixel_of(place).y))
+}
+
+// Roughly how each kind should look, as a person would name its color.
+table usual_color(kind: Kind) -> (Int, Int, Int) {
+  :dark      => (65, 35, 25)
+  :milk      => (125, 70, 40)
+  :caramel   => (240, 175, 50)
+  :white     => (250, 235, 205)
+  :rose      => (245, 145, 180)
+  :cherry    => (220, 35, 55)
+  :pistachio => (125, 185, 80)
+  :blueberry => (60, 110, 220)
+}
+
+// The kind of chocolate that's drawn at a place, or none if that's bare belt. It goes by the mean
+// of a few points, since any one may be on drizzle or a highlight.
+pub fn Viewer.kind_at(self, place: Point) -> Kind? {
+  samples = [(-16, -6), (13, -9), (-5, 18), (10, 12), (-1, -16)].map(((x, y)) => @color_at(Point {
+    x: place.x + x,
+    y: place.y + y,
+  }))
+
+  kind = try Kind.all.min_by(kind => difference(samples, usual_color(kind)))
+  is_bare = difference(samples, (77, 85, 96)) < difference(samples, usual_color(kind))
+  if is_bare { none } else { kind }
+}
+
+fn difference(samples: [TestColor], color: (Int, Int, Int)) -> Int {
+  samples.sum(seen => seen.r - color.0).abs()
+    + samples.sum(seen => seen.g - color.1).abs()
+    + samples.sum(seen => seen.b - color.2).abs()
+}
+
+pub fn Viewer.figures(self) -> List<Int> {
+  @tab.texts(css(".ledger dd"))
+    .map(text => text.replace(",", "").to_int() else panic("not a number"))
+}
