@@ -54,6 +54,9 @@ h1.panel { padding-inline: 18px; font-size: 22px; font-style: italic; color: var
 .ledger .total + .part::before { content: "="; }
 .ledger .gaps { padding-left: 14px; border-left: 1px solid #d9a64866; color: #5ff; }
 
+.hint { display: flex; flex-basis: 100%; justify-content: center; }
+.hint p { padding: 3px 12px; border: 0; font-size: 13px; text-align: center; }
+
 .notice { position: fixed; inset: 0; width: fit-content; height: fit-content; margin: auto; padding: 20px; }
 
 @media (max-width: 800px) {
@@ -62,6 +65,7 @@ h1.panel { padding-inline: 18px; font-size: 22px; font-style: italic; color: var
   footer.bar { bottom: 6px; }
   h1.panel { padding-block: 2px; font-size: 16px; }
   .panel button { padding-inline: 8px; }
+  .tools svg { display: none; }
   .ledger { gap: 3px; padding-inline: 7px; font-size: 11px; }
   .ledger dt { font-size: 9px; }
   .ledger div::before { margin-right: 3px; }

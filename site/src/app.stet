@@ -1,5 +1,6 @@
 // The page.
 import browser
+import shading { Vec2, vec2 }
 import extra/gestures
 import ./panels
 import ./stage
@@ -12,6 +13,8 @@ view Page() {
       <panels.LedgerPanel/>
     </header>
     <footer class="bar">
+      <div class="hint"><p class="panel" role="status">{stage.tool.hint}</p></div>
+      <panels.ToolPanel/>
       <panels.SpeedPanel/>
     </footer>
     if stage.lacks_gpu {
@@ -20,16 +23,24 @@ view Page() {
   </main>
 }
 
+fn pixel_of(event: PointerEvent) -> Vec2 { vec2(F32(event.x), F32(event.y)) }
+
 view Floor() {
   var pointers = gestures.Pointers()
+
+  fn move(event: PointerEvent) {
+    stage.hover(pixel_of(event))
+    if @pointers.move(event) is some(motion) { stage.move_camera(motion) }
+  }
 
   <canvas
     role="img"
     aria-label="A chocolate factory, where arms pick sweets from belts into boxes that tile a display."
     on.mount={stage.attach(element)}
     on.pointerdown={@pointers.press(event)}
-    on.pointermove={if @pointers.move(event) is some(motion) { stage.move_camera(motion) }}
-    on.pointerup={@pointers.lift(event)}
+    on.pointermove={move(event)}
+    on.pointerup={if @pointers.lift(event) { stage.tap(pixel_of(event)) }}
+    on.pointerleave={stage.hover(none)}
     on.pointercancel={@pointers.cancel(event)}
     on.wheel.prevent={stage.move_camera(gestures.wheel(event, always_zooms: true))}
   ></canvas>

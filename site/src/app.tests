@@ -5,6 +5,8 @@ import ./rules/floor { Point }
 import ./rules/hoppers
 import ./rules/kinds { Kind }
 import ./rules/ledger { Ledger }
+import ./rules/layout
+import ./rules/sockets
 import ./viewer { is_in_the_clear, open_paused, opening_world }
 
 with test_tabs
@@ -16,12 +18,16 @@ test "without WebGPU, the page says what it needs" {
 test "the first screen shows the floor, a line, a hopper, and a picture that's partly made" {
   set_time_limit(3m)
   viewer = open_paused()
-  floor_tile = viewer.color_at(Point { x: 27_000, y: 3000 })
-  expect floor_tile.r < 40 and floor_tile.g > 40 and floor_tile.b > 40
+  expect viewer.is_bare_floor(Point { x: 27_000, y: 3000 })
   line = viewer.color_at(Point { x: carton.line_end_x + 400, y: floor.line_y(1) })
   expect line.r > 190 and line.g > 170 and line.b > 140
   hopper = viewer.color_at(Point { x: hoppers.places[1].x + 330, y: hoppers.places[1].y - 420 })
   expect hopper.r > 100 and hopper.g < 50
+
+  for number in 0..4 {
+    lamp = viewer.color_at(Point { x: carton.line_end_x + 760, y: floor.line_y(number) })
+    expect (lamp.r < 120 and lamp.b > 200) == (number == 2)
+  }
 
   made = viewer.color_at(display.tile_middle(7 * 16 + 7))
   expect made.r > 170 and made.g < 100
@@ -61,8 +67,7 @@ test "an arm shows its chocolate in its hand, and that kind on its lamp" {
   hand = picker.hand_at(factory.now)
   viewer.zoom_in_on(hand.toward(picker.base, 1, 2))
   expect viewer.kind_at(hand) == picker.held() and viewer.kind_at(picker.base) == picker.held()
-  shoulder = viewer.color_at(Point { x: picker.base.x - 85, y: picker.base.y })
-  expect min(shoulder.r, shoulder.b) > 220
+  expect viewer.is_white(Point { x: picker.base.x - 85, y: picker.base.y })
 }
 
 test "a carton on a line shows which of its hollows are filled" {
@@ -151,4 +156,53 @@ test "the same world is drawn again after the GPU is lost" {
   viewer.draw()
   expect viewer.figures() == before
   expect viewer.color_at(display.tile_middle(11 * 16 + 8)).r > 150
+}
+
+test "a tap on a socket puts an arm there, and another takes it away" {
+  set_time_limit(3m)
+  var viewer = open_paused()
+  base = sockets.all[sockets.per_line - 2].base
+  shoulder = Point { x: base.x - 88, y: base.y - 30 }
+  viewer.tab.click("Arms")
+  expect viewer.tab.has_text(css(".hint"), "Tap a socket")
+  viewer.zoom_in_on(base)
+  expect viewer.is_yellow(shoulder)
+
+  viewer.tap(base)
+  viewer.play_for(1s)
+  expect viewer.is_white(shoulder)
+  viewer.tap(base)
+  viewer.play_for(3s)
+  expect viewer.is_yellow(shoulder)
+}
+
+test "a tap on a switch straightens belts that were turning back" {
+  set_time_limit(3m)
+  viewer = open_paused()
+  between_bends = Point { x: layout.switches[7].center().x, y: floor.row_y(1) - 100 }
+  expect viewer.is_bare_floor(between_bends)
+
+  viewer.tab.click("Reroute")
+  viewer.tap(between_bends)
+  viewer.play_for(1s)
+  expect not viewer.is_bare_floor(between_bends)
+}
+
+test "a tap on a belt turns its arrows around, and its chocolates go back the way they came" {
+  set_time_limit(3m)
+  factory = opening_world().factory
+  var viewer = open_paused()
+  viewer.tab.click("Reverse")
+  viewer.zoom_in_on(Point { x: 19_200, y: -150 })
+  expect viewer.is_yellow(Point { x: 19_400, y: 0 })
+
+  viewer.tap(Point { x: 19_200, y: -150 })
+  viewer.play_for(1s)
+  expect viewer.is_white(Point { x: 19_000, y: 0 })
+  viewer.tab.click("Look")
+  viewer.draw()
+  for pocket, held in factory.pockets {
+    place = factory.track.place_of(pocket, factory.now - 60)
+    if place.y < -100 and viewer.shows(place) { expect viewer.kind_at(place) == held }
+  }
 }

@@ -1,6 +1,7 @@
 // The panels that float over the picture.
 import icons { Icon }
 import ./stage { Speed }
+import ./tools { Tool }
 
 pub view LedgerPanel() {
   <dl class="panel ledger" aria-label="Where the chocolates are">
@@ -16,6 +17,22 @@ pub view LedgerPanel() {
 
 view Figure(label: Str, count: Int, ...div) {
   <div ...><dt>{label}</dt><dd>{count.with_commas()}</dd></div>
+}
+
+pub view ToolPanel() {
+  <div class="panel tools" role="group" aria-label="Tools">
+    for tool in Tool.all {
+      <button class="ghost" aria-pressed={stage.tool == tool} on.click={stage.choose_tool(tool)}>
+        match tool {
+          :look => <Icon name={icons.eye}/>
+          :arms => <Icon name={icons.drafting_compass}/>
+          :reverse => <Icon name={icons.arrow_left_right}/>
+          :reroute => <Icon name={icons.shuffle}/>
+        }
+        {tool.label}
+      </button>
+    }
+  </div>
 }
 
 pub view SpeedPanel() {

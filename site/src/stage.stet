@@ -2,13 +2,15 @@
 import browser
 import gpu
 import graphics { Texture }
-import shading { vec2 }
+import shading { Vec2, vec2 }
 import extra/gestures { Motion }
 import ./camera { Framing }
 import ./draw/atlas
 import ./draw/scene
 import ./draw/shot { Shot }
-import ./rules/floor
+import ./draw/marks
+import ./tools { Target, Tool }
+import ./rules/floor { Point }
 import ./rules/ledger { Ledger }
 import ./rules/world { World }
 
@@ -30,6 +32,9 @@ pub var lacks_gpu = false
 pub var is_paused = Window.matches_media("(prefers-reduced-motion: reduce)")
 pub var speed = Speed.normal
 pub var ledger = Ledger {}
+pub var tool = Tool.look
+var pointer: Vec2? = none
+var taps: List<(Tool, Point)> = []
 var window = vec2(1280, 800)
 var framing = camera.opening
 
@@ -38,6 +43,12 @@ pub fn attach(canvas: HTMLCanvasElement) { @screen = canvas }
 pub fn toggle_pause() { @is_paused = not @is_paused }
 
 pub fn set_speed(chosen: Speed) { (@speed, @is_paused) = (chosen, false) }
+
+pub fn choose_tool(chosen: Tool) { @tool = chosen }
+
+pub fn hover(pixel: Vec2?) { @pointer = pixel }
+
+pub fn tap(pixel: Vec2) { @taps.push((@tool, place_under(pixel))) }
 
 pub fn move_camera(motion: Motion) { @framing = @framing.moved_by(motion, @window) }
 
@@ -55,34 +66,51 @@ task find_gpu {
   }
 }
 
-// The world has nothing on the GPU, so it just waits while that's away.
+// The world has nothing on the GPU, so it just waits while that's away. It's too large to be a var,
+// whose every change can be undone, so handlers leave what they want of it in `taps`.
 task play {
   run while @screen is some(canvas)
 
   var world = World(1)
   world.run(opening_ticks)
   @ledger = Ledger.of(world.factory)
-  var last_frame = await Window.next_frame(), unspent_ticks = 0.0
+  var last_frame = await Window.next_frame(), counted_at = last_frame, unspent_ticks = 0.0
   loop {
     now = await Window.next_frame()
 
     // A hidden tab gets no frames, so the gap is limited.
     seconds = min(now - last_frame, 100.0) / 1000.0
-    if (now / ms_between_counts).floor() > (last_frame / ms_between_counts).floor() {
-      @ledger = Ledger.of(world.factory)
-    }
-
     last_frame = now
     texture = @sweets else continue
 
+    use_tools(edit world)
     if not @is_paused {
       unspent_ticks += seconds * @speed.rate * F64(floor.ticks_per_second)
     }
 
     world.run(unspent_ticks.floor().to_int_clamped())
     unspent_ticks -= unspent_ticks.floor()
-    scene.draw(canvas, next_shot(canvas, world, F32(unspent_ticks)), world, texture)
+    if now - counted_at >= ms_between_counts {
+      (@ledger, counted_at) = (Ledger.of(world.factory), now)
+    }
+
+    shot = next_shot(canvas, world, F32(unspent_ticks))
+    scene.draw(canvas, shot, world, texture, marks.for_tool(shot, world, @tool, hovered(world)))
   }
+}
+
+fn use_tools(edit world: World) {
+  if @taps.is_empty() { return }
+  for (used, place) in replace(edit @taps, []) {
+    if used.target_at(world, place) is some(target) { target.tap(edit world) }
+  }
+}
+
+fn hovered(world: World) -> Target? { @tool.target_at(world, place_under(try @pointer)) }
+
+fn place_under(pixel: Vec2) -> Point {
+  place = @framing.place_under(pixel, @window)
+  Point { x: place.x.to_int_clamped(), y: place.y.to_int_clamped() }
 }
 
 fn next_shot(canvas: HTMLCanvasElement, world: World, fraction: F32) -> Shot {

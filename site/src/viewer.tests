@@ -130,3 +130,32 @@ pub fn Viewer.figures(self) -> List<Int> {
   @tab.texts(css(".ledger dd"))
     .map(text => text.replace(",", "").to_int() else panic("not a number"))
 }
+
+pub fn Viewer.tap(self, place: Point) {
+  @point_at(place)
+  @tab.pointer_down()
+  @tab.pointer_up()
+}
+
+// Lets the world run for a while, and then pauses it and draws it.
+pub fn Viewer.play_for(self, time: Duration, speed: Str = "1×") {
+  @tab.click(speed)
+  wait(time)
+  @tab.click("Pause")
+  @draw()
+}
+
+pub fn Viewer.is_bare_floor(self, place: Point) -> Bool {
+  color = @color_at(place)
+  color.r < 35 and 30 < color.g < 90 and (color.b - color.g).abs() < 12
+}
+
+pub fn Viewer.is_white(self, place: Point) -> Bool {
+  color = @color_at(place)
+  min(color.r, min(color.g, color.b)) > 215
+}
+
+pub fn Viewer.is_yellow(self, place: Point) -> Bool {
+  color = @color_at(place)
+  color.r > 225 and color.g > 185 and color.b < 110
+}

@@ -4,6 +4,8 @@ import math { tau }
 import shading { Vec2, direction, srgb, vec2 }
 import ../rules/carton
 import ../rules/display
+import ../rules/factory { Factory }
+import ../rules/ledger
 import ../rules/floor { Line }
 import ../rules/hoppers
 import ../rules/kinds { Kind, kind_count }
@@ -17,9 +19,13 @@ const velvet = srgb(0x1c0f12)
 const cleat_gap = F32(carton.speed * carton.ticks_between_cartons * floor.line_count)
 
 // The parts that cartons rest on.
-pub fn below_cartons(shot: Shot) -> List<Part> {
+pub fn below_cartons(shot: Shot, factory: Factory) -> List<Part> {
   var all = List<Part>()
   for line in 0..floor.line_count { add_line(edit all, shot, line) }
+  for line, is_failing in ledger.lines_leaving_gaps(factory) {
+    add_lamp(edit all, shot, line, is_failing)
+  }
+
   for panel in 0..display.panel_count { add_frame(edit all, vec(display.panel_middle(panel))) }
   all
 }
@@ -50,6 +56,18 @@ fn add_line(edit all: List<Part>, shot: Shot, line: Line) {
     x = start.x + (F32(k) + beat_of(shot, line)) * cleat_gap - F32(carton.width / 2 + 24)
     all.push(rod(vec2(x, y - 240), vec2(x, y + 240), 22, plum))
   }
+}
+
+fn add_lamp(edit all: List<Part>, shot: Shot, line: Line, is_lit: Bool) {
+  middle = vec2(F32(carton.line_end_x) + 760, F32(floor.line_y(line)))
+  mount = disc(middle, 200, brass, bevel: 60)
+  all.extend([mount.shadow(120), mount])
+  if is_lit {
+    pulse = 0.4 + shading.sin(shot.cycle(70) * tau) * 0.2
+    all.push(disc(middle, 260, shapes.gap_color).glow(260, pulse))
+  }
+
+  all.push(disc(middle, 140, if is_lit { shapes.gap_color } else { iron }, bevel: 130))
 }
 
 fn add_frame(edit all: List<Part>, middle: Vec2) {

@@ -11,16 +11,23 @@ import ./machines
 import ./parts
 import ./shot { Shot }
 
-pub fn draw(canvas: HTMLCanvasElement, shot: Shot, world: World, sweets: Texture) {
+pub fn draw(
+  canvas: HTMLCanvasElement,
+  shot: Shot,
+  world: World,
+  sweets: Texture,
+  marks: [parts.Part],
+) {
   pixel_width = shot.pixel
   Frame.new(canvas).render_to_screen(black, (edit pass) => {
     pass.camera = shot.camera
     pass.fill(pixel => ground.color_at(pixel.position_2d(), pixel_width))
     belts.draw(edit pass, shot, world.factory, sweets)
-    parts.draw(edit pass, shot, machines.below_cartons(shot))
+    parts.draw(edit pass, shot, machines.below_cartons(shot, world.factory))
     cartons.draw_at_rest(edit pass, shot, world, sweets)
     parts.draw(edit pass, shot, machines.above_cartons(shot))
     arms.draw(edit pass, shot, world, sweets)
     cartons.draw_in_flight(edit pass, shot, world, sweets)
+    parts.draw(edit pass, shot, marks)
   })
 }

@@ -36,8 +36,6 @@ pub fn Crew.set_staffed(edit self, id: SocketId, is_staffed: Bool, now: Tick) {
   if @posts[id].is_staffed != is_staffed { @posts[id] = Post { is_staffed, changed_at: now } }
 }
 
-pub fn Crew.arm_count(self) -> Int { @posts.count(post => post.is_staffed) }
-
 pub fn Crew.assign(self, edit factory: Factory) {
   for id, post in @posts {
     if not post.is_staffed or factory.now < post.changed_at + settling_ticks { continue }

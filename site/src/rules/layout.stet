@@ -7,6 +7,7 @@ import ./floor { Point, row_count, row_gap, row_y }
 
 pub const run_length = 2400
 pub const gap_length = 4800
+pub const switch_half_height = row_gap / 2 + floor.belt_half_width + 200
 const gap_count = 3
 pub const row_length = run_length + gap_count * (gap_length + run_length)
 
@@ -41,6 +42,11 @@ fn staggered_switches() -> List<Switch> {
 
 pub fn Switch.center(self) -> Point {
   Point { x: gap_x(@gap) + gap_length / 2, y: row_y(@row) + row_gap / 2 }
+}
+
+pub fn Switch.covers(self, place: Point) -> Bool {
+  (place.x - @center().x).abs() <= gap_length / 2
+    and (place.y - @center().y).abs() <= switch_half_height
 }
 
 fn gap_x(gap: Int) -> Int { run_length + gap * (gap_length + run_length) }

@@ -1,6 +1,7 @@
 // The figures that the page shows. Each is counted afresh, and none is worked out from the others.
 import ./carton { Carton }
 import ./factory { Factory }
+import ./floor
 
 pub data Ledger {
   made: Int = 0,
@@ -26,4 +27,16 @@ pub fn Ledger.of(factory: Factory) -> Ledger {
 
 fn chocolates_in(place: Carton?) -> Int {
   if place is some(box) { carton.hollow_count - box.gap_count() } else { 0 }
+}
+
+// For each line, whether a carton has come off it with a gap in the last ten seconds.
+pub fn lines_leaving_gaps(factory: Factory) -> [Bool; floor.line_count] {
+  var is_failing = [false; floor.line_count]
+  for place in factory.display {
+    box = place else continue
+    is_recent = factory.now - box.ride.ends_at() < 10 * floor.ticks_per_second
+    if is_recent and box.gap_count() > 0 { is_failing[box.ride.line] = true }
+  }
+
+  is_failing
 }

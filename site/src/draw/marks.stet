@@ -1,0 +1,68 @@
+// Marks on what the chosen tool can act on, with the one under the pointer picked out.
+import shading { Rgb, Vec2, srgb, vec2, white }
+import ../rules/layout
+import ../rules/sockets
+import ../rules/world { World }
+import ../tools { Target, Tool }
+import ./parts { Part, disc, rod, slab }
+import ./shapes { iron }
+import ./shot { Shot, vec }
+
+const picked_color = srgb(0xffd23c)
+
+pub fn for_tool(shot: Shot, world: World, tool: Tool, target: Target?) -> List<Part> {
+  var all = List<Part>()
+  match tool {
+    :look => {}
+    :arms => mark_sockets(edit all, shot, world, target)
+    :reverse => mark_directions(edit all, world, target)
+    :reroute => mark_switches(edit all, shot, target)
+  }
+
+  all
+}
+
+fn line_width(shot: Shot) -> F32 { max(shot.pixel * 2.5, 30) }
+
+fn mark_sockets(edit all: List<Part>, shot: Shot, world: World, target: Target?) {
+  for id, socket in sockets.all {
+    if not world.crew.posts[id].is_staffed { add_plus(edit all, vec(socket.base)) }
+    if target == :socket(id) {
+      all.push(disc(vec(socket.base), 260, picked_color).outlined(line_width(shot)))
+    }
+  }
+}
+
+fn add_plus(edit all: List<Part>, middle: Vec2) {
+  all.push(disc(middle, 150, picked_color))
+  for way in [vec2(70, 0), vec2(0, 70)] { all.push(rod(middle - way, middle + way, 22, iron)) }
+}
+
+fn mark_directions(edit all: List<Part>, world: World, target: Target?) {
+  for ring, stops in world.factory.track.loops {
+    color = if target is some(:belt(spot)) and spot.ring == ring { picked_color } else { white }
+    for index in 0..stops.size by 20 {
+      across = vec(stops[index].pose.across).normalize_or_zero()
+      add_arrow(edit all, vec(stops[index].pose.middle), across, color)
+    }
+  }
+}
+
+// `right` is to the right of the way that the arrow points.
+fn add_arrow(edit all: List<Part>, middle: Vec2, right: Vec2, color: Rgb) {
+  ahead = right.perpendicular() * -140
+  barbs =
+    [F32(-300), 300].map(side => rod(middle + ahead, middle - ahead + right * side, 70, color))
+  all.extend(barbs.map(barb => barb.shadow(70, opacity: 0.9)))
+  all.extend(barbs)
+}
+
+fn mark_switches(edit all: List<Part>, shot: Shot, target: Target?) {
+  half_size = vec2(F32(layout.gap_length / 2), F32(layout.switch_half_height))
+  for index, switch in layout.switches {
+    is_picked = target == :switch(index)
+    area = slab(vec(switch.center()), half_size, 700, if is_picked { picked_color } else { white })
+    all.push(area.glow(10, if is_picked { 0.1 } else { 0.03 }))
+    all.push(area.outlined(line_width(shot)))
+  }
+}

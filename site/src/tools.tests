@@ -1,0 +1,17 @@
+test "each tool finds the nearest thing of its own sort, and nothing out on the bare floor" {
+  world = World(1)
+  place = Point { x: 4500, y: 3500 }
+  expect Tool.arms.target_at(world, place) == :socket(38 + 6)
+  expect Tool.reroute.target_at(world, place) == :switch(0)
+  expect Tool.reverse.target_at(world, Point { x: 60, y: -500 }) == :belt(Spot { ring: 0, stop: 0 })
+  expect Tool.all.all(tool => tool.target_at(world, Point { x: 5000, y: -3000 }) is none)
+}
+
+test "a tap on a socket adds an arm, and another takes it away" {
+  var world = World(1)
+  id = world.crew.posts.find_where(post => not post.is_staffed) else panic("no free socket")
+  Target.socket(id).tap(edit world)
+  expect world.crew.posts[id].is_staffed
+  Target.socket(id).tap(edit world)
+  expect not world.crew.posts[id].is_staffed
+}
