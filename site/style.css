@@ -54,6 +54,8 @@ h1.panel { padding-inline: 18px; font-size: 22px; font-style: italic; color: var
 .ledger .total + .part::before { content: "="; }
 .ledger .gaps { padding-left: 14px; border-left: 1px solid #d9a64866; color: #5ff; }
 
+.swatch { flex: none; width: 19px; aspect-ratio: 1; border-radius: 50%; background: currentColor; box-shadow: 0 0 0 1px #21120f, 0 0 0 2px #fff3; }
+
 .hint { display: flex; flex-basis: 100%; justify-content: center; }
 .hint p { padding: 3px 12px; border: 0; font-size: 13px; text-align: center; }
 
@@ -65,6 +67,7 @@ h1.panel { padding-inline: 18px; font-size: 22px; font-style: italic; color: var
   footer.bar { bottom: 6px; }
   h1.panel { padding-block: 2px; font-size: 16px; }
   .panel button { padding-inline: 8px; }
+  .brushes button { width: 28px; min-width: 0; padding: 0; }
   .tools svg { display: none; }
   .ledger { gap: 3px; padding-inline: 7px; font-size: 11px; }
   .ledger dt { font-size: 9px; }

@@ -2,6 +2,7 @@
 import browser
 import shading { Vec2, vec2 }
 import extra/gestures
+import widgets/tooltips
 import ./panels
 import ./stage
 
@@ -15,8 +16,10 @@ view Page() {
     <footer class="bar">
       <div class="hint"><p class="panel" role="status">{stage.tool.hint}</p></div>
       <panels.ToolPanel/>
+      if stage.tool == :paint { <panels.BrushPanel/> }
       <panels.SpeedPanel/>
     </footer>
+    <tooltips.Tooltips/>
     if stage.lacks_gpu {
       <p class="panel notice" role="alert">"This page needs a browser with WebGPU."</p>
     }
@@ -28,16 +31,22 @@ fn pixel_of(event: PointerEvent) -> Vec2 { vec2(F32(event.x), F32(event.y)) }
 view Floor() {
   var pointers = gestures.Pointers()
 
+  fn press(event: PointerEvent) {
+    if event.button != 0 { return }
+    @pointers.press(event)
+    stage.press(pixel_of(event))
+  }
+
   fn move(event: PointerEvent) {
     stage.hover(pixel_of(event))
-    if @pointers.move(event) is some(motion) { stage.move_camera(motion) }
+    if @pointers.move(event) is some(motion) { stage.drag(motion) }
   }
 
   <canvas
     role="img"
     aria-label="A chocolate factory, where arms pick sweets from belts into boxes that tile a display."
     on.mount={stage.attach(element)}
-    on.pointerdown={@pointers.press(event)}
+    on.pointerdown={press(event)}
     on.pointermove={move(event)}
     on.pointerup={if @pointers.lift(event) { stage.tap(pixel_of(event)) }}
     on.pointerleave={stage.hover(none)}

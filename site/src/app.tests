@@ -206,3 +206,22 @@ test "a tap on a belt turns its arrows around, and its chocolates go back the wa
     if place.y < -100 and viewer.shows(place) { expect viewer.kind_at(place) == held }
   }
 }
+
+test "a drag on the display leaves paint of the chosen kind, which can be wiped off" {
+  set_time_limit(3m)
+  var viewer = open_paused()
+  (start, end) = (display.place_of(17, 10), display.place_of(17, 14))
+  (on_stroke, off_stroke) = (display.place_of(17, 12), display.place_of(17, 7))
+  viewer.zoom_in_on(on_stroke)
+  (was_on, was_off) = (viewer.color_at(on_stroke), viewer.color_at(off_stroke))
+
+  viewer.tab.click("Paint")
+  viewer.tab.click("Rose cream")
+  viewer.tab.click("Fine brush")
+  viewer.stroke(start, end)
+  expect viewer.kind_at(on_stroke) == :rose and viewer.color_at(off_stroke) == was_off
+
+  viewer.tab.click("Wipe paint off")
+  viewer.stroke(start, end)
+  expect viewer.color_at(on_stroke) == was_on
+}

@@ -1,7 +1,8 @@
 // The panels that float over the picture.
 import icons { Icon }
+import ./rules/kinds { Kind }
 import ./stage { Speed }
-import ./tools { Tool }
+import ./tools { Brush, BrushSize, Tool }
 
 pub view LedgerPanel() {
   <dl class="panel ledger" aria-label="Where the chocolates are">
@@ -28,11 +29,36 @@ pub view ToolPanel() {
           :arms => <Icon name={icons.drafting_compass}/>
           :reverse => <Icon name={icons.arrow_left_right}/>
           :reroute => <Icon name={icons.shuffle}/>
+          :paint => <Icon name={icons.paintbrush}/>
         }
         {tool.label}
       </button>
     }
   </div>
+}
+
+pub view BrushPanel() {
+  <div class="panel brushes" role="group" aria-label="Brush">
+    for kind in Kind.all {
+      <BrushButton label={kind.label} brush={Brush { ..stage.brush, kind }}>
+        <span class="swatch" style.background-color="rgb({kind.color >> 16} {(kind.color >> 8) & 255} {kind.color & 255})"></span>
+      </BrushButton>
+    }
+    <BrushButton label="Wipe paint off" brush={Brush { ..stage.brush, kind: none }}>
+      <Icon name={icons.eraser}/>
+    </BrushButton>
+    for size in BrushSize.all {
+      <BrushButton label={size.label} brush={Brush { ..stage.brush, size }}>
+        <span class="swatch" style.width="{5 + Int(size) * 5}px"></span>
+      </BrushButton>
+    }
+  </div>
+}
+
+view BrushButton(label: Str, brush: Brush, children: view()) {
+  <button class="ghost icon" aria-label={label} data-tip={label} aria-pressed={stage.brush == brush} on.click={stage.choose_brush(brush)}>
+    children()
+  </button>
 }
 
 pub view SpeedPanel() {

@@ -9,7 +9,8 @@ import ./draw/atlas
 import ./draw/scene
 import ./draw/shot { Shot }
 import ./draw/marks
-import ./tools { Target, Tool }
+import ./tools { Brush, Target, Tool, Touch }
+import ./rules/display
 import ./rules/floor { Point }
 import ./rules/ledger { Ledger }
 import ./rules/world { World }
@@ -33,8 +34,10 @@ pub var is_paused = Window.matches_media("(prefers-reduced-motion: reduce)")
 pub var speed = Speed.normal
 pub var ledger = Ledger {}
 pub var tool = Tool.look
+pub var brush = Brush {}
 var pointer: Vec2? = none
-var taps: List<(Tool, Point)> = []
+var touches: List<Touch> = []
+var is_painting = false
 var window = vec2(1280, 800)
 var framing = camera.opening
 
@@ -46,9 +49,25 @@ pub fn set_speed(chosen: Speed) { (@speed, @is_paused) = (chosen, false) }
 
 pub fn choose_tool(chosen: Tool) { @tool = chosen }
 
+pub fn choose_brush(chosen: Brush) { @brush = chosen }
+
 pub fn hover(pixel: Vec2?) { @pointer = pixel }
 
-pub fn tap(pixel: Vec2) { @taps.push((@tool, place_under(pixel))) }
+pub fn tap(pixel: Vec2) { @touches.push(:tap(@tool, place_under(pixel))) }
+
+// A drag paints if it starts on the display with a brush in hand. Otherwise it moves the camera.
+pub fn press(pixel: Vec2) { @is_painting = @tool == :paint and display.covers(place_under(pixel)) }
+
+pub fn drag(motion: Motion) {
+  if @is_painting and motion.pointer_count == 1 {
+    to = vec2(F32(motion.x), F32(motion.y))
+    @touches.push(:stroke(place_under(to - vec2(F32(motion.dx), F32(motion.dy))), place_under(to)))
+  } else {
+    // The last finger of a pinch shouldn't leave a smear.
+    @is_painting = false
+    move_camera(motion)
+  }
+}
 
 pub fn move_camera(motion: Motion) { @framing = @framing.moved_by(motion, @window) }
 
@@ -67,7 +86,7 @@ task find_gpu {
 }
 
 // The world has nothing on the GPU, so it just waits while that's away. It's too large to be a var,
-// whose every change can be undone, so handlers leave what they want of it in `taps`.
+// whose every change can be undone, so handlers leave what they want of it in `touches`.
 task play {
   run while @screen is some(canvas)
 
@@ -95,15 +114,13 @@ task play {
     }
 
     shot = next_shot(canvas, world, F32(unspent_ticks))
-    scene.draw(canvas, shot, world, texture, marks.for_tool(shot, world, @tool, hovered(world)))
+    scene.draw(canvas, shot, world, texture, marks.for_tool(shot, world, @tool, @brush, hovered(world)))
   }
 }
 
 fn use_tools(edit world: World) {
-  if @taps.is_empty() { return }
-  for (used, place) in replace(edit @taps, []) {
-    if used.target_at(world, place) is some(target) { target.tap(edit world) }
-  }
+  if @touches.is_empty() { return }
+  for touch in replace(edit @touches, []) { touch.apply(edit world, @brush) }
 }
 
 fn hovered(world: World) -> Target? { @tool.target_at(world, place_under(try @pointer)) }

@@ -1,4 +1,6 @@
 // The viewer's tools, and what each one would act on at a place.
+import ./rules/display
+import ./rules/kinds { Kind }
 import ./rules/floor { Point }
 import ./rules/layout
 import ./rules/sockets { SocketId }
@@ -10,9 +12,28 @@ pub table Tool | label: Str | hint: Str {
   arms         | "Arms"     | "Tap a socket to add or remove an arm. A blue lamp marks a line that leaves gaps."
   reverse      | "Reverse"  | "Tap a belt to run its whole loop the other way."
   reroute      | "Reroute"  | "Tap a switch to make its belts cross, turn back or run straight."
+  paint        | "Paint"    | "Paint on the display. Boxes with pink rims will rush your order down the lines."
 }
 
-pub type Target = socket(SocketId) | belt(Spot) | switch(Size)
+pub table BrushSize | label: Str     | radius: Int {
+  fine              | "Fine brush"   | 90
+  medium            | "Medium brush" | 300
+  broad             | "Broad brush"  | 800
+}
+
+// A brush with no kind wipes paint off.
+pub data Brush { kind: Kind? = Kind.white, size: BrushSize = :medium }
+
+// A pointer can move a long way between events, so this dabs all along the way.
+pub fn Brush.stroke(self, edit world: World, from: Point, to: Point) {
+  dabs = from.distance_squared(to).isqrt() * 2 / @size.radius + 1
+  for dab in 1..=dabs { world.paint(from.toward(to, dab, dabs), @size.radius, @kind) }
+}
+
+pub type Target = socket(SocketId) | belt(Spot) | switch(Size) | picture(Point)
+
+// Something that the viewer has done to the world.
+pub type Touch = tap(Tool, Point) | stroke(from: Point, to: Point)
 
 pub fn Tool.target_at(self, world: World, place: Point) -> Target? {
   match self {
@@ -20,13 +41,24 @@ pub fn Tool.target_at(self, world: World, place: Point) -> Target? {
     :arms => :socket(try sockets.nearest(place))
     :reverse => :belt(try world.factory.track.nearest_spot(place, floor.belt_half_width + 200))
     :reroute => :switch(try layout.switches.find_where(switch => switch.covers(place)))
+    :paint => if display.covers(place) { :picture(place) } else { none }
   }
 }
 
-pub fn Target.tap(self, edit world: World) {
+pub fn Touch.apply(self, edit world: World, brush: Brush) {
+  match self {
+    :tap(tool, place) => if tool.target_at(world, place) is some(target) {
+      target.tap(edit world, brush)
+    }
+    :stroke(from, to) => brush.stroke(edit world, from, to)
+  }
+}
+
+fn Target.tap(self, edit world: World, brush: Brush) {
   match self {
     :socket(id) => world.set_arm(id, not world.crew.posts[id].is_staffed)
     :belt(spot) => world.reverse_loop(spot)
     :switch(index) => world.throw_switch(index)
+    :picture(place) => brush.stroke(edit world, place, place)
   }
 }

@@ -10,8 +10,19 @@ test "each tool finds the nearest thing of its own sort, and nothing out on the 
 test "a tap on a socket adds an arm, and another takes it away" {
   var world = World(1)
   id = world.crew.posts.find_where(post => not post.is_staffed) else panic("no free socket")
-  Target.socket(id).tap(edit world)
+  Target.socket(id).tap(edit world, Brush {})
   expect world.crew.posts[id].is_staffed
-  Target.socket(id).tap(edit world)
+  Target.socket(id).tap(edit world, Brush {})
   expect not world.crew.posts[id].is_staffed
+}
+
+test "a quick stroke of the fine brush leaves one unbroken row of paint" {
+  var world = World(1)
+  brush = Brush { kind: :dark, size: :fine }
+  Touch.stroke(display.tile_middle(0), display.tile_middle(15)).apply(edit world, brush)
+  for tile in 1..15 {
+    for hollow, cell in world.orders.cells_of(tile) {
+      expect (cell.paint == :dark) == (10 <= hollow < 15)
+    }
+  }
 }

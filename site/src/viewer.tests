@@ -137,6 +137,14 @@ pub fn Viewer.tap(self, place: Point) {
   @tab.pointer_up()
 }
 
+pub fn Viewer.stroke(self, from: Point, to: Point) {
+  @point_at(from)
+  @tab.pointer_down()
+  @point_at(to)
+  @tab.pointer_up()
+  @draw()
+}
+
 // Lets the world run for a while, and then pauses it and draws it.
 pub fn Viewer.play_for(self, time: Duration, speed: Str = "1×") {
   @tab.click(speed)

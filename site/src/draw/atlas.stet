@@ -15,8 +15,9 @@ const edge: F32 = 2.0 / 128.0
 // Loose chocolates lie at this many angles, of which the first is upright.
 pub const angle_count = 5
 
-// A gap is a hollow that was still empty at the end of its line. A sketch is of one that's to come.
-pub type Look = empty | filled | gap | sketch
+// A gap is a hollow that was still empty at the end of its line. A sketch is of one that's to come,
+// and a dab is the viewer's paint, where its chocolate hasn't yet arrived.
+pub type Look = empty | filled | gap | sketch | dab
 
 const row_count = angle_count + Look.all.size
 const tray_color = shading.srgb(0x24130f)
@@ -73,6 +74,7 @@ fn hollow_color(kind: Kind, look: Look, at: Vec2, sweet: Rgba) -> Rgb {
   match look {
     :filled => tray_color.mix(color * pleats, paper) * (1 - sweet.a) + sweet.rgb()
     :sketch => tray_color.mix(color * 0.16, coverage(from_mold + 0.1, edge)) * 0.8
+    :dab => tray_color.mix(color * 0.85 + 0.012, coverage(at.length() - 0.8, edge))
     :gap => tray_color.mix(shapes.gap_color, smoothstep(0.42, 0.04, from_mold.abs()).powi(2))
     :empty => {
       lip = tray_color.mix(color * 0.55 + 0.015, coverage(from_mold - 0.02, edge))

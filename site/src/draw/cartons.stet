@@ -5,6 +5,7 @@ import math { pi }
 import shading { Quad, Rgb, Rgba, Vec2, black, fract, sin, smoothstep, srgb, vec2 }
 import ../rules/carton { Carton, Ride, Tile, hollow_count, hollows_across }
 import ../rules/display
+import ../rules/orders
 import ../rules/world { World }
 import ./atlas { Cell, Look }
 import ./shapes { brass, coverage, over, rounded_box, shadow_way }
@@ -41,6 +42,8 @@ pub fn draw_at_rest(edit pass: RenderPass, shot: Shot, world: World, sweets: Tex
     } else {
       batch.add_sketch(middle, world, tile)
     }
+
+    batch.dab_latest(world.orders.cells_of(tile))
   }
 
   batch.draw(edit pass, shot, sweets)
@@ -89,6 +92,17 @@ fn Batch.add(edit self, seen: CartonView, box: Carton, unfilled: Look) {
 fn Batch.add_sketch(edit self, middle: Vec2, world: World, tile: Tile) {
   @views.push(CartonView { middle, rim: brass * 0.02 })
   for cell in world.orders.cells_of(tile) { @cells.push(atlas.hollow(cell.wanted(), :sketch)) }
+}
+
+// Puts paint on the tile that was just added, except where it has already been made to that order.
+fn Batch.dab_latest(edit self, design: [orders.Cell]) {
+  for hollow, cell in design {
+    kind = cell.paint else continue
+    edit shown = @cells[@cells.size - hollow_count + hollow]
+    if shown != atlas.hollow(kind, :filled) and shown != atlas.hollow(kind, :gap) {
+      shown = atlas.hollow(kind, :dab)
+    }
+  }
 }
 
 fn Batch.draw(self, edit pass: RenderPass, shot: Shot, sweets: Texture) {

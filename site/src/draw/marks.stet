@@ -3,20 +3,22 @@ import shading { Rgb, Vec2, srgb, vec2, white }
 import ../rules/layout
 import ../rules/sockets
 import ../rules/world { World }
-import ../tools { Target, Tool }
+import ../tools { Brush, Target, Tool }
 import ./parts { Part, disc, rod, slab }
 import ./shapes { iron }
 import ./shot { Shot, vec }
+import ./sweets
 
 const picked_color = srgb(0xffd23c)
 
-pub fn for_tool(shot: Shot, world: World, tool: Tool, target: Target?) -> List<Part> {
+pub fn for_tool(shot: Shot, world: World, tool: Tool, brush: Brush, target: Target?) -> List<Part> {
   var all = List<Part>()
   match tool {
     :look => {}
     :arms => mark_sockets(edit all, shot, world, target)
     :reverse => mark_directions(edit all, world, target)
     :reroute => mark_switches(edit all, shot, target)
+    :paint => if target is some(:picture(place)) { mark_brush(edit all, shot, brush, vec(place)) }
   }
 
   all
@@ -65,4 +67,10 @@ fn mark_switches(edit all: List<Part>, shot: Shot, target: Target?) {
     all.push(area.glow(10, if is_picked { 0.1 } else { 0.03 }))
     all.push(area.outlined(line_width(shot)))
   }
+}
+
+fn mark_brush(edit all: List<Part>, shot: Shot, brush: Brush, middle: Vec2) {
+  radius = F32(brush.size.radius)
+  all.push(disc(middle, radius, white).outlined(shot.pixel * 5))
+  all.push(disc(middle, radius, brush.kind.map(sweets.color_of) else iron).outlined(shot.pixel * 3))
 }

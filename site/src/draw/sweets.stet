@@ -6,18 +6,7 @@ import shading {
 import ../rules/kinds { Kind }
 import ./shapes { lit, rounded_box }
 
-table hex_of(kind: Kind) -> u32 {
-  :dark      => 0x3f2016
-  :milk      => 0x99582f
-  :caramel   => 0xf2ae2e
-  :white     => 0xfff0d2
-  :rose      => 0xf78fb3
-  :cherry    => 0xdb1f35
-  :pistachio => 0x84c254
-  :blueberry => 0x3b6fdc
-}
-
-const colors: [Rgb] = Kind.all.map(kind => srgb(hex_of(kind)))
+const colors: [Rgb] = Kind.all.map(kind => srgb(kind.color))
 
 pub fn color_of(kind: Kind) -> Rgb { colors[Int(kind)] }
 
