@@ -17,6 +17,7 @@ view Page() {
       <div class="hint"><p class="panel" role="status">{stage.tool.hint}</p></div>
       <panels.ToolPanel/>
       if stage.tool == :paint { <panels.BrushPanel/> }
+      <panels.CameraPanel/>
       <panels.SpeedPanel/>
     </footer>
     <tooltips.Tooltips/>

@@ -1,4 +1,6 @@
+import shading { vec2 }
 import test_tabs { css, open_tab, wait }
+import ./camera
 import ./rules/carton
 import ./rules/display
 import ./rules/floor { Point }
@@ -224,4 +226,24 @@ test "a drag on the display leaves paint of the chosen kind, which can be wiped 
   viewer.tab.click("Wipe paint off")
   viewer.stroke(start, end)
   expect viewer.color_at(on_stroke) == was_on
+}
+
+test "a tap on a carton rides along with it, through the air and onto the display" {
+  set_time_limit(3m)
+  factory = opening_world().factory
+  box = factory.berths
+      .filter_map(place => place)
+      .filter(box => box.ride.line == 1)
+      .min_by(box => box.ride.starts_at)
+    else panic("there are no cartons")
+  var viewer = open_paused()
+  viewer.tap(box.ride.middle(factory.now))
+  wait(2s)
+
+  // The camera keeps the carton in the middle of the window, wherever it is.
+  viewer.framing = camera.Framing { middle: vec2(0, 0), size: vec2(3600, 3000) }
+  for _ in 0..3 {
+    viewer.play_for(1500ms)
+    expect viewer.kind_at(Point { x: 0, y: 0 }) == box.hollows[12].holds
+  }
 }

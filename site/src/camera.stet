@@ -6,6 +6,8 @@ import extra/gestures { Motion, Placement }
 pub data Framing { middle: Vec2, size: Vec2 }
 
 pub const opening = Framing { middle: vec2(28_300, 5300), size: vec2(22_500, 13_000) }
+pub const works = Framing { middle: vec2(12_200, 10_900), size: vec2(33_000, 29_000) }
+pub const display = Framing { middle: vec2(39_400, 10_900), size: vec2(23_500, 29_000) }
 pub const everything = Framing { middle: vec2(23_700, 10_500), size: vec2(57_000, 30_000) }
 
 // The most pixels that one unit of the floor may cover.

@@ -1,5 +1,6 @@
 // The panels that float over the picture.
 import icons { Icon }
+import ./camera
 import ./rules/kinds { Kind }
 import ./stage { Speed }
 import ./tools { Brush, BrushSize, Tool }
@@ -41,7 +42,10 @@ pub view BrushPanel() {
   <div class="panel brushes" role="group" aria-label="Brush">
     for kind in Kind.all {
       <BrushButton label={kind.label} brush={Brush { ..stage.brush, kind }}>
-        <span class="swatch" style.background-color="rgb({kind.color >> 16} {(kind.color >> 8) & 255} {kind.color & 255})"></span>
+        <span
+          class="swatch"
+          style.background-color="rgb({kind.color >> 16} {(kind.color >> 8) & 255} {kind.color & 255})"
+        ></span>
       </BrushButton>
     }
     <BrushButton label="Wipe paint off" brush={Brush { ..stage.brush, kind: none }}>
@@ -56,9 +60,26 @@ pub view BrushPanel() {
 }
 
 view BrushButton(label: Str, brush: Brush, children: view()) {
-  <button class="ghost icon" aria-label={label} data-tip={label} aria-pressed={stage.brush == brush} on.click={stage.choose_brush(brush)}>
+  <button
+    class="ghost icon"
+    aria-label={label}
+    data-tip={label}
+    aria-pressed={stage.brush == brush}
+    on.click={stage.choose_brush(brush)}
+  >
     children()
   </button>
+}
+
+pub view CameraPanel() {
+  <div class="panel" role="group" aria-label="Camera">
+    <button class="ghost" aria-pressed={stage.is_touring} on.click={stage.toggle_tour()}>
+      "Tour"
+    </button>
+    <button class="ghost" on.click={stage.show(camera.works)}>"Belts"</button>
+    <button class="ghost" on.click={stage.show(camera.display)}>"Display"</button>
+    <button class="ghost" on.click={stage.show(camera.everything)}>"All"</button>
+  </div>
 }
 
 pub view SpeedPanel() {

@@ -5,11 +5,12 @@ import graphics { Texture }
 import shading { Vec2, vec2 }
 import extra/gestures { Motion }
 import ./camera { Framing }
+import ./director { Director }
 import ./draw/atlas
 import ./draw/scene
-import ./draw/shot { Shot }
+import ./draw/shot { Shot, Time }
 import ./draw/marks
-import ./tools { Brush, Target, Tool, Touch }
+import ./tools { Brush, Target, Tool }
 import ./rules/display
 import ./rules/floor { Point }
 import ./rules/ledger { Ledger }
@@ -27,10 +28,12 @@ pub table Speed | label: Str | rate: F64 {
   fast          | "4×"       | 4.0
 }
 
+type Touch = tap(Tool, Point) | stroke(from: Point, to: Point)
+
 var screen: HTMLCanvasElement? = none
 var sweets: Texture? = none
 pub var lacks_gpu = false
-pub var is_paused = Window.matches_media("(prefers-reduced-motion: reduce)")
+pub var is_paused = prefers_stillness()
 pub var speed = Speed.normal
 pub var ledger = Ledger {}
 pub var tool = Tool.look
@@ -39,15 +42,28 @@ var pointer: Vec2? = none
 var touches: List<Touch> = []
 var is_painting = false
 var window = vec2(1280, 800)
-var framing = camera.opening
+var director = Director(not prefers_stillness())
+pub live is_touring = @director.is_touring()
+
+fn prefers_stillness() -> Bool { Window.matches_media("(prefers-reduced-motion: reduce)") }
 
 pub fn attach(canvas: HTMLCanvasElement) { @screen = canvas }
 
-pub fn toggle_pause() { @is_paused = not @is_paused }
+pub fn toggle_pause() {
+  @is_paused = not @is_paused
+  if @is_touring { @director.hold() }
+}
 
 pub fn set_speed(chosen: Speed) { (@speed, @is_paused) = (chosen, false) }
 
-pub fn choose_tool(chosen: Tool) { @tool = chosen }
+// The camera goes to where the tool is used, unless the viewer is already looking there.
+pub fn choose_tool(chosen: Tool) {
+  @tool = chosen
+  if chosen == :look { return }
+  workplace = if chosen == :paint { camera.display } else { camera.works }
+  is_there = (@director.framing.middle.x - workplace.middle.x).abs() < workplace.size.x / 2
+  if @is_touring or not is_there { show(workplace) } else { @director.hold() }
+}
 
 pub fn choose_brush(chosen: Brush) { @brush = chosen }
 
@@ -56,7 +72,9 @@ pub fn hover(pixel: Vec2?) { @pointer = pixel }
 pub fn tap(pixel: Vec2) { @touches.push(:tap(@tool, place_under(pixel))) }
 
 // A drag paints if it starts on the display with a brush in hand. Otherwise it moves the camera.
-pub fn press(pixel: Vec2) { @is_painting = @tool == :paint and display.covers(place_under(pixel)) }
+pub fn press(pixel: Vec2) {
+  @is_painting = @tool == :paint and display.covers(place_under(pixel))
+}
 
 pub fn drag(motion: Motion) {
   if @is_painting and motion.pointer_count == 1 {
@@ -69,7 +87,15 @@ pub fn drag(motion: Motion) {
   }
 }
 
-pub fn move_camera(motion: Motion) { @framing = @framing.moved_by(motion, @window) }
+pub fn move_camera(motion: Motion) { @director.move_by(motion, @window) }
+
+pub fn show(framing: Framing) { @director.cut_to(:still(framing)) }
+
+pub fn toggle_tour() {
+  if @is_touring { return @director.hold() }
+  @director.start_tour()
+  (@tool, @is_paused) = (:look, false)
+}
 
 // A browser may take its GPU away, as after a long sleep, and then have none for a while.
 task find_gpu {
@@ -113,27 +139,48 @@ task play {
       (@ledger, counted_at) = (Ledger.of(world.factory), now)
     }
 
-    shot = next_shot(canvas, world, F32(unspent_ticks))
-    scene.draw(canvas, shot, world, texture, marks.for_tool(shot, world, @tool, @brush, hovered(world)))
+    time = Time { tick: world.factory.now, fraction: F32(unspent_ticks) }
+    measure_window(canvas)
+    @director.step(F32(seconds), world.factory, time, @window)
+    draw(canvas, world, time, texture)
   }
 }
 
 fn use_tools(edit world: World) {
   if @touches.is_empty() { return }
-  for touch in replace(edit @touches, []) { touch.apply(edit world, @brush) }
+  for touch in replace(edit @touches, []) {
+    match touch {
+      :stroke(from, to) => @brush.stroke(edit world, from, to)
+      :tap(used, place) => {
+        target = used.target_at(world, place) else continue
+        target.tap(edit world, @brush)
+        if target is :carton(ride, tile) { @director.cut_to(:carton(ride, tile)) }
+      }
+    }
+  }
 }
 
 fn hovered(world: World) -> Target? { @tool.target_at(world, place_under(try @pointer)) }
 
 fn place_under(pixel: Vec2) -> Point {
-  place = @framing.place_under(pixel, @window)
+  place = @director.framing.place_under(pixel, @window)
   Point { x: place.x.to_int_clamped(), y: place.y.to_int_clamped() }
 }
 
-fn next_shot(canvas: HTMLCanvasElement, world: World, fraction: F32) -> Shot {
+fn measure_window(canvas: HTMLCanvasElement) {
   graphics.resize_to_display(canvas)
   (width, height) = Window.size()
   @window = vec2(F32(max(width, 1)), F32(max(height, 1)))
-  seen = @framing.camera(@window)
-  Shot { camera: seen, pixel: seen.size.x / F32(canvas.width), now: world.factory.now, fraction }
+}
+
+fn draw(canvas: HTMLCanvasElement, world: World, time: Time, texture: Texture) {
+  seen = @director.framing.camera(@window)
+  shot = Shot { camera: seen, pixel: seen.size.x / F32(canvas.width), time }
+  scene.draw(
+    canvas,
+    shot,
+    world,
+    texture,
+    marks.for_tool(shot, world, @tool, @brush, hovered(world)),
+  )
 }

@@ -1,4 +1,5 @@
 // The viewer's tools, and what each one would act on at a place.
+import ./rules/carton { Ride, Tile }
 import ./rules/display
 import ./rules/kinds { Kind }
 import ./rules/floor { Point }
@@ -8,7 +9,7 @@ import ./rules/track { Spot }
 import ./rules/world { World }
 
 pub table Tool | label: Str | hint: Str {
-  look         | "Look"     | "Drag to move, and scroll or pinch to zoom."
+  look         | "Look"     | "Drag to move, scroll or pinch to zoom, and tap a box to ride along with it."
   arms         | "Arms"     | "Tap a socket to add or remove an arm. A blue lamp marks a line that leaves gaps."
   reverse      | "Reverse"  | "Tap a belt to run its whole loop the other way."
   reroute      | "Reroute"  | "Tap a switch to make its belts cross, turn back or run straight."
@@ -30,14 +31,11 @@ pub fn Brush.stroke(self, edit world: World, from: Point, to: Point) {
   for dab in 1..=dabs { world.paint(from.toward(to, dab, dabs), @size.radius, @kind) }
 }
 
-pub type Target = socket(SocketId) | belt(Spot) | switch(Size) | picture(Point)
-
-// Something that the viewer has done to the world.
-pub type Touch = tap(Tool, Point) | stroke(from: Point, to: Point)
+pub type Target = carton(Ride, Tile) | socket(SocketId) | belt(Spot) | switch(Size) | picture(Point)
 
 pub fn Tool.target_at(self, world: World, place: Point) -> Target? {
   match self {
-    :look => none
+    :look => carton_at(world, place)
     :arms => :socket(try sockets.nearest(place))
     :reverse => :belt(try world.factory.track.nearest_spot(place, floor.belt_half_width + 200))
     :reroute => :switch(try layout.switches.find_where(switch => switch.covers(place)))
@@ -45,17 +43,21 @@ pub fn Tool.target_at(self, world: World, place: Point) -> Target? {
   }
 }
 
-pub fn Touch.apply(self, edit world: World, brush: Brush) {
-  match self {
-    :tap(tool, place) => if tool.target_at(world, place) is some(target) {
-      target.tap(edit world, brush)
+fn carton_at(world: World, place: Point) -> Target? {
+  for berth in world.factory.berths {
+    if berth is some(box)
+        and box.ride.middle(world.factory.now).is_within(carton.width * 7 / 10, place) {
+      return :carton(box.ride, box.tile)
     }
-    :stroke(from, to) => brush.stroke(edit world, from, to)
   }
+
+  none
 }
 
-fn Target.tap(self, edit world: World, brush: Brush) {
+// A tap on a carton only moves the camera.
+pub fn Target.tap(self, edit world: World, brush: Brush) {
   match self {
+    :carton(_, _) => {}
     :socket(id) => world.set_arm(id, not world.crew.posts[id].is_staffed)
     :belt(spot) => world.reverse_loop(spot)
     :switch(index) => world.throw_switch(index)

@@ -19,7 +19,7 @@ test "a tap on a socket adds an arm, and another takes it away" {
 test "a quick stroke of the fine brush leaves one unbroken row of paint" {
   var world = World(1)
   brush = Brush { kind: :dark, size: :fine }
-  Touch.stroke(display.tile_middle(0), display.tile_middle(15)).apply(edit world, brush)
+  brush.stroke(edit world, display.tile_middle(0), display.tile_middle(15))
   for tile in 1..15 {
     for hollow, cell in world.orders.cells_of(tile) {
       expect (cell.paint == :dark) == (10 <= hollow < 15)

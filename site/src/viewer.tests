@@ -4,7 +4,7 @@ import shading { Rgb, Vec2, vec2 }
 import test_tabs { BrowserTab, TestColor, css, open_blank_tab, wait }
 import extra/gestures { Motion }
 import ./camera { Framing }
-import ./draw/shot { Shot, vec }
+import ./draw/shot { Time, vec }
 import ./draw/cartons
 import ./rules/arm { Arm }
 import ./rules/factory { Factory }
@@ -76,14 +76,14 @@ pub fn Viewer.drag_by(edit self, pixels: Vec2) {
 
 // Whether no hand, and no carton in flight, is near enough to hide a carton here or to shade it.
 pub fn is_in_the_clear(factory: Factory, place: Point) -> Bool {
-  shot = Shot { camera: camera.opening.camera(window), pixel: 1, now: factory.now, fraction: 0 }
   factory.arms.all(
     picker => picker.hand_at(factory.now) == Arm(picker.base).hand_at(0)
       or not picker.hand_at(factory.now).is_within(700, place)
   )
     and factory.display.filter_map(tile => tile).all(box => {
       factory.now > box.ride.ends_at() + cartons.flight_ticks
-        or (cartons.middle_of(shot, box.ride, box.tile) - vec(place)).length() > 1500
+        or (cartons.middle_of(Time { tick: factory.now }, box.ride, box.tile) - vec(place)).length()
+          > 1500
     })
 }
 

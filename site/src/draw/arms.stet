@@ -11,7 +11,7 @@ import ../rules/world { World }
 import ./atlas
 import ./parts { Part, disc, rod, slab }
 import ./shapes { brass, iron, plum, steel }
-import ./shot { Shot, vec }
+import ./shot { Shot, Time, vec }
 import ./sweets
 
 const enamel = srgb(0xf4f7f5)
@@ -37,7 +37,8 @@ pub fn draw(edit pass: RenderPass, shot: Shot, world: World, texture: Texture) {
   for id, socket in sockets.all {
     if not shot.shows(vec(socket.base), F32(arm.reach) + 400) { continue }
     add_socket(edit below, socket)
-    posture = posture_of(shot, socket, world.factory.arms[id], world.crew.posts[id]) else continue
+    posture =
+      posture_of(shot.time, socket, world.factory.arms[id], world.crew.posts[id]) else continue
     posture.add_shadows(edit below)
     posture.add_links(edit above)
     posture.add_gripper(edit above)
@@ -57,12 +58,12 @@ pub fn draw(edit pass: RenderPass, shot: Shot, world: World, texture: Texture) {
   )
 }
 
-fn posture_of(shot: Shot, socket: Socket, picker: Arm, post: Post) -> Posture? {
-  size = size_of(shot, picker, post)
+fn posture_of(time: Time, socket: Socket, picker: Arm, post: Post) -> Posture? {
+  size = size_of(time, picker, post)
   if size < 0.01 { return none }
 
   base = vec(socket.base)
-  hand = vec(picker.hand_at(shot.now)).mix(vec(picker.hand_at(shot.now + 1)), shot.fraction)
+  hand = vec(picker.hand_at(time.tick)).mix(vec(picker.hand_at(time.tick + 1)), time.fraction)
   (from, to) = picker.move()
   Posture {
     base,
@@ -70,7 +71,7 @@ fn posture_of(shot: Shot, socket: Socket, picker: Arm, post: Post) -> Posture? {
     hand: base.mix(hand, size),
     size,
     lift: if to.tick > from.tick {
-      sin(saturate(shot.ticks_since(from.tick) / F32(to.tick - from.tick)) * pi)
+      sin(saturate(time.since(from.tick) / F32(to.tick - from.tick)) * pi)
     } else {
       0
     },
@@ -80,14 +81,14 @@ fn posture_of(shot: Shot, socket: Socket, picker: Arm, post: Post) -> Posture? {
 }
 
 // An arm that has been taken away doesn't fold up until it has made its last drop.
-fn size_of(shot: Shot, picker: Arm, post: Post) -> F32 {
+fn size_of(time: Time, picker: Arm, post: Post) -> F32 {
   :resting(since) = picker.task else return 1
   unfolding_ticks = F32(crew.settling_ticks)
   if post.is_staffed {
-    return smoothstep(-10, unfolding_ticks, shot.ticks_since(post.changed_at))
+    return smoothstep(-10, unfolding_ticks, time.since(post.changed_at))
   }
 
-  smoothstep(unfolding_ticks, 0, shot.ticks_since(max(post.changed_at, since.tick)))
+  smoothstep(unfolding_ticks, 0, time.since(max(post.changed_at, since.tick)))
 }
 
 // The elbow sticks out toward the belt, where it hides no cartons.

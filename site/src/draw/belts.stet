@@ -8,7 +8,7 @@ import ../rules/layout
 import ../rules/track { Slat, Track, ticks_per_stop }
 import ./atlas
 import ./shapes { brass, corner_of, coverage, lit, over }
-import ./shot { Shot, vec }
+import ./shot { Shot, Time, vec }
 
 const belt_color = srgb(0x4d5560)
 const half_width = F32(floor.belt_half_width)
@@ -25,9 +25,9 @@ data SlatView { back: Edge, center: Edge, front: Edge, low_lanes: u32, high_lane
 pub fn draw(edit pass: RenderPass, shot: Shot, factory: Factory, sweets: Texture) {
   var level = List<SlatView>(), raised = List<SlatView>()
   for slat in 0..layout.slat_count {
-    stop = factory.track.stop_of(slat, shot.now)
+    stop = factory.track.stop_of(slat, shot.time.tick)
     if not shot.shows(vec(stop.pose.middle), 1200) { continue }
-    seen = slat_view(shot, factory, slat)
+    seen = slat_view(shot.time, factory, slat)
     if stop.shape == :overpass { raised.push(seen) } else { level.push(seen) }
   }
 
@@ -35,11 +35,11 @@ pub fn draw(edit pass: RenderPass, shot: Shot, factory: Factory, sweets: Texture
   draw_slats(edit pass, shot, raised, sweets)
 }
 
-fn slat_view(shot: Shot, factory: Factory, slat: Slat) -> SlatView {
+fn slat_view(time: Time, factory: Factory, slat: Slat) -> SlatView {
   SlatView {
-    back: edge_of(shot, factory.track, slat, -0.5),
-    center: edge_of(shot, factory.track, slat, 0),
-    front: edge_of(shot, factory.track, slat, 0.5),
+    back: edge_of(time, factory.track, slat, -0.5),
+    center: edge_of(time, factory.track, slat, 0),
+    front: edge_of(time, factory.track, slat, 0.5),
     low_lanes: packed_lanes(factory, slat, 0, 8),
     high_lanes: packed_lanes(factory, slat, 8, lane_count),
     id: u32(slat),
@@ -47,10 +47,10 @@ fn slat_view(shot: Shot, factory: Factory, slat: Slat) -> SlatView {
 }
 
 // A slat's edge is where its middle would be half a stop away, so neighbors meet even on a bend.
-fn edge_of(shot: Shot, belts: Track, slat: Slat, stops_ahead: F32) -> Edge {
+fn edge_of(time: Time, belts: Track, slat: Slat, stops_ahead: F32) -> Edge {
   flip: F32 = if belts.is_flipped(slat) { -1 } else { 1 }
-  progress = shot.cycle(ticks_per_stop) + stops_ahead * flip
-  tick = shot.now + progress.floor().to_int_clamped(-1, 1) * ticks_per_stop
+  progress = time.cycle(ticks_per_stop) + stops_ahead * flip
+  tick = time.tick + progress.floor().to_int_clamped(-1, 1) * ticks_per_stop
   (behind, ahead) =
     (belts.stop_of(slat, tick).pose, belts.stop_of(slat, tick + ticks_per_stop).pose)
   part = shading.fract(progress)

@@ -9,7 +9,7 @@ import ../rules/orders
 import ../rules/world { World }
 import ./atlas { Cell, Look }
 import ./shapes { brass, coverage, over, rounded_box, shadow_way }
-import ./shot { Shot, vec }
+import ./shot { Shot, Time, vec }
 
 // A carton takes this long to be lifted from the end of its line to its tile.
 pub const flight_ticks = 130
@@ -27,7 +27,7 @@ pub fn draw_at_rest(edit pass: RenderPass, shot: Shot, world: World, sweets: Tex
   var batch = Batch {}
   for place in world.factory.berths {
     box = place else continue
-    middle = middle_of(shot, box.ride, box.tile)
+    middle = middle_of(shot.time, box.ride, box.tile)
     if not shot.shows(middle, half_width * 2) { continue }
     batch.add(CartonView { middle, rim: rim_of(box), shadow: 0.8 }, box, :empty)
   }
@@ -35,9 +35,9 @@ pub fn draw_at_rest(edit pass: RenderPass, shot: Shot, world: World, sweets: Tex
   for tile, place in world.factory.display {
     middle = vec(display.tile_middle(tile))
     if not shot.shows(middle, half_width) { continue }
-    if place is some(box) and flown(shot, box.ride) == 1 {
+    if place is some(box) and flown(shot.time, box.ride) == 1 {
       // A rim dims once it has landed, so that the picture shows and not the grid.
-      gleam = smoothstep(90, 0, shot.ticks_since(box.ride.ends_at() + flight_ticks))
+      gleam = smoothstep(90, 0, shot.time.since(box.ride.ends_at() + flight_ticks))
       batch.add(CartonView { middle, rim: (brass * 0.14).mix(rim_of(box), gleam) }, box, :gap)
     } else {
       batch.add_sketch(middle, world, tile)
@@ -53,8 +53,9 @@ pub fn draw_in_flight(edit pass: RenderPass, shot: Shot, world: World, sweets: T
   var batch = Batch {}
   for place in world.factory.display {
     box = place else continue
-    if flown(shot, box.ride) == 1 { continue }
-    (middle, lift) = (middle_of(shot, box.ride, box.tile), sin(flown(shot, box.ride) * pi))
+    if flown(shot.time, box.ride) == 1 { continue }
+    (middle, lift) =
+      (middle_of(shot.time, box.ride, box.tile), sin(flown(shot.time, box.ride) * pi))
     batch.add(CartonView { middle, rim: rim_of(box), lift, shadow: 0.6 }, box, :gap)
   }
 
@@ -62,14 +63,14 @@ pub fn draw_in_flight(edit pass: RenderPass, shot: Shot, world: World, sweets: T
 }
 
 // How much of its flight a carton has made, from 0.0 to 1.0.
-fn flown(shot: Shot, ride: Ride) -> F32 {
-  smoothstep(0, F32(flight_ticks), shot.ticks_since(ride.ends_at()))
+fn flown(time: Time, ride: Ride) -> F32 {
+  smoothstep(0, F32(flight_ticks), time.since(ride.ends_at()))
 }
 
 // Where a carton is, whether that's on its line, in the air or on display.
-pub fn middle_of(shot: Shot, ride: Ride, tile: Tile) -> Vec2 {
-  on_line = vec(ride.middle(shot.now)) + vec2(shot.fraction * F32(carton.speed), 0)
-  on_line.mix(vec(display.tile_middle(tile)), flown(shot, ride))
+pub fn middle_of(time: Time, ride: Ride, tile: Tile) -> Vec2 {
+  on_line = vec(ride.middle(time.tick)) + vec2(time.fraction * F32(carton.speed), 0)
+  on_line.mix(vec(display.tile_middle(tile)), flown(time, ride))
 }
 
 fn rim_of(box: Carton) -> Rgb {

@@ -11,7 +11,7 @@ import ../rules/hoppers
 import ../rules/kinds { Kind, kind_count }
 import ./parts { Part, disc, rod, slab }
 import ./shapes { brass, cream, iron, plum, steel }
-import ./shot { Shot, vec }
+import ./shot { Time, vec }
 import ./sweets
 
 const line_color = srgb(0xd9c3a5)
@@ -19,11 +19,11 @@ const velvet = srgb(0x1c0f12)
 const cleat_gap = F32(carton.speed * carton.ticks_between_cartons * floor.line_count)
 
 // The parts that cartons rest on.
-pub fn below_cartons(shot: Shot, factory: Factory) -> List<Part> {
+pub fn below_cartons(time: Time, factory: Factory) -> List<Part> {
   var all = List<Part>()
-  for line in 0..floor.line_count { add_line(edit all, shot, line) }
+  for line in 0..floor.line_count { add_line(edit all, time, line) }
   for line, is_failing in ledger.lines_leaving_gaps(factory) {
-    add_lamp(edit all, shot, line, is_failing)
+    add_lamp(edit all, time, line, is_failing)
   }
 
   for panel in 0..display.panel_count { add_frame(edit all, vec(display.panel_middle(panel))) }
@@ -31,20 +31,20 @@ pub fn below_cartons(shot: Shot, factory: Factory) -> List<Part> {
 }
 
 // The parts that cartons and chocolates pass under.
-pub fn above_cartons(shot: Shot) -> List<Part> {
+pub fn above_cartons(time: Time) -> List<Part> {
   var all = List<Part>()
-  for line in 0..floor.line_count { add_press(edit all, shot, line) }
-  for place in hoppers.places { add_hopper(edit all, shot, vec(place)) }
+  for line in 0..floor.line_count { add_press(edit all, time, line) }
+  for place in hoppers.places { add_hopper(edit all, time, vec(place)) }
   all
 }
 
 // Runs from 0.0 to 1.0 between the start of one of this line's cartons and the next.
-fn beat_of(shot: Shot, line: Line) -> F32 {
-  turn = shot.cycle(carton.ticks_between_cartons * floor.line_count)
+fn beat_of(time: Time, line: Line) -> F32 {
+  turn = time.cycle(carton.ticks_between_cartons * floor.line_count)
   shading.fract(turn - F32(line) / F32(floor.line_count))
 }
 
-fn add_line(edit all: List<Part>, shot: Shot, line: Line) {
+fn add_line(edit all: List<Part>, time: Time, line: Line) {
   y = F32(floor.line_y(line))
   (start, end) = (vec2(F32(floor.line_start_x), y), vec2(F32(carton.line_end_x) + 480, y))
   half_size = vec2((end.x - start.x) / 2, F32(floor.line_half_width))
@@ -53,17 +53,17 @@ fn add_line(edit all: List<Part>, shot: Shot, line: Line) {
 
   // A cleat pushes each carton along.
   for k in 0..carton.berth_count / floor.line_count {
-    x = start.x + (F32(k) + beat_of(shot, line)) * cleat_gap - F32(carton.width / 2 + 24)
+    x = start.x + (F32(k) + beat_of(time, line)) * cleat_gap - F32(carton.width / 2 + 24)
     all.push(rod(vec2(x, y - 240), vec2(x, y + 240), 22, plum))
   }
 }
 
-fn add_lamp(edit all: List<Part>, shot: Shot, line: Line, is_lit: Bool) {
+fn add_lamp(edit all: List<Part>, time: Time, line: Line, is_lit: Bool) {
   middle = vec2(F32(carton.line_end_x) + 760, F32(floor.line_y(line)))
   mount = disc(middle, 200, brass, bevel: 60)
   all.extend([mount.shadow(120), mount])
   if is_lit {
-    pulse = 0.4 + shading.sin(shot.cycle(70) * tau) * 0.2
+    pulse = 0.4 + shading.sin(time.cycle(70) * tau) * 0.2
     all.push(disc(middle, 260, shapes.gap_color).glow(260, pulse))
   }
 
@@ -77,17 +77,17 @@ fn add_frame(edit all: List<Part>, middle: Vec2) {
 }
 
 // A press stamps once for each carton that comes out of it.
-fn add_press(edit all: List<Part>, shot: Shot, line: Line) {
+fn add_press(edit all: List<Part>, time: Time, line: Line) {
   middle = vec2(F32(floor.line_start_x) - 200, F32(floor.line_y(line)))
   housing = slab(middle, vec2(600, 560), 200, plum, bevel: 150)
-  lift = shading.sin(beat_of(shot, line) * tau / 2)
+  lift = shading.sin(beat_of(time, line) * tau / 2)
   ram = slab(middle, vec2(250, 250) + lift * 70, 70, brass, bevel: 80)
   all.extend([housing.shadow(200), housing, slab(middle, vec2(380, 380), 110, iron, bevel: 6)])
   all.extend([ram.shadow(lift * 110), ram, disc(middle, 110 + lift * 30, cream, bevel: 90)])
 }
 
 // A hopper has a carousel, with a vat for each kind.
-fn add_hopper(edit all: List<Part>, shot: Shot, middle: Vec2) {
+fn add_hopper(edit all: List<Part>, time: Time, middle: Vec2) {
   half_size = vec2(F32(hoppers.half_length), F32(hoppers.half_width))
   housing = slab(middle, half_size, 130, plum, bevel: 120)
   all.extend([housing.shadow(190), housing])
@@ -97,7 +97,7 @@ fn add_hopper(edit all: List<Part>, shot: Shot, middle: Vec2) {
 
   all.extend([disc(middle, 420, brass, bevel: 50), disc(middle, 368, iron, bevel: 6)])
   for kind in Kind.all {
-    way = direction((shot.cycle(420) + F32(Int(kind)) / F32(kind_count)) * tau)
+    way = direction((time.cycle(420) + F32(Int(kind)) / F32(kind_count)) * tau)
     all.push(rod(middle, middle + way * 250, 14, steel))
     all.push(disc(middle + way * 255, 88, sweets.color_of(kind), bevel: 80))
   }

@@ -4,6 +4,7 @@ import ../rules/layout
 import ../rules/sockets
 import ../rules/world { World }
 import ../tools { Brush, Target, Tool }
+import ./cartons
 import ./parts { Part, disc, rod, slab }
 import ./shapes { iron }
 import ./shot { Shot, vec }
@@ -14,7 +15,9 @@ const picked_color = srgb(0xffd23c)
 pub fn for_tool(shot: Shot, world: World, tool: Tool, brush: Brush, target: Target?) -> List<Part> {
   var all = List<Part>()
   match tool {
-    :look => {}
+    :look => if target is some(:carton(ride, tile)) {
+      mark_carton(edit all, shot, cartons.middle_of(shot.time, ride, tile))
+    }
     :arms => mark_sockets(edit all, shot, world, target)
     :reverse => mark_directions(edit all, world, target)
     :reroute => mark_switches(edit all, shot, target)
@@ -25,6 +28,10 @@ pub fn for_tool(shot: Shot, world: World, tool: Tool, brush: Brush, target: Targ
 }
 
 fn line_width(shot: Shot) -> F32 { max(shot.pixel * 2.5, 30) }
+
+fn mark_carton(edit all: List<Part>, shot: Shot, middle: Vec2) {
+  all.push(slab(middle, vec2(440, 440), 140, picked_color).outlined(line_width(shot)))
+}
 
 fn mark_sockets(edit all: List<Part>, shot: Shot, world: World, target: Target?) {
   for id, socket in sockets.all {

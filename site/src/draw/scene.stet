@@ -23,9 +23,9 @@ pub fn draw(
     pass.camera = shot.camera
     pass.fill(pixel => ground.color_at(pixel.position_2d(), pixel_width))
     belts.draw(edit pass, shot, world.factory, sweets)
-    parts.draw(edit pass, shot, machines.below_cartons(shot, world.factory))
+    parts.draw(edit pass, shot, machines.below_cartons(shot.time, world.factory))
     cartons.draw_at_rest(edit pass, shot, world, sweets)
-    parts.draw(edit pass, shot, machines.above_cartons(shot))
+    parts.draw(edit pass, shot, machines.above_cartons(shot.time))
     arms.draw(edit pass, shot, world, sweets)
     cartons.draw_in_flight(edit pass, shot, world, sweets)
     parts.draw(edit pass, shot, marks)
