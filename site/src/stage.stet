@@ -10,14 +10,12 @@ import ./draw/atlas
 import ./draw/scene
 import ./draw/shot { Shot, Time }
 import ./draw/marks
-import ./tools { Brush, Target, Tool }
+import ./playback { Playback }
 import ./rules/display
 import ./rules/floor { Point }
 import ./rules/ledger { Ledger }
 import ./rules/world { World }
-
-// The page opens on a shift that's under way, with the first picture half made.
-pub const opening_ticks = 5800
+import ./tools { Brush, Target, Tool }
 
 // The figures change too fast to read if they're counted on every frame.
 const ms_between_counts = 250.0
@@ -116,10 +114,9 @@ task find_gpu {
 task play {
   run while @screen is some(canvas)
 
-  var world = World(1)
-  world.run(opening_ticks)
-  @ledger = Ledger.of(world.factory)
-  var last_frame = await Window.next_frame(), counted_at = last_frame, unspent_ticks = 0.0
+  var playback = Playback()
+  @ledger = Ledger.of(playback.world.factory)
+  var last_frame = await Window.next_frame(), counted_at = last_frame
   loop {
     now = await Window.next_frame()
 
@@ -128,32 +125,26 @@ task play {
     last_frame = now
     texture = @sweets else continue
 
-    use_tools(edit world)
-    if not @is_paused {
-      unspent_ticks += seconds * @speed.rate * F64(floor.ticks_per_second)
-    }
-
-    world.run(unspent_ticks.floor().to_int_clamped())
-    unspent_ticks -= unspent_ticks.floor()
+    use_tools(edit playback)
+    playback.advance(seconds, if @is_paused { 0.0 } else { @speed.rate })
     if now - counted_at >= ms_between_counts {
-      (@ledger, counted_at) = (Ledger.of(world.factory), now)
+      (@ledger, counted_at) = (Ledger.of(playback.world.factory), now)
     }
 
-    time = Time { tick: world.factory.now, fraction: F32(unspent_ticks) }
     measure_window(canvas)
-    @director.step(F32(seconds), world.factory, time, @window)
-    draw(canvas, world, time, texture)
+    @director.step(F32(seconds), playback.world.factory, playback.time(), @window)
+    draw(canvas, playback, texture)
   }
 }
 
-fn use_tools(edit world: World) {
+fn use_tools(edit playback: Playback) {
   if @touches.is_empty() { return }
   for touch in replace(edit @touches, []) {
     match touch {
-      :stroke(from, to) => @brush.stroke(edit world, from, to)
+      :stroke(from, to) => @brush.stroke(edit playback.world, from, to)
       :tap(used, place) => {
-        target = used.target_at(world, place) else continue
-        target.tap(edit world, @brush)
+        target = used.target_at(playback.world, place) else continue
+        playback.tap(target, @brush)
         if target is :carton(ride, tile) { @director.cut_to(:carton(ride, tile)) }
       }
     }
@@ -173,14 +164,9 @@ fn measure_window(canvas: HTMLCanvasElement) {
   @window = vec2(F32(max(width, 1)), F32(max(height, 1)))
 }
 
-fn draw(canvas: HTMLCanvasElement, world: World, time: Time, texture: Texture) {
+fn draw(canvas: HTMLCanvasElement, playback: Playback, texture: Texture) {
   seen = @director.framing.camera(@window)
-  shot = Shot { camera: seen, pixel: seen.size.x / F32(canvas.width), time }
-  scene.draw(
-    canvas,
-    shot,
-    world,
-    texture,
-    marks.for_tool(shot, world, @tool, @brush, hovered(world)),
-  )
+  shot = Shot { camera: seen, pixel: seen.size.x / F32(canvas.width), time: playback.time() }
+  tool_marks = marks.for_tool(shot, playback.world, @tool, @brush, hovered(playback.world))
+  scene.draw(canvas, shot, playback, texture, tool_marks)
 }

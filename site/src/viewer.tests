@@ -6,12 +6,12 @@ import extra/gestures { Motion }
 import ./camera { Framing }
 import ./draw/shot { Time, vec }
 import ./draw/cartons
+import ./playback { Playback }
 import ./rules/arm { Arm }
 import ./rules/factory { Factory }
 import ./rules/floor { Point }
 import ./rules/kinds { Kind }
 import ./rules/world { World }
-import ./stage
 
 pub const window = vec2(900, 640)
 pub const canvas = css("canvas")
@@ -31,11 +31,7 @@ pub fn open_paused() -> Viewer {
   viewer
 }
 
-pub fn opening_world() -> World {
-  var world = World(1)
-  world.run(stage.opening_ticks)
-  world
-}
+pub fn opening_world() -> World { Playback().world }
 
 // Drawing is slow, so it's off except when a test is about to look.
 pub fn Viewer.draw(self) {

@@ -22,12 +22,15 @@ data Edge { middle: Vec2, across: Vec2 }
 // plus 1.
 data SlatView { back: Edge, center: Edge, front: Edge, low_lanes: u32, high_lanes: u32, id: u32 }
 
-pub fn draw(edit pass: RenderPass, shot: Shot, factory: Factory, sweets: Texture) {
+// Just after a change, the slats are drawn partway from where they would have been.
+pub data Swing { from: Track, progress: F32 = 0 }
+
+pub fn draw(edit pass: RenderPass, shot: Shot, factory: Factory, swing: Swing?, sweets: Texture) {
   var level = List<SlatView>(), raised = List<SlatView>()
   for slat in 0..layout.slat_count {
     stop = factory.track.stop_of(slat, shot.time.tick)
     if not shot.shows(vec(stop.pose.middle), 1200) { continue }
-    seen = slat_view(shot.time, factory, slat)
+    seen = slat_view(shot.time, factory, swing, slat)
     if stop.shape == :overpass { raised.push(seen) } else { level.push(seen) }
   }
 
@@ -35,15 +38,23 @@ pub fn draw(edit pass: RenderPass, shot: Shot, factory: Factory, sweets: Texture
   draw_slats(edit pass, shot, raised, sweets)
 }
 
-fn slat_view(time: Time, factory: Factory, slat: Slat) -> SlatView {
+fn slat_view(time: Time, factory: Factory, swing: Swing?, slat: Slat) -> SlatView {
   SlatView {
-    back: edge_of(time, factory.track, slat, -0.5),
-    center: edge_of(time, factory.track, slat, 0),
-    front: edge_of(time, factory.track, slat, 0.5),
+    back: swung_edge(time, factory.track, swing, slat, -0.5),
+    center: swung_edge(time, factory.track, swing, slat, 0),
+    front: swung_edge(time, factory.track, swing, slat, 0.5),
     low_lanes: packed_lanes(factory, slat, 0, 8),
     high_lanes: packed_lanes(factory, slat, 8, lane_count),
     id: u32(slat),
   }
+}
+
+fn swung_edge(time: Time, belts: Track, swing: Swing?, slat: Slat, stops_ahead: F32) -> Edge {
+  to = edge_of(time, belts, slat, stops_ahead)
+  swinging = swing else return to
+  (from, part) =
+    (edge_of(time, swinging.from, slat, stops_ahead), smoothstep(0, 1, swinging.progress))
+  Edge { middle: from.middle.mix(to.middle, part), across: from.across.mix(to.across, part) }
 }
 
 // A slat's edge is where its middle would be half a stop away, so neighbors meet even on a bend.

@@ -2,7 +2,7 @@
 import browser
 import graphics { Frame, Texture }
 import shading { black }
-import ../rules/world { World }
+import ../playback { Playback }
 import ./arms
 import ./belts
 import ./cartons
@@ -14,15 +14,16 @@ import ./shot { Shot }
 pub fn draw(
   canvas: HTMLCanvasElement,
   shot: Shot,
-  world: World,
+  playback: Playback,
   sweets: Texture,
   marks: [parts.Part],
 ) {
+  world = playback.world
   pixel_width = shot.pixel
   Frame.new(canvas).render_to_screen(black, (edit pass) => {
     pass.camera = shot.camera
     pass.fill(pixel => ground.color_at(pixel.position_2d(), pixel_width))
-    belts.draw(edit pass, shot, world.factory, sweets)
+    belts.draw(edit pass, shot, world.factory, playback.swing, sweets)
     parts.draw(edit pass, shot, machines.below_cartons(shot.time, world.factory))
     cartons.draw_at_rest(edit pass, shot, world, sweets)
     parts.draw(edit pass, shot, machines.above_cartons(shot.time))

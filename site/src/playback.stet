@@ -1,0 +1,40 @@
+// Runs the world by the viewer's clock, which doesn't fall on whole ticks.
+import ./draw/belts { Swing }
+import ./draw/shot { Time }
+import ./rules/crew
+import ./rules/floor
+import ./rules/world { World }
+import ./tools { Brush, Target }
+
+// The page opens on a shift that's under way, with the first picture half made.
+const opening_ticks = 5800
+
+pub type Playback { pub world: World, pub readonly swing: Swing? = none, unspent_ticks: F64 = 0.0 }
+
+pub fn Playback.new() -> Playback {
+  var world = World(1)
+  world.run(opening_ticks)
+  Playback { world }
+}
+
+pub fn Playback.time(self) -> Time {
+  Time { tick: @world.factory.now, fraction: F32(@unspent_ticks) }
+}
+
+// `rate` is 1.0 at the normal speed, and 0.0 while it's paused.
+pub fn Playback.advance(edit self, seconds: F64, rate: F64) {
+  ticks = seconds * F64(floor.ticks_per_second)
+  @unspent_ticks += ticks * rate
+  @world.run(@unspent_ticks.floor().to_int_clamped())
+  @unspent_ticks -= @unspent_ticks.floor()
+
+  // A swing goes on even while the world is paused, and is over before any arm picks from it.
+  edit swing = @swing else return
+  swing.progress += F32(ticks * max(rate, 1.0)) / F32(crew.settling_ticks)
+  if swing.progress >= 1 { @swing = none }
+}
+
+pub fn Playback.tap(edit self, target: Target, brush: Brush) {
+  if target is :belt(_) | :switch(_) { @swing = Swing { from: @world.factory.track } }
+  target.tap(edit @world, brush)
+}
