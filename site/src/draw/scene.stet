@@ -8,6 +8,7 @@ import ./belts
 import ./cartons
 import ./ground
 import ./machines
+import ./parcels
 import ./parts
 import ./shot { Shot }
 
@@ -29,6 +30,6 @@ pub fn draw(
     parts.draw(edit pass, shot, machines.above_cartons(shot.time))
     arms.draw(edit pass, shot, world, sweets)
     cartons.draw_in_flight(edit pass, shot, world, sweets)
-    parts.draw(edit pass, shot, marks)
+    parts.draw(edit pass, shot, parcels.leaving(shot.time, world.shipments) + marks)
   })
 }

@@ -18,10 +18,16 @@ const opening_settings: [Setting; 10] = [
 // The third line opens short of arms, so that there's something to put right.
 const opening_arms: [Int; floor.line_count] = [20, 20, 15, 20, 20, 20, 20]
 
+pub data Shipment { tile: carton.Tile, tick: Tick }
+
+// The latest shipments are kept, so that they can be seen leaving.
+pub const shipments_kept = 20
+
 pub type World {
   pub readonly factory: Factory,
   pub readonly crew: Crew,
   pub readonly orders: Orders,
+  pub readonly shipments: List<Shipment> = [],
   hoppers: Hoppers,
 }
 
@@ -63,8 +69,15 @@ fn World.change_cartons(edit self) {
 
   // A tile that's due for a new picture is cleared, but a repainted one stays till it's replaced.
   order = @orders.next()
-  if not order.is_rush { @factory.ship(order.tile) }
+  if not order.is_rush { @ship(order.tile) }
   @factory.load(berth, turn % floor.line_count, order)
+}
+
+fn World.ship(edit self, tile: carton.Tile) {
+  if @factory.display[tile] is none { return }
+  @factory.ship(tile)
+  @shipments.push(Shipment { tile, tick: @factory.now })
+  if @shipments.size > shipments_kept { _ = @shipments.remove(0) }
 }
 
 pub fn World.set_arm(edit self, id: SocketId, is_there: Bool) {

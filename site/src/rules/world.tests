@@ -39,6 +39,7 @@ test "once the display is full, its oldest cartons are shipped to make room" {
   var world = World(1)
   world.run((carton.tile_count + 2) * ticks_between_cartons)
   ledger = Ledger.of(world.factory)
+  expect world.shipments.map(shipment => Int(shipment.tile)) == [119, 120]
   expect ledger.shipped == 50 and ledger.on_belts > 20_000
   expect_balanced(ledger)
 }
