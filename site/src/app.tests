@@ -1,8 +1,10 @@
 import shading { vec2 }
 import test_tabs { css, open_tab, wait }
 import ./camera
+import ./rules/arm { Arm }
 import ./rules/carton
 import ./rules/display
+import ./rules/factory { Factory }
 import ./rules/floor { Point }
 import ./rules/hoppers
 import ./rules/kinds { Kind }
@@ -70,6 +72,31 @@ test "an arm shows its chocolate in its hand, and that kind on its lamp" {
   viewer.zoom_in_on(hand.toward(picker.base, 1, 2))
   expect viewer.kind_at(hand) == picker.held() and viewer.kind_at(picker.base) == picker.held()
   expect viewer.is_white(Point { x: picker.base.x - 85, y: picker.base.y })
+}
+
+// Where an arm's chocolate and hollow are, if they're clear of the sockets and upstream of its
+// hand.
+fn claims_in_view(factory: Factory, picker: Arm) -> (Point, Point)? {
+  :fetching(plan) = picker.task else return none
+  chocolate = factory.track.place_of(plan.pocket, factory.now)
+  hollow = (try factory.berths[plan.berth]).ride.place_of(plan.hollow, factory.now)
+  is_hidden = max(chocolate.x, hollow.x) > picker.hand_at(factory.now).x - 200
+    or sockets.all.any(socket => socket.base.is_within(300, chocolate))
+  if is_hidden { none } else { (chocolate, hollow) }
+}
+
+test "a ring marks the chocolate and the hollow that an arm has claimed" {
+  set_time_limit(3m)
+  factory = opening_world().factory
+  (chocolate, hollow) = factory.arms.filter_map(picker => claims_in_view(factory, picker)).first()
+    else panic("every claim is hidden")
+
+  var viewer = open_paused()
+  for place in [chocolate, hollow] {
+    viewer.zoom_in_on(place)
+    expect viewer.is_white(Point { x: place.x - 60, y: place.y })
+    expect viewer.is_white(Point { x: place.x + 60, y: place.y })
+  }
 }
 
 test "a carton on a line shows which of its hollows are filled" {

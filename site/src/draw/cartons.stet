@@ -69,7 +69,7 @@ fn flown(time: Time, ride: Ride) -> F32 {
 
 // Where a carton is, whether that's on its line, in the air or on display.
 pub fn middle_of(time: Time, ride: Ride, tile: Tile) -> Vec2 {
-  on_line = vec(ride.middle(time.tick)) + vec2(time.fraction * F32(carton.speed), 0)
+  on_line = time.place_on(tick => ride.middle(tick))
   on_line.mix(vec(display.tile_middle(tile)), flown(time, ride))
 }
 

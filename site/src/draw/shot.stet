@@ -10,6 +10,11 @@ pub fn Time.since(self, tick: Tick) -> F32 { F32(@tick - tick) + @fraction }
 // Runs from 0.0 to 1.0 over and over. An F32 of the whole time would lose its precision.
 pub fn Time.cycle(self, ticks: Tick) -> F32 { (F32(@tick % ticks) + @fraction) / F32(ticks) }
 
+// Where something is at this time, given where it is on each tick.
+pub fn Time.place_on(self, path: fn(Tick) -> Point) -> Vec2 {
+  vec(path(@tick)).mix(vec(path(@tick + 1)), @fraction)
+}
+
 // `pixel` is the width of one on the floor.
 pub data Shot { camera: Camera2d, pixel: F32, time: Time }
 
