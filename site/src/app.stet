@@ -1,16 +1,25 @@
 // The page.
 import browser
+import icons { Icon }
 import shading { Vec2, vec2 }
 import extra/gestures
 import widgets/tooltips
+import ./help
 import ./panels
 import ./stage
 
 view Page() {
-  <main class="dark">
+  var shows_help = false
+
+  <main class="dark" on.keydown={help.press_key(event)}>
     <Floor/>
     <header class="bar">
-      <h1 class="panel">"The Assortment Line"</h1>
+      <div class="panel">
+        <h1>"The Assortment Line"</h1>
+        <button class="ghost icon" aria-label="Help" on.click={@shows_help = true}>
+          <Icon name={icons.info}/>
+        </button>
+      </div>
       <panels.LedgerPanel/>
     </header>
     <footer class="bar">
@@ -20,6 +29,7 @@ view Page() {
       <panels.CameraPanel/>
       <panels.SpeedPanel/>
     </footer>
+    if @shows_help { <help.HelpDialog on.close={@shows_help = false}/> }
     <tooltips.Tooltips/>
     if stage.lacks_gpu {
       <p class="panel notice" role="alert">"This page needs a browser with WebGPU."</p>
@@ -43,9 +53,16 @@ view Floor() {
     if @pointers.move(event) is some(motion) { stage.drag(motion) }
   }
 
+  fn press_key(event: KeyEvent) {
+    (width, height) = Window.size()
+    if gestures.key(event, F64(width), F64(height)) is some(motion) { stage.move_camera(motion) }
+  }
+
   <canvas
     role="img"
     aria-label="A chocolate factory, where arms pick sweets from belts into boxes that tile a display."
+    tabindex="0"
+    on.keydown={press_key(event)}
     on.mount={stage.attach(element)}
     on.pointerdown={press(event)}
     on.pointermove={move(event)}

@@ -274,3 +274,22 @@ test "a tap on a carton rides along with it, through the air and onto the displa
     expect viewer.kind_at(Point { x: 0, y: 0 }) == box.hollows[12].holds
   }
 }
+
+test "the keys choose tools, pause and tour, and the help explains them" {
+  set_time_limit(3m)
+  tab = open_tab("/")
+  expect tab.texts(css("[aria-pressed=true]")) == ["Look", "Tour", "1×"]
+  tab.press("4")
+  expect tab.texts(css("[aria-pressed=true]")) == ["Reroute", "1×"]
+  expect tab.has_text(css(".hint"), "Tap a switch")
+  tab.press("p")
+  expect tab.is_visible("Play")
+  tab.press("t")
+  expect tab.is_visible("Pause") and tab.texts(css("[aria-pressed=true]")) == ["Look", "Tour", "1×"]
+
+  tab.click("Help")
+  expect tab.has_text(css("dialog"), "Missed sweets come around again.")
+    and tab.is_visible("Place arms")
+  tab.click("Close")
+  expect not tab.is_visible("Place arms")
+}

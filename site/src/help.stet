@@ -1,0 +1,45 @@
+// The keyboard's shortcuts, and the sheet that explains the factory.
+import widgets/dialog
+import widgets/shortcuts { Command }
+import ./stage
+import ./tools { Tool }
+
+type Action = choose(Tool) | pause | tour
+
+const commands: List<Command<Action>> = [
+  Command { id: Action.choose(:look), label: "Look around", keys: "1" },
+  Command { id: Action.choose(:arms), label: "Place arms", keys: "2" },
+  Command { id: Action.choose(:reverse), label: "Reverse belts", keys: "3" },
+  Command { id: Action.choose(:reroute), label: "Reroute belts", keys: "4" },
+  Command { id: Action.choose(:paint), label: "Paint the display", keys: "5" },
+  Command { id: Action.pause, label: "Pause or play", keys: "p" },
+  Command { id: Action.tour, label: "Start or stop the tour", keys: "t" },
+]
+
+var listener = shortcuts.Listener()
+
+pub fn press_key(event: KeyEvent) {
+  pressed = @listener.press(event, commands) else return
+  match pressed {
+    :choose(tool) => stage.choose_tool(tool)
+    :pause => stage.toggle_pause()
+    :tour => stage.toggle_tour()
+  }
+}
+
+pub view HelpDialog(on.close) {
+  <dialog.Dialog aria-label="How it works" on.close={on.close()}>
+    <h2>"How it works"</h2>
+    <p>
+      "Each box is one tile of a picture, so it needs its own assortment. An arm claims a sweet and "
+      "a matching hollow, but only if it can reach both in time. Missed sweets come around again."
+    </p>
+    <p>
+      "A hollow that's still empty at the end of its line glows on the display. The third line "
+      "opens short of arms. Can you close its gaps, and then see how few arms the factory needs?"
+    </p>
+    <shortcuts.Sheet commands={commands}/>
+    <p>"While the picture has the focus, the arrow keys move it, and + and − zoom."</p>
+    <button on.click={on.close()}>"Close"</button>
+  </dialog.Dialog>
+}
