@@ -43,7 +43,7 @@ footer.bar { bottom: 12px; justify-content: center; }
 .panel button { color: inherit; }
 .panel button[aria-pressed="true"] { color: #21120f; background: var(--brass); }
 
-h1.panel { padding-inline: 18px; font-size: 22px; font-style: italic; color: var(--brass); }
+h1 { margin: 0; padding-inline: 12px 4px; font-size: 22px; font-style: italic; color: var(--brass); }
 
 .ledger { gap: 12px; padding-inline: 16px; }
 .ledger div { display: grid; grid-template: "sign figure" "sign label"; text-align: center; }
@@ -56,7 +56,7 @@ h1.panel { padding-inline: 18px; font-size: 22px; font-style: italic; color: var
 
 .swatch { flex: none; width: 19px; aspect-ratio: 1; border-radius: 50%; background: currentColor; box-shadow: 0 0 0 1px #21120f, 0 0 0 2px #fff3; }
 
-.hint { display: flex; flex-basis: 100%; justify-content: center; }
+.hint { display: flex; flex-flow: wrap; flex-basis: 100%; align-items: end; justify-content: center; gap: inherit; }
 .hint p { padding: 3px 12px; border: 0; font-size: 13px; text-align: center; }
 
 .notice { position: fixed; inset: 0; width: fit-content; height: fit-content; margin: auto; padding: 20px; }
@@ -65,7 +65,7 @@ h1.panel { padding-inline: 18px; font-size: 22px; font-style: italic; color: var
   .bar { inset-inline: 6px; gap: 5px; }
   header.bar { top: 6px; justify-content: center; }
   footer.bar { bottom: 6px; }
-  h1.panel { padding-block: 2px; font-size: 16px; }
+  h1 { font-size: 16px; }
   .panel button { padding-inline: 8px; }
   .brushes button { width: 28px; min-width: 0; padding: 0; }
   .tools svg { display: none; }

@@ -23,9 +23,11 @@ view Page() {
       <panels.LedgerPanel/>
     </header>
     <footer class="bar">
-      <div class="hint"><p class="panel" role="status">{stage.tool.hint}</p></div>
+      <div class="hint">
+        <p class="panel" role="status">{stage.tool.hint}</p>
+        if stage.tool == :paint { <panels.BrushPanel/> }
+      </div>
       <panels.ToolPanel/>
-      if stage.tool == :paint { <panels.BrushPanel/> }
       <panels.CameraPanel/>
       <panels.SpeedPanel/>
     </footer>

@@ -222,12 +222,16 @@ test "a tap on a belt turns its arrows around, and its chocolates go back the wa
   factory = opening_world().factory
   var viewer = open_paused()
   viewer.tab.click("Reverse")
-  viewer.zoom_in_on(Point { x: 19_200, y: -150 })
-  expect viewer.is_yellow(Point { x: 19_400, y: 0 })
+  joint = Point { x: 21_600, y: -150 }
+  viewer.zoom_in_on(joint)
 
-  viewer.tap(Point { x: 19_200, y: -150 })
+  // An arrow's dark tip is on the side that the belt runs toward.
+  (left, right) = (Point { x: joint.x - 210, y: 0 }, Point { x: joint.x + 210, y: 0 })
+  expect viewer.is_yellow(left) and viewer.color_at(right).r < 70
+
+  viewer.tap(joint)
   viewer.play_for(1s)
-  expect viewer.is_white(Point { x: 19_000, y: 0 })
+  expect viewer.is_white(right) and viewer.color_at(left).r < 70
   viewer.tab.click("Look")
   viewer.draw()
   for pocket, held in factory.pockets {

@@ -70,12 +70,13 @@ fn chocolate(kind: Kind, at: Vec2, angle: F32) -> Rgba {
 fn hollow_color(kind: Kind, look: Look, at: Vec2, sweet: Rgba) -> Rgb {
   (color, from_mold) = (sweets.color_of(kind), sweets.outline(kind, at))
   paper = coverage(shapes.rounded_box(at, vec2(0.97, 0.97), 0.5), edge)
-  pleats = 0.36 + shading.cos(at.y.atan2(at.x) * 24) * 0.13
+  pleats = 0.45 + shading.cos(at.y.atan2(at.x) * 24) * 0.16
+  paper_color = color * pleats * (if kind == :dark { 3 } else { 1 })
   match look {
-    :filled => tray_color.mix(color * pleats, paper) * (1 - sweet.a) + sweet.rgb()
+    :filled => tray_color.mix(paper_color, paper) * (1 - sweet.a) + sweet.rgb()
     :sketch => tray_color.mix(color * 0.16, coverage(from_mold + 0.1, edge)) * 0.8
     :dab => tray_color.mix(color * 0.85 + 0.012, coverage(at.length() - 0.8, edge))
-    :gap => tray_color.mix(shapes.gap_color, smoothstep(0.42, 0.04, from_mold.abs()).powi(2))
+    :gap => tray_color.mix(shapes.gap_color * 2, smoothstep(0.42, 0.04, from_mold.abs()).powi(2))
     :empty => {
       lip = tray_color.mix(color * 0.55 + 0.015, coverage(from_mold - 0.02, edge))
       lit_floor = smoothstep(0, -0.25, sweets.outline(kind, at - shadow_way * 0.3))

@@ -112,7 +112,10 @@ fn draw_surfaces(edit pass: RenderPass, shot: Shot, slats: gpu.Buffer<SlatView>)
 fn surface_color(offset: F32, along: F32, pixel: F32) -> Rgba {
   outside = abs(offset) - half_width - 8
   seam = smoothstep(0.42, 0.5, abs(along - 0.5)) * smoothstep(30, 6, pixel)
-  surface = belt_color * (1 - seam * 0.3) * (1 - smoothstep(-90, 0, outside) * 0.35)
+
+  // From far away the belt is darker, or its gray would wash out the colors of the chocolates.
+  dimming = 1 - smoothstep(8, 32, pixel) * 0.7
+  surface = belt_color * dimming * (1 - seam * 0.3) * (1 - smoothstep(-90, 0, outside) * 0.35)
   on_rail = shading.clamp(outside / rail_width * 2 - 1, -1, 1) * shading.sign(offset)
   shadow = black.with_alpha(smoothstep(rail_width + shadow_width - 8, 0, outside).powi(2) * 0.85)
   railed = over(

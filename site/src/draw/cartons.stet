@@ -138,7 +138,7 @@ fn CartonView.color_at(self, at: Vec2, inside: Rgb, pixel: F32) -> Rgba {
 
   // Tiles meet edge to edge, and rims that are thinner than a pixel would make a moiré.
   if @shadow == 0 {
-    return color.mix(inside.mix(rim, 0.12), smoothstep(18, 36, pixel)).opaque()
+    return color.mix((inside * 1.25).mix(rim, 0.05), smoothstep(18, 36, pixel)).opaque()
   }
 
   blur = 25 + @lift * 70

@@ -47,23 +47,24 @@ fn add_plus(edit all: List<Part>, middle: Vec2) {
   for way in [vec2(70, 0), vec2(0, 70)] { all.push(rod(middle - way, middle + way, 22, iron)) }
 }
 
+// The arrows are at the joints between pieces, where no line or hopper is in the way.
 fn mark_directions(edit all: List<Part>, world: World, target: Target?) {
   for ring, stops in world.factory.track.loops {
     color = if target is some(:belt(spot)) and spot.ring == ring { picked_color } else { white }
-    for index in 0..stops.size by 20 {
-      across = vec(stops[index].pose.across).normalize_or_zero()
-      add_arrow(edit all, vec(stops[index].pose.middle), across, color)
+    for index, stop in stops {
+      if index > 0 and stops[index - 1].piece == stop.piece { continue }
+      add_arrow(edit all, vec(stop.pose.middle), vec(stop.pose.across).normalize_or_zero(), color)
     }
   }
 }
 
 // `right` is to the right of the way that the arrow points.
 fn add_arrow(edit all: List<Part>, middle: Vec2, right: Vec2, color: Rgb) {
-  ahead = right.perpendicular() * -140
-  barbs =
-    [F32(-300), 300].map(side => rod(middle + ahead, middle - ahead + right * side, 70, color))
-  all.extend(barbs.map(barb => barb.shadow(70, opacity: 0.9)))
-  all.extend(barbs)
+  (sign, ahead) = (disc(middle, 400, color, bevel: 60), right.perpendicular() * -1)
+  all.extend([sign.shadow(90), sign])
+  for side in [F32(-190), 190] {
+    all.push(rod(middle + ahead * 150, middle - ahead * 70 + right * side, 55, iron))
+  }
 }
 
 fn mark_switches(edit all: List<Part>, shot: Shot, target: Target?) {

@@ -64,7 +64,7 @@ fn height(kind: Kind, at: Vec2) -> F32 {
     :caramel => dome(depth, 0.4) + cos(at.x * 15) * 0.025 + crinkles
     :white => dome(depth, 0.6) + sin(angle_of(at) + at.length() * 17) * 0.03
     :cherry => dome(depth, 0.4) + crinkles
-    :blueberry => min(depth, 0.36) * 0.55 + crinkles * 0.6
+    :blueberry => min(depth, 0.36) * 0.85 + crinkles * 0.9
   }
 
   body + topping(kind, at) * 0.04
