@@ -8,7 +8,7 @@ pub data Framing { middle: Vec2, size: Vec2 }
 pub const opening = Framing { middle: vec2(28_300, 5300), size: vec2(22_500, 13_000) }
 pub const works = Framing { middle: vec2(12_200, 10_900), size: vec2(33_000, 29_000) }
 pub const display = Framing { middle: vec2(39_400, 10_900), size: vec2(23_500, 29_000) }
-pub const everything = Framing { middle: vec2(23_700, 10_500), size: vec2(57_000, 30_000) }
+pub const everything = Framing { middle: vec2(23_700, 11_500), size: vec2(57_000, 32_000) }
 
 // The most pixels that one unit of the floor may cover.
 const closest_scale = 0.9
@@ -33,11 +33,13 @@ pub fn Framing.moved_by(self, motion: Motion, window: Vec2) -> Framing {
 
   scale = F32(placement.scale)
   middle = (window / 2 - vec2(F32(placement.x), F32(placement.y))) / scale
-  limit = everything.size * 0.46
-  Framing {
-    middle: middle.max(everything.middle - limit).min(everything.middle + limit),
-    size: window / scale,
-  }
+  Framing { middle, size: window / scale }.kept_inside(window)
+}
+
+// Slides a framing so that the window shows as little bare floor as it can.
+pub fn Framing.kept_inside(self, window: Vec2) -> Framing {
+  slack = ((everything.size - @camera(window).size) / 2).max(Vec2.zero())
+  Framing { ..self, middle: @middle.max(everything.middle - slack).min(everything.middle + slack) }
 }
 
 // A step of a glide. It zooms at a steady rate, and pans most while it's zoomed out.

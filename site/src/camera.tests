@@ -25,3 +25,9 @@ test "a glide starts and ends where it should" {
     close.toward(everything, 1, window).camera(window).top_left - everything.camera(window).top_left
   ).length() < 1
 }
+
+test "a wide window that shows the display uses its spare room for the belts" {
+  wide = vec2(1600, 900)
+  seen = display.kept_inside(wide).camera(wide)
+  expect (seen.top_left.x + seen.size.x - 52_200).abs() < 1
+}

@@ -63,7 +63,7 @@ pub fn Director.step(edit self, seconds: F32, factory: Factory, time: Time, wind
   }
 
   goal = match @subject {
-    :still(framing) => framing
+    :still(framing) => framing.kept_inside(window)
     :carton(ride, tile) => Framing { middle: cartons.middle_of(time, ride, tile), size: close_up }
   }
 
