@@ -74,7 +74,7 @@ test "an arm shows its chocolate in its hand, and that kind on its lamp" {
   expect viewer.is_white(Point { x: picker.base.x - 85, y: picker.base.y })
 }
 
-// Where an arm's chocolate and hollow are, if they're clear of the sockets and upstream of its
+// Where an arm's chocolate and hollow are, if they're clear of the machinery and upstream of its
 // hand.
 fn claims_in_view(factory: Factory, picker: Arm) -> (Point, Point)? {
   :fetching(plan) = picker.task else return none
@@ -82,6 +82,8 @@ fn claims_in_view(factory: Factory, picker: Arm) -> (Point, Point)? {
   hollow = (try factory.berths[plan.berth]).ride.place_of(plan.hollow, factory.now)
   is_hidden = max(chocolate.x, hollow.x) > picker.hand_at(factory.now).x - 200
     or sockets.all.any(socket => socket.base.is_within(300, chocolate))
+    or hoppers.covers(chocolate)
+    or (chocolate.y - hollow.y).abs() < 800
   if is_hidden { none } else { (chocolate, hollow) }
 }
 

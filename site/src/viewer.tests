@@ -48,15 +48,21 @@ pub fn Viewer.point_at(self, place: Point) {
   @tab.point_at(canvas, F64(@pixel_of(place).x), F64(@pixel_of(place).y))
 }
 
-// Drags a place to the middle of the window, and zooms in as far as it goes.
+// Drags a place as near to the middle of the window as it goes, and zooms all the way in.
 pub fn Viewer.zoom_in_on(edit self, place: Point) {
-  while (window / 2 - @pixel_of(place)).length() > 1 {
-    @drag_by((window / 2 - @pixel_of(place)).map(part => shading.clamp(part, -200, 200).round()))
-  }
-
+  @center_on(place)
   for _ in 0..12 { @tab.scroll_by(canvas, 0.0, -900.0) }
   @framing = @framing.moved_by(Motion { x: 450, y: 320, scale: 1000 }, window)
+  @center_on(place)
   @draw()
+}
+
+fn Viewer.center_on(edit self, place: Point) {
+  loop {
+    before = @pixel_of(place)
+    @drag_by((window / 2 - before).map(part => shading.clamp(part, -200, 200).round()))
+    if (@pixel_of(place) - before).length() < 1 { return }
+  }
 }
 
 // It goes by way of a far point, so that a short drag isn't taken for a tap.

@@ -5,7 +5,6 @@ import math { pi, tau }
 import shading { Quad, Vec2, direction, saturate, sin, smoothstep, srgb, vec2 }
 import ../rules/arm { Arm }
 import ../rules/crew { Post }
-import ../rules/factory { Factory }
 import ../rules/kinds { Kind }
 import ../rules/sockets { Socket }
 import ../rules/world { World }
@@ -40,7 +39,6 @@ pub fn draw(edit pass: RenderPass, shot: Shot, world: World, texture: Texture) {
     add_socket(edit below, socket)
     posture =
       posture_of(shot.time, socket, world.factory.arms[id], world.crew.posts[id]) else continue
-    add_claims(edit below, shot.time, world.factory, world.factory.arms[id])
     posture.add_shadows(edit below)
     posture.add_links(edit above)
     posture.add_gripper(edit above)
@@ -105,19 +103,6 @@ fn add_socket(edit all: List<Part>, socket: Socket) {
   all.push(slab(base - vec2(0, F32(socket.side) * 30), vec2(130, 150), 90, plum, bevel: 40))
   all.extend([disc(base, 78, brass), disc(base, 52, iron, bevel: 4)])
 }
-
-// A ring goes with the chocolate and the hollow that an arm has claimed.
-fn add_claims(edit all: List<Part>, time: Time, factory: Factory, picker: Arm) {
-  plan = picker.plan() else return
-  if picker.task is :fetching(_) {
-    all.push(claim_ring(time.place_on(tick => factory.track.place_of(plan.pocket, tick))))
-  }
-
-  box = factory.berths[plan.berth] else panic("a claimed carton has left")
-  all.push(claim_ring(time.place_on(tick => box.ride.place_of(plan.hollow, tick))))
-}
-
-fn claim_ring(middle: Vec2) -> Part { disc(middle, 60, shapes.cream).outlined(11) }
 
 fn Posture.add_shadows(self, edit all: List<Part>) {
   all.push(rod(@base, @elbow, 80 * @size, iron).shadow(130, opacity: 0.65))

@@ -6,6 +6,7 @@ import ../playback { Playback }
 import ./arms
 import ./belts
 import ./cartons
+import ./claims
 import ./ground
 import ./machines
 import ./parcels
@@ -25,8 +26,10 @@ pub fn draw(
     pass.camera = shot.camera
     pass.fill(pixel => ground.color_at(pixel.position_2d(), pixel_width))
     belts.draw(edit pass, shot, world.factory, playback.swing, sweets)
+    parts.draw(edit pass, shot, claims.on_chocolates(shot.time, world.factory))
     parts.draw(edit pass, shot, machines.below_cartons(shot.time, world.factory))
     cartons.draw_at_rest(edit pass, shot, world, sweets)
+    parts.draw(edit pass, shot, claims.on_hollows(shot.time, world.factory))
     parts.draw(edit pass, shot, machines.above_cartons(shot.time))
     arms.draw(edit pass, shot, world, sweets)
     cartons.draw_in_flight(edit pass, shot, world, sweets)

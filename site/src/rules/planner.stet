@@ -5,6 +5,7 @@ import ./factory { Factory }
 import ./floor { Point, Tick }
 import ./hoppers
 import ./kinds { kind_count }
+import ./routes { Stop }
 import ./sockets { Socket, SocketId }
 import ./track { Lane, Pocket, Spot, Track }
 
@@ -20,26 +21,27 @@ pub fn approaches(belts: Track, socket: Socket) -> List<Approach> {
   nearby = belts.spots_where(
     stop => stop.pose.middle.is_within(arm.reach + floor.belt_half_width + 100, socket.base)
   )
-  overpass = nearby
-    .filter(spot => belts.stop_at(spot).shape == :overpass)
-    .map(spot => belts.stop_at(spot).pose.middle)
+  overpass = nearby.map(spot => belts.stop_at(spot)).filter(stop => stop.shape == :overpass)
   for spot in nearby {
     stop = belts.stop_at(spot)
     for lane in 0..floor.lane_count {
       place = track.place_in_lane(stop.pose, lane)
-      if not can_reach(socket.base, place) or (place.y - socket.base.y) * socket.side < 0 {
-        continue
-      }
-
-      is_under_belt = stop.shape == :underpass
-        and overpass.any(middle => middle.is_within(floor.belt_half_width + 100, place))
-      if not is_under_belt and not hoppers.covers(place) {
+      is_on_its_side = (place.y - socket.base.y) * socket.side >= 0
+      if not is_on_its_side or not can_reach(socket.base, place) { continue }
+      if not is_covered(place, stop, socket, overpass) {
         found.push(Approach { spot, lane, place })
       }
     }
   }
 
   found
+}
+
+fn is_covered(place: Point, stop: Stop, socket: Socket, overpass: [Stop]) -> Bool {
+  neighbor = Point { x: socket.base.x - arm.reach, y: socket.base.y }
+  is_under_belt = stop.shape == :underpass
+    and overpass.any(above => above.pose.middle.is_within(floor.belt_half_width + 100, place))
+  is_under_belt or hoppers.covers(place) or neighbor.is_within(sockets.radius, place)
 }
 
 // A chocolate that the arm could fetch. Its cost is roughly the tick when it could be over the

@@ -51,13 +51,14 @@ test "an arm has no plan without a carton in range, or without chocolates" {
   expect chosen(busy_factory(730, is_primed: false)) is none
 }
 
-test "nothing is picked from under a line, a hopper or an overpass" {
+test "nothing is picked from under a line, a hopper, a socket or an overpass" {
   belts = Track(Routes([Setting.cross; 10]))
   overpasses =
     belts.spots_where(stop => stop.shape == :overpass).map(spot => belts.stop_at(spot).pose.middle)
   for socket in sockets.all {
     for approach in approaches(belts, socket) {
       expect (approach.place.y - floor.line_y(socket.line)).abs() > floor.line_half_width + 50
+      expect sockets.all.all(other => not other.base.is_within(165, approach.place))
       expect hoppers.places.all(at => not at.is_within(hoppers.half_length, approach.place))
       if belts.stop_at(approach.spot).shape == :underpass {
         expect overpasses.all(middle => not middle.is_within(floor.belt_half_width, approach.place))

@@ -4,7 +4,8 @@ import ./floor { Line, Point }
 
 pub const per_line = 38
 pub const count = per_line * floor.line_count
-pub const offset_from_line = 580
+pub const radius = 200
+const offset_from_line = 580
 
 pub type SocketId = Int where 0 <= it < count
 
