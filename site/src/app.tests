@@ -11,7 +11,7 @@ import ./rules/kinds { Kind }
 import ./rules/ledger { Ledger }
 import ./rules/layout
 import ./rules/sockets
-import ./viewer { is_in_the_clear, open_paused, opening_world }
+import ./viewer { is_in_the_clear, open_paused, opening_world, window }
 
 with test_tabs
 
@@ -298,4 +298,35 @@ test "the keys choose tools, pause and tour, and the help explains them" {
     and tab.is_visible("Place arms")
   tab.click("Close")
   expect not tab.is_visible("Place arms")
+}
+
+test "a painted tile's carton has a pink rim, and the one that it replaces leaves as a parcel" {
+  set_time_limit(8m)
+  var viewer = open_paused()
+  tile = display.tile_middle(9 * 16 + 7)
+  viewer.tab.click("Paint")
+  viewer.tab.click("Fine brush")
+  viewer.tab.click("Blueberry gem")
+  viewer.tap(tile)
+  viewer.tab.click("Look")
+
+  // The page opens at tick 5,800, and the next carton to start is on the last line.
+  ride = carton.Ride { line: 6, starts_at: 5808 }
+  viewer.play_for(2s)
+  middle = ride.middle(5920)
+  viewer.zoom_in_on(middle)
+  rim = viewer.color_at(Point { x: middle.x, y: middle.y - 306 })
+  expect rim.r > 220 and rim.g < 120 and rim.b > 180
+
+  viewer.tab.click("Display")
+  wait(2s)
+  viewer.framing = camera.display.kept_inside(window)
+  viewer.zoom_in_on(tile)
+  viewer.play_for(15s, speed: "4×")
+  lid = viewer.color_at(Point { x: tile.x + 190, y: tile.y - 190 })
+  expect 120 < lid.r < 180 and lid.g < 60 and lid.b > 60 and viewer.kind_at(tile) == :caramel
+  expect viewer.figures()[5] > 20
+
+  viewer.play_for(3s)
+  expect viewer.kind_at(tile) == :blueberry
 }

@@ -51,7 +51,7 @@ pub fn Viewer.point_at(self, place: Point) {
 // Drags a place as near to the middle of the window as it goes, and zooms all the way in.
 pub fn Viewer.zoom_in_on(edit self, place: Point) {
   @center_on(place)
-  for _ in 0..12 { @tab.scroll_by(canvas, 0.0, -900.0) }
+  for _ in 0..15 { @tab.scroll_by(canvas, 0.0, -900.0) }
   @framing = @framing.moved_by(Motion { x: 450, y: 320, scale: 1000 }, window)
   @center_on(place)
   @draw()

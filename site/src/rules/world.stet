@@ -20,8 +20,8 @@ const opening_arms: [Int; floor.line_count] = [20, 20, 15, 20, 20, 20, 20]
 
 pub data Shipment { tile: carton.Tile, tick: Tick }
 
-// The latest shipments are kept, so that they can be seen leaving.
-pub const shipments_kept = 20
+// The latest shipments are kept, so that they can be seen leaving. There are at most two a turn.
+pub const shipments_kept = 40
 
 pub type World {
   pub readonly factory: Factory,
@@ -65,6 +65,7 @@ pub fn World.run(edit self, ticks: Tick) {
 fn World.change_cartons(edit self) {
   turn = @factory.now / ticks_between_cartons
   berth = turn % carton.berth_count
+  if @factory.berths[berth] is some(box) { @ship(box.tile) }
   @factory.unload(berth)
 
   // A tile that's due for a new picture is cleared, but a repainted one stays till it's replaced.
