@@ -52,7 +52,8 @@ h1 { margin: 0; padding-inline: 12px 4px; font-size: 22px; font-style: italic; c
 .ledger div::before { grid-area: sign; margin-right: 12px; color: var(--brass); }
 .ledger .part::before { content: "+"; }
 .ledger .total + .part::before { content: "="; }
-.ledger .gaps { padding-left: 14px; border-left: 1px solid #d9a64866; color: #5ff; }
+.ledger .arms { padding-left: 14px; border-left: 1px solid #d9a64866; }
+.ledger .gaps { color: #5ff; }
 
 .swatch { flex: none; width: 19px; aspect-ratio: 1; border-radius: 50%; background: currentColor; box-shadow: 0 0 0 1px #21120f, 0 0 0 2px #fff3; }
 
@@ -72,5 +73,5 @@ h1 { margin: 0; padding-inline: 12px 4px; font-size: 22px; font-style: italic; c
   .ledger { gap: 3px; padding-inline: 7px; font-size: 11px; }
   .ledger dt { font-size: 9px; }
   .ledger div::before { margin-right: 3px; }
-  .ledger .gaps { padding-left: 5px; }
+  .ledger .arms { padding-inline: 5px; }
 }

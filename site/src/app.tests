@@ -149,7 +149,7 @@ test "the ledger shows where every chocolate is, and grows as fast as the chosen
   counted = Ledger.of(opening_world().factory)
   expect viewer.tab.texts(css("h1")) == ["The Assortment Line"]
   expect viewer.tab.texts(css(".ledger dt"))
-    == ["made", "on belts", "in hand", "in boxes", "on display", "shipped", "gaps"]
+    == ["made", "on belts", "in hand", "in boxes", "on display", "shipped", "arms", "gaps"]
   opening = viewer.figures()
   expect opening == [
     counted.made,
@@ -158,17 +158,18 @@ test "the ledger shows where every chocolate is, and grows as fast as the chosen
     counted.on_lines,
     counted.on_display,
     0,
+    6 * 20 + 15,
     counted.gaps,
   ]
 
   // 132 cartons have finished by the opening, and 15 more finish in each second at this speed.
-  expect opening[4] + opening[6] == 132 * 25
+  expect opening[4] + opening[7] == 132 * 25
   viewer.tab.click("4×")
   wait(2s)
   viewer.tab.click("Pause")
   wait(2s)
   later = viewer.figures()
-  expect later[4] + later[6] == 162 * 25 and later[0] == later[1..6].sum()
+  expect later[4] + later[7] == 162 * 25 and later[0] == later[1..6].sum()
 }
 
 test "the same world is drawn again after the GPU is lost" {
@@ -201,7 +202,7 @@ test "a tap on a socket puts an arm there, and another takes it away" {
 
   viewer.tap(base)
   viewer.play_for(1s)
-  expect viewer.is_white(shoulder)
+  expect viewer.is_white(shoulder) and viewer.figures()[6] == 136
   viewer.tap(base)
   viewer.play_for(3s)
   expect viewer.is_yellow(shoulder)

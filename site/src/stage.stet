@@ -7,9 +7,9 @@ import extra/gestures { Motion }
 import ./camera { Framing }
 import ./director { Director }
 import ./draw/atlas
-import ./draw/scene
-import ./draw/shot { Shot, Time }
 import ./draw/marks
+import ./draw/scene
+import ./draw/shot { Shot }
 import ./playback { Playback }
 import ./rules/display
 import ./rules/floor { Point }
@@ -34,6 +34,7 @@ pub var lacks_gpu = false
 pub var is_paused = prefers_stillness()
 pub var speed = Speed.normal
 pub var ledger = Ledger {}
+pub var arm_count = 0
 pub var tool = Tool.look
 pub var brush = Brush {}
 var pointer: Vec2? = none
@@ -115,7 +116,7 @@ task play {
   run while @screen is some(canvas)
 
   var playback = Playback()
-  @ledger = Ledger.of(playback.world.factory)
+  count(playback.world)
   var last_frame = await Window.next_frame(), counted_at = last_frame
   loop {
     now = await Window.next_frame()
@@ -128,13 +129,19 @@ task play {
     use_tools(edit playback)
     playback.advance(seconds, if @is_paused { 0.0 } else { @speed.rate })
     if now - counted_at >= ms_between_counts {
-      (@ledger, counted_at) = (Ledger.of(playback.world.factory), now)
+      count(playback.world)
+      counted_at = now
     }
 
     measure_window(canvas)
     @director.step(F32(seconds), playback.world.factory, playback.time(), @window)
     draw(canvas, playback, texture)
   }
+}
+
+fn count(world: World) {
+  @ledger = Ledger.of(world.factory)
+  @arm_count = world.crew.posts.count(post => post.is_staffed)
 }
 
 fn use_tools(edit playback: Playback) {
