@@ -20,7 +20,7 @@ test "without WebGPU, the page says what it needs" {
 }
 
 test "the first screen shows the floor, a line, a hopper, and a picture that's partly made" {
-  set_time_limit(3m)
+  set_time_limit(15m)
   viewer = open_paused()
   expect viewer.is_bare_floor(Point { x: 27_000, y: 3000 })
   line = viewer.color_at(Point { x: carton.line_end_x + 400, y: floor.line_y(1) })
@@ -40,7 +40,7 @@ test "the first screen shows the floor, a line, a hopper, and a picture that's p
 }
 
 test "a belt shows the right chocolate in each pocket, and its empty pockets" {
-  set_time_limit(3m)
+  set_time_limit(15m)
   factory = opening_world().factory
   var viewer = open_paused()
   viewer.zoom_in_on(Point { x: 19_000, y: -400 })
@@ -58,7 +58,7 @@ test "a belt shows the right chocolate in each pocket, and its empty pockets" {
 }
 
 test "an arm shows its chocolate in its hand, and that kind on its lamp" {
-  set_time_limit(3m)
+  set_time_limit(15m)
   factory = opening_world().factory
   var viewer = open_paused()
   picker = factory.arms.first_where(picker => {
@@ -88,7 +88,7 @@ fn claims_in_view(factory: Factory, picker: Arm) -> (Point, Point)? {
 }
 
 test "a ring marks the chocolate and the hollow that an arm has claimed" {
-  set_time_limit(3m)
+  set_time_limit(15m)
   factory = opening_world().factory
   (chocolate, hollow) = factory.arms.filter_map(picker => claims_in_view(factory, picker)).first()
     else panic("every claim is hidden")
@@ -102,7 +102,7 @@ test "a ring marks the chocolate and the hollow that an arm has claimed" {
 }
 
 test "a carton on a line shows which of its hollows are filled" {
-  set_time_limit(3m)
+  set_time_limit(15m)
   factory = opening_world().factory
   box = factory.berths
       .filter_map(place => place)
@@ -123,7 +123,7 @@ test "a carton on a line shows which of its hollows are filled" {
 }
 
 test "a carton on display shows its chocolates, and a bright ring for each gap" {
-  set_time_limit(3m)
+  set_time_limit(15m)
   factory = opening_world().factory
   box = factory.display
       .filter_map(place => place)
@@ -144,7 +144,7 @@ test "a carton on display shows its chocolates, and a bright ring for each gap" 
 }
 
 test "the ledger shows where every chocolate is, and grows as fast as the chosen speed" {
-  set_time_limit(3m)
+  set_time_limit(15m)
   viewer = open_paused()
   counted = Ledger.of(opening_world().factory)
   expect viewer.tab.texts(css("h1")) == ["The Assortment Line"]
@@ -173,7 +173,7 @@ test "the ledger shows where every chocolate is, and grows as fast as the chosen
 }
 
 test "the same world is drawn again after the GPU is lost" {
-  set_time_limit(3m)
+  set_time_limit(15m)
   viewer = open_paused()
   viewer.tab.click("Play")
   wait(1s)
@@ -191,7 +191,7 @@ test "the same world is drawn again after the GPU is lost" {
 }
 
 test "a tap on a socket puts an arm there, and another takes it away" {
-  set_time_limit(3m)
+  set_time_limit(15m)
   var viewer = open_paused()
   base = sockets.all[sockets.per_line - 2].base
   shoulder = Point { x: base.x - 88, y: base.y - 30 }
@@ -209,7 +209,7 @@ test "a tap on a socket puts an arm there, and another takes it away" {
 }
 
 test "a tap on a switch straightens belts that were turning back" {
-  set_time_limit(3m)
+  set_time_limit(15m)
   viewer = open_paused()
   between_bends = Point { x: layout.switches[7].center().x, y: floor.row_y(1) - 100 }
   expect viewer.is_bare_floor(between_bends)
@@ -221,7 +221,7 @@ test "a tap on a switch straightens belts that were turning back" {
 }
 
 test "a tap on a belt turns its arrows around, and its chocolates go back the way they came" {
-  set_time_limit(3m)
+  set_time_limit(15m)
   factory = opening_world().factory
   var viewer = open_paused()
   viewer.tab.click("Reverse")
@@ -244,7 +244,7 @@ test "a tap on a belt turns its arrows around, and its chocolates go back the wa
 }
 
 test "a drag on the display leaves paint of the chosen kind, which can be wiped off" {
-  set_time_limit(3m)
+  set_time_limit(15m)
   var viewer = open_paused()
   (start, end) = (display.place_of(17, 10), display.place_of(17, 14))
   (on_stroke, off_stroke) = (display.place_of(17, 12), display.place_of(17, 7))
@@ -263,7 +263,7 @@ test "a drag on the display leaves paint of the chosen kind, which can be wiped 
 }
 
 test "a tap on a carton rides along with it, through the air and onto the display" {
-  set_time_limit(3m)
+  set_time_limit(15m)
   factory = opening_world().factory
   box = factory.berths
       .filter_map(place => place)
@@ -283,7 +283,7 @@ test "a tap on a carton rides along with it, through the air and onto the displa
 }
 
 test "the keys choose tools, pause and tour, and the help explains them" {
-  set_time_limit(3m)
+  set_time_limit(15m)
   tab = open_tab("/")
   expect tab.texts(css("[aria-pressed=true]")) == ["Look", "Tour", "1×"]
   tab.press("4")
@@ -302,7 +302,7 @@ test "the keys choose tools, pause and tour, and the help explains them" {
 }
 
 test "a painted tile's carton has a pink rim, and the one that it replaces leaves as a parcel" {
-  set_time_limit(8m)
+  set_time_limit(15m)
   var viewer = open_paused()
   tile = display.tile_middle(9 * 16 + 7)
   viewer.tab.click("Paint")

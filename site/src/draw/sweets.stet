@@ -27,10 +27,15 @@ pub fn outline(kind: Kind, at: Vec2) -> F32 {
 
 fn angle_of(at: Vec2) -> F32 { at.y.atan2(at.x) }
 
+// A heart is a square that stands on one corner, with a lobe on each of its upper sides.
 fn heart(at: Vec2) -> F32 {
-  half = vec2(abs(at.x), at.y)
-  lobe = (half - vec2(0.34, -0.22)).length() - 0.48
-  min(lobe, (half.x + abs(half.y - 0.1) - 0.7) * 0.707)
+  size: F32 = 1.38
+  from_tip = vec2(abs(at.x), 0.8 - at.y) / size
+  if from_tip.x + from_tip.y > 1 {
+    return ((from_tip - vec2(0.25, 0.75)).length() - 0.354) * size
+  }
+
+  max((from_tip.x - from_tip.y) * 0.707, -(from_tip - vec2(0, 1)).length()) * size
 }
 
 fn hexagon(at: Vec2) -> F32 { max(abs(at.x) * 0.866 + abs(at.y) * 0.5, abs(at.y)) }
