@@ -35,9 +35,9 @@ These are **only tested**:
 - The planner: that it finds plans, favors the box that's about to leave, and picks nothing from under machinery.
 - That a hand moves smoothly between its pickups and drops.
 - The hoppers' mix, the order of the boxes, and that a box's assortment is what was painted.
-- The tools, the camera, the figures on the page, and the picture. The page's tests run a second world to the same tick, and compare pixels with it.
+- The tools and the camera by mouse, the figures on the page, and the picture. The page's tests run a second world to the same tick, and compare pixels with it.
 
-It has only been run on Chromium's software GPU, so its frame rate on a real one is unmeasured. Pinching hasn't been tested.
+It has only been run on Chromium's software GPU, so its frame rate on a real one is unmeasured.
 
 ## The code
 

@@ -89,3 +89,22 @@ test "hands never jump or grab at thin air, however the viewer meddles" (
     expect_balanced(Ledger.of(world.factory))
   }
 }
+
+test "with an arm in every socket, every plan is kept while every switch is thrown in turn" {
+  set_time_limit(2m)
+  var world = World(1)
+
+  // The cartons are left empty at first, so that there's work all along each line.
+  for id in 0..sockets.count { world.set_arm(id, false) }
+  world.run(carton.ride_ticks)
+  for id in 0..sockets.count { world.set_arm(id, true) }
+  for turn in 0..30 {
+    meddle(edit world, :throw(u8(turn)))
+    if turn % 4 == 0 { meddle(edit world, :reverse(u8(turn))) }
+    for _ in 0..67 { expect_honest_tick(edit world) }
+  }
+
+  ledger = Ledger.of(world.factory)
+  expect ledger.on_lines > 3000
+  expect_balanced(ledger)
+}
