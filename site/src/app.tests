@@ -43,18 +43,21 @@ test "a belt shows the right chocolate in each pocket, and its empty pockets" {
   set_time_limit(15m)
   factory = opening_world().factory
   var viewer = open_paused()
-  viewer.zoom_in_on(Point { x: 19_000, y: -400 })
 
-  // No elbow reaches as far as these lanes.
-  var seen = Set<Kind?>()
-  for pocket, held in factory.pockets {
-    place = factory.track.place_of(pocket, factory.now)
-    if place.y > -100 or not viewer.shows(place) { continue }
-    expect viewer.kind_at(place) == held
-    seen.add(held)
+  // No arm is over this stretch of the first belt, which takes three views to see across.
+  var kinds_seen = Set<Kind?>(), lanes_seen = Set<Int>()
+  for y in [-450, 0, 450] {
+    viewer.zoom_in_on(Point { x: 18_700, y })
+    for pocket, held in factory.pockets {
+      place = factory.track.place_of(pocket, factory.now)
+      if not viewer.shows(place) { continue }
+      expect viewer.kind_at(place) == held
+      kinds_seen.add(held)
+      lanes_seen.add(pocket % floor.lane_count)
+    }
   }
 
-  expect seen.size == 9
+  expect kinds_seen.size == 9 and lanes_seen.size == 14
 }
 
 test "an arm shows its chocolate in its hand, and that kind on its lamp" {
