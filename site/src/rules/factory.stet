@@ -35,6 +35,26 @@ pub type Factory {
   // Each arm can keep the plan that it has committed to.
   claim every picker in @arms { will_meet_chocolate(picker, @track, @pockets, @now) }
   claim every picker in @arms { will_meet_hollow(picker, @berths, @now) }
+  // The books can't be balanced by writing chocolates off, or by making them up.
+  claim every method { writes_nothing_off(old self, self) }
+  claim every method except [deposit] { @made == old @made }
+  claim every method except [ship, unload] { @shipped == old @shipped }
+  // Only these methods move a chocolate into or out of a pocket or a hand, and each says how.
+  claim every pub method except [deposit, advance] { @pockets == old @pockets }
+  claim every pub method except [commit, set_track, advance] { @arms == old @arms }
+  claim every method { has_same_bases(old @arms, @arms) }
+  claim every method except [set_track] { identical(@track, old @track) }
+  claim every method except [advance] { @now == old @now }
+
+pub spec fn writes_nothing_off(before: Factory, after: Factory) -> Bool {
+  every kind in 0..kind_count {
+    after.made[kind] >= before.made[kind] and after.shipped[kind] >= before.shipped[kind]
+  }
+}
+
+spec fn has_same_bases(before: [Arm], after: [Arm]) -> Bool {
+  after.size == before.size and every i, picker in after { picker.base == before[i].base }
+}
 
 spec fn count_in(place: Carton?, kind: Kind) -> Int {
   if place is some(box) { box.count_of(kind) } else { 0 }
@@ -69,6 +89,8 @@ spec fn will_meet_hollow(picker: Arm, berths: [Carton?], now: Tick) -> Bool {
 }
 
 pub fn Factory.new(take belts: Track, bases: [Point]) -> Factory {
+  claim every kind in 0..kind_count { result.made[kind] == 0 and result.shipped[kind] == 0 }
+
   Factory {
     track: belts,
     pockets: List.filled(track.pocket_count, none),
@@ -82,6 +104,8 @@ pub fn Factory.new(take belts: Track, bases: [Point]) -> Factory {
 
 // Makes a chocolate in a pocket, if that's empty.
 pub fn Factory.deposit(edit self, pocket: Pocket, kind: Kind) {
+  claim @pockets == (old @pockets).with_item_at(pocket, some((old @pockets)[pocket] else kind))
+
   if @pockets[pocket] is not none { return }
   @pockets[pocket] = kind
   @made[Int(kind)] += 1
@@ -103,7 +127,11 @@ pub fn Factory.unload(edit self, berth: Berth) {
 
 // Sends away the carton that's on a tile, if there is one.
 pub fn Factory.ship(edit self, tile: Tile) {
-  claim @display[tile] is none
+  claim @display == (old @display).with_item_at(tile, none)
+  claim every kind: Kind {
+    @shipped[Int(kind)] == (old @shipped)[Int(kind)] + count_in((old @display)[tile], kind)
+  }
+
   claim identical(self, Factory { ..old self, display: @display, shipped: @shipped })
 
   box = @display[tile].take() else return
@@ -124,7 +152,11 @@ pub fn Factory.commit(edit self, index: Size, plan: Plan) -> Bool {
       and will_meet_chocolate(wanted, @track, @pockets, @now)
       and will_meet_hollow(wanted, @berths, @now)
       and every other in old @arms { are_apart(wanted, other) })
-  claim if result { @arms[index] == wanted } else { identical(self, old self) }
+  claim if result {
+    @arms == (old @arms).with_item_at(index, wanted)
+  } else {
+    identical(self, old self)
+  }
 
   if not (@can_start(@arms[index], plan) and @can_pick(plan) and @can_drop(plan)) { return false }
   @arms[index].task = :fetching(plan)
@@ -160,6 +192,19 @@ pub fn Factory.is_hollow_claimed(self, berth: Berth, hollow: carton.HollowId) ->
 
 // Changes the belts. An arm whose chocolate will no longer come gives up its claim, and stops.
 pub fn Factory.set_track(edit self, take belts: Track) {
+  // Every chocolate stays in its pocket, its hand or its hollow.
+  claim identical(self, Factory { ..old self, track: belts, arms: @arms })
+  claim every i, was in old @arms { @arms[i].held() == was.held() }
+
+  // No other arm is disturbed.
+  claim every i, was in old @arms {
+    if will_meet_chocolate(was, belts, @pockets, @now) {
+      @arms[i] == was
+    } else {
+      @arms[i].task == :resting(Waypoint { place: was.hand_at(@now), tick: @now })
+    }
+  }
+
   for edit picker in @arms {
     :fetching(plan) = picker.task else continue
     if belts.place_of(plan.pocket, plan.pickup.tick) != plan.pickup.place {
@@ -173,6 +218,14 @@ pub fn Factory.set_track(edit self, take belts: Track) {
 // Makes every pickup and drop that's due, and then lets one tick pass.
 pub fn Factory.advance(edit self) {
   claim @now == old @now + 1
+  claim every i, was in old @arms { @arms[i].task == task_after(was, old @now) }
+
+  // A chocolate only leaves its pocket for the hand that claimed it, so a missed one rides on.
+  claim every pocket, held in old @pockets {
+    @pockets[pocket] == held
+      or (@pockets[pocket] is none
+        and any was in old @arms { was.has_claimed_pocket(pocket) and is_due(was, old @now) })
+  }
 
   for index in 0..@arms.size {
     invariant @now == old @now and @arms.size == (old @arms).size
@@ -193,6 +246,14 @@ spec fn is_due(picker: Arm, now: Tick) -> Bool {
     :resting(_) => false
     :fetching(plan) => plan.pickup.tick == now
     :carrying(plan) => plan.drop.tick == now
+  }
+}
+
+spec fn task_after(picker: Arm, now: Tick) -> arm.Task {
+  match picker.task {
+    :fetching(plan) if plan.pickup.tick == now => :carrying(plan)
+    :carrying(plan) if plan.drop.tick == now => :resting(plan.drop)
+    else => picker.task
   }
 }
 
