@@ -59,9 +59,27 @@ pub type Carton {
   pub readonly ride: Ride,
   pub readonly hollows: List<Hollow>,
 } where hollows.size == hollow_count
+  claim every method { @is_later_state_of(old self) }
+
+// A carton keeps its tile, its ride, its assortment and each chocolate that has been put in it.
+pub spec fn Carton.is_later_state_of(self, earlier: Carton) -> Bool {
+  (@tile, @is_rush, @ride) == (earlier.tile, earlier.is_rush, earlier.ride)
+    and every i, was in earlier.hollows {
+      @hollows[i].meant_for == was.meant_for
+        and (was.holds is none or @hollows[i].holds == was.holds)
+    }
+}
+
+// It's empty, and has the tile and the assortment that were ordered.
+pub spec fn Carton.is_fresh_for(self, order: Order) -> Bool {
+  (@tile, @is_rush) == (order.tile, order.is_rush) and every i, hollow in @hollows {
+    hollow.holds is none and hollow.meant_for == order.assortment[i]
+  }
+}
 
 pub fn Carton.new(order: Order, ride: Ride) -> Carton {
   claim every i, hollow in result.hollows { hollow.accepts(order.assortment[i]) }
+  claim result.is_fresh_for(order) and result.ride == ride
 
   hollows = order.assortment.map(kind => Hollow { meant_for: kind })
   Carton { tile: order.tile, is_rush: order.is_rush, ride, hollows }
@@ -73,6 +91,10 @@ pub fn Carton.gap_count(self) -> Int { @hollows.count(hollow => hollow.holds is 
 
 pub fn Carton.put(edit self, hollow: HollowId, kind: Kind) {
   proved require @hollows[hollow].accepts(kind)
+  claim every i, was in old @hollows {
+    @hollows[i].holds == if i == hollow { some(kind) } else { was.holds }
+  }
+
   claim every counted: Kind {
     @count_of(counted) == (old self).count_of(counted) + Int(counted == kind)
   }

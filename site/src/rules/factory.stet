@@ -45,6 +45,10 @@ pub type Factory {
   claim every method { has_same_bases(old @arms, @arms) }
   claim every method except [set_track] { identical(@track, old @track) }
   claim every method except [advance] { @now == old @now }
+  // A carton keeps the assortment that it started with, on its line and on display.
+  claim every method except [load, unload] { has_same_cartons(old @berths, @berths) }
+  claim every pub method except [load, unload, advance] { identical(@berths, old @berths) }
+  claim every method except [unload, ship] { identical(@display, old @display) }
 
 pub spec fn writes_nothing_off(before: Factory, after: Factory) -> Bool {
   every kind in 0..kind_count {
@@ -54,6 +58,16 @@ pub spec fn writes_nothing_off(before: Factory, after: Factory) -> Bool {
 
 spec fn has_same_bases(before: [Arm], after: [Arm]) -> Bool {
   after.size == before.size and every i, picker in after { picker.base == before[i].base }
+}
+
+spec fn has_same_cartons(before: [Carton?], after: [Carton?]) -> Bool {
+  after.size == before.size and every berth, place in before {
+    if place is some(was) {
+      after[berth] is some(box) and box.is_later_state_of(was)
+    } else {
+      after[berth] is none
+    }
+  }
 }
 
 spec fn count_in(place: Carton?, kind: Kind) -> Int {
@@ -113,12 +127,29 @@ pub fn Factory.deposit(edit self, pocket: Pocket, kind: Kind) {
 
 // Starts an empty carton down a line, if the berth is free.
 pub fn Factory.load(edit self, berth: Berth, line: Line, order: Order) {
+  claim every other, place in old @berths {
+    if other != berth or place is not none { identical(@berths[other], place) }
+  }
+
+  claim if (old @berths)[berth] is none {
+    @berths[berth] is some(box)
+      and box.is_fresh_for(order)
+      and box.ride == Ride { line, starts_at: @now }
+  }
+
   if @berths[berth] is not none { return }
   @berths[berth] = Carton(order, Ride { line, starts_at: @now })
 }
 
 // Moves a carton to its tile of the display, if it has reached the end of its line.
 pub fn Factory.unload(edit self, berth: Berth) {
+  claim if (old @berths)[berth] is some(done) and @now >= done.ride.ends_at() {
+    @berths == (old @berths).with_item_at(berth, none)
+      and @display == (old @display).with_item_at(done.tile, some(done))
+  } else {
+    identical(self, old self)
+  }
+
   box = @berths[berth] else return
   if @now < box.ride.ends_at() { return }
   @ship(box.tile)
@@ -227,6 +258,13 @@ pub fn Factory.advance(edit self) {
         and any was in old @arms { was.has_claimed_pocket(pocket) and is_due(was, old @now) })
   }
 
+  // A chocolate that's let go lands in the hollow that was claimed for it.
+  claim every was in old @arms {
+    if was.task is :carrying(plan) and plan.drop.tick == old @now {
+      @berths[plan.berth] is some(box) and box.hollows[plan.hollow].holds == plan.kind
+    }
+  }
+
   for index in 0..@arms.size {
     invariant @now == old @now and @arms.size == (old @arms).size
     invariant every done in 0..index { not is_due(@arms[done], @now) }
@@ -273,7 +311,7 @@ fn Factory.drop(edit self, index: Size, plan: Plan) {
   // A chocolate is only let go at the moment when its hollow is under the hand.
   proved require @now == plan.drop.tick
 
-  edit box = @berths[plan.berth] else panic("a claimed carton has left")
+  edit box = @berths[plan.berth] else never
   box.put(plan.hollow, plan.kind)
   @arms[index].task = :resting(plan.drop)
 }
