@@ -70,7 +70,7 @@ spec fn has_same_cartons(before: [Carton?], after: [Carton?]) -> Bool {
   }
 }
 
-spec fn count_in(place: Carton?, kind: Kind) -> Int {
+pub spec fn count_in(place: Carton?, kind: Kind) -> Int {
   if place is some(box) { box.count_of(kind) } else { 0 }
 }
 

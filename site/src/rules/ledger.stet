@@ -3,6 +3,8 @@ import ./carton { Carton }
 import ./factory { Factory }
 import ./floor
 
+part proofs/ledger
+
 pub data Ledger {
   made: Int = 0,
   on_belts: Int = 0,
@@ -14,6 +16,15 @@ pub data Ledger {
 }
 
 pub fn Ledger.of(factory: Factory) -> Ledger {
+  claim result.made
+    == result.on_belts + result.in_hands + result.on_lines + result.on_display + result.shipped
+  claim result.made == factory.made.sum() and result.shipped == factory.shipped.sum()
+
+  // Each hollow on display is counted once, as a chocolate or as a gap.
+  claim result.on_display + result.gaps
+    == carton.hollow_count * factory.display.count(place => place is not none)
+
+  proof kinds_add_up(factory)
   Ledger {
     made: factory.made.sum(),
     on_belts: factory.pockets.count(held => held is not none),

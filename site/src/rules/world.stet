@@ -1,7 +1,7 @@
 // The whole floor at work, and the changes that the viewer can make to it.
 import ./carton { ticks_between_cartons }
 import ./crew { Crew }
-import ./factory { Factory }
+import ./factory { Factory, writes_nothing_off }
 import ./floor { Line, Point, Tick }
 import ./hoppers { Hoppers }
 import ./kinds { Kind }
@@ -30,6 +30,16 @@ pub type World {
   pub readonly shipments: List<Shipment> = [],
   hoppers: Hoppers,
 }
+  // The factory's claims are about its own methods, so these rule out swapping it for another.
+  claim every method { writes_nothing_off(old @factory, @factory) }
+  // Nothing that the viewer does makes, moves or ships a chocolate, or changes a carton.
+  claim every pub method except [run] {
+    identical(@factory.pockets, old @factory.pockets)
+      and identical(@factory.berths, old @factory.berths)
+      and identical(@factory.display, old @factory.display)
+      and (@factory.made, @factory.shipped) == (old @factory.made, old @factory.shipped)
+      and every i, was in old @factory.arms { @factory.arms.get(i)?.held() == was.held() }
+  }
 
 // The belts are full, and the first carton is about to start.
 pub fn World.new(seed: Int) -> World {
