@@ -40,8 +40,17 @@ fn chocolates_in(place: Carton?) -> Int {
   if place is some(box) { carton.hollow_count - box.gap_count() } else { 0 }
 }
 
-// For each line, whether a carton has come off it with a gap in the last ten seconds.
+// For each line, whether a carton on display came off it with a gap in the last ten seconds.
 pub fn lines_leaving_gaps(factory: Factory) -> [Bool; floor.line_count] {
+  claim every line in 0..floor.line_count {
+    result[line] == any place in factory.display {
+      place is some(box)
+        and box.ride.line == line
+        and factory.now < box.ride.starts_at + carton.ride_ticks + 600
+        and any hollow in box.hollows { hollow.holds is none }
+    }
+  }
+
   var is_failing = [false; floor.line_count]
   for place in factory.display {
     box = place else continue

@@ -1,0 +1,23 @@
+import ./carton { Order, ride_ticks }
+import ./kinds { Kind }
+import ./layout { Setting }
+import ./routes { Routes }
+import ./track { Track }
+
+fn lit_lamps_at(edit factory: Factory, tick: floor.Tick) -> List<Int> {
+  while factory.now < tick { factory.advance() }
+  lamps = lines_leaving_gaps(factory)
+  List.filled_by(floor.line_count, line => Int(line)).filter(line => lamps[line])
+}
+
+test "a line's lamp is lit for ten seconds after a gap, though the gap stays on display" {
+  var factory = Factory(Track(Routes([Setting.through; 10])), [])
+  factory.load(0, 4, Order { tile: 7, assortment: [Kind.rose; 25] })
+  expect lit_lamps_at(edit factory, ride_ticks) == []
+
+  factory.unload(0)
+  expect lit_lamps_at(edit factory, ride_ticks) == [4]
+  expect lit_lamps_at(edit factory, ride_ticks + 599) == [4]
+  expect lit_lamps_at(edit factory, ride_ticks + 600) == []
+  expect Ledger.of(factory).gaps == 25
+}
