@@ -19,6 +19,24 @@ pub fn Cell.wanted(self) -> Kind { @paint else @picture }
 
 // `rush` has the tiles that have been repainted since they were last ordered, oldest first.
 pub type Orders { cells: List<Cell>, pub readonly rush: List<Tile> = [], swept: Int = 0 }
+  claim @cells.size == tile_count * hollow_count
+  // No tile waits in the queue twice.
+  claim every later in 0..@rush.size {
+    every earlier in 0..later { @rush[earlier] != @rush[later] }
+  }
+  // Paint outlasts the pictures under it.
+  claim every method except [paint] {
+    every i, cell in @cells { cell.paint == (old @cells)[i].paint }
+  }
+
+spec fn Orders.cell_at(self, tile: Tile, hollow: HollowId) -> Cell {
+  @cells[tile * hollow_count + hollow]
+}
+
+spec fn Orders.kind_at(self, tile: Tile, hollow: HollowId) -> Kind {
+  cell = @cell_at(tile, hollow)
+  if cell.paint is some(painted) { painted } else { cell.picture }
+}
 
 pub fn Orders.new() -> Orders {
   cells = List.filled_by(tile_count * hollow_count, index => Cell {
@@ -38,6 +56,17 @@ fn picture_at(round: Int, tile: Tile, hollow: HollowId) -> Kind {
 
 // Repainted tiles go first. Otherwise the sweep goes on, and gives its next tile a new picture.
 pub fn Orders.next(edit self) -> Order {
+  claim result.is_rush == (old @rush.size > 0)
+
+  // The tile that has waited longest goes, and the sweep doesn't lose its place.
+  claim if result.is_rush {
+    old @rush == [result.tile] + @rush and @swept == old @swept
+  } else {
+    @rush.is_empty()
+  }
+
+  claim every hollow: HollowId { result.assortment[hollow] == @kind_at(result.tile, hollow) }
+
   if not @rush.is_empty() {
     tile = @rush.remove(0)
     return Order { tile, assortment: @assortment(tile), is_rush: true }
@@ -57,17 +86,53 @@ pub fn Orders.cells_of(self, tile: Tile) -> [Cell] {
 }
 
 fn Orders.assortment(self, tile: Tile) -> [Kind; hollow_count] {
+  claim every hollow: HollowId { result[hollow] == @kind_at(tile, hollow) }
+
   var kinds = [Kind.dark; hollow_count]
   for hollow, cell in @cells_of(tile) { kinds[hollow] = cell.wanted() }
   kinds
 }
 
 // Paints the hollows within `radius` of a place. With no kind, it wipes the paint off them.
-pub fn Orders.paint(edit self, place: Point, radius: Int, kind: Kind?) {
+pub fn Orders.paint(edit self, place: Point, radius: Size, kind: Kind?) {
+  claim every tile: Tile { is_painted(old self, self, tile, place, radius, kind) }
+
+  // Tiles that are waiting keep their places, and just those whose assortment changes join them.
+  claim (old @rush).is_prefix_of(@rush)
+  claim every tile: Tile {
+    @rush.has(tile) == ((old @rush).has(tile) or differs(old self, self, tile))
+  }
+
   for tile in 0..tile_count {
+    invariant every i in tile * hollow_count..@cells.size { @cells[i] == (old @cells)[i] }
+    invariant every done in 0..tile { is_painted(old self, self, done, place, radius, kind) }
+    invariant every other: Tile {
+      @rush.has(other)
+        == ((old @rush).has(other) or (other < tile and differs(old self, self, other)))
+    }
+
+    prove every hollow: HollowId {
+      if display.place_of(tile, hollow).is_within(radius, place) {
+        display.tile_middle(tile).is_within(radius + carton.width, place)
+      }
+    } by {
+      hollow_is_near_middle(display.tile_middle(tile), hollow, place, radius)
+    }
+
     if not display.tile_middle(tile).is_within(radius + carton.width, place) { continue }
     before = @assortment(tile)
+    spec unpainted = self
     for hollow in 0..hollow_count {
+      invariant every i, was in unpainted.cells {
+        @cells[i]
+          == if 0 <= i - tile * hollow_count < hollow
+              and display.place_of(tile, i - tile * hollow_count).is_within(radius, place) {
+                Cell { ..was, paint: kind }
+              } else {
+                was
+              }
+      }
+
       if display.place_of(tile, hollow).is_within(radius, place) {
         @cells[tile * hollow_count + hollow].paint = kind
       }
@@ -75,4 +140,45 @@ pub fn Orders.paint(edit self, place: Point, radius: Int, kind: Kind?) {
 
     if @assortment(tile) != before and not @rush.has(tile) { @rush.push(tile) }
   }
+}
+
+// Each of the tile's hollows that's under the brush has its paint, and nothing else has changed.
+spec fn is_painted(
+  before: Orders,
+  after: Orders,
+  tile: Tile,
+  place: Point,
+  radius: Size,
+  kind: Kind?,
+) -> Bool {
+  every hollow: HollowId {
+    was = before.cell_at(tile, hollow)
+    is_under_brush = display.place_of(tile, hollow).is_within(radius, place)
+    after.cell_at(tile, hollow) == if is_under_brush { Cell { ..was, paint: kind } } else { was }
+  }
+}
+
+spec fn differs(before: Orders, after: Orders, tile: Tile) -> Bool {
+  any hollow: HollowId { after.kind_at(tile, hollow) != before.kind_at(tile, hollow) }
+}
+
+// A tile that's skipped for being far from the brush has no hollow under it.
+proof fn hollow_is_near_middle(middle: Point, hollow: HollowId, place: Point, radius: Size) {
+  claim if carton.hollow_place(middle, hollow).is_within(radius, place) {
+    middle.is_within(radius + carton.width, place)
+  }
+
+  at = carton.hollow_place(middle, hollow)
+  if at.is_within(radius, place) {
+    shifted_square(at.x - place.x, middle.x - place.x, radius)
+    shifted_square(at.y - place.y, middle.y - place.y, radius)
+  }
+}
+
+proof fn shifted_square(side: Int, shifted: Int, radius: Int) {
+  require radius >= 0 and side * side <= radius * radius
+  require (shifted - side).abs() <= carton.width / 2
+  claim shifted * shifted <= side * side + carton.width * (radius + carton.width / 4)
+
+  prove side.abs() <= radius
 }

@@ -45,3 +45,19 @@ test "paint outlasts the picture under it, until it's wiped off" {
   wiped = orders.next()
   expect wiped.tile == in_heart and not wiped.assortment.has(:dark)
 }
+
+test "painted tiles are ordered oldest first, and painting one again doesn't change its place" {
+  var orders = Orders()
+  for tile in [in_heart + 16, in_heart + 17, in_heart + 1] {
+    orders.paint(display.tile_middle(tile), 60, :dark)
+  }
+
+  orders.paint(display.tile_middle(in_heart + 17), 60, :white)
+  expect orders.next().tile == in_heart + 16
+
+  // That one's carton has started, so new paint needs another, which waits its turn.
+  orders.paint(display.tile_middle(in_heart + 16), 60, :white)
+  for tile in [in_heart + 17, in_heart + 1, in_heart + 16, in_heart] {
+    expect orders.next().tile == tile
+  }
+}
