@@ -86,6 +86,7 @@ fn claims_in_view(factory: Factory, picker: Arm) -> (Point, Point)? {
   is_hidden = max(chocolate.x, hollow.x) > picker.hand_at(factory.now).x - 200
     or sockets.all.any(socket => socket.base.is_within(300, chocolate))
     or hoppers.covers(chocolate)
+    or factory.arms.any(other => other.hand_at(factory.now).is_within(300, hollow))
     or (chocolate.y - hollow.y).abs() < 800
   if is_hidden { none } else { (chocolate, hollow) }
 }

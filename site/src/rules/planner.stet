@@ -56,9 +56,19 @@ pub fn choose(factory: Factory, id: SocketId, approaches: [Approach], not_before
   if berths.is_empty() { return none }
 
   start = Waypoint { place: factory.arms[id].hand_at(factory.now), tick: factory.now }
-  offers = best_offers(factory, socket, approaches, start, not_before)
-  for berth in berths {
-    if quickest_plan(factory, socket, berth, start, offers) is some(plan) { return plan }
+  offers =
+    best_offers(factory, socket, approaches, start, not_before, kinds_wanted(factory, berths))
+  for rank, berth in berths {
+    plan = quickest_plan(factory, socket, berth, start, offers) else continue
+
+    // The handiest chocolates aren't the only ones, so look harder before passing a carton over.
+    for urgent in berths[..rank] {
+      if any_plan(factory, socket, urgent, start, approaches, not_before) is some(rescue) {
+        return rescue
+      }
+    }
+
+    return plan
   }
 
   none
@@ -77,13 +87,27 @@ fn berths_in_range(factory: Factory, socket: Socket) -> List<Berth> {
   found.sorted().map(((_, berth)) => berth)
 }
 
-// The handiest unclaimed chocolate of each kind.
+// For each kind, whether any of these cartons has a gap for it.
+fn kinds_wanted(factory: Factory, berths: [Berth]) -> [Bool; kind_count] {
+  var is_wanted = [false; kind_count]
+  for berth in berths {
+    box = factory.berths[berth] else continue
+    for hollow in box.hollows {
+      if hollow.holds is none { is_wanted[Int(hollow.meant_for)] = true }
+    }
+  }
+
+  is_wanted
+}
+
+// The handiest unclaimed chocolate of each kind that's wanted.
 fn best_offers(
   factory: Factory,
   socket: Socket,
   approaches: [Approach],
   start: Waypoint,
   not_before: Tick,
+  is_wanted: [Bool; kind_count],
 ) -> List<Offer?> {
   var offers: List<Offer?> = List.filled(kind_count, none)
   for approach in approaches {
@@ -92,6 +116,7 @@ fn best_offers(
     tick = arrival.round_up(track.ticks_per_stop)
     pocket = factory.track.pocket_at(approach.spot, approach.lane, tick)
     kind = factory.pockets[pocket] else continue
+    if not is_wanted[Int(kind)] { continue }
     cost = tick + (approach.place.y - floor.line_y(socket.line)).abs() / arm.hand_speed
     if offers[Int(kind)] is some(best) and best.cost <= cost { continue }
     if factory.is_pocket_claimed(pocket) { continue }
@@ -128,6 +153,41 @@ fn quickest_plan(
   }
 
   quickest
+}
+
+// For each hollow, tries every chocolate that will come by before that hollow is out of range.
+fn any_plan(
+  factory: Factory,
+  socket: Socket,
+  berth: Berth,
+  start: Waypoint,
+  approaches: [Approach],
+  not_before: Tick,
+) -> Plan? {
+  box = try factory.berths[berth]
+  first_tick = max(start.tick, not_before).round_up(track.ticks_per_stop)
+  for hollow, wanted in box.hollows {
+    if wanted.holds is not none { continue }
+    target = box.ride.place_of(hollow, start.tick)
+    last_drop = start.tick + (socket.base.x - arm.clearance - target.x) / carton.speed
+    if last_drop < start.tick + 2 * arm.dip_ticks { continue }
+    for approach in approaches {
+      last_pickup = last_drop - arm.dip_ticks - (target.y - approach.place.y).abs() / arm.hand_speed
+      if not has_time(start, Waypoint { place: approach.place, tick: last_pickup }) { continue }
+      if factory.is_hollow_claimed(berth, hollow) { break }
+      for tick in first_tick..=last_pickup by track.ticks_per_stop {
+        pickup = Waypoint { place: approach.place, tick }
+        if not has_time(start, pickup) { continue }
+        pocket = factory.track.pocket_at(approach.spot, approach.lane, tick)
+        if factory.pockets[pocket] != wanted.meant_for { continue }
+        drop = earliest_drop(socket.base, pickup, box.ride, hollow) else continue
+        if factory.is_pocket_claimed(pocket) { continue }
+        return Plan { kind: wanted.meant_for, pocket, berth, hollow, start, pickup, drop }
+      }
+    }
+  }
+
+  none
 }
 
 fn earliest_drop(base: Point, pickup: Waypoint, ride: Ride, hollow: HollowId) -> Waypoint? {

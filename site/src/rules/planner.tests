@@ -40,7 +40,14 @@ test "an arm favors the carton that's about to leave, until it's too late for th
 
   // It could have served the other one instead.
   socket = sockets.all[socket_id]
-  offers = best_offers(factory, socket, approaches(factory.track, socket), plan.start, 0)
+  offers = best_offers(
+    factory,
+    socket,
+    approaches(factory.track, socket),
+    plan.start,
+    0,
+    [true; kind_count],
+  )
   expect quickest_plan(factory, socket, 2, plan.start, offers) is not none
 
   expect chosen(busy_factory(800))?.kind == :cherry
