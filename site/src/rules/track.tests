@@ -79,3 +79,91 @@ test "throwing a switch moves no pocket that's outside it" {
       or place.is_within(3300, layout.switches[switch].center())
   }
 }
+
+// Any switches, with one loop running backward since some earlier tick.
+fn any_track(settings: [Setting], piece: u8) -> Track {
+  changed(Track(Routes(settings)), :reverse(piece), 1234)
+}
+
+// A slat that's turned around goes back as if it had turned at its latest stop. A pocket covers at
+// most 40 in a tick, so it slips by up to 80 for each tick since then. Rounding accounts for 3.
+fn expect_turned_back(before: Track, after: Track, pocket: Pocket, now: Tick) {
+  since_stop = now % 5
+  expect after.place_of(pocket, now).is_within(80 * since_stop, before.place_of(pocket, now))
+  for later in [0, 1, 7] {
+    mirrored = before.place_of(pocket, now - 2 * since_stop - later)
+    expect after.place_of(pocket, now + later).is_within(3, mirrored)
+  }
+}
+
+fn carries_on(before: Track, after: Track, pocket: Pocket, now: Tick) -> Bool {
+  [now, now + 1, now + 7].all(tick => after.place_of(pocket, tick) == before.place_of(pocket, tick))
+}
+
+test "a reversal between stops slips its own loop back a little, and no other" (
+  settings: [Setting; 10],
+  first: u8,
+  piece: u8,
+) {
+  set_time_limit(2m)
+  before = any_track(settings, first)
+  stops = before.loops.first_where(stops => stops.any(stop => stop.piece == piece % 64))
+    else panic("a piece has no loop")
+  stations = Set.of(stops.map(stop => stop.station))
+  for now in 5800..5805 {
+    after = changed(before, :reverse(piece), now)
+    for pocket in 0..pocket_count by 13 {
+      if stations.has(before.stop_of(pocket / lane_count, now).station) {
+        expect_turned_back(before, after, pocket, now)
+      } else {
+        expect carries_on(before, after, pocket, now)
+      }
+    }
+  }
+}
+
+test "a switch thrown between stops keeps its own slats, and the rest carry on or turn back" (
+  settings: [Setting; 10],
+  piece: u8,
+  switch: u8,
+) {
+  set_time_limit(2m)
+  (before, thrown) = (any_track(settings, piece), layout.switches[switch % 10])
+  for now in 5800..5805 {
+    after = changed(before, :throw(switch), now)
+    for pocket in 0..pocket_count by 13 {
+      slat = pocket / lane_count
+      if thrown.covers(before.stop_of(slat, now).pose.middle) {
+        expect thrown.covers(after.stop_of(slat, now).pose.middle)
+      } else if [-15, 15].any(
+        ticks => thrown.covers(before.stop_of(slat, now + ticks).pose.middle)
+      ) {
+        // It's at the switch's mouth, and may be about to go in.
+        expect after.place_of(pocket, now).is_within(80 * (now % 5), before.place_of(pocket, now))
+      } else if not carries_on(before, after, pocket, now) {
+        expect_turned_back(before, after, pocket, now)
+      }
+    }
+  }
+}
+
+test "on every tick, a pocket moves on by a small step and keeps clear of its neighbor" (
+  settings: [Setting; 10],
+  piece: u8,
+) {
+  set_time_limit(2m)
+  track = any_track(settings, piece)
+  for slat in 0..slat_count {
+    lane = slat % (lane_count - 1)
+    for tick in 5800..5805 {
+      (place, beside) = (
+        track.place_of(pocket_of(slat, lane), tick),
+        track.place_of(pocket_of(slat, lane + 1), tick),
+      )
+      expect 10 * 10
+        <= place.distance_squared(track.place_of(pocket_of(slat, lane), tick + 1))
+        <= 40 * 40
+      expect 97 * 97 <= place.distance_squared(beside) <= 103 * 103
+    }
+  }
+}
