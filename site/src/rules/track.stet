@@ -23,33 +23,135 @@ pub data Spot { ring: Size, stop: Size }
 data Rider { slat: Slat, is_flipped: Bool = false }
 
 // `riders` has the slat that's at each spot at tick 0, and `starts` has the spot of each slat.
+// `stations` has the spot of each station.
 pub type Track {
   pub readonly routes: Routes,
   pub readonly loops: List<List<Stop>>,
+  stations: List<Spot>,
   riders: List<List<Rider>>,
   starts: List<Spot>,
 }
+  // Each spot has a station of its own, and each station a spot.
+  claim locates_stations(@stations, @loops)
+  // The same goes for slats.
+  claim @riders.size == @loops.size
+    and every ring, stops in @loops { @riders[ring].size == stops.size }
+  claim locates_slats(@starts, @riders)
+
+spec fn locates_stations(spots: [Spot], loops: [List<Stop>]) -> Bool {
+  spots.size == slat_count
+    and (every station, spot in spots {
+      spot.ring < loops.size
+        and spot.stop < loops[spot.ring].size
+        and loops[spot.ring][spot.stop].station == station
+    })
+    and every ring, stops in loops {
+      every stop, at in stops { spots.get(at.station) == Spot { ring, stop } }
+    }
+}
+
+spec fn locates_slats(spots: [Spot], loops: [List<Rider>]) -> Bool {
+  spots.size == slat_count
+    and (every slat, spot in spots {
+      spot.ring < loops.size
+        and spot.stop < loops[spot.ring].size
+        and loops[spot.ring][spot.stop].slat == slat
+    })
+    and every ring, riders in loops {
+      every stop, rider in riders { spots[rider.slat] == Spot { ring, stop } }
+    }
+}
+
+pub spec fn Track.has_spot(self, spot: Spot) -> Bool {
+  spot.ring < @loops.size and spot.stop < @loops[spot.ring].size
+}
 
 pub fn Track.new(take routes: Routes) -> Track {
-  Track.seated(routes, List.filled_by(slat_count, slat => Rider { slat }), 0)
+  Track.seated(
+    routes,
+    List.filled_by(slat_count, slat => Rider { slat }),
+    0,
+    proof_only(List.filled_by(slat_count, slat => Size(slat))),
+  )
 }
 
 // Puts each rider at its station at this tick. `by_station` says how it lies on that station's
-// piece.
-fn Track.seated(take routes: Routes, by_station: [Rider], now: Tick) -> Track {
-  loops = routes.loops()
-  var riders = List<List<Rider>>(), starts = List.filled(slat_count, Spot { ring: 0, stop: 0 })
-  for ring, stops in loops {
-    riders.push(List.filled_by(stops.size, start => {
-      stop = stops[(start + stops_passed(now)).floor_mod(stops.size)]
-      by_station[stop.station].flipped_if(stop.is_backward)
-    }))
-
-    for stop, rider in riders[ring] { starts[rider.slat] = Spot { ring, stop } }
+// piece, and `homes` has the station of each slat.
+fn Track.seated(
+  take routes: Routes,
+  by_station: [Rider],
+  now: Tick,
+  homes: ProofOnly<List<Size>>,
+) -> Track {
+  proved require by_station.size == slat_count and homes.size == slat_count
+  proved require every station, rider in by_station { homes[rider.slat] == station }
+  proved require every slat, station in homes {
+    by_station.get(station) is some(rider) and rider.slat == slat
   }
 
-  Track { routes, loops, riders, starts }
+  claim every slat: Slat { result.stop_of(slat, now).station == homes[slat] }
+
+  loops = routes.loops()
+  stations = spots_of_stations(loops)
+  riders = loops.map(stops => riders_on(stops, by_station, now))
+  var starts = List.filled(slat_count, Spot { ring: 0, stop: 0 })
+  for station, spot in stations {
+    starts[by_station[station].slat] = Spot {
+      ..spot,
+      stop: turned(spot.stop, -stops_passed(now), loops[spot.ring].size),
+    }
+  }
+
+  Track { routes, loops, stations, riders, starts }
 }
+
+// That the loops come to each station just once is checked here, and tested for every setting.
+fn spots_of_stations(loops: [List<Stop>]) -> List<Spot> {
+  claim locates_stations(result, loops)
+
+  var spots: List<Spot?> = List.filled(slat_count, none)
+  for ring, stops in loops {
+    invariant has_located(spots, loops, ring, 0)
+
+    for stop, at in stops {
+      invariant has_located(spots, loops, ring, stop)
+
+      if spots[at.station] is not none { panic("a station is on the loops twice") }
+      spots[at.station] = Spot { ring, stop }
+    }
+  }
+
+  spots.map(spot => spot else panic("a station is on no loop"))
+}
+
+// Each spot that has been found is right, and all those before this one have been.
+spec fn has_located(spots: [Spot?], loops: [List<Stop>], next_ring: Int, next_stop: Int) -> Bool {
+  spots.size == slat_count
+    and (every station, found in spots {
+      if found is some(spot) {
+        spot.ring < loops.size
+          and spot.stop < loops[spot.ring].size
+          and loops[spot.ring][spot.stop].station == station
+      }
+    })
+    and every ring, stops in loops {
+      every stop, at in stops {
+        if ring < next_ring or (ring == next_ring and stop < next_stop) {
+          at.station < slat_count and spots[at.station] == Spot { ring, stop }
+        }
+      }
+    }
+}
+
+fn riders_on(stops: [Stop], by_station: [Rider], now: Tick) -> List<Rider> {
+  List.filled_by(stops.size, start => {
+    stop = stops[turned(start, stops_passed(now), stops.size)]
+    by_station[stop.station].flipped_if(stop.is_backward)
+  })
+}
+
+// The stop that's `steps` farther round a loop.
+fn turned(stop: Size, steps: Int, loop_size: Size) -> Size { (stop + steps).floor_mod(loop_size) }
 
 fn Rider.flipped_if(self, flips: Bool) -> Rider {
   Rider { slat: @slat, is_flipped: @is_flipped != flips }
@@ -59,20 +161,29 @@ fn stops_passed(tick: Tick) -> Int { tick.floor_div(ticks_per_stop) }
 
 // The same slats on other routes. Each one goes on from the station that it has reached by now.
 pub fn Track.rerouted(self, take routes: Routes, now: Tick) -> Track {
-  var by_station = List.filled(slat_count, Rider { slat: 0 })
-  for ring, stops in @loops {
-    for index, stop in stops {
-      rider = @rider_at(Spot { ring, stop: index }, now)
-      by_station[stop.station] = rider.flipped_if(stop.is_backward)
-    }
+  claim every slat: Slat {
+    result.stop_of(slat, now).station == @stop_of(slat, now).station
   }
 
-  Track.seated(routes, by_station, now)
+  by_station = @stations.map(spot => @rider_at(spot, now).flipped_if(@stop_at(spot).is_backward))
+  Track.seated(
+    routes,
+    by_station,
+    now,
+    proof_only(List.filled_by(slat_count, slat => @stop_of(slat, now).station)),
+  )
 }
 
 fn Track.rider_at(self, spot: Spot, tick: Tick) -> Rider {
   riders = @riders[spot.ring]
-  riders[(spot.stop - stops_passed(tick)).floor_mod(riders.size)]
+  riders[turned(spot.stop, -stops_passed(tick), riders.size)]
+}
+
+proof fn rider_is_at_its_spot(belts: Track, spot: Spot, tick: Tick, rider: Rider) {
+  claim if belts.has_spot(spot) and rider == belts.rider_at(spot, tick) {
+    belts.stop_of(rider.slat, tick) == belts.stop_at(spot)
+      and belts.is_flipped(rider.slat) == rider.is_flipped
+  }
 }
 
 // The slat that was the latest to reach this spot.
@@ -81,7 +192,13 @@ pub fn Track.slat_at(self, spot: Spot, tick: Tick) -> Slat { @rider_at(spot, tic
 // The pocket of that slat that's in this lane, counting from the left of the way that the belt
 // runs.
 pub fn Track.pocket_at(self, spot: Spot, lane: Lane, tick: Tick) -> Pocket {
+  // When the slats are at their stops, that pocket is exactly in this lane of this spot.
+  claim if @has_spot(spot) and tick % ticks_per_stop == 0 {
+    @place_of(result, tick) == place_in_lane(@stop_at(spot).pose, lane)
+  }
+
   rider = @rider_at(spot, tick)
+  proof rider_is_at_its_spot(self, spot, tick, rider)
   pocket_of(rider.slat, if rider.is_flipped { lane_count - 1 - lane } else { lane })
 }
 
@@ -89,13 +206,18 @@ pub fn Track.pocket_at(self, spot: Spot, lane: Lane, tick: Tick) -> Pocket {
 pub fn Track.stop_of(self, slat: Slat, tick: Tick) -> read Stop {
   start = @starts[slat]
   stops = @loops[start.ring]
-  stops[(start.stop + stops_passed(tick)).floor_mod(stops.size)]
+  stops[turned(start.stop, stops_passed(tick), stops.size)]
 }
 
 pub fn Track.is_flipped(self, slat: Slat) -> Bool { @rider_at(@starts[slat], 0).is_flipped }
 
 // The slat's pose, with `across` pointing to its last lane.
 pub fn Track.pose_of(self, slat: Slat, tick: Tick) -> Pose {
+  spec at_stop = @stop_of(slat, tick).pose
+  claim if tick % ticks_per_stop == 0 {
+    result == if @is_flipped(slat) { at_stop.turned_around() } else { at_stop }
+  }
+
   (behind, ahead) = (@stop_of(slat, tick).pose, @stop_of(slat, tick + ticks_per_stop).pose)
   ticks = tick.floor_mod(ticks_per_stop)
   pose = Pose {
@@ -108,6 +230,12 @@ pub fn Track.pose_of(self, slat: Slat, tick: Tick) -> Pose {
 
 pub fn Track.place_of(self, pocket: Pocket, tick: Tick) -> Point {
   place_in_lane(@pose_of(pocket / lane_count, tick), pocket % lane_count)
+}
+
+// A slat is back at the same stop after one lap of its loop.
+pub proof fn comes_around(belts: Track, slat: Slat, tick: Tick, later: Tick) {
+  require later - tick == belts.loops[belts.starts[slat].ring].size * ticks_per_stop
+  claim belts.stop_of(slat, later) == belts.stop_of(slat, tick)
 }
 
 pub fn place_in_lane(pose: Pose, lane: Lane) -> Point {
