@@ -85,7 +85,10 @@ pub fn has_time(from: Waypoint, to: Waypoint) -> Bool {
 
 // Enough ticks for a move, and at most one more than it needs.
 pub fn ticks_to_move(from: Point, to: Point) -> Int {
-  dip_ticks + F64(from.distance_squared(to)).sqrt().to_int_clamped(0, 2 * reach) / hand_speed + 1
+  spec range = (result - dip_ticks) * hand_speed
+  claim range > 0 and from.distance_squared(to) <= range * range
+
+  dip_ticks + from.distance_squared(to).isqrt() / hand_speed + 1
 }
 
 // What "reachable in time" means, written without the helpers that the code uses.

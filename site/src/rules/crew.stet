@@ -20,6 +20,17 @@ pub type Crew {
   belts_settle_at: Tick = 0,
 }
 
+// The factory has an arm for each socket, and its belts are the ones that were last surveyed.
+pub spec fn Crew.knows(self, factory: Factory) -> Bool {
+  @posts.size == sockets.count
+    and @approaches.size == sockets.count
+    and factory.arms.size == sockets.count
+    and every id, socket in sockets.all {
+      factory.arms[id].base == socket.base
+        and planner.are_usable(@approaches[id], factory.track, socket.base)
+    }
+}
+
 pub fn Crew.new(belts: Track) -> Crew {
   var crew = Crew { posts: List.filled(sockets.count, Post {}) }
   crew.survey(belts, 0)
@@ -37,11 +48,22 @@ pub fn Crew.set_staffed(edit self, id: SocketId, is_staffed: Bool, now: Tick) {
 }
 
 pub fn Crew.assign(self, edit factory: Factory) {
+  proved require @knows(factory)
+  claim @knows(factory)
+
+  // This holds even of a call that goes on to panic, so the `never` below can't be reached.
+  claim Factory.commit never returned false
+
+  // An arm that's busy keeps its plan, and one that has been taken away gets no other.
+  claim every id, was in old factory.arms {
+    if was.plan() is not none or not @posts[id].is_staffed { factory.arms.get(id) == was }
+  }
+
   for id, post in @posts {
     if not post.is_staffed or factory.now < post.changed_at + settling_ticks { continue }
     :resting(since) = factory.arms[id].task else continue
     if (factory.now - since.tick) % ticks_between_looks != 1 { continue }
     plan = planner.choose(factory, id, @approaches[id], @belts_settle_at) else continue
-    if not factory.commit(id, plan) { panic("the planner proposed a plan that can't be kept") }
+    if not factory.commit(id, plan) { never }
   }
 }

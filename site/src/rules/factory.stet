@@ -35,6 +35,9 @@ pub type Factory {
   // Each arm can keep the plan that it has committed to.
   claim every picker in @arms { will_meet_chocolate(picker, @track, @pockets, @now) }
   claim every picker in @arms { will_meet_hollow(picker, @berths, @now) }
+  claim @now >= 0 and every picker in @arms {
+    if picker.task is :resting(since) { since.tick <= @now }
+  }
   // The books can't be balanced by writing chocolates off, or by making them up.
   claim every method { writes_nothing_off(old self, self) }
   claim every method except [deposit] { @made == old @made }
@@ -171,18 +174,24 @@ pub fn Factory.ship(edit self, tile: Tile) {
 
 // ## Arms
 
+// The arm is free, can keep this plan from where it is, and would clash with no other.
+pub spec fn Factory.is_sound(self, index: Size, plan: Plan) -> Bool {
+  picker = @arms.get(index) else return false
+  wanted = Arm { base: picker.base, task: :fetching(plan) }
+  picker.task is :resting(at)
+    and plan.start == Waypoint { place: at.place, tick: @now }
+    and will_meet_chocolate(wanted, @track, @pockets, @now)
+    and will_meet_hollow(wanted, @berths, @now)
+    and every other in @arms { are_apart(wanted, other) }
+}
+
 // Commits an arm to a plan, unless anything is wrong with it.
 pub fn Factory.commit(edit self, index: Size, plan: Plan) -> Bool {
   require index < @arms.size
   spec wanted = Arm { base: (old @arms)[index].base, task: :fetching(plan) }
 
   // A sound plan is never refused.
-  claim result
-    == ((old @arms)[index].task is :resting(at)
-      and plan.start == Waypoint { place: at.place, tick: @now }
-      and will_meet_chocolate(wanted, @track, @pockets, @now)
-      and will_meet_hollow(wanted, @berths, @now)
-      and every other in old @arms { are_apart(wanted, other) })
+  claim result == (old self).is_sound(index, plan)
   claim if result {
     @arms == (old @arms).with_item_at(index, wanted)
   } else {

@@ -1,13 +1,15 @@
 // How an arm chooses a chocolate and a hollow. It only proposes: the factory decides.
-import ./arm { Plan, Waypoint, can_reach, has_time }
+import ./arm { Plan, Waypoint, can_reach, has_time, is_reachable_in_time }
 import ./carton { Berth, Carton, HollowId, Ride }
 import ./factory { Factory }
 import ./floor { Point, Tick }
 import ./hoppers
-import ./kinds { kind_count }
+import ./kinds { Kind, kind_count }
 import ./routes { Stop }
 import ./sockets { Socket, SocketId }
 import ./track { Lane, Pocket, Spot, Track }
+
+part proofs/planner
 
 // An arm won't hold a chocolate for longer than this, waiting for a carton to come.
 const longest_carry = 70
@@ -15,8 +17,19 @@ const longest_carry = 70
 // A place that chocolates pass through. Its lane is counted as on a slat that isn't flipped.
 pub data Approach { spot: Spot, lane: Lane, place: Point }
 
+// These belts really do pass through each place, and an arm at `base` can reach it.
+pub spec fn are_usable(approaches: [Approach], belts: Track, base: Point) -> Bool {
+  every approach in approaches {
+    belts.has_spot(approach.spot)
+      and approach.place == track.place_in_lane(belts.stop_at(approach.spot).pose, approach.lane)
+      and can_reach(base, approach.place)
+  }
+}
+
 // The places where an arm can pick: on its own side of the line, with nothing over them.
 pub fn approaches(belts: Track, socket: Socket) -> List<Approach> {
+  claim are_usable(result, belts, socket.base)
+
   var found = List<Approach>()
   nearby = belts.spots_where(
     stop => stop.pose.middle.is_within(arm.reach + floor.belt_half_width + 100, socket.base)
@@ -51,6 +64,16 @@ data Offer { pocket: Pocket, pickup: Waypoint, cost: Int }
 // A plan for the carton that will be first to leave the arm's range, of those that it can help.
 // The pickup is at `not_before` or later.
 pub fn choose(factory: Factory, id: SocketId, approaches: [Approach], not_before: Tick) -> Plan? {
+  proved require factory.arms.get(id) is some(picker)
+    and picker.base == sockets.all[id].base
+    and picker.task is :resting(_)
+  proved require are_usable(approaches, factory.track, sockets.all[id].base)
+
+  // The factory will accept whatever this proposes.
+  claim if result is some(plan) {
+    factory.is_sound(id, plan) and plan.pickup.tick >= not_before
+  }
+
   socket = sockets.all[id]
   berths = berths_in_range(factory, socket)
   if berths.is_empty() { return none }
@@ -58,8 +81,15 @@ pub fn choose(factory: Factory, id: SocketId, approaches: [Approach], not_before
   start = Waypoint { place: factory.arms[id].hand_at(factory.now), tick: factory.now }
   offers =
     best_offers(factory, socket, approaches, start, not_before, kinds_wanted(factory, berths))
+  prove every plan: Plan {
+    if can_keep(factory, socket.base, start, not_before, plan) { factory.is_sound(id, plan) }
+  } by {
+    kept_plan_is_sound(factory, id, start, not_before, plan)
+  }
+
   for rank, berth in berths {
     plan = quickest_plan(factory, socket, berth, start, offers) else continue
+    prove can_keep(factory, socket.base, start, not_before, plan)
 
     // The handiest chocolates aren't the only ones, so look harder before passing a carton over.
     for urgent in berths[..rank] {
@@ -109,8 +139,13 @@ fn best_offers(
   not_before: Tick,
   is_wanted: [Bool; kind_count],
 ) -> List<Offer?> {
+  proved require are_usable(approaches, factory.track, socket.base)
+  claim are_good(result, factory, socket.base, start, not_before)
+
   var offers: List<Offer?> = List.filled(kind_count, none)
   for approach in approaches {
+    invariant are_good(offers, factory, socket.base, start, not_before)
+
     // A slat is exactly at a stop on every fifth tick.
     arrival = max(start.tick + arm.ticks_to_move(start.place, approach.place), not_before)
     tick = arrival.round_up(track.ticks_per_stop)
@@ -120,6 +155,9 @@ fn best_offers(
     cost = tick + (approach.place.y - floor.line_y(socket.line)).abs() / arm.hand_speed
     if offers[Int(kind)] is some(best) and best.cost <= cost { continue }
     if factory.is_pocket_claimed(pocket) { continue }
+    prove tick % track.ticks_per_stop == 0
+    prove factory.track.place_of(pocket, tick) == approach.place
+    prove is_reachable_in_time(socket.base, start, Waypoint { place: approach.place, tick })
     offers[Int(kind)] = Offer { pocket, pickup: Waypoint { place: approach.place, tick }, cost }
   }
 
@@ -133,6 +171,13 @@ fn quickest_plan(
   start: Waypoint,
   offers: [Offer?],
 ) -> Plan? {
+  claim if result is some(plan) {
+    (plan.berth, plan.start) == (berth, start)
+      and offers.get(Int(plan.kind)) is some(some(offer))
+      and (plan.pocket, plan.pickup) == (offer.pocket, offer.pickup)
+      and can_fill(factory, socket.base, plan)
+  }
+
   box = try factory.berths[berth]
   var quickest: Plan? = none
   for hollow, wanted in box.hollows {
@@ -164,6 +209,11 @@ fn any_plan(
   approaches: [Approach],
   not_before: Tick,
 ) -> Plan? {
+  proved require are_usable(approaches, factory.track, socket.base)
+  claim if result is some(plan) {
+    plan.berth == berth and can_keep(factory, socket.base, start, not_before, plan)
+  }
+
   box = try factory.berths[berth]
   first_tick = max(start.tick, not_before).round_up(track.ticks_per_stop)
   for hollow, wanted in box.hollows {
@@ -176,9 +226,12 @@ fn any_plan(
       if not has_time(start, Waypoint { place: approach.place, tick: last_pickup }) { continue }
       if factory.is_hollow_claimed(berth, hollow) { break }
       for tick in first_tick..=last_pickup by track.ticks_per_stop {
+        invariant tick % track.ticks_per_stop == 0
+
         pickup = Waypoint { place: approach.place, tick }
         if not has_time(start, pickup) { continue }
         pocket = factory.track.pocket_at(approach.spot, approach.lane, tick)
+        prove factory.track.place_of(pocket, tick) == approach.place
         if factory.pockets[pocket] != wanted.meant_for { continue }
         drop = earliest_drop(socket.base, pickup, box.ride, hollow) else continue
         if factory.is_pocket_claimed(pocket) { continue }
@@ -191,6 +244,10 @@ fn any_plan(
 }
 
 fn earliest_drop(base: Point, pickup: Waypoint, ride: Ride, hollow: HollowId) -> Waypoint? {
+  claim if result is some(drop) {
+    drop.place == ride.place_of(hollow, drop.tick) and is_reachable_in_time(base, pickup, drop)
+  }
+
   to_line = (ride.place_of(hollow, pickup.tick).y - pickup.place.y).abs()
   for ticks in arm.dip_ticks + to_line / arm.hand_speed..=longest_carry {
     tick = pickup.tick + ticks

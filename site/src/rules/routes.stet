@@ -1,4 +1,5 @@
 // How the switches are set and which way each piece runs, and the loops that this makes.
+import ./floor { Point }
 import ./layout { Piece, Pose, Setting, Shape }
 
 // `is_backward` has an item for each piece. All the pieces of a loop run the same way round it.
@@ -7,6 +8,12 @@ pub type Routes { pub readonly settings: List<Setting>, is_backward: List<Bool> 
 // A place for a slat on a loop, with its pose's `across` to the right of the way that the loop
 // runs. Its station is a number that stays the same when the routes change.
 pub data Stop { station: Size, piece: Size, shape: Shape, pose: Pose, is_backward: Bool }
+  where is_near_floor(pose.middle) and is_near_floor(pose.across)
+
+// The belts are under 30,000 long. Any limit shows that placing a pocket can't overflow.
+fn is_near_floor(point: Point) -> Bool {
+  -100_000 < point.x < 100_000 and -100_000 < point.y < 100_000
+}
 
 // A piece, and the way that a loop runs along it.
 data Leg { piece: Size, is_backward: Bool }

@@ -204,9 +204,13 @@ pub fn Track.pocket_at(self, spot: Spot, lane: Lane, tick: Tick) -> Pocket {
 
 // The latest stop that this slat has reached.
 pub fn Track.stop_of(self, slat: Slat, tick: Tick) -> read Stop {
+  @stop_after(slat, stops_passed(tick))
+}
+
+fn Track.stop_after(self, slat: Slat, steps: Int) -> read Stop {
   start = @starts[slat]
   stops = @loops[start.ring]
-  stops[turned(start.stop, stops_passed(tick), stops.size)]
+  stops[turned(start.stop, steps, stops.size)]
 }
 
 pub fn Track.is_flipped(self, slat: Slat) -> Bool { @rider_at(@starts[slat], 0).is_flipped }
@@ -218,7 +222,7 @@ pub fn Track.pose_of(self, slat: Slat, tick: Tick) -> Pose {
     result == if @is_flipped(slat) { at_stop.turned_around() } else { at_stop }
   }
 
-  (behind, ahead) = (@stop_of(slat, tick).pose, @stop_of(slat, tick + ticks_per_stop).pose)
+  (behind, ahead) = (@stop_of(slat, tick).pose, @stop_after(slat, stops_passed(tick) + 1).pose)
   ticks = tick.floor_mod(ticks_per_stop)
   pose = Pose {
     middle: behind.middle.toward(ahead.middle, ticks, ticks_per_stop),
@@ -229,6 +233,8 @@ pub fn Track.pose_of(self, slat: Slat, tick: Tick) -> Pose {
 }
 
 pub fn Track.place_of(self, pocket: Pocket, tick: Tick) -> Point {
+  claim never panics
+
   place_in_lane(@pose_of(pocket / lane_count, tick), pocket % lane_count)
 }
 

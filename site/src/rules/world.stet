@@ -30,6 +30,8 @@ pub type World {
   pub readonly shipments: List<Shipment> = [],
   hoppers: Hoppers,
 }
+  // The arms never plan from an old map of the belts.
+  claim @crew.knows(@factory)
   // The factory's claims are about its own methods, so these rule out swapping it for another.
   claim every method { writes_nothing_off(old @factory, @factory) }
   // Nothing that the viewer does makes, moves or ships a chocolate, or changes a carton.
