@@ -11,7 +11,7 @@ import ./rules/kinds { Kind }
 import ./rules/ledger { Ledger }
 import ./rules/layout
 import ./rules/sockets
-import ./viewer { is_in_the_clear, open_paused, opening_world, window }
+import ./viewer { Viewer, canvas, is_in_the_clear, open_paused, opening_world, window }
 
 with test_tabs
 
@@ -334,4 +334,79 @@ test "a painted tile's carton has a pink rim, and the one that it replaces leave
 
   viewer.play_for(3s)
   expect viewer.kind_at(tile) == :blueberry
+}
+
+// No arm is over the far side of the first belt here.
+const quiet_belt = Point { x: 18_700, y: -350 }
+
+// The chocolates only match if the camera is where the viewer supposes.
+fn expect_quiet_belt(viewer: Viewer, factory: Factory) {
+  var checked = 0
+  for pocket, held in factory.pockets {
+    place = factory.track.place_of(pocket, factory.now)
+    if not place.is_within(320, quiet_belt) { continue }
+    expect viewer.kind_at(place) == held
+    checked += 1
+  }
+
+  expect checked > 20
+}
+
+test "a pinch zooms by as much as the fingers close or spread" {
+  set_time_limit(15m)
+  factory = opening_world().factory
+  var viewer = open_paused()
+  viewer.zoom_in_on(quiet_belt)
+
+  viewer.pinch(400, 200)
+  viewer.suppose_camera(quiet_belt, 0.45)
+  expect_quiet_belt(viewer, factory)
+
+  viewer.pinch(200, 300)
+  viewer.suppose_camera(quiet_belt, 0.675)
+  expect_quiet_belt(viewer, factory)
+}
+
+test "a pinch with a brush in hand leaves no paint, even as its last finger slides" {
+  set_time_limit(15m)
+  var viewer = open_paused()
+  middle = display.tile_middle(17)
+  viewer.zoom_in_on(middle)
+  viewer.tab.click("Paint")
+
+  viewer.tab.finger_down(canvas, 250, 320, finger: 1)
+  viewer.tab.finger_down(canvas, 650, 320, finger: 2)
+  viewer.tab.finger_move(canvas, 450, 320, finger: 2)
+  viewer.tab.finger_up(finger: 2)
+  viewer.tab.finger_move(canvas, 350, 320, finger: 1)
+  viewer.tab.finger_up(finger: 1)
+  viewer.suppose_camera(middle, 0.45)
+  for hollow in 10..15 {
+    expect viewer.kind_at(display.place_of(17, hollow)) != :white
+  }
+
+  // One finger does paint.
+  viewer.tab.finger_down(canvas, 350, 320)
+  viewer.tab.finger_move(canvas, 550, 320)
+  viewer.tab.finger_up()
+  viewer.draw()
+  for hollow in 10..15 {
+    expect viewer.kind_at(display.place_of(17, hollow)) == :white
+  }
+}
+
+test "the keys zoom about the middle of the window, and the arrows move by a tenth of it" {
+  set_time_limit(15m)
+  factory = opening_world().factory
+  var viewer = open_paused()
+  viewer.zoom_in_on(quiet_belt)
+
+  viewer.tab.press_in(canvas, "-")
+  viewer.suppose_camera(quiet_belt, 0.45)
+  expect_quiet_belt(viewer, factory)
+
+  viewer.tab.press_in(canvas, "+")
+  viewer.tab.press_in(canvas, "right")
+  viewer.suppose_camera(Point { ..quiet_belt, x: quiet_belt.x + 100 }, 0.9)
+  expect_quiet_belt(viewer, factory)
 }

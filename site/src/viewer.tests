@@ -169,3 +169,20 @@ pub fn Viewer.is_yellow(self, place: Point) -> Bool {
   color = @color_at(place)
   color.r > 225 and color.g > 185 and color.b < 110
 }
+
+// Two fingers either side of the window's middle go from one distance apart to another.
+pub fn Viewer.pinch(self, from: F64, to: F64) {
+  @tab.finger_down(canvas, 450 - from / 2, 320, finger: 1)
+  @tab.finger_down(canvas, 450 + from / 2, 320, finger: 2)
+  @tab.finger_move(canvas, 450 - to / 2, 320, finger: 1)
+  @tab.finger_move(canvas, 450 + to / 2, 320, finger: 2)
+  @tab.finger_up(finger: 1)
+  @tab.finger_up(finger: 2)
+}
+
+// Draws, and supposes that `place` is now in the middle, with `scale` pixels to a unit of the
+// floor.
+pub fn Viewer.suppose_camera(edit self, place: Point, scale: F32) {
+  @framing = Framing { middle: vec(place), size: window / scale }
+  @draw()
+}
