@@ -61,6 +61,29 @@ fn is_covered(place: Point, stop: Stop, socket: Socket, overpass: [Stop]) -> Boo
 // line.
 data Offer { pocket: Pocket, pickup: Waypoint, cost: Int }
 
+// The plans that an arm weighs. It picks at one of its approaches when the slats are at their
+// stops, and doesn't carry for long.
+spec fn is_considered(plan: Plan, belts: Track, approaches: [Approach], not_before: Tick) -> Bool {
+  plan.pickup.tick >= not_before
+    and plan.pickup.tick % track.ticks_per_stop == 0
+    and plan.drop.tick - plan.pickup.tick <= longest_carry
+    and any approach in approaches { picks_at(plan, belts, approach) }
+}
+
+spec fn picks_at(plan: Plan, belts: Track, approach: Approach) -> Bool {
+  belts.has_spot(approach.spot)
+    and plan.pickup.place == approach.place
+    and plan.pocket == belts.pocket_at(approach.spot, approach.lane, plan.pickup.tick)
+}
+
+// The first carton is ahead of the second on the same line.
+spec fn is_ahead(factory: Factory, first: Berth, second: Berth) -> Bool {
+  factory.berths[first] is some(one)
+    and factory.berths[second] is some(other)
+    and one.ride.line == other.ride.line
+    and one.ride.starts_at < other.ride.starts_at
+}
+
 // A plan for the carton that will be first to leave the arm's range, of those that it can help.
 // The pickup is at `not_before` or later.
 pub fn choose(factory: Factory, id: SocketId, approaches: [Approach], not_before: Tick) -> Plan? {
@@ -72,6 +95,15 @@ pub fn choose(factory: Factory, id: SocketId, approaches: [Approach], not_before
   // The factory will accept whatever this proposes.
   claim if result is some(plan) {
     factory.is_sound(id, plan) and plan.pickup.tick >= not_before
+  }
+
+  // It never passes over a more urgent carton that it could serve.
+  claim every rival: Plan {
+    if result is some(plan)
+        and factory.is_sound(id, rival)
+        and is_considered(rival, factory.track, approaches, not_before) {
+      not is_ahead(factory, rival.berth, plan.berth)
+    }
   }
 
   socket = sockets.all[id]
@@ -92,7 +124,11 @@ pub fn choose(factory: Factory, id: SocketId, approaches: [Approach], not_before
     prove can_keep(factory, socket.base, start, not_before, plan)
 
     // The handiest chocolates aren't the only ones, so look harder before passing a carton over.
-    for urgent in berths[..rank] {
+    for tried, urgent in berths[..rank] {
+      invariant every i in 0..tried {
+        is_hopeless(factory, socket.base, start, approaches, not_before, berths[i])
+      }
+
       if any_plan(factory, socket, urgent, start, approaches, not_before) is some(rescue) {
         return rescue
       }
@@ -106,15 +142,48 @@ pub fn choose(factory: Factory, id: SocketId, approaches: [Approach], not_before
 
 // The cartons with gaps that are in range or about to be, with the farthest along first.
 fn berths_in_range(factory: Factory, socket: Socket) -> List<Berth> {
+  claim every rank, berth in result {
+    every other: Berth {
+      if is_ahead(factory, other, berth) and may_need(factory, socket.base, other) {
+        any i in 0..rank { result[i] == other }
+      }
+    }
+  }
+
   var found = List<(Int, Berth)>()
   for berth, place in factory.berths {
+    invariant every (ahead, listed) in found {
+      is_listed(factory, socket, listed) and ahead == lead(factory, socket, listed)
+    }
+
+    invariant every done in 0..berth {
+      if is_listed(factory, socket, done) {
+        any item in found { item.1 == done }
+      }
+    }
+
     box = place else continue
     if box.ride.line != socket.line { continue }
     ahead = socket.base.x - box.ride.middle(factory.now).x
     if 0 < ahead < arm.reach + carton.width and box.gap_count() > 0 { found.push((ahead, berth)) }
   }
 
-  found.sorted().map(((_, berth)) => berth)
+  found.sort()
+  prove every item in found {
+    is_listed(factory, socket, item.1) and item.0 == lead(factory, socket, item.1)
+  }
+
+  prove every berth: Berth {
+    if is_listed(factory, socket, berth) {
+      any item in found { item.1 == berth }
+    }
+  }
+
+  prove every j in 0..found.size {
+    every i in 0..j { found[i].0 <= found[j].0 }
+  }
+
+  found.map(((_, berth)) => berth)
 }
 
 // For each kind, whether any of these cartons has a gap for it.
@@ -214,19 +283,58 @@ fn any_plan(
     plan.berth == berth and can_keep(factory, socket.base, start, not_before, plan)
   }
 
+  claim if result is none {
+    is_hopeless(factory, socket.base, start, approaches, not_before, berth)
+  }
+
   box = try factory.berths[berth]
   first_tick = max(start.tick, not_before).round_up(track.ticks_per_stop)
   for hollow, wanted in box.hollows {
+    invariant every rival: Plan {
+      if rival.berth == berth
+          and is_option(factory, socket.base, start, approaches, not_before, rival) {
+        rival.hollow >= hollow
+      }
+    }
+
     if wanted.holds is not none { continue }
     target = box.ride.place_of(hollow, start.tick)
     last_drop = start.tick + (socket.base.x - arm.clearance - target.x) / carton.speed
     if last_drop < start.tick + 2 * arm.dip_ticks { continue }
-    for approach in approaches {
+    for tried, approach in approaches {
+      invariant every rival: Plan {
+        if (rival.berth, rival.hollow) == (berth, hollow)
+            and is_option(factory, socket.base, start, approaches, not_before, rival) {
+          every i in 0..tried { not picks_at(rival, factory.track, approaches[i]) }
+        }
+      }
+
       last_pickup = last_drop - arm.dip_ticks - (target.y - approach.place.y).abs() / arm.hand_speed
+      prove every rival: Plan {
+        if (rival.berth, rival.hollow) == (berth, hollow)
+            and is_option(factory, socket.base, start, approaches, not_before, rival)
+            and picks_at(rival, factory.track, approach) {
+          rival.pickup.tick <= last_pickup and is_reachable_in_time(socket.base, start, Waypoint {
+            place: approach.place,
+            tick: last_pickup,
+          })
+        }
+      } by {
+        crossing_takes_time(socket.base, rival.pickup, rival.drop)
+        later_is_in_time(socket.base, start, rival.pickup, last_pickup)
+      }
+
       if not has_time(start, Waypoint { place: approach.place, tick: last_pickup }) { continue }
       if factory.is_hollow_claimed(berth, hollow) { break }
       for tick in first_tick..=last_pickup by track.ticks_per_stop {
         invariant tick % track.ticks_per_stop == 0
+        invariant every rival: Plan {
+          if (rival.berth, rival.hollow) == (berth, hollow)
+              and is_option(factory, socket.base, start, approaches, not_before, rival)
+              and picks_at(rival, factory.track, approach) {
+            rival.pickup.tick >= tick
+          }
+        }
 
         pickup = Waypoint { place: approach.place, tick }
         if not has_time(start, pickup) { continue }
@@ -248,12 +356,36 @@ fn earliest_drop(base: Point, pickup: Waypoint, ride: Ride, hollow: HollowId) ->
     drop.place == ride.place_of(hollow, drop.tick) and is_reachable_in_time(base, pickup, drop)
   }
 
+  claim every drop: Waypoint {
+    if drop.tick - pickup.tick <= longest_carry
+        and is_reachable_in_time(base, pickup, drop)
+        and drop.place == ride.place_of(hollow, drop.tick) {
+      result is not none
+    }
+  }
+
   to_line = (ride.place_of(hollow, pickup.tick).y - pickup.place.y).abs()
-  for ticks in arm.dip_ticks + to_line / arm.hand_speed..=longest_carry {
+  prove every drop: Waypoint {
+    if is_reachable_in_time(base, pickup, drop) and drop.place == ride.place_of(hollow, drop.tick) {
+      drop.tick - pickup.tick >= arm.dip_ticks + to_line / arm.hand_speed
+    }
+  } by {
+    crossing_takes_time(base, pickup, drop)
+  }
+
+  for ticks in arm.dip_ticks + to_line / arm.hand_speed..longest_carry + 1 {
+    invariant every drop: Waypoint {
+      if is_reachable_in_time(base, pickup, drop)
+          and drop.place == ride.place_of(hollow, drop.tick) {
+        drop.tick >= pickup.tick + ticks
+      }
+    }
+
     tick = pickup.tick + ticks
     drop = Waypoint { place: ride.place_of(hollow, tick), tick }
     if drop.place.x > base.x - arm.clearance { break }
     if can_reach(base, drop.place) and has_time(pickup, drop) { return drop }
+    prove not is_reachable_in_time(base, pickup, drop)
   }
 
   none

@@ -2,7 +2,7 @@
 part of planner
 
 import ../arm { Plan, Waypoint, is_reachable_in_time }
-import ../carton
+import ../carton { Berth }
 import ../factory { Factory }
 import ../floor { Point, Tick }
 import ../kinds { Kind, kind_count }
@@ -79,4 +79,59 @@ proof fn kept_plan_is_sound(
   // A hollow that an arm can reach hasn't come to the end of its line.
   prove are_sockets_beside_lines
   prove sockets.all[id].base.x <= carton.line_end_x
+}
+
+spec fn is_option(
+  factory: Factory,
+  base: Point,
+  start: Waypoint,
+  approaches: [Approach],
+  not_before: Tick,
+  plan: Plan,
+) -> Bool {
+  can_keep(factory, base, start, not_before, plan)
+    and is_considered(plan, factory.track, approaches, not_before)
+}
+
+spec fn is_hopeless(
+  factory: Factory,
+  base: Point,
+  start: Waypoint,
+  approaches: [Approach],
+  not_before: Tick,
+  berth: Berth,
+) -> Bool {
+  every plan: Plan {
+    not (plan.berth == berth and is_option(factory, base, start, approaches, not_before, plan))
+  }
+}
+
+// The carton has a gap, and hasn't passed the arm.
+spec fn may_need(factory: Factory, base: Point, berth: Berth) -> Bool {
+  factory.berths[berth] is some(box)
+    and box.gap_count() > 0
+    and box.ride.middle(factory.now).x < base.x
+}
+
+proof fn crossing_takes_time(base: Point, from: Waypoint, to: Waypoint) {
+  require is_reachable_in_time(base, from, to)
+  claim (to.place.y - from.place.y).abs() <= (to.tick - from.tick - arm.dip_ticks) * arm.hand_speed
+}
+
+proof fn later_is_in_time(base: Point, from: Waypoint, to: Waypoint, tick: Tick) {
+  require is_reachable_in_time(base, from, to) and tick >= to.tick
+  claim is_reachable_in_time(base, from, Waypoint { place: to.place, tick })
+}
+
+// How far the carton has to go before it's level with the arm.
+spec fn lead(factory: Factory, socket: sockets.Socket, berth: Berth) -> Int {
+  box = factory.berths[berth] else return 0
+  socket.base.x - floor.line_start_x - (factory.now - box.ride.starts_at) * carton.speed
+}
+
+spec fn is_listed(factory: Factory, socket: sockets.Socket, berth: Berth) -> Bool {
+  factory.berths[berth] is some(box)
+    and box.ride.line == socket.line
+    and box.gap_count() > 0
+    and 0 < lead(factory, socket, berth) < arm.reach + carton.width
 }
