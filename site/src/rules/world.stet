@@ -9,7 +9,7 @@ import ./layout { Setting }
 import ./orders { Orders }
 import ./routes { Routes }
 import ./sockets { SocketId }
-import ./track { Spot, Track }
+import ./track { Slat, Spot, Track }
 
 const opening_settings: [Setting; 10] = [
   :cross, :through, :turn_back, :through, :cross, :through, :cross, :turn_back, :cross, :through,
@@ -41,6 +41,13 @@ pub type World {
       and identical(@factory.display, old @factory.display)
       and (@factory.made, @factory.shipped) == (old @factory.made, old @factory.shipped)
       and every i, was in old @factory.arms { @factory.arms.get(i)?.held() == was.held() }
+  }
+  // Nor does it send a slat to another part of the belts.
+  claim every pub method except [run] {
+    every slat: Slat {
+      @factory.track.stop_of(slat, @factory.now).station
+        == (old @factory.track).stop_of(slat, old @factory.now).station
+    }
   }
 
 // The belts are full, and the first carton is about to start.
