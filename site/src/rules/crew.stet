@@ -23,15 +23,22 @@ pub type Crew {
 // The factory has an arm for each socket, and its belts are the ones that were last surveyed.
 pub spec fn Crew.knows(self, factory: Factory) -> Bool {
   @posts.size == sockets.count
-    and @approaches.size == sockets.count
+    and @has_surveyed(factory.track)
     and factory.arms.size == sockets.count
-    and every id, socket in sockets.all {
-      factory.arms[id].base == socket.base
-        and planner.are_usable(@approaches[id], factory.track, socket.base)
-    }
+    and every id, socket in sockets.all { factory.arms[id].base == socket.base }
+}
+
+pub spec fn Crew.has_surveyed(self, belts: Track) -> Bool { are_all_usable(@approaches, belts) }
+
+spec fn are_all_usable(by_socket: [List<Approach>], belts: Track) -> Bool {
+  opaque
+  by_socket.size == sockets.count
+    and every id, socket in sockets.all { planner.are_usable(by_socket[id], belts, socket.base) }
 }
 
 pub fn Crew.new(belts: Track) -> Crew {
+  claim result.posts.size == sockets.count and result.has_surveyed(belts)
+
   var crew = Crew { posts: List.filled(sockets.count, Post {}) }
   crew.survey(belts, 0)
   crew
@@ -39,6 +46,8 @@ pub fn Crew.new(belts: Track) -> Crew {
 
 // Call this whenever the track changes.
 pub fn Crew.survey(edit self, belts: Track, now: Tick) {
+  claim @has_surveyed(belts)
+
   @approaches = sockets.all.map(socket => planner.approaches(belts, socket))
   @belts_settle_at = now + settling_ticks
 }

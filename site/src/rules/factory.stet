@@ -107,6 +107,8 @@ spec fn will_meet_hollow(picker: Arm, berths: [Carton?], now: Tick) -> Bool {
 
 pub fn Factory.new(take belts: Track, bases: [Point]) -> Factory {
   claim every kind in 0..kind_count { result.made[kind] == 0 and result.shipped[kind] == 0 }
+  claim identical(result.track, belts)
+  claim result.arms.size == bases.size and every i, base in bases { result.arms[i].base == base }
 
   Factory {
     track: belts,
@@ -275,7 +277,6 @@ pub fn Factory.advance(edit self) {
   }
 
   for index in 0..@arms.size {
-    invariant @now == old @now and @arms.size == (old @arms).size
     invariant every done in 0..index { not is_due(@arms[done], @now) }
 
     match @arms[index].task {

@@ -40,6 +40,8 @@ pub fn Hoppers.survey(edit self, belts: Track) {
 
 // Fills all the belts, as if the hoppers had been running for a while.
 pub fn Hoppers.prime(edit self, edit factory: Factory) {
+  claim identical(factory.track, old factory.track) and factory.arms == old factory.arms
+
   for slat in 0..layout.slat_count {
     for pocket in @pockets_to_fill(factory, slat) {
       factory.deposit(pocket, Kind.all[@rng.below(kind_count)])

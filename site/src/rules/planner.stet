@@ -119,6 +119,14 @@ pub fn choose(factory: Factory, id: SocketId, approaches: [Approach], not_before
     kept_plan_is_sound(factory, id, start, not_before, plan)
   }
 
+  // It goes the other way too, so a carton that `any_plan` can't help has no sound plan.
+  prove every rival: Plan {
+    if factory.is_sound(id, rival) and rival.pickup.tick >= not_before {
+      can_keep(factory, socket.base, start, not_before, rival)
+        and may_need(factory, socket.base, rival.berth)
+    }
+  }
+
   for rank, berth in berths {
     plan = quickest_plan(factory, socket, berth, start, offers) else continue
     prove can_keep(factory, socket.base, start, not_before, plan)
@@ -213,8 +221,6 @@ fn best_offers(
 
   var offers: List<Offer?> = List.filled(kind_count, none)
   for approach in approaches {
-    invariant are_good(offers, factory, socket.base, start, not_before)
-
     // A slat is exactly at a stop on every fifth tick.
     arrival = max(start.tick + arm.ticks_to_move(start.place, approach.place), not_before)
     tick = arrival.round_up(track.ticks_per_stop)
@@ -224,8 +230,6 @@ fn best_offers(
     cost = tick + (approach.place.y - floor.line_y(socket.line)).abs() / arm.hand_speed
     if offers[Int(kind)] is some(best) and best.cost <= cost { continue }
     if factory.is_pocket_claimed(pocket) { continue }
-    prove tick % track.ticks_per_stop == 0
-    prove factory.track.place_of(pocket, tick) == approach.place
     prove is_reachable_in_time(socket.base, start, Waypoint { place: approach.place, tick })
     offers[Int(kind)] = Offer { pocket, pickup: Waypoint { place: approach.place, tick }, cost }
   }

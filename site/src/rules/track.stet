@@ -96,6 +96,12 @@ fn Track.seated(
   riders = loops.map(stops => riders_on(stops, by_station, now))
   var starts = List.filled(slat_count, Spot { ring: 0, stop: 0 })
   for station, spot in stations {
+    invariant every done in 0..station {
+      at = stations[done]
+      starts[by_station[done].slat]
+        == Spot { ..at, stop: turned(at.stop, -stops_passed(now), loops[at.ring].size) }
+    }
+
     starts[by_station[station].slat] = Spot {
       ..spot,
       stop: turned(spot.stop, -stops_passed(now), loops[spot.ring].size),
@@ -111,8 +117,6 @@ fn spots_of_stations(loops: [List<Stop>]) -> List<Spot> {
 
   var spots: List<Spot?> = List.filled(slat_count, none)
   for ring, stops in loops {
-    invariant has_located(spots, loops, ring, 0)
-
     for stop, at in stops {
       invariant has_located(spots, loops, ring, stop)
 

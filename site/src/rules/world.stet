@@ -61,6 +61,10 @@ pub fn World.new(seed: Int) -> World {
   }
 
   world.hoppers.prime(edit world.factory)
+
+  // Without these, the search gets lost in the list of sockets.
+  prove every id, socket in sockets.all { world.factory.arms[id].base == socket.base }
+  prove world.crew.knows(world.factory)
   for line, count in opening_arms {
     for k in 0..count {
       pair = k * (sockets.per_line / 2) / count
