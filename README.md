@@ -20,27 +20,34 @@ A box keeps the assortment that it started with. An arm that's removed finishes 
 
 ## The rules
 
-These are **proved** of `Factory`, in site/src/rules/factory.stet. It holds every chocolate and no other module can write its fields, so they hold whatever the viewer or the planner does.
+These are **proved**, in site/src/rules. `Factory` holds every chocolate and no other module can write its fields, so its rules hold whatever the viewer or the planner does.
 
-- No chocolate is claimed by two arms, and nor is any hollow.
-- No hollow ever holds a chocolate of another kind than it's meant for.
-- An arm is only ever committed to a plan whose pickup and drop are both within its reach, with time for each move at its hand's average speed. Until the pickup, the chocolate is in its pocket and due at that place on that tick. Until the drop, the hollow is empty and likewise due, before its box leaves the line. That stays true when belts are reversed or rerouted. The factory checks each plan as it's proposed, and it's proved to accept every sound one.
-- For each kind, the chocolates made equal those on the belts, in hands, in boxes on the lines, on display and shipped.
+- **Claims** (factory.stet). No chocolate is claimed by two arms, and nor is any hollow.
+- **Boxes** (carton.stet, factory.stet). No hollow ever holds a chocolate of another kind than it's meant for. A box starts empty, with the assortment that it's loaded with. It keeps that, and every chocolate put in it, down the line and on its own tile of the display.
+- **Reach** (factory.stet). An arm is only ever committed to a plan whose pickup and drop are both within its reach, with time for each move at its hand's average speed. Until the pickup, the chocolate is in its pocket and due at that place on that tick. Until the drop, the hollow is empty and likewise due, before its box leaves the line. Both then happen on time. A change to the belts calls off just those pickups whose chocolate will no longer come. The factory checks each plan as it's proposed, and accepts every sound one.
+- **Accounts** (factory.stet, world.stet, ledger.stet). For each kind, the chocolates made equal those on the belts, in hands, in boxes on the lines, on display and shipped, and the ledger's totals add up in the same way. The counts made and shipped never fall. A chocolate leaves its pocket only for the hand that claimed it. None of the viewer's tools makes or ships one, or takes one from its pocket, hand or hollow.
+- **The planner** (planner.stet, crew.stet, world.stet). The factory never refuses one of its plans, even after the belts have changed. A busy arm isn't given another plan, and nor is a removed one. The planner never chooses a box if it could have served one that's farther down the same line. "Could have" means by a pickup at one of the arm's listed places, on a tick when the slats are at their stops (every fifth) and the belts have settled, and a carry of at most 70 ticks.
+- **Belts** (track.stet, world.stet). Each slat has a stop of its own, and is back there after a lap. A reversal or a switch leaves it at the station that it last reached. When the slats are at their stops, the pocket that's looked up at a place is exactly there. Working out a pocket's place never panics.
+- **Paint** (orders.stet). A dab changes every hollow under the brush and no other, and paint outlasts the pictures. An order has its tile's paint, and its picture elsewhere. A tile joins the queue just when a dab changes its assortment and it isn't waiting already. The queue goes before other tiles, oldest first.
+- **Lamps** (ledger.stet). A line is marked as failing just while the display has a box that came off it with a gap in the last ten seconds.
 
-The proofs take on trust the functions that say where a pocket or a hollow is at a tick, and say nothing of a call that panics.
+**Where the proofs stop.** Two panics are ruled out: on a refused plan, and in placing a pocket. Otherwise the claims say nothing of a call that panics, as on an overflow. None says what shape the belts are, where a pocket is between two stops, that the planner finds any plan, or what's drawn.
+
+Two things are **checked at run time**, whenever the belts change: that the loops pass each station just once, and that no stop is absurdly far from the floor. The proofs about belts and the planner rest on those. A test finds each piece of belt on just one loop for all 59,049 settings of the switches.
 
 These are **only tested**:
 
-- Those functions, and that the belts form closed, smooth loops however they're switched.
-- The planner: that it finds plans, favors the box that's about to leave, and picks nothing from under machinery.
+- Where a hollow is at a tick, and that pockets move smoothly on every tick.
+- Where pockets go when belts change between stops. A loop that's turned around slips back by up to 320, or about three chocolates, and the picture swings across that in half a second.
+- That the planner finds plans, and that an arm's listed places are those it can reach with no machinery over them. A slow search checks every choice on two busy floors.
 - That a hand moves smoothly between its pickups and drops.
-- The hoppers' mix, the order of the boxes, and that a box's assortment is what was painted.
-- The tools and the camera by mouse, the figures on the page, and the picture. The page's tests run a second world to the same tick, and compare pixels with it.
+- The hoppers' mix, the order of unpainted tiles, that each order becomes a box, and when old boxes are shipped.
+- The tools, the camera by mouse, pinch and keys, the figures on the page, and the picture. The page's tests run a second world to the same tick, and compare pixels with it.
 
 It has only been run on Chromium's software GPU, so its frame rate on a real one is unmeasured.
 
 ## The code
 
-It's in site/src. rules/ is the world, which has no page or GPU in it: start with factory.stet, and then planner.stet and world.stet. draw/ paints it, starting from scene.stet, and has no images. stage.stet holds the page's state and its frame loop, and app.stet has its markup.
+It's in site/src. rules/ is the world, which has no page or GPU in it: start with factory.stet, and then planner.stet and world.stet. Its longer lemmas are in rules/proofs. draw/ paints it, starting from scene.stet, and has no images. stage.stet holds the page's state and its frame loop, and app.stet has its markup.
 
 The page uses Stet's look, icons, dialog, tooltips, shortcuts and extra/gestures. It leaves out extra/zoomable, which scales markup, because here the GPU redraws the picture at each zoom and the tour steers the same camera.
