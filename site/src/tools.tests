@@ -26,3 +26,15 @@ test "a quick stroke of the fine brush leaves one unbroken row of paint" {
     }
   }
 }
+
+fn loop_tapped(world: World, place: Point) -> Size? {
+  :belt(spot) = try Tool.reverse.target_at(world, place) else return none
+  spot.ring
+}
+
+test "a tap on an overpass finds its loop, and not the one that runs under it" {
+  world = World(1)
+  (overpass, underpass) = (Point { x: 10_200, y: 6000 }, Point { x: 10_200, y: 9000 })
+  expect loop_tapped(world, overpass) != loop_tapped(world, underpass)
+  expect loop_tapped(world, Point { x: 11_950, y: 8400 }) == loop_tapped(world, overpass)
+}
