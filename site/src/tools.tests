@@ -38,3 +38,20 @@ test "a tap on an overpass finds its loop, and not the one that runs under it" {
   expect loop_tapped(world, overpass) != loop_tapped(world, underpass)
   expect loop_tapped(world, Point { x: 11_950, y: 8400 }) == loop_tapped(world, overpass)
 }
+
+test "a tap on any chocolate that can be seen finds the loop that carries it" (throws: [u8; 6]) {
+  set_time_limit(2m)
+  var world = World(1)
+  for switch in throws { world.throw_switch(switch % 10) }
+
+  // An overpass hides what's under it, out to its rails.
+  belts = world.factory.track
+  overpasses = belts.spots_where(stop => stop.shape == :overpass).map(spot => belts.stop_at(spot))
+  for spot in belts.spots_where(stop => stop.shape != :straight or stop.station % 20 == 0) {
+    stop = belts.stop_at(spot)
+    place = track.place_in_lane(stop.pose, (stop.station * 5 + throws[0]) % floor.lane_count)
+    is_hidden =
+      stop.shape != :overpass and overpasses.any(above => above.pose.middle.is_within(760, place))
+    if not is_hidden { expect loop_tapped(world, place) == spot.ring }
+  }
+}
