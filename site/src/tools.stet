@@ -5,8 +5,11 @@ import ./rules/kinds { Kind }
 import ./rules/floor { Point }
 import ./rules/layout
 import ./rules/sockets { SocketId }
-import ./rules/track { Spot }
+import ./rules/track { Spot, Track }
 import ./rules/world { World }
+
+// This takes in its rails.
+const overpass_half_width = floor.belt_half_width + 60
 
 pub table Tool | label: Str | hint: Str {
   look         | "Look"     | "Drag to move, scroll or pinch to zoom, and tap a box to ride along with it."
@@ -37,10 +40,18 @@ pub fn Tool.target_at(self, world: World, place: Point) -> Target? {
   match self {
     :look => carton_at(world, place)
     :arms => :socket(try sockets.nearest(place))
-    :reverse => :belt(try world.factory.track.nearest_spot(place, floor.belt_half_width + 200))
+    :reverse => :belt(try belt_at(world.factory.track, place))
     :reroute => :switch(try layout.switches.find_where(switch => switch.covers(place)))
     :paint => if display.covers(place) { :picture(place) } else { none }
   }
+}
+
+// The nearest belt, unless an overpass lies on top of that one here.
+fn belt_at(belts: Track, place: Point) -> Spot? {
+  overpasses = belts.spots_where(
+    stop => stop.shape == :overpass and stop.pose.middle.is_within(overpass_half_width, place)
+  )
+  overpasses.first() else try belts.nearest_spot(place, floor.belt_half_width + 200)
 }
 
 fn carton_at(world: World, place: Point) -> Target? {
