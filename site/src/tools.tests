@@ -27,6 +27,14 @@ test "a quick stroke of the fine brush leaves one unbroken row of paint" {
   }
 }
 
+test "a stroke paints the hollow that it starts on" {
+  var world = World(1)
+  hollow = display.place_of(17, 12)
+  start = Point { x: hollow.x + 55, y: hollow.y }
+  Brush { kind: :dark, size: :fine }.stroke(edit world, start, Point { ..start, x: start.x + 44 })
+  expect world.orders.cells_of(17)[12].paint == :dark
+}
+
 fn loop_tapped(world: World, place: Point) -> Size? {
   :belt(spot) = try Tool.reverse.target_at(world, place) else return none
   spot.ring
