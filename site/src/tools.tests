@@ -35,6 +35,33 @@ test "a stroke paints the hollow that it starts on" {
   expect world.orders.cells_of(17)[12].paint == :dark
 }
 
+test "a stroke paints what the brush's ring passes over, from end to end, and nothing else" (
+  size: BrushSize,
+  start: (i8, i8),
+  moved: (i8, i8),
+) {
+  set_time_limit(2m)
+  middle = display.panel_middle(0)
+  from = Point { x: middle.x + Int(start.0), y: middle.y + Int(start.1) }
+  to = Point { x: from.x + Int(moved.0) * 8, y: from.y + Int(moved.1) * 8 }
+  var world = World(1)
+  Brush { kind: :dark, size }.stroke(edit world, from, to)
+
+  path = List.filled_by(257, step => from.toward(to, step, 256))
+  for tile in 0..display.tiles_per_panel {
+    for hollow, cell in world.orders.cells_of(tile) {
+      place = display.place_of(tile, hollow)
+      if cell.paint is not none {
+        expect path.any(at => at.is_within(size.radius + 5, place))
+      } else if place.is_within(2500, from) {
+        // A stroke is a row of dabs, so between its ends its edge is a little scalloped.
+        expect not from.is_within(size.radius, place) and not to.is_within(size.radius, place)
+        expect not path.any(at => at.is_within(size.radius * 95 / 100, place))
+      }
+    }
+  }
+}
+
 fn loop_tapped(world: World, place: Point) -> Size? {
   :belt(spot) = try Tool.reverse.target_at(world, place) else return none
   spot.ring
