@@ -31,7 +31,7 @@ pub data Brush { kind: Kind? = Kind.white, size: BrushSize = :medium }
 // A pointer can move a long way between events, so this dabs all along the way.
 pub fn Brush.stroke(self, edit world: World, from: Point, to: Point) {
   dabs = from.distance_squared(to).isqrt() * 2 / @size.radius + 1
-  for dab in 1..=dabs { world.paint(from.toward(to, dab, dabs), @size.radius, @kind) }
+  for dab in 0..=dabs { world.paint(from.toward(to, dab, dabs), @size.radius, @kind) }
 }
 
 pub type Target = carton(Ride, Tile) | socket(SocketId) | belt(Spot) | switch(Size) | picture(Point)
