@@ -27,15 +27,24 @@ pub data Swing { from: Track, progress: F32 = 0 }
 
 pub fn draw(edit pass: RenderPass, shot: Shot, factory: Factory, swing: Swing?, sweets: Texture) {
   var level = List<SlatView>(), raised = List<SlatView>()
-  for slat in 0..layout.slat_count {
-    stop = factory.track.stop_of(slat, shot.time.tick)
-    if not shot.shows(vec(stop.pose.middle), 1200) { continue }
-    seen = slat_view(shot.time, factory, swing, slat)
+  for seen in slats_in_view(shot, factory, swing) {
+    stop = factory.track.stop_of(Int(seen.id), shot.time.tick)
     if stop.shape == :overpass { raised.push(seen) } else { level.push(seen) }
   }
 
   draw_slats(edit pass, shot, level, sweets)
   draw_slats(edit pass, shot, raised, sweets)
+}
+
+fn slats_in_view(shot: Shot, factory: Factory, swing: Swing?) -> List<SlatView> {
+  var views = List<SlatView>()
+  for slat in 0..layout.slat_count {
+    stop = factory.track.stop_of(slat, shot.time.tick)
+    if not shot.shows(vec(stop.pose.middle), 1200) { continue }
+    views.push(slat_view(shot.time, factory, swing, slat))
+  }
+
+  views
 }
 
 fn slat_view(time: Time, factory: Factory, swing: Swing?, slat: Slat) -> SlatView {

@@ -1,6 +1,7 @@
 import ../playback { Playback }
 import ../rules/world { World }
 import ../tools { Brush, Target }
+import ./claims
 
 test "each pocket is drawn where the track says it is, to within a twentieth of a chocolate" {
   (factory, now) = (World(1).factory, each(0, 3, 1234))
@@ -44,4 +45,51 @@ test "no chocolate is seen to jump when a belt is changed, on whichever tick" {
   for slat, place in seen {
     expect (place - vec(factory.track.place_of(track.pocket_of(slat, 0), factory.now))).length() < 5
   }
+}
+
+test "a second tap on a switch carries on from where its belts have swung to" {
+  var playback = Playback()
+  playback.tap(:switch(0), Brush {})
+  playback.advance(0.2, 1.0)
+  seen = drawn_pockets(playback)
+  playback.tap(:switch(0), Brush {})
+  for slat, place in drawn_pockets(playback) { expect (place - seen[slat]).length() < 1 }
+}
+
+// Each slat that's handed to the GPU for this camera.
+fn slats_drawn(playback: Playback, camera: shading.Camera2d) -> List<u32> {
+  shot = Shot { camera, pixel: 1, time: playback.time() }
+  slats_in_view(shot, playback.world.factory, playback.swing).map(seen => seen.id)
+}
+
+test "a belt doesn't vanish from a close view as it starts to swing out of it" {
+  var playback = Playback()
+
+  // This shows the upper belt of a switch that's about to cross.
+  camera = shading.Camera2d { top_left: vec2(11_500, -900), size: vec2(1000, 700) }
+  before = slats_drawn(playback, camera)
+  playback.tap(:switch(3), Brush {})
+  expect before.size > 20 and slats_drawn(playback, camera) == before
+}
+
+fn expect_rings_on_chocolates(playback: Playback) {
+  (time, factory) = (playback.time(), playback.world.factory)
+  pockets = factory.arms.filter_map(picker => {
+    :fetching(plan) = picker.task else return none
+    plan.pocket
+  })
+
+  rings = claims.on_chocolates(time, factory)
+  expect rings.size == pockets.size
+  for i, pocket in pockets {
+    seen = slat_view(time, factory, playback.swing, pocket / lane_count)
+    expect (rings[i].middle - seen.place_in_lane(u32(pocket % lane_count))).length() < 5
+  }
+}
+
+test "a ring stays on its chocolate while a switch swings" {
+  var playback = Playback()
+  playback.tap(:switch(3), Brush {})
+  playback.advance(0.1, 1.0)
+  expect_rings_on_chocolates(playback)
 }
