@@ -11,9 +11,9 @@ const opening_ticks = 5800
 
 pub type Playback { pub world: World, pub readonly swing: Swing? = none, unspent_ticks: F64 = 0.0 }
 
-pub fn Playback.new() -> Playback {
+pub fn Playback.new(ticks: floor.Tick = opening_ticks) -> Playback {
   var world = World(1)
-  world.run(opening_ticks)
+  world.run(ticks)
   Playback { world }
 }
 

@@ -93,3 +93,50 @@ test "a ring stays on its chocolate while a switch swings" {
   playback.advance(0.1, 1.0)
   expect_rings_on_chocolates(playback)
 }
+
+// A tap on a switch or a belt, and the frames that follow it.
+data Change { is_reversal: Bool, which: u8, frames: u8, is_paused: Bool }
+
+fn expect_whole_picture(playback: Playback, camera: shading.Camera2d) {
+  (time, factory) = (playback.time(), playback.world.factory)
+  (shot, drawn) = (Shot { camera, pixel: 1, time }, slats_drawn(playback, camera))
+  for slat, place in drawn_pockets(playback) {
+    if shot.shows(place, 100) { expect drawn.has(u32(slat)) }
+  }
+
+  expect_rings_on_chocolates(playback)
+  for picker in factory.arms {
+    :fetching(plan) = picker.task else continue
+    if plan.pickup.tick != factory.now { continue }
+    seen = slat_view(time, factory, playback.swing, plan.pocket / lane_count)
+    expect (seen.place_in_lane(u32(plan.pocket % lane_count)) - vec(plan.pickup.place)).length() < 5
+  }
+}
+
+test "however fast the belts are changed, chocolates stay in view and with their rings and hands" (
+  changes: [Change; 3],
+) {
+  set_time_limit(5m)
+
+  // By this tick, arms are at work beside the first three switches.
+  var playback = Playback(ticks: 1100)
+  camera = shading.Camera2d { top_left: vec2(4300, 2100), size: vec2(1000, 700) }
+  for change in changes {
+    seen = drawn_pockets(playback)
+    target = if change.is_reversal {
+      Target.belt(track.Spot {
+        ring: Int(change.which) % playback.world.factory.track.loops.size,
+        stop: 0,
+      })
+    } else {
+      Target.switch(change.which % 3)
+    }
+
+    playback.tap(target, Brush {})
+    for slat, place in drawn_pockets(playback) { expect (place - seen[slat]).length() < 1 }
+    for _ in 0..change.frames % 12 {
+      playback.advance(0.05, if change.is_paused { 0.0 } else { 1.0 })
+      expect_whole_picture(playback, camera)
+    }
+  }
+}
