@@ -9,7 +9,11 @@ import ./tools { Brush, Target }
 // The page opens on a shift that's under way, with the first picture half made.
 const opening_ticks = 5800
 
-pub type Playback { pub world: World, pub readonly swing: Swing? = none, unspent_ticks: F64 = 0.0 }
+pub type Playback {
+  pub world: World,
+  pub readonly swings: List<Swing> = [],
+  unspent_ticks: F64 = 0.0,
+}
 
 pub fn Playback.new(ticks: floor.Tick = opening_ticks) -> Playback {
   var world = World(1)
@@ -29,12 +33,14 @@ pub fn Playback.advance(edit self, seconds: F64, rate: F64) {
   @unspent_ticks -= @unspent_ticks.floor()
 
   // A swing goes on even while the world is paused, and is over before any arm picks from it.
-  edit swing = @swing else return
-  swing.progress += F32(ticks * max(rate, 1.0)) / F32(crew.settling_ticks)
-  if swing.progress >= 1 { @swing = none }
+  for edit swing in @swings {
+    swing.progress += F32(ticks * max(rate, 1.0)) / F32(crew.settling_ticks)
+  }
+
+  @swings.retain(swing => swing.progress < 1)
 }
 
 pub fn Playback.tap(edit self, target: Target, brush: Brush) {
-  if target is :belt(_) | :switch(_) { @swing = Swing { from: @world.factory.track } }
+  if target is :belt(_) | :switch(_) { @swings.push(Swing { from: @world.factory.track }) }
   target.tap(edit @world, brush)
 }

@@ -9,7 +9,7 @@ test "a switch swings for half a second, or less if the world is running fast" {
   var playback = Playback { world: World(1) }
   playback.tap(:switch(0), Brush {})
   playback.advance(seconds * 0.9, rate)
-  expect playback.swing is not none
+  expect playback.swings.size == 1
   playback.advance(seconds * 0.11, rate)
-  expect playback.swing is none
+  expect playback.swings.is_empty()
 }

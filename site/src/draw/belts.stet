@@ -5,7 +5,7 @@ import shading { Rgba, Vec2, abs, black, smoothstep, srgb, vec2 }
 import ../rules/factory { Factory }
 import ../rules/floor { lane_count }
 import ../rules/layout
-import ../rules/track { Slat, Track, ticks_per_stop }
+import ../rules/track { Pocket, Slat, Track, ticks_per_stop }
 import ./atlas
 import ./shapes { brass, corner_of, coverage, lit, over }
 import ./shot { Shot, Time, vec }
@@ -22,12 +22,13 @@ data Edge { middle: Vec2, across: Vec2 }
 // plus 1.
 data SlatView { back: Edge, center: Edge, front: Edge, low_lanes: u32, high_lanes: u32, id: u32 }
 
-// Just after a change, the slats are drawn partway from where they would have been.
+// Just after a change, the slats are drawn partway from where they would have been. Changes may
+// come faster than their swings end, so there's a list of those, oldest first.
 pub data Swing { from: Track, progress: F32 = 0 }
 
-pub fn draw(edit pass: RenderPass, shot: Shot, factory: Factory, swing: Swing?, sweets: Texture) {
+pub fn draw(edit pass: RenderPass, shot: Shot, factory: Factory, swings: [Swing], sweets: Texture) {
   var level = List<SlatView>(), raised = List<SlatView>()
-  for seen in slats_in_view(shot, factory, swing) {
+  for seen in slats_in_view(shot, factory, swings) {
     stop = factory.track.stop_of(Int(seen.id), shot.time.tick)
     if stop.shape == :overpass { raised.push(seen) } else { level.push(seen) }
   }
@@ -36,33 +37,41 @@ pub fn draw(edit pass: RenderPass, shot: Shot, factory: Factory, swing: Swing?, 
   draw_slats(edit pass, shot, raised, sweets)
 }
 
-fn slats_in_view(shot: Shot, factory: Factory, swing: Swing?) -> List<SlatView> {
+// Where a pocket is drawn.
+pub fn place_of(time: Time, belts: Track, swings: [Swing], pocket: Pocket) -> Vec2 {
+  swung_edge(time, belts, swings, pocket / lane_count, 0).place_in_lane(u32(pocket % lane_count))
+}
+
+fn slats_in_view(shot: Shot, factory: Factory, swings: [Swing]) -> List<SlatView> {
   var views = List<SlatView>()
   for slat in 0..layout.slat_count {
-    stop = factory.track.stop_of(slat, shot.time.tick)
-    if not shot.shows(vec(stop.pose.middle), 1200) { continue }
-    views.push(slat_view(shot.time, factory, swing, slat))
+    if not shot.shows(swung_edge(shot.time, factory.track, swings, slat, 0).middle, 1200) {
+      continue
+    }
+
+    views.push(slat_view(shot.time, factory, swings, slat))
   }
 
   views
 }
 
-fn slat_view(time: Time, factory: Factory, swing: Swing?, slat: Slat) -> SlatView {
+fn slat_view(time: Time, factory: Factory, swings: [Swing], slat: Slat) -> SlatView {
   SlatView {
-    back: swung_edge(time, factory.track, swing, slat, -0.5),
-    center: swung_edge(time, factory.track, swing, slat, 0),
-    front: swung_edge(time, factory.track, swing, slat, 0.5),
+    back: swung_edge(time, factory.track, swings, slat, -0.5),
+    center: swung_edge(time, factory.track, swings, slat, 0),
+    front: swung_edge(time, factory.track, swings, slat, 0.5),
     low_lanes: packed_lanes(factory, slat, 0, 8),
     high_lanes: packed_lanes(factory, slat, 8, lane_count),
     id: u32(slat),
   }
 }
 
-fn swung_edge(time: Time, belts: Track, swing: Swing?, slat: Slat, stops_ahead: F32) -> Edge {
+// The latest swing starts from wherever the earlier ones have got to.
+fn swung_edge(time: Time, belts: Track, swings: [Swing], slat: Slat, stops_ahead: F32) -> Edge {
   to = edge_of(time, belts, slat, stops_ahead)
-  swinging = swing else return to
-  (from, part) =
-    (edge_of(time, swinging.from, slat, stops_ahead), smoothstep(0, 1, swinging.progress))
+  latest = swings.last() else return to
+  from = swung_edge(time, latest.from, swings[..swings.size - 1], slat, stops_ahead)
+  part = smoothstep(0, 1, latest.progress)
   Edge { middle: from.middle.mix(to.middle, part), across: from.across.mix(to.across, part) }
 }
 
@@ -90,8 +99,8 @@ fn packed_lanes(factory: Factory, slat: Slat, from: track.Lane, to: Int) -> u32 
   bits
 }
 
-fn SlatView.place_in_lane(self, lane: u32) -> Vec2 {
-  @center.middle + @center.across * ((F32(lane) * 2 + 1) / F32(lane_count) - 1)
+fn Edge.place_in_lane(self, lane: u32) -> Vec2 {
+  @middle + @across * ((F32(lane) * 2 + 1) / F32(lane_count) - 1)
 }
 
 fn draw_slats(edit pass: RenderPass, shot: Shot, views: [SlatView], sweets: Texture) {
@@ -155,7 +164,7 @@ fn draw_chocolates(
 
       angle = (((slat.id *% lane_count +% lane) *% 2_654_435_761) >> 16) % atlas.angle_count
       uv = corner_of(number)
-      at = slat.place_in_lane(lane) + (uv - 0.5) * atlas.cell_width
+      at = slat.center.place_in_lane(lane) + (uv - 0.5) * atlas.cell_width
       (camera.project(at), (uv, atlas.turned(code -% 1, angle)))
     },
     (_, (uv, cell), _) => atlas.sample(sweets, cell, uv, pixel),

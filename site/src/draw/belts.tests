@@ -6,10 +6,10 @@ import ./claims
 test "each pocket is drawn where the track says it is, to within a twentieth of a chocolate" {
   (factory, now) = (World(1).factory, each(0, 3, 1234))
   for slat in 0..layout.slat_count {
-    seen = slat_view(Time { tick: now }, factory, none, slat)
+    seen = slat_view(Time { tick: now }, factory, [], slat)
     for lane in [0, 9] {
       place = factory.track.place_of(track.pocket_of(slat, lane), now)
-      expect (seen.place_in_lane(u32(lane)) - vec(place)).length() < 5
+      expect (seen.center.place_in_lane(u32(lane)) - vec(place)).length() < 5
     }
   }
 }
@@ -17,7 +17,7 @@ test "each pocket is drawn where the track says it is, to within a twentieth of 
 fn drawn_pockets(playback: Playback) -> List<Vec2> {
   List.filled_by(
     layout.slat_count,
-    slat => slat_view(playback.time(), playback.world.factory, playback.swing, slat)
+    slat => slat_view(playback.time(), playback.world.factory, playback.swings, slat).center
       .place_in_lane(0),
   )
 }
@@ -35,7 +35,7 @@ test "no chocolate is seen to jump when a belt is changed, on whichever tick" {
   // in the middle. A reversal slips by up to 320, and a switch's belts are 6,500 corner to corner.
   farthest: F32 = if target is :belt(_) { 320 } else { 6500 }
   longest_step = farthest / 30 * 1.5
-  while playback.swing is not none {
+  while not playback.swings.is_empty() {
     playback.advance(1.0 / 60.0, 0.0)
     before = replace(edit seen, drawn_pockets(playback))
     for slat, place in seen { expect (place - before[slat]).length() < longest_step }
@@ -59,7 +59,7 @@ test "a second tap on a switch carries on from where its belts have swung to" {
 // Each slat that's handed to the GPU for this camera.
 fn slats_drawn(playback: Playback, camera: shading.Camera2d) -> List<u32> {
   shot = Shot { camera, pixel: 1, time: playback.time() }
-  slats_in_view(shot, playback.world.factory, playback.swing).map(seen => seen.id)
+  slats_in_view(shot, playback.world.factory, playback.swings).map(seen => seen.id)
 }
 
 test "a belt doesn't vanish from a close view as it starts to swing out of it" {
@@ -79,11 +79,11 @@ fn expect_rings_on_chocolates(playback: Playback) {
     plan.pocket
   })
 
-  rings = claims.on_chocolates(time, factory)
+  rings = claims.on_chocolates(time, factory, playback.swings)
   expect rings.size == pockets.size
   for i, pocket in pockets {
-    seen = slat_view(time, factory, playback.swing, pocket / lane_count)
-    expect (rings[i].middle - seen.place_in_lane(u32(pocket % lane_count))).length() < 5
+    seen = slat_view(time, factory, playback.swings, pocket / lane_count)
+    expect (rings[i].middle - seen.center.place_in_lane(u32(pocket % lane_count))).length() < 5
   }
 }
 
@@ -108,8 +108,10 @@ fn expect_whole_picture(playback: Playback, camera: shading.Camera2d) {
   for picker in factory.arms {
     :fetching(plan) = picker.task else continue
     if plan.pickup.tick != factory.now { continue }
-    seen = slat_view(time, factory, playback.swing, plan.pocket / lane_count)
-    expect (seen.place_in_lane(u32(plan.pocket % lane_count)) - vec(plan.pickup.place)).length() < 5
+    seen = slat_view(time, factory, playback.swings, plan.pocket / lane_count)
+    expect (
+      seen.center.place_in_lane(u32(plan.pocket % lane_count)) - vec(plan.pickup.place)
+    ).length() < 5
   }
 }
 

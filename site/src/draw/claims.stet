@@ -1,14 +1,15 @@
 // A ring goes with each chocolate and each hollow that an arm has claimed.
 import shading { Vec2 }
 import ../rules/factory { Factory }
+import ./belts { Swing }
 import ./parts { Part, disc }
 import ./shapes { cream }
 import ./shot { Time }
 
-pub fn on_chocolates(time: Time, factory: Factory) -> List<Part> {
+pub fn on_chocolates(time: Time, factory: Factory, swings: [Swing]) -> List<Part> {
   factory.arms.filter_map(picker => {
     :fetching(plan) = picker.task else return none
-    ring(time.place_on(tick => factory.track.place_of(plan.pocket, tick)))
+    ring(belts.place_of(time, factory.track, swings, plan.pocket))
   })
 }
 

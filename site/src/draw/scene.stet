@@ -25,8 +25,8 @@ pub fn draw(
   Frame.new(canvas).render_to_screen(black, (edit pass) => {
     pass.camera = shot.camera
     pass.fill(pixel => ground.color_at(pixel.position_2d(), pixel_width))
-    belts.draw(edit pass, shot, world.factory, playback.swing, sweets)
-    parts.draw(edit pass, shot, claims.on_chocolates(shot.time, world.factory))
+    belts.draw(edit pass, shot, world.factory, playback.swings, sweets)
+    parts.draw(edit pass, shot, claims.on_chocolates(shot.time, world.factory, playback.swings))
     parts.draw(edit pass, shot, machines.below_cartons(shot.time, world.factory))
     cartons.draw_at_rest(edit pass, shot, world, sweets)
     parts.draw(edit pass, shot, claims.on_hollows(shot.time, world.factory))
