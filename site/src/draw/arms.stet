@@ -80,15 +80,11 @@ fn posture_of(time: Time, socket: Socket, picker: Arm, post: Post) -> Posture? {
   }
 }
 
-// An arm that has been taken away doesn't fold up until it has made its last drop.
+// A new arm shows a stub at once, so that a tap does something even while the world is paused.
 fn size_of(time: Time, picker: Arm, post: Post) -> F32 {
-  :resting(since) = picker.task else return 1
-  unfolding_ticks = F32(crew.settling_ticks)
-  if post.is_staffed {
-    return smoothstep(-10, unfolding_ticks, time.since(post.changed_at))
-  }
-
-  smoothstep(unfolding_ticks, 0, time.since(max(post.changed_at, since.tick)))
+  (now, next) = (post.unfolded(picker, time.tick), post.unfolded(picker, time.tick + 1))
+  size = smoothstep(0, F32(crew.settling_ticks), F32(now) + F32(next - now) * time.fraction)
+  if post.is_staffed { max(size, 0.15) } else { size }
 }
 
 // The elbow sticks out toward the belt, where it hides no cartons.

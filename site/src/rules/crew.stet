@@ -1,4 +1,5 @@
 // Which sockets have an arm, and the work of giving each idle one a plan.
+import ./arm { Arm }
 import ./factory { Factory }
 import ./floor { Tick }
 import ./planner { Approach }
@@ -11,8 +12,19 @@ const ticks_between_looks = 8
 // An arm takes this long to unfold from its socket, and a belt to settle after a change.
 pub const settling_ticks = 30
 
-// An arm that's taken away finishes its plan first, so its chocolate is never left in the air.
-pub data Post { is_staffed: Bool = false, changed_at: Tick = -settling_ticks }
+// `was_unfolded` is how far its arm had unfolded at `changed_at`.
+pub data Post { is_staffed: Bool = false, changed_at: Tick = 0, was_unfolded: Tick = 0 }
+
+// How far the arm has unfolded, from 0 to `settling_ticks`. One that's taken away finishes its plan
+// before it folds up, so its chocolate is never left in the air.
+pub fn Post.unfolded(self, picker: Arm, now: Tick) -> Tick {
+  :resting(since) = picker.task else return settling_ticks
+  if @is_staffed {
+    return min(@was_unfolded + now - @changed_at, settling_ticks)
+  }
+
+  max(@was_unfolded - (now - max(@changed_at, since.tick)), 0)
+}
 
 pub type Crew {
   pub readonly posts: List<Post>,
@@ -52,8 +64,10 @@ pub fn Crew.survey(edit self, belts: Track, now: Tick) {
   @belts_settle_at = now + settling_ticks
 }
 
-pub fn Crew.set_staffed(edit self, id: SocketId, is_staffed: Bool, now: Tick) {
-  if @posts[id].is_staffed != is_staffed { @posts[id] = Post { is_staffed, changed_at: now } }
+pub fn Crew.set_staffed(edit self, id: SocketId, is_staffed: Bool, factory: Factory) {
+  if @posts[id].is_staffed == is_staffed { return }
+  was_unfolded = @posts[id].unfolded(factory.arms[id], factory.now)
+  @posts[id] = Post { is_staffed, changed_at: factory.now, was_unfolded }
 }
 
 pub fn Crew.assign(self, edit factory: Factory) {

@@ -77,13 +77,13 @@ test "nothing is picked from under a line, a hopper, a socket or an overpass" {
 test "only a socket that has an arm works, and an arm that's taken away finishes its plan" {
   var factory = busy_factory(600)
   var arms = Crew(factory.track)
-  arms.set_staffed(socket_id, true, 600)
+  arms.set_staffed(socket_id, true, factory)
   while factory.arms[socket_id].held() is none {
     arms.assign(edit factory)
     factory.advance()
   }
 
-  arms.set_staffed(socket_id, false, factory.now)
+  arms.set_staffed(socket_id, false, factory)
   for _ in 0..300 {
     arms.assign(edit factory)
     factory.advance()

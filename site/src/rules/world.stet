@@ -105,7 +105,7 @@ fn World.ship(edit self, tile: carton.Tile) {
 }
 
 pub fn World.set_arm(edit self, id: SocketId, is_there: Bool) {
-  @crew.set_staffed(id, is_there, @factory.now)
+  @crew.set_staffed(id, is_there, @factory)
 }
 
 pub fn World.paint(edit self, place: Point, radius: Int, kind: Kind?) {
