@@ -1,8 +1,34 @@
-import ../rules/world { shipments_kept }
+import ../rules/world { World, shipments_kept }
+import ./cartons
 
 test "a parcel starts on its tile, and is far off before the world forgets it" {
   shipments = [Shipment { tile: 0, tick: 1000 }]
   expect leaving(Time { tick: 1000 }, shipments)[1].middle == vec(display.tile_middle(0))
   forgotten = Time { tick: 1000 + shipments_kept / 2 * carton.ticks_between_cartons }
   expect leaving(forgotten, shipments).all(part => part.middle.x > 100_000)
+}
+
+// Runs one tick, and returns the number of cartons that were shipped from the air.
+fn expect_wrapped_in_place(edit world: World) -> Int {
+  (before, time) = (copy world.factory.display, Time { tick: world.factory.now })
+  world.run(1)
+  var in_flight = 0
+  for tile, place in before {
+    box = place else continue
+    if world.factory.display[tile]?.ride == box.ride { continue }
+    middle = cartons.middle_of(time, box.ride, tile)
+    expect leaving(time, world.shipments).any(part => (part.middle - middle).length() < 1)
+    in_flight += Int(time.tick < box.ride.ends_at() + cartons.flight_ticks)
+  }
+
+  in_flight
+}
+
+test "a carton that's replaced while it's still in the air is wrapped where it is" {
+  var world = World(1)
+  world.paint(display.tile_middle(900), 60, :white)
+  world.run(60)
+  world.paint(display.tile_middle(900), 60, :milk)
+  world.run(carton.ride_ticks + 4)
+  expect expect_wrapped_in_place(edit world) == 1
 }
