@@ -1,3 +1,6 @@
+import ../rules/kinds { Kind }
+import ../rules/orders { Orders }
+import ../rules/sockets
 import ../rules/world { World, shipments_kept }
 import ./cartons
 
@@ -31,4 +34,26 @@ test "a carton that's replaced while it's still in the air is wrapped where it i
   world.paint(display.tile_middle(900), 60, :milk)
   world.run(carton.ride_ticks + 4)
   expect expect_wrapped_in_place(edit world) == 1
+}
+
+test "no carton leaves the picture except as a parcel, whenever its tile is painted" (
+  dabs: [(u8, Kind, u8); 4],
+) {
+  set_time_limit(2m)
+
+  // Empty cartons will do, and are quicker.
+  var world = World(1)
+  for id in 0..sockets.count { world.set_arm(id, false) }
+
+  // The sweep clears one of these tiles at about the time that the first rush cartons land.
+  var sweep = Orders()
+  for _ in 0..carton.berth_count + 4 { _ = sweep.next() }
+  tiles = [sweep.next().tile, 900]
+  for (which, kind, ticks) in dabs {
+    world.paint(display.tile_middle(tiles[which % 2]), 60, kind)
+    world.run(ticks % 128)
+  }
+
+  world.run(carton.ride_ticks - world.factory.now)
+  for _ in 0..600 { _ = expect_wrapped_in_place(edit world) }
 }
