@@ -54,8 +54,7 @@ pub fn draw_in_flight(edit pass: RenderPass, shot: Shot, world: World, sweets: T
   for place in world.factory.display {
     box = place else continue
     if flown(shot.time, box.ride) == 1 { continue }
-    (middle, lift) =
-      (middle_of(shot.time, box.ride, box.tile), sin(flown(shot.time, box.ride) * pi))
+    (middle, lift) = (middle_of(shot.time, box.ride, box.tile), lift_of(shot.time, box.ride))
     batch.add(CartonView { middle, rim: rim_of(box), lift, shadow: 0.6 }, box, :gap)
   }
 
@@ -66,6 +65,8 @@ pub fn draw_in_flight(edit pass: RenderPass, shot: Shot, world: World, sweets: T
 fn flown(time: Time, ride: Ride) -> F32 {
   smoothstep(0, F32(flight_ticks), time.since(ride.ends_at()))
 }
+
+pub fn lift_of(time: Time, ride: Ride) -> F32 { sin(flown(time, ride) * pi) }
 
 // Where a carton is, whether that's on its line, in the air or on display.
 pub fn middle_of(time: Time, ride: Ride, tile: Tile) -> Vec2 {

@@ -1,19 +1,21 @@
 // A carton that's shipped gets a lid and a ribbon, and flies away to the right.
 import shading { Vec2, direction, smoothstep, vec2 }
 import ../rules/carton
-import ../rules/display
 import ../rules/world { Shipment }
+import ./cartons
 import ./parts { Part, disc, slab }
 import ./shapes { brass, plum }
-import ./shot { Time, vec }
+import ./shot { Time }
 
 const wrapping_ticks: F32 = 45
 
+// A carton may be shipped before it has landed, so its parcel carries on along its path.
 pub fn leaving(time: Time, shipments: [Shipment]) -> List<Part> {
   shipments.flat_map(shipment => {
     flown = max(time.since(shipment.tick) - wrapping_ticks, 0)
-    middle = vec(display.tile_middle(shipment.tile)) + vec2(flown * flown * 1.2, 0)
-    parcel(middle, smoothstep(0, 50, flown), direction(flown * flown * 0.00006))
+    middle = cartons.middle_of(time, shipment.ride, shipment.tile) + vec2(flown * flown * 1.2, 0)
+    lift = max(smoothstep(0, 50, flown), cartons.lift_of(time, shipment.ride))
+    parcel(middle, lift, direction(flown * flown * 0.00006))
   })
 }
 

@@ -1,13 +1,14 @@
+import ../rules/display
 import ../rules/kinds { Kind }
 import ../rules/orders { Orders }
 import ../rules/sockets
 import ../rules/world { World, shipments_kept }
-import ./cartons
+import ./shot { vec }
 
 test "a parcel starts on its tile, and is far off before the world forgets it" {
-  shipments = [Shipment { tile: 0, tick: 1000 }]
-  expect leaving(Time { tick: 1000 }, shipments)[1].middle == vec(display.tile_middle(0))
-  forgotten = Time { tick: 1000 + shipments_kept / 2 * carton.ticks_between_cartons }
+  shipments = [Shipment { tile: 0, ride: carton.Ride { line: 0, starts_at: 0 }, tick: 5000 }]
+  expect leaving(Time { tick: 5000 }, shipments)[1].middle == vec(display.tile_middle(0))
+  forgotten = Time { tick: 5000 + shipments_kept / 2 * carton.ticks_between_cartons }
   expect leaving(forgotten, shipments).all(part => part.middle.x > 100_000)
 }
 

@@ -18,7 +18,7 @@ const opening_settings: [Setting; 10] = [
 // The third line opens short of arms, so that there's something to put right.
 const opening_arms: [Int; floor.line_count] = [20, 20, 15, 20, 20, 20, 20]
 
-pub data Shipment { tile: carton.Tile, tick: Tick }
+pub data Shipment { tile: carton.Tile, ride: carton.Ride, tick: Tick }
 
 // The latest shipments are kept, so that they can be seen leaving. There are at most two a turn.
 pub const shipments_kept = 40
@@ -98,9 +98,9 @@ fn World.change_cartons(edit self) {
 }
 
 fn World.ship(edit self, tile: carton.Tile) {
-  if @factory.display[tile] is none { return }
+  ride = @factory.display[tile]?.ride else return
   @factory.ship(tile)
-  @shipments.push(Shipment { tile, tick: @factory.now })
+  @shipments.push(Shipment { tile, ride, tick: @factory.now })
   if @shipments.size > shipments_kept { _ = @shipments.remove(0) }
 }
 
