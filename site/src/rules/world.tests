@@ -34,6 +34,19 @@ test "with no arms, the same chocolates come around again and the cartons stay e
   expect Ledger.of(world.factory) == Ledger { made: 24_960, on_belts: 24_960, gaps: 250 }
 }
 
+test "a line's lamp stays lit though the carton that it left empty is replaced at once" {
+  var world = World(1)
+  for id in 0..sockets.count { world.set_arm(id, false) }
+  world.paint(display.tile_middle(900), 60, :white)
+  world.run(1)
+  world.paint(display.tile_middle(900), 60, :milk)
+  world.run(carton.ride_ticks)
+  expect ledger.lines_leaving_gaps(world.factory)[0]
+  world.run(ticks_between_cartons)
+  expect world.factory.display[900]?.ride.line == 1
+  expect ledger.lines_leaving_gaps(world.factory)[0]
+}
+
 test "once the display is full, its oldest cartons are shipped to make room" {
   set_time_limit(2m)
   var world = World(1)
