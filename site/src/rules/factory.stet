@@ -4,6 +4,7 @@ import ./arm { Arm, Plan, Waypoint, is_reachable_in_time }
 import ./carton { Berth, Carton, Order, Ride, Tile }
 import ./floor { Line, Point, Tick }
 import ./kinds { Kind, kind_count }
+import ./ledger
 import ./track { Pocket, Track }
 
 // `made` and `shipped` have a count for each kind.
@@ -52,6 +53,12 @@ pub type Factory {
   claim every method except [load, unload] { has_same_cartons(old @berths, @berths) }
   claim every pub method except [load, unload, advance] { identical(@berths, old @berths) }
   claim every method except [unload, ship] { identical(@display, old @display) }
+  // Nothing but the passing of time puts out a line's lamp.
+  claim every method except [advance] {
+    every line: Line {
+      if ledger.lines_leaving_gaps(old self)[line] { ledger.lines_leaving_gaps(self)[line] }
+    }
+  }
 
 pub spec fn writes_nothing_off(before: Factory, after: Factory) -> Bool {
   every kind in 0..kind_count {
