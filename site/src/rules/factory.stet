@@ -7,7 +7,8 @@ import ./kinds { Kind, kind_count }
 import ./ledger
 import ./track { Pocket, Track }
 
-// `made` and `shipped` have a count for each kind.
+// `made` and `shipped` have a count for each kind. `last_gaps` has the latest tick when a carton
+// came off each line with a gap.
 pub type Factory {
   pub readonly now: Tick = 0,
   pub readonly track: Track,
@@ -17,6 +18,7 @@ pub type Factory {
   pub readonly display: List<Carton?>,
   pub readonly made: [Int; kind_count] = [0; kind_count],
   pub readonly shipped: [Int; kind_count] = [0; kind_count],
+  pub readonly last_gaps: [Tick?; floor.line_count] = [none; floor.line_count],
 }
   claim @pockets.size == track.pocket_count
   claim @berths.size == carton.berth_count and @display.size == carton.tile_count
@@ -53,6 +55,7 @@ pub type Factory {
   claim every method except [load, unload] { has_same_cartons(old @berths, @berths) }
   claim every pub method except [load, unload, advance] { identical(@berths, old @berths) }
   claim every method except [unload, ship] { identical(@display, old @display) }
+  claim every method except [unload] { @last_gaps == old @last_gaps }
   // Nothing but the passing of time puts out a line's lamp.
   claim every method except [advance] {
     every line: Line {
@@ -114,7 +117,7 @@ spec fn will_meet_hollow(picker: Arm, berths: [Carton?], now: Tick) -> Bool {
 
 pub fn Factory.new(take belts: Track, bases: [Point]) -> Factory {
   claim every kind in 0..kind_count { result.made[kind] == 0 and result.shipped[kind] == 0 }
-  claim identical(result.track, belts)
+  claim identical(result.track, belts) and every tick in result.last_gaps { tick is none }
   claim result.arms.size == bases.size and every i, base in bases { result.arms[i].base == base }
 
   Factory {
@@ -162,8 +165,17 @@ pub fn Factory.unload(edit self, berth: Berth) {
     identical(self, old self)
   }
 
+  claim every line: Line {
+    leaves_gap = (old @berths)[berth] is some(done)
+      and done.ride.line == line
+      and @now >= done.ride.ends_at()
+      and any hollow in done.hollows { hollow.holds is none }
+    @last_gaps[line] == if leaves_gap { some(@now) } else { (old @last_gaps)[line] }
+  }
+
   box = @berths[berth] else return
   if @now < box.ride.ends_at() { return }
+  if box.gap_count() > 0 { @last_gaps[box.ride.line] = @now }
   @ship(box.tile)
   @display[box.tile] = @berths[berth].take()
 }

@@ -40,22 +40,15 @@ fn chocolates_in(place: Carton?) -> Int {
   if place is some(box) { carton.hollow_count - box.gap_count() } else { 0 }
 }
 
-// For each line, whether a carton on display came off it with a gap in the last ten seconds.
+// For each line, whether a carton came off it with a gap in the last ten seconds.
 pub fn lines_leaving_gaps(factory: Factory) -> [Bool; floor.line_count] {
-  claim every line in 0..floor.line_count {
-    result[line] == any place in factory.display {
-      place is some(box)
-        and box.ride.line == line
-        and factory.now < box.ride.starts_at + carton.ride_ticks + 600
-        and any hollow in box.hollows { hollow.holds is none }
-    }
+  claim every line, last in factory.last_gaps {
+    result[line] == (last is some(tick) and factory.now < tick + 600)
   }
 
   var is_failing = [false; floor.line_count]
-  for place in factory.display {
-    box = place else continue
-    is_recent = factory.now - box.ride.ends_at() < 10 * floor.ticks_per_second
-    if is_recent and box.gap_count() > 0 { is_failing[box.ride.line] = true }
+  for line, last in factory.last_gaps {
+    is_failing[line] = last is some(tick) and factory.now - tick < 10 * floor.ticks_per_second
   }
 
   is_failing
