@@ -1,5 +1,5 @@
 import shading { vec2 }
-import test_tabs { css, open_tab, wait }
+import test_tabs { BoundingBox, css, open_tab, wait }
 import ./camera
 import ./rules/arm { Arm }
 import ./rules/carton
@@ -409,4 +409,19 @@ test "the keys zoom about the middle of the window, and the arrows move by a ten
   viewer.tab.press_in(canvas, "right")
   viewer.suppose_camera(Point { ..quiet_belt, x: quiet_belt.x + 100 }, 0.9)
   expect_quiet_belt(viewer, factory)
+}
+
+fn expect_in_window(box: BoundingBox, width: Int, height: Int) {
+  expect box.x >= 0 and box.x + box.width <= F64(width)
+  expect box.y >= 0 and box.y + box.height <= F64(height)
+}
+
+test "the first and last brushes are on a narrow phone's screen" {
+  set_time_limit(15m)
+  tab = open_tab("/")
+  tab.resize(320, 640)
+  tab.click("Paint")
+  for label in ["Dark square", "Broad brush"] {
+    expect_in_window(tab.bounding_box(label), 320, 640)
+  }
 }
