@@ -11,6 +11,7 @@ import ./rules/kinds { Kind }
 import ./rules/ledger { Ledger }
 import ./rules/layout
 import ./rules/sockets
+import ./tools { BrushSize, Tool }
 import ./viewer { Viewer, canvas, is_in_the_clear, open_paused, opening_world, window }
 
 with test_tabs
@@ -423,5 +424,20 @@ test "the first and last brushes are on a narrow phone's screen" {
   tab.click("Paint")
   for label in ["Dark square", "Broad brush"] {
     expect_in_window(tab.bounding_box(label), 320, 640)
+  }
+}
+
+test "every control and figure is in the window, whatever its size" {
+  set_time_limit(15m)
+  tab = open_tab("/")
+  tab.click("Paint")
+  targets: List<Text> = ["Help", "Wipe paint off", "Tour", "All", "Pause", "4×"]
+    + Tool.all.map(tool => "{tool.label}")
+    + Kind.all.map(kind => "{kind.label}")
+    + BrushSize.all.map(size => "{size.label}")
+    + [css(".hint p"), css(".ledger .total"), css(".ledger .gaps")]
+  for (width, height) in [(1280, 800), (801, 600), (568, 320), (390, 800), (360, 640), (280, 650)] {
+    tab.resize(width, height)
+    for target in targets { expect_in_window(tab.bounding_box(target), width, height) }
   }
 }
