@@ -28,7 +28,9 @@ footer.bar { bottom: 12px; justify-content: center; }
 
 .panel {
   display: flex;
+  flex-wrap: wrap;
   align-items: center;
+  justify-content: center;
   gap: 2px;
   margin: 0;
   padding: 5px;
