@@ -441,3 +441,22 @@ test "every control and figure is in the window, whatever its size" {
     for target in targets { expect_in_window(tab.bounding_box(target), width, height) }
   }
 }
+
+test "with keys alone, a tool is used at the middle of the window" {
+  set_time_limit(15m)
+  var viewer = open_paused()
+
+  // The picture opens with its middle at (28,300, 5,300), and each press moves that by 2,250.
+  socket = sockets.nearest(Point { x: 23_800, y: 5300 }) else panic("no socket")
+  change = if opening_world().crew.posts[socket].is_staffed { -1 } else { 1 }
+  for key in ["2", "left", "left", "enter"] { viewer.tab.press_in(canvas, key) }
+  wait(1s)
+  expect viewer.figures()[6] == 135 + change
+
+  // This hollow is at the edge of the heart, which has no blueberries in it.
+  for key in ["right", "right", "right", "5"] { viewer.tab.press_in(canvas, key) }
+  viewer.tab.press_in("Blueberry gem", "enter")
+  for key in ["+", "+", "+", "+", "+", "enter"] { viewer.tab.press_in(canvas, key) }
+  viewer.suppose_camera(Point { x: 30_550, y: 5300 }, 0.9)
+  expect viewer.kind_at(display.place_of(8 * 16 + 3, 15)) == :blueberry
+}
