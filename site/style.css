@@ -13,6 +13,19 @@
 html, body { height: 100%; overflow: hidden; background: #0e2a2e; }
 canvas { position: fixed; inset: 0; width: 100%; height: 100%; touch-action: none; cursor: grab; }
 
+/* This ring shows that the picture has the keys, and where Enter will tap. */
+main:has(canvas:focus-visible)::after {
+  content: "";
+  position: fixed;
+  inset: 0;
+  width: 28px;
+  height: 28px;
+  margin: auto;
+  border-radius: 50%;
+  box-shadow: 0 0 0 2px var(--cream), 0 0 0 4px #21120f;
+  pointer-events: none;
+}
+
 /* The panels float over the canvas, and the space between them lets the pointer through. */
 .bar {
   position: fixed;

@@ -57,6 +57,7 @@ view Floor() {
 
   fn press_key(event: KeyEvent) {
     (width, height) = Window.size()
+    if event.key == "Enter" and not event.repeat { stage.tap(vec2(F32(width), F32(height)) / 2) }
     if gestures.key(event, F64(width), F64(height)) is some(motion) { stage.move_camera(motion) }
   }
 

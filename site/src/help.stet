@@ -39,7 +39,10 @@ pub view HelpDialog(on.close) {
       "opens short of arms. Can you close its gaps, and then see how few arms the factory needs?"
     </p>
     <shortcuts.Sheet commands={commands}/>
-    <p>"While the picture has the focus, the arrow keys move it, and + and − zoom."</p>
+    <p>
+      "While the picture has the focus, the arrow keys move it, + and − zoom, and Enter uses your "
+      "tool at the ring in its middle."
+    </p>
     <button on.click={on.close()}>"Close"</button>
   </dialog.Dialog>
 }
