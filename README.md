@@ -1,22 +1,29 @@
 # The Assortment Line
 
-A chocolate factory in the browser, written in Stet and drawn by WebGPU. Some 24,000 mixed chocolates ride loops of belt past seven slower lines of boxes. Each box is one tile of a picture, so each needs its own assortment. Arms pick the sweets that their boxes need, and the rest come around again. Finished boxes fly to a display of four panels, where any empty hollow glows. When the display is full, its oldest picture is wrapped and shipped, and a new one grows in its place.
+A chocolate factory in the browser, written in Stet and drawn by WebGPU. Some 24,000 mixed chocolates ride loops of belt past seven slower lines of boxes. Each box is one tile of a picture, so each needs its own assortment. Arms pick the sweets that their boxes need, and the rest come around again. Finished boxes fly to a display of four panels, where any empty hollow glows. As the fourth picture starts to arrive, the oldest begins to be wrapped and shipped, and a new one grows in its place.
 
     stet run     # serves it at http://127.0.0.1:8080
     stet test    # takes several minutes, since the page's tests draw in software
     stet prove
 
+## Open questions for the owner
+
+- **Should a painting survive a reload?** Nothing is saved, so a reload loses the paint, the arms and the routes without asking. They could be kept in the browser.
+- **Should the display ever be full?** A tile is cleared when its next box starts, a minute before that lands, so left alone the display holds at most 793 of its 1,024 boxes. An old box could stay until it's replaced, as a repainted one does.
+- **Should an idle arm search harder?** It takes the handiest chocolate of each kind, and only looks further before passing one box over for another. So when a kind is scarce, it may wait while a box that it could have served goes by. With the whole display painted one kind, searching for the boxes about to leave closed 1% of the gaps.
+- **Should arms avoid each other?** They pass over one another, and nothing keeps two hands apart.
+
 ## What you can do
 
-The camera tours the floor until you take over. You can pause, or run at a quarter or four times the speed.
+The camera tours the floor until you take over. You can pause, or run at a quarter or four times the speed. While the picture has the keyboard's focus, the arrows move it, + and − zoom, and Enter taps at its middle.
 
 - **Look.** Drag, scroll or pinch, or tap a box to ride along with it. Rings show the sweet and the hollow that each arm has claimed.
 - **Arms.** Tap a socket to add or remove an arm. The third line opens short of them, and its lamp stays lit until it stops leaving gaps.
-- **Reverse.** Tap a belt to run its whole loop the other way.
+- **Reverse.** Tap a belt to run its whole loop the other way. Where two cross, that's the one on top.
 - **Reroute.** Tap one of ten switches to make its belts cross, turn back or run straight. That joins loops or cuts them apart, and a loop that has no hopper slowly runs out.
 - **Paint.** Paint on the display with any of the eight kinds. Those tiles jump the queue in boxes with pink rims, which take about a minute to come down the line. Paint outlasts the pictures under it, until you wipe it off.
 
-A box keeps the assortment that it started with. An arm that's removed finishes its move first, and one whose sweet is turned away by a change to the belts gives up its claim. Arms pass over each other and never collide. Nothing is saved across a reload. If your device asks for less motion, the page opens paused.
+A box keeps the assortment that it started with. An arm that's removed finishes its move first, and one whose sweet is turned away by a change to the belts gives up its claim. A box that's replaced before it has landed is wrapped in the air. If your device asks for less motion, the page opens paused.
 
 ## The rules
 
@@ -29,7 +36,7 @@ These are **proved**, in site/src/rules. `Factory` holds every chocolate and no 
 - **The planner** (planner.stet, crew.stet, world.stet). The factory never refuses one of its plans, even after the belts have changed. A busy arm isn't given another plan, and nor is a removed one. The planner never chooses a box if it could have served one that's farther down the same line. "Could have" means by a pickup at one of the arm's listed places, on a tick when the slats are at their stops (every fifth) and the belts have settled, and a carry of at most 70 ticks.
 - **Belts** (track.stet, world.stet). Each slat has a stop of its own, and is back there after a lap. A reversal or a switch leaves it at the station that it last reached. When the slats are at their stops, the pocket that's looked up at a place is exactly there. Working out a pocket's place never panics.
 - **Paint** (orders.stet). A dab changes every hollow under the brush and no other, and paint outlasts the pictures. An order has its tile's paint, and its picture elsewhere. A tile joins the queue just when a dab changes its assortment and it isn't waiting already. The queue goes before other tiles, oldest first.
-- **Lamps** (ledger.stet). A line is marked as failing just while the display has a box that came off it with a gap in the last ten seconds.
+- **Lamps** (factory.stet, ledger.stet). A line's lamp is lit just when a box has come off it with a gap in the last ten seconds, whatever has become of that box.
 
 **Where the proofs stop.** Two panics are ruled out: on a refused plan, and in placing a pocket. Otherwise the claims say nothing of a call that panics, as on an overflow. None says what shape the belts are, where a pocket is between two stops, that the planner finds any plan, or what's drawn.
 
@@ -38,11 +45,12 @@ Two things are **checked at run time**, whenever the belts change: that the loop
 These are **only tested**:
 
 - Where a hollow is at a tick, and that pockets move smoothly on every tick.
-- Where pockets go when belts change between stops. A loop that's turned around slips back by up to 320, or about three chocolates, and the picture swings across that in half a second.
+- Where pockets go when belts change between stops. A loop that's turned around slips back by up to 320, or about three chocolates, and the picture swings across that in half a second, however quickly the changes come.
 - That the planner finds plans, and that an arm's listed places are those it can reach with no machinery over them. A slow search checks every choice on two busy floors.
-- That a hand moves smoothly between its pickups and drops.
+- That a hand moves smoothly between its pickups and drops, and that an arm folds and unfolds smoothly.
 - The hoppers' mix, the order of unpainted tiles, that each order becomes a box, and when old boxes are shipped.
-- The tools, the camera by mouse, pinch and keys, the figures on the page, and the picture. The page's tests run a second world to the same tick, and compare pixels with it.
+- What a tap acts on, and that a stroke's dabs cover its path.
+- The tools, the camera by mouse, pinch and keys, the figures on the page, that the controls fit a phone, and the picture. The page's tests run a second world to the same tick, and compare pixels with it.
 
 It has only been run on Chromium's software GPU, so its frame rate on a real one is unmeasured.
 

@@ -47,7 +47,7 @@ test "a line's lamp stays lit though the carton that it left empty is replaced a
   expect ledger.lines_leaving_gaps(world.factory)[0]
 }
 
-test "once the display is full, its oldest cartons are shipped to make room" {
+test "once every tile has been ordered, the oldest cartons are shipped to make room" {
   set_time_limit(2m)
   var world = World(1)
   world.run((carton.tile_count + 2) * ticks_between_cartons)
