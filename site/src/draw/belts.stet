@@ -42,13 +42,12 @@ pub fn place_of(time: Time, belts: Track, swings: [Swing], pocket: Pocket) -> Ve
   swung_edge(time, belts, swings, pocket / lane_count, 0).place_in_lane(u32(pocket % lane_count))
 }
 
+// A swinging slat may be far from its stop, so none is left out until the swings are over.
 fn slats_in_view(shot: Shot, factory: Factory, swings: [Swing]) -> List<SlatView> {
   var views = List<SlatView>()
   for slat in 0..layout.slat_count {
-    if not shot.shows(swung_edge(shot.time, factory.track, swings, slat, 0).middle, 1200) {
-      continue
-    }
-
+    stop = factory.track.stop_of(slat, shot.time.tick)
+    if swings.is_empty() and not shot.shows(vec(stop.pose.middle), 1200) { continue }
     views.push(slat_view(shot.time, factory, swings, slat))
   }
 

@@ -69,7 +69,8 @@ test "a belt doesn't vanish from a close view as it starts to swing out of it" {
   camera = shading.Camera2d { top_left: vec2(11_500, -900), size: vec2(1000, 700) }
   before = slats_drawn(playback, camera)
   playback.tap(:switch(3), Brush {})
-  expect before.size > 20 and slats_drawn(playback, camera) == before
+  after = slats_drawn(playback, camera)
+  expect before.size > 20 and before.all(slat => after.has(slat))
 }
 
 fn expect_rings_on_chocolates(playback: Playback) {
