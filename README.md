@@ -1,17 +1,10 @@
 # The Assortment Line
 
-A chocolate factory in the browser, written in Stet and drawn by WebGPU. Some 24,000 mixed chocolates ride loops of belt past seven slower lines of boxes. Each box is one tile of a picture, so each needs its own assortment. Arms pick the sweets that their boxes need, and the rest come around again. Finished boxes fly to a display of four panels, where any empty hollow glows. As the fourth picture starts to arrive, the oldest begins to be wrapped and shipped, and a new one grows in its place.
+A chocolate factory in the browser, written in Stet and drawn by WebGPU. Some 24,000 mixed chocolates ride loops of belt past seven slower lines of boxes. Each box is one tile of a picture, so each needs its own assortment. Arms pick the sweets that their boxes need, and the rest come around again. Finished boxes fly to a display of four panels, where any empty hollow glows. As the fourth picture starts to arrive, the oldest begins to be wrapped and shipped, and a new one grows in its place. But a tile that has any paint when its turn comes keeps its box until the new one comes off the line, so a painting can be seen whole.
 
     stet run     # serves it at http://127.0.0.1:8080
     stet test    # takes several minutes, since the page's tests draw in software
     stet prove
-
-## Open questions for the owner
-
-- **Should a painting survive a reload?** Nothing is saved, so a reload loses the paint, the arms and the routes without asking. They could be kept in the browser.
-- **Should the display ever be full?** A tile is cleared when its next box starts, a minute before that lands, so left alone the display holds at most 793 of its 1,024 boxes. An old box could stay until it's replaced, as a repainted one does.
-- **Should an idle arm search harder?** It takes the handiest chocolate of each kind, and only looks further before passing one box over for another. So when a kind is scarce, it may wait while a box that it could have served goes by. With the whole display painted one kind, searching for the boxes about to leave closed 1% of the gaps.
-- **Should arms avoid each other?** They pass over one another, and nothing keeps two hands apart.
 
 ## What you can do
 
@@ -21,9 +14,24 @@ The camera tours the floor until you take over. You can pause, or run at a quart
 - **Arms.** Tap a socket to add or remove an arm. The third line opens short of them, and its lamp stays lit until it stops leaving gaps.
 - **Reverse.** Tap a belt to run its whole loop the other way. Where two cross, that's the one on top.
 - **Reroute.** Tap one of ten switches to make its belts cross, turn back or run straight. That joins loops or cuts them apart, and a loop that has no hopper slowly runs out.
-- **Paint.** Paint on the display with any of the eight kinds. Those tiles jump the queue in boxes with pink rims, which take about a minute to come down the line. Paint outlasts the pictures under it, until you wipe it off.
+- **Paint.** Paint on the display with any of the eight kinds. Those tiles jump the queue in boxes with pink rims, which take about a minute to come down the line. Until its chocolates land, paint is hatched with gray, or is a flat dot from close up. Paint outlasts the pictures under it, until you wipe it off. Choosing Paint brings the whole display into view between the controls, unless you've dragged, scrolled or keyed the middle of the picture onto it.
+- **Start over.** This asks first. It then forgets your design and begins a new shift as on a first visit, with the camera, the tool and the speed put back too.
 
 A box keeps the assortment that it started with. An arm that's removed finishes its move first, and one whose sweet is turned away by a change to the belts gives up its claim. A box that's replaced before it has landed is wrapped in the air. If your device asks for less motion, the page opens paused.
+
+## What's kept
+
+The browser keeps your design: each hollow's paint, which sockets have arms, how each switch is set, and which way each loop runs. It's kept after every tap or finished stroke that changes it, even while paused. Chocolates, boxes, figures, the camera, the tool and the speed aren't kept.
+
+- Every visit opens on the same shift, and the design then takes effect at once. The painted tiles whose assortment differs from the picture's are rushed, a panel at a time and row by row.
+- If what was kept can't be read, or describes a floor that can't exist, none of it is used. The page says so until you change something or start over, which replaces it.
+- If the browser won't keep a change, the factory goes on, and the page says so until one is kept.
+- Each tab runs its own floor. The next visit gets the whole design of the tab that changed last, and starting over counts as a change. Opening, watching or closing a tab keeps nothing.
+
+## Limits
+
+- **An idle arm doesn't search hard.** It takes the handiest chocolate of each kind, and only looks further before passing one box over for another. So when a kind is scarce, it may wait while a box that it could have served goes by.
+- **Arms don't avoid each other.** They pass over one another, and nothing keeps two hands apart.
 
 ## The rules
 
