@@ -85,6 +85,12 @@ pub fn Orders.cells_of(self, tile: Tile) -> [Cell] {
   @cells[tile * hollow_count..(tile + 1) * hollow_count]
 }
 
+pub fn Orders.has_paint(self, tile: Tile) -> Bool {
+  claim result == any hollow: HollowId { @cell_at(tile, hollow).paint is not none }
+
+  @cells_of(tile).any(cell => cell.paint is not none)
+}
+
 fn Orders.assortment(self, tile: Tile) -> [Kind; hollow_count] {
   claim every hollow: HollowId { result[hollow] == @kind_at(tile, hollow) }
 

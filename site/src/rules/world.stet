@@ -34,6 +34,14 @@ pub type World {
   claim @crew.knows(@factory)
   // The factory's claims are about its own methods, so these rule out swapping it for another.
   claim every method { writes_nothing_off(old @factory, @factory) }
+  // A tile that has a carton and any paint is never left bare.
+  claim every method {
+    every tile: carton.Tile {
+      if (old @factory.display)[tile] is not none and @orders.has_paint(tile) {
+        @factory.display[tile] is not none
+      }
+    }
+  }
   // Nothing that the viewer does makes, moves or ships a chocolate, or changes a carton.
   claim every pub method except [run] {
     identical(@factory.pockets, old @factory.pockets)
@@ -88,18 +96,23 @@ pub fn World.run(edit self, ticks: Tick) {
 fn World.change_cartons(edit self) {
   turn = @factory.now / ticks_between_cartons
   berth = turn % carton.berth_count
-  if @factory.berths[berth] is some(box) { @ship(box.tile) }
+  if @factory.berths[berth] is some(box) { @note_shipment(box.tile) }
   @factory.unload(berth)
 
-  // A tile that's due for a new picture is cleared, but a repainted one stays till it's replaced.
+  // A tile that's due for a new picture is cleared, unless it has paint. Its carton then stays till
+  // it's replaced, as a repainted tile's does.
   order = @orders.next()
-  if not order.is_rush { @ship(order.tile) }
+  if not order.is_rush and not @orders.has_paint(order.tile) {
+    @note_shipment(order.tile)
+    @factory.ship(order.tile)
+  }
+
   @factory.load(berth, turn % floor.line_count, order)
 }
 
-fn World.ship(edit self, tile: carton.Tile) {
+// Call this just before the factory ships what's on a tile, or puts another carton there.
+fn World.note_shipment(edit self, tile: carton.Tile) {
   ride = @factory.display[tile]?.ride else return
-  @factory.ship(tile)
   @shipments.push(Shipment { tile, ride, tick: @factory.now })
   if @shipments.size > shipments_kept { _ = @shipments.remove(0) }
 }

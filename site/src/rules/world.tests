@@ -57,6 +57,76 @@ test "once every tile has been ordered, the oldest cartons are shipped to make r
   expect_balanced(ledger)
 }
 
+// Which cartons go where doesn't depend on what's in them, and empty ones are quicker.
+fn world_without_arms() -> World {
+  var world = World(1)
+  for id in 0..sockets.count { world.set_arm(id, false) }
+  world
+}
+
+fn cartons_on_display(world: World) -> Int {
+  world.factory.display.count(place => place is not none)
+}
+
+test "a tile with any paint at its turn keeps its carton till the next comes, and others are cleared" {
+  set_time_limit(2m)
+  var world = world_without_arms()
+  world.run(carton.tile_count * ticks_between_cartons - 100)
+
+  // The sweep is about to come back to these. They're all cherries, so this paint rushes nothing.
+  (painted, wiped_early, wiped_late, plain) = (119, 120, 135, 136)
+  for tile in [painted, wiped_early, wiped_late] {
+    world.paint(display.place_of(tile, 24), 10, :cherry)
+  }
+
+  world.paint(display.place_of(wiped_early, 24), 10, none)
+  world.run(100 + 4 * ticks_between_cartons)
+  world.paint(display.place_of(wiped_late, 24), 10, none)
+  expect world.shipments.map(shipment => Int(shipment.tile)) == [wiped_early, plain]
+  expect world.factory.display[wiped_early] is none and world.factory.display[plain] is none
+
+  world.run(carton.ride_ticks - 4 * ticks_between_cartons)
+  expect world.factory.display[painted]?.ride.starts_at == 0
+  expect world.factory.display[wiped_late]?.ride.starts_at == 2 * ticks_between_cartons
+  world.run(1)
+  expect world.factory.display[painted]?.ride.starts_at == carton.tile_count * ticks_between_cartons
+  expect world.shipments.any(shipment => shipment.tile == painted and shipment.ride.starts_at == 0)
+}
+
+const minute = 60 * floor.ticks_per_second
+
+test "a display that's painted all over is whole in ten minutes, and stays so as shipping goes on" {
+  set_time_limit(10m)
+  var world = World(1)
+  world.run(5800)
+  world.paint(display.middle, 2 * display.half_width, :cherry)
+  world.run(10 * minute)
+  for _ in 0..5 {
+    shipped = world.factory.shipped.sum()
+    for _ in 0..minute / ticks_between_cartons {
+      expect world.factory.display.all(
+        place => place is some(box) and box.hollows.all(hollow => hollow.meant_for == :cherry)
+      )
+      world.run(ticks_between_cartons)
+    }
+
+    expect world.factory.shipped.sum() > shipped
+  }
+
+  expect_balanced(Ledger.of(world.factory))
+}
+
+test "with no paint, the display holds at most 793 cartons" {
+  set_time_limit(2m)
+  var world = world_without_arms(), most = 0
+  for _ in 0..17 * minute / ticks_between_cartons {
+    world.run(ticks_between_cartons)
+    most = max(most, cartons_on_display(world))
+  }
+
+  expect most == 793
+}
+
 fn expect_balanced(ledger: Ledger) {
   expect ledger.made
     == ledger.on_belts + ledger.in_hands + ledger.on_lines + ledger.on_display + ledger.shipped
