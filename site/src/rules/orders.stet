@@ -25,7 +25,7 @@ pub type Orders { cells: List<Cell>, pub readonly rush: List<Tile> = [], swept: 
     every earlier in 0..later { @rush[earlier] != @rush[later] }
   }
   // Paint outlasts the pictures under it.
-  claim every method except [paint] {
+  claim every method except [paint, repaint] {
     every i, cell in @cells { cell.paint == (old @cells)[i].paint }
   }
 
@@ -144,6 +144,34 @@ pub fn Orders.paint(edit self, place: Point, radius: Size, kind: Kind?) {
       }
     }
 
+    if @assortment(tile) != before and not @rush.has(tile) { @rush.push(tile) }
+  }
+}
+
+// `paint` has an item for each hollow of each tile, in order, here and below.
+pub spec fn Orders.is_painted_as(self, paint: [Kind?]) -> Bool {
+  paint.size == @cells.size and every i, cell in @cells { cell.paint == paint[i] }
+}
+
+pub fn Orders.all_paint(self) -> List<Kind?> {
+  claim @is_painted_as(result)
+
+  @cells.map(cell => cell.paint)
+}
+
+// Gives every hollow this paint in place of its own, and rushes tiles as a dab does.
+pub fn Orders.repaint(edit self, paint: [Kind?]) {
+  require paint.size == tile_count * hollow_count
+  claim @is_painted_as(paint)
+  claim every i, cell in @cells { cell.picture == (old @cells)[i].picture }
+  claim (old @rush).is_prefix_of(@rush)
+  claim every tile: Tile {
+    @rush.has(tile) == ((old @rush).has(tile) or differs(old self, self, tile))
+  }
+
+  for tile in 0..tile_count {
+    before = @assortment(tile)
+    for i in tile * hollow_count..(tile + 1) * hollow_count { @cells[i].paint = paint[i] }
     if @assortment(tile) != before and not @rush.has(tile) { @rush.push(tile) }
   }
 }

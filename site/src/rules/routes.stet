@@ -3,7 +3,7 @@ import ./floor { Point }
 import ./layout { Piece, Pose, Setting, Shape }
 
 // `is_backward` has an item for each piece. All the pieces of a loop run the same way round it.
-pub type Routes { pub readonly settings: List<Setting>, is_backward: List<Bool> }
+pub type Routes { pub readonly settings: List<Setting>, pub readonly is_backward: List<Bool> }
 
 // A place for a slat on a loop, with its pose's `across` to the right of the way that the loop
 // runs. Its station is a number that stays the same when the routes change.
@@ -23,6 +23,24 @@ pub fn Routes.new(settings: [Setting]) -> Routes {
   var routes = Routes { settings, is_backward: List.filled(pieces.size, false) }
   routes.align(pieces)
   routes
+}
+
+// These very routes, unless the floor has other switches or pieces, or two pieces run against each
+// other.
+pub fn Routes.of(settings: [Setting], is_backward: [Bool]) -> Routes? {
+  claim if result is some(routes) {
+    routes.settings == settings and routes.is_backward == is_backward
+  }
+
+  if settings.size != layout.switches.size { return none }
+  pieces = layout.pieces(settings)
+  if is_backward.size != pieces.size { return none }
+  for piece in 0..pieces.size {
+    next = leg_after(pieces, Leg { piece, is_backward: is_backward[piece] })
+    if next.is_backward != is_backward[next.piece] { return none }
+  }
+
+  Routes { settings, is_backward }
 }
 
 pub fn Routes.with_switch_thrown(self, switch: Size) -> Routes {

@@ -1,6 +1,7 @@
 // The whole floor at work, and the changes that the viewer can make to it.
 import ./carton { ticks_between_cartons }
 import ./crew { Crew }
+import ./design { Design }
 import ./factory { Factory, writes_nothing_off }
 import ./floor { Line, Point, Tick }
 import ./hoppers { Hoppers }
@@ -131,6 +132,39 @@ pub fn World.throw_switch(edit self, switch: Size) {
 
 pub fn World.reverse_loop(edit self, spot: Spot) {
   @reroute(@factory.track.routes.with_loop_reversed(@factory.track.stop_at(spot).piece))
+}
+
+pub fn World.design(self) -> Design {
+  claim @is_made_to(result)
+
+  routes = @factory.track.routes
+  Design {
+    paint: @orders.all_paint(),
+    has_arm: @crew.posts.map(post => post.is_staffed),
+    settings: routes.settings,
+    is_backward: routes.is_backward,
+  }
+}
+
+// The floor has just this paint, these arms and these routes.
+spec fn World.is_made_to(self, design: Design) -> Bool {
+  @orders.is_painted_as(design.paint)
+    and (every id, post in @crew.posts { post.is_staffed == design.has_arm[id] })
+    and @factory.track.routes.settings == design.settings
+    and @factory.track.routes.is_backward == design.is_backward
+}
+
+// Makes a whole design, as the viewer might have. If its belts can't exist, it makes none of it.
+pub fn World.adopt(edit self, design: Design) -> Bool {
+  claim if result { @is_made_to(design) } else { identical(self, old self) }
+
+  routes = Routes.of(design.settings, design.is_backward) else return false
+
+  // Arms wait for the belts to settle after a change, so this doesn't make one for nothing.
+  if routes != @factory.track.routes { @reroute(routes) }
+  for id, is_there in design.has_arm { @set_arm(id, is_there) }
+  @orders.repaint(design.paint)
+  true
 }
 
 fn World.reroute(edit self, take routes: Routes) {

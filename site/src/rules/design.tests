@@ -1,0 +1,136 @@
+import ./carton { Tile, ticks_between_cartons }
+import ./display
+import ./ledger { Ledger }
+import ./routes { Routes }
+import ./sockets { SocketId }
+import ./track { Spot }
+import ./world { World }
+
+type Change = throw(u8) | reverse(u8) | set_arm(SocketId, Bool) | paint(Tile, Kind?)
+
+fn make(edit world: World, change: Change) {
+  match change {
+    :throw(switch) => world.throw_switch(switch % 10)
+    :reverse(ring) =>
+      world.reverse_loop(Spot { ring: Int(ring) % world.factory.track.loops.size, stop: 0 })
+    :set_arm(id, is_there) => world.set_arm(id, is_there)
+    :paint(tile, kind) => world.paint(display.tile_middle(tile), 500, kind)
+  }
+}
+
+fn reloaded(world: World) -> World {
+  var next = World(1)
+  design = Design.read(world.design().written()) else panic("it can't be read")
+  expect next.adopt(design)
+  next
+}
+
+fn expect_same_floor(one: World, other: World) {
+  // Each stop has its place, and the way that the belt runs there.
+  expect one.factory.track.loops == other.factory.track.loops
+  expect one.factory.track.routes.settings == other.factory.track.routes.settings
+  for id, post in one.crew.posts { expect other.crew.posts[id].is_staffed == post.is_staffed }
+  for tile in 0..tile_count {
+    for hollow, cell in one.orders.cells_of(tile) {
+      expect other.orders.cells_of(tile)[hollow].paint == cell.paint
+    }
+  }
+}
+
+test "whatever the viewer makes comes back, and the factory runs on it" (changes: [Change; 8]) {
+  set_time_limit(2m)
+  var world = World(1)
+  for change in changes { make(edit world, change) }
+  var next = reloaded(world)
+  expect_same_floor(next, world)
+  next.run(200)
+  expect next.design() == world.design()
+}
+
+test "switches and directions come back, though each throw depended on those before it" {
+  var world = World(1)
+  for change in [Change.throw(0), :throw(4), :throw(4), :reverse(0), :throw(7)] {
+    make(edit world, change)
+  }
+
+  expect world.factory.track.routes.settings == [
+    :turn_back, :through, :turn_back, :through, :through, :through, :cross, :through, :cross,
+    :through,
+  ]
+  expect_same_floor(reloaded(world), world)
+  expect_same_floor(reloaded(reloaded(world)), world)
+}
+
+test "a design takes effect just as if the viewer had made it at that moment" {
+  set_time_limit(2m)
+  var opening = World(1)
+  opening.run(1000)
+
+  // Each list is tried by itself, since belts that haven't changed don't have to settle.
+  changes = each<List<Change>>(
+    [],
+    [:set_arm(1, true), :set_arm(0, false), :paint(900, :blueberry)],
+    [:throw(2), :reverse(1)],
+  )
+  var by_hand = copy opening, restored = copy opening
+  for change in changes { make(edit by_hand, change) }
+  expect restored.adopt(by_hand.design())
+  by_hand.run(300)
+  restored.run(300)
+  expect restored.factory == by_hand.factory and restored.crew.posts == by_hand.crew.posts
+}
+
+test "just the tiles whose assortment the paint changes are rushed" {
+  var world = World(1)
+
+  // The heart is already cherries at tile 119, and the paint on tile 500 is wiped off again.
+  for tile in [900, 119, 500, 3] { world.paint(display.tile_middle(tile), 60, :cherry) }
+  world.paint(display.tile_middle(500), 60, none)
+  var next = reloaded(world)
+  expect next.orders.rush == [3, 900]
+  next.run(3 * ticks_between_cartons)
+  expect next.factory.berths.filter_map(place => place).map(box => (Int(box.tile), box.is_rush))
+    == [(3, true), (900, true), (119, false)]
+}
+
+test "none of a design is used if its belts can't exist" {
+  var world = World(1)
+  opening = world.design()
+  var design = Design {
+    ..opening,
+    paint: opening.paint.map(_ => some(Kind.rose)),
+    has_arm: opening.has_arm.map(_ => true),
+  }
+
+  match each(0..6) {
+    0 => design.settings.push(:cross)
+    1 => design.settings.truncate(9)
+    2 => design.is_backward.push(false)
+    3 => design.is_backward.clear()
+    // A piece runs against the rest of its loop, or a switch joins belts that meet head on.
+    4 => design.is_backward[5] = not design.is_backward[5]
+    else => design.settings[1] = :cross
+  }
+
+  expect not world.adopt(design)
+  expect world.design() == opening and world.orders.rush.is_empty()
+}
+
+test "text that isn't a whole design can't be read" {
+  text = World(1).design().written()
+  expect Design.read(text) is not none
+  for damaged in [
+    "",
+    "nonsense",
+    "null",
+    "\{}",
+    "[".repeat(100_000),
+    text.first_bytes(text.size - 1),
+    text.replace(`"paint":[`, `"paint":[null,`),
+    text.replace(`"paint":[null`, `"paint":["toffee"`),
+    text.replace(`"has_arm":[true,`, `"has_arm":[`),
+    text.replace("turn_back", "sideways"),
+  ] {
+    expect Design.read(damaged) is none
+  }
+}
