@@ -5,6 +5,7 @@ import shading { Vec2, vec2 }
 import extra/gestures
 import widgets/tooltips
 import ./help
+import ./keeper
 import ./panels
 import ./stage
 
@@ -21,6 +22,9 @@ view Page() {
         </button>
       </div>
       <panels.LedgerPanel/>
+      if keeper.trouble is some(trouble) {
+        <div class="hint trouble"><p class="panel" role="alert">{trouble.notice}</p></div>
+      }
     </header>
     <footer class="bar">
       <div class="hint">
@@ -55,6 +59,15 @@ view Floor() {
     if @pointers.move(event) is some(motion) { stage.drag(motion) }
   }
 
+  fn lift(event: PointerEvent) {
+    if @pointers.lift(event) { stage.tap(pixel_of(event)) } else { stage.lift() }
+  }
+
+  fn cancel(event: PointerEvent) {
+    @pointers.cancel(event)
+    stage.lift()
+  }
+
   fn press_key(event: KeyEvent) {
     (width, height) = Window.size()
     if event.key == "Enter" and not event.repeat { stage.tap(vec2(F32(width), F32(height)) / 2) }
@@ -69,9 +82,9 @@ view Floor() {
     on.mount={stage.attach(element)}
     on.pointerdown={press(event)}
     on.pointermove={move(event)}
-    on.pointerup={if @pointers.lift(event) { stage.tap(pixel_of(event)) }}
+    on.pointerup={lift(event)}
     on.pointerleave={stage.hover(none)}
-    on.pointercancel={@pointers.cancel(event)}
+    on.pointercancel={cancel(event)}
     on.wheel.prevent={stage.move_camera(gestures.wheel(event, always_zooms: true))}
   ></canvas>
 }

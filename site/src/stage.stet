@@ -10,7 +10,9 @@ import ./draw/atlas
 import ./draw/marks
 import ./draw/scene
 import ./draw/shot { Shot }
+import ./keeper
 import ./playback { Playback }
+import ./rules/design { Design }
 import ./rules/display
 import ./rules/floor { Point }
 import ./rules/ledger { Ledger }
@@ -26,7 +28,7 @@ pub table Speed | label: Str | rate: F64 {
   fast          | "4×"       | 4.0
 }
 
-type Touch = tap(Tool, Point) | stroke(from: Point, to: Point)
+type Touch = tap(Tool, Point) | stroke(from: Point, to: Point) | lift
 
 var screen: HTMLCanvasElement? = none
 var sweets: Texture? = none
@@ -86,6 +88,9 @@ pub fn drag(motion: Motion) {
   }
 }
 
+// Call this when a pointer is lifted or lost, since that ends any stroke.
+pub fn lift() { @touches.push(:lift) }
+
 pub fn move_camera(motion: Motion) { @director.move_by(motion, @window) }
 
 pub fn show(framing: Framing) { @director.cut_to(:still(framing)) }
@@ -116,7 +121,9 @@ task play {
   run while @screen is some(canvas)
 
   var playback = Playback()
+  keeper.restore(edit playback.world)
   count(playback.world)
+  var design = playback.world.design()
   var last_frame = await Window.next_frame(), counted_at = last_frame
   loop {
     now = await Window.next_frame()
@@ -126,7 +133,7 @@ task play {
     last_frame = now
     texture = @sweets else continue
 
-    use_tools(edit playback)
+    use_tools(edit playback, edit design)
     playback.advance(seconds, if @is_paused { 0.0 } else { @speed.rate })
     if now - counted_at >= ms_between_counts {
       count(playback.world)
@@ -144,18 +151,27 @@ fn count(world: World) {
   @arm_count = world.crew.posts.count(post => post.is_staffed)
 }
 
-fn use_tools(edit playback: Playback) {
+// `design` is the floor's as of the last tap or finished stroke.
+fn use_tools(edit playback: Playback, edit design: Design) {
   if @touches.is_empty() { return }
   for touch in replace(edit @touches, []) {
     match touch {
       :stroke(from, to) => @brush.stroke(edit playback.world, from, to)
+      :lift => keep_if_changed(playback.world, edit design)
       :tap(used, place) => {
         target = used.target_at(playback.world, place) else continue
         playback.tap(target, @brush)
+        keep_if_changed(playback.world, edit design)
         if target is :carton(ride, tile) { @director.cut_to(:carton(ride, tile)) }
       }
     }
   }
+}
+
+// A touch that changes nothing mustn't replace what another tab has kept.
+fn keep_if_changed(world: World, edit design: Design) {
+  before = replace(edit design, world.design())
+  if design != before { keeper.keep(design) }
 }
 
 fn hovered(world: World) -> Target? { @tool.target_at(world, place_under(try @pointer)) }

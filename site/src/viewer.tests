@@ -20,15 +20,35 @@ pub const canvas = css("canvas")
 pub data Viewer { tab: BrowserTab, framing: Framing = camera.opening }
 
 pub fn open_paused() -> Viewer {
+  viewer = open(is_drawn: true)
+  viewer.draw()
+  viewer
+}
+
+// This is quicker, for a test that doesn't look at the picture.
+pub fn open_undrawn() -> Viewer { open(is_drawn: false) }
+
+fn open(is_drawn: Bool) -> Viewer {
   tab = open_blank_tab()
   tab.add_gpu()
+  tab.set_gpu_drawing(is_drawn)
   tab.set_reduced_motion(true)
   tab.resize(900, 640)
   tab.visit("/")
   tab.set_frame_rate(10)
-  viewer = Viewer { tab }
-  viewer.draw()
-  viewer
+  Viewer { tab }
+}
+
+pub fn Viewer.reload(edit self) {
+  @tab.reload()
+  @framing = camera.opening
+}
+
+// Presses one of the camera's buttons, and waits for it to get there.
+pub fn Viewer.go_to(edit self, button: Str, framing: Framing) {
+  @tab.click(button)
+  wait(1500ms)
+  @framing = framing.kept_inside(window)
 }
 
 pub fn opening_world() -> World { Playback().world }

@@ -69,7 +69,7 @@ test "a design takes effect just as if the viewer had made it at that moment" {
   // Each list is tried by itself, since belts that haven't changed don't have to settle.
   changes = each<List<Change>>(
     [],
-    [:set_arm(1, true), :set_arm(0, false), :paint(900, :blueberry)],
+    [:set_arm(3, true), :set_arm(0, false), :paint(900, :blueberry)],
     [:throw(2), :reverse(1)],
   )
   var by_hand = copy opening, restored = copy opening

@@ -1,0 +1,162 @@
+import shading
+import test_tabs { css, role, wait }
+import ./camera
+import ./rules/display
+import ./rules/floor { Point }
+import ./rules/layout
+import ./rules/sockets
+import ./rules/track { Spot }
+import ./tools { Brush, Tool }
+import ./viewer { Viewer, canvas, open_undrawn }
+
+with test_tabs
+
+const free_socket = sockets.all[sockets.per_line - 2].base
+
+// A tap takes effect on the next frame, and the figures are counted a little later.
+fn use_tool(edit viewer: Viewer, tool: Tool, places: [Point]) {
+  viewer.tab.click(tool.label)
+  viewer.go_to("All", camera.everything)
+  for place in places { viewer.tap(place) }
+  wait(500ms)
+}
+
+fn kept(viewer: Viewer) -> Design? { Design.read(try viewer.tab.stored(:local, key)) }
+
+fn made_arms_and_gaps(viewer: Viewer) -> List<Int> { [0, 6, 7].map(i => viewer.figures()[i]) }
+
+fn notices(viewer: Viewer) -> List<Text> { viewer.tab.texts(role(:alert)) }
+
+fn fill_third_line(edit viewer: Viewer) {
+  posts = World(1).crew.posts
+  var empty = List<Point>()
+  for id, socket in sockets.all {
+    if socket.line == 2 and not posts[id].is_staffed { empty.push(socket.base) }
+  }
+
+  expect empty.size == 23
+  use_tool(edit viewer, :arms, empty)
+}
+
+test "arms that are added while paused are there after a reload, on the same shift" {
+  set_time_limit(15m)
+  var viewer = open_undrawn()
+  fill_third_line(edit viewer)
+  viewer.reload()
+  expect made_arms_and_gaps(viewer) == [30_659, 158, 44] and notices(viewer).is_empty()
+  design = kept(viewer) else panic("nothing was kept")
+  expect design.has_arm[2 * 38..3 * 38].all(is_there => is_there)
+  expect viewer.tab.texts(css("[aria-pressed=true]")) == ["Look", "1×"]
+}
+
+test "switches and directions are the same after one reload, and after another" {
+  set_time_limit(15m)
+  var viewer = open_undrawn(), world = World(1)
+  for (tool, place) in [
+    (Tool.reroute, layout.switches[0].center()),
+    (Tool.reroute, layout.switches[4].center()),
+    (Tool.reroute, layout.switches[4].center()),
+    (Tool.reverse, Point { x: 21_600, y: 0 }),
+    (Tool.reroute, layout.switches[7].center()),
+  ] {
+    use_tool(edit viewer, tool, [place])
+    (tool.target_at(world, place) else panic("it missed")).tap(edit world, Brush {})
+    expect kept(viewer) == world.design()
+  }
+
+  // Each change keeps the whole design, so it shows what the page has restored.
+  for _ in 0..2 {
+    viewer.reload()
+    use_tool(edit viewer, :arms, [free_socket, free_socket])
+    expect kept(viewer) == world.design()
+  }
+}
+
+fn painted_count(viewer: Viewer) -> Int {
+  kept(viewer)?.paint.count(kind => kind is not none) else 0
+}
+
+test "a stroke is kept when it ends, however that happens" {
+  set_time_limit(15m)
+  var viewer = open_undrawn()
+  use_tool(edit viewer, :paint, [])
+  for ending, tile in [100, 356, 612] {
+    (from, before) = (viewer.pixel_of(display.tile_middle(tile)).to_f64(), painted_count(viewer))
+    viewer.tab.finger_down(canvas, from.x, from.y)
+    viewer.tab.finger_move(canvas, from.x + 40, from.y)
+    wait(500ms)
+    expect painted_count(viewer) == before
+
+    match ending {
+      0 => viewer.tab.finger_up()
+      1 => viewer.tab.cancel_touch()
+      else => {
+        viewer.tab.finger_move(css(".tools"), 20, 20)
+        viewer.tab.finger_up()
+      }
+    }
+
+    wait(200ms)
+    expect painted_count(viewer) > before + 50
+  }
+}
+
+test "if what's kept is nonsense or has eleven switches, the page says so and uses none of it" {
+  set_time_limit(15m)
+  var world = World(1)
+  world.set_arm(3, true)
+  world.paint(display.middle, 5000, :rose)
+  var eleven = world.design()
+  eleven.settings.push(:cross)
+
+  var viewer = open_undrawn()
+  for text in ["nonsense", eleven.written()] {
+    viewer.tab.store(:local, key, text)
+    viewer.reload()
+    expect made_arms_and_gaps(viewer) == [30_659, 135, 44]
+    expect notices(viewer) == ["Your design couldn't be restored."]
+    expect viewer.tab.stored(:local, key) == text
+
+    use_tool(edit viewer, :arms, [free_socket, free_socket])
+    expect kept(viewer) == World(1).design() and notices(viewer).is_empty()
+  }
+}
+
+test "while storage is full the factory goes on, and the page says that changes aren't kept" {
+  set_time_limit(15m)
+  var viewer = open_undrawn()
+  viewer.tab.set_storage_full(true)
+  use_tool(edit viewer, :arms, [free_socket])
+  expect viewer.figures()[6] == 136 and notices(viewer) == ["Your changes aren't being kept."]
+
+  // The next change that's kept brings the earlier one with it.
+  viewer.tab.set_storage_full(false)
+  use_tool(edit viewer, :arms, [sockets.all[3].base])
+  expect notices(viewer).is_empty()
+  viewer.reload()
+  expect viewer.figures()[6] == 137
+}
+
+test "two tabs have their own floors, and a new one gets the whole design that changed last" {
+  set_time_limit(15m)
+  var first = open_undrawn(), second = open_undrawn()
+  expect first.tab.stored_keys(:local).is_empty()
+  use_tool(edit first, :arms, [free_socket])
+  expect first.figures()[6] == 136 and second.figures()[6] == 135
+  use_tool(edit second, :reroute, [layout.switches[3].center()])
+
+  // None of this changes the first tab's design.
+  first.tab.click("Paint")
+  first.tab.click("Wipe paint off")
+  use_tool(edit first, :paint, [display.middle])
+  first.drag_by(shading.vec2(-40, 0))
+  first.tab.click("Play")
+  wait(1s)
+  first.tab.close()
+
+  var third = open_undrawn(), world = World(1)
+  world.throw_switch(3)
+  expect third.figures()[6] == 135 and kept(third) == world.design()
+  use_tool(edit third, :arms, [free_socket, free_socket])
+  expect kept(third) == world.design()
+}
