@@ -3,11 +3,29 @@ import browser
 import icons { Icon }
 import shading { Vec2, vec2 }
 import extra/gestures
+import widgets/dialog
 import widgets/tooltips
 import ./help
 import ./keeper
 import ./panels
 import ./stage
+
+// The design is only forgotten after a yes, and nothing else writes to the browser's storage.
+claim before keeper.forget() { dialog.confirm returned true }
+claim never uses Storage.set except [keeper.keep, keeper.forget]
+
+action ask_to_start_over() {
+  skip if running
+
+  is_sure = await dialog.confirm(
+    "Start over?",
+    detail: "Your paint, arms and routes will be forgotten, and a new shift will begin.",
+    accept: "Yes, start over",
+    decline: "No",
+    is_destructive: true,
+  )
+  if is_sure { stage.start_over() }
+}
 
 view Page() {
   var shows_help = false
@@ -17,6 +35,7 @@ view Page() {
     <header class="bar">
       <div class="panel">
         <h1>"The Assortment Line"</h1>
+        <button class="ghost" on.click={ask_to_start_over()}>"Start over"</button>
         <button class="ghost icon" aria-label="Help" on.click={@shows_help = true}>
           <Icon name={icons.info}/>
         </button>
@@ -36,6 +55,7 @@ view Page() {
       <panels.SpeedPanel/>
     </footer>
     if @shows_help { <help.HelpDialog on.close={@shows_help = false}/> }
+    <dialog.ConfirmDialog/>
     <tooltips.Tooltips/>
     if stage.lacks_gpu {
       <p class="panel notice" role="alert">"This page needs a browser with WebGPU."</p>

@@ -431,7 +431,7 @@ test "every control and figure is in the window, whatever its size" {
   set_time_limit(15m)
   tab = open_tab("/")
   tab.click("Paint")
-  targets: List<Text> = ["Help", "Wipe paint off", "Tour", "All", "Pause", "4×"]
+  targets: List<Text> = ["Start over", "Help", "Wipe paint off", "Tour", "All", "Pause", "4×"]
     + Tool.all.map(tool => "{tool.label}")
     + Kind.all.map(kind => "{kind.label}")
     + BrushSize.all.map(size => "{size.label}")
@@ -459,4 +459,15 @@ test "with keys alone, a tool is used at the middle of the window" {
   for key in ["+", "+", "+", "+", "+", "enter"] { viewer.tab.press_in(canvas, key) }
   viewer.suppose_camera(Point { x: 30_550, y: 5300 }, 0.9)
   expect viewer.kind_at(display.place_of(8 * 16 + 3, 15)) == :blueberry
+}
+
+test "Start over and its question fit a narrow phone" {
+  set_time_limit(15m)
+  tab = open_tab("/")
+  tab.resize(320, 640)
+  expect_in_window(tab.bounding_box("Start over"), 320, 640)
+  tab.click("Start over")
+  for target in [css("dialog"), "Yes, start over", "No"] {
+    expect_in_window(tab.bounding_box(target), 320, 640)
+  }
 }

@@ -38,6 +38,9 @@ pub view HelpDialog(on.close) {
       "A hollow that's still empty at the end of its line glows on the display. The third line "
       "opens short of arms. Can you close its gaps, and then see how few arms the factory needs?"
     </p>
+    <p>
+      "This browser keeps your paint, arms and routes for your next visit, until you start over."
+    </p>
     <shortcuts.Sheet commands={commands}/>
     <p>
       "While the picture has the focus, the arrow keys move it, + and − zoom, and Enter uses your "

@@ -18,6 +18,10 @@ pub fn restore(edit world: World) {
   if not is_restored { @trouble = :not_restored }
 }
 
-pub fn keep(design: Design) {
-  @trouble = if Storage.set(:local, key, design.written()) { none } else { :not_kept }
+pub fn keep(design: Design) { note_outcome(Storage.set(:local, key, design.written())) }
+
+pub fn forget() { note_outcome(Storage.set(:local, key, none)) }
+
+fn note_outcome(is_kept: Bool) {
+  @trouble = if is_kept { none } else { :not_kept }
 }

@@ -5,7 +5,6 @@ import ./rules/display
 import ./rules/floor { Point }
 import ./rules/layout
 import ./rules/sockets
-import ./rules/track { Spot }
 import ./tools { Brush, Tool }
 import ./viewer { Viewer, canvas, open_undrawn }
 
@@ -159,4 +158,53 @@ test "two tabs have their own floors, and a new one gets the whole design that c
   expect third.figures()[6] == 135 and kept(third) == world.design()
   use_tool(edit third, :arms, [free_socket, free_socket])
   expect kept(third) == world.design()
+}
+
+test "Start over changes nothing on no, and on yes forgets the design for good" {
+  set_time_limit(15m)
+  var viewer = open_undrawn()
+  fill_third_line(edit viewer)
+  viewer.tab.click("Start over")
+  viewer.tab.click("No")
+  wait(500ms)
+  expect viewer.figures()[6] == 158
+    and viewer.tab.texts(css("[aria-pressed=true]")) == ["Arms", "1×"]
+  viewer.reload()
+  expect viewer.figures()[6] == 158
+
+  viewer.tab.click("Start over")
+  viewer.tab.click("Yes, start over")
+  wait(500ms)
+  expect made_arms_and_gaps(viewer) == [30_659, 135, 44]
+    and viewer.tab.stored_keys(:local).is_empty()
+  viewer.reload()
+  expect made_arms_and_gaps(viewer) == [30_659, 135, 44]
+}
+
+test "with keys alone, Start over begins a new shift as on a first visit" {
+  set_time_limit(15m)
+  var viewer = open_undrawn()
+  opening = viewer.figures()
+  use_tool(edit viewer, :paint, [display.tile_middle(900)])
+  viewer.tab.click("4×")
+  wait(1s)
+
+  // A stray second Enter, like Escape, says no.
+  for answer in ["enter", "escape"] {
+    viewer.tab.press_in("Start over", "enter")
+    viewer.tab.press(answer)
+    expect painted_count(viewer) > 0 and viewer.tab.is_focused("Start over")
+  }
+
+  expect viewer.figures() != opening
+  for key_name in ["enter", "tab", "enter"] { viewer.tab.press(key_name) }
+  wait(1s)
+  expect viewer.figures() == opening and kept(viewer) is none
+  expect viewer.tab.texts(css("[aria-pressed=true]")) == ["Look", "1×"]
+
+  // None of the old design is kept with the next change.
+  var world = World(1)
+  world.set_arm(sockets.per_line - 2, true)
+  use_tool(edit viewer, :arms, [free_socket])
+  expect kept(viewer) == world.design()
 }

@@ -30,6 +30,8 @@ pub table Speed | label: Str | rate: F64 {
 
 type Touch = tap(Tool, Point) | stroke(from: Point, to: Point) | lift
 
+// Start over begins the next shift.
+var shift = 1
 var screen: HTMLCanvasElement? = none
 var sweets: Texture? = none
 pub var lacks_gpu = false
@@ -101,6 +103,16 @@ pub fn toggle_tour() {
   (@tool, @is_paused) = (:look, false)
 }
 
+// Puts everything back as it is on a first visit.
+pub fn start_over() {
+  keeper.forget()
+  @shift += 1
+  (@touches, @is_painting) = ([], false)
+  (@tool, @brush) = (:look, Brush {})
+  (@speed, @is_paused) = (:normal, prefers_stillness())
+  @director = Director(not prefers_stillness())
+}
+
 // A browser may take its GPU away, as after a long sleep, and then have none for a while.
 task find_gpu {
   loop {
@@ -119,9 +131,10 @@ task find_gpu {
 // whose every change can be undone, so handlers leave what they want of it in `touches`.
 task play {
   run while @screen is some(canvas)
+  restart on @shift
 
   var playback = Playback()
-  keeper.restore(edit playback.world)
+  if @shift == 1 { keeper.restore(edit playback.world) }
   count(playback.world)
   var design = playback.world.design()
   var last_frame = await Window.next_frame(), counted_at = last_frame

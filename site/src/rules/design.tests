@@ -1,7 +1,5 @@
 import ./carton { Tile, ticks_between_cartons }
 import ./display
-import ./ledger { Ledger }
-import ./routes { Routes }
 import ./sockets { SocketId }
 import ./track { Spot }
 import ./world { World }
