@@ -310,7 +310,7 @@ test "a painted tile's carton has a pink rim, and the one that it replaces leave
   set_time_limit(15m)
   var viewer = open_paused()
   tile = display.tile_middle(9 * 16 + 7)
-  viewer.tab.click("Paint")
+  viewer.choose_paint()
   viewer.tab.click("Fine brush")
   viewer.tab.click("Blueberry gem")
   viewer.tap(tile)
@@ -470,4 +470,35 @@ test "Start over and its question fit a narrow phone" {
   for target in [css("dialog"), "Yes, start over", "No"] {
     expect_in_window(tab.bounding_box(target), 320, 640)
   }
+}
+
+// The steps along a path of pixels at which it comes to something of brass.
+fn brass_along(viewer: Viewer, steps: Int, pixel: fn(Int) -> (Int, Int)) -> List<Int> {
+  var found = List<Int>(), was_brass = false
+  for step in 0..steps by 2 {
+    (x, y) = pixel(step)
+    color = viewer.tab.color_at(canvas, F64(x), F64(y))
+    is_brass = color.r > 150 and color.g > 110 and color.b < 120
+    if is_brass and not was_brass { found.push(step) }
+    was_brass = is_brass
+  }
+
+  found
+}
+
+test "on a phone, choosing Paint shows all four panels, and no control covers them" {
+  set_time_limit(15m)
+  (width, height) = each((390, 760), (320, 640))
+  viewer = open_paused(width: width, height: height)
+  viewer.tab.click("Paint")
+  wait(2s)
+  viewer.draw()
+
+  // The lower and right panels have no boxes yet, so only their frames are bright. There are four
+  // of those on the way down, and four that are as far apart on the way in from the right.
+  (top, bottom) = viewer.clear_band()
+  down = brass_along(viewer, bottom - top, step => (width * 7 / 10, top + step))
+  expect down.size == 4 and down[3] - down[0] > width * 2 / 3
+  across = brass_along(viewer, width, step => (width - 1 - step, top + down[3] - 40))
+  expect across.size >= 4 and ((across[3] - across[0]) - (down[3] - down[0])).abs() <= 4
 }

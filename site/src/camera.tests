@@ -31,3 +31,37 @@ test "a wide window that shows the display uses its spare room for the belts" {
   seen = display.kept_inside(wide).camera(wide)
   expect (seen.top_left.x + seen.size.x - 52_200).abs() < 1
 }
+
+// Where the outer corners of the panels' frames are in a window.
+fn display_corners(framing: Framing, size: Vec2) -> (Vec2, Vec2) {
+  middle = vec2(F32(panels.middle.x), F32(panels.middle.y))
+  (pixel, reach) =
+    ((middle - framing.middle) * framing.scale(size) + size / 2, F32(panels.half_width + 380))
+  (pixel - reach * framing.scale(size), pixel + reach * framing.scale(size))
+}
+
+test "the whole display fits between the controls, and the next gesture doesn't jolt it" {
+  size = vec2(each<F32>(280, 320, 390, 760, 1280, 2560), each<F32>(390, 640, 760, 1440))
+  (top, bottom) = (each<F32>(50, 130), size.y - each<F32>(20, 100, 180))
+  fitted = display_between(top, bottom, size)
+  for framing in [
+    fitted.kept_inside(size),
+    fitted.kept_inside(size).moved_by(Motion { x: 9, y: 9 }, size),
+  ] {
+    (first, last) = display_corners(framing, size)
+    expect first.x >= 0 and first.y >= top and last.x <= size.x and last.y <= bottom
+
+    // It's no smaller than it has to be.
+    expect last.y - first.y > min(min(bottom - top, size.x) * 0.94, size.y * 0.76)
+  }
+}
+
+test "the display has its usual framing if the controls are clear of that" {
+  phone = vec2(390, 760)
+  expect display_between(96, 564, phone) == display.kept_inside(phone)
+}
+
+test "the display is still shown if the controls leave no room" {
+  (first, last) = display_corners(display_between(150, 140, window).kept_inside(window), window)
+  expect first.y >= 150 and 250 < last.y < 300
+}

@@ -3,8 +3,9 @@ import shading { Vec2, smoothstep, vec2 }
 import extra/gestures { Motion }
 import ./camera { Framing }
 import ./draw/cartons
-import ./draw/shot { Time }
+import ./draw/shot { Time, vec }
 import ./rules/carton { Ride, Tile }
+import ./rules/display
 import ./rules/factory { Factory }
 
 pub type Subject = still(Framing) | carton(Ride, Tile)
@@ -24,12 +25,14 @@ const cut_seconds: F32 = 1.2
 const tour_cut_seconds: F32 = 4.5
 
 // `seconds` have passed since the camera set off from `from`. It's touring if it has a `scene`.
+// It `is_steered` if the viewer's own gesture was the last thing to move it.
 pub type Director {
   pub readonly framing: Framing = camera.opening,
   from: Framing = camera.opening,
   subject: Subject = :still(camera.opening),
   seconds: F32 = 0,
   scene: Scene? = none,
+  is_steered: Bool = false,
 }
 
 pub fn Director.new(is_touring: Bool) -> Director {
@@ -42,7 +45,14 @@ pub fn Director.cut_to(edit self, subject: Subject) {
   self = Director { framing: @framing, from: @framing, subject }
 }
 
-pub fn Director.hold(edit self) { @cut_to(:still(@framing)) }
+pub fn Director.hold(edit self) {
+  self = Director {
+    framing: @framing,
+    from: @framing,
+    subject: :still(@framing),
+    is_steered: @is_steered,
+  }
+}
 
 pub fn Director.start_tour(edit self) {
   @cut_to(:still(camera.opening))
@@ -52,6 +62,16 @@ pub fn Director.start_tour(edit self) {
 pub fn Director.move_by(edit self, motion: Motion, window: Vec2) {
   @framing = @framing.moved_by(motion, window)
   @hold()
+  @is_steered = true
+}
+
+// Whether the viewer has themselves moved or zoomed to a part of the display. That's in the middle
+// of the window, or near it if they're looking closely, as they may be at its edge.
+pub fn Director.is_steered_to_display(self, window: Vec2) -> Bool {
+  (half_width, seen) = (F32(display.half_width), @framing.camera(window).size)
+  near = if seen.x < half_width { seen / 4 } else { Vec2.zero() }
+  offset = (@framing.middle - vec(display.middle)).abs() - near
+  @is_steered and max(offset.x, offset.y) <= half_width
 }
 
 pub fn Director.step(edit self, seconds: F32, factory: Factory, time: Time, window: Vec2) {

@@ -35,3 +35,34 @@ test "a carton is followed all the way to its tile" {
   film(edit director, edit world, 65)
   expect director.framing.middle == vec(display.tile_middle(119))
 }
+
+// Drags a place to the middle of the window, and zooms there.
+fn steer(edit director: Director, place: Vec2, zoom: F64) {
+  for scale in [zoom, 1.0] {
+    pixels = ((director.framing.middle - place) * director.framing.scale(window)).to_f64()
+    director.move_by(Motion { x: 400, y: 300, dx: pixels.x, dy: pixels.y }, window)
+    director.move_by(Motion { x: 400, y: 300, scale }, window)
+  }
+}
+
+test "only the viewer's own gestures count as having gone to a part of the display" {
+  var world = World(1), director = Director(false)
+  director.cut_to(:carton(Ride { line: 0, starts_at: -carton.ride_ticks }, 119))
+  film(edit director, edit world, 5)
+  director.hold()
+  expect not director.is_steered_to_display(window)
+
+  steer(edit director, vec(display.tile_middle(900)), 1)
+  director.hold()
+  expect director.is_steered_to_display(window)
+  director.cut_to(:still(camera.works))
+  expect not director.is_steered_to_display(window)
+}
+
+test "a close look at the display's edge counts, but not one at the belts or a nudge from afar" {
+  (x, zoom, counts) =
+    each((28_300, 8.0, true), (28_300, 1.0, false), (20_000, 8.0, false), (33_000, 1.0, true))
+  var director = Director(false)
+  steer(edit director, vec2(F32(x), 5300), zoom)
+  expect director.is_steered_to_display(window) == counts
+}

@@ -62,10 +62,25 @@ pub fn set_speed(chosen: Speed) { (@speed, @is_paused) = (chosen, false) }
 // The camera goes to where the tool is used, unless the viewer is already looking there.
 pub fn choose_tool(chosen: Tool) {
   @tool = chosen
-  if chosen == :look { return }
-  workplace = if chosen == :paint { camera.display } else { camera.works }
-  is_there = (@director.framing.middle.x - workplace.middle.x).abs() < workplace.size.x / 2
-  if @is_touring or not is_there { show(workplace) } else { @director.hold() }
+  match chosen {
+    :look => {}
+    :paint => if not @director.is_steered_to_display(@window) { show_whole_display() }
+    else => {
+      is_there =
+        (@director.framing.middle.x - camera.works.middle.x).abs() < camera.works.size.x / 2
+      if @is_touring or not is_there { show(camera.works) } else { @director.hold() }
+    }
+  }
+}
+
+action show_whole_display() {
+  restart if running
+
+  // The brushes have to be drawn before the room that they leave can be measured.
+  await next_draw()
+  top = document.element("header.bar").get_bounding_client_rect().bottom
+  bottom = document.element("footer.bar").get_bounding_client_rect().top
+  show(camera.display_between(F32(top), F32(bottom), window_size()))
 }
 
 pub fn choose_brush(chosen: Brush) { @brush = chosen }
@@ -196,8 +211,12 @@ fn place_under(pixel: Vec2) -> Point {
 
 fn measure_window(canvas: HTMLCanvasElement) {
   graphics.resize_to_display(canvas)
+  @window = window_size()
+}
+
+fn window_size() -> Vec2 {
   (width, height) = Window.size()
-  @window = vec2(F32(max(width, 1)), F32(max(height, 1)))
+  vec2(F32(max(width, 1)), F32(max(height, 1)))
 }
 
 fn draw(canvas: HTMLCanvasElement, playback: Playback, texture: Texture) {

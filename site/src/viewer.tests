@@ -19,21 +19,21 @@ pub const canvas = css("canvas")
 // A tab, and what its camera should be showing.
 pub data Viewer { tab: BrowserTab, framing: Framing = camera.opening }
 
-pub fn open_paused() -> Viewer {
-  viewer = open(is_drawn: true)
+pub fn open_paused(width: Int = 900, height: Int = 640) -> Viewer {
+  viewer = open(width, height, is_drawn: true)
   viewer.draw()
   viewer
 }
 
 // This is quicker, for a test that doesn't look at the picture.
-pub fn open_undrawn() -> Viewer { open(is_drawn: false) }
+pub fn open_undrawn() -> Viewer { open(900, 640, is_drawn: false) }
 
-fn open(is_drawn: Bool) -> Viewer {
+fn open(width: Int, height: Int, is_drawn: Bool) -> Viewer {
   tab = open_blank_tab()
   tab.add_gpu()
   tab.set_gpu_drawing(is_drawn)
   tab.set_reduced_motion(true)
-  tab.resize(900, 640)
+  tab.resize(width, height)
   tab.visit("/")
   tab.set_frame_rate(10)
   Viewer { tab }
@@ -42,6 +42,20 @@ fn open(is_drawn: Bool) -> Viewer {
 pub fn Viewer.reload(edit self) {
   @tab.reload()
   @framing = camera.opening
+}
+
+// The heights in the window where the header ends and the footer begins.
+pub fn Viewer.clear_band(self) -> (Int, Int) {
+  (header, footer) = (@tab.bounding_box(css("header.bar")), @tab.bounding_box(css("footer.bar")))
+  ((header.y + header.height).ceil().to_int_clamped(), footer.y.to_int_clamped())
+}
+
+// Chooses Paint, and waits for the camera to bring the whole display into view.
+pub fn Viewer.choose_paint(edit self) {
+  @tab.click("Paint")
+  wait(1500ms)
+  (top, bottom) = @clear_band()
+  @framing = camera.display_between(F32(top), F32(bottom), window).kept_inside(window)
 }
 
 // Presses one of the camera's buttons, and waits for it to get there.
