@@ -14,7 +14,7 @@ The camera tours the floor until you take over. You can pause, or run at a quart
 - **Arms.** Tap a socket to add or remove an arm. The third line opens short of them, and its lamp stays lit until it stops leaving gaps.
 - **Reverse.** Tap a belt to run its whole loop the other way. Where two cross, that's the one on top.
 - **Reroute.** Tap one of ten switches to make its belts cross, turn back or run straight. That joins loops or cuts them apart, and a loop that has no hopper slowly runs out.
-- **Paint.** Paint on the display with any of the eight kinds. Those tiles jump the queue in boxes with pink rims, which take about a minute to come down the line. Until its chocolates land, paint is hatched with gray, or is a flat dot from close up. Paint outlasts the pictures under it, until you wipe it off. Choosing Paint brings the whole display into view between the controls, unless you've moved or zoomed to a part of it yourself. Where the tour, a ride on a box or one of the camera's buttons has left it doesn't count.
+- **Paint.** Paint on the display with any of the eight kinds. Those tiles jump the queue in boxes with pink rims, which take about a minute to come down the line. Until its chocolates land, paint is striped, or is a flat dot from close up. Paint outlasts the pictures under it, until you wipe it off. Choosing Paint brings the whole display into view between the controls, unless you've moved or zoomed to a part of it yourself. Where the tour, a ride on a box or one of the camera's buttons has left it doesn't count.
 - **Start over.** This asks first. It then forgets your design and begins a new shift as on a first visit, with the camera, the tool and the speed put back too.
 
 A box keeps the assortment that it started with. An arm that's removed finishes its move first, and one whose sweet is turned away by a change to the belts gives up its claim. A box that's replaced before it has landed is wrapped in the air. If your device asks for less motion, the page opens paused.

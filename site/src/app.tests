@@ -1,6 +1,7 @@
 import shading { vec2 }
 import test_tabs { BoundingBox, css, open_tab, wait }
 import ./camera
+import ./keeper
 import ./rules/arm { Arm }
 import ./rules/carton
 import ./rules/display
@@ -11,8 +12,11 @@ import ./rules/kinds { Kind }
 import ./rules/ledger { Ledger }
 import ./rules/layout
 import ./rules/sockets
+import ./rules/world { World }
 import ./tools { BrushSize, Tool }
-import ./viewer { Viewer, canvas, is_in_the_clear, open_paused, opening_world, window }
+import ./viewer {
+  Viewer, canvas, is_in_the_clear, open_paused, open_undrawn, opening_world, window,
+}
 
 with test_tabs
 
@@ -501,4 +505,70 @@ test "on a phone, choosing Paint shows all four panels, and no control covers th
   expect down.size == 4 and down[3] - down[0] > width * 2 / 3
   across = brass_along(viewer, width, step => (width - 1 - step, top + down[3] - 40))
   expect across.size >= 4 and ((across[3] - across[0]) - (down[3] - down[0])).abs() <= 4
+}
+
+test "from the Display view, waiting paint of each kind is striped, and chocolates aren't" {
+  set_time_limit(15m)
+  patches = Kind.all.map(kind => display.tile_middle(800 + Int(kind) * 2))
+  (over_cherries, already_made) = (display.tile_middle(9 * 16 + 7), display.tile_middle(7 * 16 + 8))
+  var world = World(1)
+  for kind in Kind.all { world.paint(patches[Int(kind)], 500, kind) }
+  world.paint(over_cherries, 400, :rose)
+  world.paint(already_made, 400, :cherry)
+
+  var viewer = open_undrawn()
+  viewer.tab.store(:local, keeper.key, world.design().written())
+  viewer.reload_drawn()
+  viewer.go_to("Display", camera.display)
+  viewer.draw()
+  for kind in Kind.all {
+    expect viewer.is_striped(patches[Int(kind)]) and viewer.kind_around(patches[Int(kind)]) == kind
+  }
+
+  expect viewer.is_striped(over_cherries) and viewer.kind_around(over_cherries) == :rose
+  expect not viewer.is_striped(already_made) and viewer.kind_around(already_made) == :cherry
+}
+
+test "paint that's reloaded shows as waiting, is rushed, and then shows as chocolates" {
+  set_time_limit(15m)
+  var viewer = open_undrawn()
+  (middle, tiles) = (display.panel_middle(3), [887, 888, 903, 904])
+  viewer.zoom_in_on(middle)
+  viewer.tab.click("Paint")
+  viewer.tab.click("Blueberry gem")
+  viewer.tap(middle)
+  wait(200ms)
+  viewer.tab.click("Wipe paint off")
+  viewer.tab.click("Fine brush")
+  viewer.tap(display.place_of(887, 18))
+  wait(200ms)
+
+  // The medium brush covers four hollows of each of these tiles, and the fine one just one.
+  viewer.reload_drawn()
+  viewer.zoom_in_on(middle)
+  for tile in tiles {
+    for hollow in 0..carton.hollow_count {
+      place = display.place_of(tile, hollow)
+      if not viewer.shows(place) { continue }
+      is_painted = place.is_within(300, middle) and (tile, hollow) != (887, 18)
+      expect (viewer.kind_at(place) == :blueberry) == is_painted
+    }
+  }
+
+  // This row of hollows is painted from end to end.
+  row = Point { ..middle, y: middle.y - 88 }
+  viewer.go_to("Display", camera.display)
+  viewer.draw()
+  expect viewer.is_striped(row) and viewer.kind_around(middle) == :blueberry
+
+  // The page opens at tick 5,800. The next carton to start is on the last line.
+  viewer.play_for(3s)
+  box = carton.Ride { line: 6, starts_at: 5808 }.middle(5980)
+  viewer.zoom_in_on(box)
+  rim = viewer.color_at(Point { ..box, y: box.y - 306 })
+  expect rim.r > 220 and rim.g < 120 and rim.b > 180
+
+  viewer.go_to("Display", camera.display)
+  viewer.play_for(16s, speed: "4×")
+  expect not viewer.is_striped(row) and viewer.kind_around(middle) == :blueberry
 }

@@ -44,6 +44,13 @@ pub fn Viewer.reload(edit self) {
   @framing = camera.opening
 }
 
+// The chocolates' texture is drawn as the page opens, so drawing has to be on by then.
+pub fn Viewer.reload_drawn(edit self) {
+  @tab.set_gpu_drawing(true)
+  @reload()
+  @draw()
+}
+
 // The heights in the window where the header ends and the footer begins.
 pub fn Viewer.clear_band(self) -> (Int, Int) {
   (header, footer) = (@tab.bounding_box(css("header.bar")), @tab.bounding_box(css("footer.bar")))
@@ -160,6 +167,26 @@ fn difference(samples: [TestColor], color: (Int, Int, Int)) -> Int {
   samples.sum(seen => seen.r - color.0).abs()
     + samples.sum(seen => seen.g - color.1).abs()
     + samples.sum(seen => seen.b - color.2).abs()
+}
+
+// From afar, a row of chocolates is all much the same brightness. This looks along most of a tile.
+pub fn Viewer.is_striped(self, place: Point) -> Bool {
+  row = List.filled_by(11, i => @color_at(Point { ..place, x: place.x + (i - 5) * 45 }))
+  lights = row.map(color => color.r + color.g + color.b).sorted()
+  lights[9] * 10 > lights[1] * 17
+}
+
+// The kind that's seen from afar around a tile's middle or corner, along the gap between two
+// stripes.
+pub fn Viewer.kind_around(self, place: Point) -> Kind? {
+  samples =
+    [-116, -88, 88, 116].map(step => @color_at(Point { x: place.x + step, y: place.y - step }))
+
+  // At that distance, the dark tray between the hollows dims every color by an eighth.
+  Kind.all.min_by(kind => {
+    (r, g, b) = usual_color(kind)
+    difference(samples, (r * 7 / 8, g * 7 / 8, b * 7 / 8))
+  })
 }
 
 pub fn Viewer.figures(self) -> List<Int> {

@@ -33,6 +33,8 @@ pub fn hollow(kind: Kind, look: Look) -> Cell {
   u32((angle_count + Int(look)) * kind_count + Int(kind))
 }
 
+pub fn is_dab(cell: Cell) -> Bool { cell / u32(kind_count) == u32(angle_count + Int(Look.dab)) }
+
 pub fn create() -> Texture {
   (width, height) = (kind_count * cell_pixels, row_count * cell_pixels)
   sampler = Sampler { repeats: false, most_mipmaps: 6 }

@@ -17,6 +17,9 @@ pub const flight_ticks = 130
 const half_width = F32(carton.width / 2)
 const rush_color = srgb(0xff4fd0)
 
+// Waiting paint has stripes this far apart, so they join up from tile to tile.
+const hatch_gap = F32(carton.width / 2)
+
 // `lift` runs from 0.0 at rest to 1.0 at the top of its flight.
 data CartonView { middle: Vec2, rim: Rgb, lift: F32 = 0, shadow: F32 = 0 }
 
@@ -125,10 +128,26 @@ fn Batch.draw(self, edit pass: RenderPass, shot: Shot, sweets: Texture) {
       hollow =
         u32(on_grid.y.to_int_clamped(0, 4)) * hollows_across + u32(on_grid.x.to_int_clamped(0, 4))
       cell = try cells.items().get(u32.wrap(index) *% hollow_count +% hollow)
-      inside = atlas.sample(sweets, cell, on_grid.map(fract), pixel).rgb()
+      color = atlas.sample(sweets, cell, on_grid.map(fract), pixel).rgb()
+      inside = if atlas.is_dab(cell) { hatched(color, cell, at, pixel) } else { color }
       (try views.items().get(index)).color_at(at, inside, pixel)
     },
   )
+}
+
+// From afar, a dab would pass for a chocolate. Close up it's plainly a flat dot, so the stripes
+// fade.
+fn hatched(color: Rgb, cell: Cell, at: Vec2, pixel: F32) -> Rgb {
+  // Black leaves a kind's hue as it is. It wouldn't show on dark chocolate, which gets pale lines.
+  (ink, share) = if cell == atlas.hollow(:dark, :dab) {
+    (shapes.steel * 0.4, F32(0.14))
+  } else {
+    (black, F32(0.38))
+  }
+
+  from_middle = (fract((at.x + at.y) / hatch_gap) - 0.5).abs()
+  stripe = coverage((from_middle - share / 2) * hatch_gap, pixel)
+  color.mix(ink, stripe * smoothstep(2, 5, pixel))
 }
 
 fn CartonView.color_at(self, at: Vec2, inside: Rgb, pixel: F32) -> Rgba {
