@@ -159,15 +159,22 @@ pub fn World.adopt(edit self, design: Design) -> Bool {
   claim if result { @is_made_to(design) } else { identical(self, old self) }
 
   routes = Routes.of(design.settings, design.is_backward) else return false
+  for id, is_there in design.has_arm {
+    invariant every done in 0..id { @crew.posts[done].is_staffed == design.has_arm[done] }
+
+    @set_arm(id, is_there)
+  }
+
+  @orders.repaint(design.paint)
 
   // Arms wait for the belts to settle after a change, so this doesn't make one for nothing.
   if routes != @factory.track.routes { @reroute(routes) }
-  for id, is_there in design.has_arm { @set_arm(id, is_there) }
-  @orders.repaint(design.paint)
   true
 }
 
 fn World.reroute(edit self, take routes: Routes) {
+  claim @factory.track.routes == routes
+
   @factory.set_track(@factory.track.rerouted(routes, @factory.now))
   @crew.survey(@factory.track, @factory.now)
   @hoppers.survey(@factory.track)
