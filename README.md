@@ -6,6 +6,10 @@ A chocolate factory in the browser, written in Stet and drawn by WebGPU. Some 24
     stet test    # takes several minutes, since the page's tests draw in software
     stet prove
 
+## An open question for the owner
+
+- **Should an old box wait for the new one to land?** A box counts as on display from when it leaves its line, and the one that it replaces is wrapped then, as a repainted tile's always was. The flight takes two seconds, and for the last second and a half of it the tile shows waiting paint. So a finished painting has about five striped tiles wherever its boxes are being changed.
+
 ## What you can do
 
 The camera tours the floor until you take over. You can pause, or run at a quarter or four times the speed. While the picture has the keyboard's focus, the arrows move it, + and − zoom, and Enter taps at its middle.
@@ -23,7 +27,7 @@ A box keeps the assortment that it started with. An arm that's removed finishes 
 
 The browser keeps your design: each hollow's paint, which sockets have arms, how each switch is set, and which way each loop runs. It's kept after every tap or finished stroke that changes it, even while paused. Chocolates, boxes, figures, the camera, the tool and the speed aren't kept.
 
-- Every visit opens on the same shift, and the design then takes effect at once. The painted tiles whose assortment differs from the picture's are rushed, a panel at a time and row by row.
+- Every visit opens on the same shift, and the design then takes effect at once. The painted tiles whose assortment differs from the picture's are rushed, a panel at a time and row by row. Added arms unfold once the factory runs, as they do after a tap.
 - If what was kept can't be read, or describes a floor that can't exist, none of it is used. The page says so until you change something or start over, which replaces it.
 - If the browser won't keep a change, the factory goes on, and the page says so until one is kept.
 - Each tab runs its own floor. The next visit gets the whole design of the tab that changed last, and starting over counts as a change. Opening, watching or closing a tab keeps nothing.
@@ -44,7 +48,11 @@ These are **proved**, in site/src/rules. `Factory` holds every chocolate and no 
 - **The planner** (planner.stet, crew.stet, world.stet). The factory never refuses one of its plans, even after the belts have changed. A busy arm isn't given another plan, and nor is a removed one. The planner never chooses a box if it could have served one that's farther down the same line. "Could have" means by a pickup at one of the arm's listed places, on a tick when the slats are at their stops (every fifth) and the belts have settled, and a carry of at most 70 ticks.
 - **Belts** (track.stet, world.stet). Each slat has a stop of its own, and is back there after a lap. A reversal or a switch leaves it at the station that it last reached. When the slats are at their stops, the pocket that's looked up at a place is exactly there. Working out a pocket's place never panics.
 - **Paint** (orders.stet). A dab changes every hollow under the brush and no other, and paint outlasts the pictures. An order has its tile's paint, and its picture elsewhere. A tile joins the queue just when a dab changes its assortment and it isn't waiting already. The queue goes before other tiles, oldest first.
+- **Painted tiles** (world.stet). A tile that has a box and any paint still has a box after every tick, and after anything that the viewer does. A box in the air counts as its tile's.
+- **The design** (design.stet, world.stet, orders.stet). A floor's design has just its paint, arms, switches and directions, and reads back the same from the text that's kept. A floor that takes a design then has exactly those, and one that refuses it is unchanged. The tiles that join the queue are just those whose assortment it changes. The rules above hold whatever the design is. That every real design is taken, and every impossible one refused, is only tested.
 - **Lamps** (factory.stet, ledger.stet). A line's lamp is lit just when a box has come off it with a gap in the last ten seconds, whatever has become of that box.
+
+One more is proved of the page (app.stet): it only forgets a design after a yes to its question.
 
 **Where the proofs stop.** Two panics are ruled out: on a refused plan, and in placing a pocket. Otherwise the claims say nothing of a call that panics, as on an overflow. None says what shape the belts are, where a pocket is between two stops, that the planner finds any plan, or what's drawn.
 
@@ -56,14 +64,17 @@ These are **only tested**:
 - Where pockets go when belts change between stops. A loop that's turned around slips back by up to 320, or about three chocolates, and the picture swings across that in half a second, however quickly the changes come.
 - That the planner finds plans, and that an arm's listed places are those it can reach with no machinery over them. A slow search checks every choice on two busy floors.
 - That a hand moves smoothly between its pickups and drops, and that an arm folds and unfolds smoothly.
-- The hoppers' mix, the order of unpainted tiles, that each order becomes a box, and when old boxes are shipped.
+- The hoppers' mix, the order of unpainted tiles, that each order becomes a box, and when old boxes are shipped, such as that an unpainted tile is cleared at its turn.
+- When the design is kept and restored, what two tabs do, what the page says when it can't keep or restore one, and what Start over puts back.
 - What a tap acts on, and that a stroke's dabs cover its path.
-- The tools, the camera by mouse, pinch and keys, the figures on the page, that the controls fit a phone, and the picture. The page's tests run a second world to the same tick, and compare pixels with it.
+- The tools, the camera by mouse, pinch and keys, the figures on the page, that the controls fit a phone, where Paint takes the camera, and the picture, with its stripes on waiting paint. The page's tests run a second world to the same tick, and compare pixels with it.
 
 It has only been run on Chromium's software GPU, so its frame rate on a real one is unmeasured.
 
 ## The code
 
-It's in site/src. rules/ is the world, which has no page or GPU in it: start with factory.stet, and then planner.stet and world.stet. Its longer lemmas are in rules/proofs. draw/ paints it, starting from scene.stet, and has no images. stage.stet holds the page's state and its frame loop, and app.stet has its markup.
+It's in site/src. rules/ is the world, which has no page or GPU in it: start with factory.stet, and then planner.stet and world.stet. Its longer lemmas are in rules/proofs. draw/ paints it, starting from scene.stet, and has no images. stage.stet holds the page's state and its frame loop, keeper.stet keeps the design in the browser, and app.stet has the markup.
 
-The page uses Stet's look, icons, dialog, tooltips, shortcuts and extra/gestures. It leaves out extra/zoomable, which scales markup, because here the GPU redraws the picture at each zoom and the tour steers the same camera.
+saved/ records the layout of a kept design, so that `stet check` stops a change that couldn't read it.
+
+The page uses Stet's look, icons, dialog, tooltips, shortcuts and extra/gestures. It leaves out extra/zoomable, which scales markup, because here the GPU redraws the picture at each zoom and the tour steers the same camera. It leaves out toasts, because each of its two notices has to go when its trouble does, and a toast can't be taken back. It uses `Storage` in place of `storage.slot`, which would follow other tabs' changes and can't be emptied.
