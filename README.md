@@ -1,14 +1,10 @@
 # The Assortment Line
 
-A chocolate factory in the browser, written in Stet and drawn by WebGPU. Some 24,000 mixed chocolates ride loops of belt past seven slower lines of boxes. Each box is one tile of a picture, so each needs its own assortment. Arms pick the sweets that their boxes need, and the rest come around again. Finished boxes fly to a display of four panels, where any empty hollow glows. As the fourth picture starts to arrive, the oldest begins to be wrapped and shipped, and a new one grows in its place. But a tile that has any paint when its turn comes keeps its box until the new one comes off the line, so a painting can be seen whole.
+A chocolate factory in the browser, written in Stet and drawn by WebGPU. Some 24,000 mixed chocolates ride loops of belt past seven slower lines of boxes. Each box is one tile of a picture, so each needs its own assortment. Arms pick the sweets that their boxes need, and the rest come around again. Finished boxes fly to a display of four panels, where any empty hollow glows. As the fourth picture starts to arrive, the oldest begins to be wrapped and shipped, and a new one grows in its place. But a tile that has any paint when its turn comes keeps its box until the new one has landed, so a painting can be seen whole.
 
     stet run     # serves it at http://127.0.0.1:8080
     stet test    # takes several minutes, since the page's tests draw in software
     stet prove
-
-## An open question for the owner
-
-- **Should an old box wait for the new one to land?** A box counts as on display from when it leaves its line, and the one that it replaces is wrapped then, as a repainted tile's always was. The flight takes two seconds, and for the last second and a half of it the tile shows waiting paint. So a finished painting has about five striped tiles wherever its boxes are being changed.
 
 ## What you can do
 
@@ -19,15 +15,22 @@ The camera tours the floor until you take over. You can pause, or run at a quart
 - **Reverse.** Tap a belt to run its whole loop the other way. Where two cross, that's the one on top.
 - **Reroute.** Tap one of ten switches to make its belts cross, turn back or run straight. That joins loops or cuts them apart, and a loop that has no hopper slowly runs out.
 - **Paint.** Paint on the display with any of the eight kinds. Those tiles jump the queue in boxes with pink rims, which take about a minute to come down the line. Until its chocolates land, paint is striped, or is a flat dot from close up. Paint outlasts the pictures under it, until you wipe it off. Choosing Paint brings the whole display into view between the controls, unless you've moved or zoomed to a part of it yourself. Where the tour, a ride on a box or one of the camera's buttons has left it doesn't count.
-- **Start over.** This asks first. It then forgets your design and begins a new shift as on a first visit, with the camera, the tool and the speed put back too.
+- **Hoppers.** Tap a hopper, or step to it in its panel, and choose its recipe: any of the eight kinds, or none. It tops up each slat with the scarcest kinds of its recipe. While its Melt is on, it first melts whatever on that slat isn't in its recipe, except a chocolate that an arm has claimed. Give to all copies its recipe and Melt to all eight. A change applies from the next slat. A hopper has a vat for each kind that it makes, and glows while Melt is on. They start with all eight kinds and Melt off.
+- **Report.** This opens and closes the line report, with any tool in hand. For each line it gives the number of arms, the gaps of each kind in the boxes that came off it in the last minute of factory time, and the kinds that are cut off from it.
+- **Start over.** This asks first. It then forgets your design and begins a new shift as on a first visit, with the camera, the tool, the report and the speed put back too.
 
-A box keeps the assortment that it started with. An arm that's removed finishes its move first, and one whose sweet is turned away by a change to the belts gives up its claim. A box that's replaced before it has landed is wrapped in the air. If your device asks for less motion, the page opens paused.
+With Reverse, Reroute or Hoppers in hand, each loop has a ribbon of its own color, and arrows show which way it runs.
+
+A kind is cut off from a line if a box on the line has an empty hollow meant for it, and no new chocolate of that kind could ride from a hopper that makes it to a place where one of the line's arms can pick, without passing under a hopper that melts it. Chocolates already on the belts don't count, nor do removed arms. It's only a warning, and arms choose as they would without it.
+
+A box keeps the assortment that it started with. An arm that's removed finishes its move first, and one whose sweet is turned away by a change to the belts gives up its claim. A box that's replaced is seen on its tile until the new one has landed, though the figures count it as shipped, and the new one as on display, from when that leaves its line. A box whose tile is cleared before it has landed is wrapped in the air. If your device asks for less motion, the page opens paused.
 
 ## What's kept
 
-The browser keeps your design: each hollow's paint, which sockets have arms, how each switch is set, and which way each loop runs. It's kept after every tap or finished stroke that changes it, even while paused. Chocolates, boxes, figures, the camera, the tool and the speed aren't kept.
+The browser keeps your design: each hollow's paint, which sockets have arms, how each switch is set, which way each loop runs, and each hopper's recipe and Melt. It's kept after every tap or finished stroke that changes it, even while paused. Chocolates, boxes, figures, the camera, the tool and the speed aren't kept.
 
 - Every visit opens on the same shift, and the design then takes effect at once. The painted tiles whose assortment differs from the picture's are rushed, a panel at a time and row by row. Added arms unfold once the factory runs, as they do after a tap.
+- A design that was kept before hoppers had recipes is restored with the hoppers as they start.
 - If what was kept can't be read, or describes a floor that can't exist, none of it is used. The page says so until you change something or start over, which replaces it.
 - If the browser won't keep a change, the factory goes on, and the page says so until one is kept.
 - Each tab runs its own floor. The next visit gets the whole design of the tab that changed last, and starting over counts as a change. Opening, watching or closing a tab keeps nothing.
