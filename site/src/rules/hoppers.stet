@@ -4,13 +4,18 @@ import ./factory { Factory }
 import ./floor { Point, lane_count }
 import ./kinds { Kind, kind_count }
 import ./layout
+import ./recipe { Recipe }
 import ./track { Slat, Spot, Track }
+
+pub const count = floor.row_count
+
+pub type HopperId = Int where 0 <= it < count
 
 pub const half_length = 480
 pub const half_width = floor.belt_half_width + 40
 
 // Each row has one, on its first run. A loop that's cut off from them all slowly runs out.
-pub const places: List<Point> = List.filled_by(floor.row_count, row => Point {
+pub const places: List<Point> = List.filled_by(count, row => Point {
   x: if row % 2 == 0 { layout.run_length / 2 } else { layout.row_length - layout.run_length / 2 },
   y: floor.row_y(row),
 })
@@ -25,7 +30,11 @@ pub fn covers(place: Point) -> Bool {
   places.any(at => (place.x - at.x).abs() <= half_length and (place.y - at.y).abs() <= half_width)
 }
 
-pub type Hoppers { spots: List<Spot> = [], rng: Rng }
+pub type Hoppers {
+  pub recipes: [Recipe; count] = [recipe.opening; count],
+  spots: List<Spot> = [],
+  rng: Rng,
+}
 
 pub fn Hoppers.new(belts: Track, seed: Int) -> Hoppers {
   var hoppers = Hoppers { rng: random.new(seed) }
@@ -49,18 +58,21 @@ pub fn Hoppers.prime(edit self, edit factory: Factory) {
   }
 }
 
-// Making whichever kind is scarcest keeps the belts from clogging with those that nobody wants.
 pub fn Hoppers.pour(edit self, edit factory: Factory) {
   if factory.now % track.ticks_per_stop != 0 { return }
-  for spot in copy @spots {
-    pockets = @pockets_to_fill(factory, factory.track.slat_at(spot, factory.now))
-    if pockets.is_empty() { continue }
-    var counts = count_in_view(factory, spot)
-    for pocket in pockets {
-      scarcest = Kind.all.min_by(kind => counts[Int(kind)]) else panic("there are no kinds")
-      factory.deposit(pocket, scarcest)
-      counts[Int(scarcest)] += 1
-    }
+  for id in 0..count { @top_up(edit factory, id) }
+}
+
+// Making whichever kind is scarcest keeps the belts from clogging with those that nobody wants.
+fn Hoppers.top_up(edit self, edit factory: Factory, id: HopperId) {
+  pockets = @pockets_to_fill(factory, factory.track.slat_at(@spots[id], factory.now))
+  if pockets.is_empty() { return }
+  choices = Kind.all.filter(kind => @recipes[id].has(kind))
+  var counts = count_in_view(factory, @spots[id])
+  for pocket in pockets {
+    scarcest = choices.min_by(kind => counts[Int(kind)]) else return
+    factory.deposit(pocket, scarcest)
+    counts[Int(scarcest)] += 1
   }
 }
 

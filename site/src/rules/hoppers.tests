@@ -1,9 +1,15 @@
 import ./layout { Setting }
+import ./recipe { only }
 import ./routes { Routes }
 
-fn poured(settings: [Setting], ticks: Int) -> Factory {
+fn poured(
+  settings: [Setting],
+  ticks: Int,
+  recipes: [Recipe; count] = [recipe.opening; count],
+) -> Factory {
   var factory = Factory(Track(Routes(settings)), [])
   var hoppers = Hoppers(factory.track, 1)
+  hoppers.recipes = recipes
   for _ in 0..ticks {
     hoppers.pour(edit factory)
     factory.advance()
@@ -30,4 +36,17 @@ test "a loop that's cut off from the hoppers gets nothing" {
   }
 
   expect factory.made.sum() > 20_000
+}
+
+test "each loop gets an even mix of its own hoppers' kinds, and an empty recipe makes nothing" {
+  // With every switch straight, each pair of hoppers has a loop of 480 slats.
+  var recipes = [only([]); count]
+  (recipes[0], recipes[5]) = (only([:dark, :rose]), only([:cherry]))
+  factory = poured([Setting.through; 10], 3000, recipes: recipes)
+  expect factory.made == [3120, 0, 0, 0, 3120, 6240, 0, 0]
+  for pocket, held in factory.pockets {
+    kind = held else continue
+    loop_number = (factory.track.place_of(pocket, 0).y + 1500) / 6000
+    expect loop_number == if kind == :cherry { 2 } else { 0 }
+  }
 }

@@ -4,10 +4,11 @@ import ./crew { Crew }
 import ./design { Design }
 import ./factory { Factory, writes_nothing_off }
 import ./floor { Line, Point, Tick }
-import ./hoppers { Hoppers }
+import ./hoppers { HopperId, Hoppers }
 import ./kinds { Kind }
 import ./layout { Setting }
 import ./orders { Orders }
+import ./recipe { Recipe }
 import ./routes { Routes }
 import ./sockets { SocketId }
 import ./track { Slat, Spot, Track }
@@ -29,7 +30,7 @@ pub type World {
   pub readonly crew: Crew,
   pub readonly orders: Orders,
   pub readonly shipments: List<Shipment> = [],
-  hoppers: Hoppers,
+  pub readonly hoppers: Hoppers,
 }
   // The arms never plan from an old map of the belts.
   claim @crew.knows(@factory)
@@ -125,6 +126,8 @@ pub fn World.set_arm(edit self, id: SocketId, is_there: Bool) {
 pub fn World.paint(edit self, place: Point, radius: Int, kind: Kind?) {
   @orders.paint(place, radius, kind)
 }
+
+pub fn World.set_recipe(edit self, id: HopperId, chosen: Recipe) { @hoppers.recipes[id] = chosen }
 
 pub fn World.throw_switch(edit self, switch: Size) {
   @reroute(@factory.track.routes.with_switch_thrown(switch))

@@ -1,5 +1,6 @@
 import ./display
 import ./ledger { Ledger }
+import ./recipe { only }
 
 // The gaps in the cartons on display that started down this line at `since` or later.
 fn gaps_from(world: World, line: Line, since: Tick = 0) -> Int {
@@ -190,4 +191,44 @@ test "with an arm in every socket, every plan is kept while every switch is thro
   ledger = Ledger.of(world.factory)
   expect ledger.on_lines > 3000
   expect_balanced(ledger)
+}
+
+// The world as the page opens it.
+pub fn first_visit() -> World {
+  var world = World(1)
+  world.run(5800)
+  world
+}
+
+pub fn give_all(edit world: World, chosen: Recipe) {
+  for id in 0..hoppers.count { world.set_recipe(id, chosen) }
+}
+
+test "an untouched shift runs just as it did before hoppers had recipes" {
+  set_time_limit(2m)
+  var world = first_visit()
+  expect world.factory.made == [3466, 3838, 3830, 3701, 3719, 4683, 3750, 3672]
+  world.run(14_200)
+  expect world.factory.made == [5317, 4759, 6835, 6092, 6717, 7059, 6652, 9045]
+  expect Ledger.of(world.factory) == Ledger {
+    made: 52_476,
+    on_belts: 23_936,
+    in_hands: 56,
+    on_lines: 3380,
+    on_display: 19_528,
+    shipped: 5576,
+    gaps: 297,
+  }
+}
+
+test "with every recipe empty, nothing more is made, and the belts run down" {
+  set_time_limit(2m)
+  var world = first_visit()
+  before = copy world.factory
+  give_all(edit world, only([]))
+  expect world.factory == before
+
+  world.run(minute)
+  ledger = Ledger.of(world.factory)
+  expect ledger.made == 30_659 and ledger.on_belts < 20_000
 }
