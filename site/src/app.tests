@@ -157,8 +157,9 @@ test "the ledger shows where every chocolate is, and grows as fast as the chosen
   viewer = open_paused()
   counted = Ledger.of(opening_world().factory)
   expect viewer.tab.texts(css("h1")) == ["The Assortment Line"]
-  expect viewer.tab.texts(css(".ledger dt"))
-    == ["made", "on belts", "in hand", "in boxes", "on display", "shipped", "arms", "gaps"]
+  expect viewer.tab.texts(css(".ledger dt")) == [
+    "made", "on belts", "in hand", "in boxes", "on display", "shipped", "melted", "arms", "gaps",
+  ]
   opening = viewer.figures()
   expect opening == [
     counted.made,
@@ -167,18 +168,19 @@ test "the ledger shows where every chocolate is, and grows as fast as the chosen
     counted.on_lines,
     counted.on_display,
     0,
+    0,
     6 * 20 + 15,
     counted.gaps,
   ]
 
   // 132 cartons have finished by the opening, and 15 more finish in each second at this speed.
-  expect opening[4] + opening[7] == 132 * 25
+  expect opening[4] + opening[8] == 132 * 25
   viewer.tab.click("4×")
   wait(2s)
   viewer.tab.click("Pause")
   wait(2s)
   later = viewer.figures()
-  expect later[4] + later[7] == 162 * 25 and later[0] == later[1..6].sum()
+  expect later[4] + later[8] == 162 * 25 and later[0] == later[1..7].sum()
 }
 
 test "the same world is drawn again after the GPU is lost" {
@@ -211,7 +213,7 @@ test "a tap on a socket puts an arm there, and another takes it away" {
 
   viewer.tap(base)
   viewer.play_for(1s)
-  expect viewer.is_white(shoulder) and viewer.figures()[6] == 136
+  expect viewer.is_white(shoulder) and viewer.figures()[7] == 136
   viewer.tap(base)
   viewer.play_for(3s)
   expect viewer.is_yellow(shoulder)
@@ -455,7 +457,7 @@ test "with keys alone, a tool is used at the middle of the window" {
   change = if opening_world().crew.posts[socket].is_staffed { -1 } else { 1 }
   for key in ["2", "left", "left", "enter"] { viewer.tab.press_in(canvas, key) }
   wait(1s)
-  expect viewer.figures()[6] == 135 + change
+  expect viewer.figures()[7] == 135 + change
 
   // This hollow is at the edge of the heart, which has no blueberries in it.
   for key in ["right", "right", "right", "5"] { viewer.tab.press_in(canvas, key) }

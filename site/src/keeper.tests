@@ -22,7 +22,7 @@ fn use_tool(edit viewer: Viewer, tool: Tool, places: [Point]) {
 
 fn kept(viewer: Viewer) -> Design? { Design.read(try viewer.tab.stored(:local, key)) }
 
-fn made_arms_and_gaps(viewer: Viewer) -> List<Int> { [0, 6, 7].map(i => viewer.figures()[i]) }
+fn made_arms_and_gaps(viewer: Viewer) -> List<Int> { [0, 7, 8].map(i => viewer.figures()[i]) }
 
 fn notices(viewer: Viewer) -> List<Text> { viewer.tab.texts(role(:alert)) }
 
@@ -126,14 +126,14 @@ test "while storage is full the factory goes on, and the page says that changes 
   var viewer = open_undrawn()
   viewer.tab.set_storage_full(true)
   use_tool(edit viewer, :arms, [free_socket])
-  expect viewer.figures()[6] == 136 and notices(viewer) == ["Your changes aren't being kept."]
+  expect viewer.figures()[7] == 136 and notices(viewer) == ["Your changes aren't being kept."]
 
   // The next change that's kept brings the earlier one with it.
   viewer.tab.set_storage_full(false)
   use_tool(edit viewer, :arms, [sockets.all[3].base])
   expect notices(viewer).is_empty()
   viewer.reload()
-  expect viewer.figures()[6] == 137
+  expect viewer.figures()[7] == 137
 }
 
 test "two tabs have their own floors, and a new one gets the whole design that changed last" {
@@ -141,7 +141,7 @@ test "two tabs have their own floors, and a new one gets the whole design that c
   var first = open_undrawn(), second = open_undrawn()
   expect first.tab.stored_keys(:local).is_empty()
   use_tool(edit first, :arms, [free_socket])
-  expect first.figures()[6] == 136 and second.figures()[6] == 135
+  expect first.figures()[7] == 136 and second.figures()[7] == 135
   use_tool(edit second, :reroute, [layout.switches[3].center()])
 
   // None of this changes the first tab's design.
@@ -155,7 +155,7 @@ test "two tabs have their own floors, and a new one gets the whole design that c
 
   var third = open_undrawn(), world = World(1)
   world.throw_switch(3)
-  expect third.figures()[6] == 135 and kept(third) == world.design()
+  expect third.figures()[7] == 135 and kept(third) == world.design()
   use_tool(edit third, :arms, [free_socket, free_socket])
   expect kept(third) == world.design()
 }
@@ -167,10 +167,10 @@ test "Start over changes nothing on no, and on yes forgets the design for good" 
   viewer.tab.click("Start over")
   viewer.tab.click("No")
   wait(500ms)
-  expect viewer.figures()[6] == 158
+  expect viewer.figures()[7] == 158
     and viewer.tab.texts(css("[aria-pressed=true]")) == ["Arms", "1×"]
   viewer.reload()
-  expect viewer.figures()[6] == 158
+  expect viewer.figures()[7] == 158
 
   viewer.tab.click("Start over")
   viewer.tab.click("Yes, start over")

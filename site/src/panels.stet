@@ -13,6 +13,7 @@ pub view LedgerPanel() {
     <Figure class="part" label="in boxes" count={stage.ledger.on_lines}/>
     <Figure class="part" label="on display" count={stage.ledger.on_display}/>
     <Figure class="part" label="shipped" count={stage.ledger.shipped}/>
+    <Figure class="part" label="melted" count={stage.ledger.melted}/>
     <Figure class="arms" label="arms" count={stage.arm_count}/>
     <Figure class="gaps" label="gaps" count={stage.ledger.gaps}/>
   </dl>

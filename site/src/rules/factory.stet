@@ -7,8 +7,8 @@ import ./kinds { Kind, kind_count }
 import ./ledger
 import ./track { Pocket, Track }
 
-// `made` and `shipped` have a count for each kind. `last_gaps` has the latest tick when a carton
-// came off each line with a gap.
+// `made`, `shipped` and `melted` have a count for each kind. `last_gaps` has the latest tick when a
+// carton came off each line with a gap.
 pub type Factory {
   pub readonly now: Tick = 0,
   pub readonly track: Track,
@@ -18,11 +18,13 @@ pub type Factory {
   pub readonly display: List<Carton?>,
   pub readonly made: [Int; kind_count] = [0; kind_count],
   pub readonly shipped: [Int; kind_count] = [0; kind_count],
+  pub readonly melted: [Int; kind_count] = [0; kind_count],
   pub readonly last_gaps: [Tick?; floor.line_count] = [none; floor.line_count],
 }
   claim @pockets.size == track.pocket_count
   claim @berths.size == carton.berth_count and @display.size == carton.tile_count
-  // Every chocolate that was made is on a belt, in a hand, on a line, on display or shipped.
+  // Every chocolate that was made is on a belt, in a hand, on a line, on display, shipped or
+  // melted.
   claim every kind: Kind {
     @made[Int(kind)]
       == @pockets.count(held => held == kind)
@@ -30,6 +32,7 @@ pub type Factory {
         + @berths.sum(place => count_in(place, kind))
         + @display.sum(place => count_in(place, kind))
         + @shipped[Int(kind)]
+        + @melted[Int(kind)]
   }
   // No two arms have claimed the same chocolate, or the same hollow.
   claim every i, one in @arms {
@@ -45,8 +48,9 @@ pub type Factory {
   claim every method { writes_nothing_off(old self, self) }
   claim every method except [deposit] { @made == old @made }
   claim every method except [ship, unload] { @shipped == old @shipped }
+  claim every method except [melt] { @melted == old @melted }
   // Only these methods move a chocolate into or out of a pocket or a hand, and each says how.
-  claim every pub method except [deposit, advance] { @pockets == old @pockets }
+  claim every pub method except [deposit, melt, advance] { @pockets == old @pockets }
   claim every pub method except [commit, set_track, advance] { @arms == old @arms }
   claim every method { has_same_bases(old @arms, @arms) }
   claim every method except [set_track] { identical(@track, old @track) }
@@ -65,7 +69,9 @@ pub type Factory {
 
 pub spec fn writes_nothing_off(before: Factory, after: Factory) -> Bool {
   every kind in 0..kind_count {
-    after.made[kind] >= before.made[kind] and after.shipped[kind] >= before.shipped[kind]
+    after.made[kind] >= before.made[kind]
+      and after.shipped[kind] >= before.shipped[kind]
+      and after.melted[kind] >= before.melted[kind]
   }
 }
 
@@ -116,7 +122,10 @@ spec fn will_meet_hollow(picker: Arm, berths: [Carton?], now: Tick) -> Bool {
 }
 
 pub fn Factory.new(take belts: Track, bases: [Point]) -> Factory {
-  claim every kind in 0..kind_count { result.made[kind] == 0 and result.shipped[kind] == 0 }
+  claim every kind in 0..kind_count {
+    result.made[kind] == 0 and result.shipped[kind] == 0 and result.melted[kind] == 0
+  }
+
   claim identical(result.track, belts) and every tick in result.last_gaps { tick is none }
   claim result.arms.size == bases.size and every i, base in bases { result.arms[i].base == base }
 
@@ -138,6 +147,21 @@ pub fn Factory.deposit(edit self, pocket: Pocket, kind: Kind) {
   if @pockets[pocket] is not none { return }
   @pockets[pocket] = kind
   @made[Int(kind)] += 1
+}
+
+// Melts the chocolate in a pocket, unless an arm has claimed it.
+pub fn Factory.melt(edit self, pocket: Pocket) {
+  claim @pockets
+    == if (old self).is_pocket_claimed(pocket) {
+      old @pockets
+    } else {
+      (old @pockets).with_item_at(pocket, none)
+    }
+
+  kind = @pockets[pocket] else return
+  if @is_pocket_claimed(pocket) { return }
+  @pockets[pocket] = none
+  @melted[Int(kind)] += 1
 }
 
 // Starts an empty carton down a line, if the berth is free.

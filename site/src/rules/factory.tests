@@ -96,3 +96,12 @@ test "reversing a belt calls off a pickup from it, and reversing another belt do
   expect (factory.arms[0].plan() is none) == is_called_off
   expect factory.arms[0].hand_at(500) == hand
 }
+
+test "a claimed chocolate can't be melted, and its arm still picks it up" {
+  var factory = small_factory()
+  expect factory.commit(0, plan_for(factory))
+  for lane in 10..14 { factory.melt(coming(factory, lane)) }
+  expect factory.melted == [0, 0, 0, 0, 1, 1, 0, 0]
+  run_to(edit factory, 531)
+  expect factory.arms[0].held() == :rose
+}

@@ -1,4 +1,5 @@
-// The hoppers, which stand over the belts and top up each slat that passes under them.
+// The hoppers, which stand over the belts and serve each slat that passes under them. One melts
+// what its recipe says to, and then tops the slat up.
 import random { Rng }
 import ./factory { Factory }
 import ./floor { Point, lane_count }
@@ -60,7 +61,18 @@ pub fn Hoppers.prime(edit self, edit factory: Factory) {
 
 pub fn Hoppers.pour(edit self, edit factory: Factory) {
   if factory.now % track.ticks_per_stop != 0 { return }
-  for id in 0..count { @top_up(edit factory, id) }
+  for id in 0..count {
+    @melt(edit factory, id)
+    @top_up(edit factory, id)
+  }
+}
+
+fn Hoppers.melt(self, edit factory: Factory, id: HopperId) {
+  slat = factory.track.slat_at(@spots[id], factory.now)
+  for lane in 0..lane_count {
+    pocket = track.pocket_of(slat, lane)
+    if factory.pockets[pocket] is some(kind) and @recipes[id].melts(kind) { factory.melt(pocket) }
+  }
 }
 
 // Making whichever kind is scarcest keeps the belts from clogging with those that nobody wants.

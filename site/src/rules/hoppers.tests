@@ -50,3 +50,27 @@ test "each loop gets an even mix of its own hoppers' kinds, and an empty recipe 
     expect loop_number == if kind == :cherry { 2 } else { 0 }
   }
 }
+
+test "a hopper melts what its recipe lacks and tops up the same slat, from the next one on" {
+  var factory = Factory(Track(Routes([Setting.through; 10])), [])
+  var hoppers = Hoppers(factory.track, 1)
+  hoppers.recipes = [only([]); count]
+  (passing, next) =
+    (factory.track.slat_at(hoppers.spots[0], 0), factory.track.slat_at(hoppers.spots[0], 5))
+  for slat in [passing, next] {
+    for lane in 0..lane_count {
+      factory.deposit(track.pocket_of(slat, lane), if lane < 4 { :rose } else { :milk })
+    }
+  }
+
+  for tick in 0..6 {
+    hoppers.pour(edit factory)
+    factory.advance()
+    hoppers.recipes[0] = only([:rose, :dark], is_melting: true)
+    expect factory.melted.sum() == if tick < 5 { 0 } else { 10 }
+  }
+
+  held = factory.pockets[next * lane_count..(next + 1) * lane_count]
+  expect held[..4].all(kind => kind == :rose) and held.count(kind => kind == :dark) == 9
+  expect factory.melted[Int(Kind.milk)] == 10 and factory.pockets.count(kind => kind == :milk) == 10
+}

@@ -12,13 +12,20 @@ pub data Ledger {
   on_lines: Int = 0,
   on_display: Int = 0,
   shipped: Int = 0,
+  melted: Int = 0,
   gaps: Int = 0,
 }
 
 pub fn Ledger.of(factory: Factory) -> Ledger {
   claim result.made
-    == result.on_belts + result.in_hands + result.on_lines + result.on_display + result.shipped
+    == result.on_belts
+      + result.in_hands
+      + result.on_lines
+      + result.on_display
+      + result.shipped
+      + result.melted
   claim result.made == factory.made.sum() and result.shipped == factory.shipped.sum()
+  claim result.melted == factory.melted.sum()
 
   // Each hollow on display is counted once, as a chocolate or as a gap.
   claim result.on_display + result.gaps
@@ -32,6 +39,7 @@ pub fn Ledger.of(factory: Factory) -> Ledger {
     on_lines: factory.berths.sum(chocolates_in),
     on_display: factory.display.sum(chocolates_in),
     shipped: factory.shipped.sum(),
+    melted: factory.melted.sum(),
     gaps: factory.display.sum(place => place?.gap_count() else 0),
   }
 }

@@ -44,12 +44,13 @@ pub type World {
       }
     }
   }
-  // Nothing that the viewer does makes, moves or ships a chocolate, or changes a carton.
+  // Nothing that the viewer does makes, moves, ships or melts a chocolate, or changes a carton.
   claim every pub method except [run] {
     identical(@factory.pockets, old @factory.pockets)
       and identical(@factory.berths, old @factory.berths)
       and identical(@factory.display, old @factory.display)
       and (@factory.made, @factory.shipped) == (old @factory.made, old @factory.shipped)
+      and @factory.melted == old @factory.melted
       and every i, was in old @factory.arms { @factory.arms.get(i)?.held() == was.held() }
   }
   // Nor does it send a slat to another part of the belts.

@@ -130,10 +130,20 @@ test "with no paint, the display holds at most 793 cartons" {
 
 fn expect_balanced(ledger: Ledger) {
   expect ledger.made
-    == ledger.on_belts + ledger.in_hands + ledger.on_lines + ledger.on_display + ledger.shipped
+    == ledger.on_belts
+      + ledger.in_hands
+      + ledger.on_lines
+      + ledger.on_display
+      + ledger.shipped
+      + ledger.melted
 }
 
-type Meddling = throw(u8) | reverse(u8) | set_arm(SocketId, Bool) | paint(carton.Tile, Kind?)
+type Meddling =
+  | throw(u8)
+  | reverse(u8)
+  | set_arm(SocketId, Bool)
+  | paint(carton.Tile, Kind?)
+  | set_recipe(HopperId, Recipe)
 
 fn meddle(edit world: World, meddling: Meddling) {
   match meddling {
@@ -142,6 +152,7 @@ fn meddle(edit world: World, meddling: Meddling) {
       world.reverse_loop(Spot { ring: Int(ring) % world.factory.track.loops.size, stop: 0 })
     :set_arm(id, is_there) => world.set_arm(id, is_there)
     :paint(tile, kind) => world.paint(display.tile_middle(tile), 500, kind)
+    :set_recipe(id, chosen) => world.set_recipe(id, chosen)
   }
 }
 
@@ -230,5 +241,88 @@ test "with every recipe empty, nothing more is made, and the belts run down" {
 
   world.run(minute)
   ledger = Ledger.of(world.factory)
-  expect ledger.made == 30_659 and ledger.on_belts < 20_000
+  expect ledger.made == 30_659 and ledger.melted == 0 and ledger.on_belts < 20_000
+}
+
+test "with empty recipes and Melt, the belts are cleared, and every claimed chocolate is picked up" {
+  set_time_limit(2m)
+  var world = first_visit()
+  before = copy world.factory
+  give_all(edit world, only([], is_melting: true))
+  expect world.factory == before
+
+  for _ in 0..minute {
+    arms = copy world.factory.arms
+    world.run(1)
+    expect_balanced(Ledger.of(world.factory))
+    for id, was in arms {
+      if was.task is :fetching(plan) { expect world.factory.arms[id].plan() == plan }
+    }
+  }
+
+  ledger = Ledger.of(world.factory)
+  expect (ledger.made, ledger.on_belts, ledger.in_hands) == (30_659, 0, 0)
+    and ledger.melted > 22_000
+}
+
+pub fn paint_all(edit world: World, kind: Kind) {
+  world.paint(display.middle, 2 * display.half_width, kind)
+}
+
+test "hoppers that make only cherries and melt the rest close the gaps in a painting of cherries" {
+  set_time_limit(5m)
+  var world = first_visit()
+  paint_all(edit world, :cherry)
+  world.run(minute)
+  give_all(edit world, only([:cherry], is_melting: true))
+  world.run(minute)
+  expect world.factory.pockets.all(held => held is none or held == :cherry)
+  world.run(8 * minute)
+  expect Ledger.of(world.factory).gaps < 150
+  expect world.crew.posts.count(post => post.is_staffed) == 135
+}
+
+// Watches the belts for one tick. It goes by where each pocket is on the floor.
+fn expect_hoppers_obey(edit world: World) {
+  (before, arms, now) = (copy world.factory.pockets, copy world.factory.arms, world.factory.now)
+  var melted = copy world.factory.melted
+  world.run(1)
+  for pocket, was in before {
+    held = world.factory.pockets[pocket]
+    if held == was { continue }
+    is_claimed = arms.any(picker => picker.has_claimed_pocket(pocket))
+    if is_claimed and held is none {
+      expect world.factory.arms.any(
+        picker => picker.task is :carrying(plan) and plan.pocket == pocket
+      )
+      continue
+    }
+
+    place = world.factory.track.place_of(pocket, now)
+    id = hoppers.places.find_where(
+      at => (at.x - place.x).abs() <= 60 and (at.y - place.y).abs() < 700
+    ) else panic("a pocket changed away from the hoppers")
+    told = world.hoppers.recipes[id]
+    if held is some(kind) { expect told.kinds[Int(kind)] }
+    if was is some(kind) {
+      expect told.is_melting and not told.kinds[Int(kind)] and not is_claimed
+      melted[Int(kind)] += 1
+    }
+  }
+
+  expect world.factory.melted == melted
+}
+
+test "hoppers make and melt only what they're told to, however the viewer meddles" (
+  recipes: [Recipe; hoppers.count],
+  steps: [(Meddling, u8); 4],
+) {
+  set_time_limit(2m)
+  var world = World(1)
+  world.run(500)
+  for id, chosen in recipes { world.set_recipe(id, chosen) }
+  for (meddling, ticks) in steps {
+    meddle(edit world, meddling)
+    for _ in 0..ticks % 32 { expect_hoppers_obey(edit world) }
+  }
 }

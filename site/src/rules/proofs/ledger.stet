@@ -13,6 +13,7 @@ proof fn kinds_add_up(factory: Factory) {
       + factory.berths.sum(chocolates_in)
       + factory.display.sum(chocolates_in)
       + factory.shipped.sum()
+      + factory.melted.sum()
 
   pockets_add_up(factory.pockets)
   hands_add_up(factory.arms)
