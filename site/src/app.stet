@@ -19,7 +19,7 @@ action ask_to_start_over() {
 
   is_sure = await dialog.confirm(
     "Start over?",
-    detail: "Your paint, arms and routes will be forgotten, and a new shift will begin.",
+    detail: "Your paint, arms, routes and recipes will be forgotten, and a new shift will begin.",
     accept: "Yes, start over",
     decline: "No",
     is_destructive: true,

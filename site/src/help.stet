@@ -39,7 +39,8 @@ pub view HelpDialog(on.close) {
       "opens short of arms. Can you close its gaps, and then see how few arms the factory needs?"
     </p>
     <p>
-      "This browser keeps your paint, arms and routes for your next visit, until you start over."
+      "This browser keeps your paint, arms, routes and recipes for your next visit, until you "
+      "start over."
     </p>
     <shortcuts.Sheet commands={commands}/>
     <p>

@@ -1,6 +1,7 @@
 import shading
 import test_tabs { css, role, wait }
 import ./camera
+import ./rules/design { kept_without_recipes, made_without_recipes, with_nine_hoppers }
 import ./rules/display
 import ./rules/floor { Point }
 import ./rules/layout
@@ -100,7 +101,7 @@ test "a stroke is kept when it ends, however that happens" {
   }
 }
 
-test "if what's kept is nonsense or has eleven switches, the page says so and uses none of it" {
+test "if what's kept is nonsense, or has eleven switches or nine hoppers, the page says so and uses none of it" {
   set_time_limit(15m)
   var world = World(1)
   world.set_arm(3, true)
@@ -109,7 +110,7 @@ test "if what's kept is nonsense or has eleven switches, the page says so and us
   eleven.settings.push(:cross)
 
   var viewer = open_undrawn()
-  for text in ["nonsense", eleven.written()] {
+  for text in ["nonsense", eleven.written(), with_nine_hoppers(world.design().written())] {
     viewer.tab.store(:local, key, text)
     viewer.reload()
     expect made_arms_and_gaps(viewer) == [30_659, 135, 44]
@@ -207,4 +208,15 @@ test "with keys alone, Start over begins a new shift as on a first visit" {
   world.set_arm(sockets.per_line - 2, true)
   use_tool(edit viewer, :arms, [free_socket])
   expect kept(viewer) == world.design()
+}
+
+test "a design that was kept without recipes is restored whole, with no notice" {
+  set_time_limit(15m)
+  var viewer = open_undrawn()
+  viewer.tab.store(:local, key, kept_without_recipes())
+  viewer.reload()
+  expect made_arms_and_gaps(viewer) == [30_659, 158, 44] and notices(viewer).is_empty()
+
+  use_tool(edit viewer, :arms, [free_socket, free_socket])
+  expect kept(viewer) == made_without_recipes().design()
 }

@@ -1,10 +1,17 @@
 import ./carton { Tile, ticks_between_cartons }
 import ./display
+import ./hoppers { HopperId }
+import ./recipe { only }
 import ./sockets { SocketId }
 import ./track { Spot }
 import ./world { World }
 
-type Change = throw(u8) | reverse(u8) | set_arm(SocketId, Bool) | paint(Tile, Kind?)
+type Change =
+  | throw(u8)
+  | reverse(u8)
+  | set_arm(SocketId, Bool)
+  | paint(Tile, Kind?)
+  | set_recipe(HopperId, Recipe)
 
 fn make(edit world: World, change: Change) {
   match change {
@@ -13,6 +20,7 @@ fn make(edit world: World, change: Change) {
       world.reverse_loop(Spot { ring: Int(ring) % world.factory.track.loops.size, stop: 0 })
     :set_arm(id, is_there) => world.set_arm(id, is_there)
     :paint(tile, kind) => world.paint(display.tile_middle(tile), 500, kind)
+    :set_recipe(id, chosen) => world.set_recipe(id, chosen)
   }
 }
 
@@ -27,6 +35,7 @@ fn expect_same_floor(one: World, other: World) {
   // Each stop has its place, and the way that the belt runs there.
   expect one.factory.track.loops == other.factory.track.loops
   expect one.factory.track.routes.settings == other.factory.track.routes.settings
+  expect one.hoppers.recipes == other.hoppers.recipes
   for id, post in one.crew.posts { expect other.crew.posts[id].is_staffed == post.is_staffed }
   for tile in 0..tile_count {
     for hollow, cell in one.orders.cells_of(tile) {
@@ -69,6 +78,7 @@ test "a design takes effect just as if the viewer had made it at that moment" {
     [],
     [:set_arm(3, true), :set_arm(0, false), :paint(900, :blueberry)],
     [:throw(2), :reverse(1)],
+    [:set_recipe(2, only([:dark, :rose], is_melting: true))],
   )
   var by_hand = copy opening, restored = copy opening
   for change in changes { make(edit by_hand, change) }
@@ -98,6 +108,7 @@ test "none of a design is used if its belts can't exist" {
     ..opening,
     paint: opening.paint.map(_ => some(Kind.rose)),
     has_arm: opening.has_arm.map(_ => true),
+    recipes: [only([:rose]); hoppers.count],
   }
 
   match each(0..6) {
@@ -114,6 +125,12 @@ test "none of a design is used if its belts can't exist" {
   expect world.design() == opening and world.orders.rush.is_empty()
 }
 
+const opening_recipe = `{"kinds":[true,true,true,true,true,true,true,true],"is_melting":false}`
+
+pub fn with_nine_hoppers(text: Str) -> Text {
+  text.replace(`"recipes":[`, `"recipes":[` + opening_recipe + ",")
+}
+
 test "text that isn't a whole design can't be read" {
   text = World(1).design().written()
   expect Design.read(text) is not none
@@ -128,7 +145,48 @@ test "text that isn't a whole design can't be read" {
     text.replace(`"paint":[null`, `"paint":["toffee"`),
     text.replace(`"has_arm":[true,`, `"has_arm":[`),
     text.replace("turn_back", "sideways"),
+    with_nine_hoppers(text),
+    text.replace(`"recipes":[` + opening_recipe + ",", `"recipes":[`),
+    text.replace(`"kinds":[true,`, `"kinds":[`),
+    text.replace(`,"is_melting":false`, ""),
   ] {
     expect Design.read(damaged) is none
   }
+}
+
+fn flags(digits: Str) -> Text {
+  digits.bytes.map(digit => if digit == '1' { "true" } else { "false" }).join(",")
+}
+
+// What the page kept before hoppers had recipes, with the third line full of arms, the fourth
+// switch thrown, and a dab in the middle of tile 900.
+pub fn kept_without_recipes() -> Text {
+  paint = "null,".repeat(22_512) + `"blueberry"` + ",null".repeat(3087)
+  has_arm = flags(
+    "1110011001100110011001100110011001100111100110011001100110011001100110011001"
+      + "1111111111111111111111111111111111111111100110011001100110011001100110011001"
+      + "1110011001100110011001100110011001100111100110011001100110011001100110011001"
+      + "11100110011001100110011001100110011001"
+  )
+  settings =
+    `"cross","through","turn_back","cross","cross","through","cross","turn_back","cross","through"`
+  is_backward = flags("0000000011000110000000111111111111000111000111100001101111011001")
+  """
+    \{"paint":[{paint}],"has_arm":[{has_arm}],"settings":[{settings}],"is_backward":[{is_backward}]}
+    """
+}
+
+pub fn made_without_recipes() -> World {
+  var world = World(1)
+  for id in 76..114 { world.set_arm(id, true) }
+  world.throw_switch(3)
+  world.paint(display.tile_middle(900), 60, :blueberry)
+  world
+}
+
+test "a design that was kept without recipes is restored, with the hoppers as they start" {
+  var world = World(1)
+  expect world.adopt(Design.read(kept_without_recipes()) else panic("it can't be read"))
+  expect_same_floor(world, made_without_recipes())
+  expect world.hoppers.recipes.all(told => told == only(Kind.all))
 }

@@ -147,15 +147,17 @@ pub fn World.design(self) -> Design {
     has_arm: @crew.posts.map(post => post.is_staffed),
     settings: routes.settings,
     is_backward: routes.is_backward,
+    recipes: @hoppers.recipes,
   }
 }
 
-// The floor has just this paint, these arms and these routes.
+// The floor has just this paint, these arms, these routes and these recipes.
 spec fn World.is_made_to(self, design: Design) -> Bool {
   @orders.is_painted_as(design.paint)
     and (every id, post in @crew.posts { post.is_staffed == design.has_arm[id] })
     and @factory.track.routes.settings == design.settings
     and @factory.track.routes.is_backward == design.is_backward
+    and @hoppers.recipes == design.recipes
 }
 
 // Makes a whole design, as the viewer might have. If its belts can't exist, it makes none of it.
@@ -170,6 +172,7 @@ pub fn World.adopt(edit self, design: Design) -> Bool {
   }
 
   @orders.repaint(design.paint)
+  @hoppers.recipes = design.recipes
 
   // Arms wait for the belts to settle after a change, so this doesn't make one for nothing.
   if routes != @factory.track.routes { @reroute(routes) }
