@@ -72,6 +72,10 @@ h1 { margin: 0; padding-inline: 12px 4px; font-size: 22px; font-style: italic; c
 
 .swatch { flex: none; width: 19px; aspect-ratio: 1; border-radius: 50%; background: currentColor; box-shadow: 0 0 0 1px #21120f, 0 0 0 2px #fff3; }
 
+.hopper { column-gap: 12px; }
+.hopper div { display: flex; flex-wrap: wrap; align-items: center; justify-content: center; gap: 2px; }
+.hopper [aria-pressed="false"] .swatch { width: 9px; }
+
 .hint { display: flex; flex-flow: wrap; flex-basis: 100%; align-items: end; justify-content: center; gap: inherit; }
 .hint p { padding: 3px 12px; border: 0; font-size: 13px; text-align: center; }
 .trouble p { color: #21120f; background: var(--brass); font-weight: 600; }
@@ -84,7 +88,9 @@ h1 { margin: 0; padding-inline: 12px 4px; font-size: 22px; font-style: italic; c
   footer.bar { bottom: 6px; }
   h1 { font-size: 16px; }
   .panel button { padding-inline: 8px; }
-  .brushes button { width: 28px; min-width: 0; padding: 0; }
+  .tools button { padding-inline: clamp(3px, 2.5vw - 5px, 8px); font-size: 13px; }
+  .hopper div { gap: 1px; }
+  .brushes button, .hopper .icon { width: 28px; min-width: 0; padding: 0; }
   .tools svg { display: none; }
   .ledger { gap: 3px; padding-inline: 7px; font-size: 11px; }
   .ledger dt { font-size: 9px; }

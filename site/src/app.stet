@@ -49,6 +49,7 @@ view Page() {
       <div class="hint">
         <p class="panel" role="status">{stage.tool.hint}</p>
         if stage.tool == :paint { <panels.BrushPanel/> }
+        if stage.tool == :hoppers { <panels.HopperPanel/> }
       </div>
       <panels.ToolPanel/>
       <panels.CameraPanel/>

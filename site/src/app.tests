@@ -1,6 +1,8 @@
+import math
 import shading { vec2 }
 import test_tabs { BoundingBox, css, open_tab, wait }
 import ./camera
+import ./draw/shot { vec }
 import ./keeper
 import ./rules/arm { Arm }
 import ./rules/carton
@@ -11,8 +13,9 @@ import ./rules/hoppers
 import ./rules/kinds { Kind }
 import ./rules/ledger { Ledger }
 import ./rules/layout
+import ./rules/recipe { only }
 import ./rules/sockets
-import ./rules/world { World }
+import ./rules/world { World, give_all }
 import ./tools { BrushSize, Tool }
 import ./viewer {
   Viewer, canvas, is_in_the_clear, open_paused, open_undrawn, opening_world, window,
@@ -573,4 +576,91 @@ test "paint that's reloaded shows as waiting, is rushed, and then shows as choco
   viewer.go_to("Display", camera.display)
   viewer.play_for(16s, speed: "4×")
   expect not viewer.is_striped(row) and viewer.kind_around(middle) == :blueberry
+}
+
+test "with keys alone, every hopper is told to melt everything, and the sum counts what's melted" {
+  set_time_limit(15m)
+  viewer = open_undrawn()
+  opening = viewer.figures()
+  viewer.tab.press("6")
+  for label in ["Previous hopper", "No kinds", "Melt", "Give to all", "Previous hopper"] {
+    viewer.tab.press_in(label, "enter")
+  }
+
+  wait(500ms)
+  expect viewer.hopper_panel() == ["Hopper 7", "Melt"] and viewer.figures() == opening
+
+  var world = opening_world()
+  give_all(edit world, only([], is_melting: true))
+  world.run(480)
+  viewer.tab.click("4×")
+  wait(2s)
+  viewer.tab.click("Pause")
+  wait(500ms)
+  later = viewer.figures()
+  expect later[0] == 30_659 and later[1..7].sum() == 30_659
+  expect later[6] == Ledger.of(world.factory).melted and later[6] > 9000
+}
+
+// The kind in each place of a hopper's carousel at tick 5,800, or none where the bare iron shows.
+fn vats(viewer: Viewer, id: hoppers.HopperId) -> List<Kind?> {
+  Kind.all.map(kind => {
+    way = shading.direction((F32(5800 % 420) / 420 + F32(Int(kind)) / 8) * math.tau) * 300
+    middle = hoppers.places[id]
+    place = Point { x: middle.x + way.x.to_int_clamped(), y: middle.y + way.y.to_int_clamped() }
+    color = viewer.color_at(place)
+    if color.r < color.b < 70 { none } else { viewer.kind_at(place) }
+  })
+}
+
+fn is_hot(viewer: Viewer, id: hoppers.HopperId) -> Bool {
+  color = viewer.color_at(Point { ..hoppers.places[id], x: hoppers.places[id].x - 495 })
+  color.r > 220 and 70 < color.g < 140 and color.b < 70
+}
+
+test "a hopper shows a vat for each kind of its recipe, and glows while Melt is on" {
+  set_time_limit(15m)
+  var viewer = open_paused()
+  viewer.choose_hoppers()
+  viewer.tap(hoppers.places[7])
+  viewer.click_all(["Look"])
+  viewer.zoom_in_on(hoppers.places[7])
+  expect vats(viewer, 7) == Kind.all.map(kind => some(kind)) and not is_hot(viewer, 7)
+
+  // The camera stays where the viewer has taken it.
+  viewer.click_all(["Hoppers", "No kinds", "Dark square", "Rose cream", "Melt"])
+  wait(1500ms)
+  viewer.tab.click("Look")
+  viewer.draw()
+  expect vats(viewer, 7) == [:dark, none, none, none, :rose, none, none, none] and is_hot(viewer, 7)
+}
+
+test "the hopper's panel is in the window, whatever its size" {
+  set_time_limit(15m)
+  tab = open_tab("/")
+  tab.click("Hoppers")
+  targets: List<Text> = [
+    "Previous hopper", "Next hopper", "Melt", "Give to all", "No kinds", "Every kind",
+  ] + Kind.all.map(kind => "{kind.label}")
+  for (width, height) in [(1280, 800), (801, 600), (568, 320), (390, 800), (320, 640), (280, 650)] {
+    tab.resize(width, height)
+    for target in targets { expect_in_window(tab.bounding_box(target), width, height) }
+  }
+}
+
+test "on a phone, choosing Hoppers shows the top and bottom ones clear of the controls" {
+  set_time_limit(15m)
+  var viewer = open_paused(width: 320, height: 640)
+  viewer.tab.click("Hoppers")
+  wait(1500ms)
+  (size, (top, bottom)) = (vec2(320, 640), viewer.clear_band())
+  framing = camera.works_between(F32(top), F32(bottom), size).kept_inside(size)
+  for id in [7, 0] {
+    pixel = (vec(hoppers.places[id]) - framing.middle) * framing.scale(size) + size / 2
+    expect F32(top + 5) < pixel.y < F32(bottom - 5)
+    viewer.tab.finger_down(canvas, F64(pixel.x), F64(pixel.y))
+    viewer.tab.finger_up()
+    wait(200ms)
+    expect viewer.hopper_panel()[0] == "Hopper {id + 1}"
+  }
 }

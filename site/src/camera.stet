@@ -2,9 +2,10 @@
 import shading { Camera2d, Vec2, clamp, vec2 }
 import extra/gestures { Motion, Placement }
 import ./rules/display as panels
+import ./rules/floor
 
 // A rectangle of the floor, which is shown whole and in the middle of the window. Its middle may be
-// `leeway` farther up or down than usual, to get the display out from under the controls.
+// `leeway` farther up or down than usual, to get its subject out from under the controls.
 pub data Framing { middle: Vec2, size: Vec2, leeway: F32 = 0 }
 
 pub const opening = Framing { middle: vec2(28_300, 5300), size: vec2(22_500, 13_000) }
@@ -17,6 +18,9 @@ const closest_scale = 0.9
 
 // This takes in the panels' frames, and a little floor around them.
 const display_reach = F32(panels.half_width + 500)
+
+// The belts are level with the display, and this takes in the top and bottom hoppers.
+const works_reach = F32(panels.middle.y + floor.belt_half_width + 400)
 
 // `window` is the window's size in pixels, here and below.
 pub fn Framing.scale(self, window: Vec2) -> F32 { min(window.x / @size.x, window.y / @size.y) }
@@ -60,16 +64,24 @@ pub fn Framing.toward(self, goal: Framing, part: F32, window: Vec2) -> Framing {
   }
 }
 
-// The display's usual framing, but moved and shrunk as far as it takes to fit between these heights
-// in the window. If the controls leave next to no room, some of it stays under them.
 pub fn display_between(top: F32, bottom: F32, window: Vec2) -> Framing {
+  display.between(display_reach, top, bottom, window)
+}
+
+pub fn works_between(top: F32, bottom: F32, window: Vec2) -> Framing {
+  works.between(works_reach, top, bottom, window)
+}
+
+// This framing, but moved and shrunk as far as it takes for its subject to fit between these
+// heights in the window. If the controls leave next to no room, some of it stays under them.
+fn Framing.between(self, reach: F32, top: F32, bottom: F32, window: Vec2) -> Framing {
   room = max(bottom - top, window.y / 5)
-  shrinking = max(2 * display_reach * display.scale(window) / room, 1)
-  usual = Framing { ..display, size: display.size * shrinking }.kept_inside(window)
+  shrinking = max(2 * reach * @scale(window) / room, 1)
+  usual = Framing { ..self, size: @size * shrinking }.kept_inside(window)
 
   (y, scale) = (F32(panels.middle.y), usual.scale(window))
-  lowest = y - display_reach + (window.y / 2 - top) / scale
-  highest = lowest + 2 * display_reach - room / scale
-  middle = vec2(display.middle.x, min(max(usual.middle.y, highest), lowest))
+  lowest = y - reach + (window.y / 2 - top) / scale
+  highest = lowest + 2 * reach - room / scale
+  middle = vec2(@middle.x, min(max(usual.middle.y, highest), lowest))
   Framing { ..usual, middle, leeway: (middle.y - usual.middle.y).abs() }
 }

@@ -32,7 +32,7 @@ pub type Director {
   subject: Subject = :still(camera.opening),
   seconds: F32 = 0,
   scene: Scene? = none,
-  is_steered: Bool = false,
+  pub readonly is_steered: Bool = false,
 }
 
 pub fn Director.new(is_touring: Bool) -> Director {

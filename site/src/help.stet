@@ -12,6 +12,7 @@ const commands: List<Command<Action>> = [
   Command { id: Action.choose(:reverse), label: "Reverse belts", keys: "3" },
   Command { id: Action.choose(:reroute), label: "Reroute belts", keys: "4" },
   Command { id: Action.choose(:paint), label: "Paint the display", keys: "5" },
+  Command { id: Action.choose(:hoppers), label: "Set the hoppers", keys: "6" },
   Command { id: Action.pause, label: "Pause or play", keys: "p" },
   Command { id: Action.tour, label: "Start or stop the tour", keys: "t" },
 ]
@@ -37,6 +38,12 @@ pub view HelpDialog(on.close) {
     <p>
       "A hollow that's still empty at the end of its line glows on the display. The third line "
       "opens short of arms. Can you close its gaps, and then see how few arms the factory needs?"
+    </p>
+    <p>
+      "With Hoppers in hand, tap a hopper or step to it in the panel, and choose its recipe. It makes "
+      "only those kinds, and shows a vat for each. While Melt is on it glows, and melts every other "
+      "kind that passes under it, unless an arm has claimed the sweet. Give to all copies its recipe "
+      "and Melt to all eight."
     </p>
     <p>
       "This browser keeps your paint, arms, routes and recipes for your next visit, until you "

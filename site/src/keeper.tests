@@ -4,6 +4,8 @@ import ./camera
 import ./rules/design { kept_without_recipes, made_without_recipes, with_nine_hoppers }
 import ./rules/display
 import ./rules/floor { Point }
+import ./rules/hoppers
+import ./rules/kinds { Kind }
 import ./rules/layout
 import ./rules/sockets
 import ./tools { Brush, Tool }
@@ -219,4 +221,36 @@ test "a design that was kept without recipes is restored whole, with no notice" 
 
   use_tool(edit viewer, :arms, [free_socket, free_socket])
   expect kept(viewer) == made_without_recipes().design()
+}
+
+// Steps through the hoppers from the first, and reads each one's panel.
+fn hopper_panels(viewer: Viewer) -> List<Text> {
+  viewer.tab.click("Hoppers")
+  var panels = List<Text>()
+  for _ in 0..hoppers.count {
+    panels.push(viewer.hopper_panel().join(", "))
+    viewer.tab.click("Next hopper")
+  }
+
+  panels
+}
+
+test "a hopper's recipe and Melt are there after a reload, until Start over" {
+  set_time_limit(15m)
+  every_kind = Kind.all.map(kind => kind.label).join(", ")
+  opening = List.filled_by(8, id => "Hopper {id + 1}, {every_kind}")
+  var viewer = open_undrawn(), changed = copy opening
+  changed[2] = "Hopper 3, Melt, Dark square, Rose cream"
+  use_tool(edit viewer, :hoppers, [hoppers.places[2]])
+  expect kept(viewer) is none
+  viewer.click_all(["No kinds", "Dark square", "Rose cream", "Melt"])
+
+  viewer.reload()
+  expect hopper_panels(viewer) == changed
+  expect (viewer.figures()[0], viewer.figures()[6]) == (30_659, 0)
+
+  viewer.click_all(["Next hopper", "Start over", "Yes, start over"])
+  expect hopper_panels(viewer) == opening
+  viewer.reload()
+  expect hopper_panels(viewer) == opening
 }

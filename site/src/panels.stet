@@ -33,6 +33,7 @@ pub view ToolPanel() {
           :reverse => <Icon name={icons.arrow_left_right}/>
           :reroute => <Icon name={icons.shuffle}/>
           :paint => <Icon name={icons.paintbrush}/>
+          :hoppers => <Icon name={icons.funnel}/>
         }
         {tool.label}
       </button>
@@ -44,10 +45,7 @@ pub view BrushPanel() {
   <div class="panel brushes" role="group" aria-label="Brush">
     for kind in Kind.all {
       <BrushButton label={kind.label} brush={Brush { ..stage.brush, kind }}>
-        <span
-          class="swatch"
-          style.background-color="rgb({kind.color >> 16} {(kind.color >> 8) & 255} {kind.color & 255})"
-        ></span>
+        <Swatch kind={kind}/>
       </BrushButton>
     }
     <BrushButton label="Wipe paint off" brush={Brush { ..stage.brush, kind: none }}>
@@ -61,16 +59,73 @@ pub view BrushPanel() {
   </div>
 }
 
+pub view Swatch(kind: Kind) {
+  <span
+    class="swatch"
+    style.background-color="rgb({kind.color >> 16} {(kind.color >> 8) & 255} {kind.color & 255})"
+  ></span>
+}
+
 view BrushButton(label: Str, brush: Brush, children: view()) {
-  <button
-    class="ghost icon"
-    aria-label={label}
-    data-tip={label}
+  <IconButton
+    label={label}
     aria-pressed={stage.brush == brush}
     on.click={stage.choose_brush(brush)}
   >
     children()
-  </button>
+  </IconButton>
+}
+
+pub view HopperPanel() {
+  <div class="panel hopper" role="group" aria-label="Hopper">
+    <div>
+      <IconButton label="Previous hopper" on.click={stage.step_hopper(-1)}>
+        <Icon name={icons.chevron_up}/>
+      </IconButton>
+      <strong aria-live="polite">"Hopper {stage.hopper + 1}"</strong>
+      <IconButton label="Next hopper" on.click={stage.step_hopper(1)}>
+        <Icon name={icons.chevron_down}/>
+      </IconButton>
+    </div>
+    <div>
+      <button
+        class="ghost"
+        aria-pressed={stage.chosen_recipe.is_melting}
+        data-tip="Melt the kinds that aren't in the recipe"
+        on.click={stage.adjust_hopper(:toggle_melt)}
+      >
+        "Melt"
+      </button>
+      <button
+        class="ghost"
+        data-tip="Give all eight hoppers this recipe and Melt"
+        on.click={stage.adjust_hopper(:give_to_all)}
+      >
+        "Give to all"
+      </button>
+    </div>
+    <div role="group" aria-label="Recipe">
+      for kind in Kind.all {
+        <IconButton
+          label={kind.label}
+          aria-pressed={stage.chosen_recipe.has(kind)}
+          on.click={stage.adjust_hopper(:toggle(kind))}
+        >
+          <Swatch kind={kind}/>
+        </IconButton>
+      }
+      <IconButton label="No kinds" on.click={stage.adjust_hopper(:set_every_kind(false))}>
+        <Icon name={icons.ban}/>
+      </IconButton>
+      <IconButton label="Every kind" on.click={stage.adjust_hopper(:set_every_kind(true))}>
+        <Icon name={icons.check_check}/>
+      </IconButton>
+    </div>
+  </div>
+}
+
+view IconButton(label: Str, children: view(), ...button) {
+  <button class="ghost icon" aria-label={label} data-tip={label} ...>children()</button>
 }
 
 pub view CameraPanel() {
@@ -78,7 +133,7 @@ pub view CameraPanel() {
     <button class="ghost" aria-pressed={stage.is_touring} on.click={stage.toggle_tour()}>
       "Tour"
     </button>
-    <button class="ghost" on.click={stage.show(camera.works)}>"Belts"</button>
+    <button class="ghost" on.click={stage.show_belts()}>"Belts"</button>
     <button class="ghost" on.click={stage.show(camera.display)}>"Display"</button>
     <button class="ghost" on.click={stage.show(camera.everything)}>"All"</button>
   </div>

@@ -15,9 +15,11 @@ import ./playback { Playback }
 import ./rules/design { Design }
 import ./rules/display
 import ./rules/floor { Point }
+import ./rules/hoppers { HopperId }
 import ./rules/ledger { Ledger }
+import ./rules/recipe
 import ./rules/world { World }
-import ./tools { Brush, Target, Tool }
+import ./tools { Adjustment, Brush, Target, Tool }
 
 // The figures change too fast to read if they're counted on every frame.
 const ms_between_counts = 250.0
@@ -28,7 +30,8 @@ pub table Speed | label: Str | rate: F64 {
   fast          | "4×"       | 4.0
 }
 
-type Touch = tap(Tool, Point) | stroke(from: Point, to: Point) | lift
+type Subject = display | works
+type Touch = tap(Tool, Point) | stroke(from: Point, to: Point) | lift | adjust(HopperId, Adjustment)
 
 // Start over begins the next shift.
 var shift = 1
@@ -41,6 +44,9 @@ pub var ledger = Ledger {}
 pub var arm_count = 0
 pub var tool = Tool.look
 pub var brush = Brush {}
+pub var hopper: HopperId = 0
+var recipes = [recipe.opening; hoppers.count]
+pub live chosen_recipe = @recipes[@hopper]
 var pointer: Vec2? = none
 var touches: List<Touch> = []
 var is_painting = false
@@ -62,28 +68,38 @@ pub fn set_speed(chosen: Speed) { (@speed, @is_paused) = (chosen, false) }
 // The camera goes to where the tool is used, unless the viewer is already looking there.
 pub fn choose_tool(chosen: Tool) {
   @tool = chosen
+  is_at_works = (@director.framing.middle.x - camera.works.middle.x).abs() < camera.works.size.x / 2
   match chosen {
     :look => {}
-    :paint => if not @director.is_steered_to_display(@window) { show_whole_display() }
-    else => {
-      is_there =
-        (@director.framing.middle.x - camera.works.middle.x).abs() < camera.works.size.x / 2
-      if @is_touring or not is_there { show(camera.works) } else { @director.hold() }
-    }
+    :paint => if not @director.is_steered_to_display(@window) { show_between_controls(:display) }
+    :hoppers => if not (is_at_works and @director.is_steered) { show_belts() }
+    else => if @is_touring or not is_at_works { show_belts() } else { @director.hold() }
   }
 }
 
-action show_whole_display() {
+// A hopper's panel would otherwise cover the lowest ones.
+pub fn show_belts() {
+  if @tool == :hoppers { show_between_controls(:works) } else { show(camera.works) }
+}
+
+action show_between_controls(subject: Subject) {
   restart if running
 
-  // The brushes have to be drawn before the room that they leave can be measured.
+  // The tool's panel has to be drawn before the room that it leaves can be measured.
   await next_draw()
-  top = document.element("header.bar").get_bounding_client_rect().bottom
-  bottom = document.element("footer.bar").get_bounding_client_rect().top
-  show(camera.display_between(F32(top), F32(bottom), window_size()))
+  top = F32(document.element("header.bar").get_bounding_client_rect().bottom)
+  bottom = F32(document.element("footer.bar").get_bounding_client_rect().top)
+  match subject {
+    :display => show(camera.display_between(top, bottom, window_size()))
+    :works => show(camera.works_between(top, bottom, window_size()))
+  }
 }
 
 pub fn choose_brush(chosen: Brush) { @brush = chosen }
+
+pub fn step_hopper(step: Int) { @hopper = (@hopper + step).floor_mod(hoppers.count) }
+
+pub fn adjust_hopper(adjustment: Adjustment) { @touches.push(:adjust(@hopper, adjustment)) }
 
 pub fn hover(pixel: Vec2?) { @pointer = pixel }
 
@@ -123,7 +139,7 @@ pub fn start_over() {
   keeper.forget()
   @shift += 1
   (@touches, @is_painting) = ([], false)
-  (@tool, @brush) = (:look, Brush {})
+  (@tool, @brush, @hopper) = (:look, Brush {}, 0)
   (@speed, @is_paused) = (:normal, prefers_stillness())
   @director = Director(not prefers_stillness())
 }
@@ -177,6 +193,7 @@ task play {
 fn count(world: World) {
   @ledger = Ledger.of(world.factory)
   @arm_count = world.crew.posts.count(post => post.is_staffed)
+  @recipes = world.hoppers.recipes
 }
 
 // `design` is the floor's as of the last tap or finished stroke.
@@ -186,11 +203,17 @@ fn use_tools(edit playback: Playback, edit design: Design) {
     match touch {
       :stroke(from, to) => @brush.stroke(edit playback.world, from, to)
       :lift => keep_if_changed(playback.world, edit design)
+      :adjust(id, adjustment) => {
+        adjustment.apply(edit playback.world, id)
+        keep_if_changed(playback.world, edit design)
+        count(playback.world)
+      }
       :tap(used, place) => {
         target = used.target_at(playback.world, place) else continue
         playback.tap(target, @brush)
         keep_if_changed(playback.world, edit design)
         if target is :carton(ride, tile) { @director.cut_to(:carton(ride, tile)) }
+        if target is :hopper(id) { @hopper = id }
       }
     }
   }
@@ -222,6 +245,6 @@ fn window_size() -> Vec2 {
 fn draw(canvas: HTMLCanvasElement, playback: Playback, texture: Texture) {
   seen = @director.framing.camera(@window)
   shot = Shot { camera: seen, pixel: seen.size.x / F32(canvas.width), time: playback.time() }
-  tool_marks = marks.for_tool(shot, playback.world, @tool, @brush, hovered(playback.world))
+  tool_marks = marks.for_tool(shot, playback.world, @tool, @brush, @hopper, hovered(playback.world))
   scene.draw(canvas, shot, playback, texture, tool_marks)
 }

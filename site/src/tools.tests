@@ -1,3 +1,5 @@
+import ./rules/recipe { only }
+
 test "each tool finds the nearest thing of its own sort, and nothing out on the bare floor" {
   world = World(1)
   place = Point { x: 4500, y: 3500 }
@@ -89,4 +91,32 @@ test "a tap on any chocolate that can be seen finds the loop that carries it" (t
       stop.shape != :overpass and overpasses.any(above => above.pose.middle.is_within(760, place))
     if not is_hidden { expect loop_tapped(world, place) == spot.ring }
   }
+}
+
+test "a tap near a hopper finds it, and changes nothing" {
+  var world = World(1)
+  for id, place in hoppers.places {
+    expect Tool.hoppers.target_at(world, Point { x: place.x + 900, y: place.y - 2000 })
+      == :hopper(id)
+  }
+
+  Target.hopper(2).tap(edit world, Brush {})
+  expect world.design() == World(1).design()
+}
+
+test "an adjustment changes just the chosen hopper, until that's given to all" {
+  var world = World(1)
+  for adjustment in [
+    Adjustment.set_every_kind(false), :toggle(:dark), :toggle(:milk), :toggle_melt, :toggle(:milk),
+  ] {
+    adjustment.apply(edit world, 5)
+  }
+
+  dark = only([:dark], is_melting: true)
+  for id, told in world.hoppers.recipes {
+    expect told == if id == 5 { dark } else { only(Kind.all) }
+  }
+
+  Adjustment.give_to_all.apply(edit world, 5)
+  expect world.hoppers.recipes.all(told => told == dark)
 }

@@ -65,6 +65,27 @@ pub fn Viewer.choose_paint(edit self) {
   @framing = camera.display_between(F32(top), F32(bottom), window).kept_inside(window)
 }
 
+// Chooses Hoppers, and waits for the camera to bring all the belts into view.
+pub fn Viewer.choose_hoppers(edit self) {
+  @tab.click("Hoppers")
+  wait(1500ms)
+  (top, bottom) = @clear_band()
+  @framing = camera.works_between(F32(top), F32(bottom), window).kept_inside(window)
+}
+
+// Presses these buttons, all before the next frame.
+pub fn Viewer.click_all(self, labels: [Str]) {
+  for label in labels { @tab.click(label) }
+  wait(200ms)
+}
+
+// The hopper that's in the panel, and then its Melt and its kinds.
+pub fn Viewer.hopper_panel(self) -> List<Text> {
+  labels: List<Text> = ["Melt"] + Kind.all.map(kind => "{kind.label}")
+  @tab.texts(css(".hopper strong"))
+    + labels.filter(label => @tab.attribute(label, "aria-pressed") == "true")
+}
+
 // Presses one of the camera's buttons, and waits for it to get there.
 pub fn Viewer.go_to(edit self, button: Str, framing: Framing) {
   @tab.click(button)

@@ -9,6 +9,7 @@ import ../rules/ledger
 import ../rules/floor { Line }
 import ../rules/hoppers
 import ../rules/kinds { Kind, kind_count }
+import ../rules/recipe { Recipe }
 import ./parts { Part, disc, rod, slab }
 import ./shapes { brass, cream, iron, plum, steel }
 import ./shot { Time, vec }
@@ -16,7 +17,10 @@ import ./sweets
 
 const line_color = srgb(0xd9c3a5)
 const velvet = srgb(0x1c0f12)
+const heat_color = srgb(0xff6a10)
 const cleat_gap = F32(carton.speed * carton.ticks_between_cartons * floor.line_count)
+
+pub const carousel_radius: F32 = 460
 
 // The parts that cartons rest on.
 pub fn below_cartons(time: Time, factory: Factory) -> List<Part> {
@@ -31,10 +35,10 @@ pub fn below_cartons(time: Time, factory: Factory) -> List<Part> {
 }
 
 // The parts that cartons and chocolates pass under.
-pub fn above_cartons(time: Time) -> List<Part> {
+pub fn above_cartons(time: Time, recipes: [Recipe]) -> List<Part> {
   var all = List<Part>()
   for line in 0..floor.line_count { add_press(edit all, time, line) }
-  for place in hoppers.places { add_hopper(edit all, time, vec(place)) }
+  for id, place in hoppers.places { add_hopper(edit all, time, vec(place), recipes[id]) }
   all
 }
 
@@ -86,21 +90,37 @@ fn add_press(edit all: List<Part>, time: Time, line: Line) {
   all.extend([ram.shadow(lift * 110), ram, disc(middle, 110 + lift * 30, cream, bevel: 90)])
 }
 
-// A hopper has a carousel, with a vat for each kind.
-fn add_hopper(edit all: List<Part>, time: Time, middle: Vec2) {
+fn add_hopper(edit all: List<Part>, time: Time, middle: Vec2, recipe: Recipe) {
   half_size = vec2(F32(hoppers.half_length), F32(hoppers.half_width))
-  housing = slab(middle, half_size, 130, plum, bevel: 120)
+  housing =
+    slab(middle, half_size, 130, if recipe.is_melting { heat_color } else { plum }, bevel: 120)
   all.extend([housing.shadow(190), housing])
   for y in [F32(-560), 560] {
     all.push(rod(middle + vec2(-260, y), middle + vec2(260, y), 34, brass))
   }
 
-  all.extend([disc(middle, 420, brass, bevel: 50), disc(middle, 368, iron, bevel: 6)])
-  for kind in Kind.all {
-    way = direction((time.cycle(420) + F32(Int(kind)) / F32(kind_count)) * tau)
-    all.push(rod(middle, middle + way * 250, 14, steel))
-    all.push(disc(middle + way * 255, 88, sweets.color_of(kind), bevel: 80))
+  add_carousel(edit all, time, middle, recipe, 1)
+}
+
+// A hopper's carousel has a vat for each kind of its recipe, and glows while Melt is on.
+pub fn add_carousel(edit all: List<Part>, time: Time, middle: Vec2, recipe: Recipe, scale: F32) {
+  if recipe.is_melting {
+    flicker = 0.85 + shading.sin(time.cycle(50) * tau) * 0.15
+    all.push(disc(middle, (carousel_radius + 190) * scale, heat_color).glow(130 * scale, flicker))
   }
 
-  all.push(disc(middle, 95, brass, bevel: 90))
+  all.push(disc(middle, carousel_radius * scale, brass, bevel: 40))
+  all.push(disc(middle, (carousel_radius - 32) * scale, iron, bevel: 6))
+  for kind in Kind.all {
+    if not recipe.has(kind) { continue }
+    way = direction((time.cycle(420) + F32(Int(kind)) / F32(kind_count)) * tau)
+    vat = middle + way * (300 * scale)
+    all.push(rod(middle, vat, 14 * scale, steel))
+
+    // Without its rim, a vat of dark chocolate would be lost on the iron.
+    all.push(disc(vat, 116 * scale, steel))
+    all.push(disc(vat, 102 * scale, sweets.color_of(kind), bevel: 80))
+  }
+
+  all.push(disc(middle, 95 * scale, brass, bevel: 90))
 }

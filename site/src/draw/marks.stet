@@ -1,10 +1,12 @@
 // Marks on what the chosen tool can act on, with the one under the pointer picked out.
 import shading { Rgb, Vec2, srgb, vec2, white }
+import ../rules/hoppers { HopperId }
 import ../rules/layout
 import ../rules/sockets
 import ../rules/world { World }
 import ../tools { Brush, Target, Tool }
 import ./cartons
+import ./machines
 import ./parts { Part, disc, rod, slab }
 import ./shapes { iron }
 import ./shot { Shot, vec }
@@ -12,7 +14,14 @@ import ./sweets
 
 const picked_color = srgb(0xffd23c)
 
-pub fn for_tool(shot: Shot, world: World, tool: Tool, brush: Brush, target: Target?) -> List<Part> {
+pub fn for_tool(
+  shot: Shot,
+  world: World,
+  tool: Tool,
+  brush: Brush,
+  hopper: HopperId,
+  target: Target?,
+) -> List<Part> {
   var all = List<Part>()
   match tool {
     :look => if target is some(:carton(ride, tile)) {
@@ -22,6 +31,7 @@ pub fn for_tool(shot: Shot, world: World, tool: Tool, brush: Brush, target: Targ
     :reverse => mark_directions(edit all, world, target)
     :reroute => mark_switches(edit all, shot, target)
     :paint => if target is some(:picture(place)) { mark_brush(edit all, shot, brush, vec(place)) }
+    :hoppers => mark_hoppers(edit all, shot, world, hopper, target)
   }
 
   all
@@ -81,4 +91,20 @@ fn mark_brush(edit all: List<Part>, shot: Shot, brush: Brush, middle: Vec2) {
   radius = F32(brush.size.radius)
   all.push(disc(middle, radius, white).outlined(shot.pixel * 5))
   all.push(disc(middle, radius, brush.kind.map(sweets.color_of) else iron).outlined(shot.pixel * 3))
+}
+
+// From afar the carousels are enlarged, so that their recipes can be read. The chosen one is
+// ringed.
+fn mark_hoppers(edit all: List<Part>, shot: Shot, world: World, chosen: HopperId, target: Target?) {
+  scale = 1 + shot.remoteness() * 0.8
+  for id, place in hoppers.places {
+    machines.add_carousel(edit all, shot.time, vec(place), world.hoppers.recipes[id], scale)
+    if id != chosen and target != :hopper(id) { continue }
+    radius = (machines.carousel_radius + 280) * scale
+    all.push(disc(vec(place), radius, iron).outlined(line_width(shot) * 1.8))
+    all.push(
+      disc(vec(place), radius, if id == chosen { picked_color } else { white })
+        .outlined(line_width(shot))
+    )
+  }
 }

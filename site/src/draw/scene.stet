@@ -30,7 +30,7 @@ pub fn draw(
     parts.draw(edit pass, shot, machines.below_cartons(shot.time, world.factory))
     cartons.draw_at_rest(edit pass, shot, world, sweets)
     parts.draw(edit pass, shot, claims.on_hollows(shot.time, world.factory))
-    parts.draw(edit pass, shot, machines.above_cartons(shot.time))
+    parts.draw(edit pass, shot, machines.above_cartons(shot.time, world.hoppers.recipes))
     arms.draw(edit pass, shot, world, sweets)
     cartons.draw_in_flight(edit pass, shot, world, sweets)
     parts.draw(edit pass, shot, parcels.leaving(shot.time, world.shipments) + marks)

@@ -23,4 +23,9 @@ pub fn Shot.shows(self, at: Vec2, radius: F32) -> Bool {
   -radius < x < @camera.size.x + radius and -radius < y < @camera.size.y + radius
 }
 
+// Runs from 0.0 close up to 1.0 where all the belts are in view.
+pub fn Shot.remoteness(self) -> F32 {
+  shading.smoothstep(2000, 28_000, min(@camera.size.x, @camera.size.y))
+}
+
 pub fn vec(point: Point) -> Vec2 { vec2(F32(point.x), F32(point.y)) }
