@@ -89,6 +89,12 @@ pub fn Carton.count_of(self, kind: Kind) -> Int { @hollows.count(hollow => hollo
 
 pub fn Carton.gap_count(self) -> Int { @hollows.count(hollow => hollow.holds is none) }
 
+pub fn Carton.gaps_of(self, kind: Kind) -> Int {
+  claim result == @hollows.count(hollow => hollow.meant_for == kind and hollow.holds is none)
+
+  @hollows.count(hollow => hollow.accepts(kind))
+}
+
 pub fn Carton.put(edit self, hollow: HollowId, kind: Kind) {
   proved require @hollows[hollow].accepts(kind)
   claim every i, was in old @hollows {

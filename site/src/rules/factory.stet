@@ -7,8 +7,18 @@ import ./kinds { Kind, kind_count }
 import ./ledger
 import ./track { Pocket, Track }
 
+// A carton as it was when it came off its line.
+pub data Departure { box: Carton, tick: Tick }
+
+// The last minute is the latest 3,600 ticks that have run.
+pub fn Departure.is_in_last_minute(self, now: Tick) -> Bool {
+  claim result == (@tick + 3600 >= now)
+
+  now - @tick <= 60 * floor.ticks_per_second
+}
+
 // `made`, `shipped` and `melted` have a count for each kind. `last_gaps` has the latest tick when a
-// carton came off each line with a gap.
+// carton came off each line with a gap. `departures` goes back for at least a minute.
 pub type Factory {
   pub readonly now: Tick = 0,
   pub readonly track: Track,
@@ -20,6 +30,7 @@ pub type Factory {
   pub readonly shipped: [Int; kind_count] = [0; kind_count],
   pub readonly melted: [Int; kind_count] = [0; kind_count],
   pub readonly last_gaps: [Tick?; floor.line_count] = [none; floor.line_count],
+  pub readonly departures: List<Departure> = [],
 }
   claim @pockets.size == track.pocket_count
   claim @berths.size == carton.berth_count and @display.size == carton.tile_count
@@ -60,6 +71,7 @@ pub type Factory {
   claim every pub method except [load, unload, advance] { identical(@berths, old @berths) }
   claim every method except [unload, ship] { identical(@display, old @display) }
   claim every method except [unload] { @last_gaps == old @last_gaps }
+  claim every method except [unload] { identical(@departures, old @departures) }
   // Nothing but the passing of time puts out a line's lamp.
   claim every method except [advance] {
     every line: Line {
@@ -127,6 +139,7 @@ pub fn Factory.new(take belts: Track, bases: [Point]) -> Factory {
   }
 
   claim identical(result.track, belts) and every tick in result.last_gaps { tick is none }
+  claim result.departures.is_empty()
   claim result.arms.size == bases.size and every i, base in bases { result.arms[i].base == base }
 
   Factory {
@@ -197,9 +210,19 @@ pub fn Factory.unload(edit self, berth: Berth) {
     @last_gaps[line] == if leaves_gap { some(@now) } else { (old @last_gaps)[line] }
   }
 
+  // Each carton that comes off is noted once, and only those from over a minute ago are forgotten.
+  claim if (old @berths)[berth] is some(done) and @now >= done.ride.ends_at() {
+    @departures
+      == (old @departures).filter(earlier => earlier.is_in_last_minute(@now))
+        + [Departure { box: done, tick: @now }]
+  }
+
   box = @berths[berth] else return
   if @now < box.ride.ends_at() { return }
   if box.gap_count() > 0 { @last_gaps[box.ride.line] = @now }
+  now = @now
+  @departures.retain(earlier => earlier.is_in_last_minute(now))
+  @departures.push(Departure { box, tick: now })
   @ship(box.tile)
   @display[box.tile] = @berths[berth].take()
 }
