@@ -28,7 +28,7 @@ pub fn Post.unfolded(self, picker: Arm, now: Tick) -> Tick {
 
 pub type Crew {
   pub readonly posts: List<Post>,
-  approaches: List<List<Approach>> = [],
+  pub readonly approaches: List<List<Approach>> = [],
   belts_settle_at: Tick = 0,
 }
 

@@ -113,3 +113,30 @@ fn count_in_view(factory: Factory, spot: Spot) -> [Int; kind_count] {
 
   counts
 }
+
+// ## Where new chocolates can get to
+
+// The first `stops` stops of a loop, counting from a hopper's.
+pub data Stretch { from: Spot, stops: Int }
+
+pub fn Stretch.has(self, belts: Track, spot: Spot) -> Bool {
+  spot.ring == @from.ring and belts.stops_between(@from, spot) < @stops
+}
+
+// Each hopper that makes this kind supplies its loop as far as the first one that melts it.
+pub fn Hoppers.stretches_with(self, belts: Track, kind: Kind) -> List<Stretch> {
+  var stretches = List<Stretch>()
+  for maker, from in @spots {
+    if not @recipes[maker].has(kind) { continue }
+    var stops: Int = belts.loops[from.ring].size
+    for melter, to in @spots {
+      if to.ring == from.ring and @recipes[melter].melts(kind) {
+        stops = min(stops, belts.stops_between(from, to))
+      }
+    }
+
+    stretches.push(Stretch { from, stops })
+  }
+
+  stretches
+}

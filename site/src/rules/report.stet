@@ -6,7 +6,7 @@ import ./sockets
 import ./world { World }
 
 // `gaps` has a count for each kind.
-pub data LineReport { line: Line, arms: Int, gaps: [Int; kind_count] }
+pub data LineReport { line: Line, arms: Int, gaps: [Int; kind_count], cut_off: List<Kind> }
 
 pub fn of_lines(world: World) -> List<LineReport> {
   List.filled_by(floor.line_count, line => LineReport.of(world, line))
@@ -18,6 +18,9 @@ fn LineReport.of(world: World, line: Line) -> LineReport {
     line,
     arms: posts.count(post => post.is_staffed),
     gaps: recent_gaps(world.factory, line),
+    cut_off: Kind.all.filter(
+      kind => is_wanted(world.factory, line, kind) and not is_supplied(world, line, kind)
+    ),
   }
 }
 
@@ -34,4 +37,26 @@ fn recent_gaps(factory: Factory, line: Line) -> [Int; kind_count] {
   }
 
   gaps
+}
+
+fn is_wanted(factory: Factory, line: Line, kind: Kind) -> Bool {
+  factory.berths.any(
+    place => place is some(box) and box.ride.line == line and box.gaps_of(kind) > 0
+  )
+}
+
+// Whether a new chocolate of this kind could ride to a place where one of the line's arms can pick.
+fn is_supplied(world: World, line: Line, kind: Kind) -> Bool {
+  belts = world.factory.track
+  stretches = world.hoppers.stretches_with(belts, kind)
+  for id in line * sockets.per_line..(line + 1) * sockets.per_line {
+    if not world.crew.posts[id].is_staffed { continue }
+    for stretch in stretches {
+      if world.crew.approaches[id].any(approach => stretch.has(belts, approach.spot)) {
+        return true
+      }
+    }
+  }
+
+  false
 }

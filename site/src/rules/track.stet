@@ -269,6 +269,11 @@ pub fn Track.spots_where(self, is_wanted: fn(Stop) -> Bool) -> List<Spot> {
 
 pub fn Track.stop_at(self, spot: Spot) -> read Stop { @loops[spot.ring][spot.stop] }
 
+// How far a slat rides from one spot to another on the same loop.
+pub fn Track.stops_between(self, from: Spot, to: Spot) -> Size {
+  (to.stop - from.stop).floor_mod(@loops[from.ring].size)
+}
+
 pub fn Track.nearest_spot(self, place: Point, within: Int) -> Spot? {
   @spots_where(stop => stop.pose.middle.is_within(within, place))
     .min_by(spot => @stop_at(spot).pose.middle.distance_squared(place))
