@@ -26,18 +26,20 @@ main:has(canvas:focus-visible)::after {
   pointer-events: none;
 }
 
-/* The panels float over the canvas, and the space between them lets the pointer through. */
-.bar {
+/* The panels float over the canvas, and the space between them lets the pointer through. The
+   report has what room the two bars leave. */
+main {
   position: fixed;
-  inset-inline: 12px;
-  display: flex;
-  flex-wrap: wrap;
+  inset: 0;
+  display: grid;
+  grid-template: minmax(0, auto) minmax(0, 1fr) max-content / minmax(0, 1fr);
   gap: 8px;
-  pointer-events: none;
+  padding: 12px;
 }
 
-header.bar { top: 12px; justify-content: space-between; }
-footer.bar { bottom: 12px; justify-content: center; }
+.bar { position: relative; display: flex; flex-wrap: wrap; gap: 8px; pointer-events: none; }
+header.bar { align-self: start; justify-content: space-between; }
+footer.bar { grid-row: 3; justify-content: center; }
 
 .panel {
   display: flex;
@@ -56,11 +58,12 @@ footer.bar { bottom: 12px; justify-content: center; }
 }
 
 .panel button { color: inherit; }
-.panel button[aria-pressed="true"] { color: #21120f; background: var(--brass); }
+.panel button[aria-pressed="true"], .panel button[aria-expanded="true"] { color: #21120f; background: var(--brass); }
 
 h1 { margin: 0; padding-inline: 12px 4px; font-size: 22px; font-style: italic; color: var(--brass); }
 
-.ledger { gap: 12px; padding-inline: 16px; }
+.ledger { gap: 12px; padding-inline: 16px 5px; }
+.ledger dl { display: contents; }
 .ledger div { display: grid; grid-template: "sign figure" "sign label"; text-align: center; }
 .ledger dt { grid-area: label; font-size: 11px; color: #cdb59a; white-space: nowrap; }
 .ledger dd { grid-area: figure; margin: 0; font-weight: 600; font-variant-numeric: tabular-nums; }
@@ -76,6 +79,27 @@ h1 { margin: 0; padding-inline: 12px 4px; font-size: 22px; font-style: italic; c
 .hopper div { display: flex; flex-wrap: wrap; align-items: center; justify-content: center; gap: 2px; }
 .hopper [aria-pressed="false"] .swatch { width: 9px; }
 
+.report {
+  z-index: 1;
+  grid-row: 2;
+  place-self: start end;
+  flex-flow: column;
+  align-items: stretch;
+  width: min(100%, 370px);
+  max-height: max(100%, 130px);
+}
+
+.report.leaves-display { justify-self: start; }
+.report > div { min-height: 0; overflow: auto; border: 0; }
+.report table { table-layout: auto; min-width: 0; }
+.report :is(th, td) { height: auto; padding: 4px; font-size: 12px; white-space: normal; vertical-align: top; }
+.report :is(th, td):nth-child(3) { width: 46%; padding-left: 10px; }
+.report :is(th, td):nth-child(4) { width: 38%; }
+.report ul { display: flex; flex-wrap: wrap; gap: 2px 10px; margin: 0; padding: 0; }
+.report li { display: flex; align-items: center; gap: 5px; margin: 0; }
+.report .swatch { width: 9px; }
+.report .cut-off { color: #ffb070; }
+
 .hint { display: flex; flex-flow: wrap; flex-basis: 100%; align-items: end; justify-content: center; gap: inherit; }
 .hint p { padding: 3px 12px; border: 0; font-size: 13px; text-align: center; }
 .trouble p { color: #21120f; background: var(--brass); font-weight: 600; }
@@ -83,9 +107,9 @@ h1 { margin: 0; padding-inline: 12px 4px; font-size: 22px; font-style: italic; c
 .notice { position: fixed; inset: 0; width: fit-content; height: fit-content; margin: auto; padding: 20px; }
 
 @media (max-width: 800px) {
-  .bar { inset-inline: 6px; gap: 5px; }
-  header.bar { top: 6px; justify-content: center; }
-  footer.bar { bottom: 6px; }
+  main { gap: 5px; padding: 6px; }
+  .bar { gap: 5px; }
+  header.bar { justify-content: center; }
   h1 { font-size: 16px; }
   .panel button { padding-inline: 8px; }
   .tools button { padding-inline: clamp(3px, 2.5vw - 5px, 8px); font-size: 13px; }
@@ -93,6 +117,7 @@ h1 { margin: 0; padding-inline: 12px 4px; font-size: 22px; font-style: italic; c
   .brushes button, .hopper .icon { width: 28px; min-width: 0; padding: 0; }
   .tools svg { display: none; }
   .ledger { gap: 3px; padding-inline: 7px; font-size: 11px; }
+  .ledger button { height: 26px; min-height: 0; }
   .ledger dt { font-size: 9px; }
   .ledger div::before { margin-right: 3px; }
   .ledger .arms { padding-inline: 5px; }

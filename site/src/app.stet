@@ -8,6 +8,7 @@ import widgets/tooltips
 import ./help
 import ./keeper
 import ./panels
+import ./report_panel
 import ./stage
 
 // The design is only forgotten after a yes, and nothing else writes to the browser's storage.
@@ -45,6 +46,7 @@ view Page() {
         <div class="hint trouble"><p class="panel" role="alert">{trouble.notice}</p></div>
       }
     </header>
+    if stage.shows_report { <report_panel.ReportPanel/> }
     <footer class="bar">
       <div class="hint">
         <p class="panel" role="status">{stage.tool.hint}</p>

@@ -311,6 +311,10 @@ test "the keys choose tools, pause and tour, and the help explains them" {
   tab.click("Help")
   expect tab.has_text(css("dialog"), "Missed sweets come around again.")
     and tab.is_visible("Place arms")
+  for words in ["While Melt is on", "A kind is cut off", "Set the hoppers", "the line report"] {
+    expect tab.has_text(css("dialog"), words)
+  }
+
   tab.click("Close")
   expect not tab.is_visible("Place arms")
 }
@@ -440,7 +444,9 @@ test "every control and figure is in the window, whatever its size" {
   set_time_limit(15m)
   tab = open_tab("/")
   tab.click("Paint")
-  targets: List<Text> = ["Start over", "Help", "Wipe paint off", "Tour", "All", "Pause", "4×"]
+  targets: List<Text> = [
+    "Start over", "Help", "Report", "Wipe paint off", "Tour", "All", "Pause", "4×",
+  ]
     + Tool.all.map(tool => "{tool.label}")
     + Kind.all.map(kind => "{kind.label}")
     + BrushSize.all.map(size => "{size.label}")

@@ -4,7 +4,7 @@ import widgets/shortcuts { Command }
 import ./stage
 import ./tools { Tool }
 
-type Action = choose(Tool) | pause | tour
+type Action = choose(Tool) | report | pause | tour
 
 const commands: List<Command<Action>> = [
   Command { id: Action.choose(:look), label: "Look around", keys: "1" },
@@ -13,6 +13,7 @@ const commands: List<Command<Action>> = [
   Command { id: Action.choose(:reroute), label: "Reroute belts", keys: "4" },
   Command { id: Action.choose(:paint), label: "Paint the display", keys: "5" },
   Command { id: Action.choose(:hoppers), label: "Set the hoppers", keys: "6" },
+  Command { id: Action.report, label: "Open or close the line report", keys: "r" },
   Command { id: Action.pause, label: "Pause or play", keys: "p" },
   Command { id: Action.tour, label: "Start or stop the tour", keys: "t" },
 ]
@@ -23,6 +24,7 @@ pub fn press_key(event: KeyEvent) {
   pressed = @listener.press(event, commands) else return
   match pressed {
     :choose(tool) => stage.choose_tool(tool)
+    :report => stage.toggle_report()
     :pause => stage.toggle_pause()
     :tour => stage.toggle_tour()
   }
@@ -44,6 +46,11 @@ pub view HelpDialog(on.close) {
       "only those kinds, and shows a vat for each. While Melt is on it glows, and melts every other "
       "kind that passes under it, unless an arm has claimed the sweet. Give to all copies its recipe "
       "and Melt to all eight."
+    </p>
+    <p>
+      "Report lists the lines from the top, with their arms and the gaps that they left in the last "
+      "minute. A kind is cut off from a line if a box there needs it, but no new one could ride from "
+      "a hopper to that line's arms without being melted. Change a recipe, a route or the arms."
     </p>
     <p>
       "This browser keeps your paint, arms, routes and recipes for your next visit, until you "

@@ -6,17 +6,22 @@ import ./stage { Speed }
 import ./tools { Brush, BrushSize, Tool }
 
 pub view LedgerPanel() {
-  <dl class="panel ledger" aria-label="Where the chocolates are">
-    <Figure class="total" label="made" count={stage.ledger.made}/>
-    <Figure class="part" label="on belts" count={stage.ledger.on_belts}/>
-    <Figure class="part" label="in hand" count={stage.ledger.in_hands}/>
-    <Figure class="part" label="in boxes" count={stage.ledger.on_lines}/>
-    <Figure class="part" label="on display" count={stage.ledger.on_display}/>
-    <Figure class="part" label="shipped" count={stage.ledger.shipped}/>
-    <Figure class="part" label="melted" count={stage.ledger.melted}/>
-    <Figure class="arms" label="arms" count={stage.arm_count}/>
-    <Figure class="gaps" label="gaps" count={stage.ledger.gaps}/>
-  </dl>
+  <div class="panel ledger">
+    <dl aria-label="Where the chocolates are">
+      <Figure class="total" label="made" count={stage.ledger.made}/>
+      <Figure class="part" label="on belts" count={stage.ledger.on_belts}/>
+      <Figure class="part" label="in hand" count={stage.ledger.in_hands}/>
+      <Figure class="part" label="in boxes" count={stage.ledger.on_lines}/>
+      <Figure class="part" label="on display" count={stage.ledger.on_display}/>
+      <Figure class="part" label="shipped" count={stage.ledger.shipped}/>
+      <Figure class="part" label="melted" count={stage.ledger.melted}/>
+      <Figure class="arms" label="arms" count={stage.arm_count}/>
+      <Figure class="gaps" label="gaps" count={stage.ledger.gaps}/>
+    </dl>
+    <button class="ghost" aria-expanded={stage.shows_report} on.click={stage.toggle_report()}>
+      "Report"
+    </button>
+  </div>
 }
 
 view Figure(label: Str, count: Int, ...div) {

@@ -18,6 +18,7 @@ import ./rules/floor { Point }
 import ./rules/hoppers { HopperId }
 import ./rules/ledger { Ledger }
 import ./rules/recipe
+import ./rules/report { LineReport }
 import ./rules/world { World }
 import ./tools { Adjustment, Brush, Target, Tool }
 
@@ -42,6 +43,8 @@ pub var is_paused = prefers_stillness()
 pub var speed = Speed.normal
 pub var ledger = Ledger {}
 pub var arm_count = 0
+pub var lines: List<LineReport> = []
+pub var shows_report = false
 pub var tool = Tool.look
 pub var brush = Brush {}
 pub var hopper: HopperId = 0
@@ -62,6 +65,8 @@ pub fn toggle_pause() {
   @is_paused = not @is_paused
   if @is_touring { @director.hold() }
 }
+
+pub fn toggle_report() { @shows_report = not @shows_report }
 
 pub fn set_speed(chosen: Speed) { (@speed, @is_paused) = (chosen, false) }
 
@@ -140,6 +145,7 @@ pub fn start_over() {
   @shift += 1
   (@touches, @is_painting) = ([], false)
   (@tool, @brush, @hopper) = (:look, Brush {}, 0)
+  @shows_report = false
   (@speed, @is_paused) = (:normal, prefers_stillness())
   @director = Director(not prefers_stillness())
 }
@@ -193,6 +199,7 @@ task play {
 fn count(world: World) {
   @ledger = Ledger.of(world.factory)
   @arm_count = world.crew.posts.count(post => post.is_staffed)
+  @lines = report.of_lines(world)
   @recipes = world.hoppers.recipes
 }
 

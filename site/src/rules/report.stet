@@ -1,4 +1,5 @@
 // What each line is short of. It's only a warning, so no rule of the floor depends on it.
+import fields
 import ./factory { Factory }
 import ./floor { Line }
 import ./kinds { Kind, kind_count }
@@ -7,6 +8,8 @@ import ./world { World }
 
 // `gaps` has a count for each kind.
 pub data LineReport { line: Line, arms: Int, gaps: [Int; kind_count], cut_off: List<Kind> }
+
+pub LineReport is fields.Fields
 
 pub fn of_lines(world: World) -> List<LineReport> {
   List.filled_by(floor.line_count, line => LineReport.of(world, line))

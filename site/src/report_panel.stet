@@ -1,0 +1,59 @@
+// The line report. It isn't a dialog, so the tools go on working while it's open.
+import extra/data_table { column }
+import ./panels { Swatch }
+import ./rules/kinds { Kind }
+import ./rules/report { LineReport }
+import ./stage
+
+const columns = [
+  column("line", "Line", sortable: false),
+  column("arms", "Arms", sortable: false),
+  column("gaps", "Gaps in the last minute", sortable: false, has_data: false),
+  column("cut_off", "Cut off", sortable: false, has_data: false),
+]
+
+pub view ReportPanel() {
+  live table = data_table.table(stage.lines, row => "{row.line}", columns)
+
+  <section
+    class="panel report"
+    class.leaves-display={stage.tool == :paint}
+    aria-label="Line report"
+  >
+    <data_table.Table table={@table} label="Lines, from the top" cards={false}>
+      view cell(row, field) {
+        match field {
+          "line" => "{row.line + 1}"
+          "arms" => "{row.arms}"
+          "gaps" => <Gaps row={row}/>
+          else => <CutOff kinds={row.cut_off}/>
+        }
+      }
+    </data_table.Table>
+  </section>
+}
+
+// The kind with the most gaps comes first.
+view Gaps(row: LineReport) {
+  kinds = Kind.all.filter(kind => row.gaps[Int(kind)] > 0).sorted_by(kind => -row.gaps[Int(kind)])
+
+  if kinds.is_empty() {
+    <span class="muted">"None"</span>
+  } else {
+    <ul>
+      for kind in kinds {
+        <li><Swatch kind={kind}/>"{row.gaps[Int(kind)]} {kind.label}"</li>
+      }
+    </ul>
+  }
+}
+
+view CutOff(kinds: [Kind]) {
+  if kinds.is_empty() {
+    <span class="muted">"None"</span>
+  } else {
+    <ul class="cut-off">
+      for kind in kinds { <li><Swatch kind={kind}/>{kind.label}</li> }
+    </ul>
+  }
+}

@@ -1,0 +1,96 @@
+import test_tabs { css, wait }
+import ./camera
+import ./keeper
+import ./rules/sockets
+import ./rules/world { World, give_all }
+import ./tools { Tool }
+import ./viewer { Viewer, opening_world, open_undrawn }
+
+with test_tabs
+
+// What's in one column, from the top line down. A cell's items are joined by commas.
+fn column_of(viewer: Viewer, number: Int) -> List<Text> {
+  var cells = List<Text>()
+  for line in 1..=7 {
+    cell = ".report tbody tr:nth-child({line}) > :nth-child({number})"
+    items = viewer.tab.texts(css("{cell} li"))
+    cells.push((if items.is_empty() { viewer.tab.texts(css(cell)) } else { items }).join(", "))
+  }
+
+  cells
+}
+
+const nothing: List<Text> = List.filled(7, "None")
+
+test "the report opens with any tool in hand, and gives the third line's gaps by kind" {
+  set_time_limit(15m)
+  viewer = open_undrawn()
+  for tool in Tool.all {
+    viewer.tab.click(tool.label)
+    viewer.tab.press("r")
+    expect viewer.tab.is_visible("31 Cherry heart")
+    viewer.tab.press_in("Report", "enter")
+    expect not viewer.tab.is_visible("31 Cherry heart")
+  }
+
+  viewer.tab.click("Report")
+  var gaps = copy nothing
+  gaps[2] = "31 Cherry heart, 4 Milk truffle, 4 Rose cream, 3 White swirl, 2 Blueberry gem"
+  expect column_of(viewer, 1) == ["1", "2", "3", "4", "5", "6", "7"]
+  expect column_of(viewer, 2) == ["20", "20", "15", "20", "20", "20", "20"]
+  expect column_of(viewer, 3) == gaps and column_of(viewer, 4) == nothing
+
+  viewer.click_all(["Start over", "Yes, start over"])
+  expect not viewer.tab.is_visible("31 Cherry heart")
+}
+
+fn kinds_wanted(world: World, line: Int) -> Text {
+  boxes = world.factory.berths.filter_map(place => place).filter(box => box.ride.line == line)
+  Kind.all
+    .filter(kind => boxes.any(box => box.gaps_of(kind) > 0))
+    .map(kind => kind.label)
+    .join(", ")
+}
+
+test "the report follows changes that are made while paused, and the factory as it runs" {
+  set_time_limit(15m)
+  var viewer = open_undrawn()
+  (opening, world) = (viewer.figures(), opening_world())
+  viewer.click_all(["Report", "Hoppers", "No kinds", "Give to all"])
+  expect column_of(viewer, 4) == List.filled_by(7, line => kinds_wanted(world, line))
+  expect viewer.figures() == opening
+
+  viewer.click_all(["Every kind", "Give to all", "Arms"])
+  viewer.go_to("Belts", camera.works)
+  viewer.tap(sockets.all[3].base)
+  wait(500ms)
+  expect column_of(viewer, 2)[0] == "21" and column_of(viewer, 4) == nothing
+
+  before = column_of(viewer, 3)
+  viewer.tab.click("4×")
+  wait(3s)
+  expect column_of(viewer, 3)[2] != before[2]
+}
+
+test "the longest report fits a narrow phone between the controls, and can take the keys to scroll" {
+  set_time_limit(15m)
+
+  // With no arms, every kind is both missing and cut off.
+  var world = World(1)
+  for id in 0..sockets.count { world.set_arm(id, false) }
+  var viewer = open_undrawn()
+  tab = viewer.tab
+  tab.store(:local, keeper.key, world.design().written())
+  viewer.reload()
+  tab.resize(320, 640)
+  viewer.click_all(["Hoppers", "Report", "4×"])
+  wait(15s)
+  tab.click("Pause")
+  expect tab.count(css(".report li")) > 90
+
+  (box, (top, bottom)) = (tab.bounding_box(css(".report")), viewer.clear_band())
+  expect box.x >= 0 and box.x + box.width <= 320
+  expect box.y >= F64(top) and box.y + box.height <= F64(bottom) and box.height > 200
+  expect not tab.overflows_horizontally(css(".report > div"))
+  expect tab.attribute(css(".report > div"), "tabindex") == "0"
+}
