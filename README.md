@@ -19,7 +19,7 @@ The camera tours the floor until you take over. You can pause, or run at a quart
 - **Report.** This opens and closes the line report, with any tool in hand. For each line it gives the number of arms, the gaps of each kind in the boxes that came off it in the last minute of factory time, and the kinds that are cut off from it.
 - **Start over.** This asks first. It then forgets your design and begins a new shift as on a first visit, with the camera, the tool, the report and the speed put back too.
 
-With Reverse, Reroute or Hoppers in hand, each loop has a ribbon of its own color, and arrows show which way it runs.
+With Reverse, Reroute or Hoppers in hand, each loop has a color of its own, which fades to a tint close up, and arrows show which way it runs.
 
 A kind is cut off from a line if a box on the line has an empty hollow meant for it, and no new chocolate of that kind could ride from a hopper that makes it to a place where one of the line's arms can pick, without passing under a hopper that melts it. Chocolates already on the belts don't count, nor do removed arms. It's only a warning, and arms choose as they would without it.
 

@@ -670,3 +670,42 @@ test "on a phone, choosing Hoppers shows the top and bottom ones clear of the co
     expect viewer.hopper_panel()[0] == "Hopper {id + 1}"
   }
 }
+
+// Whether the belt is blue or pink along half of the run that has this middle, or none if it's
+// neither. An arm may be over a part of it.
+fn hue_of_run(viewer: Viewer, middle: Point) -> Text? {
+  samples = List.filled_by(9, i => viewer.color_at(Point { ..middle, x: middle.x + (i - 4) * 130 }))
+  if samples.count(color => color.b > 200 and color.b > color.r + 60) > 5 { return "blue" }
+  if samples.count(color => color.r > 200 and color.b > color.g + 15) > 5 { return "pink" }
+  none
+}
+
+test "from the Belts view, three of the tools show two loops by color, and which way they run" {
+  set_time_limit(15m)
+  belts = opening_world().factory.track
+  expect belts.loops.size == 2 and belts.loops[1].size < belts.loops[0].size
+  expect hoppers.places.map(at => belts.nearest_spot(at, 100)?.ring == 1)
+    == List.filled_by(8, id => id == 2)
+
+  var viewer = open_paused()
+  viewer.go_to("Belts", camera.works)
+  viewer.draw()
+  expect hue_of_run(viewer, Point { x: 8400, y: 0 }) is none
+  for tool in [Tool.reverse, :reroute, :hoppers] {
+    if tool == :hoppers { viewer.choose_hoppers() } else { viewer.tab.click(tool.label) }
+    viewer.draw()
+    for row in 0..floor.row_count {
+      for x in [8400, 15_600] {
+        middle = Point { x, y: floor.row_y(row) }
+        spot = belts.nearest_spot(middle, 100) else panic("no belt")
+        expect hue_of_run(viewer, middle) == if spot.ring == 0 { "blue" } else { "pink" }
+
+        // There's an arrow at the start of the run, whose dark tip points along it.
+        way = if belts.stop_at(spot).pose.across.y > 0 { 1 } else { -1 }
+        arrow = x - way * 1140
+        expect viewer.color_at(Point { ..middle, x: arrow + way * 190 }).r < 110
+        expect viewer.is_white(Point { ..middle, x: arrow - way * 190 })
+      }
+    }
+  }
+}

@@ -48,6 +48,10 @@ pub view HelpDialog(on.close) {
       "and Melt to all eight."
     </p>
     <p>
+      "With Reverse, Reroute or Hoppers in hand, each loop of belt has a color of its own, and arrows "
+      "show which way it runs. A hopper only feeds the loop that it stands on."
+    </p>
+    <p>
       "Report lists the lines from the top, with their arms and the gaps that they left in the last "
       "minute. A kind is cut off from a line if a box there needs it, but no new one could ride from "
       "a hopper to that line's arms without being melted. Change a recipe, a route or the arms."

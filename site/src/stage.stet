@@ -253,5 +253,5 @@ fn draw(canvas: HTMLCanvasElement, playback: Playback, texture: Texture) {
   seen = @director.framing.camera(@window)
   shot = Shot { camera: seen, pixel: seen.size.x / F32(canvas.width), time: playback.time() }
   tool_marks = marks.for_tool(shot, playback.world, @tool, @brush, @hopper, hovered(playback.world))
-  scene.draw(canvas, shot, playback, texture, tool_marks)
+  scene.draw(canvas, shot, playback, texture, tool_marks, @tool.shows_loops())
 }

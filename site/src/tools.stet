@@ -24,6 +24,8 @@ pub table Tool | label: Str | hint: Str {
   hoppers      | "Hoppers"  | "Tap a hopper, and choose its recipe."
 }
 
+pub fn Tool.shows_loops(self) -> Bool { self is :reverse | :reroute | :hoppers }
+
 pub table BrushSize | label: Str     | radius: Int {
   fine              | "Fine brush"   | 90
   medium            | "Medium brush" | 300

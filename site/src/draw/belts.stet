@@ -1,7 +1,7 @@
 // Draws the belts a slat at a time. The GPU lays out each slat's chocolates.
 import gpu
 import graphics { RenderPass, Texture }
-import shading { Rgba, Vec2, abs, black, smoothstep, srgb, vec2 }
+import shading { Rgb, Rgba, Vec2, abs, black, smoothstep, srgb, vec2 }
 import ../rules/factory { Factory }
 import ../rules/floor { lane_count }
 import ../rules/layout
@@ -15,26 +15,47 @@ const half_width = F32(floor.belt_half_width)
 const rail_width: F32 = 56
 const shadow_width: F32 = 220
 
+// No setting of the switches makes more loops than this.
+pub const loop_colors: [Rgb] = [
+  srgb(0x2f80ff), srgb(0xff5c9e), srgb(0x2fc050), srgb(0xe8b020), srgb(0x7a30d8), srgb(0x40e0e0),
+  srgb(0xd01810), srgb(0xb8b8b8),
+]
+
 // A line across the belt. `across` reaches from its middle to the edge by the last lane.
 data Edge { middle: Vec2, across: Vec2 }
 
 // A slat's edges and center line, and four bits for each lane: 0 if it's empty, or else its kind
 // plus 1.
-data SlatView { back: Edge, center: Edge, front: Edge, low_lanes: u32, high_lanes: u32, id: u32 }
+data SlatView {
+  back: Edge,
+  center: Edge,
+  front: Edge,
+  low_lanes: u32,
+  high_lanes: u32,
+  id: u32,
+  loop_color: Rgb,
+}
 
 // Just after a change, the slats are drawn partway from where they would have been. Changes may
 // come faster than their swings end, so there's a list of those, oldest first.
 pub data Swing { from: Track, progress: F32 = 0 }
 
-pub fn draw(edit pass: RenderPass, shot: Shot, factory: Factory, swings: [Swing], sweets: Texture) {
+pub fn draw(
+  edit pass: RenderPass,
+  shot: Shot,
+  factory: Factory,
+  swings: [Swing],
+  sweets: Texture,
+  shows_loops: Bool,
+) {
   var level = List<SlatView>(), raised = List<SlatView>()
   for seen in slats_in_view(shot, factory, swings) {
     stop = factory.track.stop_of(Int(seen.id), shot.time.tick)
     if stop.shape == :overpass { raised.push(seen) } else { level.push(seen) }
   }
 
-  draw_slats(edit pass, shot, level, sweets)
-  draw_slats(edit pass, shot, raised, sweets)
+  draw_slats(edit pass, shot, level, sweets, shows_loops)
+  draw_slats(edit pass, shot, raised, sweets, shows_loops)
 }
 
 // Where a pocket is drawn.
@@ -62,6 +83,7 @@ fn slat_view(time: Time, factory: Factory, swings: [Swing], slat: Slat) -> SlatV
     low_lanes: packed_lanes(factory, slat, 0, 8),
     high_lanes: packed_lanes(factory, slat, 8, lane_count),
     id: u32(slat),
+    loop_color: loop_colors[factory.track.ring_of(slat)],
   }
 }
 
@@ -102,10 +124,34 @@ fn Edge.place_in_lane(self, lane: u32) -> Vec2 {
   @middle + @across * ((F32(lane) * 2 + 1) / F32(lane_count) - 1)
 }
 
-fn draw_slats(edit pass: RenderPass, shot: Shot, views: [SlatView], sweets: Texture) {
+fn draw_slats(
+  edit pass: RenderPass,
+  shot: Shot,
+  views: [SlatView],
+  sweets: Texture,
+  shows_loops: Bool,
+) {
   slats = gpu.Buffer.of(views)
   draw_surfaces(edit pass, shot, slats)
   draw_chocolates(edit pass, shot, slats, sweets)
+  if shows_loops { draw_loop_colors(edit pass, shot, slats) }
+}
+
+// From afar each loop is plainly one color. Close up it's only tinted, so that its chocolates show.
+fn draw_loop_colors(edit pass: RenderPass, shot: Shot, slats: gpu.Buffer<SlatView>) {
+  (camera, opacity) = (shot.camera, 0.12 + shot.remoteness() * 0.65)
+  pass.draw(
+    :triangle_strip,
+    4,
+    slats.size,
+    :alpha,
+    (number, index) => {
+      (slat, corner) = (try slats.items().get(index), corner_of(number))
+      edge = if corner.y == 0 { slat.back } else { slat.front }
+      (camera.project(edge.middle + edge.across * (corner.x * 2 - 1)), slat.loop_color)
+    },
+    (_, color, _) => color.with_alpha(opacity),
+  )
 }
 
 fn draw_surfaces(edit pass: RenderPass, shot: Shot, slats: gpu.Buffer<SlatView>) {

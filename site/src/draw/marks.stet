@@ -28,10 +28,16 @@ pub fn for_tool(
       mark_carton(edit all, shot, cartons.middle_of(shot.time, ride, tile))
     }
     :arms => mark_sockets(edit all, shot, world, target)
-    :reverse => mark_directions(edit all, world, target)
-    :reroute => mark_switches(edit all, shot, target)
+    :reverse => mark_directions(edit all, shot, world, target)
+    :reroute => {
+      mark_switches(edit all, shot, target)
+      mark_directions(edit all, shot, world, target)
+    }
     :paint => if target is some(:picture(place)) { mark_brush(edit all, shot, brush, vec(place)) }
-    :hoppers => mark_hoppers(edit all, shot, world, hopper, target)
+    :hoppers => {
+      mark_directions(edit all, shot, world, target)
+      mark_hoppers(edit all, shot, world, hopper, target)
+    }
   }
 
   all
@@ -58,22 +64,36 @@ fn add_plus(edit all: List<Part>, middle: Vec2) {
 }
 
 // The arrows are at the joints between pieces, where no line or hopper is in the way.
-fn mark_directions(edit all: List<Part>, world: World, target: Target?) {
+fn mark_directions(edit all: List<Part>, shot: Shot, world: World, target: Target?) {
+  scale = 1 + shot.remoteness() * 0.4
   for ring, stops in world.factory.track.loops {
     color = if target is some(:belt(spot)) and spot.ring == ring { picked_color } else { white }
     for index, stop in stops {
       if index > 0 and stops[index - 1].piece == stop.piece { continue }
-      add_arrow(edit all, vec(stop.pose.middle), vec(stop.pose.across).normalize_or_zero(), color)
+      add_arrow(
+        edit all,
+        vec(stop.pose.middle),
+        vec(stop.pose.across).normalize_or_zero(),
+        color,
+        scale,
+      )
     }
   }
 }
 
 // `right` is to the right of the way that the arrow points.
-fn add_arrow(edit all: List<Part>, middle: Vec2, right: Vec2, color: Rgb) {
-  (sign, ahead) = (disc(middle, 400, color, bevel: 60), right.perpendicular() * -1)
+fn add_arrow(edit all: List<Part>, middle: Vec2, right: Vec2, color: Rgb, scale: F32) {
+  (sign, ahead) = (disc(middle, 400 * scale, color, bevel: 60), right.perpendicular() * -scale)
   all.extend([sign.shadow(90), sign])
   for side in [F32(-190), 190] {
-    all.push(rod(middle + ahead * 150, middle - ahead * 70 + right * side, 55, iron))
+    all.push(
+      rod(
+        middle + ahead * 150,
+        middle - ahead * 70 + right * (side * scale),
+        55 * scale * scale,
+        iron,
+      )
+    )
   }
 }
 

@@ -19,13 +19,14 @@ pub fn draw(
   playback: Playback,
   sweets: Texture,
   marks: [parts.Part],
+  shows_loops: Bool,
 ) {
   world = playback.world
   pixel_width = shot.pixel
   Frame.new(canvas).render_to_screen(black, (edit pass) => {
     pass.camera = shot.camera
     pass.fill(pixel => ground.color_at(pixel.position_2d(), pixel_width))
-    belts.draw(edit pass, shot, world.factory, playback.swings, sweets)
+    belts.draw(edit pass, shot, world.factory, playback.swings, sweets, shows_loops)
     parts.draw(edit pass, shot, claims.on_chocolates(shot.time, world.factory, playback.swings))
     parts.draw(edit pass, shot, machines.below_cartons(shot.time, world.factory))
     cartons.draw_at_rest(edit pass, shot, world, sweets)

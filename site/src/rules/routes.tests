@@ -13,10 +13,14 @@ test "however the switches are set, each piece is on just one loop" {
 
     pieces = layout.pieces(routes.settings)
     var visits = List.filled(pieces.size, 0)
-    for legs in routes.legs_of_loops(pieces) {
+    loops = routes.legs_of_loops(pieces)
+    for legs in loops {
       for leg in legs { visits[leg.piece] += 1 }
     }
 
     expect visits.all(count => count == 1) and pieces.sum(piece => piece.slats) == layout.slat_count
+
+    // The picture has this many colors for them.
+    expect loops.size <= 8
   }
 }

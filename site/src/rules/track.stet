@@ -217,6 +217,9 @@ fn Track.stop_after(self, slat: Slat, steps: Int) -> read Stop {
   stops[turned(start.stop, steps, stops.size)]
 }
 
+// The loop that this slat is on.
+pub fn Track.ring_of(self, slat: Slat) -> Size { @starts[slat].ring }
+
 pub fn Track.is_flipped(self, slat: Slat) -> Bool { @rider_at(@starts[slat], 0).is_flipped }
 
 // The slat's pose, with `across` pointing to its last lane.
