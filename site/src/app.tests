@@ -342,12 +342,19 @@ test "a painted tile's carton has a pink rim, and the one that it replaces leave
   viewer.framing = camera.display.kept_inside(window)
   viewer.zoom_in_on(tile)
   viewer.play_for(15s, speed: "4×")
-  lid = viewer.color_at(Point { x: tile.x + 190, y: tile.y - 190 })
-  expect 120 < lid.r < 180 and lid.g < 60 and lid.b > 60 and viewer.kind_at(tile) == :caramel
-  expect viewer.figures()[5] > 20
 
-  viewer.play_for(3s)
+  // The new carton left its line at tick 9,504, so the old one counts as shipped, but is still
+  // seen.
+  expect viewer.figures()[5] > 20 and viewer.kind_at(display.place_of(9 * 16 + 7, 4)) == :cherry
+
+  // It lands at tick 9,634, and the parcel is half out from under it 18 ticks later.
+  viewer.play_for(2200ms)
+  lid = viewer.color_at(Point { x: tile.x + 480, y: tile.y - 220 })
+  expect 120 < lid.r < 180 and lid.g < 60 and lid.b > 60 and viewer.kind_at(tile) == :blueberry
+
+  viewer.play_for(1s)
   expect viewer.kind_at(tile) == :blueberry
+    and viewer.kind_at(display.place_of(9 * 16 + 8, 0)) == :cherry
 }
 
 // No arm is over the far side of the first belt here.

@@ -5,14 +5,18 @@ import math { pi }
 import shading { Quad, Rgb, Rgba, Vec2, black, fract, sin, smoothstep, srgb, vec2 }
 import ../rules/carton { Carton, Ride, Tile, hollow_count, hollows_across }
 import ../rules/display
+import ../rules/floor { Tick }
 import ../rules/orders
-import ../rules/world { World }
+import ../rules/world { Shipment, World }
 import ./atlas { Cell, Look }
 import ./shapes { brass, coverage, over, rounded_box, shadow_way }
 import ./shot { Shot, Time, vec }
 
 // A carton takes this long to be lifted from the end of its line to its tile.
 pub const flight_ticks = 130
+
+// By this long after a carton lands, the parcel of the one that it replaced is out from under it.
+const sliding_ticks = 30
 
 const half_width = F32(carton.width / 2)
 const rush_color = srgb(0xff4fd0)
@@ -35,34 +39,58 @@ pub fn draw_at_rest(edit pass: RenderPass, shot: Shot, world: World, sweets: Tex
     batch.add(CartonView { middle, rim: rim_of(box), shadow: 0.8 }, box, :empty)
   }
 
-  for tile, place in world.factory.display {
-    middle = vec(display.tile_middle(tile))
-    if not shot.shows(middle, half_width) { continue }
-    if place is some(box) and flown(shot.time, box.ride) == 1 {
-      // A rim dims once it has landed, so that the picture shows and not the grid.
-      gleam = smoothstep(90, 0, shot.time.since(box.ride.ends_at() + flight_ticks))
-      batch.add(CartonView { middle, rim: (brass * 0.14).mix(rim_of(box), gleam) }, box, :gap)
-    } else {
-      batch.add_sketch(middle, world, tile)
+  staying = staying_cartons(shot.time, world)
+  for tile in 0..carton.tile_count {
+    if shot.shows(vec(display.tile_middle(tile)), half_width) {
+      batch.add_tile(shot.time, world, staying, tile)
     }
-
-    batch.dab_latest(world.orders.cells_of(tile))
   }
 
   batch.draw(edit pass, shot, sweets)
 }
 
-pub fn draw_in_flight(edit pass: RenderPass, shot: Shot, world: World, sweets: Texture) {
+// Draws the cartons that are in the air, and those that a parcel is sliding out from under.
+pub fn draw_over_parcels(edit pass: RenderPass, shot: Shot, world: World, sweets: Texture) {
   var batch = Batch {}
+  staying = staying_cartons(shot.time, world)
+  for shipment in world.shipments {
+    if shipment.is_replaced and 0 <= shot.time.tick - wrapped_at(shipment) < sliding_ticks {
+      batch.add_tile(shot.time, world, staying, shipment.box.tile)
+    }
+  }
+
+  for box in staying { batch.add_if_flying(shot.time, box) }
   for place in world.factory.display {
-    box = place else continue
-    if flown(shot.time, box.ride) == 1 { continue }
-    (middle, lift) = (middle_of(shot.time, box.ride, box.tile), lift_of(shot.time, box.ride))
-    batch.add(CartonView { middle, rim: rim_of(box), lift, shadow: 0.6 }, box, :gap)
+    if place is some(box) { batch.add_if_flying(shot.time, box) }
   }
 
   batch.draw(edit pass, shot, sweets)
 }
+
+// The factory ships a carton as the next one leaves its line, but it's seen until that has landed.
+pub fn wrapped_at(shipment: Shipment) -> Tick {
+  if shipment.is_replaced { shipment.tick + flight_ticks } else { shipment.tick }
+}
+
+// The cartons that have been shipped, and aren't yet wrapped.
+fn staying_cartons(time: Time, world: World) -> List<Carton> {
+  world.shipments.filter_map(shipment => if time.tick < wrapped_at(shipment) {
+    shipment.box
+  } else {
+    none
+  })
+}
+
+fn carton_seen_on(time: Time, world: World, staying: [Carton], tile: Tile) -> read Carton? {
+  if world.factory.display[tile] is some(box) and has_landed(time, box.ride) { return box }
+  for box in staying {
+    if box.tile == tile and has_landed(time, box.ride) { return box }
+  }
+
+  none
+}
+
+fn has_landed(time: Time, ride: Ride) -> Bool { time.tick >= ride.ends_at() + flight_ticks }
 
 // How much of its flight a carton has made, from 0.0 to 1.0.
 fn flown(time: Time, ride: Ride) -> F32 {
@@ -92,6 +120,25 @@ fn Batch.add(edit self, seen: CartonView, box: Carton, unfilled: Look) {
       }
     )
   }
+}
+
+fn Batch.add_if_flying(edit self, time: Time, box: Carton) {
+  if has_landed(time, box.ride) { return }
+  (middle, lift) = (middle_of(time, box.ride, box.tile), lift_of(time, box.ride))
+  @add(CartonView { middle, rim: rim_of(box), lift, shadow: 0.6 }, box, :gap)
+}
+
+fn Batch.add_tile(edit self, time: Time, world: World, staying: [Carton], tile: Tile) {
+  middle = vec(display.tile_middle(tile))
+  if carton_seen_on(time, world, staying, tile) is some(box) {
+    // A rim dims once it has landed, so that the picture shows and not the grid.
+    gleam = smoothstep(90, 0, time.since(box.ride.ends_at() + flight_ticks))
+    @add(CartonView { middle, rim: (brass * 0.14).mix(rim_of(box), gleam) }, box, :gap)
+  } else {
+    @add_sketch(middle, world, tile)
+  }
+
+  @dab_latest(world.orders.cells_of(tile))
 }
 
 fn Batch.add_sketch(edit self, middle: Vec2, world: World, tile: Tile) {

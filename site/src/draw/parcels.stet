@@ -9,12 +9,15 @@ import ./shot { Time }
 
 const wrapping_ticks: F32 = 45
 
-// A carton may be shipped before it has landed, so its parcel carries on along its path.
+// A tile may be cleared before its carton has landed, so a parcel carries on along that path. One
+// that's replaced is under the new carton, and leaves at once.
 pub fn leaving(time: Time, shipments: [Shipment]) -> List<Part> {
   shipments.flat_map(shipment => {
-    flown = max(time.since(shipment.tick) - wrapping_ticks, 0)
-    middle = cartons.middle_of(time, shipment.ride, shipment.tile) + vec2(flown * flown * 1.2, 0)
-    lift = max(smoothstep(0, 50, flown), cartons.lift_of(time, shipment.ride))
+    (box, age) = (shipment.box, time.since(cartons.wrapped_at(shipment)))
+    if age < 0 { return [] }
+    flown = if shipment.is_replaced { age } else { max(age - wrapping_ticks, 0) }
+    middle = cartons.middle_of(time, box.ride, box.tile) + vec2(flown * flown * 1.2, 0)
+    lift = max(smoothstep(0, 50, flown), cartons.lift_of(time, box.ride))
     parcel(middle, lift, direction(flown * flown * 0.00006))
   })
 }

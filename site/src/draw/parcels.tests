@@ -6,35 +6,50 @@ import ../rules/world { World, shipments_kept }
 import ./shot { vec }
 
 test "a parcel starts on its tile, and is far off before the world forgets it" {
-  shipments = [Shipment { tile: 0, ride: carton.Ride { line: 0, starts_at: 0 }, tick: 5000 }]
-  expect leaving(Time { tick: 5000 }, shipments)[1].middle == vec(display.tile_middle(0))
+  (is_replaced, wrapped_at) = each((false, 5000), (true, 5130))
+  order = carton.Order { tile: 0, assortment: [Kind.rose; 25] }
+  box = carton.Carton(order, carton.Ride { line: 0, starts_at: 0 })
+  shipments = [Shipment { box, tick: 5000, is_replaced }]
+  expect leaving(Time { tick: wrapped_at - 1, fraction: 0.9 }, shipments).is_empty()
+  expect leaving(Time { tick: wrapped_at }, shipments)[1].middle == vec(display.tile_middle(0))
   forgotten = Time { tick: 5000 + shipments_kept / 2 * carton.ticks_between_cartons }
   expect leaving(forgotten, shipments).all(part => part.middle.x > 100_000)
 }
 
-// Runs one tick, and returns the number of cartons that were shipped from the air.
-fn expect_wrapped_in_place(edit world: World) -> Int {
-  (before, time) = (copy world.factory.display, Time { tick: world.factory.now })
-  world.run(1)
-  var in_flight = 0
-  for tile, place in before {
-    box = place else continue
-    if world.factory.display[tile]?.ride == box.ride { continue }
-    middle = cartons.middle_of(time, box.ride, tile)
-    expect leaving(time, world.shipments).any(part => (part.middle - middle).length() < 1)
-    in_flight += Int(time.tick < box.ride.ends_at() + cartons.flight_ticks)
+// Runs the world, and expects each carton that's shipped to become a parcel just where it is: when
+// the one that replaces it lands, or at once if none does. Returns how many were in the air then.
+fn expect_wrapped_in_place(edit world: World, ticks: Int) -> Int {
+  var due = List<(Int, carton.Carton)>(), in_flight = 0
+  for _ in 0..ticks {
+    (before, time) = (copy world.factory.display, Time { tick: world.factory.now })
+    arriving =
+      world.factory.berths.filter_map(place => place).filter(box => box.ride.ends_at() == time.tick)
+    world.run(1)
+    for tile, place in before {
+      box = place else continue
+      if world.factory.display[tile]?.ride == box.ride { continue }
+      is_replaced = arriving.any(next => next.tile == tile)
+      due.push((time.tick + (if is_replaced { cartons.flight_ticks } else { 0 }), box))
+    }
+
+    for (tick, box) in due {
+      if tick != time.tick { continue }
+      middle = cartons.middle_of(time, box.ride, box.tile)
+      expect leaving(time, world.shipments).any(part => (part.middle - middle).length() < 1)
+      in_flight += Int(tick < box.ride.ends_at() + cartons.flight_ticks)
+    }
   }
 
   in_flight
 }
 
-test "a carton that's replaced while it's still in the air is wrapped where it is" {
-  var world = World(1)
-  world.paint(display.tile_middle(900), 60, :white)
-  world.run(60)
-  world.paint(display.tile_middle(900), 60, :milk)
-  world.run(carton.ride_ticks + 4)
-  expect expect_wrapped_in_place(edit world) == 1
+test "a carton whose tile is cleared while it's still in the air is wrapped where it is" {
+  var world = World(1), sweep = Orders()
+  for _ in 0..carton.berth_count + 2 { _ = sweep.next() }
+  middle = display.tile_middle(sweep.next().tile)
+  for kind in [some(Kind.white), some(Kind.milk), none] { world.paint(middle, 60, kind) }
+  world.run(carton.ride_ticks)
+  expect expect_wrapped_in_place(edit world, 200) == 1
 }
 
 test "no carton leaves the picture except as a parcel, whenever its tile is painted" (
@@ -56,5 +71,5 @@ test "no carton leaves the picture except as a parcel, whenever its tile is pain
   }
 
   world.run(carton.ride_ticks - world.factory.now)
-  for _ in 0..600 { _ = expect_wrapped_in_place(edit world) }
+  _ = expect_wrapped_in_place(edit world, 600 + cartons.flight_ticks)
 }

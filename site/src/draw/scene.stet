@@ -33,7 +33,8 @@ pub fn draw(
     parts.draw(edit pass, shot, claims.on_hollows(shot.time, world.factory))
     parts.draw(edit pass, shot, machines.above_cartons(shot.time, world.hoppers.recipes))
     arms.draw(edit pass, shot, world, sweets)
-    cartons.draw_in_flight(edit pass, shot, world, sweets)
-    parts.draw(edit pass, shot, parcels.leaving(shot.time, world.shipments) + marks)
+    parts.draw(edit pass, shot, parcels.leaving(shot.time, world.shipments))
+    cartons.draw_over_parcels(edit pass, shot, world, sweets)
+    parts.draw(edit pass, shot, marks)
   })
 }

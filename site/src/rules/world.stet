@@ -20,10 +20,11 @@ const opening_settings: [Setting; 10] = [
 // The third line opens short of arms, so that there's something to put right.
 const opening_arms: [Int; floor.line_count] = [20, 20, 15, 20, 20, 20, 20]
 
-pub data Shipment { tile: carton.Tile, ride: carton.Ride, tick: Tick }
+// A carton `is_replaced` if another came off a line for its tile, and otherwise that was cleared.
+pub data Shipment { box: carton.Carton, tick: Tick, is_replaced: Bool }
 
 // The latest shipments are kept, so that they can be seen leaving. There are at most two a turn.
-pub const shipments_kept = 40
+pub const shipments_kept = 56
 
 pub type World {
   pub readonly factory: Factory,
@@ -99,7 +100,7 @@ pub fn World.run(edit self, ticks: Tick) {
 fn World.change_cartons(edit self) {
   turn = @factory.now / ticks_between_cartons
   berth = turn % carton.berth_count
-  if @factory.berths[berth] is some(box) { @note_shipment(box.tile) }
+  if @factory.berths[berth] is some(box) { @note_shipment(box.tile, is_replaced: true) }
   @factory.unload(berth)
 
   // A tile that's due for a new picture is cleared, unless it has paint. Its carton then stays till
@@ -114,9 +115,9 @@ fn World.change_cartons(edit self) {
 }
 
 // Call this just before the factory ships what's on a tile, or puts another carton there.
-fn World.note_shipment(edit self, tile: carton.Tile) {
-  ride = @factory.display[tile]?.ride else return
-  @shipments.push(Shipment { tile, ride, tick: @factory.now })
+fn World.note_shipment(edit self, tile: carton.Tile, is_replaced: Bool = false) {
+  box = @factory.display[tile] else return
+  @shipments.push(Shipment { box, tick: @factory.now, is_replaced })
   if @shipments.size > shipments_kept { _ = @shipments.remove(0) }
 }
 

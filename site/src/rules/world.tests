@@ -53,7 +53,7 @@ test "once every tile has been ordered, the oldest cartons are shipped to make r
   var world = World(1)
   world.run((carton.tile_count + 2) * ticks_between_cartons)
   ledger = Ledger.of(world.factory)
-  expect world.shipments.map(shipment => Int(shipment.tile)) == [119, 120]
+  expect world.shipments.map(shipment => Int(shipment.box.tile)) == [119, 120]
   expect ledger.shipped == 50 and ledger.on_belts > 20_000
   expect_balanced(ledger)
 }
@@ -83,7 +83,7 @@ test "a tile with any paint at its turn keeps its carton till the next comes, an
   world.paint(display.place_of(wiped_early, 24), 10, none)
   world.run(100 + 4 * ticks_between_cartons)
   world.paint(display.place_of(wiped_late, 24), 10, none)
-  expect world.shipments.map(shipment => Int(shipment.tile)) == [wiped_early, plain]
+  expect world.shipments.map(shipment => Int(shipment.box.tile)) == [wiped_early, plain]
   expect world.factory.display[wiped_early] is none and world.factory.display[plain] is none
 
   world.run(carton.ride_ticks - 4 * ticks_between_cartons)
@@ -91,7 +91,9 @@ test "a tile with any paint at its turn keeps its carton till the next comes, an
   expect world.factory.display[wiped_late]?.ride.starts_at == 2 * ticks_between_cartons
   world.run(1)
   expect world.factory.display[painted]?.ride.starts_at == carton.tile_count * ticks_between_cartons
-  expect world.shipments.any(shipment => shipment.tile == painted and shipment.ride.starts_at == 0)
+  expect world.shipments.any(
+    shipment => shipment.box.tile == painted and shipment.box.ride.starts_at == 0
+  )
 }
 
 const minute = 60 * floor.ticks_per_second
