@@ -106,16 +106,22 @@ h1 { margin: 0; padding-inline: 12px 4px; font-size: 22px; font-style: italic; c
 
 .notice { position: fixed; inset: 0; width: fit-content; height: fit-content; margin: auto; padding: 20px; }
 
+@media (max-width: 1060px) {
+  h1 { font-size: 16px; }
+  .tools svg { display: none; }
+  .ledger { gap: 4px; padding-left: 10px; }
+  .ledger div::before { margin-right: 4px; }
+  .ledger .arms { padding-inline: 8px 4px; }
+}
+
 @media (max-width: 800px) {
   main { gap: 5px; padding: 6px; }
   .bar { gap: 5px; }
   header.bar { justify-content: center; }
-  h1 { font-size: 16px; }
   .panel button { padding-inline: 8px; }
   .tools button { padding-inline: clamp(3px, 2.5vw - 5px, 8px); font-size: 13px; }
   .hopper div { gap: 1px; }
   .brushes button, .hopper .icon { width: 28px; min-width: 0; padding: 0; }
-  .tools svg { display: none; }
   .ledger { gap: 3px; padding-inline: 7px; font-size: 11px; }
   .ledger button { height: 26px; min-height: 0; }
   .ledger dt { font-size: 9px; }

@@ -716,3 +716,10 @@ test "from the Belts view, three of the tools show two loops by color, and which
     }
   }
 }
+
+test "in a window 900 wide, the title and the figures share a row, and so do all the buttons" {
+  set_time_limit(15m)
+  tab = open_undrawn().tab
+  expect tab.bounding_box(css("header.bar")).height < 60
+  expect tab.bounding_box("Look").y == tab.bounding_box("4×").y
+}
