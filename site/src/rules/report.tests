@@ -80,7 +80,7 @@ fn hollows_on(world: World, line: Line) -> List<carton.Hollow> {
     .flat_map(box => box.hollows)
 }
 
-fn has_empty_hollow(world: World, line: Line, kind: Kind) -> Bool {
+fn wants(world: World, line: Line, kind: Kind) -> Bool {
   hollows_on(world, line).any(hollow => hollow.holds is none and hollow.meant_for == kind)
 }
 
@@ -88,7 +88,7 @@ test "with every recipe empty, each line is cut off at once from just the kinds 
   var world = first_visit()
   give_all(edit world, only([]))
   for line, row in of_lines(world) {
-    expect row.cut_off == Kind.all.filter(kind => has_empty_hollow(world, line, kind))
+    expect row.cut_off == Kind.all.filter(kind => wants(world, line, kind))
     expect 0 < row.cut_off.size
   }
 
@@ -210,8 +210,7 @@ test "the kinds that are cut off are those that a slow walk of the belts can't b
     }
 
     for line in 0..floor.line_count {
-      expect reported[line].has(kind)
-        == (has_empty_hollow(world, line, kind) and not is_served[line])
+      expect reported[line].has(kind) == (wants(world, line, kind) and not is_served[line])
     }
   }
 }

@@ -191,7 +191,13 @@ proof fn rider_is_at_its_spot(belts: Track, spot: Spot, tick: Tick, rider: Rider
 }
 
 // The slat that was the latest to reach this spot.
-pub fn Track.slat_at(self, spot: Spot, tick: Tick) -> Slat { @rider_at(spot, tick).slat }
+pub fn Track.slat_at(self, spot: Spot, tick: Tick) -> Slat {
+  claim if @has_spot(spot) { @stop_of(result, tick) == @stop_at(spot) }
+
+  rider = @rider_at(spot, tick)
+  proof rider_is_at_its_spot(self, spot, tick, rider)
+  rider.slat
+}
 
 // The pocket of that slat that's in this lane, counting from the left of the way that the belt
 // runs.
@@ -274,10 +280,18 @@ pub fn Track.stop_at(self, spot: Spot) -> read Stop { @loops[spot.ring][spot.sto
 
 // How far a slat rides from one spot to another on the same loop.
 pub fn Track.stops_between(self, from: Spot, to: Spot) -> Size {
+  claim if @has_spot(from) and @has_spot(to) and from.ring == to.ring {
+    result < @loops[from.ring].size and turned(from.stop, result, @loops[from.ring].size) == to.stop
+  }
+
   (to.stop - from.stop).floor_mod(@loops[from.ring].size)
 }
 
 pub fn Track.nearest_spot(self, place: Point, within: Int) -> Spot? {
+  claim if result is some(spot) {
+    @has_spot(spot) and @stop_at(spot).pose.middle.is_within(within, place)
+  }
+
   @spots_where(stop => stop.pose.middle.is_within(within, place))
     .min_by(spot => @stop_at(spot).pose.middle.distance_squared(place))
 }

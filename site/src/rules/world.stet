@@ -35,6 +35,12 @@ pub type World {
 }
   // The arms never plan from an old map of the belts.
   claim @crew.knows(@factory)
+  claim @hoppers.has_surveyed(@factory.track)
+  // Only the viewer changes a recipe, and the hoppers keep to them.
+  claim every method except [set_recipe, adopt] { @hoppers.recipes == old @hoppers.recipes }
+  claim every method {
+    hoppers.keeps_to_recipes(old @hoppers.recipes, old @factory, @factory)
+  }
   // The factory's claims are about its own methods, so these rule out swapping it for another.
   claim every method { writes_nothing_off(old @factory, @factory) }
   // A tile that has a carton and any paint is never left bare.
@@ -88,7 +94,14 @@ pub fn World.new(seed: Int) -> World {
 }
 
 pub fn World.run(edit self, ticks: Tick) {
+  // Nothing but the hoppers makes or melts a chocolate.
+  claim never uses Factory.deposit except [Hoppers.pour]
+  claim never uses Factory.melt except [Hoppers.pour]
+
   for _ in 0..ticks {
+    invariant writes_nothing_off(old @factory, @factory)
+    invariant hoppers.keeps_to_recipes(@hoppers.recipes, old @factory, @factory)
+
     if @factory.now % ticks_between_cartons == 0 { @change_cartons() }
     @hoppers.pour(edit @factory)
     @crew.assign(edit @factory)
@@ -129,7 +142,11 @@ pub fn World.paint(edit self, place: Point, radius: Int, kind: Kind?) {
   @orders.paint(place, radius, kind)
 }
 
-pub fn World.set_recipe(edit self, id: HopperId, chosen: Recipe) { @hoppers.recipes[id] = chosen }
+pub fn World.set_recipe(edit self, id: HopperId, chosen: Recipe) {
+  claim @hoppers.recipes == (old @hoppers.recipes).with_item_at(id, chosen)
+
+  @hoppers.recipes[id] = chosen
+}
 
 pub fn World.throw_switch(edit self, switch: Size) {
   @reroute(@factory.track.routes.with_switch_thrown(switch))
