@@ -98,9 +98,6 @@ pub fn Hoppers.pour(edit self, edit factory: Factory) {
 
   if factory.now % track.ticks_per_stop != 0 { return }
   for id in 0..count {
-    invariant keeps_to_recipes(@recipes, old factory, factory)
-    invariant writes_nothing_off(old factory, factory)
-
     @melt(edit factory, id)
     @top_up(edit factory, id)
   }

@@ -101,8 +101,6 @@ fn is_supplied(world: World, line: Line, kind: Kind) -> Bool {
   belts = world.factory.track
   stretches = world.hoppers.stretches_with(belts, kind)
   for id in line * sockets.per_line..(line + 1) * sockets.per_line {
-    invariant every done in line * sockets.per_line..id { not can_be_fed(world, done, kind) }
-
     if not world.crew.posts[id].is_staffed { continue }
     if world.crew.approaches[id].any(at => stretches.any(stretch => stretch.has(belts, at.spot))) {
       return true

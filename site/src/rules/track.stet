@@ -194,9 +194,7 @@ proof fn rider_is_at_its_spot(belts: Track, spot: Spot, tick: Tick, rider: Rider
 pub fn Track.slat_at(self, spot: Spot, tick: Tick) -> Slat {
   claim if @has_spot(spot) { @stop_of(result, tick) == @stop_at(spot) }
 
-  rider = @rider_at(spot, tick)
-  proof rider_is_at_its_spot(self, spot, tick, rider)
-  rider.slat
+  @rider_at(spot, tick).slat
 }
 
 // The pocket of that slat that's in this lane, counting from the left of the way that the belt

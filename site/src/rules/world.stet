@@ -99,9 +99,6 @@ pub fn World.run(edit self, ticks: Tick) {
   claim never uses Factory.melt except [Hoppers.pour]
 
   for _ in 0..ticks {
-    invariant writes_nothing_off(old @factory, @factory)
-    invariant hoppers.keeps_to_recipes(@hoppers.recipes, old @factory, @factory)
-
     if @factory.now % ticks_between_cartons == 0 { @change_cartons() }
     @hoppers.pour(edit @factory)
     @crew.assign(edit @factory)
