@@ -15,8 +15,8 @@ The camera tours the floor until you take over. You can pause, or run at a quart
 - **Reverse.** Tap a belt to run its whole loop the other way. Where two cross, that's the one on top.
 - **Reroute.** Tap one of ten switches to make its belts cross, turn back or run straight. That joins loops or cuts them apart, and a loop that has no hopper slowly runs out.
 - **Paint.** Paint on the display with any of the eight kinds. Those tiles jump the queue in boxes with pink rims, which take about a minute to come down the line. Until its chocolates land, paint is striped, or is a flat dot from close up. Paint outlasts the pictures under it, until you wipe it off. Choosing Paint brings the whole display into view between the controls, unless you've moved or zoomed to a part of it yourself. Where the tour, a ride on a box or one of the camera's buttons has left it doesn't count.
-- **Hoppers.** Tap a hopper, or step to it in its panel, and choose its recipe: any of the eight kinds, or none. It tops up each slat with the scarcest kinds of its recipe. While its Melt is on, it first melts whatever on that slat isn't in its recipe, except a chocolate that an arm has claimed. Give to all copies its recipe and Melt to all eight. A change applies from the next slat. A hopper has a vat for each kind that it makes, and glows while Melt is on. They start with all eight kinds and Melt off.
-- **Report.** This opens and closes the line report, with any tool in hand. For each line it gives the number of arms, the gaps of each kind in the boxes that came off it in the last minute of factory time, and the kinds that are cut off from it.
+- **Hoppers.** Tap a hopper, or step to it in its panel, and choose its recipe: any of the eight kinds, or none. It tops up each slat with the scarcest kinds of its recipe. While its Melt is on, it first melts whatever on that slat isn't in its recipe, except a chocolate that an arm has claimed. Give to all copies its recipe and Melt to all eight. A change applies from the next slat. A hopper has a vat for each kind that it makes, and glows while Melt is on. They start with all eight kinds and Melt off. Choosing Hoppers brings all the belts into view between the controls, unless you've moved or zoomed to a part of them yourself.
+- **Report.** This button, or the R key, opens and closes the line report, with any tool in hand. For each line it gives the number of arms, the gaps of each kind in the boxes that came off it in the last minute of factory time, and the kinds that are cut off from it.
 - **Start over.** This asks first. It then forgets your design and begins a new shift as on a first visit, with the camera, the tool, the report and the speed put back too.
 
 With Reverse, Reroute or Hoppers in hand, each loop has a color of its own, which fades to a tint close up, and arrows show which way it runs.
@@ -27,7 +27,7 @@ A box keeps the assortment that it started with. An arm that's removed finishes 
 
 ## What's kept
 
-The browser keeps your design: each hollow's paint, which sockets have arms, how each switch is set, which way each loop runs, and each hopper's recipe and Melt. It's kept after every tap or finished stroke that changes it, even while paused. Chocolates, boxes, figures, the camera, the tool and the speed aren't kept.
+The browser keeps your design: each hollow's paint, which sockets have arms, how each switch is set, which way each loop runs, and each hopper's recipe and Melt. It's kept after every tap, finished stroke or press in a hopper's panel that changes it, even while paused. Chocolates, boxes, figures, the camera, the tool, the report and the speed aren't kept.
 
 - Every visit opens on the same shift, and the design then takes effect at once. The painted tiles whose assortment differs from the picture's are rushed, a panel at a time and row by row. Added arms unfold once the factory runs, as they do after a tap.
 - A design that was kept before hoppers had recipes is restored with the hoppers as they start.
@@ -37,6 +37,7 @@ The browser keeps your design: each hollow's paint, which sockets have arms, how
 
 ## Limits
 
+- **The report looks at routes, and not at amounts.** A kind that isn't cut off may still be scarce. An arm just past a melting hopper may still get a few of a kind that's cut off, by claiming them before they go under it.
 - **An idle arm doesn't search hard.** It takes the handiest chocolate of each kind, and only looks further before passing one box over for another. So when a kind is scarce, it may wait while a box that it could have served goes by.
 - **Arms don't avoid each other.** They pass over one another, and nothing keeps two hands apart.
 
@@ -47,19 +48,21 @@ These are **proved**, in site/src/rules. `Factory` holds every chocolate and no 
 - **Claims** (factory.stet). No chocolate is claimed by two arms, and nor is any hollow.
 - **Boxes** (carton.stet, factory.stet). No hollow ever holds a chocolate of another kind than it's meant for. A box starts empty, with the assortment that it's loaded with. It keeps that, and every chocolate put in it, down the line and on its own tile of the display.
 - **Reach** (factory.stet). An arm is only ever committed to a plan whose pickup and drop are both within its reach, with time for each move at its hand's average speed. Until the pickup, the chocolate is in its pocket and due at that place on that tick. Until the drop, the hollow is empty and likewise due, before its box leaves the line. Both then happen on time. A change to the belts calls off just those pickups whose chocolate will no longer come. The factory checks each plan as it's proposed, and accepts every sound one.
-- **Accounts** (factory.stet, world.stet, ledger.stet). For each kind, the chocolates made equal those on the belts, in hands, in boxes on the lines, on display and shipped, and the ledger's totals add up in the same way. The counts made and shipped never fall. A chocolate leaves its pocket only for the hand that claimed it. None of the viewer's tools makes or ships one, or takes one from its pocket, hand or hollow.
+- **Accounts** (factory.stet, world.stet, ledger.stet). For each kind, the chocolates made equal those on the belts, in hands, in boxes on the lines, on display, shipped and melted, and the ledger's totals add up in the same way. The counts made, shipped and melted never fall. A chocolate leaves its pocket only for the hand that claimed it, or to be melted. None of the viewer's tools makes, ships or melts one, or takes one from its pocket, hand or hollow.
+- **Hoppers** (hoppers.stet, factory.stet, world.stet). As the factory runs, nothing but the hoppers makes or melts a chocolate. One only appears on a slat that's under a hopper whose recipe has its kind. One is only melted under a hopper whose Melt is on and whose recipe lacks its kind, and never while an arm has claimed it. A recipe only changes when it's set, or comes with a design. That the hoppers do top up and melt each slat is only tested.
+- **The report** (report.stet, factory.stet, hoppers.stet). Each box is noted as it comes off its line, and remembered for at least a minute. A line's gaps of each kind are exactly the empty hollows of the boxes that came off it in the last 3,600 ticks, whatever has become of them. A kind is listed as cut off just when the rule above says so, where an arm picks at its listed places. The count of arms is only tested.
 - **The planner** (planner.stet, crew.stet, world.stet). The factory never refuses one of its plans, even after the belts have changed. A busy arm isn't given another plan, and nor is a removed one. The planner never chooses a box if it could have served one that's farther down the same line. "Could have" means by a pickup at one of the arm's listed places, on a tick when the slats are at their stops (every fifth) and the belts have settled, and a carry of at most 70 ticks.
 - **Belts** (track.stet, world.stet). Each slat has a stop of its own, and is back there after a lap. A reversal or a switch leaves it at the station that it last reached. When the slats are at their stops, the pocket that's looked up at a place is exactly there. Working out a pocket's place never panics.
 - **Paint** (orders.stet). A dab changes every hollow under the brush and no other, and paint outlasts the pictures. An order has its tile's paint, and its picture elsewhere. A tile joins the queue just when a dab changes its assortment and it isn't waiting already. The queue goes before other tiles, oldest first.
 - **Painted tiles** (world.stet). A tile that has a box and any paint still has a box after every tick, and after anything that the viewer does. A box in the air counts as its tile's.
-- **The design** (design.stet, world.stet, orders.stet). A floor's design has just its paint, arms, switches and directions, and reads back the same from the text that's kept. A floor that takes a design then has exactly those, and one that refuses it is unchanged. The tiles that join the queue are just those whose assortment it changes. The rules above hold whatever the design is. That every real design is taken, and every impossible one refused, is only tested.
+- **The design** (design.stet, world.stet, orders.stet). A floor's design has just its paint, arms, switches, directions, recipes and Melt, and reads back the same from the text that's kept. A floor that takes a design then has exactly those, and one that refuses it is unchanged. The tiles that join the queue are just those whose assortment it changes. The rules above hold whatever the design is. That every real design is taken, even one from before recipes, and every impossible one refused, is only tested.
 - **Lamps** (factory.stet, ledger.stet). A line's lamp is lit just when a box has come off it with a gap in the last ten seconds, whatever has become of that box.
 
 One more is proved of the page (app.stet): it only forgets a design after a yes to its question.
 
 **Where the proofs stop.** Two panics are ruled out: on a refused plan, and in placing a pocket. Otherwise the claims say nothing of a call that panics, as on an overflow. None says what shape the belts are, where a pocket is between two stops, that the planner finds any plan, or what's drawn.
 
-Two things are **checked at run time**, whenever the belts change: that the loops pass each station just once, and that no stop is absurdly far from the floor. The proofs about belts and the planner rest on those. A test finds each piece of belt on just one loop for all 59,049 settings of the switches.
+Three things are **checked at run time**, whenever the belts change: that the loops pass each station just once, that no stop is absurdly far from the floor, and that each hopper has a belt under it. The proofs about belts, hoppers and the planner rest on those. A test finds each piece of belt on just one loop for all 59,049 settings of the switches.
 
 These are **only tested**:
 
@@ -67,10 +70,11 @@ These are **only tested**:
 - Where pockets go when belts change between stops. A loop that's turned around slips back by up to 320, or about three chocolates, and the picture swings across that in half a second, however quickly the changes come.
 - That the planner finds plans, and that an arm's listed places are those it can reach with no machinery over them. A slow search checks every choice on two busy floors.
 - That a hand moves smoothly between its pickups and drops, and that an arm folds and unfolds smoothly.
-- The hoppers' mix, the order of unpainted tiles, that each order becomes a box, and when old boxes are shipped, such as that an unpainted tile is cleared at its turn.
+- The hoppers' mix, that an untouched shift runs as it did before they had recipes, the order of unpainted tiles, that each order becomes a box, and when old boxes are shipped, such as that an unpainted tile is cleared at its turn.
 - When the design is kept and restored, what two tabs do, what the page says when it can't keep or restore one, and what Start over puts back.
-- What a tap acts on, and that a stroke's dabs cover its path.
-- The tools, the camera by mouse, pinch and keys, the figures on the page, that the controls fit a phone, where Paint takes the camera, and the picture, with its stripes on waiting paint. The page's tests run a second world to the same tick, and compare pixels with it.
+- What a tap or a button of the hopper's panel acts on, and that a stroke's dabs cover its path.
+- The tools, the camera by mouse, pinch and keys, the figures and the report on the page, that the controls fit a phone, and where Paint and Hoppers take the camera.
+- The picture, with its stripes on waiting paint, the hoppers' vats and glow, the loops' colors and arrows, and an old box that stays until the new one has landed. The page's tests run a second world to the same tick, and compare pixels with it.
 
 It has only been run on Chromium's software GPU, so its frame rate on a real one is unmeasured.
 
@@ -80,4 +84,4 @@ It's in site/src. rules/ is the world, which has no page or GPU in it: start wit
 
 saved/ records the layout of a kept design, so that `stet check` stops a change that couldn't read it.
 
-The page uses Stet's look, icons, dialog, tooltips, shortcuts and extra/gestures. It leaves out extra/zoomable, which scales markup, because here the GPU redraws the picture at each zoom and the tour steers the same camera. It leaves out toasts, because each of its two notices has to go when its trouble does, and a toast can't be taken back. It uses `Storage` in place of `storage.slot`, which would follow other tabs' changes and can't be emptied.
+The page uses Stet's look, icons, dialog, tooltips, shortcuts, extra/gestures and extra/data_table, which draws the report. It leaves out extra/zoomable, which scales markup, because here the GPU redraws the picture at each zoom and the tour steers the same camera. It leaves out toasts, because each of its two notices has to go when its trouble does, and a toast can't be taken back. It uses `Storage` in place of `storage.slot`, which would follow other tabs' changes and can't be emptied.
