@@ -104,6 +104,8 @@ h1 { margin: 0; padding-inline: 12px 4px; font-size: 22px; font-style: italic; c
 .hint p { padding: 3px 12px; border: 0; font-size: 13px; text-align: center; }
 .trouble p { color: #21120f; background: var(--brass); font-weight: 600; }
 
+dialog h2:focus { outline: none; }
+
 .notice { position: fixed; inset: 0; width: fit-content; height: fit-content; margin: auto; padding: 20px; }
 
 @media (max-width: 1060px) {

@@ -723,3 +723,13 @@ test "in a window 900 wide, the title and the figures share a row, and so do all
   expect tab.bounding_box(css("header.bar")).height < 60
   expect tab.bounding_box("Look").y == tab.bounding_box("4×").y
 }
+
+test "on a narrow phone, the help opens at its top" {
+  set_time_limit(15m)
+  tab = open_tab("/")
+  tab.resize(320, 640)
+  tab.click("Help")
+  for target in [css("dialog"), css("dialog h2")] {
+    expect_in_window(tab.bounding_box(target), 320, 640)
+  }
+}

@@ -32,7 +32,8 @@ pub fn press_key(event: KeyEvent) {
 
 pub view HelpDialog(on.close) {
   <dialog.Dialog aria-label="How it works" on.close={on.close()}>
-    <h2>"How it works"</h2>
+    // The focus would otherwise start on Close, and scroll a small window to the end.
+    <h2 tabindex="-1" autofocus>"How it works"</h2>
     <p>
       "Each box is one tile of a picture, so it needs its own assortment. An arm claims a sweet and "
       "a matching hollow, but only if it can reach both in time. Missed sweets come around again."
