@@ -634,15 +634,15 @@ fn is_hot(viewer: Viewer, id: hoppers.HopperId) -> Bool {
 test "a hopper shows a vat for each kind of its recipe, and glows while Melt is on" {
   set_time_limit(15m)
   var viewer = open_paused()
-  viewer.choose_hoppers()
-  viewer.tap(hoppers.places[7])
-  viewer.click_all(["Look"])
   viewer.zoom_in_on(hoppers.places[7])
   expect vats(viewer, 7) == Kind.all.map(kind => some(kind)) and not is_hot(viewer, 7)
 
   // The camera stays where the viewer has taken it.
-  viewer.click_all(["Hoppers", "No kinds", "Dark square", "Rose cream", "Melt"])
+  viewer.tab.click("Hoppers")
   wait(1500ms)
+  viewer.tap(hoppers.places[7])
+  wait(200ms)
+  viewer.click_all(["No kinds", "Dark square", "Rose cream", "Melt"])
   viewer.tab.click("Look")
   viewer.draw()
   expect vats(viewer, 7) == [:dark, none, none, none, :rose, none, none, none] and is_hot(viewer, 7)
@@ -707,10 +707,13 @@ test "from the Belts view, three of the tools show two loops by color, and which
         spot = belts.nearest_spot(middle, 100) else panic("no belt")
         expect hue_of_run(viewer, middle) == if spot.ring == 0 { "blue" } else { "pink" }
 
-        // There's an arrow at the start of the run, whose dark tip points along it.
+        // There's an arrow at the start of the run, whose dark tip points along it. Any one pixel
+        // of that may be on its highlight.
         way = if belts.stop_at(spot).pose.across.y > 0 { 1 } else { -1 }
         arrow = x - way * 1140
-        expect viewer.color_at(Point { ..middle, x: arrow + way * 190 }).r < 110
+        expect [130, 190, 250].any(
+          ahead => viewer.color_at(Point { ..middle, x: arrow + way * ahead }).r < 70
+        )
         expect viewer.is_white(Point { ..middle, x: arrow - way * 190 })
       }
     }

@@ -69,8 +69,11 @@ pub fn Viewer.choose_paint(edit self) {
 pub fn Viewer.choose_hoppers(edit self) {
   @tab.click("Hoppers")
   wait(1500ms)
-  (top, bottom) = @clear_band()
-  @framing = camera.works_between(F32(top), F32(bottom), window).kept_inside(window)
+
+  // These aren't rounded, since the page's aren't.
+  (header, footer) = (@tab.bounding_box(css("header.bar")), @tab.bounding_box(css("footer.bar")))
+  @framing =
+    camera.works_between(F32(header.y + header.height), F32(footer.y), window).kept_inside(window)
 }
 
 // Presses these buttons, all before the next frame.
