@@ -14,22 +14,29 @@ The camera tours the floor until you take over. You can pause, or run at a quart
 - **Arms.** Tap a socket to add or remove an arm. The third line opens short of them, and its lamp stays lit until it stops leaving gaps.
 - **Reverse.** Tap a belt to run its whole loop the other way. Where two cross, that's the one on top.
 - **Reroute.** Tap one of ten switches to make its belts cross, turn back or run straight. That joins loops or cuts them apart, and a loop that has no hopper slowly runs out.
-- **Paint.** Paint on the display with any of the eight kinds. Those tiles jump the queue in boxes with pink rims, which take about a minute to come down the line. Until its chocolates land, paint is striped, or is a flat dot from close up. Paint outlasts the pictures under it, until you wipe it off. Choosing Paint brings the whole display into view between the controls, unless you've moved or zoomed to a part of it yourself. Where the tour, a ride on a box or one of the camera's buttons has left it doesn't count.
+- **Paint.** Paint on the display with any of the eight kinds. A box that has only just started for a tile takes the change at once, as below. Other tiles jump the queue. Either way the box has a pink rim, and a box takes about a minute to come down its line. Until its chocolates land, paint is striped, or is a flat dot from close up. Paint outlasts the pictures under it, until you wipe it off. Choosing Paint brings the whole display into view between the controls, unless you've moved or zoomed to a part of it yourself. Where the tour, a ride on a box or one of the camera's buttons has left it doesn't count.
 - **Hoppers.** Tap a hopper, or step to it in its panel, and choose its recipe: any of the eight kinds, or none. It tops up each slat with the scarcest kinds of its recipe. While its Melt is on, it first melts whatever on that slat isn't in its recipe, except a chocolate that an arm has claimed. Give to all copies its recipe and Melt to all eight. A change applies from the next slat. A hopper has a vat for each kind that it makes, and glows while Melt is on. They start with all eight kinds and Melt off. Choosing Hoppers brings all the belts into view between the controls, unless you've moved or zoomed to a part of them yourself.
-- **Report.** This button, or the R key, opens and closes the line report, with any tool in hand. For each line it gives the number of arms, the gaps of each kind in the boxes that came off it in the last minute of factory time, and the kinds that are cut off from it.
+- **Report.** This button, or the R key, opens and closes the line report, with any tool in hand. For each line it gives the number of arms, the gaps of each kind in the boxes that came off it in the last minute of factory time, and the kinds that are cut off from it. Each line's number is on the floor at its start.
 - **Start over.** This asks first. It then forgets your design and begins a new shift as on a first visit, with the camera, the tool, the report and the speed put back too.
 
 With Reverse, Reroute or Hoppers in hand, each loop has a color of its own, which fades to a tint close up, and arrows show which way it runs.
 
 A kind is cut off from a line if a box on the line has an empty hollow meant for it, and no new chocolate of that kind could ride from a hopper that makes it to a place where one of the line's arms can pick, without passing under a hopper that melts it. Chocolates already on the belts don't count, nor do removed arms. It's only a warning, and arms choose as they would without it.
 
-A box keeps the assortment that it started with. An arm that's removed finishes its move first, and one whose sweet is turned away by a change to the belts gives up its claim. A box that's replaced is seen on its tile until the new one has landed, though the figures count it as shipped, and the new one as on display, from when that leaves its line. A box whose tile is cleared before it has landed is wrapped in the air. If your device asks for less motion, the page opens paused.
+When paint or a wipe changes a tile's assortment:
+
+- If the tile's newest box has been riding its line for less than 30 seconds of factory time, it takes that change at once, even while paused. It keeps its place on the line, and gets a pink rim if any of it changed. The arms and the report go by its new assortment.
+- It takes the change hollow by hollow, as far as it can. A hollow that holds a chocolate, or that an arm has claimed, stays as it was. So does one whose kind this paint didn't change.
+- If that box then has just the tile's assortment, the tile isn't rushed. Otherwise, or if it has no such box, it joins the queue for a new one.
+- A tile that's already waiting keeps its place in the queue, and gets its new box, whatever its newest one has taken.
+
+Nothing else changes a box's assortment. An arm that's removed finishes its move first, and one whose sweet is turned away by a change to the belts gives up its claim. A box that's replaced is seen on its tile until the new one has landed, though the figures count it as shipped, and the new one as on display, from when that leaves its line. A box whose tile is cleared before it has landed is wrapped in the air. If your device asks for less motion, the page opens paused.
 
 ## What's kept
 
 The browser keeps your design: each hollow's paint, which sockets have arms, how each switch is set, which way each loop runs, and each hopper's recipe and Melt. It's kept after every tap, finished stroke or press in a hopper's panel that changes it, even while paused. Chocolates, boxes, figures, the camera, the tool, the report and the speed aren't kept.
 
-- Every visit opens on the same shift, and the design then takes effect at once. The painted tiles whose assortment differs from the picture's are rushed, a panel at a time and row by row. Added arms unfold once the factory runs, as they do after a tap.
+- Every visit opens on the same shift, and the design then takes effect at once. The painted tiles whose assortment differs from the picture's are rushed, a panel at a time and row by row, and no box is changed. Added arms unfold once the factory runs, as they do after a tap.
 - A design that was kept before hoppers had recipes is restored with the hoppers as they start.
 - If what was kept can't be read, or describes a floor that can't exist, none of it is used. The page says so until you change something or start over, which replaces it.
 - If the browser won't keep a change, the factory goes on, and the page says so until one is kept.
