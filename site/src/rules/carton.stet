@@ -33,6 +33,9 @@ pub fn Hollow.accepts(self, kind: Kind) -> Bool { @holds is none and @meant_for 
 // A rush order is one for a tile that the viewer has just painted.
 pub data Order { tile: Tile, assortment: [Kind; hollow_count], is_rush: Bool = false }
 
+// What was wanted on a tile before some paint or a wipe, and what's wanted there now.
+pub data Amendment { tile: Tile, from: [Kind; hollow_count], to: [Kind; hollow_count] }
+
 pub data Ride { line: Line, starts_at: Tick }
 
 pub fn Ride.ends_at(self) -> Tick { @starts_at + ride_ticks }
@@ -53,15 +56,16 @@ pub fn hollow_place(middle: Point, hollow: HollowId) -> Point {
   }
 }
 
+// It `is_rush`, and has a pink rim, if it was a rush order or has been amended.
 pub type Carton {
   pub readonly tile: Tile,
   pub readonly is_rush: Bool,
   pub readonly ride: Ride,
   pub readonly hollows: List<Hollow>,
 } where hollows.size == hollow_count
-  claim every method { @is_later_state_of(old self) }
+  claim every method except [amend] { @is_later_state_of(old self) }
 
-// A carton keeps its tile, its ride, its assortment and each chocolate that has been put in it.
+// It has kept its tile, its ride, its assortment and each chocolate that has been put in it.
 pub spec fn Carton.is_later_state_of(self, earlier: Carton) -> Bool {
   (@tile, @is_rush, @ride) == (earlier.tile, earlier.is_rush, earlier.ride)
     and every i, was in earlier.hollows {
@@ -93,6 +97,20 @@ pub fn Carton.gaps_of(self, kind: Kind) -> Int {
   claim result == @hollows.count(hollow => hollow.meant_for == kind and hollow.holds is none)
 
   @hollows.count(hollow => hollow.accepts(kind))
+}
+
+pub fn Carton.is_meant_for(self, assortment: [Kind; hollow_count]) -> Bool {
+  @hollows.map(hollow => hollow.meant_for) == assortment
+}
+
+// Makes the change in each hollow that's empty and unclaimed.
+pub fn Carton.amend(edit self, change: Amendment, is_claimed: [Bool]) {
+  for id, kind in change.to {
+    if kind == change.from[id] or kind == @hollows[id].meant_for { continue }
+    if @hollows[id].holds is not none or is_claimed[id] { continue }
+    @hollows[id] = Hollow { meant_for: kind }
+    @is_rush = true
+  }
 }
 
 pub fn Carton.put(edit self, hollow: HollowId, kind: Kind) {

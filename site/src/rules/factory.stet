@@ -1,11 +1,14 @@
 // Every chocolate in the factory, and the only ways that one can move. Other modules decide what to
 // make and what to pick, but they can't write these fields, so the rules hold whatever they decide.
 import ./arm { Arm, Plan, Waypoint, is_reachable_in_time }
-import ./carton { Berth, Carton, Order, Ride, Tile }
+import ./carton { Amendment, Berth, Carton, Order, Ride, Tile }
 import ./floor { Line, Point, Tick }
 import ./kinds { Kind, kind_count }
 import ./ledger
 import ./track { Pocket, Track }
+
+// A carton can be amended until it has ridden for this long.
+const amending_ticks = 30 * floor.ticks_per_second
 
 // A carton as it was when it came off its line.
 pub data Departure { box: Carton, tick: Tick }
@@ -66,9 +69,10 @@ pub type Factory {
   claim every method { has_same_bases(old @arms, @arms) }
   claim every method except [set_track] { identical(@track, old @track) }
   claim every method except [advance] { @now == old @now }
-  // A carton keeps the assortment that it started with, on its line and on display.
-  claim every method except [load, unload] { has_same_cartons(old @berths, @berths) }
-  claim every pub method except [load, unload, advance] { identical(@berths, old @berths) }
+  // Unless it's amended, a carton keeps the assortment that it started with, on its line and on
+  // display.
+  claim every method except [load, amend, unload] { has_same_cartons(old @berths, @berths) }
+  claim every pub method except [load, amend, unload, advance] { identical(@berths, old @berths) }
   claim every method except [unload, ship] { identical(@display, old @display) }
   claim every method except [unload] { @last_gaps == old @last_gaps }
   claim every method except [unload] { identical(@departures, old @departures) }
@@ -191,6 +195,30 @@ pub fn Factory.load(edit self, berth: Berth, line: Line, order: Order) {
 
   if @berths[berth] is not none { return }
   @berths[berth] = Carton(order, Ride { line, starts_at: @now })
+}
+
+// Has a tile's newest carton take a change as far as it can, if it hasn't ridden for too long.
+// Returns whether there's such a carton, and it then has just the tile's new assortment.
+pub fn Factory.amend(edit self, change: Amendment) -> Bool {
+  berth = @newest_berth(change.tile) else return false
+  is_claimed = List.filled_by(carton.hollow_count, hollow => @is_hollow_claimed(berth, hollow))
+  edit box = @berths[berth] else never
+  if @now - box.ride.starts_at >= amending_ticks { return false }
+  box.amend(change, is_claimed)
+  box.is_meant_for(change.to)
+}
+
+// The berth of the last carton to have started for a tile, of those that are on the lines.
+fn Factory.newest_berth(self, tile: Tile) -> Berth? {
+  var newest: Berth? = none, latest = 0
+  for berth, place in @berths {
+    box = place else continue
+    if box.tile == tile and (newest is none or box.ride.starts_at > latest) {
+      (newest, latest) = (berth, box.ride.starts_at)
+    }
+  }
+
+  newest
 }
 
 // Moves a carton to its tile of the display, if it has reached the end of its line.

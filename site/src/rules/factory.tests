@@ -105,3 +105,47 @@ test "a claimed chocolate can't be melted, and its arm still picks it up" {
   run_to(edit factory, 531)
   expect factory.arms[0].held() == :rose
 }
+
+const roses_to_milk = Amendment { tile: 7, from: [Kind.rose; 25], to: [Kind.milk; 25] }
+
+fn kinds_in(factory: Factory, berth: Berth) -> List<Kind> {
+  (factory.berths[berth] else panic("no carton")).hollows.map(hollow => hollow.meant_for)
+}
+
+test "a hollow isn't amended while its rose is being fetched or carried, or once it's in" {
+  var factory = small_factory()
+  expect factory.commit(0, plan_for(factory))
+  run_to(edit factory, each(500, 540, 565, 566))
+  expect not factory.amend(roses_to_milk)
+  expect kinds_in(factory, 0) == [Kind.rose] + List.filled(24, Kind.milk)
+
+  run_to(edit factory, 600)
+  expect factory.berths[0]?.count_of(:rose) == 1 and factory.berths[0]?.is_rush == true
+}
+
+test "a carton takes just the hollows that a change changes, and is only marked if it takes any" {
+  var factory = small_factory(), to = [Kind.milk; 25]
+  before = copy factory
+
+  // The carton is behind its tile's milk truffles, so this change is one that it already has.
+  to[3] = :rose
+  expect not factory.amend(Amendment { tile: 7, from: [Kind.milk; 25], to }) and factory == before
+
+  to[3] = :dark
+  expect not factory.amend(Amendment { tile: 7, from: [Kind.milk; 25], to })
+  expect kinds_in(factory, 0)
+    == List.filled_by(25, id => if id == 3 { Kind.dark } else { Kind.rose })
+}
+
+test "just the tile's newest carton is amended, whichever berth it has" {
+  var factory = small_factory()
+  for (berth, tile) in [(9, 7), (4, 7), (5, 8)] {
+    factory.load(berth, 0, Order { tile, assortment: [Kind.rose; 25] })
+    factory.advance()
+  }
+
+  before = copy factory
+  expect not factory.amend(Amendment { ..roses_to_milk, tile: 6 }) and factory == before
+  expect factory.amend(roses_to_milk) and kinds_in(factory, 4) == List.filled(25, Kind.milk)
+  for berth in [0, 9, 5] { expect factory.berths[berth] == before.berths[berth] }
+}
