@@ -311,7 +311,13 @@ test "the keys choose tools, pause and tour, and the help explains them" {
   tab.click("Help")
   expect tab.has_text(css("dialog"), "Missed sweets come around again.")
     and tab.is_visible("Place arms")
-  for words in ["While Melt is on", "A kind is cut off", "Set the hoppers", "the line report"] {
+  for words in [
+    "takes the change at once",
+    "While Melt is on",
+    "A kind is cut off",
+    "Set the hoppers",
+    "the line report",
+  ] {
     expect tab.has_text(css("dialog"), words)
   }
 

@@ -43,6 +43,12 @@ pub view HelpDialog(on.close) {
       "opens short of arms. Can you close its gaps, and then see how few arms the factory needs?"
     </p>
     <p>
+      "When you paint or wipe a tile whose newest box has ridden for less than 30 seconds of factory "
+      "time, that box takes the change at once and gets a pink rim. Hollows that are filled, or that "
+      "an arm has claimed, stay as they are. If the box then doesn't match the tile, or there's no "
+      "such box, a new one is rushed. A tile that's already waiting keeps its place in the queue."
+    </p>
+    <p>
       "With Hoppers in hand, tap a hopper or step to it in the panel, and choose its recipe. It makes "
       "only those kinds, and shows a vat for each. While Melt is on it glows, and melts every other "
       "kind that passes under it, unless an arm has claimed the sweet. Give to all copies its recipe "

@@ -1,10 +1,13 @@
 import test_tabs { css, wait }
 import ./camera
 import ./keeper
+import ./rules/carton
+import ./rules/display
+import ./rules/floor
 import ./rules/sockets
 import ./rules/world { World, give_all }
 import ./tools { Tool }
-import ./viewer { Viewer, opening_world, open_undrawn }
+import ./viewer { Viewer, opening_world, open_paused, open_undrawn }
 
 with test_tabs
 
@@ -70,6 +73,36 @@ test "the report follows changes that are made while paused, and the factory as 
   viewer.tab.click("4×")
   wait(3s)
   expect column_of(viewer, 3)[2] != before[2]
+}
+
+test "paint that catches a carton shows at once on its rim and in the report, but not after a reload" {
+  set_time_limit(15m)
+  var viewer = open_paused()
+  (opening, tile) = (viewer.figures(), display.tile_middle(256 + 9 * 16 + 13))
+  viewer.click_all(["Hoppers", "Cherry heart", "Give to all", "Report"])
+  expect column_of(viewer, 4)[4] == "None"
+
+  viewer.tab.click("Report")
+  viewer.choose_paint()
+  viewer.tab.click("Cherry heart")
+  viewer.tap(tile)
+  viewer.click_all(["Look", "Report"])
+  wait(300ms)
+  expect column_of(viewer, 4)[4] == "Cherry heart" and viewer.figures() == opening
+  expect is_newest_on_fifth_line_pink(edit viewer)
+
+  viewer.reload_drawn()
+  viewer.tab.click("Report")
+  expect column_of(viewer, 4)[4] == "None" and not is_newest_on_fifth_line_pink(edit viewer)
+}
+
+// Just the front of it is out from under the press.
+fn is_newest_on_fifth_line_pink(edit viewer: Viewer) -> Bool {
+  middle = carton.Ride { line: 4, starts_at: 5776 }.middle(5800)
+  viewer.go_to("All", camera.everything)
+  viewer.zoom_in_on(middle)
+  rim = viewer.color_at(floor.Point { ..middle, x: middle.x + 306 })
+  rim.r > 2 * rim.g and rim.b > rim.g + 40
 }
 
 test "the longest report fits a narrow phone between the controls, and can take the keys to scroll" {

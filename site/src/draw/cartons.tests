@@ -1,6 +1,6 @@
 import ../rules/kinds { Kind }
 import ../rules/recipe { only }
-import ../rules/world { first_visit, give_all, paint_all }
+import ../rules/world { first_visit, give_all, paint_all, restore_dab }
 
 // The kind in the middle of the carton that's seen on tile 900, and how many are flying to it.
 fn sight_of_tile(world: World) -> (Kind?, Int) {
@@ -15,7 +15,7 @@ fn sight_of_tile(world: World) -> (Kind?, Int) {
 test "each carton is seen on its tile until the next has landed, even if that follows it closely" {
   var world = World(1)
   for (kind, ticks) in [(Kind.white, 320), (Kind.milk, 64), (Kind.rose, 1)] {
-    world.paint(display.tile_middle(900), 60, kind)
+    restore_dab(edit world, 900, 60, kind)
     world.run(ticks)
   }
 

@@ -2,7 +2,7 @@ import ../rules/display
 import ../rules/kinds { Kind }
 import ../rules/orders { Orders }
 import ../rules/sockets
-import ../rules/world { World, shipments_kept }
+import ../rules/world { World, restore_dab, shipments_kept }
 import ./shot { vec }
 
 test "a parcel starts on its tile, and is far off before the world forgets it" {
@@ -66,7 +66,7 @@ test "no carton leaves the picture except as a parcel, whenever its tile is pain
   for _ in 0..carton.berth_count + 4 { _ = sweep.next() }
   tiles = [sweep.next().tile, 900]
   for (which, kind, ticks) in dabs {
-    world.paint(display.tile_middle(tiles[which % 2]), 60, kind)
+    restore_dab(edit world, tiles[which % 2], 60, kind)
     world.run(ticks % 128)
   }
 

@@ -1,7 +1,8 @@
 // What the display should show, and so which carton to start next and what goes in it.
 import shading { vec2 }
-import ./carton { HollowId, Order, Tile, hollow_count, tile_count }
+import ./carton { Amendment, HollowId, Order, Tile, hollow_count, tile_count }
 import ./display { tiles_per_panel }
+import ./factory { Factory }
 import ./floor { Point }
 import ./kinds { Kind }
 import ./pictures { Picture }
@@ -17,7 +18,7 @@ pub data Cell { picture: Kind, paint: Kind? = none }
 
 pub fn Cell.wanted(self) -> Kind { @paint else @picture }
 
-// `rush` has the tiles that have been repainted since they were last ordered, oldest first.
+// `rush` has the repainted tiles that are waiting for a new carton, oldest first.
 pub type Orders { cells: List<Cell>, pub readonly rush: List<Tile> = [], swept: Int = 0 }
   claim @cells.size == tile_count * hollow_count
   // No tile waits in the queue twice.
@@ -99,8 +100,9 @@ fn Orders.assortment(self, tile: Tile) -> [Kind; hollow_count] {
   kinds
 }
 
-// Paints the hollows within `radius` of a place. With no kind, it wipes the paint off them.
-pub fn Orders.paint(edit self, place: Point, radius: Size, kind: Kind?) {
+// Paints the hollows within `radius` of a place. With no kind, it wipes the paint off them. A tile
+// that this changes is rushed, unless the factory can amend its newest carton to suit.
+pub fn Orders.paint(edit self, edit factory: Factory, place: Point, radius: Size, kind: Kind?) {
   claim every tile: Tile { is_painted(old self, self, tile, place, radius, kind) }
 
   // Tiles that are waiting keep their places, and just those whose assortment changes join them.
@@ -144,7 +146,10 @@ pub fn Orders.paint(edit self, place: Point, radius: Size, kind: Kind?) {
       }
     }
 
-    if @assortment(tile) != before and not @rush.has(tile) { @rush.push(tile) }
+    change = Amendment { tile, from: before, to: @assortment(tile) }
+    if change.to == change.from { continue }
+    is_caught = factory.amend(change)
+    if not is_caught and not @rush.has(tile) { @rush.push(tile) }
   }
 }
 
@@ -159,7 +164,7 @@ pub fn Orders.all_paint(self) -> List<Kind?> {
   @cells.map(cell => cell.paint)
 }
 
-// Gives every hollow this paint in place of its own, and rushes tiles as a dab does.
+// Gives every hollow this paint in place of its own, and rushes every tile that this changes.
 pub fn Orders.repaint(edit self, paint: [Kind?]) {
   require paint.size == tile_count * hollow_count
   claim @is_painted_as(paint)

@@ -7,7 +7,7 @@ import ./layout { Setting }
 import ./planner
 import ./recipe { only }
 import ./track { Spot }
-import ./world { first_visit, give_all, paint_all }
+import ./world { first_visit, give_all, paint_all, restore_dab }
 
 const minute = 3600
 
@@ -24,7 +24,7 @@ test "a carton's gaps are reported for just a minute, though it's replaced at on
   for id in 0..sockets.count { world.set_arm(id, false) }
   world.paint(display.tile_middle(900), 340, :blueberry)
   world.run(1)
-  world.paint(display.tile_middle(900), 340, :milk)
+  restore_dab(edit world, 900, 340, :milk)
   world.run(carton.ride_ticks - 1)
 
   // The pictures' first blueberries come down the first line later than this.
@@ -48,9 +48,7 @@ test "the gaps are those that someone at the end of each line would have counted
   var world = World(1), seen = List<(Tick, Line, Kind)>()
   give_all(edit world, only([:dark, :cherry, :white], is_melting: true))
   for now in 0..3 * minute {
-    if now % 200 == 0 {
-      world.paint(display.tile_middle(900), 340, Kind.all[now / 200 % 8])
-    }
+    if now % 200 == 0 { restore_dab(edit world, 900, 340, Kind.all[now / 200 % 8]) }
 
     for place in world.factory.berths {
       box = place else continue

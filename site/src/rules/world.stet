@@ -136,7 +136,7 @@ pub fn World.set_arm(edit self, id: SocketId, is_there: Bool) {
 }
 
 pub fn World.paint(edit self, place: Point, radius: Int, kind: Kind?) {
-  @orders.paint(place, radius, kind)
+  @orders.paint(edit @factory, place, radius, kind)
 }
 
 pub fn World.set_recipe(edit self, id: HopperId, chosen: Recipe) {

@@ -35,12 +35,19 @@ test "with no arms, the same chocolates come around again and the cartons stay e
   expect Ledger.of(world.factory) == Ledger { made: 24_960, on_belts: 24_960, gaps: 250 }
 }
 
+// Paint that comes with a design changes no carton, so it gets a new one however soon that follows.
+pub fn restore_dab(edit world: World, tile: carton.Tile, radius: Int, kind: Kind?) {
+  var painted = copy world
+  painted.paint(display.tile_middle(tile), radius, kind)
+  expect world.adopt(painted.design())
+}
+
 test "a line's lamp stays lit though the carton that it left empty is replaced at once" {
   var world = World(1)
   for id in 0..sockets.count { world.set_arm(id, false) }
   world.paint(display.tile_middle(900), 60, :white)
   world.run(1)
-  world.paint(display.tile_middle(900), 60, :milk)
+  restore_dab(edit world, 900, 60, :milk)
   world.run(carton.ride_ticks)
   expect ledger.lines_leaving_gaps(world.factory)[0]
   world.run(ticks_between_cartons)
