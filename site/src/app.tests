@@ -1,5 +1,5 @@
 import math
-import shading { vec2 }
+import shading { Vec2, vec2 }
 import test_tabs { BoundingBox, css, open_tab, wait }
 import ./camera
 import ./draw/shot { vec }
@@ -741,4 +741,45 @@ test "on a narrow phone, the help opens at its top" {
   for target in [css("dialog"), css("dialog h2")] {
     expect_in_window(tab.bounding_box(target), 320, 640)
   }
+}
+
+// For each numeral, some points that it passes through and no other passes through all of. They're
+// in tenths of the way from its middle to its top.
+const telltales: List<List<(F32, F32)>> = [
+  [(1, -4), (1, 2), (1, 7), (-3, -7)],
+  [(6, -5), (-5, 10), (5, 10)],
+  [(2, -6), (6, 4), (-5, 8)],
+  [(-6, 4), (0, 4), (6, 4)],
+  [(-4, -10), (-4.5, -5), (6, 4)],
+  [(-6, 4), (0, 10), (0, -1)],
+  [(-5, -10), (6, -10), (2, 0), (-1, 8)],
+]
+
+// The numerals that the sign at the start of a line could be taken for.
+fn read_sign(viewer: Viewer, framing: camera.Framing, size: Vec2, line: floor.Line) -> List<Int> {
+  middle = vec(Point { x: floor.line_start_x - 1060, y: floor.line_y(line) })
+  var found = List<Int>()
+  for index, points in telltales {
+    is_inked = points.all(((x, y)) => {
+      pixel = (middle + vec2(x, y) * 32 - framing.middle) * framing.scale(size) + size / 2
+      viewer.tab.color_at(canvas, F64(pixel.x), F64(pixel.y)).r < 110
+    })
+
+    if is_inked { found.push(index + 1) }
+  }
+
+  found
+}
+
+test "from the Belts view in a window 1280 by 800, each line's number is at its start" {
+  set_time_limit(15m)
+  viewer = open_paused(width: 1280, height: 800)
+
+  // The belts are smallest with Hoppers in hand.
+  viewer.click_all(["Hoppers", "Belts"])
+  wait(1500ms)
+  viewer.draw()
+  (size, (top, bottom)) = (vec2(1280, 800), viewer.clear_band())
+  framing = camera.works_between(F32(top), F32(bottom), size).kept_inside(size)
+  for line in 0..floor.line_count { expect read_sign(viewer, framing, size, line) == [line + 1] }
 }

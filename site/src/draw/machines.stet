@@ -10,6 +10,7 @@ import ../rules/floor { Line }
 import ../rules/hoppers
 import ../rules/kinds { Kind, kind_count }
 import ../rules/recipe { Recipe }
+import ./numerals
 import ./parts { Part, disc, rod, slab }
 import ./shapes { brass, cream, iron, plum, steel }
 import ./shot { Time, vec }
@@ -37,7 +38,11 @@ pub fn below_cartons(time: Time, factory: Factory) -> List<Part> {
 // The parts that cartons and chocolates pass under.
 pub fn above_cartons(time: Time, recipes: [Recipe]) -> List<Part> {
   var all = List<Part>()
-  for line in 0..floor.line_count { add_press(edit all, time, line) }
+  for line in 0..floor.line_count {
+    add_press(edit all, time, line)
+    add_number(edit all, line)
+  }
+
   for id, place in hoppers.places { add_hopper(edit all, time, vec(place), recipes[id]) }
   all
 }
@@ -88,6 +93,14 @@ fn add_press(edit all: List<Part>, time: Time, line: Line) {
   ram = slab(middle, vec2(250, 250) + lift * 70, 70, brass, bevel: 80)
   all.extend([housing.shadow(200), housing, slab(middle, vec2(380, 380), 110, iron, bevel: 6)])
   all.extend([ram.shadow(lift * 110), ram, disc(middle, 110 + lift * 30, cream, bevel: 90)])
+}
+
+// The sign is on the back of the press, and large enough to read with all the belts in view.
+fn add_number(edit all: List<Part>, line: Line) {
+  middle = vec2(F32(floor.line_start_x) - 1060, F32(floor.line_y(line)))
+  sign = slab(middle, vec2(430, 520), 200, cream, bevel: 40)
+  all.extend([sign.shadow(200), sign])
+  all.extend(numerals.of_line(line, middle, 640, iron))
 }
 
 fn add_hopper(edit all: List<Part>, time: Time, middle: Vec2, recipe: Recipe) {
