@@ -92,11 +92,13 @@ h1 { margin: 0; padding-inline: 12px 4px; font-size: 22px; font-style: italic; c
 .report.leaves-display { justify-self: start; }
 .report > div { min-height: 0; overflow: auto; border: 0; }
 .report table { table-layout: auto; min-width: 0; }
-.report :is(th, td) { height: auto; padding: 4px; font-size: 12px; white-space: normal; vertical-align: top; }
-.report :is(th, td):nth-child(3) { width: 46%; padding-left: 10px; }
-.report :is(th, td):nth-child(4) { width: 38%; }
-.report ul { display: flex; flex-wrap: wrap; gap: 2px 10px; margin: 0; padding: 0; }
-.report li { display: flex; align-items: center; gap: 5px; margin: 0; }
+.report :is(th, td) { height: auto; padding: 4px; font-size: 12px; line-height: 14px; white-space: normal; vertical-align: top; }
+.report :is(th, td):nth-child(3) { width: 47%; padding-inline: 8px 2px; }
+.report :is(th, td):nth-child(4) { width: 34%; padding-inline: 7px 0; border-left: 1px solid #fff2; }
+
+/* Kinds share rows, so that all seven lines fit a window 800 high however many they list. */
+.report ul { display: flex; flex-wrap: wrap; gap: 0 7px; margin: 0; padding: 0; font-size: 11px; }
+.report li { display: flex; align-items: center; gap: 4px; margin: 0; }
 .report .swatch { width: 9px; }
 .report .cut-off { color: #ffb070; }
 

@@ -42,7 +42,7 @@ view Gaps(row: LineReport) {
   } else {
     <ul>
       for kind in kinds {
-        <li><Swatch kind={kind}/>"{row.gaps[Int(kind)]} {kind.label}"</li>
+        <li><Swatch kind={kind}/>"{row.gaps[Int(kind)]} {kind.short_label}"</li>
       }
     </ul>
   }
@@ -53,7 +53,7 @@ view CutOff(kinds: [Kind]) {
     <span class="muted">"None"</span>
   } else {
     <ul class="cut-off">
-      for kind in kinds { <li><Swatch kind={kind}/>{kind.label}</li> }
+      for kind in kinds { <li><Swatch kind={kind}/>{kind.short_label}</li> }
     </ul>
   }
 }

@@ -31,27 +31,27 @@ test "the report opens with any tool in hand, and gives the third line's gaps by
   for tool in Tool.all {
     viewer.tab.click(tool.label)
     viewer.tab.press("r")
-    expect viewer.tab.is_visible("31 Cherry heart")
+    expect viewer.tab.is_visible("31 Cherry")
     viewer.tab.press_in("Report", "enter")
-    expect not viewer.tab.is_visible("31 Cherry heart")
+    expect not viewer.tab.is_visible("31 Cherry")
   }
 
   viewer.tab.click("Report")
   var gaps = copy nothing
-  gaps[2] = "31 Cherry heart, 4 Milk truffle, 4 Rose cream, 3 White swirl, 2 Blueberry gem"
+  gaps[2] = "31 Cherry, 4 Milk, 4 Rose, 3 White, 2 Blueberry"
   expect column_of(viewer, 1) == ["1", "2", "3", "4", "5", "6", "7"]
   expect column_of(viewer, 2) == ["20", "20", "15", "20", "20", "20", "20"]
   expect column_of(viewer, 3) == gaps and column_of(viewer, 4) == nothing
 
   viewer.click_all(["Start over", "Yes, start over"])
-  expect not viewer.tab.is_visible("31 Cherry heart")
+  expect not viewer.tab.is_visible("31 Cherry")
 }
 
 fn kinds_wanted(world: World, line: Int) -> Text {
   boxes = world.factory.berths.filter_map(place => place).filter(box => box.ride.line == line)
   Kind.all
     .filter(kind => boxes.any(box => box.gaps_of(kind) > 0))
-    .map(kind => kind.label)
+    .map(kind => kind.short_label)
     .join(", ")
 }
 
@@ -88,7 +88,7 @@ test "paint that catches a carton shows at once on its rim and in the report, bu
   viewer.tap(tile)
   viewer.click_all(["Look", "Report"])
   wait(300ms)
-  expect column_of(viewer, 4)[4] == "Cherry heart" and viewer.figures() == opening
+  expect column_of(viewer, 4)[4] == "Cherry" and viewer.figures() == opening
   expect is_newest_on_fifth_line_pink(edit viewer)
 
   viewer.reload_drawn()
@@ -105,16 +105,21 @@ fn is_newest_on_fifth_line_pink(edit viewer: Viewer) -> Bool {
   rim.r > 2 * rim.g and rim.b > rim.g + 40
 }
 
-test "the longest report fits a narrow phone between the controls, and can take the keys to scroll" {
-  set_time_limit(15m)
-
-  // With no arms, every kind is both missing and cut off.
+// With no arms, every kind is soon both missing and cut off.
+fn open_without_arms() -> Viewer {
   var world = World(1)
   for id in 0..sockets.count { world.set_arm(id, false) }
   var viewer = open_undrawn()
-  tab = viewer.tab
-  tab.store(:local, keeper.key, world.design().written())
+  viewer.tab.store(:local, keeper.key, world.design().written())
   viewer.reload()
+  viewer
+}
+
+test "the longest report fits a narrow phone between the controls, and can take the keys to scroll" {
+  set_time_limit(15m)
+
+  viewer = open_without_arms()
+  tab = viewer.tab
   tab.resize(320, 640)
   viewer.click_all(["Hoppers", "Report", "4×"])
   wait(15s)
@@ -126,4 +131,40 @@ test "the longest report fits a narrow phone between the controls, and can take 
   expect box.y >= F64(top) and box.y + box.height <= F64(bottom) and box.height > 200
   expect not tab.overflows_horizontally(css(".report > div"))
   expect tab.attribute(css(".report > div"), "tabindex") == "0"
+}
+
+fn expect_seen_whole(viewer: Viewer) {
+  (top, bottom) = viewer.clear_band()
+  pane = viewer.tab.bounding_box(css(".report > div"))
+  expect pane.y >= F64(top) and pane.y + pane.height <= F64(bottom)
+  expect not viewer.tab.overflows_horizontally(css(".report > div"))
+  for line in 1..=7 {
+    row = viewer.tab.bounding_box(css(".report tbody tr:nth-child({line})"))
+    expect row.y >= pane.y and row.y + row.height <= pane.y + pane.height
+  }
+}
+
+test "in a window 1280 by 800, all seven lines are seen whole with six kinds cut off" {
+  set_time_limit(15m)
+  viewer = open_undrawn()
+  viewer.tab.resize(1280, 800)
+  viewer.click_all([
+    "Hoppers", "No kinds", "Rose cream", "Cherry heart", "Give to all", "Belts", "Report",
+  ])
+  expect column_of(viewer, 4) == List.filled(7, "Dark, Milk, Caramel, White, Pistachio, Blueberry")
+  expect_seen_whole(viewer)
+}
+
+test "in that window, so is the longest report, with any tool in hand" {
+  set_time_limit(15m)
+  viewer = open_without_arms()
+  viewer.tab.resize(1280, 800)
+  viewer.click_all(["Report", "4×"])
+  wait(25s)
+  viewer.tab.click("Pause")
+  expect viewer.tab.count(css(".report li")) > 100
+  for tool in Tool.all {
+    viewer.tab.click(tool.label)
+    expect_seen_whole(viewer)
+  }
 }
