@@ -15,9 +15,10 @@ const columns = [
 pub view ReportPanel() {
   live table = data_table.table(stage.lines, row => "{row.line}", columns)
 
+  // It moves off the display for painting, but not onto the lines' numbers in the Belts view.
   <section
     class="panel report"
-    class.leaves-display={stage.tool == :paint}
+    class.leaves-display={stage.tool == :paint and not stage.is_left_of_middle}
     aria-label="Line report"
   >
     <data_table.Table table={@table} label="Lines, from the top" cards={false}>

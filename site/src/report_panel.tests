@@ -168,3 +168,15 @@ test "in that window, so is the longest report, with any tool in hand" {
     expect_seen_whole(viewer)
   }
 }
+
+test "with Paint in hand, the report keeps off the display, or off the numbers in the Belts view" {
+  set_time_limit(15m)
+  viewer = open_undrawn()
+  viewer.tab.resize(1280, 800)
+  viewer.tab.click("Report")
+  for button in ["Paint", "Belts", "All", "Display"] {
+    viewer.tab.click(button)
+    wait(1500ms)
+    expect (viewer.tab.bounding_box(css(".report")).x > 640) == (button == "Belts")
+  }
+}

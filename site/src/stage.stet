@@ -56,6 +56,7 @@ var is_painting = false
 var window = vec2(1280, 800)
 var director = Director(not prefers_stillness())
 pub live is_touring = @director.is_touring()
+pub live is_left_of_middle = @director.framing.middle.x < camera.everything.middle.x
 
 fn prefers_stillness() -> Bool { Window.matches_media("(prefers-reduced-motion: reduce)") }
 
