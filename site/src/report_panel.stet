@@ -12,6 +12,18 @@ const columns = [
   column("cut_off", "Cut off", sortable: false, has_data: false),
 ]
 
+// One word each, so that several kinds fit in a row.
+table short_name(kind: Kind) -> Str {
+  :dark      => "Dark"
+  :milk      => "Milk"
+  :caramel   => "Caramel"
+  :white     => "White"
+  :rose      => "Rose"
+  :cherry    => "Cherry"
+  :pistachio => "Pistachio"
+  :blueberry => "Blueberry"
+}
+
 pub view ReportPanel() {
   live table = data_table.table(stage.lines, row => "{row.line}", columns)
 
@@ -43,7 +55,7 @@ view Gaps(row: LineReport) {
   } else {
     <ul>
       for kind in kinds {
-        <li><Swatch kind={kind}/>"{row.gaps[Int(kind)]} {kind.short_label}"</li>
+        <li><Swatch kind={kind}/>"{row.gaps[Int(kind)]} {short_name(kind)}"</li>
       }
     </ul>
   }
@@ -54,7 +66,7 @@ view CutOff(kinds: [Kind]) {
     <span class="muted">"None"</span>
   } else {
     <ul class="cut-off">
-      for kind in kinds { <li><Swatch kind={kind}/>{kind.short_label}</li> }
+      for kind in kinds { <li><Swatch kind={kind}/>{short_name(kind)}</li> }
     </ul>
   }
 }

@@ -51,7 +51,7 @@ fn kinds_wanted(world: World, line: Int) -> Text {
   boxes = world.factory.berths.filter_map(place => place).filter(box => box.ride.line == line)
   Kind.all
     .filter(kind => boxes.any(box => box.gaps_of(kind) > 0))
-    .map(kind => kind.short_label)
+    .map(kind => short_name(kind))
     .join(", ")
 }
 
