@@ -30,6 +30,18 @@ pub type Hollow { pub readonly meant_for: Kind, pub readonly holds: Kind? = none
 
 pub fn Hollow.accepts(self, kind: Kind) -> Bool { @holds is none and @meant_for == kind }
 
+// A hollow keeps what it holds. It takes a change of kind just when it's empty and unclaimed.
+pub spec fn is_amended(
+  before: Hollow,
+  after: Hollow,
+  from: Kind,
+  to: Kind,
+  is_claimed: Bool,
+) -> Bool {
+  takes_it = to != from and before.holds is none and not is_claimed
+  after.holds == before.holds and after.meant_for == if takes_it { to } else { before.meant_for }
+}
+
 // A rush order is one for a tile that the viewer has just painted.
 pub data Order { tile: Tile, assortment: [Kind; hollow_count], is_rush: Bool = false }
 
@@ -100,12 +112,38 @@ pub fn Carton.gaps_of(self, kind: Kind) -> Int {
 }
 
 pub fn Carton.is_meant_for(self, assortment: [Kind; hollow_count]) -> Bool {
+  claim result == every id: HollowId { @hollows[id].meant_for == assortment[id] }
+
   @hollows.map(hollow => hollow.meant_for) == assortment
 }
 
 // Makes the change in each hollow that's empty and unclaimed.
 pub fn Carton.amend(edit self, change: Amendment, is_claimed: [Bool]) {
+  proved require is_claimed.size == hollow_count
+  claim (@tile, @ride) == (old @tile, old @ride)
+  claim every id: HollowId {
+    is_amended((old @hollows)[id], @hollows[id], change.from[id], change.to[id], is_claimed[id])
+  }
+
+  claim @is_rush == (old @is_rush or any id: HollowId { @hollows[id] != (old @hollows)[id] })
+  claim every kind: Kind { @count_of(kind) == (old self).count_of(kind) }
+
   for id, kind in change.to {
+    invariant every done in 0..id {
+      is_amended(
+        (old @hollows)[done],
+        @hollows[done],
+        change.from[done],
+        change.to[done],
+        is_claimed[done],
+      )
+    }
+
+    invariant every left in id..hollow_count { @hollows[left] == (old @hollows)[left] }
+    invariant @is_rush
+      == (old @is_rush or any done in 0..id { @hollows[done] != (old @hollows)[done] })
+    invariant every counted: Kind { @count_of(counted) == (old self).count_of(counted) }
+
     if kind == change.from[id] or kind == @hollows[id].meant_for { continue }
     if @hollows[id].holds is not none or is_claimed[id] { continue }
     @hollows[id] = Hollow { meant_for: kind }

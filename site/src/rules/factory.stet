@@ -1,7 +1,7 @@
 // Every chocolate in the factory, and the only ways that one can move. Other modules decide what to
 // make and what to pick, but they can't write these fields, so the rules hold whatever they decide.
 import ./arm { Arm, Plan, Waypoint, is_reachable_in_time }
-import ./carton { Amendment, Berth, Carton, Order, Ride, Tile }
+import ./carton { Amendment, Berth, Carton, HollowId, Order, Ride, Tile }
 import ./floor { Line, Point, Tick }
 import ./kinds { Kind, kind_count }
 import ./ledger
@@ -95,7 +95,7 @@ spec fn has_same_bases(before: [Arm], after: [Arm]) -> Bool {
   after.size == before.size and every i, picker in after { picker.base == before[i].base }
 }
 
-spec fn has_same_cartons(before: [Carton?], after: [Carton?]) -> Bool {
+pub spec fn has_same_cartons(before: [Carton?], after: [Carton?]) -> Bool {
   after.size == before.size and every berth, place in before {
     if place is some(was) {
       after[berth] is some(box) and box.is_later_state_of(was)
@@ -200,20 +200,114 @@ pub fn Factory.load(edit self, berth: Berth, line: Line, order: Order) {
 // Has a tile's newest carton take a change as far as it can, if it hasn't ridden for too long.
 // Returns whether there's such a carton, and it then has just the tile's new assortment.
 pub fn Factory.amend(edit self, change: Amendment) -> Bool {
+  claim @differs_only_in_berths(old self) and @has_rides_of(old self)
+  claim every berth: Berth {
+    if (old self).can_catch(berth, change.tile) {
+      has_taken(old self, self, berth, change.from, change.to)
+    } else {
+      identical(@berths[berth], (old @berths)[berth])
+    }
+  }
+
+  claim result == any berth: Berth {
+    (old self).can_catch(berth, change.tile)
+      and @berths[berth] is some(box)
+      and box.is_meant_for(change.to)
+  }
+
   berth = @newest_berth(change.tile) else return false
+  ride = (@berths[berth] else never).ride
+  if @now - ride.starts_at >= amending_ticks { return false }
   is_claimed = List.filled_by(carton.hollow_count, hollow => @is_hollow_claimed(berth, hollow))
   edit box = @berths[berth] else never
-  if @now - box.ride.starts_at >= amending_ticks { return false }
   box.amend(change, is_claimed)
   box.is_meant_for(change.to)
 }
 
+pub spec fn Factory.differs_only_in_berths(self, other: Factory) -> Bool {
+  identical(self, Factory { ..other, berths: @berths })
+}
+
+// Each berth has a carton for the same tile on the same ride, or has none in either.
+pub spec fn Factory.has_rides_of(self, other: Factory) -> Bool {
+  every berth: Berth {
+    @berths[berth]?.tile == other.berths[berth]?.tile
+      and @berths[berth]?.ride == other.berths[berth]?.ride
+  }
+}
+
+pub proof fn rides_decide_newest(was: Factory, now: Factory, tile: Tile) {
+  require now.has_rides_of(was)
+  claim every berth: Berth { now.is_newest(berth, tile) == was.is_newest(berth, tile) }
+  claim now.is_making(tile) == was.is_making(tile)
+}
+
+// This berth has the tile's newest carton, which has ridden for less than 30 seconds.
+pub spec fn Factory.can_catch(self, berth: Berth, tile: Tile) -> Bool {
+  @is_newest(berth, tile) and @berths[berth] is some(box) and @now < box.ride.starts_at + 1800
+}
+
+// Of the tile's cartons on the lines, this berth's was the last to start. A tie goes to the last
+// berth.
+pub spec fn Factory.is_newest(self, berth: Berth, tile: Tile) -> Bool {
+  box = @berths[berth] else return false
+  box.tile == tile and every rival: Berth {
+    if @berths[rival] is some(other) and other.tile == tile {
+      other.ride.starts_at < box.ride.starts_at
+        or (other.ride.starts_at == box.ride.starts_at and rival <= berth)
+    }
+  }
+}
+
+pub spec fn Factory.is_making(self, tile: Tile) -> Bool {
+  any berth: Berth { @berths[berth] is some(box) and box.tile == tile }
+}
+
+// The carton has kept its place and taken what it can of a change, and is marked if it took any.
+pub spec fn has_taken(
+  before: Factory,
+  after: Factory,
+  berth: Berth,
+  from: [Kind],
+  to: [Kind],
+) -> Bool {
+  was = before.berths[berth] else return false
+  box = after.berths[berth] else return false
+  (box.tile, box.ride) == (was.tile, was.ride)
+    and box.is_rush == (was.is_rush or any id: HollowId { box.hollows[id] != was.hollows[id] })
+    and every id: HollowId {
+      carton.is_amended(
+        was.hollows[id],
+        box.hollows[id],
+        from[id],
+        to[id],
+        before.is_hollow_claimed(berth, id),
+      )
+    }
+}
+
 // The berth of the last carton to have started for a tile, of those that are on the lines.
 fn Factory.newest_berth(self, tile: Tile) -> Berth? {
+  claim every berth: Berth { @is_newest(berth, tile) == (result == berth) }
+
   var newest: Berth? = none, latest = 0
   for berth, place in @berths {
+    invariant if newest is some(found) {
+      found < berth
+        and @berths[found] is some(box)
+        and box.tile == tile
+        and box.ride.starts_at == latest
+    }
+
+    invariant every done in 0..berth {
+      if @berths[done] is some(other) and other.tile == tile {
+        newest is some(found)
+          and (other.ride.starts_at < latest or (other.ride.starts_at == latest and done <= found))
+      }
+    }
+
     box = place else continue
-    if box.tile == tile and (newest is none or box.ride.starts_at > latest) {
+    if box.tile == tile and (newest is none or box.ride.starts_at >= latest) {
       (newest, latest) = (berth, box.ride.starts_at)
     }
   }
@@ -322,7 +416,7 @@ pub fn Factory.is_pocket_claimed(self, pocket: Pocket) -> Bool {
   @arms.any(picker => picker.has_claimed_pocket(pocket))
 }
 
-pub fn Factory.is_hollow_claimed(self, berth: Berth, hollow: carton.HollowId) -> Bool {
+pub fn Factory.is_hollow_claimed(self, berth: Berth, hollow: HollowId) -> Bool {
   @arms.any(picker => picker.has_claimed_hollow(berth, hollow))
 }
 

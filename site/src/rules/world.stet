@@ -1,7 +1,8 @@
 // The whole floor at work, and the changes that the viewer can make to it.
-import ./carton { ticks_between_cartons }
+import ./carton { Berth, Tile, ticks_between_cartons }
 import ./crew { Crew }
 import ./design { Design }
+import ./display
 import ./factory { Factory, writes_nothing_off }
 import ./floor { Line, Point, Tick }
 import ./hoppers { HopperId, Hoppers }
@@ -12,6 +13,8 @@ import ./recipe { Recipe }
 import ./routes { Routes }
 import ./sockets { SocketId }
 import ./track { Slat, Spot, Track }
+
+part proofs/world
 
 const opening_settings: [Setting; 10] = [
   :cross, :through, :turn_back, :through, :cross, :through, :cross, :turn_back, :cross, :through,
@@ -36,6 +39,9 @@ pub type World {
   // The arms never plan from an old map of the belts.
   claim @crew.knows(@factory)
   claim @hoppers.has_surveyed(@factory.track)
+  // A tile's newest carton has just the assortment that's wanted there, unless the tile is waiting.
+  claim @orders.are_all_met(@factory)
+  claim is_on_schedule(@factory, @factory.now)
   // Only the viewer changes a recipe, and the hoppers keep to them.
   claim every method except [set_recipe, adopt] { @hoppers.recipes == old @hoppers.recipes }
   claim every method {
@@ -45,28 +51,50 @@ pub type World {
   claim every method { writes_nothing_off(old @factory, @factory) }
   // A tile that has a carton and any paint is never left bare.
   claim every method {
-    every tile: carton.Tile {
+    every tile: Tile {
       if (old @factory.display)[tile] is not none and @orders.has_paint(tile) {
         @factory.display[tile] is not none
       }
     }
   }
-  // Nothing that the viewer does makes, moves, ships or melts a chocolate, or changes a carton.
+  // Nothing that the viewer does makes, moves, ships or melts a chocolate, or changes a carton that
+  // has left its line.
   claim every pub method except [run] {
     identical(@factory.pockets, old @factory.pockets)
-      and identical(@factory.berths, old @factory.berths)
+      and holds_the_same(@factory, old @factory)
       and identical(@factory.display, old @factory.display)
       and (@factory.made, @factory.shipped) == (old @factory.made, old @factory.shipped)
       and @factory.melted == old @factory.melted
       and every i, was in old @factory.arms { @factory.arms.get(i)?.held() == was.held() }
   }
-  // Nor does it send a slat to another part of the belts.
+  // Only paint changes one that's on a line.
+  claim every pub method except [run, paint] { identical(@factory.berths, old @factory.berths) }
+  // Nothing that the viewer does sends a slat to another part of the belts.
   claim every pub method except [run] {
     every slat: Slat {
       @factory.track.stop_of(slat, @factory.now).station
         == (old @factory.track).stop_of(slat, old @factory.now).station
     }
   }
+
+// Each carton started on its berth's turn before this tick, and hasn't overstayed its ride.
+spec fn is_on_schedule(factory: Factory, tick: Tick) -> Bool {
+  every berth: Berth {
+    if factory.berths[berth] is some(box) {
+      0 <= box.ride.starts_at < tick <= box.ride.starts_at + carton.ride_ticks
+        and box.ride.starts_at % carton.ride_ticks == berth * ticks_between_cartons
+    }
+  }
+}
+
+// The lines have the same cartons in the same places, with the same chocolates in them.
+spec fn holds_the_same(now: Factory, was: Factory) -> Bool {
+  now.has_rides_of(was) and every berth: Berth {
+    if now.berths[berth] is some(box) and was.berths[berth] is some(earlier) {
+      every id: carton.HollowId { box.hollows[id].holds == earlier.hollows[id].holds }
+    }
+  }
+}
 
 // The belts are full, and the first carton is about to start.
 pub fn World.new(seed: Int) -> World {
@@ -99,36 +127,63 @@ pub fn World.run(edit self, ticks: Tick) {
   claim never uses Factory.melt except [Hoppers.pour]
 
   for _ in 0..ticks {
-    if @factory.now % ticks_between_cartons == 0 { @change_cartons() }
+    if @factory.now % ticks_between_cartons == 0 {
+      change_cartons(edit @factory, edit @orders, edit @shipments)
+    }
+
+    prove is_on_schedule(@factory, @factory.now + 1)
+    spec unpacked = @factory
     @hoppers.pour(edit @factory)
     @crew.assign(edit @factory)
     @factory.advance()
+    proof packing_keeps_them_met(@orders, unpacked, @factory)
   }
 }
 
 // The oldest carton goes on display, and a new one takes its berth.
-fn World.change_cartons(edit self) {
-  turn = @factory.now / ticks_between_cartons
+fn change_cartons(edit factory: Factory, edit orders: Orders, edit shipments: List<Shipment>) {
+  proved require factory.now % ticks_between_cartons == 0 and is_on_schedule(factory, factory.now)
+  proved require orders.are_all_met(factory)
+  claim is_on_schedule(factory, factory.now + 1) and orders.are_all_met(factory)
+
+  turn = factory.now / ticks_between_cartons
   berth = turn % carton.berth_count
-  if @factory.berths[berth] is some(box) { @note_shipment(box.tile, is_replaced: true) }
-  @factory.unload(berth)
+  if factory.berths[berth] is some(box) {
+    note_shipment(edit shipments, factory, box.tile, is_replaced: true)
+  }
+
+  spec loaded = factory
+  factory.unload(berth)
+  prove factory.berths[berth] is none
+  prove every tile: Tile { orders.is_met(factory, tile) } by {
+    unloading_keeps_it_met(orders, loaded, factory, berth, tile)
+  }
 
   // A tile that's due for a new picture is cleared, unless it has paint. Its carton then stays till
   // it's replaced, as a repainted tile's does.
-  order = @orders.next()
-  if not order.is_rush and not @orders.has_paint(order.tile) {
-    @note_shipment(order.tile)
-    @factory.ship(order.tile)
+  spec (earlier, unloaded) = (orders, factory)
+  order = orders.next()
+  if not order.is_rush and not orders.has_paint(order.tile) {
+    note_shipment(edit shipments, factory, order.tile)
+    factory.ship(order.tile)
   }
 
-  @factory.load(berth, turn % floor.line_count, order)
+  factory.load(berth, turn % floor.line_count, order)
+  prove every tile: Tile { orders.is_met(factory, tile) } by {
+    loading_keeps_it_met(earlier, orders, unloaded, factory, berth, order, tile)
+  }
 }
 
 // Call this just before the factory ships what's on a tile, or puts another carton there.
-fn World.note_shipment(edit self, tile: carton.Tile, is_replaced: Bool = false) {
-  box = @factory.display[tile] else return
-  @shipments.push(Shipment { box, tick: @factory.now, is_replaced })
-  if @shipments.size > shipments_kept { _ = @shipments.remove(0) }
+fn note_shipment(
+  edit shipments: List<Shipment>,
+  factory: Factory,
+  tile: Tile,
+  is_replaced: Bool = false,
+) {
+  box = factory.display[tile] else return
+  shipments.push(Shipment { box, tick: factory.now, is_replaced })
+  if shipments.size > shipments_kept { _ = shipments.remove(0) }
 }
 
 pub fn World.set_arm(edit self, id: SocketId, is_there: Bool) {
@@ -136,6 +191,21 @@ pub fn World.set_arm(edit self, id: SocketId, is_there: Bool) {
 }
 
 pub fn World.paint(edit self, place: Point, radius: Int, kind: Kind?) {
+  claim every tile: Tile {
+    orders.follows_paint(old @orders, @orders, old @factory, @factory, tile)
+  }
+
+  // Paint changes no carton of another tile, and none that has left its line.
+  claim every berth, place_was in old @factory.berths {
+    if place_was is some(box) and every id: carton.HollowId {
+      not display.place_of(box.tile, id).is_within(radius, place)
+    } {
+      identical(@factory.berths[berth], place_was)
+    }
+  }
+
+  claim @factory.differs_only_in_berths(old @factory) and identical(@shipments, old @shipments)
+
   @orders.paint(edit @factory, place, radius, kind)
 }
 
