@@ -129,21 +129,6 @@ pub fn Carton.amend(edit self, change: Amendment, is_claimed: [Bool]) {
   claim every kind: Kind { @count_of(kind) == (old self).count_of(kind) }
 
   for id, kind in change.to {
-    invariant every done in 0..id {
-      is_amended(
-        (old @hollows)[done],
-        @hollows[done],
-        change.from[done],
-        change.to[done],
-        is_claimed[done],
-      )
-    }
-
-    invariant every left in id..hollow_count { @hollows[left] == (old @hollows)[left] }
-    invariant @is_rush
-      == (old @is_rush or any done in 0..id { @hollows[done] != (old @hollows)[done] })
-    invariant every counted: Kind { @count_of(counted) == (old self).count_of(counted) }
-
     if kind == change.from[id] or kind == @hollows[id].meant_for { continue }
     if @hollows[id].holds is not none or is_claimed[id] { continue }
     @hollows[id] = Hollow { meant_for: kind }

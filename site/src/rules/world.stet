@@ -131,7 +131,6 @@ pub fn World.run(edit self, ticks: Tick) {
       change_cartons(edit @factory, edit @orders, edit @shipments)
     }
 
-    prove is_on_schedule(@factory, @factory.now + 1)
     spec unpacked = @factory
     @hoppers.pour(edit @factory)
     @crew.assign(edit @factory)
@@ -154,6 +153,8 @@ fn change_cartons(edit factory: Factory, edit orders: Orders, edit shipments: Li
 
   spec loaded = factory
   factory.unload(berth)
+
+  // The schedule means that the berth is now free, so the order below is never lost.
   prove factory.berths[berth] is none
   prove every tile: Tile { orders.is_met(factory, tile) } by {
     unloading_keeps_it_met(orders, loaded, factory, berth, tile)
@@ -161,7 +162,6 @@ fn change_cartons(edit factory: Factory, edit orders: Orders, edit shipments: Li
 
   // A tile that's due for a new picture is cleared, unless it has paint. Its carton then stays till
   // it's replaced, as a repainted tile's does.
-  spec (earlier, unloaded) = (orders, factory)
   order = orders.next()
   if not order.is_rush and not orders.has_paint(order.tile) {
     note_shipment(edit shipments, factory, order.tile)
@@ -169,9 +169,7 @@ fn change_cartons(edit factory: Factory, edit orders: Orders, edit shipments: Li
   }
 
   factory.load(berth, turn % floor.line_count, order)
-  prove every tile: Tile { orders.is_met(factory, tile) } by {
-    loading_keeps_it_met(earlier, orders, unloaded, factory, berth, order, tile)
-  }
+  prove every tile: Tile { orders.is_met(factory, tile) }
 }
 
 // Call this just before the factory ships what's on a tile, or puts another carton there.

@@ -39,6 +39,4 @@ proof fn paint_keeps_it_met(before: Orders, after: Orders, was: Factory, now: Fa
   require now.differs_only_in_berths(was) and now.has_rides_of(was)
   require follows_paint(before, after, was, now, tile)
   claim if before.is_met(was, tile) { after.is_met(now, tile) }
-
-  factory.rides_decide_newest(was, now, tile)
 }

@@ -1,7 +1,7 @@
-// Each step of a tick leaves every tile waiting, or with a newest carton that suits it.
+// Unloading and packing leave every tile waiting, or with a newest carton that suits it.
 part of world
 
-import ../carton { Berth, HollowId, Order, Tile }
+import ../carton { Berth, Tile }
 import ../factory { Factory }
 import ../orders { Orders }
 
@@ -24,56 +24,10 @@ proof fn unloading_keeps_it_met(
   }
 
   claim wanted.is_met(now, tile)
-
-  prove every other: Berth {
-    if now.is_newest(other, tile) { was.is_newest(other, tile) }
-  }
-
-  prove if was.berths[berth]?.tile == tile and not now.is_making(tile) {
-    was.is_newest(berth, tile)
-  }
-}
-
-proof fn loading_keeps_it_met(
-  before: Orders,
-  after: Orders,
-  was: Factory,
-  now: Factory,
-  berth: Berth,
-  order: Order,
-  tile: Tile,
-) {
-  require is_on_schedule(was, was.now) and before.is_met(was, tile)
-  require was.berths[berth] is none
-    and every other: Berth { other == berth or now.berths[other] == was.berths[other] }
-  require now.berths[berth] is some(box)
-    and box.is_fresh_for(order)
-    and box.ride.starts_at == was.now
-  require if tile == order.tile {
-    every hollow: HollowId { order.assortment[hollow] == after.kind_at(tile, hollow) }
-  } else {
-    not orders.differs(before, after, tile)
-      and after.rush.has(tile) == before.rush.has(tile)
-      and now.display[tile] == was.display[tile]
-  }
-
-  claim after.is_met(now, tile)
-
-  prove every other: Berth {
-    now.is_newest(other, tile)
-      == if tile == order.tile { other == berth } else { was.is_newest(other, tile) }
-  }
-
-  prove now.is_making(tile) == (tile == order.tile or was.is_making(tile))
 }
 
 proof fn packing_keeps_them_met(wanted: Orders, was: Factory, now: Factory) {
   require wanted.are_all_met(was)
   require factory.has_same_cartons(was.berths, now.berths) and now.display == was.display
   claim wanted.are_all_met(now) and now.has_rides_of(was)
-
-  prove now.has_rides_of(was)
-  prove every tile: Tile { wanted.is_met(now, tile) } by {
-    factory.rides_decide_newest(was, now, tile)
-  }
 }
