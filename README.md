@@ -16,7 +16,7 @@ The camera tours the floor until you take over. You can pause, or run at a quart
 - **Reroute.** Tap one of ten switches to make its belts cross, turn back or run straight. That joins loops or cuts them apart, and a loop that has no hopper slowly runs out.
 - **Paint.** Paint on the display with any of the eight kinds. A box that has only just started for a tile takes the change at once, as below. Other tiles jump the queue. Either way the box has a pink rim, and a box takes about a minute to come down its line. Until its chocolates land, paint is striped, or is a flat dot from close up. Paint outlasts the pictures under it, until you wipe it off. Choosing Paint brings the whole display into view between the controls, unless you've moved or zoomed to a part of it yourself. Where the tour, a ride on a box or one of the camera's buttons has left it doesn't count.
 - **Hoppers.** Tap a hopper, or step to it in its panel, and choose its recipe: any of the eight kinds, or none. It tops up each slat with the scarcest kinds of its recipe. While its Melt is on, it first melts whatever on that slat isn't in its recipe, except a chocolate that an arm has claimed. Give to all copies its recipe and Melt to all eight. A change applies from the next slat. A hopper has a vat for each kind that it makes, and glows while Melt is on. They start with all eight kinds and Melt off. Choosing Hoppers brings all the belts into view between the controls, unless you've moved or zoomed to a part of them yourself.
-- **Report.** This button, or the R key, opens and closes the line report, with any tool in hand. For each line it gives the number of arms, the gaps of each kind in the boxes that came off it in the last minute of factory time, and the kinds that are cut off from it. Each line's number is on the floor at its start.
+- **Report.** This button, or the R key, opens and closes the line report, with any tool in hand. For each line it gives the number of arms, the gaps of each kind in the boxes that came off it in the last minute of factory time, and the kinds that are cut off from it. It names each kind by its color and one word, so that all seven lines fit a window 1280 by 800. Each line's number is on a sign at its start. With Paint in hand the report moves to the left, off the display, unless the camera is over the belts' half of the floor.
 - **Start over.** This asks first. It then forgets your design and begins a new shift as on a first visit, with the camera, the tool, the report and the speed put back too.
 
 With Reverse, Reroute or Hoppers in hand, each loop has a color of its own, which fades to a tint close up, and arrows show which way it runs.
@@ -26,7 +26,7 @@ A kind is cut off from a line if a box on the line has an empty hollow meant for
 When paint or a wipe changes a tile's assortment:
 
 - If the tile's newest box has been riding its line for less than 30 seconds of factory time, it takes that change at once, even while paused. It keeps its place on the line, and gets a pink rim if any of it changed. The arms and the report go by its new assortment.
-- It takes the change hollow by hollow, as far as it can. A hollow that holds a chocolate, or that an arm has claimed, stays as it was. So does one whose kind this paint didn't change.
+- It takes the change hollow by hollow, as far as it can. A hollow that holds a chocolate, or that an arm has claimed, stays as it was, since an arm keeps the plan that it has committed to. So does one whose kind this paint didn't change.
 - If that box then has just the tile's assortment, the tile isn't rushed. Otherwise, or if it has no such box, it joins the queue for a new one.
 - A tile that's already waiting keeps its place in the queue, and gets its new box, whatever its newest one has taken.
 
@@ -53,14 +53,16 @@ The browser keeps your design: each hollow's paint, which sockets have arms, how
 These are **proved**, in site/src/rules. `Factory` holds every chocolate and no other module can write its fields, so its rules hold whatever the viewer or the planner does.
 
 - **Claims** (factory.stet). No chocolate is claimed by two arms, and nor is any hollow.
-- **Boxes** (carton.stet, factory.stet). No hollow ever holds a chocolate of another kind than it's meant for. A box starts empty, with the assortment that it's loaded with. It keeps that, and every chocolate put in it, down the line and on its own tile of the display.
+- **Boxes** (carton.stet, factory.stet). No hollow ever holds a chocolate of another kind than it's meant for. A box starts empty, with the assortment that it's loaded with. Only paint changes that, as below. It keeps every chocolate put in it, down the line and on its own tile of the display.
 - **Reach** (factory.stet). An arm is only ever committed to a plan whose pickup and drop are both within its reach, with time for each move at its hand's average speed. Until the pickup, the chocolate is in its pocket and due at that place on that tick. Until the drop, the hollow is empty and likewise due, before its box leaves the line. Both then happen on time. A change to the belts calls off just those pickups whose chocolate will no longer come. The factory checks each plan as it's proposed, and accepts every sound one.
 - **Accounts** (factory.stet, world.stet, ledger.stet). For each kind, the chocolates made equal those on the belts, in hands, in boxes on the lines, on display, shipped and melted, and the ledger's totals add up in the same way. The counts made, shipped and melted never fall. A chocolate leaves its pocket only for the hand that claimed it, or to be melted. None of the viewer's tools makes, ships or melts one, or takes one from its pocket, hand or hollow.
 - **Hoppers** (hoppers.stet, factory.stet, world.stet). As the factory runs, nothing but the hoppers makes or melts a chocolate. One only appears on a slat that's under a hopper whose recipe has its kind. One is only melted under a hopper whose Melt is on and whose recipe lacks its kind, and never while an arm has claimed it. A recipe only changes when it's set, or comes with a design. That the hoppers do top up and melt each slat is only tested.
 - **The report** (report.stet, factory.stet, hoppers.stet). Each box is noted as it comes off its line, and remembered for at least a minute. A line's gaps of each kind are exactly the empty hollows of the boxes that came off it in the last 3,600 ticks, whatever has become of them. A kind is listed as cut off just when the rule above says so, where an arm picks at its listed places. The count of arms is only tested.
 - **The planner** (planner.stet, crew.stet, world.stet). The factory never refuses one of its plans, even after the belts have changed. A busy arm isn't given another plan, and nor is a removed one. The planner never chooses a box if it could have served one that's farther down the same line. "Could have" means by a pickup at one of the arm's listed places, on a tick when the slats are at their stops (every fifth) and the belts have settled, and a carry of at most 70 ticks.
 - **Belts** (track.stet, world.stet). Each slat has a stop of its own, and is back there after a lap. A reversal or a switch leaves it at the station that it last reached. When the slats are at their stops, the pocket that's looked up at a place is exactly there. Working out a pocket's place never panics.
-- **Paint** (orders.stet). A dab changes every hollow under the brush and no other, and paint outlasts the pictures. An order has its tile's paint, and its picture elsewhere. A tile joins the queue just when a dab changes its assortment and it isn't waiting already. The queue goes before other tiles, oldest first.
+- **Paint** (orders.stet). A dab changes every hollow under the brush and no other, and paint outlasts the pictures. An order has its tile's paint, and its picture elsewhere. A tile joins the queue just when a dab changes its assortment, it isn't waiting already, and it isn't left with a newest box that has ridden for under 1,800 ticks and has just that assortment. Waiting tiles keep their places. The queue goes before other tiles, oldest first.
+- **Fresh paint** (orders.stet, factory.stet, world.stet). If a tile's newest box has ridden for under 1,800 ticks, it takes a dab's change in just those hollows that are empty and unclaimed. It keeps its place and its chocolates, and is marked for a pink rim if any hollow changed. Paint changes no other box: no older one, none of another tile, and none that has left its line. None of the other tools changes a box, and nor does restoring a design.
+- **Newest boxes** (world.stet). A tile's newest box, on a line or else on display, has just the assortment that's wanted on that tile, unless the tile is waiting to be rushed. That holds after every tick, and after anything that the viewer does.
 - **Painted tiles** (world.stet). A tile that has a box and any paint still has a box after every tick, and after anything that the viewer does. A box in the air counts as its tile's.
 - **The design** (design.stet, world.stet, orders.stet). A floor's design has just its paint, arms, switches, directions, recipes and Melt, and reads back the same from the text that's kept. A floor that takes a design then has exactly those, and one that refuses it is unchanged. The tiles that join the queue are just those whose assortment it changes. The rules above hold whatever the design is. That every real design is taken, even one from before recipes, and every impossible one refused, is only tested.
 - **Lamps** (factory.stet, ledger.stet). A line's lamp is lit just when a box has come off it with a gap in the last ten seconds, whatever has become of that box.
@@ -80,8 +82,8 @@ These are **only tested**:
 - The hoppers' mix, that an untouched shift runs as it did before they had recipes, the order of unpainted tiles, that each order becomes a box, and when old boxes are shipped, such as that an unpainted tile is cleared at its turn.
 - When the design is kept and restored, what two tabs do, what the page says when it can't keep or restore one, and what Start over puts back.
 - What a tap or a button of the hopper's panel acts on, and that a stroke's dabs cover its path.
-- The tools, the camera by mouse, pinch and keys, the figures and the report on the page, that the controls fit a phone, and where Paint and Hoppers take the camera.
-- The picture, with its stripes on waiting paint, the hoppers' vats and glow, the loops' colors and arrows, and an old box that stays until the new one has landed. The page's tests run a second world to the same tick, and compare pixels with it.
+- The tools, the camera by mouse, pinch and keys, the figures and the report on the page, that the controls fit a phone and the report a window 1280 by 800, and where Paint and Hoppers take the camera.
+- The picture, with its stripes on waiting paint, the pink rims, the lines' numbers, the hoppers' vats and glow, the loops' colors and arrows, and an old box that stays until the new one has landed. The page's tests run a second world to the same tick, and compare pixels with it.
 
 It has only been run on Chromium's software GPU, so its frame rate on a real one is unmeasured.
 
