@@ -36,7 +36,7 @@ spec fn Orders.cell_at(self, tile: Tile, hollow: HollowId) -> Cell {
   @cells[tile * hollow_count + hollow]
 }
 
-pub spec fn Orders.kind_at(self, tile: Tile, hollow: HollowId) -> Kind {
+spec fn Orders.kind_at(self, tile: Tile, hollow: HollowId) -> Kind {
   cell = @cell_at(tile, hollow)
   if cell.paint is some(painted) { painted } else { cell.picture }
 }
@@ -297,7 +297,7 @@ spec fn is_painted(
   }
 }
 
-pub spec fn differs(before: Orders, after: Orders, tile: Tile) -> Bool {
+spec fn differs(before: Orders, after: Orders, tile: Tile) -> Bool {
   any hollow: HollowId { after.kind_at(tile, hollow) != before.kind_at(tile, hollow) }
 }
 
