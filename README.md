@@ -50,39 +50,41 @@ The browser keeps your design: each hollow's paint, which sockets have arms, how
 
 ## The rules
 
-These are **proved**, in site/src/rules. `Factory` holds every chocolate and no other module can write its fields, so its rules hold whatever the viewer or the planner does.
+A tick is a sixtieth of a second of factory time. A belt is a chain of slats, and each slat has a row of pockets that hold one chocolate each. Every fifth tick, each slat is exactly at a stop, which is a fixed place on its loop. Each arm has a list of picking places on the belts. A dab is one touch of the brush.
+
+These are **proved**, in site/src/rules. They hold throughout a shift, whatever you do in it.
 
 - **Claims** (factory.stet). No chocolate is claimed by two arms, and nor is any hollow.
-- **Boxes** (carton.stet, factory.stet). No hollow ever holds a chocolate of another kind than it's meant for. A box starts empty, with the assortment that it's loaded with. Only paint changes that, as below. It keeps every chocolate put in it, down the line and on its own tile of the display.
-- **Reach** (factory.stet). An arm is only ever committed to a plan whose pickup and drop are both within its reach, with time for each move at its hand's average speed. Until the pickup, the chocolate is in its pocket and due at that place on that tick. Until the drop, the hollow is empty and likewise due, before its box leaves the line. Both then happen on time. A change to the belts calls off just those pickups whose chocolate will no longer come. The factory checks each plan as it's proposed, and accepts every sound one.
-- **Accounts** (factory.stet, world.stet, ledger.stet). For each kind, the chocolates made equal those on the belts, in hands, in boxes on the lines, on display, shipped and melted, and the ledger's totals add up in the same way. The counts made, shipped and melted never fall. A chocolate leaves its pocket only for the hand that claimed it, or to be melted. None of the viewer's tools makes, ships or melts one, or takes one from its pocket, hand or hollow.
-- **Hoppers** (hoppers.stet, factory.stet, world.stet). As the factory runs, nothing but the hoppers makes or melts a chocolate. One only appears on a slat that's under a hopper whose recipe has its kind. One is only melted under a hopper whose Melt is on and whose recipe lacks its kind, and never while an arm has claimed it. A recipe only changes when it's set, or comes with a design. That the hoppers do top up and melt each slat is only tested.
-- **The report** (report.stet, factory.stet, hoppers.stet). Each box is noted as it comes off its line, and remembered for at least a minute. A line's gaps of each kind are exactly the empty hollows of the boxes that came off it in the last 3,600 ticks, whatever has become of them. A kind is listed as cut off just when the rule above says so, where an arm picks at its listed places. The count of arms is only tested.
-- **The planner** (planner.stet, crew.stet, world.stet). The factory never refuses one of its plans, even after the belts have changed. A busy arm isn't given another plan, and nor is a removed one. The planner never chooses a box if it could have served one that's farther down the same line. "Could have" means by a pickup at one of the arm's listed places, on a tick when the slats are at their stops (every fifth) and the belts have settled, and a carry of at most 70 ticks.
-- **Belts** (track.stet, world.stet). Each slat has a stop of its own, and is back there after a lap. A reversal or a switch leaves it at the station that it last reached. When the slats are at their stops, the pocket that's looked up at a place is exactly there. Working out a pocket's place never panics.
-- **Paint** (orders.stet). A dab changes every hollow under the brush and no other, and paint outlasts the pictures. An order has its tile's paint, and its picture elsewhere. A tile joins the queue just when a dab changes its assortment, it isn't waiting already, and it isn't left with a newest box that has ridden for under 1,800 ticks and has just that assortment. Waiting tiles keep their places. The queue goes before other tiles, oldest first.
-- **Fresh paint** (orders.stet, factory.stet, world.stet). If a tile's newest box has ridden for under 1,800 ticks, it takes a dab's change in just those hollows that are empty and unclaimed. It keeps its place and its chocolates, and is marked for a pink rim if any hollow changed. Paint changes no other box: no older one, none of another tile, and none that has left its line. None of the other tools changes a box, and nor does restoring a design.
-- **Newest boxes** (world.stet). A tile's newest box, on a line or else on display, has just the assortment that's wanted on that tile, unless the tile is waiting to be rushed. That holds after every tick, and after anything that the viewer does.
-- **Painted tiles** (world.stet). A tile that has a box and any paint still has a box after every tick, and after anything that the viewer does. A box in the air counts as its tile's.
-- **The design** (design.stet, world.stet, orders.stet). A floor's design has just its paint, arms, switches, directions, recipes and Melt, and reads back the same from the text that's kept. A floor that takes a design then has exactly those, and one that refuses it is unchanged. The tiles that join the queue are just those whose assortment it changes. The rules above hold whatever the design is. That every real design is taken, even one from before recipes, and every impossible one refused, is only tested.
+- **Boxes** (carton.stet, factory.stet). A hollow only ever holds the kind that it's meant for. A box starts empty, with the assortment that was ordered, and only paint changes that. It keeps every chocolate put in it, down the line and on its own tile, until it's shipped.
+- **Reach** (factory.stet). An arm only commits to a pickup and a drop that it can reach in time, at its hand's average speed. The chocolate and the empty hollow will be there when the hand is, before the box leaves its line, and both moves then happen on time. A change to the belts calls off just those pickups whose chocolate will no longer come. The factory checks each plan as it's proposed, and accepts every sound one.
+- **Accounts** (factory.stet, world.stet, ledger.stet). For each kind, the chocolates made equal those on the belts, in hands, in boxes on the lines, on display, shipped and melted. The page's figures add up in the same way, though only a test checks that each is under the right label. The counts made, shipped and melted never fall. A chocolate leaves its pocket only for the hand that claimed it, or to be melted. Using a tool doesn't itself make, ship or melt one, or take one from its pocket, hand or hollow.
+- **Hoppers** (hoppers.stet, factory.stet, world.stet). As the factory runs, only the hoppers make or melt chocolates. A chocolate only appears under a hopper whose recipe has its kind. It's only melted under a hopper whose Melt is on and whose recipe lacks its kind, and never while an arm has claimed it. A recipe only changes when you set it, or when a design is restored. That the hoppers do top up and melt each slat is only tested.
+- **The report** (report.stet, factory.stet, hoppers.stet). A line's gaps of each kind are exactly the empty hollows of the boxes that came off it in the last minute, whatever has become of them. A kind is listed as cut off just when the rule above says so, going by the arms' picking places. The count of arms is only tested.
+- **The planner** (planner.stet, crew.stet, world.stet). The planner, which chooses each arm's next move, never proposes one that the factory refuses. It gives no plan to a busy arm or a removed one. When it chooses a box, the arm couldn't have served one that's farther down the same line. That counts only pickups at the arm's picking places, with the slats at their stops and the belts settled after any change, and a carry of at most 70 ticks. That it chooses a box at all is only tested.
+- **Belts** (track.stet, world.stet). No two slats share a stop, and each is back at the same stop after a lap. A reversal or a switch leaves each slat at the stop that it last reached, though a switch's own stops move with its belts. When the slats are at their stops, the pocket that an arm expects at a place is exactly there. That Reverse and Reroute send the belts the right way is only tested.
+- **Paint** (orders.stet). A dab paints every hollow under the brush and no other, and paint outlasts the pictures. A new box is ordered with its tile's paint, and the picture where there's none. If a dab changes a tile's assortment, the tile joins the queue, unless it's waiting already or fresh paint leaves its newest box with just that assortment. A dab queues no other tile. Waiting tiles keep their places, and go before the rest, oldest first.
+- **Fresh paint** (orders.stet, factory.stet, world.stet). If a tile's newest box has ridden for under 30 seconds, it takes a dab's change in just those hollows that are empty and unclaimed. It keeps its place and its chocolates, and is marked for a pink rim if any hollow changed. Paint changes no other box: no older one, none of another tile, and none that has left its line. No other tool changes a box, and nor does restoring a design.
+- **Newest boxes** (world.stet). Unless a tile is waiting to be rushed, its newest box is meant for just the assortment that's wanted there, whether it's on a line or on display. It may still have gaps.
+- **Painted tiles** (world.stet). Once a tile has a box on display, it's never left without one while it has any paint. A box that's flying to the tile counts.
+- **The design** (design.stet, world.stet, orders.stet). A design has just the floor's paint, arms, switches, directions, recipes and Melt, and reads back the same from the text that's kept. A floor takes all of a design or none of it. The tiles that then join the queue are just those whose assortment it changes. The rules above hold whatever the design is. That every real design is taken, even one from before recipes, and every impossible one refused, is only tested.
 - **Lamps** (factory.stet, ledger.stet). A line's lamp is lit just when a box has come off it with a gap in the last ten seconds, whatever has become of that box.
 
-One more is proved of the page (app.stet): it only forgets a design after a yes to its question.
+One more is proved of the page (app.stet): Start over only erases the kept design after you say yes. That doesn't protect it from being replaced. A change in any tab writes that tab's design over it without asking, even if the kept one has paint that this tab never had, or couldn't be read.
 
-**Where the proofs stop.** Two panics are ruled out: on a refused plan, and in placing a pocket. Otherwise the claims say nothing of a call that panics, as on an overflow. None says what shape the belts are, where a pocket is between two stops, that the planner finds any plan, or what's drawn.
+**Where the proofs stop.** They don't cover what's drawn, or how the page turns a touch or a key into a dab or any other change. They take the belts' shape and the hollows' places as given, and say nothing of where a pocket is between two stops. They rule out two crashes, on a refused plan and in working out a pocket's place, but not others, such as an overflow.
 
-Three things are **checked at run time**, whenever the belts change: that the loops pass each station just once, that no stop is absurdly far from the floor, and that each hopper has a belt under it. The proofs about belts, hoppers and the planner rest on those. A test finds each piece of belt on just one loop for all 59,049 settings of the switches.
+Three things are **checked at run time**, whenever the belts change: that each stop is on the loops just once, that none is absurdly far from the floor, and that each hopper has a belt under it. The proofs about belts, hoppers and the planner rest on those. A test finds each piece of belt on just one loop for all 59,049 settings of the switches.
 
 These are **only tested**:
 
 - Where a hollow is at a tick, and that pockets move smoothly on every tick.
 - Where pockets go when belts change between stops. A loop that's turned around slips back by up to 320, or about three chocolates, and the picture swings across that in half a second, however quickly the changes come.
-- That the planner finds plans, and that an arm's listed places are those it can reach with no machinery over them. A slow search checks every choice on two busy floors.
+- That the planner finds plans, and that an arm's picking places are those it can reach with no machinery over them. A slow search checks every choice on two busy floors.
 - That a hand moves smoothly between its pickups and drops, and that an arm folds and unfolds smoothly.
 - The hoppers' mix, that an untouched shift runs as it did before they had recipes, the order of unpainted tiles, that each order becomes a box, and when old boxes are shipped, such as that an unpainted tile is cleared at its turn.
 - When the design is kept and restored, what two tabs do, what the page says when it can't keep or restore one, and what Start over puts back.
 - What a tap or a button of the hopper's panel acts on, and that a stroke's dabs cover its path.
-- The tools, the camera by mouse, pinch and keys, the figures and the report on the page, that the controls fit a phone and the report a window 1280 by 800, and where Paint and Hoppers take the camera.
+- The tools, the camera by mouse, pinch and keys, the figures and the report on the page, that the controls fit a phone and the report a window 1280 by 800, and where Paint and Hoppers take the camera. No test of the layout has a touch screen, whose buttons are larger.
 - The picture, with its stripes on waiting paint, the pink rims, the lines' numbers, the hoppers' vats and glow, the loops' colors and arrows, and an old box that stays until the new one has landed. The page's tests run a second world to the same tick, and compare pixels with it.
 
 It has only been run on Chromium's software GPU, so its frame rate on a real one is unmeasured.
