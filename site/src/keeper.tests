@@ -254,3 +254,54 @@ test "a hopper's recipe and Melt are there after a reload, until Start over" {
   viewer.reload()
   expect hopper_panels(viewer) == opening
 }
+
+// The top left tile of the lower right panel.
+const corner_tile = 3 * display.tiles_per_panel
+
+fn dab_cherries(edit viewer: Viewer) {
+  viewer.choose_paint()
+  viewer.tab.click("Cherry heart")
+  viewer.tap(display.tile_middle(corner_tile))
+  wait(200ms)
+}
+
+fn cherries_and_melt(viewer: Viewer) -> (Int, Bool)? {
+  design = try kept(viewer)
+  (design.paint.count(kind => kind == :cherry), design.recipes[0].is_melting)
+}
+
+const overtaken = "Your changes aren't being kept, because another tab has changed the design."
+const unreadable = "Your changes aren't being kept, because your design couldn't be restored."
+
+test "a second tab leaves the first one's painting alone" {
+  set_time_limit(15m)
+  var first = open_undrawn(width: 1280, height: 800)
+  second = open_undrawn(width: 1280, height: 800)
+  dab_cherries(edit first)
+  second.click_all(["Hoppers", "Melt"])
+  expect cherries_and_melt(first) == (21, false)
+  expect second.hopper_panel().has("Melt") and notices(second) == [overtaken]
+
+  var third = open_undrawn()
+  third.tab.click("Hoppers")
+  expect not third.hopper_panel().has("Melt") and notices(third).is_empty()
+  use_tool(edit first, :arms, [free_socket])
+  third.reload()
+  expect notices(first).is_empty() and third.figures()[7] == 136
+  expect cherries_and_melt(first) == (21, false)
+}
+
+test "a change leaves a design that couldn't be restored as it is" {
+  set_time_limit(15m)
+  var viewer = open_undrawn(width: 1280, height: 800)
+  dab_cherries(edit viewer)
+  whole = viewer.tab.stored(:local, key) else panic("nothing was kept")
+  cut = whole.first_bytes(whole.size - 5)
+  viewer.tab.store(:local, key, cut)
+  viewer.reload()
+  expect notices(viewer) == ["Your design couldn't be restored."]
+
+  viewer.click_all(["Hoppers", "Melt"])
+  is_intact = viewer.tab.stored(:local, key) == cut
+  expect is_intact and notices(viewer) == [unreadable]
+}

@@ -16,27 +16,30 @@ import ./rules/world { World }
 pub const window = vec2(900, 640)
 pub const canvas = css("canvas")
 
-// A tab, and what its camera should be showing.
-pub data Viewer { tab: BrowserTab, framing: Framing = camera.opening }
+// A tab, its window's size, and what its camera should be showing.
+pub data Viewer { tab: BrowserTab, size: Vec2, framing: Framing = camera.opening }
 
-pub fn open_paused(width: Int = 900, height: Int = 640) -> Viewer {
-  viewer = open(width, height, is_drawn: true)
+pub fn open_paused(width: Int = 900, height: Int = 640, has_touch: Bool = false) -> Viewer {
+  viewer = open(width, height, has_touch, is_drawn: true)
   viewer.draw()
   viewer
 }
 
 // This is quicker, for a test that doesn't look at the picture.
-pub fn open_undrawn() -> Viewer { open(900, 640, is_drawn: false) }
+pub fn open_undrawn(width: Int = 900, height: Int = 640, has_touch: Bool = false) -> Viewer {
+  open(width, height, has_touch, is_drawn: false)
+}
 
-fn open(width: Int, height: Int, is_drawn: Bool) -> Viewer {
+fn open(width: Int, height: Int, has_touch: Bool, is_drawn: Bool) -> Viewer {
   tab = open_blank_tab()
+  if has_touch { tab.add_touch_screen() }
   tab.add_gpu()
   tab.set_gpu_drawing(is_drawn)
   tab.set_reduced_motion(true)
   tab.resize(width, height)
   tab.visit("/")
   tab.set_frame_rate(10)
-  Viewer { tab }
+  Viewer { tab, size: vec2(F32(width), F32(height)) }
 }
 
 pub fn Viewer.reload(edit self) {
@@ -62,7 +65,7 @@ pub fn Viewer.choose_paint(edit self) {
   @tab.click("Paint")
   wait(1500ms)
   (top, bottom) = @clear_band()
-  @framing = camera.display_between(F32(top), F32(bottom), window).kept_inside(window)
+  @framing = camera.display_between(F32(top), F32(bottom), @size).kept_inside(@size)
 }
 
 // Chooses Hoppers, and waits for the camera to bring all the belts into view.
@@ -73,7 +76,7 @@ pub fn Viewer.choose_hoppers(edit self) {
   // These aren't rounded, since the page's aren't.
   (header, footer) = (@tab.bounding_box(css("header.bar")), @tab.bounding_box(css("footer.bar")))
   @framing =
-    camera.works_between(F32(header.y + header.height), F32(footer.y), window).kept_inside(window)
+    camera.works_between(F32(header.y + header.height), F32(footer.y), @size).kept_inside(@size)
 }
 
 // Presses these buttons, all before the next frame.
@@ -93,7 +96,7 @@ pub fn Viewer.hopper_panel(self) -> List<Text> {
 pub fn Viewer.go_to(edit self, button: Str, framing: Framing) {
   @tab.click(button)
   wait(1500ms)
-  @framing = framing.kept_inside(window)
+  @framing = framing.kept_inside(@size)
 }
 
 pub fn opening_world() -> World { Playback().world }
@@ -106,7 +109,7 @@ pub fn Viewer.draw(self) {
 }
 
 pub fn Viewer.pixel_of(self, place: Point) -> Vec2 {
-  (vec(place) - @framing.middle) * @framing.scale(window) + window / 2
+  (vec(place) - @framing.middle) * @framing.scale(@size) + @size / 2
 }
 
 pub fn Viewer.point_at(self, place: Point) {
@@ -115,9 +118,10 @@ pub fn Viewer.point_at(self, place: Point) {
 
 // Drags a place as near to the middle of the window as it goes, and zooms all the way in.
 pub fn Viewer.zoom_in_on(edit self, place: Point) {
+  middle = (@size / 2).to_f64()
   @center_on(place)
   for _ in 0..15 { @tab.scroll_by(canvas, 0.0, -900.0) }
-  @framing = @framing.moved_by(Motion { x: 450, y: 320, scale: 1000 }, window)
+  @framing = @framing.moved_by(Motion { x: middle.x, y: middle.y, scale: 1000 }, @size)
   @center_on(place)
   @draw()
 }
@@ -125,7 +129,7 @@ pub fn Viewer.zoom_in_on(edit self, place: Point) {
 fn Viewer.center_on(edit self, place: Point) {
   loop {
     before = @pixel_of(place)
-    @drag_by((window / 2 - before).map(part => shading.clamp(part, -200, 200).round()))
+    @drag_by((@size / 2 - before).map(part => shading.clamp(part, -200, 200).round()))
     if (@pixel_of(place) - before).length() < 1 { return }
   }
 }
@@ -138,7 +142,7 @@ pub fn Viewer.drag_by(edit self, pixels: Vec2) {
   @tab.point_at(canvas, 480, 320)
   @tab.point_at(canvas, 450 + dx, 320 + dy)
   @tab.pointer_up()
-  @framing = @framing.moved_by(Motion { x: 450, y: 320, dx, dy }, window)
+  @framing = @framing.moved_by(Motion { x: 450, y: 320, dx, dy }, @size)
 }
 
 // Whether no hand, and no carton in flight, is near enough to hide a carton here or to shade it.
@@ -155,7 +159,7 @@ pub fn is_in_the_clear(factory: Factory, place: Point) -> Bool {
 }
 
 pub fn Viewer.shows(self, place: Point) -> Bool {
-  20 < @pixel_of(place).x < window.x - 20 and 20 < @pixel_of(place).y < window.y - 20
+  20 < @pixel_of(place).x < @size.x - 20 and 20 < @pixel_of(place).y < @size.y - 20
 }
 
 pub fn Viewer.color_at(self, place: Point) -> TestColor {
@@ -268,6 +272,6 @@ pub fn Viewer.pinch(self, from: F64, to: F64) {
 // Draws, and supposes that `place` is now in the middle, with `scale` pixels to a unit of the
 // floor.
 pub fn Viewer.suppose_camera(edit self, place: Point, scale: F32) {
-  @framing = Framing { middle: vec(place), size: window / scale }
+  @framing = Framing { middle: vec(place), size: @size / scale }
   @draw()
 }
