@@ -1,3 +1,4 @@
+import random
 import shading
 import test_tabs { css, role, wait }
 import ./camera
@@ -304,4 +305,40 @@ test "a change leaves a design that couldn't be restored as it is" {
   viewer.click_all(["Hoppers", "Melt"])
   is_intact = viewer.tab.stored(:local, key) == cut
   expect is_intact and notices(viewer) == [unreadable]
+}
+
+// `own` has the text that each tab last restored or kept.
+test "whatever three tabs do in turn, each keeps a change just when what's kept is its own" {
+  set_time_limit(15m)
+  var viewers = [open_undrawn(), open_undrawn(), open_undrawn()]
+  var own: List<Text?> = [none, none, none]
+  var rng = random.new(26), outcomes = Set<Text>()
+  for step in 0..48 {
+    index = rng.below(3)
+    edit viewer = viewers[index]
+    before = viewer.tab.stored(:local, key)
+    is_readable = kept(viewer) is not none
+    match rng.below(12) {
+      0 => {
+        viewer.click_all(["Start over", "Yes, start over"])
+        own[index] = none
+      }
+      1 => viewer.tab.store(:local, key, "nonsense {step}")
+      2 | 3 => {
+        viewer.reload()
+        own[index] = if is_readable { before } else { none }
+      }
+      else => {
+        viewer.click_all(["Hoppers", Kind.all[rng.below(8)].label])
+        after = viewer.tab.stored(:local, key)
+        (may_keep, is_replaced) = (before is none or before == own[index], after != before)
+        expect (step, is_replaced, notices(viewer).is_empty()) == (step, may_keep, may_keep)
+        if may_keep { own[index] = after }
+        outcomes.add("{before is none} {is_readable} {may_keep}")
+      }
+    }
+  }
+
+  // What's kept was by turns nothing, the tab's own, another's and unreadable.
+  expect outcomes.size == 4
 }
