@@ -38,12 +38,14 @@ The browser keeps your design: each hollow's paint, which sockets have arms, how
 
 - Every visit opens on the same shift, and the design then takes effect at once. The painted tiles whose assortment differs from the picture's are rushed, a panel at a time and row by row, and no box is changed. Added arms unfold once the factory runs, as they do after a tap.
 - A design that was kept before hoppers had recipes is restored with the hoppers as they start.
-- If what was kept can't be read, or describes a floor that can't exist, none of it is used. The page says so until you change something or start over, which replaces it.
+- If what was kept can't be read, or describes a floor that can't exist, none of it is used. The page says so, and leaves it as it is until you start over or keep this tab's design in its place.
 - If the browser won't keep a change, the factory goes on, and the page says so until one is kept.
-- Each tab runs its own floor. The next visit gets the whole design of the tab that changed last, and starting over counts as a change. Opening, watching or closing a tab keeps nothing.
+- Each tab runs its own floor. It keeps a change only if nothing is kept, or what's kept is just what that tab last restored or kept itself. Otherwise its floor still takes the change, but what's kept is left alone. The page says why, and offers **Keep this design**. That asks first, and a yes keeps this tab's whole design in place of the other.
+- Start over forgets whatever is kept, whichever tab kept it. Opening, watching or closing a tab keeps nothing.
 
 ## Limits
 
+- **A browser has no lock on what's kept.** If two tabs each keep a change within a few milliseconds, the later can replace the earlier without asking. The earlier tab then says so at its next change.
 - **The report looks at routes, and not at amounts.** A kind that isn't cut off may still be scarce. An arm just past a melting hopper may still get a few of a kind that's cut off, by claiming them before they go under it.
 - **An idle arm doesn't search hard.** It takes the handiest chocolate of each kind, and only looks further before passing one box over for another. So when a kind is scarce, it may wait while a box that it could have served goes by.
 - **Arms don't avoid each other.** They pass over one another, and nothing keeps two hands apart.
@@ -69,7 +71,9 @@ These are **proved**, in site/src/rules. They hold throughout a shift, whatever 
 - **The design** (design.stet, world.stet, orders.stet). A design has just the floor's paint, arms, switches, directions, recipes and Melt, and reads back the same from the text that's kept. A floor takes all of a design or none of it. The tiles that then join the queue are just those whose assortment it changes. The rules above hold whatever the design is. That every real design is taken, even one from before recipes, and every impossible one refused, is only tested.
 - **Lamps** (factory.stet, ledger.stet). A line's lamp is lit just when a box has come off it with a gap in the last ten seconds, whatever has become of that box.
 
-One more is proved of the page (app.stet): Start over only erases the kept design after you say yes. That doesn't protect it from being replaced. A change in any tab writes that tab's design over it without asking, even if the kept one has paint that this tab never had, or couldn't be read.
+These are proved of the page:
+
+- **What's kept** (app.stet, keeper.stet). Unless you say yes to a question, a tab only writes to the browser's storage when it has just found nothing there, or the text that it last restored or kept. When it finds anything else, it has a notice to show. That the question is the right one, and that the notice is shown, is only tested.
 
 **Where the proofs stop.** They don't cover what's drawn, or how the page turns a touch or a key into a dab or any other change. They take the belts' shape and the hollows' places as given, and say nothing of where a pocket is between two stops. They rule out two crashes, on a refused plan and in working out a pocket's place, but not others, such as an overflow.
 
@@ -95,4 +99,4 @@ It's in site/src. rules/ is the world, which has no page or GPU in it: start wit
 
 saved/ records the layout of a kept design, so that `stet check` stops a change that couldn't read it.
 
-The page uses Stet's look, icons, dialog, tooltips, shortcuts, extra/gestures and extra/data_table, which draws the report. It leaves out extra/zoomable, which scales markup, because here the GPU redraws the picture at each zoom and the tour steers the same camera. It leaves out toasts, because each of its two notices has to go when its trouble does, and a toast can't be taken back. It uses `Storage` in place of `storage.slot`, which would follow other tabs' changes and can't be emptied.
+The page uses Stet's look, icons, dialog, tooltips, shortcuts, extra/gestures and extra/data_table, which draws the report. It leaves out extra/zoomable, which scales markup, because here the GPU redraws the picture at each zoom and the tour steers the same camera. It leaves out toasts, because each of its notices has to go when its trouble does, and a toast can't be taken back. It uses `Storage` in place of `storage.slot`, which would follow other tabs' changes and can't be emptied.

@@ -104,7 +104,9 @@ h1 { margin: 0; padding-inline: 12px 4px; font-size: 22px; font-style: italic; c
 
 .hint { display: flex; flex-flow: wrap; flex-basis: 100%; align-items: end; justify-content: center; gap: inherit; }
 .hint p { padding: 3px 12px; border: 0; font-size: 13px; text-align: center; }
-.trouble p { color: #21120f; background: var(--brass); font-weight: 600; }
+.trouble { flex-wrap: nowrap; padding: 0; border: 0; color: #21120f; background: var(--brass); font-weight: 600; }
+.trouble p { margin: 0; }
+.panel.trouble button { flex: none; border: 2px solid var(--brass); border-radius: inherit; color: var(--cream); background: #21120f; }
 
 dialog h2:focus { outline: none; }
 

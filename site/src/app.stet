@@ -11,9 +11,11 @@ import ./panels
 import ./report_panel
 import ./stage
 
-// The design is only forgotten after a yes, and nothing else writes to the browser's storage.
+// What's kept is only forgotten or overruled after a yes. The one other way to write to the
+// browser's storage is `keep`, which leaves alone any design but this tab's own.
 claim before keeper.forget() { dialog.confirm returned true }
-claim never uses Storage.set except [keeper.keep, keeper.forget]
+claim before keeper.overrule() { dialog.confirm returned true }
+claim never uses Storage.set except [keeper.Keeper.keep, keeper.overrule, keeper.forget]
 
 action ask_to_start_over() {
   skip if running
@@ -26,6 +28,19 @@ action ask_to_start_over() {
     is_destructive: true,
   )
   if is_sure { stage.start_over() }
+}
+
+action ask_to_keep() {
+  skip if running
+
+  is_sure = await dialog.confirm(
+    "Keep this design?",
+    detail: "The design that's kept now will be lost, and this tab's will take its place.",
+    accept: "Yes, keep this one",
+    decline: "No",
+    is_destructive: true,
+  )
+  if is_sure { keeper.overrule() }
 }
 
 view Page() {
@@ -43,7 +58,14 @@ view Page() {
       </div>
       <panels.LedgerPanel/>
       if keeper.trouble is some(trouble) {
-        <div class="hint trouble"><p class="panel" role="alert">{trouble.notice}</p></div>
+        <div class="hint">
+          <div class="panel trouble">
+            <p role="alert">{trouble.notice}</p>
+            if keeper.is_withholding {
+              <button on.click={ask_to_keep()}>"Keep this design"</button>
+            }
+          </div>
+        </div>
       }
     </header>
     if stage.shows_report { <report_panel.ReportPanel/> }

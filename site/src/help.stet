@@ -65,7 +65,7 @@ pub view HelpDialog(on.close) {
     </p>
     <p>
       "This browser keeps your paint, arms, routes and recipes for your next visit, until you "
-      "start over."
+      "start over. If another tab has changed them meanwhile, this one asks before it keeps its own."
     </p>
     <shortcuts.Sheet commands={commands}/>
     <p>

@@ -15,6 +15,7 @@ import ./viewer { Viewer, canvas, open_undrawn }
 with test_tabs
 
 const free_socket = sockets.all[sockets.per_line - 2].base
+const keep_anyway: [Str] = ["Keep this design", "Yes, keep this one"]
 
 // A tap takes effect on the next frame, and the figures are counted a little later.
 fn use_tool(edit viewer: Viewer, tool: Tool, places: [Point]) {
@@ -121,6 +122,8 @@ test "if what's kept is nonsense, or has eleven switches or nine hoppers, the pa
     expect viewer.tab.stored(:local, key) == text
 
     use_tool(edit viewer, :arms, [free_socket, free_socket])
+    expect viewer.tab.stored(:local, key) == text
+    viewer.click_all(keep_anyway)
     expect kept(viewer) == World(1).design() and notices(viewer).is_empty()
   }
 }
@@ -140,13 +143,14 @@ test "while storage is full the factory goes on, and the page says that changes 
   expect viewer.figures()[7] == 137
 }
 
-test "two tabs have their own floors, and a new one gets the whole design that changed last" {
+test "two tabs have their own floors, and a new one gets the whole design that was kept last" {
   set_time_limit(15m)
   var first = open_undrawn(), second = open_undrawn()
   expect first.tab.stored_keys(:local).is_empty()
   use_tool(edit first, :arms, [free_socket])
   expect first.figures()[7] == 136 and second.figures()[7] == 135
   use_tool(edit second, :reroute, [layout.switches[3].center()])
+  second.click_all(keep_anyway)
 
   // None of this changes the first tab's design.
   first.tab.click("Paint")
@@ -155,6 +159,7 @@ test "two tabs have their own floors, and a new one gets the whole design that c
   first.drag_by(shading.vec2(-40, 0))
   first.tab.click("Play")
   wait(1s)
+  expect notices(first).is_empty()
   first.tab.close()
 
   var third = open_undrawn(), world = World(1)
@@ -274,7 +279,7 @@ fn cherries_and_melt(viewer: Viewer) -> (Int, Bool)? {
 const overtaken = "Your changes aren't being kept, because another tab has changed the design."
 const unreadable = "Your changes aren't being kept, because your design couldn't be restored."
 
-test "a second tab leaves the first one's painting alone" {
+test "a second tab leaves the first one's painting alone, until it's told to keep its own" {
   set_time_limit(15m)
   var first = open_undrawn(width: 1280, height: 800)
   second = open_undrawn(width: 1280, height: 800)
@@ -283,16 +288,31 @@ test "a second tab leaves the first one's painting alone" {
   expect cherries_and_melt(first) == (21, false)
   expect second.hopper_panel().has("Melt") and notices(second) == [overtaken]
 
-  var third = open_undrawn()
+  var third = open_undrawn(width: 1280, height: 800)
   third.tab.click("Hoppers")
   expect not third.hopper_panel().has("Melt") and notices(third).is_empty()
   use_tool(edit first, :arms, [free_socket])
   third.reload()
   expect notices(first).is_empty() and third.figures()[7] == 136
   expect cherries_and_melt(first) == (21, false)
+
+  before = kept(first)
+  second.click_all(["Keep this design", "No"])
+  expect kept(first) == before and notices(second) == [overtaken]
+  second.click_all(keep_anyway)
+  expect notices(second).is_empty() and not second.tab.is_visible("Keep this design")
+  third.reload()
+  third.tab.click("Hoppers")
+  expect third.hopper_panel().has("Melt") and third.figures()[7] == 135
+  expect cherries_and_melt(third) == (0, true)
+
+  second.click_all(["Melt"])
+  expect cherries_and_melt(second) == (0, false) and notices(second).is_empty()
+  first.click_all(["Hoppers", "Melt"])
+  expect cherries_and_melt(first) == (0, false) and notices(first) == [overtaken]
 }
 
-test "a change leaves a design that couldn't be restored as it is" {
+test "a change leaves a design that couldn't be restored as it is, until a yes" {
   set_time_limit(15m)
   var viewer = open_undrawn(width: 1280, height: 800)
   dab_cherries(edit viewer)
@@ -305,6 +325,19 @@ test "a change leaves a design that couldn't be restored as it is" {
   viewer.click_all(["Hoppers", "Melt"])
   is_intact = viewer.tab.stored(:local, key) == cut
   expect is_intact and notices(viewer) == [unreadable]
+
+  // A yes that the browser refuses doesn't let the next change through.
+  viewer.tab.set_storage_full(true)
+  viewer.click_all(keep_anyway)
+  expect notices(viewer) == ["Your changes aren't being kept."]
+  viewer.tab.set_storage_full(false)
+  viewer.click_all(["No kinds"])
+  expect kept(viewer) is none and notices(viewer) == [unreadable]
+
+  viewer.click_all(keep_anyway)
+  viewer.reload()
+  viewer.tab.click("Hoppers")
+  expect viewer.hopper_panel() == ["Hopper 1", "Melt"] and notices(viewer).is_empty()
 }
 
 // `own` has the text that each tab last restored or kept.
@@ -327,6 +360,11 @@ test "whatever three tabs do in turn, each keeps a change just when what's kept 
       2 | 3 => {
         viewer.reload()
         own[index] = if is_readable { before } else { none }
+      }
+      4 => if viewer.tab.is_visible(keep_anyway[0]) {
+        viewer.click_all(keep_anyway)
+        own[index] = viewer.tab.stored(:local, key)
+        expect kept(viewer) is not none and notices(viewer).is_empty()
       }
       else => {
         viewer.click_all(["Hoppers", Kind.all[rng.below(8)].label])

@@ -227,7 +227,7 @@ fn use_tools(edit playback: Playback, edit design: Design) {
   }
 }
 
-// A touch that changes nothing mustn't replace what another tab has kept.
+// A touch that changes nothing keeps nothing, so it can't get in another tab's way.
 fn keep_if_changed(world: World, edit design: Design) {
   before = replace(edit design, world.design())
   if design != before { keeper.keep(design) }
