@@ -1,5 +1,8 @@
 // What fingers and the wheel do to the paint and the camera.
+import random { Rng }
 import test_tabs { css, wait }
+import ./camera
+import ./rules/carton
 import ./rules/kinds { Kind }
 import ./viewer { Viewer, canvas, open_undrawn }
 
@@ -39,4 +42,92 @@ test "a drag from the belts paints nothing, though a second finger touches the d
   expect painted(viewer, :white) == 0
   swipe(viewer, (1100, 400), (1200, 400))
   expect painted(viewer, :white) > 100
+}
+
+type Place = display | belts | control
+type Interruption = finger(Place) | wheel | key
+
+// These are in the Display view.
+fn land(viewer: Viewer, finger: Int, place: Place) {
+  match place {
+    :display => viewer.tab.finger_down(canvas, 500 + F64(finger) * 60, 200, finger: finger)
+    :belts => viewer.tab.finger_down(canvas, 100 + F64(finger) * 60, 200, finger: finger)
+    :control => viewer.tab.finger_down(css("h1"), F64(finger) * 30, 10, finger: finger)
+  }
+}
+
+// Fingers lift, land on the display and slide over it at random, until none is left.
+fn fumble(viewer: Viewer, take fingers: List<(Int, Place)>, edit rng: Rng) {
+  var down = fingers, next_finger = 3
+  while not down.is_empty() {
+    index = rng.below(down.size)
+    (finger, place) = copy down[index]
+    match rng.below(5) {
+      0 if next_finger < 5 => {
+        land(viewer, next_finger, :display)
+        down.push((next_finger, :display))
+        next_finger += 1
+      }
+      1 | 2 if place != :control => {
+        viewer.tab.finger_move(canvas, F64(600 + rng.below(200)), 350, finger: finger)
+      }
+      else => {
+        viewer.tab.finger_up(finger: finger)
+        _ = down.remove(index)
+      }
+    }
+  }
+}
+
+test "whatever a gesture does once it's interrupted, it leaves just the stroke that it began with" {
+  set_time_limit(15m)
+  var viewer = open_undrawn(), rng = random.new(26), kind = Kind.white
+  viewer.tab.click("Paint")
+  viewer.go_to("Display", camera.display)
+  swipe(viewer, (560, 200), (560, 240))
+  stroke = painted(viewer, kind)
+  expect stroke > 50
+
+  for start in Place.all {
+    for slides in [false, true] {
+      for interruption in [
+        Interruption.finger(:display), :finger(:belts), :finger(:control), :wheel, :key,
+      ] {
+        if start == :control and (slides or interruption is not :finger(_)) { continue }
+        if painted(viewer, kind) > 0 {
+          kind = if kind == :white { :rose } else { :white }
+          viewer.tab.click(kind.label)
+        }
+
+        viewer.go_to("Display", camera.display)
+        var down: List<(Int, Place)> = [(1, start)]
+        land(viewer, 1, start)
+        if slides { viewer.tab.finger_move(canvas, 560, 240) }
+        match interruption {
+          :finger(place) => {
+            land(viewer, 2, place)
+            down.push((2, place))
+          }
+          :wheel => viewer.tab.scroll_by(canvas, 0, -100)
+          :key => viewer.tab.press_in(canvas, "up")
+        }
+
+        fumble(viewer, down, edit rng)
+        expect (start, slides, interruption, painted(viewer, kind))
+          == (start, slides, interruption, if start == :display and slides { stroke } else { 0 })
+      }
+    }
+  }
+}
+
+test "a touch that lands just off the display paints nothing, though it lifts on it" {
+  set_time_limit(15m)
+  var viewer = open_undrawn()
+  viewer.choose_paint()
+  corner = display.tile_middle(0)
+  edge = viewer.pixel_of(Point { ..corner, x: corner.x - carton.width / 2 }).to_f64()
+  swipe(viewer, (edge.x - 3, edge.y), (edge.x + 3, edge.y))
+  expect painted(viewer, :white) == 0
+  swipe(viewer, (edge.x + 3, edge.y), (edge.x + 3, edge.y))
+  expect painted(viewer, :white) > 0
 }
