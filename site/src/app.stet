@@ -46,7 +46,7 @@ action ask_to_keep() {
 view Page() {
   var shows_help = false
 
-  <main class="dark" on.keydown={help.press_key(event)}>
+  <main class="dark" on.keydown={help.press_key(event)} on.pointerdown={if is_extra_finger(event) { stage.stop_painting() }}>
     <Floor/>
     <header class="bar">
       <div class="panel">
@@ -90,13 +90,18 @@ view Page() {
 
 fn pixel_of(event: PointerEvent) -> Vec2 { vec2(F32(event.x), F32(event.y)) }
 
+// The canvas can't tell this by itself, since either finger may be on a control.
+fn is_extra_finger(event: PointerEvent) -> Bool {
+  browser.event_of(event.handle)?.as<browser.PointerEvent>()?.is_primary == false
+}
+
 view Floor() {
   var pointers = gestures.Pointers()
 
   fn press(event: PointerEvent) {
     if event.button != 0 { return }
     @pointers.press(event)
-    stage.press(pixel_of(event))
+    if @pointers.count() == 1 { stage.begin_gesture(pixel_of(event)) } else { stage.stop_painting() }
   }
 
   fn move(event: PointerEvent) {
@@ -105,17 +110,17 @@ view Floor() {
   }
 
   fn lift(event: PointerEvent) {
-    if @pointers.lift(event) { stage.tap(pixel_of(event)) } else { stage.lift() }
+    stage.lift(pixel_of(event), is_tap: @pointers.lift(event))
   }
 
   fn cancel(event: PointerEvent) {
     @pointers.cancel(event)
-    stage.lift()
+    stage.lift(pixel_of(event), is_tap: false)
   }
 
   fn press_key(event: KeyEvent) {
     (width, height) = Window.size()
-    if event.key == "Enter" and not event.repeat { stage.tap(vec2(F32(width), F32(height)) / 2) }
+    if event.key == "Enter" and not event.repeat and @pointers.count() == 0 { stage.tap(vec2(F32(width), F32(height)) / 2) }
     if gestures.key(event, F64(width), F64(height)) is some(motion) { stage.move_camera(motion) }
   }
 

@@ -111,26 +111,32 @@ pub fn hover(pixel: Vec2?) { @pointer = pixel }
 
 pub fn tap(pixel: Vec2) { @touches.push(:tap(@tool, place_under(pixel))) }
 
-// A drag paints if it starts on the display with a brush in hand. Otherwise it moves the camera.
-pub fn press(pixel: Vec2) {
+// A gesture paints if it starts on the display with a brush in hand, and only until another finger
+// lands or it moves the camera. Otherwise it moves the camera.
+pub fn begin_gesture(pixel: Vec2) {
   @is_painting = @tool == :paint and display.covers(place_under(pixel))
 }
 
+pub fn stop_painting() { @is_painting = false }
+
 pub fn drag(motion: Motion) {
-  if @is_painting and motion.pointer_count == 1 {
+  if @is_painting {
     to = vec2(F32(motion.x), F32(motion.y))
     @touches.push(:stroke(place_under(to - vec2(F32(motion.dx), F32(motion.dy))), place_under(to)))
   } else {
-    // The last finger of a pinch shouldn't leave a smear.
-    @is_painting = false
     move_camera(motion)
   }
 }
 
 // Call this when a pointer is lifted or lost, since that ends any stroke.
-pub fn lift() { @touches.push(:lift) }
+pub fn lift(pixel: Vec2, is_tap: Bool) {
+  if is_tap and (@is_painting or @tool != :paint) { tap(pixel) } else { @touches.push(:lift) }
+}
 
-pub fn move_camera(motion: Motion) { @director.move_by(motion, @window) }
+pub fn move_camera(motion: Motion) {
+  stop_painting()
+  @director.move_by(motion, @window)
+}
 
 pub fn show(framing: Framing) { @director.cut_to(:still(framing)) }
 

@@ -40,7 +40,7 @@ test "a drag from the belts paints nothing, though a second finger touches the d
   // The camera has moved, so the display is no longer under the first stroke's start.
   swipe(viewer, (700, 500), (700, 500))
   expect painted(viewer, :white) == 0
-  swipe(viewer, (1100, 400), (1200, 400))
+  swipe(viewer, (1100, 500), (1200, 500))
   expect painted(viewer, :white) > 100
 }
 
