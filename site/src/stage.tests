@@ -131,3 +131,22 @@ test "a touch that lands just off the display paints nothing, though it lifts on
   swipe(viewer, (edge.x + 3, edge.y), (edge.x + 3, edge.y))
   expect painted(viewer, :white) > 0
 }
+
+test "after a small zoom on the display in a wide window, Hoppers shows all the belts" {
+  set_time_limit(15m)
+  var viewer = open_undrawn(width: 1366, height: 650)
+  viewer.choose_paint()
+  viewer.tab.finger_down(canvas, 960, 300, finger: 1)
+  viewer.tab.finger_down(canvas, 1160, 300, finger: 2)
+  viewer.tab.finger_move(canvas, 930, 300, finger: 1)
+  viewer.tab.finger_move(canvas, 1190, 300, finger: 2)
+  for finger in [1, 2] { viewer.tab.finger_up(finger: finger) }
+  viewer.choose_hoppers()
+  for id in 0..hoppers.count { expect viewer.finds_hopper(id) }
+
+  // A close look at one of them holds the camera.
+  for _ in 0..10 { viewer.scroll_in_at(viewer.pixel_of(hoppers.places[2])) }
+  viewer.click_all(["Look", "Hoppers"])
+  wait(1500ms)
+  expect viewer.finds_hopper(2)
+}

@@ -10,6 +10,7 @@ import ./playback { Playback }
 import ./rules/arm { Arm }
 import ./rules/factory { Factory }
 import ./rules/floor { Point }
+import ./rules/hoppers { HopperId }
 import ./rules/kinds { Kind }
 import ./rules/world { World }
 
@@ -92,6 +93,20 @@ pub fn Viewer.hopper_panel(self) -> List<Text> {
     + labels.filter(label => @tab.attribute(label, "aria-pressed") == "true")
 }
 
+// With Hoppers in hand, whether a hopper is just where the viewer supposes. A tap chooses it from
+// 3,000 away, so this tries either side of that.
+pub fn Viewer.finds_hopper(self, id: HopperId) -> Bool {
+  (place, name) = (hoppers.places[id], "Hopper {id + 1}")
+  if @tab.texts(css(".hopper strong")) == [name] { @tab.click("Next hopper") }
+  for (distance, is_chosen) in [(3150, false), (2850, true)] {
+    @tap(Point { ..place, x: place.x + distance })
+    wait(100ms)
+    if (@tab.texts(css(".hopper strong")) == [name]) != is_chosen { return false }
+  }
+
+  true
+}
+
 // Presses one of the camera's buttons, and waits for it to get there.
 pub fn Viewer.go_to(edit self, button: Str, framing: Framing) {
   @tab.click(button)
@@ -114,6 +129,14 @@ pub fn Viewer.pixel_of(self, place: Point) -> Vec2 {
 
 pub fn Viewer.point_at(self, place: Point) {
   @tab.point_at(canvas, F64(@pixel_of(place).x), F64(@pixel_of(place).y))
+}
+
+// Scrolls in by one notch at a pixel, and supposes that the camera has followed.
+pub fn Viewer.scroll_in_at(edit self, pixel: Vec2) {
+  (x, y) = (F64(pixel.x), F64(pixel.y))
+  @tab.point_at(canvas, x, y)
+  @tab.scroll_by(canvas, 0, -100)
+  @framing = @framing.moved_by(gestures.wheel(PointerEvent { x, y, dy: -100 }, always_zooms: true), @size)
 }
 
 // Drags a place as near to the middle of the window as it goes, and zooms all the way in.
