@@ -66,3 +66,26 @@ test "a close look at the display's edge counts, but not one at the belts or a n
   steer(edit director, vec2(F32(x), 5300), zoom)
   expect director.is_steered_to_display(window) == counts
 }
+
+const windows = [vec2(320, 454), vec2(568, 320), vec2(1000, 800), vec2(1366, 650), vec2(2560, 600)]
+
+// Zooms in on a place from one of the camera's views, and then slides a little, as the last finger
+// of a pinch may. It's none if the place wasn't in view.
+fn zoomed_on(place: Vec2, view: Framing, zoom: F64, size: Vec2) -> Director? {
+  var director = Director { framing: view.kept_inside(size) }
+  pixel = ((place - director.framing.middle) * view.scale(size) + size / 2).to_f64()
+  if not (10 < pixel.x < F64(size.x) - 10 and 0 < pixel.y < F64(size.y)) { return none }
+  director.move_by(Motion { x: pixel.x, y: pixel.y, scale: zoom }, size)
+  director.move_by(Motion { x: pixel.x, y: pixel.y, dx: 5 }, size)
+  director
+}
+
+test "no zoom on the belts counts as having gone to a part of the display" {
+  (size, zoom) = (windows[each(0..5)], each(1.1, 1.5, 3.0, 40.0))
+  for view in [camera.opening, camera.works, camera.display, camera.everything] {
+    for x in 0..=26_000 by 2000 {
+      director = zoomed_on(vec2(F32(x), 6000), view, zoom, size) else continue
+      expect not director.is_steered_to_display(size)
+    }
+  }
+}

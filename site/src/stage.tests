@@ -150,3 +150,16 @@ test "after a small zoom on the display in a wide window, Hoppers shows all the 
   wait(1500ms)
   expect viewer.finds_hopper(2)
 }
+
+test "Hoppers shows all the belts after any zoom on the display, in any wide window" {
+  set_time_limit(15m)
+  (width, height) = each((1280, 800), (1920, 600))
+  var viewer = open_undrawn(width: width, height: height)
+  viewer.choose_hoppers()
+  for (x, notches) in [(28_700, 1), (28_700, 3), (28_700, 9), (34_000, 1), (40_000, 2)] {
+    pixel = viewer.pixel_of(Point { x, y: 9000 })
+    for _ in 0..notches { viewer.scroll_in_at(pixel) }
+    viewer.choose_hoppers()
+    expect (x, notches, viewer.finds_hopper(0), viewer.finds_hopper(7)) == (x, notches, true, true)
+  }
+}
