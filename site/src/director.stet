@@ -7,6 +7,8 @@ import ./draw/shot { Time, vec }
 import ./rules/carton { Ride, Tile }
 import ./rules/display
 import ./rules/factory { Factory }
+import ./rules/floor
+import ./rules/layout
 
 pub type Subject = still(Framing) | carton(Ride, Tile)
 
@@ -18,6 +20,29 @@ table Scene    | seconds: F32 {
   display      | 10
 }
 
+// A rectangle of the floor.
+data Area { middle: Vec2, half_size: Vec2 }
+
+fn Area.has(self, place: Vec2) -> Bool { @gap_to(place) == 0 }
+
+fn Area.gap_to(self, place: Vec2) -> F32 {
+  ((place - @middle).abs() - @half_size).max(Vec2.zero()).length()
+}
+
+fn Area.corners(self) -> [Vec2; 2] { [@middle - @half_size, @middle + @half_size] }
+
+const display_area = Area {
+  middle: vec(display.middle),
+  half_size: vec2(F32(display.half_width), F32(display.half_width)),
+}
+
+// This takes in the bends at the ends of the rows.
+const belts_area = Area {
+  middle: vec2(F32(layout.row_length / 2), F32(display.middle.y)),
+  half_size: vec2(F32((layout.row_length + floor.row_gap) / 2), F32(display.middle.y))
+    + F32(floor.belt_half_width),
+}
+
 const close_up = vec2(3600, 3000)
 
 // The viewer's own cuts are quicker than the tour's.
@@ -25,14 +50,16 @@ const cut_seconds: F32 = 1.2
 const tour_cut_seconds: F32 = 4.5
 
 // `seconds` have passed since the camera set off from `from`. It's touring if it has a `scene`.
-// It `is_steered` if the viewer's own gesture was the last thing to move it.
+// It `is_steered` if the viewer's own gesture was the last thing to move it, and `zoomed_on` is the
+// place that was under the latest of their zooms.
 pub type Director {
   pub readonly framing: Framing = camera.opening,
   from: Framing = camera.opening,
   subject: Subject = :still(camera.opening),
   seconds: F32 = 0,
   scene: Scene? = none,
-  pub readonly is_steered: Bool = false,
+  is_steered: Bool = false,
+  zoomed_on: Vec2? = none,
 }
 
 pub fn Director.new(is_touring: Bool) -> Director {
@@ -51,6 +78,7 @@ pub fn Director.hold(edit self) {
     from: @framing,
     subject: :still(@framing),
     is_steered: @is_steered,
+    zoomed_on: @zoomed_on,
   }
 }
 
@@ -63,15 +91,44 @@ pub fn Director.move_by(edit self, motion: Motion, window: Vec2) {
   @framing = @framing.moved_by(motion, window)
   @hold()
   @is_steered = true
+  if motion.scale != 1 {
+    @zoomed_on = @framing.place_under(vec2(F32(motion.x), F32(motion.y)), window)
+  }
 }
 
-// Whether the viewer has themselves moved or zoomed to a part of the display. That's in the middle
-// of the window, or near it if they're looking closely, as they may be at its edge.
+// Whether the viewer has themselves moved or zoomed to a part of the display.
 pub fn Director.is_steered_to_display(self, window: Vec2) -> Bool {
-  (half_width, seen) = (F32(display.half_width), @framing.camera(window).size)
-  near = if seen.x < half_width { seen / 4 } else { Vec2.zero() }
-  offset = (@framing.middle - vec(display.middle)).abs() - near
-  @is_steered and max(offset.x, offset.y) <= half_width
+  @is_steered_to(display_area, belts_area, window)
+}
+
+// The same for the belts. A wide window has them in its middle whatever the viewer is looking at,
+// so it doesn't count if it still shows them all, or most of the display.
+pub fn Director.is_steered_to_belts(self, window: Vec2) -> Bool {
+  seen = @seen(window)
+  @is_steered_to(belts_area, display_area, window)
+    and not belts_area.corners().all(corner => seen.has(corner))
+    and seen.middle.x + seen.half_size.x < display_area.middle.x
+}
+
+// The window's middle is on the area, or near it if the viewer is looking closely, as they may be
+// at its edge. And they haven't just zoomed on something in view that's nearer to the other area.
+fn Director.is_steered_to(self, area: Area, other: Area, window: Vec2) -> Bool {
+  seen = @seen(window)
+  if @zoomed_on is some(place) and seen.has(place) and other.gap_to(place) < area.gap_to(place) {
+    return false
+  }
+
+  near = if seen.half_size.x * 2 < F32(display.half_width) {
+    seen.half_size / 2
+  } else {
+    Vec2.zero()
+  }
+
+  @is_steered and Area { ..area, half_size: area.half_size + near }.has(seen.middle)
+}
+
+fn Director.seen(self, window: Vec2) -> Area {
+  Area { middle: @framing.middle, half_size: @framing.camera(window).size / 2 }
 }
 
 pub fn Director.step(edit self, seconds: F32, factory: Factory, time: Time, window: Vec2) {

@@ -1,5 +1,6 @@
 import ./draw/shot { vec }
 import ./rules/display
+import ./rules/hoppers
 import ./rules/world { World }
 
 const window = vec2(800, 600)
@@ -88,4 +89,30 @@ test "no zoom on the belts counts as having gone to a part of the display" {
       expect not director.is_steered_to_display(size)
     }
   }
+}
+
+test "no zoom on the display counts as having gone to a part of the belts" {
+  (size, zoom) = (windows[each(0..5)], each(1.1, 1.5, 3.0, 40.0))
+  for view in [camera.opening, camera.works, camera.display, camera.everything] {
+    for x in 28_700..=50_000 by 1500 {
+      director = zoomed_on(vec2(F32(x), 6000), view, zoom, size) else continue
+      expect not director.is_steered_to_belts(size)
+    }
+  }
+}
+
+test "a close look at any hopper counts as a part of the belts, but a nudge from afar doesn't" {
+  (size, place) = (windows[each(0..5)], vec(hoppers.places[each(0..8)]))
+  expect zoomed_on(place, camera.works, 20, size)?.is_steered_to_belts(size) == true
+  expect zoomed_on(place, camera.works, 1, size)?.is_steered_to_belts(size) == false
+}
+
+test "a drag from a zoom on one half of the floor to the other counts as having gone there" {
+  var director = Director(false)
+  steer(edit director, vec(display.tile_middle(900)), 3)
+  steer(edit director, vec(hoppers.places[2]), 1)
+  expect director.is_steered_to_belts(window) and not director.is_steered_to_display(window)
+  steer(edit director, vec(hoppers.places[3]), 1.5)
+  steer(edit director, vec(display.tile_middle(900)), 1)
+  expect director.is_steered_to_display(window) and not director.is_steered_to_belts(window)
 }

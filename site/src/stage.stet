@@ -78,7 +78,7 @@ pub fn choose_tool(chosen: Tool) {
   match chosen {
     :look => {}
     :paint => if not @director.is_steered_to_display(@window) { show_between_controls(:display) }
-    :hoppers => if not (is_at_works and @director.is_steered) { show_belts() }
+    :hoppers => if not @director.is_steered_to_belts(@window) { show_belts() }
     else => if @is_touring or not is_at_works { show_belts() } else { @director.hold() }
   }
 }

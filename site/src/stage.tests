@@ -145,7 +145,7 @@ test "after a small zoom on the display in a wide window, Hoppers shows all the 
   for id in 0..hoppers.count { expect viewer.finds_hopper(id) }
 
   // A close look at one of them holds the camera.
-  for _ in 0..10 { viewer.scroll_in_at(viewer.pixel_of(hoppers.places[2])) }
+  viewer.spread_on(hoppers.places[2], 5)
   viewer.click_all(["Look", "Hoppers"])
   wait(1500ms)
   expect viewer.finds_hopper(2)
@@ -156,10 +156,9 @@ test "Hoppers shows all the belts after any zoom on the display, in any wide win
   (width, height) = each((1280, 800), (1920, 600))
   var viewer = open_undrawn(width: width, height: height)
   viewer.choose_hoppers()
-  for (x, notches) in [(28_700, 1), (28_700, 3), (28_700, 9), (34_000, 1), (40_000, 2)] {
-    pixel = viewer.pixel_of(Point { x, y: 9000 })
-    for _ in 0..notches { viewer.scroll_in_at(pixel) }
+  for (x, scale) in [(28_700, 1.3), (28_700, 2.0), (28_700, 8.0), (34_000, 1.3), (40_000, 1.7)] {
+    viewer.spread_on(Point { x, y: 9000 }, scale)
     viewer.choose_hoppers()
-    expect (x, notches, viewer.finds_hopper(0), viewer.finds_hopper(7)) == (x, notches, true, true)
+    expect (x, scale, viewer.finds_hopper(0), viewer.finds_hopper(7)) == (x, scale, true, true)
   }
 }

@@ -131,12 +131,19 @@ pub fn Viewer.point_at(self, place: Point) {
   @tab.point_at(canvas, F64(@pixel_of(place).x), F64(@pixel_of(place).y))
 }
 
-// Scrolls in by one notch at a pixel, and supposes that the camera has followed.
-pub fn Viewer.scroll_in_at(edit self, pixel: Vec2) {
-  (x, y) = (F64(pixel.x), F64(pixel.y))
-  @tab.point_at(canvas, x, y)
-  @tab.scroll_by(canvas, 0, -100)
-  @framing = @framing.moved_by(gestures.wheel(PointerEvent { x, y, dy: -100 }, always_zooms: true), @size)
+// Zooms in with one finger on a place, and another that slides down and away from it.
+pub fn Viewer.spread_on(edit self, place: Point, scale: F64) {
+  (x, y) = (F64(@pixel_of(place).x), F64(@pixel_of(place).y))
+  @tab.finger_down(canvas, x, y, finger: 1)
+  @tab.finger_down(canvas, x, y + 30, finger: 2)
+  @tab.finger_move(canvas, x, y + 30 * scale, finger: 2)
+  for finger in [1, 2] { @tab.finger_up(finger: finger) }
+
+  // The finger gets there in eight moves, and the camera is kept inside the floor after each.
+  step = (scale - 1) / 8
+  for move in 0..8 {
+    @framing = @framing.moved_by(Motion { x, y, scale: 1 + step / (1 + step * F64(move)) }, @size)
+  }
 }
 
 // Drags a place as near to the middle of the window as it goes, and zooms all the way in.
