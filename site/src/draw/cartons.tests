@@ -1,6 +1,8 @@
+import ../playback { Playback }
 import ../rules/kinds { Kind }
 import ../rules/recipe { only }
 import ../rules/world { first_visit, give_all, paint_all, restore_dab }
+import ../tools { Brush }
 
 // The kind in the middle of the carton that's seen on tile 900, and how many are flying to it.
 fn sight_of_tile(world: World) -> (Kind?, Int) {
@@ -49,4 +51,32 @@ test "a finished painting has no stripes, even where a carton is flying in" {
     expect staying.size >= 8 and not batch.cells.any(atlas.is_dab)
     world.run(1)
   }
+}
+
+fn cells_shown(playback: Playback, tile: Tile) -> List<Cell> {
+  var batch = Batch {}
+  (time, world) = (playback.time(), playback.world)
+  batch.add_tile(time, world, staying_cartons(time, world), tile)
+  batch.cells
+}
+
+test "a wipe of paint that has landed shows at once as waiting, until the right carton lands" {
+  set_time_limit(2m)
+  (tile, corners) = (768, [0, 4, 20, 24])
+  var playback = Playback()
+  playback.tap(:picture(display.tile_middle(tile)), Brush { kind: :cherry })
+  playback.advance(70, 1)
+  landed = cells_shown(playback, tile)
+  expect landed.count(cell => cell == atlas.hollow(:cherry, :filled)) == 21
+
+  playback.tap(:picture(display.tile_middle(tile)), Brush { kind: none })
+  playback.advance(1, 0)
+  wiped = cells_shown(playback, tile)
+  expect wiped.count(cell => cell == atlas.hollow(:blueberry, :dab)) == 19
+  expect wiped.count(cell => cell == atlas.hollow(:dark, :dab)) == 2
+  expect corners.all(hollow => wiped[hollow] == landed[hollow])
+
+  playback.advance(70, 1)
+  expect cells_shown(playback, tile)
+    == playback.world.orders.cells_of(tile).map(cell => atlas.hollow(cell.picture, :filled))
 }
