@@ -1,8 +1,10 @@
+import random
 import ../playback { Playback }
 import ../rules/kinds { Kind }
 import ../rules/recipe { only }
+import ../rules/sockets
 import ../rules/world { first_visit, give_all, paint_all, restore_dab }
-import ../tools { Brush }
+import ../tools { Brush, BrushSize }
 
 // The kind in the middle of the carton that's seen on tile 900, and how many are flying to it.
 fn sight_of_tile(world: World) -> (Kind?, Int) {
@@ -79,4 +81,45 @@ test "a wipe of paint that has landed shows at once as waiting, until the right 
   playback.advance(70, 1)
   expect cells_shown(playback, tile)
     == playback.world.orders.cells_of(tile).map(cell => atlas.hollow(cell.picture, :filled))
+}
+
+// These are the first to get a new picture, which they do about 270 seconds into a shift.
+const first_tiles: [Tile] = [119, 120, 135, 136]
+
+test "whatever is painted and wiped, a hollow shows what the viewer asked for, and no other is marked" {
+  set_time_limit(5m)
+  var rng = random.new(each(0..4)), playback = Playback(0)
+  for id in 0..sockets.count { playback.world.set_arm(id, false) }
+  playback.advance(100, 1)
+
+  // The hollows that have ever had paint, and those that have had it over today's picture.
+  var ever_painted = Set<(Tile, Int)>(), lately_painted = Set<(Tile, Int)>(), waiting_wipes = 0
+  for second in 0..400 {
+    before = first_tiles.map(tile => playback.world.orders.cells_of(tile).map(cell => cell.picture))
+    playback.advance(1, 1)
+    if second < 250 and rng.below(6) == 0 {
+      kind: Kind? = if rng.below(2) == 0 { none } else { Kind.all[rng.below(8)] }
+      place = display.place_of(first_tiles[rng.below(4)], rng.below(hollow_count))
+      playback.tap(:picture(place), Brush { kind, size: BrushSize.all[rng.below(2)] })
+    }
+
+    for index, tile in first_tiles {
+      shown = cells_shown(playback, tile)
+      for hollow, cell in playback.world.orders.cells_of(tile) {
+        if cell.picture != before[index][hollow] { _ = lately_painted.swap_remove((tile, hollow)) }
+        if cell.paint is not none {
+          ever_painted.add((tile, hollow))
+          lately_painted.add((tile, hollow))
+        }
+
+        is_wanted_kind = Look.all.any(look => shown[hollow] == atlas.hollow(cell.wanted(), look))
+        expect is_wanted_kind or not lately_painted.has((tile, hollow))
+        if not atlas.is_dab(shown[hollow]) { continue }
+        expect is_wanted_kind and ever_painted.has((tile, hollow)) and second < 399
+        waiting_wipes += Int(cell.paint is none)
+      }
+    }
+  }
+
+  expect waiting_wipes > 100
 }
