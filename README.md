@@ -14,7 +14,7 @@ The camera tours the floor until you take over. You can pause, or run at a quart
 - **Arms.** Tap a socket to add or remove an arm. The third line opens short of them, and its lamp stays lit until it stops leaving gaps.
 - **Reverse.** Tap a belt to run its whole loop the other way. Where two cross, that's the one on top.
 - **Reroute.** Tap one of ten switches to make its belts cross, turn back or run straight. That joins loops or cuts them apart, and a loop that has no hopper slowly runs out.
-- **Paint.** Paint on the display with any of the eight kinds. A box that has only just started for a tile takes the change at once, as below. Other tiles jump the queue. Either way the box has a pink rim, and a box takes about a minute to come down its line. Until its chocolates land, paint is striped, or is a flat dot from close up. Paint outlasts the pictures under it, until you wipe it off. A drag that begins off the display never paints. Once a second finger lands, even on a control, or you move the camera, nothing is painted until every finger has lifted. Choosing Paint brings the whole display into view between the controls, unless you've moved or zoomed to a part of it yourself. Where the tour, a ride on a box or one of the camera's buttons has left it doesn't count, nor does a zoom on the belts.
+- **Paint.** Paint on the display with any of the eight kinds. A box that has only just started for a tile takes the change at once, as below. Other tiles jump the queue. Either way the box has a pink rim, and a box takes about a minute to come down its line. Until its chocolates land, paint is striped, or is a flat dot from close up. Paint outlasts the pictures under it, until you wipe it off. Where the box seen on a tile is meant for another kind than a wiped hollow now wants, that hollow at once shows the wanted kind, marked as waiting paint is, until the right box lands. A drag that begins off the display never paints. Once a second finger lands, even on a control, or you move the camera, nothing is painted until every finger has lifted. Choosing Paint brings the whole display into view between the controls, unless you've moved or zoomed to a part of it yourself. Where the tour, a ride on a box or one of the camera's buttons has left it doesn't count, nor does a zoom on the belts.
 - **Hoppers.** Tap a hopper, or step to it in its panel, and choose its recipe: any of the eight kinds, or none. It tops up each slat with the scarcest kinds of its recipe. While its Melt is on, it first melts whatever on that slat isn't in its recipe, except a chocolate that an arm has claimed. Give to all copies its recipe and Melt to all eight. A change applies from the next slat. A hopper has a vat for each kind that it makes, and glows while Melt is on. They start with all eight kinds and Melt off. Choosing Hoppers brings all the belts into view between the controls, unless you've moved or zoomed to a part of them yourself. A zoom on the display doesn't count, nor does a view that still has all the belts in it, or most of the display.
 - **Report.** This button, or the R key, opens and closes the line report, with any tool in hand. For each line it gives the number of arms, the gaps of each kind in the boxes that came off it in the last minute of factory time, and the kinds that are cut off from it. It names each kind by its color and one word, so that all seven lines fit a window 1280 by 800. Each line's number is on a sign at its start. With Paint in hand the report moves to the left, off the display, unless the camera is over the belts' half of the floor.
 - **Start over.** This asks first. It then forgets your design and begins a new shift as on a first visit, with the camera, the tool, the report and the speed put back too.
@@ -91,7 +91,7 @@ These are **only tested**:
 - Which gestures paint, and when they stop.
 - What a tap or a button of the hopper's panel acts on, and that a stroke's dabs cover its path.
 - The tools, the camera by mouse, pinch and keys, the figures and the report on the page, that the controls fit a phone and the report a window 1280 by 800, and where Paint and Hoppers take the camera. No test of the layout has a touch screen, whose buttons are larger.
-- The picture, with its stripes on waiting paint, the pink rims, the lines' numbers, the hoppers' vats and glow, the loops' colors and arrows, and an old box that stays until the new one has landed. The page's tests run a second world to the same tick, and compare pixels with it.
+- The picture, with its stripes on waiting paint and wipes, the pink rims, the lines' numbers, the hoppers' vats and glow, the loops' colors and arrows, and an old box that stays until the new one has landed. The page's tests run a second world to the same tick, and compare pixels with it.
 
 It has only been run on Chromium's software GPU, so its frame rate on a real one is unmeasured.
 

@@ -276,6 +276,26 @@ test "a drag on the display leaves paint of the chosen kind, which can be wiped 
   expect viewer.color_at(on_stroke) == was_on
 }
 
+test "a stroke that wipes paint which has landed shows the picture's kind at once, in stripes" {
+  set_time_limit(15m)
+  middle = display.panel_middle(3)
+  (row, start, end) = (Point { ..middle, y: middle.y - 88 }, Point { ..middle, x: middle.x - 600 }, Point { ..middle, x: middle.x + 600 })
+  var world = World(1), viewer = open_undrawn()
+  world.paint(middle, 600, :blueberry)
+  viewer.tab.store(:local, keeper.key, world.design().written())
+  viewer.reload_drawn()
+  viewer.click_all(["Paint", "Wipe paint off", "Broad brush"])
+  viewer.go_to("Display", camera.display)
+  viewer.play_for(17s, speed: "4×")
+  expect not viewer.is_striped(row) and viewer.kind_around(middle) == :blueberry
+
+  figures = viewer.figures()
+  viewer.stroke(start, end)
+  expect viewer.is_striped(row) and viewer.kind_around(middle) != :blueberry
+  wait(300ms)
+  expect viewer.figures() == figures
+}
+
 test "a tap on a carton rides along with it, through the air and onto the display" {
   set_time_limit(15m)
   factory = opening_world().factory

@@ -1,8 +1,9 @@
 // Runs the world by the viewer's clock, which doesn't fall on whole ticks.
 import ./draw/belts { Swing }
 import ./draw/shot { Time }
+import ./draw/wipes { Wipes }
 import ./rules/crew
-import ./rules/floor
+import ./rules/floor { Point }
 import ./rules/world { World }
 import ./tools { Brush, Target }
 
@@ -12,6 +13,7 @@ const opening_ticks = 5800
 pub type Playback {
   pub world: World,
   pub readonly swings: List<Swing> = [],
+  pub readonly wipes: Wipes = Wipes(),
   unspent_ticks: F64 = 0.0,
 }
 
@@ -31,6 +33,7 @@ pub fn Playback.advance(edit self, seconds: F64, rate: F64) {
   @unspent_ticks += ticks * rate
   @world.run(@unspent_ticks.floor().to_int_clamped())
   @unspent_ticks -= @unspent_ticks.floor()
+  @wipes.settle(@world)
 
   // A swing goes on even while the world is paused, and is over before any arm picks from it.
   for edit swing in @swings {
@@ -42,5 +45,14 @@ pub fn Playback.advance(edit self, seconds: F64, rate: F64) {
 
 pub fn Playback.tap(edit self, target: Target, brush: Brush) {
   if target is :belt(_) | :switch(_) { @swings.push(Swing { from: @world.factory.track }) }
+  before = @world.orders.all_paint()
   target.tap(edit @world, brush)
+  @wipes.note(before, @world.orders.all_paint())
+}
+
+pub fn Playback.stroke(edit self, brush: Brush, from: Point, to: Point) {
+  if brush.kind is not none { return brush.stroke(edit @world, from, to) }
+  before = @world.orders.all_paint()
+  brush.stroke(edit @world, from, to)
+  @wipes.note(before, @world.orders.all_paint())
 }

@@ -215,7 +215,7 @@ fn use_tools(edit playback: Playback, edit design: Design) {
   if @touches.is_empty() { return }
   for touch in replace(edit @touches, []) {
     match touch {
-      :stroke(from, to) => @brush.stroke(edit playback.world, from, to)
+      :stroke(from, to) => playback.stroke(@brush, from, to)
       :lift => keep_if_changed(playback.world, edit design)
       :adjust(id, adjustment) => {
         adjustment.apply(edit playback.world, id)

@@ -16,7 +16,7 @@ const edge: F32 = 2.0 / 128.0
 pub const angle_count = 5
 
 // A gap is a hollow that was still empty at the end of its line. A sketch is of one that's to come,
-// and a dab is the viewer's paint, where its chocolate hasn't yet arrived.
+// and a dab is the viewer's paint or wipe, where its chocolate hasn't yet arrived.
 pub type Look = empty | filled | gap | sketch | dab
 
 const row_count = angle_count + Look.all.size

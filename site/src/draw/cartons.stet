@@ -6,11 +6,11 @@ import shading { Quad, Rgb, Rgba, Vec2, black, fract, sin, smoothstep, srgb, vec
 import ../rules/carton { Carton, Ride, Tile, hollow_count, hollows_across }
 import ../rules/display
 import ../rules/floor { Tick }
-import ../rules/orders
 import ../rules/world { Shipment, World }
 import ./atlas { Cell, Look }
 import ./shapes { brass, coverage, over, rounded_box, shadow_way }
 import ./shot { Shot, Time, vec }
+import ./wipes { Wipes }
 
 // A carton takes this long to be lifted from the end of its line to its tile.
 pub const flight_ticks = 130
@@ -30,7 +30,13 @@ data CartonView { middle: Vec2, rim: Rgb, lift: F32 = 0, shadow: F32 = 0 }
 // Each view has 25 of the cells, in the same order.
 data Batch { views: List<CartonView> = [], cells: List<Cell> = [] }
 
-pub fn draw_at_rest(edit pass: RenderPass, shot: Shot, world: World, sweets: Texture) {
+pub fn draw_at_rest(
+  edit pass: RenderPass,
+  shot: Shot,
+  world: World,
+  wiped: Wipes,
+  sweets: Texture,
+) {
   var batch = Batch {}
   for place in world.factory.berths {
     box = place else continue
@@ -42,7 +48,7 @@ pub fn draw_at_rest(edit pass: RenderPass, shot: Shot, world: World, sweets: Tex
   staying = staying_cartons(shot.time, world)
   for tile in 0..carton.tile_count {
     if shot.shows(vec(display.tile_middle(tile)), half_width) {
-      batch.add_tile(shot.time, world, staying, tile)
+      batch.add_tile(shot.time, world, wiped, staying, tile)
     }
   }
 
@@ -50,12 +56,18 @@ pub fn draw_at_rest(edit pass: RenderPass, shot: Shot, world: World, sweets: Tex
 }
 
 // Draws the cartons that are in the air, and those that a parcel is sliding out from under.
-pub fn draw_over_parcels(edit pass: RenderPass, shot: Shot, world: World, sweets: Texture) {
+pub fn draw_over_parcels(
+  edit pass: RenderPass,
+  shot: Shot,
+  world: World,
+  wiped: Wipes,
+  sweets: Texture,
+) {
   var batch = Batch {}
   staying = staying_cartons(shot.time, world)
   for shipment in world.shipments {
     if shipment.is_replaced and 0 <= shot.time.tick - wrapped_at(shipment) < sliding_ticks {
-      batch.add_tile(shot.time, world, staying, shipment.box.tile)
+      batch.add_tile(shot.time, world, wiped, staying, shipment.box.tile)
     }
   }
 
@@ -128,7 +140,14 @@ fn Batch.add_if_flying(edit self, time: Time, box: Carton) {
   @add(CartonView { middle, rim: rim_of(box), lift, shadow: 0.6 }, box, :gap)
 }
 
-fn Batch.add_tile(edit self, time: Time, world: World, staying: [Carton], tile: Tile) {
+fn Batch.add_tile(
+  edit self,
+  time: Time,
+  world: World,
+  wiped: Wipes,
+  staying: [Carton],
+  tile: Tile,
+) {
   middle = vec(display.tile_middle(tile))
   if carton_seen_on(time, world, staying, tile) is some(box) {
     // A rim dims once it has landed, so that the picture shows and not the grid.
@@ -138,7 +157,7 @@ fn Batch.add_tile(edit self, time: Time, world: World, staying: [Carton], tile: 
     @add_sketch(middle, world, tile)
   }
 
-  @dab_latest(world.orders.cells_of(tile))
+  @dab_latest(world, wiped, tile)
 }
 
 fn Batch.add_sketch(edit self, middle: Vec2, world: World, tile: Tile) {
@@ -147,10 +166,13 @@ fn Batch.add_sketch(edit self, middle: Vec2, world: World, tile: Tile) {
 }
 
 // Puts paint on the tile that was just added, except where it has already been made to that order.
-fn Batch.dab_latest(edit self, design: [orders.Cell]) {
-  for hollow, cell in design {
-    kind = cell.paint else continue
+// A wipe is shown as paint of the picture's kind, unless the tile is only a sketch of that.
+fn Batch.dab_latest(edit self, world: World, wiped: Wipes, tile: Tile) {
+  for hollow, cell in world.orders.cells_of(tile) {
+    if cell.paint is none and not wiped.has(tile, hollow) { continue }
+    kind = cell.wanted()
     edit shown = @cells[@cells.size - hollow_count + hollow]
+    if cell.paint is none and shown == atlas.hollow(kind, :sketch) { continue }
     if shown != atlas.hollow(kind, :filled) and shown != atlas.hollow(kind, :gap) {
       shown = atlas.hollow(kind, :dab)
     }

@@ -49,7 +49,7 @@ test "a finished painting has no stripes, even where a carton is flying in" {
     var batch = Batch {}
     time = Time { tick: world.factory.now, fraction: 0.999 }
     staying = staying_cartons(time, world)
-    for tile in 0..carton.tile_count { batch.add_tile(time, world, staying, tile) }
+    for tile in 0..carton.tile_count { batch.add_tile(time, world, Wipes(), staying, tile) }
     expect staying.size >= 8 and not batch.cells.any(atlas.is_dab)
     world.run(1)
   }
@@ -58,7 +58,7 @@ test "a finished painting has no stripes, even where a carton is flying in" {
 fn cells_shown(playback: Playback, tile: Tile) -> List<Cell> {
   var batch = Batch {}
   (time, world) = (playback.time(), playback.world)
-  batch.add_tile(time, world, staying_cartons(time, world), tile)
+  batch.add_tile(time, world, playback.wipes, staying_cartons(time, world), tile)
   batch.cells
 }
 
@@ -78,9 +78,14 @@ test "a wipe of paint that has landed shows at once as waiting, until the right 
   expect wiped.count(cell => cell == atlas.hollow(:dark, :dab)) == 2
   expect corners.all(hollow => wiped[hollow] == landed[hollow])
 
+  // The new carton comes down the third line, which leaves two gaps in it.
   playback.advance(70, 1)
-  expect cells_shown(playback, tile)
-    == playback.world.orders.cells_of(tile).map(cell => atlas.hollow(cell.picture, :filled))
+  cells = playback.world.orders.cells_of(tile)
+  expect cells_shown(playback, tile) == List.filled_by(hollow_count, hollow => {
+    atlas.hollow(cells[hollow].picture, if hollow is 13 | 19 { :gap } else { :filled })
+  })
+
+  expect playback.world.factory.display[tile]?.ride.line == 2
 }
 
 // These are the first to get a new picture, which they do about 270 seconds into a shift.
@@ -122,4 +127,23 @@ test "whatever is painted and wiped, a hollow shows what the viewer asked for, a
   }
 
   expect waiting_wipes > 100
+}
+
+test "a wipe isn't marked on a sketch, nor again under the next picture once its carton has landed" {
+  set_time_limit(2m)
+  var playback = Playback(0)
+  for id in 0..sockets.count { playback.world.set_arm(id, false) }
+  (sketch, place) = (cells_shown(playback, 119), display.place_of(119, 0))
+  playback.stroke(Brush { kind: :blueberry, size: :fine }, place, place)
+  playback.advance(40, 1)
+  playback.stroke(Brush { kind: none, size: :fine }, place, place)
+  expect cells_shown(playback, 119) == sketch
+  playback.advance(30, 1)
+  expect cells_shown(playback, 119)[0] == atlas.hollow(:cherry, :dab)
+
+  // This paint keeps the carton on its tile when the picture changes.
+  playback.tap(:picture(display.place_of(119, 24)), Brush { kind: :cherry, size: :fine })
+  for _ in 0..23 { playback.advance(10, 1) }
+  expect playback.world.orders.cells_of(119)[0].wanted() != :cherry
+  expect cells_shown(playback, 119) == List.filled(hollow_count, atlas.hollow(:cherry, :gap))
 }

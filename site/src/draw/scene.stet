@@ -29,12 +29,12 @@ pub fn draw(
     belts.draw(edit pass, shot, world.factory, playback.swings, sweets, shows_loops)
     parts.draw(edit pass, shot, claims.on_chocolates(shot.time, world.factory, playback.swings))
     parts.draw(edit pass, shot, machines.below_cartons(shot.time, world.factory))
-    cartons.draw_at_rest(edit pass, shot, world, sweets)
+    cartons.draw_at_rest(edit pass, shot, world, playback.wipes, sweets)
     parts.draw(edit pass, shot, claims.on_hollows(shot.time, world.factory))
     parts.draw(edit pass, shot, machines.above_cartons(shot.time, world.hoppers.recipes))
     arms.draw(edit pass, shot, world, sweets)
     parts.draw(edit pass, shot, parcels.leaving(shot.time, world.shipments))
-    cartons.draw_over_parcels(edit pass, shot, world, sweets)
+    cartons.draw_over_parcels(edit pass, shot, world, playback.wipes, sweets)
     parts.draw(edit pass, shot, marks)
   })
 }
