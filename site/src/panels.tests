@@ -1,0 +1,108 @@
+// How the controls share the window with each other and with the floor.
+import shading { Vec2, vec2 }
+import test_tabs { BoundingBox, css, wait }
+import ./draw/shot { vec }
+import ./keeper
+import ./rules/design { Design }
+import ./rules/display
+import ./rules/floor { Point }
+import ./rules/hoppers
+import ./viewer { Viewer, open_undrawn }
+
+with test_tabs
+
+fn holds(outer: BoundingBox, inner: BoundingBox) -> Bool {
+  outer.x - 0.5 <= inner.x
+    and inner.x + inner.width <= outer.x + outer.width + 0.5
+    and outer.y - 0.5 <= inner.y
+    and inner.y + inner.height <= outer.y + outer.height + 0.5
+}
+
+fn window_box(viewer: Viewer) -> BoundingBox {
+  BoundingBox { x: 0, y: 0, width: F64(viewer.size.x), height: F64(viewer.size.y) }
+}
+
+// Each panel is in the window and clear of the others, and each button is inside one.
+fn are_controls_apart(viewer: Viewer) -> Bool {
+  panels = viewer.tab.bounding_boxes(css(".panel"))
+  panels.all(
+    panel => holds(window_box(viewer), panel) and panels.count(other => other.overlaps(panel)) == 1
+  )
+    and viewer.tab.bounding_boxes(css(".bar button"))
+      .all(button => panels.any(panel => holds(panel, button)))
+}
+
+// The corners of the display's panels, and of the belts.
+const display_corners = (Point { x: 28_610, y: -290 }, Point { x: 50_190, y: 21_290 })
+const belts_corners = (Point { x: -2200, y: -700 }, Point { x: 26_200, y: 21_700 })
+
+// Whether this much of the floor is in the window, clear of the controls, and at least half as tall
+// as the window's shorter side.
+fn has_room_for(viewer: Viewer, corners: (Point, Point)) -> Bool {
+  (first, last) = (viewer.pixel_of(corners.0).to_f64(), viewer.pixel_of(corners.1).to_f64())
+  box = BoundingBox { x: first.x, y: first.y, width: last.x - first.x, height: last.y - first.y }
+  holds(window_box(viewer), box)
+    and box.height >= F64(min(viewer.size.x, viewer.size.y)) / 2
+    and not viewer.tab.bounding_boxes(css(".bar .panel")).any(panel => panel.overlaps(box))
+}
+
+fn kept(viewer: Viewer) -> Design {
+  wait(200ms)
+  Design.read(viewer.tab.stored(:local, keeper.key) else panic("nothing is kept"))
+    else panic("it can't be read")
+}
+
+// With Paint in hand, whether the display is just where the viewer supposes.
+fn finds_display(viewer: Viewer) -> Bool {
+  viewer.click_all(["Wipe paint off", "Fine brush"])
+  corners = [display.place_of(0, 0), display.place_of(1023, 24)]
+  for corner in corners { viewer.tap(corner) }
+  wait(200ms)
+  viewer.tab.click("Rose cream")
+  for corner in corners { viewer.tap(corner) }
+  paint = kept(viewer).paint
+  paint.count(kind => kind is not none) == 2
+    and paint.first() == some(some(Kind.rose))
+    and paint.last() == some(some(Kind.rose))
+}
+
+test "on a phone, Paint shows the whole display and Hoppers all the belts, clear of the controls" {
+  set_time_limit(15m)
+  (width, height) = each((844, 390), (844, 340), (667, 375), (568, 320), (375, 553), (320, 454))
+  var viewer = open_undrawn(width: width, height: height, has_touch: true)
+  viewer.choose_paint()
+  expect are_controls_apart(viewer) and has_room_for(viewer, display_corners)
+  expect finds_display(viewer)
+
+  viewer.choose_hoppers()
+  expect are_controls_apart(viewer) and has_room_for(viewer, belts_corners)
+  for id in 0..hoppers.count { expect viewer.finds_hopper(id) }
+}
+
+test "on the smallest phone held sideways, fingers alone read the report and set a hopper" {
+  set_time_limit(15m)
+  viewer = open_undrawn(width: 568, height: 320, has_touch: true)
+  (tab, pane) = (viewer.tab, css(".report > div"))
+  for label in ["Hoppers", "Report"] { tab.tap(label) }
+  expect are_controls_apart(viewer)
+
+  var read = Set<Int>()
+  for _ in 0..3 {
+    for line, row in tab.bounding_boxes(css(".report tbody tr")) {
+      if holds(tab.bounding_box(pane), row) { read.add(line) }
+    }
+
+    tab.finger_down(pane, 100, 140)
+    tab.finger_move(pane, 100, 60)
+    tab.finger_up()
+    wait(200ms)
+  }
+
+  expect read.size == 7
+  for label in ["Cherry heart", "Melt"] { tab.tap(label) }
+  recipe = kept(viewer).recipes[0]
+  expect recipe.is_melting and Kind.all.filter(kind => not recipe.has(kind)) == [:cherry]
+  expect tab.is_visible("31 Cherry")
+  tab.tap("Report")
+  expect not tab.is_visible("31 Cherry")
+}
