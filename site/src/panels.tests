@@ -1,12 +1,13 @@
 // How the controls share the window with each other and with the floor.
-import shading { Vec2, vec2 }
 import test_tabs { BoundingBox, css, wait }
-import ./draw/shot { vec }
+import ./camera
 import ./keeper
 import ./rules/design { Design }
 import ./rules/display
 import ./rules/floor { Point }
 import ./rules/hoppers
+import ./rules/world { World }
+import ./tools { Tool }
 import ./viewer { Viewer, open_undrawn }
 
 with test_tabs
@@ -24,7 +25,7 @@ fn window_box(viewer: Viewer) -> BoundingBox {
 
 // Each panel is in the window and clear of the others, and each button is inside one.
 fn are_controls_apart(viewer: Viewer) -> Bool {
-  panels = viewer.tab.bounding_boxes(css(".panel"))
+  panels = viewer.tab.bounding_boxes(css(".bar .panel, .report"))
   panels.all(
     panel => holds(window_box(viewer), panel) and panels.count(other => other.overlaps(panel)) == 1
   )
@@ -105,4 +106,75 @@ test "on the smallest phone held sideways, fingers alone read the report and set
   expect tab.is_visible("31 Cherry")
   tab.tap("Report")
   expect not tab.is_visible("31 Cherry")
+}
+
+// The ticket's smallest windows, some common ones, and the worst on each side of each size at which
+// the layout changes.
+const widths = [
+  320, 375, 400, 413, 430, 480, 567, 568, 667, 750, 800, 801, 899, 900, 1000, 1061, 1199, 1200,
+  1920,
+]
+
+const heights = [320, 454, 560, 630, 760, 920]
+
+// It has the longest notice and the open report. With the GPU away, no time goes on frames.
+fn open_crowded(has_touch: Bool) -> Viewer {
+  viewer = open_undrawn(width: 1280, height: 800, has_touch: has_touch)
+  viewer.tab.store(:local, keeper.key, World(1).design().written())
+  viewer.click_all(["Hoppers", "Melt", "Report"])
+  expect viewer.tab.is_visible("Keep this design")
+  viewer.tab.lose_gpu(missing_for: 1h)
+  viewer
+}
+
+fn in_every_window(edit viewer: Viewer, is_right: fn(Viewer) -> Bool) {
+  var wrong = List<(Int, Int)>()
+  for width in widths {
+    for height in heights {
+      if width < 568 and height < 454 { continue }
+      viewer.resize(width, height)
+      if not is_right(viewer) { wrong.push((width, height)) }
+    }
+  }
+
+  expect wrong == []
+}
+
+// A finger gets 44 pixels and a mouse 32, except across the narrow buttons of a narrow window. The
+// Report button that's among the figures is lower there too.
+fn are_buttons_full_size(viewer: Viewer, has_touch: Bool) -> Bool {
+  least = if has_touch { 44.0 } else { 32.0 }
+  viewer.tab.bounding_boxes(css(".bar button:not(.ledger *)"))
+    .all(box => box.height >= least and box.width >= if viewer.size.x > 800 { least } else { 28.0 })
+}
+
+test "in any window and with any tool, no control covers another, and the floor has room" {
+  set_time_limit(15m)
+  has_touch = each(true, false)
+  var viewer = open_crowded(has_touch)
+
+  // The other tools differ from Arms only in having shorter hints.
+  for (key, tool) in [("2", Tool.arms), ("5", :paint), ("6", :hoppers)] {
+    viewer.tab.press(key)
+    in_every_window(edit viewer, sized => {
+      are_controls_apart(sized) and are_buttons_full_size(sized, has_touch) and match tool {
+        :paint => has_room_for(sized.fitted(camera.display_between), display_corners)
+        :hoppers => has_room_for(sized.fitted(camera.works_between), belts_corners)
+        else => true
+      }
+    })
+  }
+}
+
+test "a window 1280 by 800 has all of its controls out, in rows that don't move" {
+  set_time_limit(15m)
+  (has_touch, rows) = each(
+    (false, [(12, 48), (12, 48), (711, 25), (692, 44), (744, 44), (744, 44), (744, 44)]),
+    (true, [(12, 56), (12, 56), (699, 25), (668, 56), (732, 56), (732, 56), (732, 56)]),
+  )
+  tab = open_undrawn(width: 1280, height: 800, has_touch: has_touch).tab
+  tab.click("Paint")
+  expect tab.bounding_boxes(css(".bar .panel"))
+      .map(box => (box.y.round().to_int_clamped(), box.height.round().to_int_clamped()))
+    == rows
 }

@@ -61,23 +61,30 @@ pub fn Viewer.clear_band(self) -> (Int, Int) {
   ((header.y + header.height).ceil().to_int_clamped(), footer.y.to_int_clamped())
 }
 
+pub fn Viewer.resize(edit self, width: Int, height: Int) {
+  @tab.resize(width, height)
+  @size = vec2(F32(width), F32(height))
+}
+
+// This viewer, supposing that the camera has fitted something between the controls.
+pub fn Viewer.fitted(self, between: fn(F32, F32, Vec2) -> Framing) -> Viewer {
+  (header, footer) = (@tab.bounding_box(css("header.bar")), @tab.bounding_box(css("footer.bar")))
+  framing = between(F32(header.y + header.height), F32(footer.y), @size).kept_inside(@size)
+  Viewer { ..self, framing }
+}
+
 // Chooses Paint, and waits for the camera to bring the whole display into view.
 pub fn Viewer.choose_paint(edit self) {
   @tab.click("Paint")
   wait(1500ms)
-  (top, bottom) = @clear_band()
-  @framing = camera.display_between(F32(top), F32(bottom), @size).kept_inside(@size)
+  self = @fitted(camera.display_between)
 }
 
 // Chooses Hoppers, and waits for the camera to bring all the belts into view.
 pub fn Viewer.choose_hoppers(edit self) {
   @tab.click("Hoppers")
   wait(1500ms)
-
-  // These aren't rounded, since the page's aren't.
-  (header, footer) = (@tab.bounding_box(css("header.bar")), @tab.bounding_box(css("footer.bar")))
-  @framing =
-    camera.works_between(F32(header.y + header.height), F32(footer.y), @size).kept_inside(@size)
+  self = @fitted(camera.works_between)
 }
 
 // Presses these buttons, all before the next frame.
