@@ -16,8 +16,10 @@ The camera tours the floor until you take over. You can pause, or run at a quart
 - **Reroute.** Tap one of ten switches to make its belts cross, turn back or run straight. That joins loops or cuts them apart, and a loop that has no hopper slowly runs out.
 - **Paint.** Paint on the display with any of the eight kinds. A box that has only just started for a tile takes the change at once, as below. Other tiles jump the queue. Either way the box has a pink rim, and a box takes about a minute to come down its line. Until its chocolates land, paint is striped, or is a flat dot from close up. Paint outlasts the pictures under it, until you wipe it off. Where the box seen on a tile is meant for another kind than a wiped hollow now wants, that hollow at once shows the wanted kind, marked as waiting paint is, until the right box lands. A drag that begins off the display never paints. Once a second finger lands, even on a control, or you move the camera, nothing is painted until every finger has lifted. Choosing Paint brings the whole display into view between the controls, unless you've moved or zoomed to a part of it yourself. Where the tour, a ride on a box or one of the camera's buttons has left it doesn't count, nor does a zoom on the belts.
 - **Hoppers.** Tap a hopper, or step to it in its panel, and choose its recipe: any of the eight kinds, or none. It tops up each slat with the scarcest kinds of its recipe. While its Melt is on, it first melts whatever on that slat isn't in its recipe, except a chocolate that an arm has claimed. Give to all copies its recipe and Melt to all eight. A change applies from the next slat. A hopper has a vat for each kind that it makes, and glows while Melt is on. They start with all eight kinds and Melt off. Choosing Hoppers brings all the belts into view between the controls, unless you've moved or zoomed to a part of them yourself. A zoom on the display doesn't count, nor does a view that still has all the belts in it, or most of the display.
-- **Report.** This button, or the R key, opens and closes the line report, with any tool in hand. For each line it gives the number of arms, the gaps of each kind in the boxes that came off it in the last minute of factory time, and the kinds that are cut off from it. It names each kind by its color and one word, so that all seven lines fit a window 1280 by 800. Each line's number is on a sign at its start. With Paint in hand the report moves to the left, off the display, unless the camera is over the belts' half of the floor.
+- **Report.** This button, or the R key, opens and closes the line report, with any tool in hand. For each line it gives the number of arms, the gaps of each kind in the boxes that came off it in the last minute of factory time, and the kinds that are cut off from it. It names each kind by its color and one word, so that all seven lines fit a window 1280 by 800. Each line's number is on a sign at its start. With Paint in hand the report moves to the left, off the display, unless the camera is over the belts' half of the floor. In a narrow window it covers the display all the same. It scrolls if it has to, and never covers a control.
 - **Start over.** This asks first. It then forgets your design and begins a new shift as on a first visit, with the camera, the tool, the report and the speed put back too.
+
+In any window from 320 by 454 upright or 568 by 320 sideways, no control covers another, and Paint shows the display, and Hoppers the belts, at least half as tall as the window's shorter side. So in a small window, **More** holds the title, Start over, Help, the figures, the camera's buttons, the speed, and the hints for Paint and Hoppers. They come out in place of the report and the tool's panel, and fold away when you press More again, open the report, or choose a tool or a view.
 
 With Reverse, Reroute or Hoppers in hand, each loop has a color of its own, which fades to a tint close up, and arrows show which way it runs.
 
@@ -90,7 +92,8 @@ These are **only tested**:
 - When the design is kept and restored, what two tabs do, what the page says when it can't keep or restore one, and what Start over puts back.
 - Which gestures paint, and when they stop.
 - What a tap or a button of the hopper's panel acts on, and that a stroke's dabs cover its path.
-- The tools, the camera by mouse, pinch and keys, the figures and the report on the page, that the controls fit a phone and the report a window 1280 by 800, and where Paint and Hoppers take the camera. No test of the layout has a touch screen, whose buttons are larger.
+- The tools, the camera by mouse, pinch and keys, the figures and the report on the page, that the report fits a window 1280 by 800, and where Paint and Hoppers take the camera.
+- That the controls keep apart and leave the floor its room. That's tried in 107 windows, by touch and by mouse, with this Chromium's fonts.
 - The picture, with its stripes on waiting paint and wipes, the pink rims, the lines' numbers, the hoppers' vats and glow, the loops' colors and arrows, and an old box that stays until the new one has landed. The page's tests run a second world to the same tick, and compare pixels with it.
 
 It has only been run on Chromium's software GPU, so its frame rate on a real one is unmeasured.
@@ -101,4 +104,4 @@ It's in site/src. rules/ is the world, which has no page or GPU in it: start wit
 
 saved/ records the layout of a kept design, so that `stet check` stops a change that couldn't read it.
 
-The page uses Stet's look, icons, dialog, tooltips, shortcuts, extra/gestures and extra/data_table, which draws the report. It leaves out extra/zoomable, which scales markup, because here the GPU redraws the picture at each zoom and the tour steers the same camera. It leaves out toasts, because each of its notices has to go when its trouble does, and a toast can't be taken back. It uses `Storage` in place of `storage.slot`, which would follow other tabs' changes and can't be emptied.
+The page uses Stet's look, icons, dialog, tooltips, shortcuts, extra/gestures and extra/data_table, which draws the report. It leaves out extra/zoomable, which scales markup, because here the GPU redraws the picture at each zoom and the tour steers the same camera. It leaves out toasts, because each of its notices has to go when its trouble does, and a toast can't be taken back. It leaves out the menus' popover for More, because that floats over the other controls. It uses `Storage` in place of `storage.slot`, which would follow other tabs' changes and can't be emptied.

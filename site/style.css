@@ -40,6 +40,7 @@ main {
 .bar { position: relative; display: flex; flex-wrap: wrap; gap: 8px; pointer-events: none; }
 header.bar { align-self: start; justify-content: space-between; }
 footer.bar { grid-row: 3; justify-content: center; }
+.views { display: contents; }
 
 .panel {
   display: flex;
@@ -59,6 +60,8 @@ footer.bar { grid-row: 3; justify-content: center; }
 
 .panel button { color: inherit; }
 .panel button[aria-pressed="true"], .panel button[aria-expanded="true"] { color: #21120f; background: var(--brass); }
+
+.panel.more { display: none; }
 
 h1 { margin: 0; padding-inline: 12px 4px; font-size: 22px; font-style: italic; color: var(--brass); }
 
@@ -86,7 +89,7 @@ h1 { margin: 0; padding-inline: 12px 4px; font-size: 22px; font-style: italic; c
   flex-flow: column;
   align-items: stretch;
   width: min(100%, 370px);
-  max-height: max(100%, 130px);
+  max-height: 100%;
 }
 
 .report.leaves-display { justify-self: start; }
@@ -133,4 +136,26 @@ dialog h2:focus { outline: none; }
   .ledger dt { font-size: 9px; }
   .ledger div::before { margin-right: 3px; }
   .ledger .arms { padding-inline: 5px; }
+}
+
+/* In these windows the bars could leave the floor less than half of the shorter side. So all but
+   the tools and the tool's panel fold away behind More, and the panels hug their buttons. */
+@media (height < 560px),
+  (width < 1000px) and (height < 630px),
+  (width < 900px) and (height < 760px),
+  (width < 1200px) and (height < 920px) and (any-pointer: coarse) {
+  main { gap: 2px; padding: 2px; }
+  .bar { gap: 2px; }
+  .panel { padding: 0; border-radius: 11px; box-shadow: none; }
+  .panel.more { display: flex; gap: 0; }
+  .more button { font-size: 13px; }
+  .views { display: flex; flex-wrap: wrap; flex-basis: 100%; justify-content: center; gap: inherit; order: -1; }
+  .brushes { padding-inline: 10px; }
+  .hopper { gap: 1px 4px; }
+  .hopper div { gap: 1px; }
+  .hopper strong { font-size: 13px; }
+  .ledger { padding: 2px 7px; }
+  .report { padding: 3px; }
+  .trouble p { padding: 0 6px; font-size: 12px; line-height: 14px; }
+  main:not(.unfolded) .folds, .unfolded :is(.brushes, .hopper), .ledger button { display: none; }
 }

@@ -46,10 +46,15 @@ action ask_to_keep() {
 view Page() {
   var shows_help = false
 
-  <main class="dark" on.keydown={help.press_key(event)} on.pointerdown={if is_extra_finger(event) { stage.stop_painting() }}>
+  <main
+    class="dark"
+    class.unfolded={stage.is_unfolded}
+    on.keydown={help.press_key(event)}
+    on.pointerdown={if is_extra_finger(event) { stage.stop_painting() }}
+  >
     <Floor/>
     <header class="bar">
-      <div class="panel">
+      <div class="panel folds">
         <h1>"The Assortment Line"</h1>
         <button class="ghost" on.click={ask_to_start_over()}>"Start over"</button>
         <button class="ghost icon" aria-label="Help" on.click={@shows_help = true}>
@@ -71,13 +76,18 @@ view Page() {
     if stage.shows_report { <report_panel.ReportPanel/> }
     <footer class="bar">
       <div class="hint">
-        <p class="panel" role="status">{stage.tool.hint}</p>
+        <p class="panel" class.folds={stage.tool is :paint | :hoppers} role="status">
+          {stage.tool.hint}
+        </p>
         if stage.tool == :paint { <panels.BrushPanel/> }
         if stage.tool == :hoppers { <panels.HopperPanel/> }
       </div>
       <panels.ToolPanel/>
-      <panels.CameraPanel/>
-      <panels.SpeedPanel/>
+      <panels.MorePanel/>
+      <div class="views folds">
+        <panels.CameraPanel/>
+        <panels.SpeedPanel/>
+      </div>
     </footer>
     if @shows_help { <help.HelpDialog on.close={@shows_help = false}/> }
     <dialog.ConfirmDialog/>
@@ -101,7 +111,11 @@ view Floor() {
   fn press(event: PointerEvent) {
     if event.button != 0 { return }
     @pointers.press(event)
-    if @pointers.count() == 1 { stage.begin_gesture(pixel_of(event)) } else { stage.stop_painting() }
+    if @pointers.count() == 1 {
+      stage.begin_gesture(pixel_of(event))
+    } else {
+      stage.stop_painting()
+    }
   }
 
   fn move(event: PointerEvent) {
@@ -109,9 +123,7 @@ view Floor() {
     if @pointers.move(event) is some(motion) { stage.drag(motion) }
   }
 
-  fn lift(event: PointerEvent) {
-    stage.lift(pixel_of(event), is_tap: @pointers.lift(event))
-  }
+  fn lift(event: PointerEvent) { stage.lift(pixel_of(event), is_tap: @pointers.lift(event)) }
 
   fn cancel(event: PointerEvent) {
     @pointers.cancel(event)
@@ -120,7 +132,10 @@ view Floor() {
 
   fn press_key(event: KeyEvent) {
     (width, height) = Window.size()
-    if event.key == "Enter" and not event.repeat and @pointers.count() == 0 { stage.tap(vec2(F32(width), F32(height)) / 2) }
+    if event.key == "Enter" and not event.repeat and @pointers.count() == 0 {
+      stage.tap(vec2(F32(width), F32(height)) / 2)
+    }
+
     if gestures.key(event, F64(width), F64(height)) is some(motion) { stage.move_camera(motion) }
   }
 

@@ -279,7 +279,11 @@ test "a drag on the display leaves paint of the chosen kind, which can be wiped 
 test "a stroke that wipes paint which has landed shows the picture's kind at once, in stripes" {
   set_time_limit(15m)
   middle = display.panel_middle(3)
-  (row, start, end) = (Point { ..middle, y: middle.y - 88 }, Point { ..middle, x: middle.x - 600 }, Point { ..middle, x: middle.x + 600 })
+  (row, start, end) = (
+    Point { ..middle, y: middle.y - 88 },
+    Point { ..middle, x: middle.x - 600 },
+    Point { ..middle, x: middle.x + 600 },
+  )
   var world = World(1), viewer = open_undrawn()
   world.paint(middle, 600, :blueberry)
   viewer.tab.store(:local, keeper.key, world.design().written())
@@ -476,17 +480,18 @@ test "the first and last brushes are on a narrow phone's screen" {
 test "every control and figure is in the window, whatever its size" {
   set_time_limit(15m)
   tab = open_tab("/")
-  tab.click("Paint")
-  targets: List<Text> = [
-    "Start over", "Help", "Report", "Wipe paint off", "Tour", "All", "Pause", "4×",
-  ]
+  at_hand: List<Text> = ["Report", "Wipe paint off"]
     + Tool.all.map(tool => "{tool.label}")
     + Kind.all.map(kind => "{kind.label}")
     + BrushSize.all.map(size => "{size.label}")
+  may_fold: List<Text> = ["Start over", "Help", "Tour", "All", "Pause", "4×"]
     + [css(".hint p"), css(".ledger .total"), css(".ledger .gaps")]
   for (width, height) in [(1280, 800), (801, 600), (568, 320), (390, 800), (360, 640), (280, 650)] {
     tab.resize(width, height)
-    for target in targets { expect_in_window(tab.bounding_box(target), width, height) }
+    tab.click("Paint")
+    for target in at_hand { expect_in_window(tab.bounding_box(target), width, height) }
+    if height < 800 { tab.click("More") }
+    for target in may_fold { expect_in_window(tab.bounding_box(target), width, height) }
   }
 }
 
@@ -513,6 +518,7 @@ test "Start over and its question fit a narrow phone" {
   set_time_limit(15m)
   tab = open_tab("/")
   tab.resize(320, 640)
+  tab.click("More")
   expect_in_window(tab.bounding_box("Start over"), 320, 640)
   tab.click("Start over")
   for target in [css("dialog"), "Yes, start over", "No"] {
@@ -757,6 +763,7 @@ test "on a narrow phone, the help opens at its top" {
   set_time_limit(15m)
   tab = open_tab("/")
   tab.resize(320, 640)
+  tab.click("More")
   tab.click("Help")
   for target in [css("dialog"), css("dialog h2")] {
     expect_in_window(tab.bounding_box(target), 320, 640)

@@ -6,7 +6,7 @@ import ./stage { Speed }
 import ./tools { Brush, BrushSize, Tool }
 
 pub view LedgerPanel() {
-  <div class="panel ledger">
+  <div class="panel ledger folds">
     <dl aria-label="Where the chocolates are">
       <Figure class="total" label="made" count={stage.ledger.made}/>
       <Figure class="part" label="on belts" count={stage.ledger.on_belts}/>
@@ -18,9 +18,23 @@ pub view LedgerPanel() {
       <Figure class="arms" label="arms" count={stage.arm_count}/>
       <Figure class="gaps" label="gaps" count={stage.ledger.gaps}/>
     </dl>
-    <button class="ghost" aria-expanded={stage.shows_report} on.click={stage.toggle_report()}>
-      "Report"
-    </button>
+    <ReportButton/>
+  </div>
+}
+
+view ReportButton() {
+  <button class="ghost" aria-expanded={stage.shows_report} on.click={stage.toggle_report()}>
+    "Report"
+  </button>
+}
+
+// This only shows in a small window, where the figures and their Report button are folded away.
+pub view MorePanel() {
+  <div class="panel more">
+    <ReportButton/>
+    <IconButton label="More" aria-expanded={stage.is_unfolded} on.click={stage.toggle_fold()}>
+      <Icon name={icons.ellipsis}/>
+    </IconButton>
   </div>
 }
 

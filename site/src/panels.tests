@@ -55,12 +55,8 @@ fn kept(viewer: Viewer) -> Design {
 
 // With Paint in hand, whether the display is just where the viewer supposes.
 fn finds_display(viewer: Viewer) -> Bool {
-  viewer.click_all(["Wipe paint off", "Fine brush"])
-  corners = [display.place_of(0, 0), display.place_of(1023, 24)]
-  for corner in corners { viewer.tap(corner) }
-  wait(200ms)
-  viewer.tab.click("Rose cream")
-  for corner in corners { viewer.tap(corner) }
+  viewer.click_all(["Rose cream", "Fine brush"])
+  for corner in [display.place_of(0, 0), display.place_of(1023, 24)] { viewer.tap(corner) }
   paint = kept(viewer).paint
   paint.count(kind => kind is not none) == 2
     and paint.first() == some(some(Kind.rose))
@@ -177,4 +173,38 @@ test "a window 1280 by 800 has all of its controls out, in rows that don't move"
   expect tab.bounding_boxes(css(".bar .panel"))
       .map(box => (box.y.round().to_int_clamped(), box.height.round().to_int_clamped()))
     == rows
+}
+
+test "in any window, one tap brings out whatever is folded away, and it covers nothing" {
+  set_time_limit(15m)
+  has_touch = each(true, false)
+  var viewer = open_crowded(has_touch)
+  viewer.tab.press("5")
+  viewer.resize(320, 454)
+  viewer.tab.click("More")
+
+  // That's all but the brushes, or else all but More itself.
+  in_every_window(edit viewer, sized => {
+    are_controls_apart(sized)
+      and are_buttons_full_size(sized, has_touch)
+      and sized.tab.bounding_boxes(css(".bar .panel")).size == 8
+      and sized.tab.bounding_boxes(css(".ledger dd")).size == 9
+  })
+}
+
+test "the controls fold away again for the report, a tool or a view, but not for a speed" {
+  set_time_limit(15m)
+  var viewer = open_undrawn(width: 568, height: 320, has_touch: true)
+  tab = viewer.tab
+  viewer.click_all(["Paint", "Report"])
+  for label in ["Report", "Tour", "Paint", "All", "Hoppers", "Belts", "More"] {
+    expect not tab.is_visible("Start over")
+    viewer.click_all(["More", "¼×", "Pause"])
+    expect tab.is_visible("Start over") and not tab.is_visible(css(".report"))
+    tab.click(label)
+  }
+
+  wait(1500ms)
+  viewer = viewer.fitted(camera.works_between)
+  expect has_room_for(viewer, belts_corners) and viewer.finds_hopper(7)
 }

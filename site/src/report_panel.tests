@@ -120,10 +120,10 @@ test "the longest report fits a narrow phone between the controls, and can take 
 
   viewer = open_without_arms()
   tab = viewer.tab
-  tab.resize(320, 640)
   viewer.click_all(["Hoppers", "Report", "4×"])
   wait(15s)
   tab.click("Pause")
+  tab.resize(320, 640)
   expect tab.count(css(".report li")) > 90
 
   (box, (top, bottom)) = (tab.bounding_box(css(".report")), viewer.clear_band())

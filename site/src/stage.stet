@@ -45,6 +45,10 @@ pub var ledger = Ledger {}
 pub var arm_count = 0
 pub var lines: List<LineReport> = []
 pub var shows_report = false
+
+// A small window folds some controls away. They come out in place of the report and the tool's
+// panel, and go back when the viewer asks to see something.
+pub var is_unfolded = false
 pub var tool = Tool.look
 pub var brush = Brush {}
 pub var hopper: HopperId = 0
@@ -67,13 +71,15 @@ pub fn toggle_pause() {
   if @is_touring { @director.hold() }
 }
 
-pub fn toggle_report() { @shows_report = not @shows_report }
+pub fn toggle_report() { (@shows_report, @is_unfolded) = (not @shows_report, false) }
+
+pub fn toggle_fold() { (@is_unfolded, @shows_report) = (not @is_unfolded, false) }
 
 pub fn set_speed(chosen: Speed) { (@speed, @is_paused) = (chosen, false) }
 
 // The camera goes to where the tool is used, unless the viewer is already looking there.
 pub fn choose_tool(chosen: Tool) {
-  @tool = chosen
+  (@tool, @is_unfolded) = (chosen, false)
   is_at_works = (@director.framing.middle.x - camera.works.middle.x).abs() < camera.works.size.x / 2
   match chosen {
     :look => {}
@@ -92,6 +98,7 @@ action show_between_controls(subject: Subject) {
   restart if running
 
   // The tool's panel has to be drawn before the room that it leaves can be measured.
+  @is_unfolded = false
   await next_draw()
   top = F32(document.element("header.bar").get_bounding_client_rect().bottom)
   bottom = F32(document.element("footer.bar").get_bounding_client_rect().top)
@@ -138,12 +145,15 @@ pub fn move_camera(motion: Motion) {
   @director.move_by(motion, @window)
 }
 
-pub fn show(framing: Framing) { @director.cut_to(:still(framing)) }
+pub fn show(framing: Framing) {
+  @is_unfolded = false
+  @director.cut_to(:still(framing))
+}
 
 pub fn toggle_tour() {
   if @is_touring { return @director.hold() }
   @director.start_tour()
-  (@tool, @is_paused) = (:look, false)
+  (@tool, @is_paused, @is_unfolded) = (:look, false, false)
 }
 
 // Puts everything back as it is on a first visit.
@@ -152,7 +162,7 @@ pub fn start_over() {
   @shift += 1
   (@touches, @is_painting) = ([], false)
   (@tool, @brush, @hopper) = (:look, Brush {}, 0)
-  @shows_report = false
+  (@shows_report, @is_unfolded) = (false, false)
   (@speed, @is_paused) = (:normal, prefers_stillness())
   @director = Director(not prefers_stillness())
 }

@@ -1,6 +1,7 @@
 // The hollows whose paint has been wiped off, for as long as a carton that's meant for another kind
 // there is on the tile or on its way to it. Only the picture goes by these. It can't mark every
-// hollow that differs from its order, since a painted tile keeps its old carton under a new picture.
+// hollow that differs from its order, since a painted tile keeps its old carton under a new
+// picture.
 import ../rules/carton { Carton, HollowId, Tile, hollow_count, tile_count }
 import ../rules/kinds { Kind }
 import ../rules/world { World }
@@ -35,7 +36,9 @@ pub fn Wipes.settle(edit self, world: World) {
   }
 
   for shipment in world.shipments {
-    if world.factory.now < cartons.wrapped_at(shipment) { @carry_over(earlier, world, shipment.box) }
+    if world.factory.now < cartons.wrapped_at(shipment) {
+      @carry_over(earlier, world, shipment.box)
+    }
   }
 }
 
