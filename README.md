@@ -19,7 +19,7 @@ The camera tours the floor until you take over. You can pause, or run at a quart
 - **Report.** This button, or the R key, opens and closes the line report, with any tool in hand. For each line it gives the number of arms, the gaps of each kind in the boxes that came off it in the last minute of factory time, and the kinds that are cut off from it. It names each kind by its color and one word, so that all seven lines fit a window 1280 by 800. Each line's number is on a sign at its start. With Paint in hand the report moves to the left, off the display, unless the camera is over the belts' half of the floor. In a narrow window it covers the display all the same. It scrolls if it has to, and never covers a control.
 - **Start over.** This asks first. It then forgets your design and begins a new shift as on a first visit, with the camera, the tool, the report and the speed put back too.
 
-In any window from 320 by 454 upright or 568 by 320 sideways, no control covers another, and Paint shows the display, and Hoppers the belts, at least half as tall as the window's shorter side. So in a small window, **More** holds the title, Start over, Help, the figures, the camera's buttons, the speed, and the hints for Paint and Hoppers. They come out in place of the report and the tool's panel, and fold away when you press More again, open the report, or choose a tool or a view.
+In any window from 320 by 454 upright or 568 by 320 sideways, no control covers another, and Paint shows the display, and Hoppers the belts, at least half as tall as the window's shorter side. Until you move the camera, they're fitted again when the window changes size, or a notice comes or goes. In a small window, **More** holds the title, Start over, Help, the figures, the camera's buttons, the speed, and the hints for Paint and Hoppers. They come out in place of the report and the tool's panel, and fold away when you press More again, open the report, or choose a tool or a view.
 
 With Reverse, Reroute or Hoppers in hand, each loop has a color of its own, which fades to a tint close up, and arrows show which way it runs.
 

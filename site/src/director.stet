@@ -51,7 +51,8 @@ const tour_cut_seconds: F32 = 4.5
 
 // `seconds` have passed since the camera set off from `from`. It's touring if it has a `scene`.
 // It `is_steered` if the viewer's own gesture was the last thing to move it, and `zoomed_on` is the
-// place that was under the latest of their zooms.
+// place that was under the latest of their zooms. It `is_fitted` if it was last sent to a framing
+// that depends on the controls.
 pub type Director {
   pub readonly framing: Framing = camera.opening,
   from: Framing = camera.opening,
@@ -60,6 +61,7 @@ pub type Director {
   scene: Scene? = none,
   is_steered: Bool = false,
   zoomed_on: Vec2? = none,
+  is_fitted: Bool = false,
 }
 
 pub fn Director.new(is_touring: Bool) -> Director {
@@ -70,6 +72,16 @@ pub fn Director.is_touring(self) -> Bool { @scene is not none }
 
 pub fn Director.cut_to(edit self, subject: Subject) {
   self = Director { framing: @framing, from: @framing, subject }
+}
+
+pub fn Director.fit_to(edit self, framing: Framing) {
+  @cut_to(:still(framing))
+  @is_fitted = true
+}
+
+// This doesn't start a glide, which would pull the display from under the viewer's next stroke.
+pub fn Director.refit(edit self, framing: Framing) {
+  if @is_fitted { @subject = :still(framing) }
 }
 
 pub fn Director.hold(edit self) {

@@ -116,3 +116,24 @@ test "a drag from a zoom on one half of the floor to the other counts as having 
   steer(edit director, vec(display.tile_middle(900)), 1)
   expect director.is_steered_to_display(window) and not director.is_steered_to_belts(window)
 }
+
+test "a fitted camera follows its framing at once, until the viewer moves it or asks for a view" {
+  var world = World(1), director = Director(false)
+  director.fit_to(camera.display)
+  film(edit director, edit world, 2)
+  director.refit(camera.everything)
+  director.step(0.01, world.factory, Time { tick: world.factory.now }, window)
+  expect director.framing == camera.everything
+
+  if each(true, false) {
+    director.move_by(Motion { x: 400, y: 300, scale: 3 }, window)
+  } else {
+    director.cut_to(:still(camera.works))
+  }
+
+  film(edit director, edit world, 2)
+  left_at = director.framing
+  director.refit(camera.display)
+  film(edit director, edit world, 2)
+  expect director.framing == left_at
+}

@@ -208,3 +208,27 @@ test "the controls fold away again for the report, a tool or a view, but not for
   viewer = viewer.fitted(camera.works_between)
   expect has_room_for(viewer, belts_corners) and viewer.finds_hopper(7)
 }
+
+test "the display is fitted again when a phone is turned or a notice comes" {
+  set_time_limit(15m)
+  var viewer = open_undrawn(width: 375, height: 553, has_touch: true)
+  viewer.choose_paint()
+  viewer.resize(568, 320)
+  wait(300ms)
+  viewer = viewer.fitted(camera.display_between)
+  expect has_room_for(viewer, display_corners) and finds_display(viewer)
+
+  viewer.tab.store(:local, keeper.key, "nonsense")
+  viewer.tab.click("Wipe paint off")
+  viewer.tap(display.place_of(0, 0))
+  wait(300ms)
+  expect viewer.tab.is_visible("Keep this design")
+  viewer = viewer.fitted(camera.display_between)
+  expect has_room_for(viewer, display_corners)
+
+  // With nothing in its way, the next dab is kept.
+  viewer.tab.store(:local, keeper.key, none)
+  viewer.tab.click("Cherry heart")
+  viewer.tap(display.place_of(0, 0))
+  expect kept(viewer).paint[0] == :cherry
+}

@@ -97,14 +97,29 @@ pub fn show_belts() {
 action show_between_controls(subject: Subject) {
   restart if running
 
-  // The tool's panel has to be drawn before the room that it leaves can be measured.
   @is_unfolded = false
+
+  // The tool's panel has to be drawn before the room that it leaves can be measured.
   await next_draw()
+  @director.fit_to(between_controls(subject))
+}
+
+// The room changes when a phone is turned, or a notice comes or goes.
+task keep_between_controls {
+  run while not @is_unfolded
+  restart on @window, keeper.trouble
+
+  await next_draw()
+  if @tool == :paint { @director.refit(between_controls(:display)) }
+  if @tool == :hoppers { @director.refit(between_controls(:works)) }
+}
+
+fn between_controls(subject: Subject) -> Framing {
   top = F32(document.element("header.bar").get_bounding_client_rect().bottom)
   bottom = F32(document.element("footer.bar").get_bounding_client_rect().top)
   match subject {
-    :display => show(camera.display_between(top, bottom, window_size()))
-    :works => show(camera.works_between(top, bottom, window_size()))
+    :display => camera.display_between(top, bottom, window_size())
+    :works => camera.works_between(top, bottom, window_size())
   }
 }
 
