@@ -129,6 +129,7 @@ dialog h2:focus { outline: none; }
   header.bar { justify-content: center; }
   .panel button { padding-inline: 8px; }
   .tools button { padding-inline: clamp(3px, 2.5vw - 5px, 8px); font-size: 13px; }
+  .more button { font-size: 13px; }
   .hopper div { gap: 1px; }
   .brushes button, .hopper .icon { width: 28px; min-width: 0; padding: 0; }
   .ledger { gap: 3px; padding-inline: 7px; font-size: 11px; }
@@ -148,7 +149,6 @@ dialog h2:focus { outline: none; }
   .bar { gap: 2px; }
   .panel { padding: 0; border-radius: 11px; box-shadow: none; }
   .panel.more { display: flex; gap: 0; }
-  .more button { font-size: 13px; }
   .views { display: flex; flex-wrap: wrap; flex-basis: 100%; justify-content: center; gap: inherit; order: -1; }
   .brushes { padding-inline: 10px; }
   .hopper { gap: 1px 4px; }
