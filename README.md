@@ -21,6 +21,8 @@ The camera tours the floor until you take over. You can pause, or run at a quart
 
 In any window from 320 by 454 upright or 568 by 320 sideways, no control covers another, and Paint shows the display, and Hoppers the belts, at least half as tall as the window's shorter side. Until you move the camera, they're fitted again when the window changes size, or a notice comes or goes. In a small window, **More** holds the title, Start over, Help, the figures, the camera's buttons, the speed, and the hints for Paint and Hoppers. They come out in place of the report and the tool's panel, and fold away when you press More again, open the report, or choose a tool or a view.
 
+Choosing Arms, Reverse or Reroute stops the camera where it is, if it isn't touring and the window's middle is over the belts' half of the floor, however it got there. Otherwise it goes to the Belts view.
+
 With Reverse, Reroute or Hoppers in hand, each loop has a color of its own, which fades to a tint close up, and arrows show which way it runs.
 
 A kind is cut off from a line if a box on the line has an empty hollow meant for it, and no new chocolate of that kind could ride from a hopper that makes it to a place where one of the line's arms can pick, without passing under a hopper that melts it. Chocolates already on the belts don't count, nor do removed arms. It's only a warning, and arms choose as they would without it.
@@ -52,6 +54,11 @@ The browser keeps your design: each hollow's paint, which sockets have arms, how
 - **The report looks at routes, and not at amounts.** A kind that isn't cut off may still be scarce. An arm just past a melting hopper may still get a few of a kind that's cut off, by claiming them before they go under it.
 - **An idle arm doesn't search hard.** It takes the handiest chocolate of each kind, and only looks further before passing one box over for another. So when a kind is scarce, it may wait while a box that it could have served goes by.
 - **Arms don't avoid each other.** They pass over one another, and nothing keeps two hands apart.
+- **A switch can reverse belts.** When it joins two that run against each other, the longer part has its way.
+- **A socket may have no picking place,** depending on the switches. An arm there picks up nothing.
+- **A late correction often needs a new box,** since arms start to claim hollows within seconds.
+- **A stroke made while the GPU is away takes effect when it's back.**
+- **A review found the palette blank under forced colors,** as in a high-contrast theme.
 
 ## The rules
 
