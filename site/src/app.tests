@@ -9,17 +9,15 @@ import ./rules/carton
 import ./rules/display
 import ./rules/factory { Factory }
 import ./rules/floor { Point }
+import ./rules/helpers { first_visit, give_all, on_lines, only }
 import ./rules/hoppers
 import ./rules/kinds { Kind }
 import ./rules/ledger { Ledger }
 import ./rules/layout
-import ./rules/recipe { only }
 import ./rules/sockets
-import ./rules/world { World, give_all }
+import ./rules/world { World }
 import ./tools { BrushSize, Tool }
-import ./viewer {
-  Viewer, canvas, is_in_the_clear, open_paused, open_undrawn, opening_world, window,
-}
+import ./viewer { Viewer, canvas, is_in_the_clear, open_paused, open_undrawn, window }
 
 with test_tabs
 
@@ -49,7 +47,7 @@ test "the first screen shows the floor, a line, a hopper, and a picture that's p
 
 test "a belt shows the right chocolate in each pocket, and its empty pockets" {
   set_time_limit(15m)
-  factory = opening_world().factory
+  factory = first_visit().factory
   var viewer = open_paused()
 
   // No arm is over this stretch of the first belt, which takes three views to see across.
@@ -70,7 +68,7 @@ test "a belt shows the right chocolate in each pocket, and its empty pockets" {
 
 test "an arm shows its chocolate in its hand, and that kind on its lamp" {
   set_time_limit(15m)
-  factory = opening_world().factory
+  factory = first_visit().factory
   var viewer = open_paused()
   picker = factory.arms.first_where(picker => {
     hand = picker.hand_at(factory.now)
@@ -101,7 +99,7 @@ fn claims_in_view(factory: Factory, picker: Arm) -> (Point, Point)? {
 
 test "a ring marks the chocolate and the hollow that an arm has claimed" {
   set_time_limit(15m)
-  factory = opening_world().factory
+  factory = first_visit().factory
   (chocolate, hollow) = factory.arms.filter_map(picker => claims_in_view(factory, picker)).first()
     else panic("every claim is hidden")
 
@@ -115,9 +113,8 @@ test "a ring marks the chocolate and the hollow that an arm has claimed" {
 
 test "a carton on a line shows which of its hollows are filled" {
   set_time_limit(15m)
-  factory = opening_world().factory
-  box = factory.berths
-      .filter_map(place => place)
+  factory = first_visit().factory
+  box = on_lines(factory)
       .filter(box => box.gap_count() > 0 and is_in_the_clear(factory, box.ride.middle(factory.now)))
       .min_by(box => box.ride.starts_at)
     else panic("every carton is full")
@@ -136,7 +133,7 @@ test "a carton on a line shows which of its hollows are filled" {
 
 test "a carton on display shows its chocolates, and a bright ring for each gap" {
   set_time_limit(15m)
-  factory = opening_world().factory
+  factory = first_visit().factory
   box = factory.display
       .filter_map(place => place)
       .filter(
@@ -158,7 +155,7 @@ test "a carton on display shows its chocolates, and a bright ring for each gap" 
 test "the ledger shows where every chocolate is, and grows as fast as the chosen speed" {
   set_time_limit(15m)
   viewer = open_paused()
-  counted = Ledger.of(opening_world().factory)
+  counted = Ledger.of(first_visit().factory)
   expect viewer.tab.texts(css("h1")) == ["The Assortment Line"]
   expect viewer.tab.texts(css(".ledger dt")) == [
     "made", "on belts", "in hand", "in boxes", "on display", "shipped", "melted", "arms", "gaps",
@@ -236,7 +233,7 @@ test "a tap on a switch straightens belts that were turning back" {
 
 test "a tap on a belt turns its arrows around, and its chocolates go back the way they came" {
   set_time_limit(15m)
-  factory = opening_world().factory
+  factory = first_visit().factory
   var viewer = open_paused()
   viewer.tab.click("Reverse")
   joint = Point { x: 21_600, y: -150 }
@@ -302,11 +299,8 @@ test "a stroke that wipes paint which has landed shows the picture's kind at onc
 
 test "a tap on a carton rides along with it, through the air and onto the display" {
   set_time_limit(15m)
-  factory = opening_world().factory
-  box = factory.berths
-      .filter_map(place => place)
-      .filter(box => box.ride.line == 1)
-      .min_by(box => box.ride.starts_at)
+  factory = first_visit().factory
+  box = on_lines(factory).filter(box => box.ride.line == 1).min_by(box => box.ride.starts_at)
     else panic("there are no cartons")
   var viewer = open_paused()
   viewer.tap(box.ride.middle(factory.now))
@@ -405,7 +399,7 @@ fn expect_quiet_belt(viewer: Viewer, factory: Factory) {
 
 test "a pinch zooms by as much as the fingers close or spread" {
   set_time_limit(15m)
-  factory = opening_world().factory
+  factory = first_visit().factory
   var viewer = open_paused()
   viewer.zoom_in_on(quiet_belt)
 
@@ -448,7 +442,7 @@ test "a pinch with a brush in hand leaves no paint, even as its last finger slid
 
 test "the keys zoom about the middle of the window, and the arrows move by a tenth of it" {
   set_time_limit(15m)
-  factory = opening_world().factory
+  factory = first_visit().factory
   var viewer = open_paused()
   viewer.zoom_in_on(quiet_belt)
 
@@ -501,7 +495,7 @@ test "with keys alone, a tool is used at the middle of the window" {
 
   // The picture opens with its middle at (28,300, 5,300), and each press moves that by 2,250.
   socket = sockets.nearest(Point { x: 23_800, y: 5300 }) else panic("no socket")
-  change = if opening_world().crew.posts[socket].is_staffed { -1 } else { 1 }
+  change = if first_visit().crew.posts[socket].is_staffed { -1 } else { 1 }
   for key in ["2", "left", "left", "enter"] { viewer.tab.press_in(canvas, key) }
   wait(1s)
   expect viewer.figures()[7] == 135 + change
@@ -635,7 +629,7 @@ test "with keys alone, every hopper is told to melt everything, and the sum coun
   wait(500ms)
   expect viewer.hopper_panel() == ["Hopper 7", "Melt"] and viewer.figures() == opening
 
-  var world = opening_world()
+  var world = first_visit()
   give_all(edit world, only([], is_melting: true))
   world.run(480)
   viewer.tab.click("4×")
@@ -721,7 +715,7 @@ fn hue_of_run(viewer: Viewer, middle: Point) -> Text? {
 
 test "from the Belts view, three of the tools show two loops by color, and which way they run" {
   set_time_limit(15m)
-  belts = opening_world().factory.track
+  belts = first_visit().factory.track
   expect belts.loops.size == 2 and belts.loops[1].size < belts.loops[0].size
   expect hoppers.places.map(at => belts.nearest_spot(at, 100)?.ring == 1)
     == List.filled_by(8, id => id == 2)

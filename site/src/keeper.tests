@@ -5,6 +5,7 @@ import ./camera
 import ./rules/design { kept_without_recipes, made_without_recipes, with_nine_hoppers }
 import ./rules/display
 import ./rules/floor { Point }
+import ./rules/helpers { corner_tile }
 import ./rules/hoppers
 import ./rules/kinds { Kind }
 import ./rules/layout
@@ -260,9 +261,6 @@ test "a hopper's recipe and Melt are there after a reload, until Start over" {
   viewer.reload()
   expect hopper_panels(viewer) == opening
 }
-
-// The top left tile of the lower right panel.
-const corner_tile = 3 * display.tiles_per_panel
 
 fn dab_cherries(edit viewer: Viewer) {
   viewer.choose_paint()

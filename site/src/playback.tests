@@ -1,3 +1,10 @@
+import ./rules/helpers { first_visit }
+
+test "the page opens on the world that the tests call a first visit" {
+  (opened, expected) = (Playback().world, first_visit())
+  expect opened.factory == expected.factory and opened.design() == expected.design()
+}
+
 test "parts of a tick are saved up" {
   var playback = Playback { world: World(1) }
   for _ in 0..3 { playback.advance(0.5, 0.25) }

@@ -4,10 +4,11 @@ import ./keeper
 import ./rules/carton
 import ./rules/display
 import ./rules/floor
+import ./rules/helpers { first_visit, on_lines, world_without_arms }
 import ./rules/sockets
-import ./rules/world { World, give_all }
+import ./rules/world { World }
 import ./tools { Tool }
-import ./viewer { Viewer, opening_world, open_paused, open_undrawn }
+import ./viewer { Viewer, open_paused, open_undrawn }
 
 with test_tabs
 
@@ -48,7 +49,7 @@ test "the report opens with any tool in hand, and gives the third line's gaps by
 }
 
 fn kinds_wanted(world: World, line: Int) -> Text {
-  boxes = world.factory.berths.filter_map(place => place).filter(box => box.ride.line == line)
+  boxes = on_lines(world.factory).filter(box => box.ride.line == line)
   Kind.all
     .filter(kind => boxes.any(box => box.gaps_of(kind) > 0))
     .map(kind => short_name(kind))
@@ -58,7 +59,7 @@ fn kinds_wanted(world: World, line: Int) -> Text {
 test "the report follows changes that are made while paused, and the factory as it runs" {
   set_time_limit(15m)
   var viewer = open_undrawn()
-  (opening, world) = (viewer.figures(), opening_world())
+  (opening, world) = (viewer.figures(), first_visit())
   viewer.click_all(["Report", "Hoppers", "No kinds", "Give to all"])
   expect column_of(viewer, 4) == List.filled_by(7, line => kinds_wanted(world, line))
   expect viewer.figures() == opening
@@ -107,10 +108,8 @@ fn is_newest_on_fifth_line_pink(edit viewer: Viewer) -> Bool {
 
 // With no arms, every kind is soon both missing and cut off.
 fn open_without_arms() -> Viewer {
-  var world = World(1)
-  for id in 0..sockets.count { world.set_arm(id, false) }
   var viewer = open_undrawn()
-  viewer.tab.store(:local, keeper.key, world.design().written())
+  viewer.tab.store(:local, keeper.key, world_without_arms().design().written())
   viewer.reload()
   viewer
 }

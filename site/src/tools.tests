@@ -1,4 +1,4 @@
-import ./rules/recipe { only }
+import ./rules/helpers { only }
 
 test "each tool finds the nearest thing of its own sort, and nothing out on the bare floor" {
   world = World(1)

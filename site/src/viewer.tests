@@ -6,13 +6,11 @@ import extra/gestures { Motion }
 import ./camera { Framing }
 import ./draw/shot { Time, vec }
 import ./draw/cartons
-import ./playback { Playback }
 import ./rules/arm { Arm }
 import ./rules/factory { Factory }
 import ./rules/floor { Point }
 import ./rules/hoppers { HopperId }
 import ./rules/kinds { Kind }
-import ./rules/world { World }
 
 pub const window = vec2(900, 640)
 pub const canvas = css("canvas")
@@ -120,8 +118,6 @@ pub fn Viewer.go_to(edit self, button: Str, framing: Framing) {
   wait(1500ms)
   @framing = framing.kept_inside(@size)
 }
-
-pub fn opening_world() -> World { Playback().world }
 
 // Drawing is slow, so it's off except when a test is about to look.
 pub fn Viewer.draw(self) {

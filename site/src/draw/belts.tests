@@ -96,7 +96,7 @@ test "a ring stays on its chocolate while a switch swings" {
 }
 
 // A tap on a switch or a belt, and the frames that follow it.
-data Change { is_reversal: Bool, which: u8, frames: u8, is_paused: Bool }
+data BeltTap { is_reversal: Bool, which: u8, frames: u8, is_paused: Bool }
 
 fn expect_whole_picture(playback: Playback, camera: shading.Camera2d) {
   (time, factory) = (playback.time(), playback.world.factory)
@@ -117,7 +117,7 @@ fn expect_whole_picture(playback: Playback, camera: shading.Camera2d) {
 }
 
 test "however fast the belts are changed, chocolates stay in view and with their rings and hands" (
-  changes: [Change; 3],
+  changes: [BeltTap; 3],
 ) {
   set_time_limit(5m)
 

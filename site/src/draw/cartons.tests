@@ -1,9 +1,9 @@
 import random
 import ../playback { Playback }
+import ../rules/helpers {
+  corner_tile, first_visit, give_all, only, paint_all, restore_dab, set_every_arm,
+}
 import ../rules/kinds { Kind }
-import ../rules/recipe { only }
-import ../rules/sockets
-import ../rules/world { first_visit, give_all, paint_all, restore_dab }
 import ../tools { Brush, BrushSize }
 
 // The kind in the middle of the carton that's seen on tile 900, and how many are flying to it.
@@ -64,7 +64,7 @@ fn cells_shown(playback: Playback, tile: Tile) -> List<Cell> {
 
 test "a wipe of paint that has landed shows at once as waiting, until the right carton lands" {
   set_time_limit(2m)
-  (tile, corners) = (768, [0, 4, 20, 24])
+  (tile, corners) = (corner_tile, [0, 4, 20, 24])
   var playback = Playback()
   playback.tap(:picture(display.tile_middle(tile)), Brush { kind: :cherry })
   playback.advance(70, 1)
@@ -94,7 +94,7 @@ const first_tiles: [Tile] = [119, 120, 135, 136]
 test "whatever is painted and wiped, a hollow shows what the viewer asked for, and no other is marked" {
   set_time_limit(5m)
   var rng = random.new(each(0..4)), playback = Playback(0)
-  for id in 0..sockets.count { playback.world.set_arm(id, false) }
+  set_every_arm(edit playback.world, false)
   playback.advance(100, 1)
 
   // The hollows that have ever had paint, and those that have had it over today's picture.
@@ -132,7 +132,7 @@ test "whatever is painted and wiped, a hollow shows what the viewer asked for, a
 test "a wipe isn't marked on a sketch, nor again under the next picture once its carton has landed" {
   set_time_limit(2m)
   var playback = Playback(0)
-  for id in 0..sockets.count { playback.world.set_arm(id, false) }
+  set_every_arm(edit playback.world, false)
   (sketch, place) = (cells_shown(playback, 119), display.place_of(119, 0))
   playback.stroke(Brush { kind: :blueberry, size: :fine }, place, place)
   playback.advance(40, 1)

@@ -1,8 +1,8 @@
 import ../rules/display
+import ../rules/helpers { on_lines, restore_dab, world_without_arms }
 import ../rules/kinds { Kind }
 import ../rules/orders { Orders }
-import ../rules/sockets
-import ../rules/world { World, restore_dab, shipments_kept }
+import ../rules/world { World, shipments_kept }
 import ./shot { vec }
 
 test "a parcel starts on its tile, and is far off before the world forgets it" {
@@ -22,8 +22,7 @@ fn expect_wrapped_in_place(edit world: World, ticks: Int) -> Int {
   var due = List<(Int, carton.Carton)>(), in_flight = 0
   for _ in 0..ticks {
     (before, time) = (copy world.factory.display, Time { tick: world.factory.now })
-    arriving =
-      world.factory.berths.filter_map(place => place).filter(box => box.ride.ends_at() == time.tick)
+    arriving = on_lines(world.factory).filter(box => box.ride.ends_at() == time.tick)
     world.run(1)
     for tile, place in before {
       box = place else continue
@@ -56,10 +55,7 @@ test "no carton leaves the picture except as a parcel, whenever its tile is pain
   dabs: [(u8, Kind, u8); 4],
 ) {
   set_time_limit(2m)
-
-  // Empty cartons will do, and are quicker.
-  var world = World(1)
-  for id in 0..sockets.count { world.set_arm(id, false) }
+  var world = world_without_arms()
 
   // The sweep clears one of these tiles at about the time that the first rush cartons land.
   var sweep = Orders()

@@ -2,17 +2,13 @@
 import random
 import ./carton { Carton, Tile }
 import ./display
+import ./helpers {
+  corner_tile, first_visit, give_all, on_lines, only, restore_dab, second, set_line_arms,
+}
 import ./kinds { Kind }
 import ./ledger { Ledger }
-import ./recipe { only }
 import ./report
-import ./sockets
-import ./world { World, first_visit, give_all, restore_dab }
-
-const second = 60
-
-// The top left tile of the lower right panel, which has no carton on a first visit.
-const corner = 768
+import ./world { World }
 
 // The medium brush paints all of a tile's hollows but the corners.
 fn dab(edit world: World, tile: Tile, kind: Kind?) {
@@ -21,10 +17,7 @@ fn dab(edit world: World, tile: Tile, kind: Kind?) {
 
 // The tile's cartons that are on the lines, oldest first.
 fn riding(world: World, tile: Tile) -> List<Carton> {
-  world.factory.berths
-    .filter_map(place => place)
-    .filter(box => box.tile == tile)
-    .sorted_by(box => box.ride.starts_at)
+  on_lines(world.factory).filter(box => box.tile == tile)
 }
 
 // How many hollows each of those has for a kind.
@@ -32,38 +25,35 @@ fn hollows_for(world: World, tile: Tile, kind: Kind) -> List<Int> {
   riding(world, tile).map(box => box.hollows.count(hollow => hollow.meant_for == kind))
 }
 
-fn remove_seventh_arms(edit world: World) {
-  for id in 6 * sockets.per_line..sockets.count { world.set_arm(id, false) }
-}
-
 test "a quick correction changes the carton that has just started, and needs no other" {
   set_time_limit(2m)
   var world = first_visit()
-  dab(edit world, corner, :white)
+  dab(edit world, corner_tile, :white)
   world.run(15)
   figures = Ledger.of(world.factory)
-  dab(edit world, corner, :cherry)
-  expect hollows_for(world, corner, :cherry) == [21] and Ledger.of(world.factory) == figures
+  dab(edit world, corner_tile, :cherry)
+  expect hollows_for(world, corner_tile, :cherry) == [21] and Ledger.of(world.factory) == figures
 
   first = carton.Ride { line: 6, starts_at: 5808 }
   for _ in 0..70 {
     world.run(second)
-    expect riding(world, corner).all(box => box.ride == first)
+    expect riding(world, corner_tile).all(box => box.ride == first)
   }
 
-  box = world.factory.display[corner] else panic("it isn't on display")
+  box = world.factory.display[corner_tile] else panic("it isn't on display")
   expect (box.ride, box.count_of(:cherry), box.gap_count()) == (first, 21, 0)
 }
 
 test "a quick wipe gives the carton the picture's assortment, and needs no other" {
   set_time_limit(2m)
   var world = first_visit()
-  dab(edit world, corner, :white)
+  dab(edit world, corner_tile, :white)
   world.run(15)
-  dab(edit world, corner, none)
-  expect hollows_for(world, corner, :blueberry) == [21] and hollows_for(world, corner, :dark) == [4]
+  dab(edit world, corner_tile, none)
+  expect hollows_for(world, corner_tile, :blueberry) == [21]
+    and hollows_for(world, corner_tile, :dark) == [4]
   world.run(10 * second)
-  expect riding(world, corner).size == 1
+  expect riding(world, corner_tile).size == 1
 }
 
 test "paint catches a plain carton and the report follows, but a restored design changes none" {
@@ -89,20 +79,20 @@ test "paint catches a plain carton and the report follows, but a restored design
 // The corner's carton has been dabbed white, and has 12 chocolates and no arms.
 fn half_packed() -> World {
   var world = first_visit()
-  dab(edit world, corner, :white)
+  dab(edit world, corner_tile, :white)
   world.run(20 * second)
-  remove_seventh_arms(edit world)
+  set_line_arms(edit world, 6, false)
   world.run(5 * second)
-  expect riding(world, corner).map(box => box.gap_count()) == [13]
+  expect riding(world, corner_tile).map(box => box.gap_count()) == [13]
   world
 }
 
 test "a half-packed carton takes paint in an empty hollow, and keeps its chocolates" {
   set_time_limit(2m)
   var world = half_packed()
-  before = riding(world, corner)[0]
-  world.paint(display.tile_middle(corner), 90, :rose)
-  for id, hollow in riding(world, corner)[0].hollows {
+  before = riding(world, corner_tile)[0]
+  world.paint(display.tile_middle(corner_tile), 90, :rose)
+  for id, hollow in riding(world, corner_tile)[0].hollows {
     expect if id == 12 { hollow.accepts(:rose) } else { hollow == before.hollows[id] }
   }
 
@@ -112,23 +102,23 @@ test "a half-packed carton takes paint in an empty hollow, and keeps its chocola
 test "a half-packed carton takes what it can of paint over its chocolates, and another follows" {
   set_time_limit(2m)
   var world = half_packed()
-  before = riding(world, corner)[0]
-  world.paint(display.tile_middle(corner), 340, :rose)
-  for id, hollow in riding(world, corner)[0].hollows {
+  before = riding(world, corner_tile)[0]
+  world.paint(display.tile_middle(corner_tile), 340, :rose)
+  for id, hollow in riding(world, corner_tile)[0].hollows {
     was = before.hollows[id]
     expect if was.holds is none { hollow.accepts(:rose) } else { hollow == was }
   }
 
-  expect world.orders.rush == [corner]
+  expect world.orders.rush == [corner_tile]
   world.run(carton.ticks_between_cartons)
-  expect hollows_for(world, corner, :rose) == [13, 25]
+  expect hollows_for(world, corner_tile, :rose) == [13, 25]
 }
 
 // The corner's carton has been dabbed white, and has ridden for this long past no arms.
 fn ridden_for(ticks: Int) -> World {
   var world = first_visit()
-  remove_seventh_arms(edit world)
-  dab(edit world, corner, :white)
+  set_line_arms(edit world, 6, false)
+  dab(edit world, corner_tile, :white)
   world.run(8 + ticks)
   world
 }
@@ -136,11 +126,11 @@ fn ridden_for(ticks: Int) -> World {
 test "a carton that has ridden for 1,799 ticks takes paint" {
   set_time_limit(2m)
   var world = ridden_for(1799)
-  dab(edit world, corner, :blueberry)
-  expect riding(world, corner).size == 1 and world.orders.rush.is_empty()
+  dab(edit world, corner_tile, :blueberry)
+  expect riding(world, corner_tile).size == 1 and world.orders.rush.is_empty()
 
   // Besides the 21 that were dabbed, the picture has blueberries in two of the corners.
-  for id, hollow in riding(world, corner)[0].hollows {
+  for id, hollow in riding(world, corner_tile)[0].hollows {
     expect hollow.meant_for == if id is 0 | 24 { Kind.dark } else { Kind.blueberry }
   }
 }
@@ -148,27 +138,28 @@ test "a carton that has ridden for 1,799 ticks takes paint" {
 test "one that has ridden for 1,800 doesn't, and later paint goes to the carton that follows it" {
   set_time_limit(2m)
   var world = ridden_for(1800)
-  dab(edit world, corner, :blueberry)
-  expect hollows_for(world, corner, :white) == [21]
+  dab(edit world, corner_tile, :blueberry)
+  expect hollows_for(world, corner_tile, :white) == [21]
   world.run(15)
-  expect riding(world, corner).map(box => Int(box.ride.line)) == [6, 0]
+  expect riding(world, corner_tile).map(box => Int(box.ride.line)) == [6, 0]
 
-  dab(edit world, corner, :cherry)
+  dab(edit world, corner_tile, :cherry)
   world.run(10 * second)
-  expect hollows_for(world, corner, :white) == [21, 0]
-  expect hollows_for(world, corner, :cherry) == [0, 21]
+  expect hollows_for(world, corner_tile, :white) == [21, 0]
+  expect hollows_for(world, corner_tile, :cherry) == [0, 21]
 }
 
 test "a tile that's waiting keeps its place, though its newest carton takes the paint" {
   var world = World(1)
-  dab(edit world, corner, :white)
+  dab(edit world, corner_tile, :white)
   world.run(1)
   dab(edit world, 900, :white)
-  restore_dab(edit world, corner, 300, :milk)
+  restore_dab(edit world, corner_tile, 300, :milk)
   dab(edit world, 901, :white)
 
-  dab(edit world, corner, :rose)
-  expect hollows_for(world, corner, :rose) == [21] and world.orders.rush == [900, corner, 901]
+  dab(edit world, corner_tile, :rose)
+  expect hollows_for(world, corner_tile, :rose) == [21]
+    and world.orders.rush == [900, corner_tile, 901]
 }
 
 fn wanted_on(world: World, tile: Tile) -> List<Kind> {
@@ -228,9 +219,7 @@ fn expect_rule_kept(before: World, after: World, edit seen: Set<Text>) {
 
 fn expect_newest_cartons_right(world: World) {
   var newest = copy world.factory.display
-  for box in world.factory.berths.filter_map(place => place).sorted_by(box => box.ride.starts_at) {
-    newest[box.tile] = box
-  }
+  for box in on_lines(world.factory) { newest[box.tile] = box }
 
   for tile, place in newest {
     box = place else continue

@@ -2,6 +2,7 @@
 import ./arm { Plan, Waypoint, can_reach, has_time }
 import ./carton { Berth, Carton }
 import ./floor { Point }
+import ./helpers { busiest_world }
 import ./hoppers
 import ./layout
 import ./sockets { Socket }
@@ -124,12 +125,7 @@ test "on the opening floor, no arm passes over a more urgent carton that it coul
 
 test "nor does any arm of a full crew, while the belts are switched and reversed" {
   set_time_limit(2m)
-  var world = World(2)
-
-  // The cartons are left empty at first, so that there's work all along each line.
-  for id in 0..sockets.count { world.set_arm(id, false) }
-  world.run(carton.ride_ticks)
-  for id in 0..sockets.count { world.set_arm(id, true) }
+  var world = busiest_world(2)
   for switch in 0..10 {
     world.throw_switch(switch)
     if switch % 3 == 0 { world.reverse_loop(Spot { ring: 0, stop: 0 }) }

@@ -1,28 +1,7 @@
-import ./carton { Tile, ticks_between_cartons }
+import ./carton { ticks_between_cartons }
 import ./display
-import ./hoppers { HopperId }
-import ./recipe { only }
-import ./sockets { SocketId }
-import ./track { Spot }
+import ./helpers { Change, make, on_lines, only, set_line_arms }
 import ./world { World }
-
-type Change =
-  | throw(u8)
-  | reverse(u8)
-  | set_arm(SocketId, Bool)
-  | paint(Tile, Kind?)
-  | set_recipe(HopperId, Recipe)
-
-fn make(edit world: World, change: Change) {
-  match change {
-    :throw(switch) => world.throw_switch(switch % 10)
-    :reverse(ring) =>
-      world.reverse_loop(Spot { ring: Int(ring) % world.factory.track.loops.size, stop: 0 })
-    :set_arm(id, is_there) => world.set_arm(id, is_there)
-    :paint(tile, kind) => world.paint(display.tile_middle(tile), 500, kind)
-    :set_recipe(id, chosen) => world.set_recipe(id, chosen)
-  }
-}
 
 fn reloaded(world: World) -> World {
   var next = World(1)
@@ -97,7 +76,7 @@ test "just the tiles whose assortment the paint changes are rushed" {
   var next = reloaded(world)
   expect next.orders.rush == [3, 900]
   next.run(3 * ticks_between_cartons)
-  expect next.factory.berths.filter_map(place => place).map(box => (Int(box.tile), box.is_rush))
+  expect on_lines(next.factory).map(box => (Int(box.tile), box.is_rush))
     == [(3, true), (900, true), (119, false)]
 }
 
@@ -178,7 +157,7 @@ pub fn kept_without_recipes() -> Text {
 
 pub fn made_without_recipes() -> World {
   var world = World(1)
-  for id in 76..114 { world.set_arm(id, true) }
+  set_line_arms(edit world, 2, true)
   world.throw_switch(3)
   world.paint(display.tile_middle(900), 60, :blueberry)
   world

@@ -1,21 +1,16 @@
-import ./layout { Setting }
-import ./routes { Routes }
+import ./helpers { plain_track, run_to }
 
 const bases = [Point { x: 2000, y: 940 }, Point { x: 2100, y: 940 }]
 
 // At tick 480, two arms are beside a carton for roses, and two roses and a cherry are coming.
 fn small_factory() -> Factory {
-  var factory = Factory(Track(Routes([Setting.through; 10])), bases)
+  var factory = Factory(plain_track(), bases)
   factory.load(0, 0, Order { tile: 7, assortment: [Kind.rose; 25] })
   run_to(edit factory, 480)
   factory.deposit(coming(factory, 13), :rose)
   factory.deposit(coming(factory, 12), :rose)
   factory.deposit(coming(factory, 11), :cherry)
   factory
-}
-
-fn run_to(edit factory: Factory, tick: Tick) {
-  while factory.now < tick { factory.advance() }
 }
 
 // The pocket that passes the arms at tick 530, with lanes counted from the top.

@@ -1,5 +1,5 @@
+import ./helpers { only, plain_track }
 import ./layout { Setting }
-import ./recipe { only }
 import ./routes { Routes }
 
 fn poured(
@@ -52,7 +52,7 @@ test "each loop gets an even mix of its own hoppers' kinds, and an empty recipe 
 }
 
 test "a hopper melts what its recipe lacks and tops up the same slat, from the next one on" {
-  var factory = Factory(Track(Routes([Setting.through; 10])), [])
+  var factory = Factory(plain_track(), [])
   var hoppers = Hoppers(factory.track, 1)
   hoppers.recipes = [only([]); count]
   (passing, next) =

@@ -1,17 +1,15 @@
 import ./carton { Order, ride_ticks }
+import ./helpers { plain_track, run_to }
 import ./kinds { Kind }
-import ./layout { Setting }
-import ./routes { Routes }
-import ./track { Track }
 
 fn lit_lamps_at(edit factory: Factory, tick: floor.Tick) -> List<Int> {
-  while factory.now < tick { factory.advance() }
+  run_to(edit factory, tick)
   lamps = lines_leaving_gaps(factory)
   List.filled_by(floor.line_count, line => Int(line)).filter(line => lamps[line])
 }
 
 test "a line's lamp is lit for ten seconds after a gap, though the gap stays on display" {
-  var factory = Factory(Track(Routes([Setting.through; 10])), [])
+  var factory = Factory(plain_track(), [])
   factory.load(0, 4, Order { tile: 7, assortment: [Kind.rose; 25] })
   expect lit_lamps_at(edit factory, ride_ticks) == []
 

@@ -1,13 +1,11 @@
-import ./layout { Setting }
-import ./routes { Routes }
-import ./track { Track }
+import ./helpers { plain_track }
 
 // This tile is beside the middle of the first panel, inside the heart.
 const in_heart = 7 * 16 + 7
 
 // Paints while there are no cartons on the lines.
 fn paint_bare(edit orders: Orders, place: Point, radius: Size, kind: Kind?) {
-  var factory = Factory(Track(Routes([Setting.through; 10])), [])
+  var factory = Factory(plain_track(), [])
   orders.paint(edit factory, place, radius, kind)
 }
 

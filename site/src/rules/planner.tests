@@ -1,5 +1,6 @@
 import ./carton { Order }
 import ./crew { Crew }
+import ./helpers { plain_track }
 import ./hoppers { Hoppers }
 import ./kinds { Kind }
 import ./layout { Setting }
@@ -10,8 +11,7 @@ const socket_id = 6
 
 // Cartons for roses and then for cherries are coming to the socket, beside full belts.
 fn busy_factory(until: Tick, is_primed: Bool = true) -> Factory {
-  var factory =
-    Factory(Track(Routes([Setting.through; 10])), sockets.all.map(socket => socket.base))
+  var factory = Factory(plain_track(), sockets.all.map(socket => socket.base))
   var feed = Hoppers(factory.track, 1)
   if is_primed { feed.prime(edit factory) }
   while factory.now < until {

@@ -2,14 +2,13 @@ import random
 import ./carton
 import ./display
 import ./floor { Tick }
+import ./helpers {
+  first_visit, give_all, minute, on_lines, only, paint_all, restore_dab, world_without_arms,
+}
 import ./hoppers
 import ./layout { Setting }
 import ./planner
-import ./recipe { only }
 import ./track { Spot }
-import ./world { first_visit, give_all, paint_all, restore_dab }
-
-const minute = 3600
 
 test "on a first visit, only the third line is short of arms and has left gaps" {
   for line, row in of_lines(first_visit()) {
@@ -20,8 +19,7 @@ test "on a first visit, only the third line is short of arms and has left gaps" 
 }
 
 test "a carton's gaps are reported for just a minute, though it's replaced at once" {
-  var world = World(1)
-  for id in 0..sockets.count { world.set_arm(id, false) }
+  var world = world_without_arms()
   world.paint(display.tile_middle(900), 340, :blueberry)
   world.run(1)
   restore_dab(edit world, 900, 340, :milk)
@@ -72,10 +70,7 @@ test "the gaps are those that someone at the end of each line would have counted
 }
 
 fn hollows_on(world: World, line: Line) -> List<carton.Hollow> {
-  world.factory.berths
-    .filter_map(place => place)
-    .filter(box => box.ride.line == line)
-    .flat_map(box => box.hollows)
+  on_lines(world.factory).filter(box => box.ride.line == line).flat_map(box => box.hollows)
 }
 
 fn wants(world: World, line: Line, kind: Kind) -> Bool {
@@ -180,8 +175,7 @@ test "the kinds that are cut off are those that a slow walk of the belts can't b
   seed: u16,
 ) {
   set_time_limit(2m)
-  var world = World(1), rng = random.new(Int(seed))
-  for id in 0..sockets.count { world.set_arm(id, false) }
+  var world = world_without_arms(), rng = random.new(Int(seed))
   world.run(1500)
 
   // A few arms and a few kinds leave some kinds cut off, and others not.

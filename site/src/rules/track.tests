@@ -1,8 +1,8 @@
-type Change = throw(u8) | reverse(u8)
+import ./helpers { plain_track }
 
-fn plain_track() -> Track { Track(Routes([Setting.through; 10])) }
+type RouteChange = throw(u8) | reverse(u8)
 
-fn changed(track: Track, change: Change, now: Tick) -> Track {
+fn changed(track: Track, change: RouteChange, now: Tick) -> Track {
   routes = match change {
     :throw(switch) => track.routes.with_switch_thrown(switch % 10)
     :reverse(piece) => track.routes.with_loop_reversed(piece % 64)
@@ -53,7 +53,7 @@ test "when opposed loops are joined, the longer one keeps its direction" {
 }
 
 test "after any changes, each slat has a stop of its own and moves smoothly" (
-  changes: [Change; 6],
+  changes: [RouteChange; 6],
 ) {
   var track = plain_track(), now = 0
   for change in changes {

@@ -1,6 +1,9 @@
 import ./display
+import ./helpers {
+  Change, busiest_world, first_visit, give_all, make, minute, only, paint_all, restore_dab,
+  world_without_arms,
+}
 import ./ledger { Ledger }
-import ./recipe { only }
 
 // The gaps in the cartons on display that started down this line at `since` or later.
 fn gaps_from(world: World, line: Line, since: Tick = 0) -> Int {
@@ -29,22 +32,13 @@ test "a painted tile comes off the line as it was painted" {
 }
 
 test "with no arms, the same chocolates come around again and the cartons stay empty" {
-  var world = World(1)
-  for id in 0..sockets.count { world.set_arm(id, false) }
+  var world = world_without_arms()
   world.run(carton.ride_ticks + 10 * ticks_between_cartons)
   expect Ledger.of(world.factory) == Ledger { made: 24_960, on_belts: 24_960, gaps: 250 }
 }
 
-// Paint that comes with a design changes no carton, so it gets a new one however soon that follows.
-pub fn restore_dab(edit world: World, tile: carton.Tile, radius: Int, kind: Kind?) {
-  var painted = copy world
-  painted.paint(display.tile_middle(tile), radius, kind)
-  expect world.adopt(painted.design())
-}
-
 test "a line's lamp stays lit though the carton that it left empty is replaced at once" {
-  var world = World(1)
-  for id in 0..sockets.count { world.set_arm(id, false) }
+  var world = world_without_arms()
   world.paint(display.tile_middle(900), 60, :white)
   world.run(1)
   restore_dab(edit world, 900, 60, :milk)
@@ -63,13 +57,6 @@ test "once every tile has been ordered, the oldest cartons are shipped to make r
   expect world.shipments.map(shipment => Int(shipment.box.tile)) == [119, 120]
   expect ledger.shipped == 50 and ledger.on_belts > 20_000
   expect_balanced(ledger)
-}
-
-// Which cartons go where doesn't depend on what's in them, and empty ones are quicker.
-fn world_without_arms() -> World {
-  var world = World(1)
-  for id in 0..sockets.count { world.set_arm(id, false) }
-  world
 }
 
 fn cartons_on_display(world: World) -> Int {
@@ -103,12 +90,9 @@ test "a tile with any paint at its turn keeps its carton till the next comes, an
   )
 }
 
-const minute = 60 * floor.ticks_per_second
-
 test "a display that's painted all over is whole in ten minutes, and stays so as shipping goes on" {
   set_time_limit(10m)
-  var world = World(1)
-  world.run(5800)
+  var world = first_visit()
   world.paint(display.middle, 2 * display.half_width, :cherry)
   world.run(10 * minute)
   for _ in 0..5 {
@@ -147,24 +131,6 @@ fn expect_balanced(ledger: Ledger) {
       + ledger.melted
 }
 
-type Meddling =
-  | throw(u8)
-  | reverse(u8)
-  | set_arm(SocketId, Bool)
-  | paint(carton.Tile, Kind?)
-  | set_recipe(HopperId, Recipe)
-
-fn meddle(edit world: World, meddling: Meddling) {
-  match meddling {
-    :throw(switch) => world.throw_switch(switch % 10)
-    :reverse(ring) =>
-      world.reverse_loop(Spot { ring: Int(ring) % world.factory.track.loops.size, stop: 0 })
-    :set_arm(id, is_there) => world.set_arm(id, is_there)
-    :paint(tile, kind) => world.paint(display.tile_middle(tile), 500, kind)
-    :set_recipe(id, chosen) => world.set_recipe(id, chosen)
-  }
-}
-
 // Watches the hands for one tick, as someone on the floor would.
 fn expect_honest_tick(edit world: World) {
   (before, now) = (copy world.factory.arms, world.factory.now)
@@ -180,15 +146,13 @@ fn expect_honest_tick(edit world: World) {
   }
 }
 
-test "hands never jump or grab at thin air, however the viewer meddles" (
-  steps: [(Meddling, u8); 4],
-) {
+test "hands never jump or grab at thin air, however the viewer meddles" (steps: [(Change, u8); 4]) {
   set_time_limit(2m)
   var world = World(1)
   for id in 0..sockets.count { world.set_arm(id, id % sockets.per_line < 6) }
   world.run(300)
-  for (meddling, ticks) in steps {
-    meddle(edit world, meddling)
+  for (change, ticks) in steps {
+    make(edit world, change)
     for _ in 0..ticks % 64 { expect_honest_tick(edit world) }
     expect_balanced(Ledger.of(world.factory))
   }
@@ -196,32 +160,16 @@ test "hands never jump or grab at thin air, however the viewer meddles" (
 
 test "with an arm in every socket, every plan is kept while every switch is thrown in turn" {
   set_time_limit(2m)
-  var world = World(1)
-
-  // The cartons are left empty at first, so that there's work all along each line.
-  for id in 0..sockets.count { world.set_arm(id, false) }
-  world.run(carton.ride_ticks)
-  for id in 0..sockets.count { world.set_arm(id, true) }
+  var world = busiest_world(1)
   for turn in 0..30 {
-    meddle(edit world, :throw(u8(turn)))
-    if turn % 4 == 0 { meddle(edit world, :reverse(u8(turn))) }
+    make(edit world, :throw(u8(turn)))
+    if turn % 4 == 0 { make(edit world, :reverse(u8(turn))) }
     for _ in 0..67 { expect_honest_tick(edit world) }
   }
 
   ledger = Ledger.of(world.factory)
   expect ledger.on_lines > 3000
   expect_balanced(ledger)
-}
-
-// The world as the page opens it.
-pub fn first_visit() -> World {
-  var world = World(1)
-  world.run(5800)
-  world
-}
-
-pub fn give_all(edit world: World, chosen: Recipe) {
-  for id in 0..hoppers.count { world.set_recipe(id, chosen) }
 }
 
 test "an untouched shift runs just as it did before hoppers had recipes" {
@@ -274,10 +222,6 @@ test "with empty recipes and Melt, the belts are cleared, and every claimed choc
     and ledger.melted > 22_000
 }
 
-pub fn paint_all(edit world: World, kind: Kind) {
-  world.paint(display.middle, 2 * display.half_width, kind)
-}
-
 test "hoppers that make only cherries and melt the rest close the gaps in a painting of cherries" {
   set_time_limit(5m)
   var world = first_visit()
@@ -324,14 +268,14 @@ fn expect_hoppers_obey(edit world: World) {
 
 test "hoppers make and melt only what they're told to, however the viewer meddles" (
   recipes: [Recipe; hoppers.count],
-  steps: [(Meddling, u8); 4],
+  steps: [(Change, u8); 4],
 ) {
   set_time_limit(2m)
   var world = World(1)
   world.run(500)
   for id, chosen in recipes { world.set_recipe(id, chosen) }
-  for (meddling, ticks) in steps {
-    meddle(edit world, meddling)
+  for (change, ticks) in steps {
+    make(edit world, change)
     for _ in 0..ticks % 32 { expect_hoppers_obey(edit world) }
   }
 }
