@@ -1,9 +1,7 @@
 import math
-import shading { Vec2, vec2 }
-import test_tabs { BoundingBox, css, open_tab, wait }
+import shading { vec2 }
+import test_tabs { css, open_tab, wait }
 import ./camera
-import ./draw/shot { vec }
-import ./keeper
 import ./rules/arm { Arm }
 import ./rules/carton
 import ./rules/display
@@ -17,7 +15,7 @@ import ./rules/layout
 import ./rules/sockets
 import ./rules/world { World }
 import ./tools { BrushSize, Tool }
-import ./viewer { Viewer, canvas, is_in_the_clear, open_paused, open_undrawn, window }
+import ./viewer { Viewer, canvas, is_in_the_clear, open_paused, open_undrawn, open_without_gpu }
 
 with test_tabs
 
@@ -283,7 +281,7 @@ test "a stroke that wipes paint which has landed shows the picture's kind at onc
   )
   var world = World(1), viewer = open_undrawn()
   world.paint(middle, 600, :blueberry)
-  viewer.tab.store(:local, keeper.key, world.design().written())
+  viewer.store(world.design().written())
   viewer.reload_drawn()
   viewer.click_all(["Paint", "Wipe paint off", "Broad brush"])
   viewer.go_to("Display", camera.display)
@@ -316,19 +314,19 @@ test "a tap on a carton rides along with it, through the air and onto the displa
 
 test "the keys choose tools, pause and tour, and the help explains them" {
   set_time_limit(15m)
-  tab = open_tab("/")
-  expect tab.texts(css("[aria-pressed=true]")) == ["Look", "Tour", "1×"]
-  tab.press("4")
-  expect tab.texts(css("[aria-pressed=true]")) == ["Reroute", "1×"]
-  expect tab.has_text(css(".hint"), "Tap a switch")
-  tab.press("p")
-  expect tab.is_visible("Play")
-  tab.press("t")
-  expect tab.is_visible("Pause") and tab.texts(css("[aria-pressed=true]")) == ["Look", "Tour", "1×"]
+  viewer = open_without_gpu()
+  expect viewer.pressed() == ["Look", "Tour", "1×"]
+  viewer.tab.press("4")
+  expect viewer.pressed() == ["Reroute", "1×"]
+  expect viewer.tab.has_text(css(".hint"), "Tap a switch")
+  viewer.tab.press("p")
+  expect viewer.tab.is_visible("Play")
+  viewer.tab.press("t")
+  expect viewer.tab.is_visible("Pause") and viewer.pressed() == ["Look", "Tour", "1×"]
 
-  tab.click("Help")
-  expect tab.has_text(css("dialog"), "Missed sweets come around again.")
-    and tab.is_visible("Place arms")
+  viewer.tab.click("Help")
+  expect viewer.tab.has_text(css("dialog"), "Missed sweets come around again.")
+    and viewer.tab.is_visible("Place arms")
   for words in [
     "takes the change at once",
     "While Melt is on",
@@ -336,11 +334,11 @@ test "the keys choose tools, pause and tour, and the help explains them" {
     "Set the hoppers",
     "the line report",
   ] {
-    expect tab.has_text(css("dialog"), words)
+    expect viewer.tab.has_text(css("dialog"), words)
   }
 
-  tab.click("Close")
-  expect not tab.is_visible("Place arms")
+  viewer.tab.click("Close")
+  expect not viewer.tab.is_visible("Place arms")
 }
 
 test "a painted tile's carton has a pink rim, and the one that it replaces leaves as a parcel" {
@@ -358,12 +356,11 @@ test "a painted tile's carton has a pink rim, and the one that it replaces leave
   viewer.play_for(2s)
   middle = ride.middle(5920)
   viewer.zoom_in_on(middle)
-  rim = viewer.color_at(Point { x: middle.x, y: middle.y - 306 })
-  expect rim.r > 220 and rim.g < 120 and rim.b > 180
+  expect viewer.is_pink(Point { x: middle.x, y: middle.y - 306 })
 
   viewer.tab.click("Display")
   wait(2s)
-  viewer.framing = camera.display.kept_inside(window)
+  viewer.framing = camera.display.kept_inside(viewer.size)
   viewer.zoom_in_on(tile)
   viewer.play_for(15s, speed: "4×")
 
@@ -456,24 +453,16 @@ test "the keys zoom about the middle of the window, and the arrows move by a ten
   expect_quiet_belt(viewer, factory)
 }
 
-fn expect_in_window(box: BoundingBox, width: Int, height: Int) {
-  expect box.x >= 0 and box.x + box.width <= F64(width)
-  expect box.y >= 0 and box.y + box.height <= F64(height)
-}
-
 test "the first and last brushes are on a narrow phone's screen" {
   set_time_limit(15m)
-  tab = open_tab("/")
-  tab.resize(320, 640)
-  tab.click("Paint")
-  for label in ["Dark square", "Broad brush"] {
-    expect_in_window(tab.bounding_box(label), 320, 640)
-  }
+  viewer = open_without_gpu(width: 320, height: 640)
+  viewer.tab.click("Paint")
+  for label in ["Dark square", "Broad brush"] { expect viewer.has_in_window(label) }
 }
 
 test "every control and figure is in the window, whatever its size" {
   set_time_limit(15m)
-  tab = open_tab("/")
+  var viewer = open_without_gpu()
   at_hand: List<Text> = ["Report", "Wipe paint off"]
     + Tool.all.map(tool => "{tool.label}")
     + Kind.all.map(kind => "{kind.label}")
@@ -481,11 +470,11 @@ test "every control and figure is in the window, whatever its size" {
   may_fold: List<Text> = ["Start over", "Help", "Tour", "All", "Pause", "4×"]
     + [css(".hint p"), css(".ledger .total"), css(".ledger .gaps")]
   for (width, height) in [(1280, 800), (801, 600), (568, 320), (390, 800), (360, 640), (280, 650)] {
-    tab.resize(width, height)
-    tab.click("Paint")
-    for target in at_hand { expect_in_window(tab.bounding_box(target), width, height) }
-    if height < 800 { tab.click("More") }
-    for target in may_fold { expect_in_window(tab.bounding_box(target), width, height) }
+    viewer.resize(width, height)
+    viewer.tab.click("Paint")
+    for target in at_hand { expect viewer.has_in_window(target) }
+    if height < 800 { viewer.tab.click("More") }
+    for target in may_fold { expect viewer.has_in_window(target) }
   }
 }
 
@@ -510,14 +499,11 @@ test "with keys alone, a tool is used at the middle of the window" {
 
 test "Start over and its question fit a narrow phone" {
   set_time_limit(15m)
-  tab = open_tab("/")
-  tab.resize(320, 640)
-  tab.click("More")
-  expect_in_window(tab.bounding_box("Start over"), 320, 640)
-  tab.click("Start over")
-  for target in [css("dialog"), "Yes, start over", "No"] {
-    expect_in_window(tab.bounding_box(target), 320, 640)
-  }
+  viewer = open_without_gpu(width: 320, height: 640)
+  viewer.tab.click("More")
+  expect viewer.has_in_window("Start over")
+  viewer.tab.click("Start over")
+  for target in [css("dialog"), "Yes, start over", "No"] { expect viewer.has_in_window(target) }
 }
 
 // The steps along a path of pixels at which it comes to something of brass.
@@ -561,7 +547,7 @@ test "from the Display view, waiting paint of each kind is striped, and chocolat
   world.paint(already_made, 400, :cherry)
 
   var viewer = open_undrawn()
-  viewer.tab.store(:local, keeper.key, world.design().written())
+  viewer.store(world.design().written())
   viewer.reload_drawn()
   viewer.go_to("Display", camera.display)
   viewer.draw()
@@ -609,8 +595,7 @@ test "paint that's reloaded shows as waiting, is rushed, and then shows as choco
   viewer.play_for(3s)
   box = carton.Ride { line: 6, starts_at: 5808 }.middle(5980)
   viewer.zoom_in_on(box)
-  rim = viewer.color_at(Point { ..box, y: box.y - 306 })
-  expect rim.r > 220 and rim.g < 120 and rim.b > 180
+  expect viewer.is_pink(Point { ..box, y: box.y - 306 })
 
   viewer.go_to("Display", camera.display)
   viewer.play_for(16s, speed: "4×")
@@ -676,26 +661,24 @@ test "a hopper shows a vat for each kind of its recipe, and glows while Melt is 
 
 test "the hopper's panel is in the window, whatever its size" {
   set_time_limit(15m)
-  tab = open_tab("/")
-  tab.click("Hoppers")
+  var viewer = open_without_gpu()
+  viewer.tab.click("Hoppers")
   targets: List<Text> = [
     "Previous hopper", "Next hopper", "Melt", "Give to all", "No kinds", "Every kind",
   ] + Kind.all.map(kind => "{kind.label}")
   for (width, height) in [(1280, 800), (801, 600), (568, 320), (390, 800), (320, 640), (280, 650)] {
-    tab.resize(width, height)
-    for target in targets { expect_in_window(tab.bounding_box(target), width, height) }
+    viewer.resize(width, height)
+    for target in targets { expect viewer.has_in_window(target) }
   }
 }
 
 test "on a phone, choosing Hoppers shows the top and bottom ones clear of the controls" {
   set_time_limit(15m)
   var viewer = open_paused(width: 320, height: 640)
-  viewer.tab.click("Hoppers")
-  wait(1500ms)
-  (size, (top, bottom)) = (vec2(320, 640), viewer.clear_band())
-  framing = camera.works_between(F32(top), F32(bottom), size).kept_inside(size)
+  viewer.choose_hoppers()
+  (top, bottom) = viewer.clear_band()
   for id in [7, 0] {
-    pixel = (vec(hoppers.places[id]) - framing.middle) * framing.scale(size) + size / 2
+    pixel = viewer.pixel_of(hoppers.places[id])
     expect F32(top + 5) < pixel.y < F32(bottom - 5)
     viewer.tab.finger_down(canvas, F64(pixel.x), F64(pixel.y))
     viewer.tab.finger_up()
@@ -755,13 +738,10 @@ test "in a window 900 wide, the title and the figures share a row, and so do all
 
 test "on a narrow phone, the help opens at its top" {
   set_time_limit(15m)
-  tab = open_tab("/")
-  tab.resize(320, 640)
-  tab.click("More")
-  tab.click("Help")
-  for target in [css("dialog"), css("dialog h2")] {
-    expect_in_window(tab.bounding_box(target), 320, 640)
-  }
+  viewer = open_without_gpu(width: 320, height: 640)
+  viewer.tab.click("More")
+  viewer.tab.click("Help")
+  for target in [css("dialog"), css("dialog h2")] { expect viewer.has_in_window(target) }
 }
 
 // For each numeral, some points that it passes through and no other passes through all of. They're
@@ -777,13 +757,13 @@ const telltales: List<List<(F32, F32)>> = [
 ]
 
 // The numerals that the sign at the start of a line could be taken for.
-fn read_sign(viewer: Viewer, framing: camera.Framing, size: Vec2, line: floor.Line) -> List<Int> {
-  middle = vec(Point { x: floor.line_start_x - 1060, y: floor.line_y(line) })
+fn read_sign(viewer: Viewer, line: floor.Line) -> List<Int> {
+  sign = Point { x: floor.line_start_x - 1060, y: floor.line_y(line) }
   var found = List<Int>()
   for index, points in telltales {
     is_inked = points.all(((x, y)) => {
-      pixel = (middle + vec2(x, y) * 32 - framing.middle) * framing.scale(size) + size / 2
-      viewer.tab.color_at(canvas, F64(pixel.x), F64(pixel.y)).r < 110
+      (right, down) = ((x * 32).to_int_clamped(), (y * 32).to_int_clamped())
+      viewer.color_at(Point { x: sign.x + right, y: sign.y + down }).r < 110
     })
 
     if is_inked { found.push(index + 1) }
@@ -800,7 +780,6 @@ test "from the Belts view in a window 1280 by 800, each line's number is at its 
   viewer.click_all(["Hoppers", "Belts"])
   wait(1500ms)
   viewer.draw()
-  (size, (top, bottom)) = (vec2(1280, 800), viewer.clear_band())
-  framing = camera.works_between(F32(top), F32(bottom), size).kept_inside(size)
-  for line in 0..floor.line_count { expect read_sign(viewer, framing, size, line) == [line + 1] }
+  fitted = viewer.fitted(camera.works_between)
+  for line in 0..floor.line_count { expect read_sign(fitted, line) == [line + 1] }
 }

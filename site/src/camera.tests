@@ -1,6 +1,11 @@
 const window = vec2(800, 600)
 const close = Framing { middle: vec2(5000, 4000), size: vec2(4000, 1000) }
 
+// Where a place on the floor is in a window of this size.
+pub fn pixel_in(framing: Framing, size: Vec2, place: Vec2) -> Vec2 {
+  (place - framing.middle) * framing.scale(size) + size / 2
+}
+
 test "a framing fits the window whichever way is tighter" {
   expect (close.place_under(vec2(0, 0), window) - vec2(3000, 2500)).length() < 1
   expect (close.camera(vec2(800, 100)).top_left - vec2(1000, 3500)).length() < 1
@@ -33,11 +38,9 @@ test "a wide window that shows the display uses its spare room for the belts" {
 }
 
 // Where the outer corners of the panels' frames are in a window.
-fn display_corners(framing: Framing, size: Vec2) -> (Vec2, Vec2) {
-  middle = vec2(F32(panels.middle.x), F32(panels.middle.y))
-  (pixel, reach) =
-    ((middle - framing.middle) * framing.scale(size) + size / 2, F32(panels.half_width + 380))
-  (pixel - reach * framing.scale(size), pixel + reach * framing.scale(size))
+fn frame_corners(framing: Framing, size: Vec2) -> (Vec2, Vec2) {
+  (middle, reach) = (vec2(F32(panels.middle.x), F32(panels.middle.y)), F32(panels.half_width + 380))
+  (pixel_in(framing, size, middle - reach), pixel_in(framing, size, middle + reach))
 }
 
 test "the whole display fits between the controls, and the next gesture doesn't jolt it" {
@@ -48,7 +51,7 @@ test "the whole display fits between the controls, and the next gesture doesn't 
     fitted.kept_inside(size),
     fitted.kept_inside(size).moved_by(Motion { x: 9, y: 9 }, size),
   ] {
-    (first, last) = display_corners(framing, size)
+    (first, last) = frame_corners(framing, size)
     expect first.x >= 0 and first.y >= top and last.x <= size.x and last.y <= bottom
 
     // It's no smaller than it has to be.
@@ -62,6 +65,6 @@ test "the display has its usual framing if the controls are clear of that" {
 }
 
 test "the display is still shown if the controls leave no room" {
-  (first, last) = display_corners(display_between(150, 140, window).kept_inside(window), window)
+  (first, last) = frame_corners(display_between(150, 140, window).kept_inside(window), window)
   expect first.y >= 150 and 250 < last.y < 300
 }

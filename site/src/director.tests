@@ -1,3 +1,4 @@
+import ./camera { pixel_in }
 import ./draw/shot { vec }
 import ./rules/display
 import ./rules/hoppers
@@ -74,7 +75,7 @@ const windows = [vec2(320, 454), vec2(568, 320), vec2(1000, 800), vec2(1366, 650
 // of a pinch may. It's none if the place wasn't in view.
 fn zoomed_on(place: Vec2, view: Framing, zoom: F64, size: Vec2) -> Director? {
   var director = Director { framing: view.kept_inside(size) }
-  pixel = ((place - director.framing.middle) * view.scale(size) + size / 2).to_f64()
+  pixel = pixel_in(director.framing, size, place).to_f64()
   if not (10 < pixel.x < F64(size.x) - 10 and 0 < pixel.y < F64(size.y)) { return none }
   director.move_by(Motion { x: pixel.x, y: pixel.y, scale: zoom }, size)
   director.move_by(Motion { x: pixel.x, y: pixel.y, dx: 5 }, size)

@@ -1,6 +1,6 @@
 import random
 import shading
-import test_tabs { css, role, wait }
+import test_tabs { css, wait }
 import ./camera
 import ./rules/design { kept_without_recipes, made_without_recipes, with_nine_hoppers }
 import ./rules/display
@@ -26,11 +26,7 @@ fn use_tool(edit viewer: Viewer, tool: Tool, places: [Point]) {
   wait(500ms)
 }
 
-fn kept(viewer: Viewer) -> Design? { Design.read(try viewer.tab.stored(:local, key)) }
-
 fn made_arms_and_gaps(viewer: Viewer) -> List<Int> { [0, 7, 8].map(i => viewer.figures()[i]) }
-
-fn notices(viewer: Viewer) -> List<Text> { viewer.tab.texts(role(:alert)) }
 
 fn fill_third_line(edit viewer: Viewer) {
   posts = World(1).crew.posts
@@ -48,10 +44,10 @@ test "arms that are added while paused are there after a reload, on the same shi
   var viewer = open_undrawn()
   fill_third_line(edit viewer)
   viewer.reload()
-  expect made_arms_and_gaps(viewer) == [30_659, 158, 44] and notices(viewer).is_empty()
-  design = kept(viewer) else panic("nothing was kept")
+  expect made_arms_and_gaps(viewer) == [30_659, 158, 44] and viewer.notices().is_empty()
+  design = viewer.kept() else panic("nothing was kept")
   expect design.has_arm[2 * 38..3 * 38].all(is_there => is_there)
-  expect viewer.tab.texts(css("[aria-pressed=true]")) == ["Look", "1×"]
+  expect viewer.pressed() == ["Look", "1×"]
 }
 
 test "switches and directions are the same after one reload, and after another" {
@@ -66,19 +62,15 @@ test "switches and directions are the same after one reload, and after another" 
   ] {
     use_tool(edit viewer, tool, [place])
     (tool.target_at(world, place) else panic("it missed")).tap(edit world, Brush {})
-    expect kept(viewer) == world.design()
+    expect viewer.kept() == world.design()
   }
 
   // Each change keeps the whole design, so it shows what the page has restored.
   for _ in 0..2 {
     viewer.reload()
     use_tool(edit viewer, :arms, [free_socket, free_socket])
-    expect kept(viewer) == world.design()
+    expect viewer.kept() == world.design()
   }
-}
-
-fn painted_count(viewer: Viewer) -> Int {
-  kept(viewer)?.paint.count(kind => kind is not none) else 0
 }
 
 test "a stroke is kept when it ends, however that happens" {
@@ -86,11 +78,11 @@ test "a stroke is kept when it ends, however that happens" {
   var viewer = open_undrawn()
   use_tool(edit viewer, :paint, [])
   for ending, tile in [100, 356, 612] {
-    (from, before) = (viewer.pixel_of(display.tile_middle(tile)).to_f64(), painted_count(viewer))
+    (from, before) = (viewer.pixel_of(display.tile_middle(tile)).to_f64(), viewer.painted())
     viewer.tab.finger_down(canvas, from.x, from.y)
     viewer.tab.finger_move(canvas, from.x + 40, from.y)
     wait(500ms)
-    expect painted_count(viewer) == before
+    expect viewer.painted() == before
 
     match ending {
       0 => viewer.tab.finger_up()
@@ -102,7 +94,7 @@ test "a stroke is kept when it ends, however that happens" {
     }
 
     wait(200ms)
-    expect painted_count(viewer) > before + 50
+    expect viewer.painted() > before + 50
   }
 }
 
@@ -116,16 +108,16 @@ test "if what's kept is nonsense, or has eleven switches or nine hoppers, the pa
 
   var viewer = open_undrawn()
   for text in ["nonsense", eleven.written(), with_nine_hoppers(world.design().written())] {
-    viewer.tab.store(:local, key, text)
+    viewer.store(text)
     viewer.reload()
     expect made_arms_and_gaps(viewer) == [30_659, 135, 44]
-    expect notices(viewer) == ["Your design couldn't be restored."]
-    expect viewer.tab.stored(:local, key) == text
+    expect viewer.notices() == ["Your design couldn't be restored."]
+    expect viewer.kept_text() == text
 
     use_tool(edit viewer, :arms, [free_socket, free_socket])
-    expect viewer.tab.stored(:local, key) == text
+    expect viewer.kept_text() == text
     viewer.click_all(keep_anyway)
-    expect kept(viewer) == World(1).design() and notices(viewer).is_empty()
+    expect viewer.kept() == World(1).design() and viewer.notices().is_empty()
   }
 }
 
@@ -134,12 +126,12 @@ test "while storage is full the factory goes on, and the page says that changes 
   var viewer = open_undrawn()
   viewer.tab.set_storage_full(true)
   use_tool(edit viewer, :arms, [free_socket])
-  expect viewer.figures()[7] == 136 and notices(viewer) == ["Your changes aren't being kept."]
+  expect viewer.figures()[7] == 136 and viewer.notices() == ["Your changes aren't being kept."]
 
   // The next change that's kept brings the earlier one with it.
   viewer.tab.set_storage_full(false)
   use_tool(edit viewer, :arms, [sockets.all[3].base])
-  expect notices(viewer).is_empty()
+  expect viewer.notices().is_empty()
   viewer.reload()
   expect viewer.figures()[7] == 137
 }
@@ -160,14 +152,14 @@ test "two tabs have their own floors, and a new one gets the whole design that w
   first.drag_by(shading.vec2(-40, 0))
   first.tab.click("Play")
   wait(1s)
-  expect notices(first).is_empty()
+  expect first.notices().is_empty()
   first.tab.close()
 
   var third = open_undrawn(), world = World(1)
   world.throw_switch(3)
-  expect third.figures()[7] == 135 and kept(third) == world.design()
+  expect third.figures()[7] == 135 and third.kept() == world.design()
   use_tool(edit third, :arms, [free_socket, free_socket])
-  expect kept(third) == world.design()
+  expect third.kept() == world.design()
 }
 
 test "Start over changes nothing on no, and on yes forgets the design for good" {
@@ -177,8 +169,7 @@ test "Start over changes nothing on no, and on yes forgets the design for good" 
   viewer.tab.click("Start over")
   viewer.tab.click("No")
   wait(500ms)
-  expect viewer.figures()[7] == 158
-    and viewer.tab.texts(css("[aria-pressed=true]")) == ["Arms", "1×"]
+  expect viewer.figures()[7] == 158 and viewer.pressed() == ["Arms", "1×"]
   viewer.reload()
   expect viewer.figures()[7] == 158
 
@@ -203,31 +194,31 @@ test "with keys alone, Start over begins a new shift as on a first visit" {
   for answer in ["enter", "escape"] {
     viewer.tab.press_in("Start over", "enter")
     viewer.tab.press(answer)
-    expect painted_count(viewer) > 0 and viewer.tab.is_focused("Start over")
+    expect viewer.painted() > 0 and viewer.tab.is_focused("Start over")
   }
 
   expect viewer.figures() != opening
   for key_name in ["enter", "tab", "enter"] { viewer.tab.press(key_name) }
   wait(1s)
-  expect viewer.figures() == opening and kept(viewer) is none
-  expect viewer.tab.texts(css("[aria-pressed=true]")) == ["Look", "1×"]
+  expect viewer.figures() == opening and viewer.kept() is none
+  expect viewer.pressed() == ["Look", "1×"]
 
   // None of the old design is kept with the next change.
   var world = World(1)
   world.set_arm(sockets.per_line - 2, true)
   use_tool(edit viewer, :arms, [free_socket])
-  expect kept(viewer) == world.design()
+  expect viewer.kept() == world.design()
 }
 
 test "a design that was kept without recipes is restored whole, with no notice" {
   set_time_limit(15m)
   var viewer = open_undrawn()
-  viewer.tab.store(:local, key, kept_without_recipes())
+  viewer.store(kept_without_recipes())
   viewer.reload()
-  expect made_arms_and_gaps(viewer) == [30_659, 158, 44] and notices(viewer).is_empty()
+  expect made_arms_and_gaps(viewer) == [30_659, 158, 44] and viewer.notices().is_empty()
 
   use_tool(edit viewer, :arms, [free_socket, free_socket])
-  expect kept(viewer) == made_without_recipes().design()
+  expect viewer.kept() == made_without_recipes().design()
 }
 
 // Steps through the hoppers from the first, and reads each one's panel.
@@ -249,7 +240,7 @@ test "a hopper's recipe and Melt are there after a reload, until Start over" {
   var viewer = open_undrawn(), changed = copy opening
   changed[2] = "Hopper 3, Melt, Dark square, Rose cream"
   use_tool(edit viewer, :hoppers, [hoppers.places[2]])
-  expect kept(viewer) is none
+  expect viewer.kept() is none
   viewer.click_all(["No kinds", "Dark square", "Rose cream", "Melt"])
 
   viewer.reload()
@@ -270,7 +261,7 @@ fn dab_cherries(edit viewer: Viewer) {
 }
 
 fn cherries_and_melt(viewer: Viewer) -> (Int, Bool)? {
-  design = try kept(viewer)
+  design = try viewer.kept()
   (design.paint.count(kind => kind == :cherry), design.recipes[0].is_melting)
 }
 
@@ -284,58 +275,58 @@ test "a second tab leaves the first one's painting alone, until it's told to kee
   dab_cherries(edit first)
   second.click_all(["Hoppers", "Melt"])
   expect cherries_and_melt(first) == (21, false)
-  expect second.hopper_panel().has("Melt") and notices(second) == [overtaken]
+  expect second.hopper_panel().has("Melt") and second.notices() == [overtaken]
 
   var third = open_undrawn(width: 1280, height: 800)
   third.tab.click("Hoppers")
-  expect not third.hopper_panel().has("Melt") and notices(third).is_empty()
+  expect not third.hopper_panel().has("Melt") and third.notices().is_empty()
   use_tool(edit first, :arms, [free_socket])
   third.reload()
-  expect notices(first).is_empty() and third.figures()[7] == 136
+  expect first.notices().is_empty() and third.figures()[7] == 136
   expect cherries_and_melt(first) == (21, false)
 
-  before = kept(first)
+  before = first.kept()
   second.click_all(["Keep this design", "No"])
-  expect kept(first) == before and notices(second) == [overtaken]
+  expect first.kept() == before and second.notices() == [overtaken]
   second.click_all(keep_anyway)
-  expect notices(second).is_empty() and not second.tab.is_visible("Keep this design")
+  expect second.notices().is_empty() and not second.tab.is_visible("Keep this design")
   third.reload()
   third.tab.click("Hoppers")
   expect third.hopper_panel().has("Melt") and third.figures()[7] == 135
   expect cherries_and_melt(third) == (0, true)
 
   second.click_all(["Melt"])
-  expect cherries_and_melt(second) == (0, false) and notices(second).is_empty()
+  expect cherries_and_melt(second) == (0, false) and second.notices().is_empty()
   first.click_all(["Hoppers", "Melt"])
-  expect cherries_and_melt(first) == (0, false) and notices(first) == [overtaken]
+  expect cherries_and_melt(first) == (0, false) and first.notices() == [overtaken]
 }
 
 test "a change leaves a design that couldn't be restored as it is, until a yes" {
   set_time_limit(15m)
   var viewer = open_undrawn(width: 1280, height: 800)
   dab_cherries(edit viewer)
-  whole = viewer.tab.stored(:local, key) else panic("nothing was kept")
+  whole = viewer.kept_text() else panic("nothing was kept")
   cut = whole.first_bytes(whole.size - 5)
-  viewer.tab.store(:local, key, cut)
+  viewer.store(cut)
   viewer.reload()
-  expect notices(viewer) == ["Your design couldn't be restored."]
+  expect viewer.notices() == ["Your design couldn't be restored."]
 
   viewer.click_all(["Hoppers", "Melt"])
-  is_intact = viewer.tab.stored(:local, key) == cut
-  expect is_intact and notices(viewer) == [unreadable]
+  is_intact = viewer.kept_text() == cut
+  expect is_intact and viewer.notices() == [unreadable]
 
   // A yes that the browser refuses doesn't let the next change through.
   viewer.tab.set_storage_full(true)
   viewer.click_all(keep_anyway)
-  expect notices(viewer) == ["Your changes aren't being kept."]
+  expect viewer.notices() == ["Your changes aren't being kept."]
   viewer.tab.set_storage_full(false)
   viewer.click_all(["No kinds"])
-  expect kept(viewer) is none and notices(viewer) == [unreadable]
+  expect viewer.kept() is none and viewer.notices() == [unreadable]
 
   viewer.click_all(keep_anyway)
   viewer.reload()
   viewer.tab.click("Hoppers")
-  expect viewer.hopper_panel() == ["Hopper 1", "Melt"] and notices(viewer).is_empty()
+  expect viewer.hopper_panel() == ["Hopper 1", "Melt"] and viewer.notices().is_empty()
 }
 
 // `own` has the text that each tab last restored or kept.
@@ -347,28 +338,28 @@ test "whatever three tabs do in turn, each keeps a change just when what's kept 
   for step in 0..48 {
     index = rng.below(3)
     edit viewer = viewers[index]
-    before = viewer.tab.stored(:local, key)
-    is_readable = kept(viewer) is not none
+    before = viewer.kept_text()
+    is_readable = viewer.kept() is not none
     match rng.below(12) {
       0 => {
         viewer.click_all(["Start over", "Yes, start over"])
         own[index] = none
       }
-      1 => viewer.tab.store(:local, key, "nonsense {step}")
+      1 => viewer.store("nonsense {step}")
       2 | 3 => {
         viewer.reload()
         own[index] = if is_readable { before } else { none }
       }
       4 => if viewer.tab.is_visible(keep_anyway[0]) {
         viewer.click_all(keep_anyway)
-        own[index] = viewer.tab.stored(:local, key)
-        expect kept(viewer) is not none and notices(viewer).is_empty()
+        own[index] = viewer.kept_text()
+        expect viewer.kept() is not none and viewer.notices().is_empty()
       }
       else => {
         viewer.click_all(["Hoppers", Kind.all[rng.below(8)].label])
-        after = viewer.tab.stored(:local, key)
+        after = viewer.kept_text()
         (may_keep, is_replaced) = (before is none or before == own[index], after != before)
-        expect (step, is_replaced, notices(viewer).is_empty()) == (step, may_keep, may_keep)
+        expect (step, is_replaced, viewer.notices().is_empty()) == (step, may_keep, may_keep)
         if may_keep { own[index] = after }
         outcomes.add("{before is none} {is_readable} {may_keep}")
       }

@@ -1,36 +1,27 @@
 // How the controls share the window with each other and with the floor.
 import test_tabs { BoundingBox, css, wait }
 import ./camera
-import ./keeper
-import ./rules/design { Design }
 import ./rules/display
 import ./rules/floor { Point }
 import ./rules/hoppers
 import ./rules/world { World }
 import ./tools { Tool }
-import ./viewer { Viewer, open_undrawn }
+import ./viewer { Viewer, holds, open_undrawn }
 
 with test_tabs
 
-fn holds(outer: BoundingBox, inner: BoundingBox) -> Bool {
-  outer.x - 0.5 <= inner.x
-    and inner.x + inner.width <= outer.x + outer.width + 0.5
-    and outer.y - 0.5 <= inner.y
-    and inner.y + inner.height <= outer.y + outer.height + 0.5
-}
-
-fn window_box(viewer: Viewer) -> BoundingBox {
-  BoundingBox { x: 0, y: 0, width: F64(viewer.size.x), height: F64(viewer.size.y) }
-}
+// Less than this much of a pixel can't be seen.
+const rounding = 0.5
 
 // Each panel is in the window and clear of the others, and each button is inside one.
 fn are_controls_apart(viewer: Viewer) -> Bool {
   panels = viewer.tab.bounding_boxes(css(".bar .panel, .report"))
   panels.all(
-    panel => holds(window_box(viewer), panel) and panels.count(other => other.overlaps(panel)) == 1
+    panel => holds(viewer.window(), panel, slack: rounding)
+      and panels.count(other => other.overlaps(panel)) == 1
   )
     and viewer.tab.bounding_boxes(css(".bar button"))
-      .all(button => panels.any(panel => holds(panel, button)))
+      .all(button => panels.any(panel => holds(panel, button, slack: rounding)))
 }
 
 // The corners of the display's panels, and of the belts.
@@ -42,22 +33,16 @@ const belts_corners = (Point { x: -2200, y: -700 }, Point { x: 26_200, y: 21_700
 fn has_room_for(viewer: Viewer, corners: (Point, Point)) -> Bool {
   (first, last) = (viewer.pixel_of(corners.0).to_f64(), viewer.pixel_of(corners.1).to_f64())
   box = BoundingBox { x: first.x, y: first.y, width: last.x - first.x, height: last.y - first.y }
-  holds(window_box(viewer), box)
+  holds(viewer.window(), box, slack: rounding)
     and box.height >= F64(min(viewer.size.x, viewer.size.y)) / 2
     and not viewer.tab.bounding_boxes(css(".bar .panel")).any(panel => panel.overlaps(box))
-}
-
-fn kept(viewer: Viewer) -> Design {
-  wait(200ms)
-  Design.read(viewer.tab.stored(:local, keeper.key) else panic("nothing is kept"))
-    else panic("it can't be read")
 }
 
 // With Paint in hand, whether the display is just where the viewer supposes.
 fn finds_display(viewer: Viewer) -> Bool {
   viewer.click_all(["Rose cream", "Fine brush"])
   for corner in [display.place_of(0, 0), display.place_of(1023, 24)] { viewer.tap(corner) }
-  paint = kept(viewer).paint
+  paint = (viewer.kept() else return false).paint
   paint.count(kind => kind is not none) == 2
     and paint.first() == some(some(Kind.rose))
     and paint.last() == some(some(Kind.rose))
@@ -86,7 +71,7 @@ test "on the smallest phone held sideways, fingers alone read the report and set
   var read = Set<Int>()
   for _ in 0..3 {
     for line, row in tab.bounding_boxes(css(".report tbody tr")) {
-      if holds(tab.bounding_box(pane), row) { read.add(line) }
+      if holds(tab.bounding_box(pane), row, slack: rounding) { read.add(line) }
     }
 
     tab.finger_down(pane, 100, 140)
@@ -97,15 +82,15 @@ test "on the smallest phone held sideways, fingers alone read the report and set
 
   expect read.size == 7
   for label in ["Cherry heart", "Melt"] { tab.tap(label) }
-  recipe = kept(viewer).recipes[0]
+  recipe = viewer.kept()?.recipes[0] else panic("nothing is kept")
   expect recipe.is_melting and Kind.all.filter(kind => not recipe.has(kind)) == [:cherry]
   expect tab.is_visible("31 Cherry")
   tab.tap("Report")
   expect not tab.is_visible("31 Cherry")
 }
 
-// The ticket's smallest windows, some common ones, and the worst on each side of each size at which
-// the layout changes.
+// The smallest windows that README.md promises, some common ones, and the worst on each side of
+// each size at which the layout changes.
 const widths = [
   320, 375, 400, 413, 430, 480, 567, 568, 667, 750, 800, 801, 899, 900, 1000, 1061, 1199, 1200,
   1920,
@@ -116,7 +101,7 @@ const heights = [320, 454, 560, 630, 760, 920]
 // It has the longest notice and the open report. With the GPU away, no time goes on frames.
 fn open_crowded(has_touch: Bool) -> Viewer {
   viewer = open_undrawn(width: 1280, height: 800, has_touch: has_touch)
-  viewer.tab.store(:local, keeper.key, World(1).design().written())
+  viewer.store(World(1).design().written())
   viewer.click_all(["Hoppers", "Melt", "Report"])
   expect viewer.tab.is_visible("Keep this design")
   viewer.tab.lose_gpu(missing_for: 1h)
@@ -218,7 +203,7 @@ test "the display is fitted again when a phone is turned or a notice comes" {
   viewer = viewer.fitted(camera.display_between)
   expect has_room_for(viewer, display_corners) and finds_display(viewer)
 
-  viewer.tab.store(:local, keeper.key, "nonsense")
+  viewer.store("nonsense")
   viewer.tab.click("Wipe paint off")
   viewer.tap(display.place_of(0, 0))
   wait(300ms)
@@ -227,8 +212,8 @@ test "the display is fitted again when a phone is turned or a notice comes" {
   expect has_room_for(viewer, display_corners)
 
   // With nothing in its way, the next dab is kept.
-  viewer.tab.store(:local, keeper.key, none)
+  viewer.store(none)
   viewer.tab.click("Cherry heart")
   viewer.tap(display.place_of(0, 0))
-  expect kept(viewer).paint[0] == :cherry
+  expect viewer.kept()?.paint[0] == :cherry
 }

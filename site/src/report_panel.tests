@@ -1,6 +1,5 @@
 import test_tabs { css, wait }
 import ./camera
-import ./keeper
 import ./rules/carton
 import ./rules/display
 import ./rules/floor
@@ -109,7 +108,7 @@ fn is_newest_on_fifth_line_pink(edit viewer: Viewer) -> Bool {
 // With no arms, every kind is soon both missing and cut off.
 fn open_without_arms() -> Viewer {
   var viewer = open_undrawn()
-  viewer.tab.store(:local, keeper.key, world_without_arms().design().written())
+  viewer.store(world_without_arms().design().written())
   viewer.reload()
   viewer
 }

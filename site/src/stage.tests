@@ -8,12 +8,6 @@ import ./viewer { Viewer, canvas, open_undrawn }
 
 with test_tabs
 
-fn painted(viewer: Viewer, kind: Kind) -> Int {
-  wait(200ms)
-  text = viewer.tab.stored(:local, keeper.key) else return 0
-  (Design.read(text) else panic("it can't be read")).paint.count(paint => paint == kind)
-}
-
 fn swipe(viewer: Viewer, from: (F64, F64), to: (F64, F64)) {
   viewer.tab.finger_down(canvas, from.0, from.1)
   viewer.tab.finger_move(canvas, to.0, to.1)
@@ -26,7 +20,7 @@ test "a drag from the belts paints nothing, though a second finger touches the d
   viewer.choose_paint()
   viewer.tab.click("Cherry heart")
   swipe(viewer, (700, 500), (900, 500))
-  expect painted(viewer, :cherry) == 312
+  expect viewer.painted([:cherry]) == 312
 
   viewer.tab.click("White swirl")
   viewer.tab.finger_down(canvas, 300, 500)
@@ -35,13 +29,13 @@ test "a drag from the belts paints nothing, though a second finger touches the d
   viewer.tab.finger_up(finger: 2)
   viewer.tab.finger_move(canvas, 900, 500)
   viewer.tab.finger_up()
-  expect (painted(viewer, :cherry), painted(viewer, :white)) == (312, 0)
+  expect (viewer.painted([:cherry]), viewer.painted([:white])) == (312, 0)
 
   // The camera has moved, so the display is no longer under the first stroke's start.
   swipe(viewer, (700, 500), (700, 500))
-  expect painted(viewer, :white) == 0
+  expect viewer.painted([:white]) == 0
   swipe(viewer, (1100, 500), (1200, 500))
-  expect painted(viewer, :white) > 100
+  expect viewer.painted([:white]) > 100
 }
 
 type Place = display | belts | control
@@ -85,7 +79,7 @@ test "whatever a gesture does once it's interrupted, it leaves just the stroke t
   viewer.tab.click("Paint")
   viewer.go_to("Display", camera.display)
   swipe(viewer, (560, 200), (560, 240))
-  stroke = painted(viewer, kind)
+  stroke = viewer.painted([kind])
   expect stroke > 50
 
   for start in Place.all {
@@ -94,7 +88,7 @@ test "whatever a gesture does once it's interrupted, it leaves just the stroke t
         Interruption.finger(:display), :finger(:belts), :finger(:control), :wheel, :key,
       ] {
         if start == :control and (slides or interruption is not :finger(_)) { continue }
-        if painted(viewer, kind) > 0 {
+        if viewer.painted([kind]) > 0 {
           kind = if kind == :white { :rose } else { :white }
           viewer.tab.click(kind.label)
         }
@@ -113,7 +107,7 @@ test "whatever a gesture does once it's interrupted, it leaves just the stroke t
         }
 
         fumble(viewer, down, edit rng)
-        expect (start, slides, interruption, painted(viewer, kind))
+        expect (start, slides, interruption, viewer.painted([kind]))
           == (start, slides, interruption, if start == :display and slides { stroke } else { 0 })
       }
     }
@@ -127,9 +121,9 @@ test "a touch that lands just off the display paints nothing, though it lifts on
   corner = display.tile_middle(0)
   edge = viewer.pixel_of(Point { ..corner, x: corner.x - carton.width / 2 }).to_f64()
   swipe(viewer, (edge.x - 3, edge.y), (edge.x + 3, edge.y))
-  expect painted(viewer, :white) == 0
+  expect viewer.painted([:white]) == 0
   swipe(viewer, (edge.x + 3, edge.y), (edge.x + 3, edge.y))
-  expect painted(viewer, :white) > 0
+  expect viewer.painted([:white]) > 0
 }
 
 test "after a small zoom on the display in a wide window, Hoppers shows all the belts" {

@@ -1,18 +1,19 @@
-// Helpers for tests of the page's picture. A tab that asks for less motion opens paused, so a test
+// Helpers for tests of the page. A tab that asks for less motion opens paused, so a test
 // can run a world of its own to the same tick, and know what should be where.
 import shading { Rgb, Vec2, vec2 }
-import test_tabs { BrowserTab, TestColor, css, open_blank_tab, wait }
+import test_tabs { BoundingBox, BrowserTab, TestColor, css, open_blank_tab, open_tab, role, wait }
 import extra/gestures { Motion }
-import ./camera { Framing }
+import ./camera { Framing, pixel_in }
 import ./draw/shot { Time, vec }
 import ./draw/cartons
+import ./keeper
 import ./rules/arm { Arm }
+import ./rules/design { Design }
 import ./rules/factory { Factory }
 import ./rules/floor { Point }
 import ./rules/hoppers { HopperId }
 import ./rules/kinds { Kind }
 
-pub const window = vec2(900, 640)
 pub const canvas = css("canvas")
 
 // A tab, its window's size, and what its camera should be showing.
@@ -27,6 +28,13 @@ pub fn open_paused(width: Int = 900, height: Int = 640, has_touch: Bool = false)
 // This is quicker, for a test that doesn't look at the picture.
 pub fn open_undrawn(width: Int = 900, height: Int = 640, has_touch: Bool = false) -> Viewer {
   open(width, height, has_touch, is_drawn: false)
+}
+
+// This is quicker still, for a test that needs only the controls. It opens on the tour.
+pub fn open_without_gpu(width: Int = 1280, height: Int = 800) -> Viewer {
+  var viewer = Viewer { tab: open_tab("/"), size: Vec2.zero() }
+  viewer.resize(width, height)
+  viewer
 }
 
 fn open(width: Int, height: Int, has_touch: Bool, is_drawn: Bool) -> Viewer {
@@ -51,6 +59,48 @@ pub fn Viewer.reload_drawn(edit self) {
   @tab.set_gpu_drawing(true)
   @reload()
   @draw()
+}
+
+// Changes what's kept, as another tab might.
+pub fn Viewer.store(self, text: Text?) { @tab.store(:local, keeper.key, text) }
+
+pub fn Viewer.kept_text(self) -> Text? { @tab.stored(:local, keeper.key) }
+
+// The design that's kept once the latest touch has taken effect, if there's one that can be read.
+pub fn Viewer.kept(self) -> Design? {
+  wait(200ms)
+  Design.read(try @kept_text())
+}
+
+// How many hollows are kept with paint of these kinds.
+pub fn Viewer.painted(self, kinds: [Kind] = Kind.all) -> Int {
+  if @kept() is some(design) {
+    return design.paint.count(paint => paint is some(kind) and kinds.has(kind))
+  }
+
+  expect @kept_text() is none
+  0
+}
+
+pub fn Viewer.notices(self) -> List<Text> { @tab.texts(role(:alert)) }
+
+// The labels of the buttons that are down.
+pub fn Viewer.pressed(self) -> List<Text> { @tab.texts(css("[aria-pressed=true]")) }
+
+// The inner box may stick out by `slack` pixels.
+pub fn holds(outer: BoundingBox, inner: BoundingBox, slack: F64 = 0.0) -> Bool {
+  outer.x - slack <= inner.x
+    and inner.x + inner.width <= outer.x + outer.width + slack
+    and outer.y - slack <= inner.y
+    and inner.y + inner.height <= outer.y + outer.height + slack
+}
+
+pub fn Viewer.window(self) -> BoundingBox {
+  BoundingBox { x: 0, y: 0, width: F64(@size.x), height: F64(@size.y) }
+}
+
+pub fn Viewer.has_in_window(self, target: Str) -> Bool {
+  holds(@window(), @tab.bounding_box(target))
 }
 
 // The heights in the window where the header ends and the footer begins.
@@ -126,9 +176,7 @@ pub fn Viewer.draw(self) {
   @tab.set_gpu_drawing(false)
 }
 
-pub fn Viewer.pixel_of(self, place: Point) -> Vec2 {
-  (vec(place) - @framing.middle) * @framing.scale(@size) + @size / 2
-}
+pub fn Viewer.pixel_of(self, place: Point) -> Vec2 { pixel_in(@framing, @size, vec(place)) }
 
 pub fn Viewer.point_at(self, place: Point) {
   @tab.point_at(canvas, F64(@pixel_of(place).x), F64(@pixel_of(place).y))
@@ -290,6 +338,11 @@ pub fn Viewer.is_white(self, place: Point) -> Bool {
 pub fn Viewer.is_yellow(self, place: Point) -> Bool {
   color = @color_at(place)
   color.r > 225 and color.g > 185 and color.b < 110
+}
+
+pub fn Viewer.is_pink(self, place: Point) -> Bool {
+  color = @color_at(place)
+  color.r > 220 and color.g < 120 and color.b > 180
 }
 
 // Two fingers either side of the window's middle go from one distance apart to another.
