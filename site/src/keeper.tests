@@ -301,6 +301,36 @@ test "a second tab leaves the first one's painting alone, until it's told to kee
   expect cherries_and_melt(first) == (0, false) and first.notices() == [overtaken]
 }
 
+test "Keep this design keeps all of a tab's changes, and not just the first that was held back" {
+  set_time_limit(15m)
+  var first = open_undrawn(width: 1280, height: 800)
+  var second = open_undrawn(width: 1280, height: 800)
+  dab_cherries(edit first)
+  for label in ["Hoppers", "Melt", "No kinds", "Rose cream"] { second.click_all([label]) }
+  expect cherries_and_melt(second) == (21, false)
+
+  second.click_all(keep_anyway)
+  second.reload()
+  second.click_all(["Hoppers"])
+  expect second.painted() == 0 and second.hopper_panel() == ["Hopper 1", "Melt", "Rose cream"]
+}
+
+test "Start over in one tab forgets another's design, which that tab keeps again at its next change" {
+  set_time_limit(15m)
+  var first = open_undrawn(width: 1280, height: 800)
+  second = open_undrawn(width: 1280, height: 800)
+  dab_cherries(edit first)
+  second.click_all(["Hoppers", "Melt"])
+  expect second.notices() == [overtaken] and second.tab.is_visible("Keep this design")
+
+  second.click_all(["Start over", "Yes, start over"])
+  expect second.kept_text() is none and second.notices().is_empty()
+  expect not second.tab.is_visible("Keep this design")
+
+  first.click_all(["Hoppers", "Melt"])
+  expect cherries_and_melt(first) == (21, true) and first.notices().is_empty()
+}
+
 test "a change leaves a design that couldn't be restored as it is, until a yes" {
   set_time_limit(15m)
   var viewer = open_undrawn(width: 1280, height: 800)

@@ -4,6 +4,7 @@ import test_tabs { css, wait }
 import ./camera
 import ./rules/carton
 import ./rules/kinds { Kind }
+import ./rules/sockets
 import ./viewer { Viewer, canvas, open_undrawn }
 
 with test_tabs
@@ -155,4 +156,49 @@ test "Hoppers shows all the belts after any zoom on the display, in any wide win
     viewer.choose_hoppers()
     expect (x, scale, viewer.finds_hopper(0), viewer.finds_hopper(7)) == (x, scale, true, true)
   }
+}
+
+// With Arms in hand, whether the first and last sockets are just where the viewer supposes.
+fn finds_sockets(viewer: Viewer) -> Bool {
+  var expected = (viewer.kept() else World(1).design()).has_arm
+  for id in [0, sockets.count - 1] {
+    viewer.tap(sockets.all[id].base)
+    expected[id] = not expected[id]
+  }
+
+  viewer.kept()?.has_arm == expected
+}
+
+test "Arms leaves the camera wherever it's over the belts, and otherwise goes to the Belts view" {
+  set_time_limit(15m)
+  var viewer = open_undrawn(width: 1280, height: 800)
+  viewer.go_to("All", camera.everything)
+  viewer.go_to("Arms", camera.everything)
+  expect finds_sockets(viewer)
+  viewer.choose_hoppers()
+  expect viewer.finds_hopper(0) and viewer.finds_hopper(7)
+
+  viewer.tab.click("Look")
+  viewer.go_to("Display", camera.display)
+  for button in ["Arms", "Belts"] {
+    viewer.go_to(button, camera.works)
+    expect finds_sockets(viewer)
+  }
+}
+
+test "Enter doesn't tap while the mouse's button is down" {
+  set_time_limit(15m)
+  viewer = open_undrawn()
+  for key in ["2", "left", "left"] { viewer.tab.press_in(canvas, key) }
+  viewer.tab.point_at(canvas, 300, 300)
+  viewer.tab.pointer_down()
+  viewer.tab.press("enter")
+  wait(500ms)
+  expect viewer.figures()[7] == 135
+
+  for x in [340.0, 300.0] { viewer.tab.point_at(canvas, x, 300) }
+  viewer.tab.pointer_up()
+  viewer.tab.press("enter")
+  wait(500ms)
+  expect viewer.figures()[7] == 136
 }

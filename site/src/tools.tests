@@ -1,4 +1,5 @@
-import ./rules/helpers { only }
+import ./rules/helpers { first_visit, only }
+import ./rules/ledger { Ledger }
 
 test "each tool finds the nearest thing of its own sort, and nothing out on the bare floor" {
   world = World(1)
@@ -90,6 +91,29 @@ test "a tap on any chocolate that can be seen finds the loop that carries it" (t
     is_hidden =
       stop.shape != :overpass and overpasses.any(above => above.pose.middle.is_within(760, place))
     if not is_hidden { expect loop_tapped(world, place) == spot.ring }
+  }
+}
+
+// Whether the belt under each hopper runs to the right.
+fn ways_under_hoppers(world: World) -> List<Bool> {
+  belts = world.factory.track
+  hoppers.places.map(place => {
+    belts.stop_at(belts.nearest_spot(place, 100) else panic("no belt")).pose.across.y > 0
+  })
+}
+
+test "three taps put a switch back as it was, but can leave a loop running the other way" {
+  var world = first_visit()
+  before = copy world
+
+  // This is the middle switch of the third line.
+  target =
+    Tool.reroute.target_at(world, Point { x: 12_000, y: floor.line_y(2) }) else panic("it missed")
+  for _ in 0..3 { target.tap(edit world, Brush {}) }
+  expect world.design().settings == before.design().settings
+  expect Ledger.of(world.factory) == Ledger.of(before.factory)
+  for id, way in ways_under_hoppers(world) {
+    expect (way != ways_under_hoppers(before)[id]) == (id == 2)
   }
 }
 

@@ -6,6 +6,7 @@ import ./floor { Point, Tick }
 import ./hoppers { HopperId }
 import ./kinds { Kind, kind_count }
 import ./layout { Setting }
+import ./ledger
 import ./recipe { Recipe }
 import ./routes { Routes }
 import ./sockets { SocketId }
@@ -50,6 +51,11 @@ pub fn run_to(edit factory: Factory, tick: Tick) {
 // The cartons that are on the lines, oldest first.
 pub fn on_lines(factory: Factory) -> List<Carton> {
   factory.berths.filter_map(place => place).sorted_by(box => box.ride.starts_at)
+}
+
+pub fn lit_lamps(factory: Factory) -> List<Int> {
+  lamps = ledger.lines_leaving_gaps(factory)
+  List.filled_by(floor.line_count, line => Int(line)).filter(line => lamps[line])
 }
 
 pub fn set_every_arm(edit world: World, is_there: Bool) {

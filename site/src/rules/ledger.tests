@@ -1,11 +1,10 @@
 import ./carton { Order, ride_ticks }
-import ./helpers { plain_track, run_to }
+import ./helpers { lit_lamps, plain_track, run_to }
 import ./kinds { Kind }
 
 fn lit_lamps_at(edit factory: Factory, tick: floor.Tick) -> List<Int> {
   run_to(edit factory, tick)
-  lamps = lines_leaving_gaps(factory)
-  List.filled_by(floor.line_count, line => Int(line)).filter(line => lamps[line])
+  lit_lamps(factory)
 }
 
 test "a line's lamp is lit for ten seconds after a gap, though the gap stays on display" {

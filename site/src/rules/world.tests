@@ -1,9 +1,10 @@
 import ./display
 import ./helpers {
-  Change, busiest_world, first_visit, give_all, make, minute, only, paint_all, restore_dab,
-  world_without_arms,
+  Change, busiest_world, first_visit, give_all, lit_lamps, make, minute, second, set_line_arms,
+  only, paint_all, restore_dab, world_without_arms,
 }
 import ./ledger { Ledger }
+import ./report
 
 // The gaps in the cartons on display that started down this line at `since` or later.
 fn gaps_from(world: World, line: Line, since: Tick = 0) -> Int {
@@ -13,6 +14,8 @@ fn gaps_from(world: World, line: Line, since: Tick = 0) -> Int {
     .sum(box => box.gap_count())
 }
 
+fn arm_count(world: World) -> Int { world.crew.posts.count(post => post.is_staffed) }
+
 test "only the line that's short of arms leaves gaps, and more arms put it right" {
   var world = World(1)
   world.run(5000)
@@ -21,6 +24,47 @@ test "only the line that's short of arms leaves gaps, and more arms put it right
   for along in 20..30 { world.set_arm(2 * sockets.per_line + along, true) }
   world.run(5000)
   expect gaps_from(world, 2, since: 5000) == 0
+}
+
+test "once the third line is full of arms, its lamp goes out, and then its gaps leave the report" {
+  set_time_limit(2m)
+  var world = first_visit()
+  expect (arm_count(world), Ledger.of(world.factory).gaps, lit_lamps(world.factory))
+    == (135, 44, [2])
+  set_line_arms(edit world, 2, true)
+  expect arm_count(world) == 135 + 23
+
+  world.run(10 * second)
+  expect Ledger.of(world.factory).gaps == 50 and lit_lamps(world.factory) == [2]
+  world.run(10 * second)
+  expect lit_lamps(world.factory) == []
+  world.run(40 * second)
+  expect report.of_lines(world)[2].gaps.sum() == 6
+  world.run(10 * second)
+  expect report.of_lines(world).all(row => row.gaps.sum() == 0)
+  world.run(50 * second)
+  expect Ledger.of(world.factory).gaps == 50
+}
+
+test "a socket that has no picking place gets one when a switch is thrown" {
+  set_time_limit(2m)
+  (is_thrown, expected) = each((false, 0), (true, 101))
+
+  // It's the fifth from the left on the seventh line's upper side.
+  id = 6 * sockets.per_line + 8
+  var world = first_visit(), pickups = 0
+  set_line_arms(edit world, 6, false)
+  world.set_arm(id, true)
+
+  // This is the left switch of the sixth line.
+  if is_thrown { world.throw_switch(2) }
+  for _ in 0..2 * minute {
+    was_empty = world.factory.arms[id].held() is none
+    world.run(1)
+    pickups += Int(was_empty and world.factory.arms[id].held() is not none)
+  }
+
+  expect pickups == expected
 }
 
 test "a painted tile comes off the line as it was painted" {
@@ -232,7 +276,7 @@ test "hoppers that make only cherries and melt the rest close the gaps in a pain
   expect world.factory.pockets.all(held => held is none or held == :cherry)
   world.run(8 * minute)
   expect Ledger.of(world.factory).gaps < 150
-  expect world.crew.posts.count(post => post.is_staffed) == 135
+  expect arm_count(world) == 135
 }
 
 // Watches the belts for one tick. It goes by where each pocket is on the floor.
