@@ -704,7 +704,7 @@ test "from the Belts view, three of the tools show two loops by color, and which
     == List.filled_by(8, id => id == 2)
 
   var viewer = open_paused()
-  viewer.go_to("Belts", camera.works)
+  viewer.go_to("Belts", camera.belts)
   viewer.draw()
   expect hue_of_run(viewer, Point { x: 8400, y: 0 }) is none
   for tool in [Tool.reverse, :reroute, :hoppers] {
@@ -780,6 +780,6 @@ test "from the Belts view in a window 1280 by 800, each line's number is at its 
   viewer.click_all(["Hoppers", "Belts"])
   wait(1500ms)
   viewer.draw()
-  fitted = viewer.fitted(camera.works_between)
+  fitted = viewer.fitted(camera.belts_between)
   for line in 0..floor.line_count { expect read_sign(fitted, line) == [line + 1] }
 }

@@ -9,7 +9,7 @@ import ./rules/floor
 pub data Framing { middle: Vec2, size: Vec2, leeway: F32 = 0 }
 
 pub const opening = Framing { middle: vec2(28_300, 5300), size: vec2(22_500, 13_000) }
-pub const works = Framing { middle: vec2(12_200, 10_900), size: vec2(33_000, 29_000) }
+pub const belts = Framing { middle: vec2(12_200, 10_900), size: vec2(33_000, 29_000) }
 pub const display = Framing { middle: vec2(39_400, 10_900), size: vec2(23_500, 29_000) }
 pub const everything = Framing { middle: vec2(23_700, 11_500), size: vec2(57_000, 32_000) }
 
@@ -20,7 +20,7 @@ const closest_scale = 0.9
 const display_reach = F32(panels.half_width + 500)
 
 // The belts are level with the display, and this takes in the top and bottom hoppers.
-const works_reach = F32(panels.middle.y + floor.belt_half_width + 400)
+const belts_reach = F32(panels.middle.y + floor.belt_half_width + 400)
 
 // `window` is the window's size in pixels, here and below.
 pub fn Framing.scale(self, window: Vec2) -> F32 { min(window.x / @size.x, window.y / @size.y) }
@@ -68,8 +68,8 @@ pub fn display_between(top: F32, bottom: F32, window: Vec2) -> Framing {
   display.between(display_reach, top, bottom, window)
 }
 
-pub fn works_between(top: F32, bottom: F32, window: Vec2) -> Framing {
-  works.between(works_reach, top, bottom, window)
+pub fn belts_between(top: F32, bottom: F32, window: Vec2) -> Framing {
+  belts.between(belts_reach, top, bottom, window)
 }
 
 // This framing, but moved and shrunk as far as it takes for its subject to fit between these

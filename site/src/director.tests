@@ -57,7 +57,7 @@ test "only the viewer's own gestures count as having gone to a part of the displ
   steer(edit director, vec(display.tile_middle(900)), 1)
   director.hold()
   expect director.is_steered_to_display(window)
-  director.cut_to(:still(camera.works))
+  director.cut_to(:still(camera.belts))
   expect not director.is_steered_to_display(window)
 }
 
@@ -84,7 +84,7 @@ fn zoomed_on(place: Vec2, view: Framing, zoom: F64, size: Vec2) -> Director? {
 
 test "no zoom on the belts counts as having gone to a part of the display" {
   (size, zoom) = (windows[each(0..5)], each(1.1, 1.5, 3.0, 40.0))
-  for view in [camera.opening, camera.works, camera.display, camera.everything] {
+  for view in [camera.opening, camera.belts, camera.display, camera.everything] {
     for x in 0..=26_000 by 2000 {
       director = zoomed_on(vec2(F32(x), 6000), view, zoom, size) else continue
       expect not director.is_steered_to_display(size)
@@ -94,7 +94,7 @@ test "no zoom on the belts counts as having gone to a part of the display" {
 
 test "no zoom on the display counts as having gone to a part of the belts" {
   (size, zoom) = (windows[each(0..5)], each(1.1, 1.5, 3.0, 40.0))
-  for view in [camera.opening, camera.works, camera.display, camera.everything] {
+  for view in [camera.opening, camera.belts, camera.display, camera.everything] {
     for x in 28_700..=50_000 by 1500 {
       director = zoomed_on(vec2(F32(x), 6000), view, zoom, size) else continue
       expect not director.is_steered_to_belts(size)
@@ -104,8 +104,8 @@ test "no zoom on the display counts as having gone to a part of the belts" {
 
 test "a close look at any hopper counts as a part of the belts, but a nudge from afar doesn't" {
   (size, place) = (windows[each(0..5)], vec(hoppers.places[each(0..8)]))
-  expect zoomed_on(place, camera.works, 20, size)?.is_steered_to_belts(size) == true
-  expect zoomed_on(place, camera.works, 1, size)?.is_steered_to_belts(size) == false
+  expect zoomed_on(place, camera.belts, 20, size)?.is_steered_to_belts(size) == true
+  expect zoomed_on(place, camera.belts, 1, size)?.is_steered_to_belts(size) == false
 }
 
 test "a drag from a zoom on one half of the floor to the other counts as having gone there" {
@@ -129,7 +129,7 @@ test "a fitted camera follows its framing at once, until the viewer moves it or 
   if each(true, false) {
     director.move_by(Motion { x: 400, y: 300, scale: 3 }, window)
   } else {
-    director.cut_to(:still(camera.works))
+    director.cut_to(:still(camera.belts))
   }
 
   film(edit director, edit world, 2)

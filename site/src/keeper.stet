@@ -5,18 +5,20 @@ import ./rules/world { World }
 
 pub const key = "assortment-line-design"
 
-pub table Trouble | notice: Str {
-  not_restored    | "Your design couldn't be restored."
-  not_kept        | "Your changes aren't being kept."
-  unreadable      | "Your changes aren't being kept, because your design couldn't be restored."
-  overtaken       | "Your changes aren't being kept, because another tab has changed the design."
+// A change is withheld when what's kept isn't this tab's own. That's either the text that this tab
+// couldn't restore, or one that another tab has kept since.
+pub table Trouble         | notice: Str {
+  restore_failed          | "Your design couldn't be restored."
+  write_failed            | "Your changes aren't being kept."
+  withheld_for_unrestored | "Your changes aren't being kept, because your design couldn't be restored."
+  withheld_for_other_tab  | "Your changes aren't being kept, because another tab has changed the design."
 }
 
-// `own` is the text that this tab last restored or kept, and `unread` one that it couldn't restore.
-// `withheld` is this tab's design, while what's kept is in its way.
+// `own` is the text that this tab last restored or kept, and `unrestored` one that it couldn't
+// restore. `withheld` is this tab's design, while what's kept is in its way.
 type Keeper {
   own: Text? = none,
-  unread: Text? = none,
+  unrestored: Text? = none,
   withheld: Text? = none,
   trouble: Trouble? = none,
 }
@@ -42,7 +44,7 @@ fn Keeper.restore(edit self, edit world: World) {
   if Design.read(text) is some(design) and world.adopt(design) {
     @own = text
   } else {
-    (@unread, @trouble) = (text, :not_restored)
+    (@unrestored, @trouble) = (text, :restore_failed)
   }
 }
 
@@ -61,7 +63,7 @@ fn Keeper.keep(edit self, take text: Text) {
 
   kept = Storage.get(:local, key)
   if kept is none or kept == @own { return @write(text) }
-  @trouble = if kept == @unread { :unreadable } else { :overtaken }
+  @trouble = if kept == @unrestored { :withheld_for_unrestored } else { :withheld_for_other_tab }
   @withheld = text
 }
 
@@ -75,5 +77,5 @@ fn Keeper.write(edit self, take text: Text?) {
 
   is_kept = Storage.set(:local, key, text)
   if is_kept { @own = text }
-  (@withheld, @trouble) = (none, if is_kept { none } else { :not_kept })
+  (@withheld, @trouble) = (none, if is_kept { none } else { :write_failed })
 }

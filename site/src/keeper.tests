@@ -265,8 +265,11 @@ fn cherries_and_melt(viewer: Viewer) -> (Int, Bool)? {
   (design.paint.count(kind => kind == :cherry), design.recipes[0].is_melting)
 }
 
-const overtaken = "Your changes aren't being kept, because another tab has changed the design."
-const unreadable = "Your changes aren't being kept, because your design couldn't be restored."
+const blames_other_tab =
+  "Your changes aren't being kept, because another tab has changed the design."
+
+const blames_unrestored =
+  "Your changes aren't being kept, because your design couldn't be restored."
 
 test "a second tab leaves the first one's painting alone, until it's told to keep its own" {
   set_time_limit(15m)
@@ -275,7 +278,7 @@ test "a second tab leaves the first one's painting alone, until it's told to kee
   dab_cherries(edit first)
   second.click_all(["Hoppers", "Melt"])
   expect cherries_and_melt(first) == (21, false)
-  expect second.hopper_panel().has("Melt") and second.notices() == [overtaken]
+  expect second.hopper_panel().has("Melt") and second.notices() == [blames_other_tab]
 
   var third = open_undrawn(width: 1280, height: 800)
   third.tab.click("Hoppers")
@@ -287,7 +290,7 @@ test "a second tab leaves the first one's painting alone, until it's told to kee
 
   before = first.kept()
   second.click_all(["Keep this design", "No"])
-  expect first.kept() == before and second.notices() == [overtaken]
+  expect first.kept() == before and second.notices() == [blames_other_tab]
   second.click_all(keep_anyway)
   expect second.notices().is_empty() and not second.tab.is_visible("Keep this design")
   third.reload()
@@ -298,7 +301,7 @@ test "a second tab leaves the first one's painting alone, until it's told to kee
   second.click_all(["Melt"])
   expect cherries_and_melt(second) == (0, false) and second.notices().is_empty()
   first.click_all(["Hoppers", "Melt"])
-  expect cherries_and_melt(first) == (0, false) and first.notices() == [overtaken]
+  expect cherries_and_melt(first) == (0, false) and first.notices() == [blames_other_tab]
 }
 
 test "Keep this design keeps all of a tab's changes, and not just the first that was held back" {
@@ -321,7 +324,7 @@ test "Start over in one tab forgets another's design, which that tab keeps again
   second = open_undrawn(width: 1280, height: 800)
   dab_cherries(edit first)
   second.click_all(["Hoppers", "Melt"])
-  expect second.notices() == [overtaken] and second.tab.is_visible("Keep this design")
+  expect second.notices() == [blames_other_tab] and second.tab.is_visible("Keep this design")
 
   second.click_all(["Start over", "Yes, start over"])
   expect second.kept_text() is none and second.notices().is_empty()
@@ -343,7 +346,7 @@ test "a change leaves a design that couldn't be restored as it is, until a yes" 
 
   viewer.click_all(["Hoppers", "Melt"])
   is_intact = viewer.kept_text() == cut
-  expect is_intact and viewer.notices() == [unreadable]
+  expect is_intact and viewer.notices() == [blames_unrestored]
 
   // A yes that the browser refuses doesn't let the next change through.
   viewer.tab.set_storage_full(true)
@@ -351,7 +354,7 @@ test "a change leaves a design that couldn't be restored as it is, until a yes" 
   expect viewer.notices() == ["Your changes aren't being kept."]
   viewer.tab.set_storage_full(false)
   viewer.click_all(["No kinds"])
-  expect viewer.kept() is none and viewer.notices() == [unreadable]
+  expect viewer.kept() is none and viewer.notices() == [blames_unrestored]
 
   viewer.click_all(keep_anyway)
   viewer.reload()

@@ -140,7 +140,7 @@ test "in any window and with any tool, no control covers another, and the floor 
     in_every_window(edit viewer, sized => {
       are_controls_apart(sized) and are_buttons_full_size(sized, has_touch) and match tool {
         :paint => has_room_for(sized.fitted(camera.display_between), display_corners)
-        :hoppers => has_room_for(sized.fitted(camera.works_between), belts_corners)
+        :hoppers => has_room_for(sized.fitted(camera.belts_between), belts_corners)
         else => true
       }
     })
@@ -190,7 +190,7 @@ test "the controls fold away again for the report, a tool or a view, but not for
   }
 
   wait(1500ms)
-  viewer = viewer.fitted(camera.works_between)
+  viewer = viewer.fitted(camera.belts_between)
   expect has_room_for(viewer, belts_corners) and viewer.finds_hopper(7)
 }
 

@@ -64,7 +64,7 @@ test "the report follows changes that are made while paused, and the factory as 
   expect viewer.figures() == opening
 
   viewer.click_all(["Every kind", "Give to all", "Arms"])
-  viewer.go_to("Belts", camera.works)
+  viewer.go_to("Belts", camera.belts)
   viewer.tap(sockets.all[3].base)
   wait(500ms)
   expect column_of(viewer, 2)[0] == "21" and column_of(viewer, 4) == nothing

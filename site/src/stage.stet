@@ -31,7 +31,7 @@ pub table Speed | label: Str | rate: F64 {
   fast          | "4×"       | 4.0
 }
 
-type Subject = display | works
+type Half = display | belts
 type Touch = tap(Tool, Point) | stroke(from: Point, to: Point) | lift | adjust(HopperId, Adjustment)
 
 // Start over begins the next shift.
@@ -80,28 +80,28 @@ pub fn set_speed(chosen: Speed) { (@speed, @is_paused) = (chosen, false) }
 // The camera goes to where the tool is used, unless the viewer is already looking there.
 pub fn choose_tool(chosen: Tool) {
   (@tool, @is_unfolded) = (chosen, false)
-  is_at_works = (@director.framing.middle.x - camera.works.middle.x).abs() < camera.works.size.x / 2
+  is_at_belts = (@director.framing.middle.x - camera.belts.middle.x).abs() < camera.belts.size.x / 2
   match chosen {
     :look => {}
     :paint => if not @director.is_steered_to_display(@window) { show_between_controls(:display) }
     :hoppers => if not @director.is_steered_to_belts(@window) { show_belts() }
-    else => if @is_touring or not is_at_works { show_belts() } else { @director.hold() }
+    else => if @is_touring or not is_at_belts { show_belts() } else { @director.hold() }
   }
 }
 
 // A hopper's panel would otherwise cover the lowest ones.
 pub fn show_belts() {
-  if @tool == :hoppers { show_between_controls(:works) } else { show(camera.works) }
+  if @tool == :hoppers { show_between_controls(:belts) } else { show(camera.belts) }
 }
 
-action show_between_controls(subject: Subject) {
+action show_between_controls(half: Half) {
   restart if running
 
   @is_unfolded = false
 
   // The tool's panel has to be drawn before the room that it leaves can be measured.
   await next_draw()
-  @director.fit_to(between_controls(subject))
+  @director.fit_to(between_controls(half))
 }
 
 // The room changes when a phone is turned, or a notice comes or goes.
@@ -111,15 +111,15 @@ task keep_between_controls {
 
   await next_draw()
   if @tool == :paint { @director.refit(between_controls(:display)) }
-  if @tool == :hoppers { @director.refit(between_controls(:works)) }
+  if @tool == :hoppers { @director.refit(between_controls(:belts)) }
 }
 
-fn between_controls(subject: Subject) -> Framing {
+fn between_controls(half: Half) -> Framing {
   top = F32(document.element("header.bar").get_bounding_client_rect().bottom)
   bottom = F32(document.element("footer.bar").get_bounding_client_rect().top)
-  match subject {
+  match half {
     :display => camera.display_between(top, bottom, window_size())
-    :works => camera.works_between(top, bottom, window_size())
+    :belts => camera.belts_between(top, bottom, window_size())
   }
 }
 

@@ -181,7 +181,7 @@ test "Arms leaves the camera wherever it's over the belts, and otherwise goes to
   viewer.tab.click("Look")
   viewer.go_to("Display", camera.display)
   for button in ["Arms", "Belts"] {
-    viewer.go_to(button, camera.works)
+    viewer.go_to(button, camera.belts)
     expect finds_sockets(viewer)
   }
 }

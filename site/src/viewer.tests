@@ -132,7 +132,7 @@ pub fn Viewer.choose_paint(edit self) {
 pub fn Viewer.choose_hoppers(edit self) {
   @tab.click("Hoppers")
   wait(1500ms)
-  self = @fitted(camera.works_between)
+  self = @fitted(camera.belts_between)
 }
 
 // Presses these buttons, all before the next frame.

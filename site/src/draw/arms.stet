@@ -30,7 +30,7 @@ data Posture {
   holds: Kind?,
 }
 
-data HeldSweet { middle: Vec2, radius: F32, cell: atlas.Cell }
+data HeldSweet { middle: Vec2, radius: F32, sprite: atlas.Sprite }
 
 pub fn draw(edit pass: RenderPass, shot: Shot, world: World, texture: Texture) {
   var below = List<Part>(), above = List<Part>(), held = List<HeldSweet>()
@@ -43,8 +43,8 @@ pub fn draw(edit pass: RenderPass, shot: Shot, world: World, texture: Texture) {
     posture.add_links(edit above)
     posture.add_gripper(edit above)
     if posture.holds is some(kind) {
-      radius = atlas.cell_width * (0.5 + posture.lift * 0.22)
-      held.push(HeldSweet { middle: posture.hand, radius, cell: atlas.loose(kind) })
+      radius = atlas.sprite_width * (0.5 + posture.lift * 0.22)
+      held.push(HeldSweet { middle: posture.hand, radius, sprite: atlas.loose(kind) })
     }
   }
 
@@ -54,7 +54,7 @@ pub fn draw(edit pass: RenderPass, shot: Shot, world: World, texture: Texture) {
     gpu.Buffer.of(held),
     :premultiplied,
     sweet => Quad.square(sweet.middle, sweet.radius),
-    (pixel, sweet) => atlas.sample(texture, sweet.cell, pixel.uv, pixel_width * 0.8),
+    (pixel, sweet) => atlas.sample(texture, sweet.sprite, pixel.uv, pixel_width * 0.8),
   )
 }
 

@@ -7,9 +7,9 @@ import ../rules/kinds { Kind, kind_count }
 import ./shapes { coverage, over, shadow_way }
 import ./sweets
 
-// A cell is as wide on the floor as a hollow is.
-pub const cell_width = F32(carton.hollow_gap)
-const cell_pixels = 128
+// A sprite is as wide on the floor as a hollow is.
+pub const sprite_width = F32(carton.hollow_gap)
+const sprite_pixels = 128
 const edge: F32 = 2.0 / 128.0
 
 // Loose chocolates lie at this many angles, of which the first is upright.
@@ -22,27 +22,29 @@ pub type Look = empty | filled | gap | sketch | dab
 const row_count = angle_count + Look.all.size
 const tray_color = shading.srgb(0x24130f)
 
-// A cell's number, counting along the rows.
-pub type Cell = u32
+// One of the texture's pictures, by its number, counting along the rows.
+pub type Sprite = u32
 
-pub fn loose(kind: Kind) -> Cell { u32(Int(kind)) }
+pub fn loose(kind: Kind) -> Sprite { u32(Int(kind)) }
 
-pub fn turned(cell: Cell, angle: u32) -> Cell { cell +% angle *% u32(kind_count) }
+pub fn turned(sprite: Sprite, angle: u32) -> Sprite { sprite +% angle *% u32(kind_count) }
 
-pub fn hollow(kind: Kind, look: Look) -> Cell {
+pub fn hollow(kind: Kind, look: Look) -> Sprite {
   u32((angle_count + Int(look)) * kind_count + Int(kind))
 }
 
-pub fn is_dab(cell: Cell) -> Bool { cell / u32(kind_count) == u32(angle_count + Int(Look.dab)) }
+pub fn is_dab(sprite: Sprite) -> Bool {
+  sprite / u32(kind_count) == u32(angle_count + Int(Look.dab))
+}
 
 pub fn create() -> Texture {
-  (width, height) = (kind_count * cell_pixels, row_count * cell_pixels)
+  (width, height) = (kind_count * sprite_pixels, row_count * sprite_pixels)
   sampler = Sampler { repeats: false, most_mipmaps: 6 }
   graphics.create_texture_by_drawing(width, height, transparent, sampler: sampler, (edit pass) => {
     pass.fill_with_alpha(:replace, pixel => {
-      cell = pixel.uv * vec2(F32(kind_count), F32(row_count))
-      kind = Kind.all[cell.x.to_int_clamped(0, kind_count - 1)]
-      (at, row) = (cell.map(fract) * 2 - 1, cell.y.to_int_clamped(0, row_count - 1))
+      on_grid = pixel.uv * vec2(F32(kind_count), F32(row_count))
+      kind = Kind.all[on_grid.x.to_int_clamped(0, kind_count - 1)]
+      (at, row) = (on_grid.map(fract) * 2 - 1, on_grid.y.to_int_clamped(0, row_count - 1))
       sweet = chocolate(kind, at, if row < angle_count { F32(row) * 1.3 } else { 0 })
       if row < angle_count { return sweet }
       hollow_color(kind, Look.all[row - angle_count], at, sweet).opaque()
@@ -50,14 +52,14 @@ pub fn create() -> Texture {
   })
 }
 
-// The premultiplied color at `uv` within a cell, for pixels that are this wide on the floor.
-pub fn sample(atlas: Texture, cell: Cell, uv: Vec2, pixel: F32) -> Rgba {
-  level = shading.clamp(log2(pixel * F32(cell_pixels) / cell_width) - 0.3, 0, 6)
+// The premultiplied color at `uv` within a sprite, for pixels that are this wide on the floor.
+pub fn sample(atlas: Texture, sprite: Sprite, uv: Vec2, pixel: F32) -> Rgba {
+  level = shading.clamp(log2(pixel * F32(sprite_pixels) / sprite_width) - 0.3, 0, 6)
 
-  // Staying half a texel inside the cell keeps its neighbors' colors out.
-  margin = min(F32(2).pow(level.ceil()) * 0.5 / F32(cell_pixels), 0.5)
+  // Staying half a texel inside the sprite keeps its neighbors' colors out.
+  margin = min(F32(2).pow(level.ceil()) * 0.5 / F32(sprite_pixels), 0.5)
   inside = uv.map(part => shading.clamp(part, margin, 1 - margin))
-  corner = vec2(F32(cell % u32(kind_count)), F32(cell / u32(kind_count)))
+  corner = vec2(F32(sprite % u32(kind_count)), F32(sprite / u32(kind_count)))
   atlas.sample((corner + inside) / vec2(F32(kind_count), F32(row_count)), mip_level: level)
 }
 

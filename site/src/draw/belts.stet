@@ -209,9 +209,9 @@ fn draw_chocolates(
 
       angle = (((slat.id *% lane_count +% lane) *% 2_654_435_761) >> 16) % atlas.angle_count
       uv = corner_of(number)
-      at = slat.center.place_in_lane(lane) + (uv - 0.5) * atlas.cell_width
+      at = slat.center.place_in_lane(lane) + (uv - 0.5) * atlas.sprite_width
       (camera.project(at), (uv, atlas.turned(code -% 1, angle)))
     },
-    (_, (uv, cell), _) => atlas.sample(sweets, cell, uv, pixel),
+    (_, (uv, sprite), _) => atlas.sample(sweets, sprite, uv, pixel),
   )
 }

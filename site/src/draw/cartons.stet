@@ -7,7 +7,7 @@ import ../rules/carton { Carton, Ride, Tile, hollow_count, hollows_across }
 import ../rules/display
 import ../rules/floor { Tick }
 import ../rules/world { Shipment, World }
-import ./atlas { Cell, Look }
+import ./atlas { Sprite, Look }
 import ./shapes { brass, coverage, over, rounded_box, shadow_way }
 import ./shot { Shot, Time, vec }
 import ./wipes { Wipes }
@@ -19,7 +19,7 @@ pub const flight_ticks = 130
 const sliding_ticks = 30
 
 const half_width = F32(carton.width / 2)
-const rush_color = srgb(0xff4fd0)
+const pink = srgb(0xff4fd0)
 
 // Waiting paint has stripes this far apart, so they join up from tile to tile.
 const hatch_gap = F32(carton.width / 2)
@@ -27,8 +27,8 @@ const hatch_gap = F32(carton.width / 2)
 // `lift` runs from 0.0 at rest to 1.0 at the top of its flight.
 data CartonView { middle: Vec2, rim: Rgb, lift: F32 = 0, shadow: F32 = 0 }
 
-// Each view has 25 of the cells, in the same order.
-data Batch { views: List<CartonView> = [], cells: List<Cell> = [] }
+// Each view has 25 of the sprites, in the same order.
+data Batch { views: List<CartonView> = [], sprites: List<Sprite> = [] }
 
 pub fn draw_at_rest(
   edit pass: RenderPass,
@@ -118,13 +118,13 @@ pub fn middle_of(time: Time, ride: Ride, tile: Tile) -> Vec2 {
 }
 
 fn rim_of(box: Carton) -> Rgb {
-  if box.is_rush { rush_color } else { brass }
+  if box.has_pink_rim { pink } else { brass }
 }
 
 fn Batch.add(edit self, seen: CartonView, box: Carton, unfilled: Look) {
   @views.push(seen)
   for hollow in box.hollows {
-    @cells.push(
+    @sprites.push(
       if hollow.holds is some(kind) {
         atlas.hollow(kind, :filled)
       } else {
@@ -162,7 +162,7 @@ fn Batch.add_tile(
 
 fn Batch.add_sketch(edit self, middle: Vec2, world: World, tile: Tile) {
   @views.push(CartonView { middle, rim: brass * 0.02 })
-  for cell in world.orders.cells_of(tile) { @cells.push(atlas.hollow(cell.wanted(), :sketch)) }
+  for cell in world.orders.cells_of(tile) { @sprites.push(atlas.hollow(cell.wanted(), :sketch)) }
 }
 
 // Puts paint on the tile that was just added, except where it has already been made to that order.
@@ -171,7 +171,7 @@ fn Batch.dab_latest(edit self, world: World, wiped: Wipes, tile: Tile) {
   for hollow, cell in world.orders.cells_of(tile) {
     if cell.paint is none and not wiped.has(tile, hollow) { continue }
     kind = cell.wanted()
-    edit shown = @cells[@cells.size - hollow_count + hollow]
+    edit shown = @sprites[@sprites.size - hollow_count + hollow]
     if cell.paint is none and shown == atlas.hollow(kind, :sketch) { continue }
     if shown != atlas.hollow(kind, :filled) and shown != atlas.hollow(kind, :gap) {
       shown = atlas.hollow(kind, :dab)
@@ -180,7 +180,7 @@ fn Batch.dab_latest(edit self, world: World, wiped: Wipes, tile: Tile) {
 }
 
 fn Batch.draw(self, edit pass: RenderPass, shot: Shot, sweets: Texture) {
-  (views, cells) = (gpu.Buffer.of(@views), gpu.Buffer.of(@cells))
+  (views, sprites) = (gpu.Buffer.of(@views), gpu.Buffer.of(@sprites))
   (camera, pixel) = (shot.camera, shot.pixel)
   pass.draw(
     :triangle_strip,
@@ -193,12 +193,12 @@ fn Batch.draw(self, edit pass: RenderPass, shot: Shot, sweets: Texture) {
       (camera.project(seen.middle + at * (1 + seen.lift * 0.7)), at)
     },
     (_, at, index) => {
-      on_grid = (at / atlas.cell_width + 2.5).map(part => shading.clamp(part, 0, 4.999))
+      on_grid = (at / atlas.sprite_width + 2.5).map(part => shading.clamp(part, 0, 4.999))
       hollow =
         u32(on_grid.y.to_int_clamped(0, 4)) * hollows_across + u32(on_grid.x.to_int_clamped(0, 4))
-      cell = try cells.items().get(u32.wrap(index) *% hollow_count +% hollow)
-      color = atlas.sample(sweets, cell, on_grid.map(fract), pixel).rgb()
-      inside = if atlas.is_dab(cell) { hatched(color, cell, at, pixel) } else { color }
+      sprite = try sprites.items().get(u32.wrap(index) *% hollow_count +% hollow)
+      color = atlas.sample(sweets, sprite, on_grid.map(fract), pixel).rgb()
+      inside = if atlas.is_dab(sprite) { hatched(color, sprite, at, pixel) } else { color }
       (try views.items().get(index)).color_at(at, inside, pixel)
     },
   )
@@ -206,9 +206,9 @@ fn Batch.draw(self, edit pass: RenderPass, shot: Shot, sweets: Texture) {
 
 // From afar, a dab would pass for a chocolate. Close up it's plainly a flat dot, so the stripes
 // fade.
-fn hatched(color: Rgb, cell: Cell, at: Vec2, pixel: F32) -> Rgb {
+fn hatched(color: Rgb, sprite: Sprite, at: Vec2, pixel: F32) -> Rgb {
   // Black leaves a kind's hue as it is. It wouldn't show on dark chocolate, which gets pale lines.
-  (ink, share) = if cell == atlas.hollow(:dark, :dab) {
+  (ink, share) = if sprite == atlas.hollow(:dark, :dab) {
     (shapes.steel * 0.4, F32(0.14))
   } else {
     (black, F32(0.38))

@@ -50,16 +50,16 @@ test "a finished painting has no stripes, even where a carton is flying in" {
     time = Time { tick: world.factory.now, fraction: 0.999 }
     staying = staying_cartons(time, world)
     for tile in 0..carton.tile_count { batch.add_tile(time, world, Wipes(), staying, tile) }
-    expect staying.size >= 8 and not batch.cells.any(atlas.is_dab)
+    expect staying.size >= 8 and not batch.sprites.any(atlas.is_dab)
     world.run(1)
   }
 }
 
-fn cells_shown(playback: Playback, tile: Tile) -> List<Cell> {
+fn sprites_shown(playback: Playback, tile: Tile) -> List<Sprite> {
   var batch = Batch {}
   (time, world) = (playback.time(), playback.world)
   batch.add_tile(time, world, playback.wipes, staying_cartons(time, world), tile)
-  batch.cells
+  batch.sprites
 }
 
 test "a wipe of paint that has landed shows at once as waiting, until the right carton lands" {
@@ -68,20 +68,20 @@ test "a wipe of paint that has landed shows at once as waiting, until the right 
   var playback = Playback()
   playback.tap(:picture(display.tile_middle(tile)), Brush { kind: :cherry })
   playback.advance(70, 1)
-  landed = cells_shown(playback, tile)
-  expect landed.count(cell => cell == atlas.hollow(:cherry, :filled)) == 21
+  landed = sprites_shown(playback, tile)
+  expect landed.count(sprite => sprite == atlas.hollow(:cherry, :filled)) == 21
 
   playback.tap(:picture(display.tile_middle(tile)), Brush { kind: none })
   playback.advance(1, 0)
-  wiped = cells_shown(playback, tile)
-  expect wiped.count(cell => cell == atlas.hollow(:blueberry, :dab)) == 19
-  expect wiped.count(cell => cell == atlas.hollow(:dark, :dab)) == 2
+  wiped = sprites_shown(playback, tile)
+  expect wiped.count(sprite => sprite == atlas.hollow(:blueberry, :dab)) == 19
+  expect wiped.count(sprite => sprite == atlas.hollow(:dark, :dab)) == 2
   expect corners.all(hollow => wiped[hollow] == landed[hollow])
 
   // The new carton comes down the third line, which leaves two gaps in it.
   playback.advance(70, 1)
   cells = playback.world.orders.cells_of(tile)
-  expect cells_shown(playback, tile) == List.filled_by(hollow_count, hollow => {
+  expect sprites_shown(playback, tile) == List.filled_by(hollow_count, hollow => {
     atlas.hollow(cells[hollow].picture, if hollow is 13 | 19 { :gap } else { :filled })
   })
 
@@ -109,7 +109,7 @@ test "whatever is painted and wiped, a hollow shows what the viewer asked for, a
     }
 
     for index, tile in first_tiles {
-      shown = cells_shown(playback, tile)
+      shown = sprites_shown(playback, tile)
       for hollow, cell in playback.world.orders.cells_of(tile) {
         if cell.picture != before[index][hollow] { _ = lately_painted.swap_remove((tile, hollow)) }
         if cell.paint is not none {
@@ -133,17 +133,17 @@ test "a wipe isn't marked on a sketch, nor again under the next picture once its
   set_time_limit(2m)
   var playback = Playback(0)
   set_every_arm(edit playback.world, false)
-  (sketch, place) = (cells_shown(playback, 119), display.place_of(119, 0))
+  (sketch, place) = (sprites_shown(playback, 119), display.place_of(119, 0))
   playback.stroke(Brush { kind: :blueberry, size: :fine }, place, place)
   playback.advance(40, 1)
   playback.stroke(Brush { kind: none, size: :fine }, place, place)
-  expect cells_shown(playback, 119) == sketch
+  expect sprites_shown(playback, 119) == sketch
   playback.advance(30, 1)
-  expect cells_shown(playback, 119)[0] == atlas.hollow(:cherry, :dab)
+  expect sprites_shown(playback, 119)[0] == atlas.hollow(:cherry, :dab)
 
   // This paint keeps the carton on its tile when the picture changes.
   playback.tap(:picture(display.place_of(119, 24)), Brush { kind: :cherry, size: :fine })
   for _ in 0..23 { playback.advance(10, 1) }
   expect playback.world.orders.cells_of(119)[0].wanted() != :cherry
-  expect cells_shown(playback, 119) == List.filled(hollow_count, atlas.hollow(:cherry, :gap))
+  expect sprites_shown(playback, 119) == List.filled(hollow_count, atlas.hollow(:cherry, :gap))
 }

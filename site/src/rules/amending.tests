@@ -61,14 +61,14 @@ test "paint catches a plain carton and the report follows, but a restored design
   var world = first_visit()
   tile = 256 + 9 * 16 + 13
   plain = riding(world, tile)
-  expect plain.map(box => (box.ride, box.is_rush))
+  expect plain.map(box => (box.ride, box.has_pink_rim))
     == [(carton.Ride { line: 4, starts_at: 5776 }, false)]
   give_all(edit world, only(Kind.all.filter(kind => kind != :cherry)))
   expect report.of_lines(world)[4].cut_off.is_empty()
 
   dab(edit world, tile, :cherry)
   expect hollows_for(world, tile, :cherry) == [21] and world.orders.rush.is_empty()
-  expect riding(world, tile).map(box => (box.ride, box.is_rush)) == [(plain[0].ride, true)]
+  expect riding(world, tile).map(box => (box.ride, box.has_pink_rim)) == [(plain[0].ride, true)]
   expect report.of_lines(world)[4].cut_off == [:cherry]
 
   var reloaded = first_visit()
@@ -192,7 +192,8 @@ fn expect_rule_kept(before: World, after: World, edit seen: Set<Text>) {
       }
 
       box = riding(after, tile).last() else panic("the carton has gone")
-      expect kinds_of(box) == kinds and box.is_rush == (was.is_rush or kinds != kinds_of(was))
+      expect kinds_of(box) == kinds
+        and box.has_pink_rim == (was.has_pink_rim or kinds != kinds_of(was))
       expect box.ride == was.ride
       expect box.hollows.map(hollow => hollow.holds) == was.hollows.map(hollow => hollow.holds)
       changed.push(box)

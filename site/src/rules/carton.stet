@@ -68,10 +68,10 @@ pub fn hollow_place(middle: Point, hollow: HollowId) -> Point {
   }
 }
 
-// It `is_rush`, and has a pink rim, if it was a rush order or has been amended.
+// It has a pink rim if it was a rush order or has been amended.
 pub type Carton {
   pub readonly tile: Tile,
-  pub readonly is_rush: Bool,
+  pub readonly has_pink_rim: Bool,
   pub readonly ride: Ride,
   pub readonly hollows: List<Hollow>,
 } where hollows.size == hollow_count
@@ -79,7 +79,7 @@ pub type Carton {
 
 // It has kept its tile, its ride, its assortment and each chocolate that has been put in it.
 pub spec fn Carton.is_later_state_of(self, earlier: Carton) -> Bool {
-  (@tile, @is_rush, @ride) == (earlier.tile, earlier.is_rush, earlier.ride)
+  (@tile, @has_pink_rim, @ride) == (earlier.tile, earlier.has_pink_rim, earlier.ride)
     and every i, was in earlier.hollows {
       @hollows[i].meant_for == was.meant_for
         and (was.holds is none or @hollows[i].holds == was.holds)
@@ -88,7 +88,7 @@ pub spec fn Carton.is_later_state_of(self, earlier: Carton) -> Bool {
 
 // It's empty, and has the tile and the assortment that were ordered.
 pub spec fn Carton.is_fresh_for(self, order: Order) -> Bool {
-  (@tile, @is_rush) == (order.tile, order.is_rush) and every i, hollow in @hollows {
+  (@tile, @has_pink_rim) == (order.tile, order.is_rush) and every i, hollow in @hollows {
     hollow.holds is none and hollow.meant_for == order.assortment[i]
   }
 }
@@ -98,7 +98,7 @@ pub fn Carton.new(order: Order, ride: Ride) -> Carton {
   claim result.is_fresh_for(order) and result.ride == ride
 
   hollows = order.assortment.map(kind => Hollow { meant_for: kind })
-  Carton { tile: order.tile, is_rush: order.is_rush, ride, hollows }
+  Carton { tile: order.tile, has_pink_rim: order.is_rush, ride, hollows }
 }
 
 pub fn Carton.count_of(self, kind: Kind) -> Int { @hollows.count(hollow => hollow.holds == kind) }
@@ -125,14 +125,15 @@ pub fn Carton.amend(edit self, change: Amendment, is_claimed: [Bool]) {
     is_amended((old @hollows)[id], @hollows[id], change.from[id], change.to[id], is_claimed[id])
   }
 
-  claim @is_rush == (old @is_rush or any id: HollowId { @hollows[id] != (old @hollows)[id] })
+  claim @has_pink_rim
+    == (old @has_pink_rim or any id: HollowId { @hollows[id] != (old @hollows)[id] })
   claim every kind: Kind { @count_of(kind) == (old self).count_of(kind) }
 
   for id, kind in change.to {
     if kind == change.from[id] or kind == @hollows[id].meant_for { continue }
     if @hollows[id].holds is not none or is_claimed[id] { continue }
     @hollows[id] = Hollow { meant_for: kind }
-    @is_rush = true
+    @has_pink_rim = true
   }
 }
 

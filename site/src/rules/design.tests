@@ -76,7 +76,7 @@ test "just the tiles whose assortment the paint changes are rushed" {
   var next = reloaded(world)
   expect next.orders.rush == [3, 900]
   next.run(3 * ticks_between_cartons)
-  expect on_lines(next.factory).map(box => (Int(box.tile), box.is_rush))
+  expect on_lines(next.factory).map(box => (Int(box.tile), box.has_pink_rim))
     == [(3, true), (900, true), (119, false)]
 }
 

@@ -274,7 +274,8 @@ pub spec fn has_taken(
   was = before.berths[berth] else return false
   box = after.berths[berth] else return false
   (box.tile, box.ride) == (was.tile, was.ride)
-    and box.is_rush == (was.is_rush or any id: HollowId { box.hollows[id] != was.hollows[id] })
+    and box.has_pink_rim
+      == (was.has_pink_rim or any id: HollowId { box.hollows[id] != was.hollows[id] })
     and every id: HollowId {
       carton.is_amended(
         was.hollows[id],

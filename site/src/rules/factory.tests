@@ -115,7 +115,7 @@ test "a hollow isn't amended while its rose is being fetched or carried, or once
   expect kinds_in(factory, 0) == [Kind.rose] + List.filled(24, Kind.milk)
 
   run_to(edit factory, 600)
-  expect factory.berths[0]?.count_of(:rose) == 1 and factory.berths[0]?.is_rush == true
+  expect factory.berths[0]?.count_of(:rose) == 1 and factory.berths[0]?.has_pink_rim == true
 }
 
 test "a carton takes just the hollows that a change changes, and is only marked if it takes any" {
