@@ -10,8 +10,8 @@ import ./rules/floor { Point }
 import ./rules/helpers { first_visit, give_all, on_lines, only }
 import ./rules/hoppers
 import ./rules/kinds { Kind }
-import ./rules/ledger { Ledger }
 import ./rules/layout
+import ./rules/ledger { Ledger }
 import ./rules/sockets
 import ./rules/world { World }
 import ./tools { BrushSize, Tool }

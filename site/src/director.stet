@@ -2,8 +2,8 @@
 import shading { Vec2, smoothstep, vec2 }
 import extra/gestures { Motion }
 import ./camera { Framing }
-import ./draw/cartons
 import ./draw/shot { Time, vec }
+import ./flights
 import ./rules/carton { Ride, Tile }
 import ./rules/display
 import ./rules/factory { Factory }
@@ -153,7 +153,7 @@ pub fn Director.step(edit self, seconds: F32, factory: Factory, time: Time, wind
 
   goal = match @subject {
     :still(framing) => framing.kept_inside(window)
-    :carton(ride, tile) => Framing { middle: cartons.middle_of(time, ride, tile), size: close_up }
+    :carton(ride, tile) => Framing { middle: flights.middle_of(time, ride, tile), size: close_up }
   }
 
   part = smoothstep(0, if @is_touring() { tour_cut_seconds } else { cut_seconds }, @seconds)

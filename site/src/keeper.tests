@@ -2,6 +2,7 @@ import random
 import shading
 import test_tabs { css, wait }
 import ./camera
+import ./playback { Playback }
 import ./rules/design { kept_without_recipes, made_without_recipes, with_nine_hoppers }
 import ./rules/display
 import ./rules/floor { Point }
@@ -52,7 +53,7 @@ test "arms that are added while paused are there after a reload, on the same shi
 
 test "switches and directions are the same after one reload, and after another" {
   set_time_limit(15m)
-  var viewer = open_undrawn(), world = World(1)
+  var viewer = open_undrawn(), playback = Playback(0)
   for (tool, place) in [
     (Tool.reroute, layout.switches[0].center()),
     (Tool.reroute, layout.switches[4].center()),
@@ -61,15 +62,15 @@ test "switches and directions are the same after one reload, and after another" 
     (Tool.reroute, layout.switches[7].center()),
   ] {
     use_tool(edit viewer, tool, [place])
-    (tool.target_at(world, place) else panic("it missed")).tap(edit world, Brush {})
-    expect viewer.kept() == world.design()
+    playback.tap(tool.target_at(playback.world, place) else panic("it missed"), Brush {})
+    expect viewer.kept() == playback.world.design()
   }
 
   // Each change keeps the whole design, so it shows what the page has restored.
   for _ in 0..2 {
     viewer.reload()
     use_tool(edit viewer, :arms, [free_socket, free_socket])
-    expect viewer.kept() == world.design()
+    expect viewer.kept() == playback.world.design()
   }
 }
 

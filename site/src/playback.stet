@@ -1,11 +1,11 @@
 // Runs the world by the viewer's clock, which doesn't fall on whole ticks.
 import ./draw/belts { Swing }
 import ./draw/shot { Time }
-import ./draw/wipes { Wipes }
 import ./rules/crew
 import ./rules/floor { Point }
 import ./rules/world { World }
 import ./tools { Brush, Target }
+import ./wipes { Wipes }
 
 // The page opens on a shift that's under way, with the first picture half made.
 const opening_ticks = 5800
@@ -43,16 +43,22 @@ pub fn Playback.advance(edit self, seconds: F64, rate: F64) {
   @swings.retain(swing => swing.progress < 1)
 }
 
+// A tap on a carton only moves the camera, and one on a hopper only chooses it.
 pub fn Playback.tap(edit self, target: Target, brush: Brush) {
   if target is :belt(_) | :switch(_) { @swings.push(Swing { from: @world.factory.track }) }
-  before = @world.orders.all_paint()
-  target.tap(edit @world, brush)
-  @wipes.note(before, @world.orders.all_paint())
+  match target {
+    :carton(_, _) | :hopper(_) => {}
+    :socket(id) => @world.set_arm(id, not @world.crew.posts[id].is_staffed)
+    :belt(spot) => @world.reverse_loop(spot)
+    :switch(index) => @world.throw_switch(index)
+    :picture(place) => @stroke(brush, place, place)
+  }
 }
 
 pub fn Playback.stroke(edit self, brush: Brush, from: Point, to: Point) {
-  if brush.kind is not none { return brush.stroke(edit @world, from, to) }
-  before = @world.orders.all_paint()
-  brush.stroke(edit @world, from, to)
-  @wipes.note(before, @world.orders.all_paint())
+  if brush.kind is none {
+    @wipes.wipe(edit @world, brush.size, from, to)
+  } else {
+    brush.stroke(edit @world, from, to)
+  }
 }

@@ -1,9 +1,9 @@
 // The viewer's tools, and what each one would act on at a place.
 import ./rules/carton { Ride, Tile }
 import ./rules/display
-import ./rules/kinds { Kind, kind_count }
 import ./rules/floor { Point }
 import ./rules/hoppers { HopperId }
+import ./rules/kinds { Kind, kind_count }
 import ./rules/layout
 import ./rules/sockets { SocketId }
 import ./rules/track { Spot, Track }
@@ -98,15 +98,4 @@ fn carton_at(world: World, place: Point) -> Target? {
   }
 
   none
-}
-
-// A tap on a carton only moves the camera, and one on a hopper only chooses it.
-pub fn Target.tap(self, edit world: World, brush: Brush) {
-  match self {
-    :carton(_, _) | :hopper(_) => {}
-    :socket(id) => world.set_arm(id, not world.crew.posts[id].is_staffed)
-    :belt(spot) => world.reverse_loop(spot)
-    :switch(index) => world.throw_switch(index)
-    :picture(place) => brush.stroke(edit world, place, place)
-  }
 }

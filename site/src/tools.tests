@@ -1,3 +1,4 @@
+import ./playback { Playback }
 import ./rules/helpers { first_visit, only }
 import ./rules/ledger { Ledger }
 
@@ -11,12 +12,13 @@ test "each tool finds the nearest thing of its own sort, and nothing out on the 
 }
 
 test "a tap on a socket adds an arm, and another takes it away" {
-  var world = World(1)
-  id = world.crew.posts.find_where(post => not post.is_staffed) else panic("no free socket")
-  Target.socket(id).tap(edit world, Brush {})
-  expect world.crew.posts[id].is_staffed
-  Target.socket(id).tap(edit world, Brush {})
-  expect not world.crew.posts[id].is_staffed
+  var playback = Playback(0)
+  id = playback.world.crew.posts.find_where(post => not post.is_staffed)
+    else panic("no free socket")
+  playback.tap(:socket(id), Brush {})
+  expect playback.world.crew.posts[id].is_staffed
+  playback.tap(:socket(id), Brush {})
+  expect not playback.world.crew.posts[id].is_staffed
 }
 
 test "a quick stroke of the fine brush leaves one unbroken row of paint" {
@@ -103,13 +105,14 @@ fn ways_under_hoppers(world: World) -> List<Bool> {
 }
 
 test "three taps put a switch back as it was, but can leave a loop running the other way" {
-  var world = first_visit()
-  before = copy world
+  var playback = Playback()
+  before = first_visit()
 
   // This is the middle switch of the third line.
   target =
-    Tool.reroute.target_at(world, Point { x: 12_000, y: floor.line_y(2) }) else panic("it missed")
-  for _ in 0..3 { target.tap(edit world, Brush {}) }
+    Tool.reroute.target_at(before, Point { x: 12_000, y: floor.line_y(2) }) else panic("it missed")
+  for _ in 0..3 { playback.tap(target, Brush {}) }
+  world = playback.world
   expect world.design().settings == before.design().settings
   expect Ledger.of(world.factory) == Ledger.of(before.factory)
   for id, way in ways_under_hoppers(world) {
@@ -118,14 +121,14 @@ test "three taps put a switch back as it was, but can leave a loop running the o
 }
 
 test "a tap near a hopper finds it, and changes nothing" {
-  var world = World(1)
+  var playback = Playback(0)
   for id, place in hoppers.places {
-    expect Tool.hoppers.target_at(world, Point { x: place.x + 900, y: place.y - 2000 })
+    expect Tool.hoppers.target_at(playback.world, Point { x: place.x + 900, y: place.y - 2000 })
       == :hopper(id)
   }
 
-  Target.hopper(2).tap(edit world, Brush {})
-  expect world.design() == World(1).design()
+  playback.tap(:hopper(2), Brush {})
+  expect playback.world.design() == World(1).design()
 }
 
 test "an adjustment changes just the chosen hopper, until that's given to all" {

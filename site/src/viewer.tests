@@ -1,11 +1,11 @@
 // Helpers for tests of the page. A tab that asks for less motion opens paused, so a test
 // can run a world of its own to the same tick, and know what should be where.
-import shading { Rgb, Vec2, vec2 }
+import shading { Vec2, vec2 }
 import test_tabs { BoundingBox, BrowserTab, TestColor, css, open_blank_tab, open_tab, role, wait }
 import extra/gestures { Motion }
 import ./camera { Framing, pixel_in }
 import ./draw/shot { Time, vec }
-import ./draw/cartons
+import ./flights
 import ./keeper
 import ./rules/arm { Arm }
 import ./rules/design { Design }
@@ -233,8 +233,8 @@ pub fn is_in_the_clear(factory: Factory, place: Point) -> Bool {
       or not picker.hand_at(factory.now).is_within(700, place)
   )
     and factory.display.filter_map(tile => tile).all(box => {
-      factory.now > box.ride.ends_at() + cartons.flight_ticks
-        or (cartons.middle_of(Time { tick: factory.now }, box.ride, box.tile) - vec(place)).length()
+      factory.now > box.ride.ends_at() + flights.flight_ticks
+        or (flights.middle_of(Time { tick: factory.now }, box.ride, box.tile) - vec(place)).length()
           > 1500
     })
 }

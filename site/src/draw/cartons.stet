@@ -1,19 +1,15 @@
 // Draws the cartons on the lines and on display, and a sketch of each tile that has none yet.
 import gpu
 import graphics { RenderPass, Texture }
-import math { pi }
-import shading { Quad, Rgb, Rgba, Vec2, black, fract, sin, smoothstep, srgb, vec2 }
-import ../rules/carton { Carton, Ride, Tile, hollow_count, hollows_across }
+import shading { Rgb, Rgba, Vec2, black, fract, smoothstep, srgb, vec2 }
+import ../flights { carton_seen_on, flight_ticks, has_landed, staying_cartons }
+import ../rules/carton { Carton, Tile, hollow_count, hollows_across }
 import ../rules/display
-import ../rules/floor { Tick }
-import ../rules/world { Shipment, World }
-import ./atlas { Sprite, Look }
+import ../rules/world { World }
+import ../wipes { Wipes }
+import ./atlas { Look, Sprite }
 import ./shapes { brass, coverage, over, rounded_box, shadow_way }
 import ./shot { Shot, Time, vec }
-import ./wipes { Wipes }
-
-// A carton takes this long to be lifted from the end of its line to its tile.
-pub const flight_ticks = 130
 
 // By this long after a carton lands, the parcel of the one that it replaced is out from under it.
 const sliding_ticks = 30
@@ -40,7 +36,7 @@ pub fn draw_at_rest(
   var batch = Batch {}
   for place in world.factory.berths {
     box = place else continue
-    middle = middle_of(shot.time, box.ride, box.tile)
+    middle = flights.middle_of(shot.time, box.ride, box.tile)
     if not shot.shows(middle, half_width * 2) { continue }
     batch.add(CartonView { middle, rim: rim_of(box), shadow: 0.8 }, box, :empty)
   }
@@ -66,7 +62,7 @@ pub fn draw_over_parcels(
   var batch = Batch {}
   staying = staying_cartons(shot.time, world)
   for shipment in world.shipments {
-    if shipment.is_replaced and 0 <= shot.time.tick - wrapped_at(shipment) < sliding_ticks {
+    if shipment.is_replaced and 0 <= shot.time.tick - flights.wrapped_at(shipment) < sliding_ticks {
       batch.add_tile(shot.time, world, wiped, staying, shipment.box.tile)
     }
   }
@@ -77,44 +73,6 @@ pub fn draw_over_parcels(
   }
 
   batch.draw(edit pass, shot, sweets)
-}
-
-// The factory ships a carton as the next one leaves its line, but it's seen until that has landed.
-pub fn wrapped_at(shipment: Shipment) -> Tick {
-  if shipment.is_replaced { shipment.tick + flight_ticks } else { shipment.tick }
-}
-
-// The cartons that have been shipped, and aren't yet wrapped.
-fn staying_cartons(time: Time, world: World) -> List<Carton> {
-  world.shipments.filter_map(shipment => if time.tick < wrapped_at(shipment) {
-    shipment.box
-  } else {
-    none
-  })
-}
-
-fn carton_seen_on(time: Time, world: World, staying: [Carton], tile: Tile) -> read Carton? {
-  if world.factory.display[tile] is some(box) and has_landed(time, box.ride) { return box }
-  for box in staying {
-    if box.tile == tile and has_landed(time, box.ride) { return box }
-  }
-
-  none
-}
-
-fn has_landed(time: Time, ride: Ride) -> Bool { time.tick >= ride.ends_at() + flight_ticks }
-
-// How much of its flight a carton has made, from 0.0 to 1.0.
-fn flown(time: Time, ride: Ride) -> F32 {
-  smoothstep(0, F32(flight_ticks), time.since(ride.ends_at()))
-}
-
-pub fn lift_of(time: Time, ride: Ride) -> F32 { sin(flown(time, ride) * pi) }
-
-// Where a carton is, whether that's on its line, in the air or on display.
-pub fn middle_of(time: Time, ride: Ride, tile: Tile) -> Vec2 {
-  on_line = time.place_on(tick => ride.middle(tick))
-  on_line.mix(vec(display.tile_middle(tile)), flown(time, ride))
 }
 
 fn rim_of(box: Carton) -> Rgb {
@@ -136,7 +94,7 @@ fn Batch.add(edit self, seen: CartonView, box: Carton, unfilled: Look) {
 
 fn Batch.add_if_flying(edit self, time: Time, box: Carton) {
   if has_landed(time, box.ride) { return }
-  (middle, lift) = (middle_of(time, box.ride, box.tile), lift_of(time, box.ride))
+  (middle, lift) = (flights.middle_of(time, box.ride, box.tile), flights.lift_of(time, box.ride))
   @add(CartonView { middle, rim: rim_of(box), lift, shadow: 0.6 }, box, :gap)
 }
 

@@ -1,11 +1,11 @@
 // Marks on what the chosen tool can act on, with the one under the pointer picked out.
 import shading { Rgb, Vec2, srgb, vec2, white }
+import ../flights
 import ../rules/hoppers { HopperId }
 import ../rules/layout
 import ../rules/sockets
 import ../rules/world { World }
 import ../tools { Brush, Target, Tool }
-import ./cartons
 import ./machines
 import ./parts { Part, disc, rod, slab }
 import ./shapes { iron }
@@ -25,7 +25,7 @@ pub fn for_tool(
   var all = List<Part>()
   match tool {
     :look => if target is some(:carton(ride, tile)) {
-      mark_carton(edit all, shot, cartons.middle_of(shot.time, ride, tile))
+      mark_carton(edit all, shot, flights.middle_of(shot.time, ride, tile))
     }
     :arms => mark_sockets(edit all, shot, world, target)
     :reverse => mark_directions(edit all, shot, world, target)

@@ -1,8 +1,8 @@
 // A carton that's shipped gets a lid and a ribbon, and flies away to the right.
 import shading { Vec2, direction, smoothstep, vec2 }
+import ../flights
 import ../rules/carton
 import ../rules/world { Shipment }
-import ./cartons
 import ./parts { Part, disc, slab }
 import ./shapes { brass, plum }
 import ./shot { Time }
@@ -13,11 +13,11 @@ const wrapping_ticks: F32 = 45
 // that's replaced is under the new carton, and leaves at once.
 pub fn leaving(time: Time, shipments: [Shipment]) -> List<Part> {
   shipments.flat_map(shipment => {
-    (box, age) = (shipment.box, time.since(cartons.wrapped_at(shipment)))
+    (box, age) = (shipment.box, time.since(flights.wrapped_at(shipment)))
     if age < 0 { return [] }
     flown = if shipment.is_replaced { age } else { max(age - wrapping_ticks, 0) }
-    middle = cartons.middle_of(time, box.ride, box.tile) + vec2(flown * flown * 1.2, 0)
-    lift = max(smoothstep(0, 50, flown), cartons.lift_of(time, box.ride))
+    middle = flights.middle_of(time, box.ride, box.tile) + vec2(flown * flown * 1.2, 0)
+    lift = max(smoothstep(0, 50, flown), flights.lift_of(time, box.ride))
     parcel(middle, lift, direction(flown * flown * 0.00006))
   })
 }

@@ -28,14 +28,14 @@ fn expect_wrapped_in_place(edit world: World, ticks: Int) -> Int {
       box = place else continue
       if world.factory.display[tile]?.ride == box.ride { continue }
       is_replaced = arriving.any(next => next.tile == tile)
-      due.push((time.tick + (if is_replaced { cartons.flight_ticks } else { 0 }), box))
+      due.push((time.tick + (if is_replaced { flights.flight_ticks } else { 0 }), box))
     }
 
     for (tick, box) in due {
       if tick != time.tick { continue }
-      middle = cartons.middle_of(time, box.ride, box.tile)
+      middle = flights.middle_of(time, box.ride, box.tile)
       expect leaving(time, world.shipments).any(part => (part.middle - middle).length() < 1)
-      in_flight += Int(tick < box.ride.ends_at() + cartons.flight_ticks)
+      in_flight += Int(tick < box.ride.ends_at() + flights.flight_ticks)
     }
   }
 
@@ -67,5 +67,5 @@ test "no carton leaves the picture except as a parcel, whenever its tile is pain
   }
 
   world.run(carton.ride_ticks - world.factory.now)
-  _ = expect_wrapped_in_place(edit world, 600 + cartons.flight_ticks)
+  _ = expect_wrapped_in_place(edit world, 600 + flights.flight_ticks)
 }

@@ -1,7 +1,7 @@
 // Checks each choice on a busy floor against a slow search, which calls nothing in the planner.
 import ./arm { Plan, Waypoint, can_reach, has_time }
 import ./carton { Berth, Carton }
-import ./floor { Point }
+import ./floor
 import ./helpers { busiest_world }
 import ./hoppers
 import ./layout

@@ -2,7 +2,7 @@
 import ./carton { Carton, Tile }
 import ./display
 import ./factory { Factory }
-import ./floor { Point, Tick }
+import ./floor { Tick }
 import ./hoppers { HopperId }
 import ./kinds { Kind, kind_count }
 import ./layout { Setting }

@@ -1,7 +1,7 @@
 import ./display
 import ./helpers {
-  Change, busiest_world, first_visit, give_all, lit_lamps, make, minute, second, set_line_arms,
-  only, paint_all, restore_dab, world_without_arms,
+  Change, busiest_world, first_visit, give_all, lit_lamps, make, minute, only, paint_all,
+  restore_dab, second, set_line_arms, world_without_arms,
 }
 import ./ledger { Ledger }
 import ./report
