@@ -3,8 +3,9 @@ import gpu
 import graphics { RenderPass, Texture }
 import shading { Rgb, Rgba, Vec2, black, fract, smoothstep, srgb, vec2 }
 import ../flights { carton_seen_on, flight_ticks, has_landed, staying_cartons }
-import ../rules/carton { Carton, Tile, hollow_count, hollows_across }
+import ../rules/carton { Carton, Hollow, Tile, hollow_count, hollows_across }
 import ../rules/display
+import ../rules/orders { Cell }
 import ../rules/world { World }
 import ../wipes { Wipes }
 import ./atlas { Look, Sprite }
@@ -79,17 +80,31 @@ fn rim_of(box: Carton) -> Rgb {
   if box.has_pink_rim { pink } else { brass }
 }
 
+// A rim dims once it has landed, so that the picture shows and not the grid.
+fn rim_on_display(time: Time, box: Carton) -> Rgb {
+  gleam = smoothstep(90, 0, time.since(box.ride.ends_at() + flight_ticks))
+  (brass * 0.14).mix(rim_of(box), gleam)
+}
+
+fn sprite_of(hollow: Hollow, unfilled: Look) -> Sprite {
+  atlas.hollow(hollow.meant_for, if hollow.holds is none { unfilled } else { :filled })
+}
+
+// A hollow of the display shows a dab while it's waiting for the kind that the viewer has asked
+// for, by paint or by a wipe. Otherwise it shows what the carton that's seen there has.
+fn sprite_on_display(hollow: Hollow, cell: Cell, is_wiped: Bool) -> Sprite {
+  is_waiting = (cell.paint is not none or is_wiped) and hollow.meant_for != cell.wanted()
+  if is_waiting { atlas.hollow(cell.wanted(), :dab) } else { sprite_of(hollow, :gap) }
+}
+
+// Where no carton is seen, all paint is waiting, and a wipe just brings back the picture's sketch.
+fn sprite_without_carton(cell: Cell) -> Sprite {
+  atlas.hollow(cell.wanted(), if cell.paint is none { :sketch } else { :dab })
+}
+
 fn Batch.add(edit self, seen: CartonView, box: Carton, unfilled: Look) {
   @views.push(seen)
-  for hollow in box.hollows {
-    @sprites.push(
-      if hollow.holds is some(kind) {
-        atlas.hollow(kind, :filled)
-      } else {
-        atlas.hollow(hollow.meant_for, unfilled)
-      }
-    )
-  }
+  for hollow in box.hollows { @sprites.push(sprite_of(hollow, unfilled)) }
 }
 
 fn Batch.add_if_flying(edit self, time: Time, box: Carton) {
@@ -106,34 +121,15 @@ fn Batch.add_tile(
   staying: [Carton],
   tile: Tile,
 ) {
-  middle = vec(display.tile_middle(tile))
+  (middle, cells) = (vec(display.tile_middle(tile)), world.orders.cells_of(tile))
   if carton_seen_on(time, world, staying, tile) is some(box) {
-    // A rim dims once it has landed, so that the picture shows and not the grid.
-    gleam = smoothstep(90, 0, time.since(box.ride.ends_at() + flight_ticks))
-    @add(CartonView { middle, rim: (brass * 0.14).mix(rim_of(box), gleam) }, box, :gap)
-  } else {
-    @add_sketch(middle, world, tile)
-  }
-
-  @dab_latest(world, wiped, tile)
-}
-
-fn Batch.add_sketch(edit self, middle: Vec2, world: World, tile: Tile) {
-  @views.push(CartonView { middle, rim: brass * 0.02 })
-  for cell in world.orders.cells_of(tile) { @sprites.push(atlas.hollow(cell.wanted(), :sketch)) }
-}
-
-// Puts paint on the tile that was just added, except where it has already been made to that order.
-// A wipe is shown as paint of the picture's kind, unless the tile is only a sketch of that.
-fn Batch.dab_latest(edit self, world: World, wiped: Wipes, tile: Tile) {
-  for hollow, cell in world.orders.cells_of(tile) {
-    if cell.paint is none and not wiped.has(tile, hollow) { continue }
-    kind = cell.wanted()
-    edit shown = @sprites[@sprites.size - hollow_count + hollow]
-    if cell.paint is none and shown == atlas.hollow(kind, :sketch) { continue }
-    if shown != atlas.hollow(kind, :filled) and shown != atlas.hollow(kind, :gap) {
-      shown = atlas.hollow(kind, :dab)
+    @views.push(CartonView { middle, rim: rim_on_display(time, box) })
+    for id, cell in cells {
+      @sprites.push(sprite_on_display(box.hollows[id], cell, wiped.has(tile, id)))
     }
+  } else {
+    @views.push(CartonView { middle, rim: brass * 0.02 })
+    for cell in cells { @sprites.push(sprite_without_carton(cell)) }
   }
 }
 
