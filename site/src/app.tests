@@ -780,6 +780,6 @@ test "from the Belts view in a window 1280 by 800, each line's number is at its 
   viewer.click_all(["Hoppers", "Belts"])
   wait(1500ms)
   viewer.draw()
-  fitted = viewer.fitted(camera.belts_between)
+  fitted = viewer.fitted(:belts)
   for line in 0..floor.line_count { expect read_sign(fitted, line) == [line + 1] }
 }

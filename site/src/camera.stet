@@ -1,8 +1,7 @@
 // What the window shows of the floor.
 import shading { Camera2d, Vec2, clamp, vec2 }
 import extra/gestures { Motion, Placement }
-import ./rules/display as panels
-import ./rules/floor
+import ./halves { Half }
 
 // A rectangle of the floor, which is shown whole and in the middle of the window. Its middle may be
 // `leeway` farther up or down than usual, to get its subject out from under the controls.
@@ -16,11 +15,16 @@ pub const everything = Framing { middle: vec2(23_700, 11_500), size: vec2(57_000
 // The most pixels that one unit of the floor may cover.
 const closest_scale = 0.9
 
-// This takes in the panels' frames, and a little floor around them.
-const display_reach = F32(panels.half_width + 500)
+table view_of(half: Half) -> Framing {
+  :belts   => belts
+  :display => display
+}
 
-// The belts are level with the display, and this takes in the top and bottom hoppers.
-const belts_reach = F32(panels.middle.y + floor.belt_half_width + 400)
+// This takes in the top and bottom hoppers, or the panels' frames and a little floor around them.
+table margin_of(half: Half) -> F32 {
+  :belts   => 400
+  :display => 500
+}
 
 // `window` is the window's size in pixels, here and below.
 pub fn Framing.scale(self, window: Vec2) -> F32 { min(window.x / @size.x, window.y / @size.y) }
@@ -64,24 +68,18 @@ pub fn Framing.toward(self, goal: Framing, part: F32, window: Vec2) -> Framing {
   }
 }
 
-pub fn display_between(top: F32, bottom: F32, window: Vec2) -> Framing {
-  display.between(display_reach, top, bottom, window)
-}
-
-pub fn belts_between(top: F32, bottom: F32, window: Vec2) -> Framing {
-  belts.between(belts_reach, top, bottom, window)
-}
-
-// This framing, but moved and shrunk as far as it takes for its subject to fit between these
-// heights in the window. If the controls leave next to no room, some of it stays under them.
-fn Framing.between(self, reach: F32, top: F32, bottom: F32, window: Vec2) -> Framing {
+// The usual view of a half, but moved and shrunk as far as it takes for the half to fit between
+// these heights in the window. If the controls leave next to no room, some of it stays under them.
+pub fn between(half: Half, top: F32, bottom: F32, window: Vec2) -> Framing {
+  (whole, area) = (view_of(half), half.area())
+  reach = area.half_size.y + margin_of(half)
   room = max(bottom - top, window.y / 5)
-  shrinking = max(2 * reach * @scale(window) / room, 1)
-  usual = Framing { ..self, size: @size * shrinking }.kept_inside(window)
+  shrinking = max(2 * reach * whole.scale(window) / room, 1)
+  usual = Framing { ..whole, size: whole.size * shrinking }.kept_inside(window)
 
-  (y, scale) = (F32(panels.middle.y), usual.scale(window))
-  lowest = y - reach + (window.y / 2 - top) / scale
+  scale = usual.scale(window)
+  lowest = area.middle.y - reach + (window.y / 2 - top) / scale
   highest = lowest + 2 * reach - room / scale
-  middle = vec2(@middle.x, min(max(usual.middle.y, highest), lowest))
+  middle = vec2(whole.middle.x, min(max(usual.middle.y, highest), lowest))
   Framing { ..usual, middle, leeway: (middle.y - usual.middle.y).abs() }
 }

@@ -39,14 +39,14 @@ test "a wide window that shows the display uses its spare room for the belts" {
 
 // Where the outer corners of the panels' frames are in a window.
 fn frame_corners(framing: Framing, size: Vec2) -> (Vec2, Vec2) {
-  (middle, reach) = (vec2(F32(panels.middle.x), F32(panels.middle.y)), F32(panels.half_width + 380))
+  (middle, reach) = (vec2(39_400, 10_500), F32(10_790 + 380))
   (pixel_in(framing, size, middle - reach), pixel_in(framing, size, middle + reach))
 }
 
 test "the whole display fits between the controls, and the next gesture doesn't jolt it" {
   size = vec2(each<F32>(280, 320, 390, 760, 1280, 2560), each<F32>(390, 640, 760, 1440))
   (top, bottom) = (each<F32>(50, 130), size.y - each<F32>(20, 100, 180))
-  fitted = display_between(top, bottom, size)
+  fitted = between(:display, top, bottom, size)
   for framing in [
     fitted.kept_inside(size),
     fitted.kept_inside(size).moved_by(Motion { x: 9, y: 9 }, size),
@@ -61,10 +61,10 @@ test "the whole display fits between the controls, and the next gesture doesn't 
 
 test "the display has its usual framing if the controls are clear of that" {
   phone = vec2(390, 760)
-  expect display_between(96, 564, phone) == display.kept_inside(phone)
+  expect between(:display, 96, 564, phone) == display.kept_inside(phone)
 }
 
 test "the display is still shown if the controls leave no room" {
-  (first, last) = frame_corners(display_between(150, 140, window).kept_inside(window), window)
+  (first, last) = frame_corners(between(:display, 150, 140, window).kept_inside(window), window)
   expect first.y >= 150 and 250 < last.y < 300
 }

@@ -1,14 +1,14 @@
-// Points the camera. It tours the factory, as a film would, until the viewer takes over.
+// Points the camera, and decides whether a tool moves it. It tours the factory, as a film would,
+// until the viewer takes over.
 import shading { Vec2, smoothstep, vec2 }
 import extra/gestures { Motion }
 import ./camera { Framing }
-import ./draw/shot { Time, vec }
+import ./draw/shot { Time }
 import ./flights
+import ./halves { Area, Half }
 import ./rules/carton { Ride, Tile }
-import ./rules/display
 import ./rules/factory { Factory }
-import ./rules/floor
-import ./rules/layout
+import ./tools { Tool }
 
 pub type Subject = still(Framing) | carton(Ride, Tile)
 
@@ -20,28 +20,18 @@ table Scene    | seconds: F32 {
   display      | 10
 }
 
-// A rectangle of the floor.
-data Area { middle: Vec2, half_size: Vec2 }
+// Who has the camera.
+type Mode =
+  | touring(Scene)
+  // The viewer's own gesture moved it last. This has the place that was under their latest zoom.
+  | steered(zoomed_on: Vec2?)
+  // It's keeping a half of the floor between the controls.
+  | fitted
+  // It was sent to a view or a carton, or stopped on its way.
+  | sent
 
-fn Area.has(self, place: Vec2) -> Bool { @gap_to(place) == 0 }
-
-fn Area.gap_to(self, place: Vec2) -> F32 {
-  ((place - @middle).abs() - @half_size).max(Vec2.zero()).length()
-}
-
-fn Area.corners(self) -> [Vec2; 2] { [@middle - @half_size, @middle + @half_size] }
-
-const display_area = Area {
-  middle: vec(display.middle),
-  half_size: vec2(F32(display.half_width), F32(display.half_width)),
-}
-
-// This takes in the bends at the ends of the rows.
-const belts_area = Area {
-  middle: vec2(F32(layout.row_length / 2), F32(display.middle.y)),
-  half_size: vec2(F32((layout.row_length + floor.row_gap) / 2), F32(display.middle.y))
-    + F32(floor.belt_half_width),
-}
+// What the page should have the camera do. Only the page can measure the room for a `fit`.
+pub type Cue = carry_on | hold | tour | show(Subject) | fit(Half)
 
 const close_up = vec2(3600, 3000)
 
@@ -49,106 +39,105 @@ const close_up = vec2(3600, 3000)
 const cut_seconds: F32 = 1.2
 const tour_cut_seconds: F32 = 4.5
 
-// `seconds` have passed since the camera set off from `from`. It's touring if it has a `scene`.
-// It `is_steered` if the viewer's own gesture was the last thing to move it, and `zoomed_on` is the
-// place that was under the latest of their zooms. It `is_fitted` if it was last sent to a framing
-// that depends on the controls.
+// `seconds` have passed since the camera set off from `from`.
 pub type Director {
   pub readonly framing: Framing = camera.opening,
   from: Framing = camera.opening,
   subject: Subject = :still(camera.opening),
   seconds: F32 = 0,
-  scene: Scene? = none,
-  is_steered: Bool = false,
-  zoomed_on: Vec2? = none,
-  is_fitted: Bool = false,
+  mode: Mode = :sent,
 }
 
 pub fn Director.new(is_touring: Bool) -> Director {
-  Director { scene: if is_touring { Scene.opening } else { none } }
+  Director { mode: if is_touring { :touring(:opening) } else { :sent } }
 }
 
-pub fn Director.is_touring(self) -> Bool { @scene is not none }
+pub fn Director.is_touring(self) -> Bool { @mode is :touring(_) }
 
-pub fn Director.cut_to(edit self, subject: Subject) {
-  self = Director { framing: @framing, from: @framing, subject }
+fn Director.set_off(edit self, subject: Subject, mode: Mode) {
+  (@from, @subject, @seconds, @mode) = (@framing, subject, 0, mode)
 }
 
-pub fn Director.fit_to(edit self, framing: Framing) {
-  @cut_to(:still(framing))
-  @is_fitted = true
-}
+pub fn Director.start_tour(edit self) { @set_off(:still(camera.opening), :touring(:opening)) }
+
+pub fn Director.cut_to(edit self, subject: Subject) { @set_off(subject, :sent) }
+
+pub fn Director.fit_to(edit self, framing: Framing) { @set_off(:still(framing), :fitted) }
 
 // This doesn't start a glide, which would pull the display from under the viewer's next stroke.
 pub fn Director.refit(edit self, framing: Framing) {
-  if @is_fitted { @subject = :still(framing) }
+  if @mode == :fitted { @subject = :still(framing) }
 }
 
+// A camera that the viewer has steered is still already, and stays theirs.
 pub fn Director.hold(edit self) {
-  self = Director {
-    framing: @framing,
-    from: @framing,
-    subject: :still(@framing),
-    is_steered: @is_steered,
-    zoomed_on: @zoomed_on,
-  }
-}
-
-pub fn Director.start_tour(edit self) {
-  @cut_to(:still(camera.opening))
-  @scene = :opening
+  @set_off(:still(@framing), if @mode is :steered(_) { @mode } else { :sent })
 }
 
 pub fn Director.move_by(edit self, motion: Motion, window: Vec2) {
   @framing = @framing.moved_by(motion, window)
-  @hold()
-  @is_steered = true
-  if motion.scale != 1 {
-    @zoomed_on = @framing.place_under(vec2(F32(motion.x), F32(motion.y)), window)
+  zoomed_on: Vec2? = match @mode {
+    _ if motion.scale != 1 => @framing.place_under(vec2(F32(motion.x), F32(motion.y)), window)
+    :steered(earlier) => earlier
+    else => none
   }
+
+  @set_off(:still(@framing), :steered(zoomed_on))
 }
 
-// Whether the viewer has themselves moved or zoomed to a part of the display.
-pub fn Director.is_steered_to_display(self, window: Vec2) -> Bool {
-  @is_steered_to(display_area, belts_area, window)
+// These tools have panels that would cover a part of what they work on.
+pub table half_fitted_for(tool: Tool) -> Half? {
+  :paint   => :display
+  :hoppers => :belts
+  else     => none
 }
 
-// The same for the belts. A wide window has them in its middle whatever the viewer is looking at,
-// so it doesn't count if it still shows them all, or most of the display.
-pub fn Director.is_steered_to_belts(self, window: Vec2) -> Bool {
-  seen = @seen(window)
-  @is_steered_to(belts_area, display_area, window)
-    and not belts_area.corners().all(corner => seen.has(corner))
-    and seen.middle.x + seen.half_size.x < display_area.middle.x
+// The camera goes to where a tool is used, unless the viewer is already looking there.
+pub fn Director.cue_for(self, tool: Tool, window: Vec2) -> Cue {
+  if tool == :look { return :carry_on }
+  if half_fitted_for(tool) is some(half) {
+    return if @is_steered_to(half, window) { :carry_on } else { :fit(half) }
+  }
+
+  // For Arms, Reverse and Reroute, it doesn't matter how the camera came to be over the belts.
+  is_over_belts = (@framing.middle.x - camera.belts.middle.x).abs() < camera.belts.size.x / 2
+  if is_over_belts and not @is_touring() { :hold } else { cue_for_belts(tool) }
 }
 
-// The window's middle is on the area, or near it if the viewer is looking closely, as they may be
-// at its edge. And they haven't just zoomed on something in view that's nearer to the other area.
-fn Director.is_steered_to(self, area: Area, other: Area, window: Vec2) -> Bool {
-  seen = @seen(window)
-  if @zoomed_on is some(place) and seen.has(place) and other.gap_to(place) < area.gap_to(place) {
+// What the Belts button does with this tool in hand.
+pub fn cue_for_belts(tool: Tool) -> Cue {
+  if half_fitted_for(tool) == :belts { :fit(:belts) } else { :show(:still(camera.belts)) }
+}
+
+// Whether the viewer has themselves moved or zoomed to a part of this half.
+fn Director.is_steered_to(self, half: Half, window: Vec2) -> Bool {
+  :steered(zoomed_on) = @mode else return false
+  (area, other) = (half.area(), half.other().area())
+  seen = Area { middle: @framing.middle, half_size: @framing.camera(window).size / 2 }
+
+  // They may have just zoomed on something in view that's nearer to the other half.
+  if zoomed_on is some(place) and seen.has(place) and other.gap_to(place) < area.gap_to(place) {
     return false
   }
 
-  near = if seen.half_size.x * 2 < F32(display.half_width) {
-    seen.half_size / 2
-  } else {
-    Vec2.zero()
+  // A wide window has the belts in its middle whatever the viewer is looking at, so it doesn't
+  // count if it still shows them all, or most of the display.
+  if half == :belts {
+    shows_most_of_display = seen.middle.x + seen.half_size.x >= other.middle.x
+    if shows_most_of_display or area.corners().all(corner => seen.has(corner)) { return false }
   }
 
-  @is_steered and Area { ..area, half_size: area.half_size + near }.has(seen.middle)
-}
-
-fn Director.seen(self, window: Vec2) -> Area {
-  Area { middle: @framing.middle, half_size: @framing.camera(window).size / 2 }
+  // The window's middle is on the half, or near it if they're looking closely at its edge.
+  is_close = seen.half_size.x * 2 < Half.display.area().half_size.x
+  near = if is_close { seen.half_size / 2 } else { Vec2.zero() }
+  Area { ..area, half_size: area.half_size + near }.has(seen.middle)
 }
 
 pub fn Director.step(edit self, seconds: F32, factory: Factory, time: Time, window: Vec2) {
   @seconds += seconds
-  if @scene is some(scene) and @seconds > scene.seconds {
+  if @mode is :touring(scene) and @seconds > scene.seconds {
     next = Scene.all[(Int(scene) + 1) % Scene.all.size]
-    @cut_to(subject_of(next, factory) else :still(camera.everything))
-    @scene = next
+    @set_off(subject_of(next, factory) else :still(camera.everything), :touring(next))
   }
 
   goal = match @subject {

@@ -52,13 +52,13 @@ test "only the viewer's own gestures count as having gone to a part of the displ
   director.cut_to(:carton(Ride { line: 0, starts_at: -carton.ride_ticks }, 119))
   film(edit director, edit world, 5)
   director.hold()
-  expect not director.is_steered_to_display(window)
+  expect not director.is_steered_to(:display, window)
 
   steer(edit director, vec(display.tile_middle(900)), 1)
   director.hold()
-  expect director.is_steered_to_display(window)
+  expect director.is_steered_to(:display, window)
   director.cut_to(:still(camera.belts))
-  expect not director.is_steered_to_display(window)
+  expect not director.is_steered_to(:display, window)
 }
 
 test "a close look at the display's edge counts, but not one at the belts or a nudge from afar" {
@@ -66,7 +66,7 @@ test "a close look at the display's edge counts, but not one at the belts or a n
     each((28_300, 8.0, true), (28_300, 1.0, false), (20_000, 8.0, false), (33_000, 1.0, true))
   var director = Director(false)
   steer(edit director, vec2(F32(x), 5300), zoom)
-  expect director.is_steered_to_display(window) == counts
+  expect director.is_steered_to(:display, window) == counts
 }
 
 const windows = [vec2(320, 454), vec2(568, 320), vec2(1000, 800), vec2(1366, 650), vec2(2560, 600)]
@@ -87,7 +87,7 @@ test "no zoom on the belts counts as having gone to a part of the display" {
   for view in [camera.opening, camera.belts, camera.display, camera.everything] {
     for x in 0..=26_000 by 2000 {
       director = zoomed_on(vec2(F32(x), 6000), view, zoom, size) else continue
-      expect not director.is_steered_to_display(size)
+      expect not director.is_steered_to(:display, size)
     }
   }
 }
@@ -97,25 +97,25 @@ test "no zoom on the display counts as having gone to a part of the belts" {
   for view in [camera.opening, camera.belts, camera.display, camera.everything] {
     for x in 28_700..=50_000 by 1500 {
       director = zoomed_on(vec2(F32(x), 6000), view, zoom, size) else continue
-      expect not director.is_steered_to_belts(size)
+      expect not director.is_steered_to(:belts, size)
     }
   }
 }
 
 test "a close look at any hopper counts as a part of the belts, but a nudge from afar doesn't" {
   (size, place) = (windows[each(0..5)], vec(hoppers.places[each(0..8)]))
-  expect zoomed_on(place, camera.belts, 20, size)?.is_steered_to_belts(size) == true
-  expect zoomed_on(place, camera.belts, 1, size)?.is_steered_to_belts(size) == false
+  expect zoomed_on(place, camera.belts, 20, size)?.is_steered_to(:belts, size) == true
+  expect zoomed_on(place, camera.belts, 1, size)?.is_steered_to(:belts, size) == false
 }
 
 test "a drag from a zoom on one half of the floor to the other counts as having gone there" {
   var director = Director(false)
   steer(edit director, vec(display.tile_middle(900)), 3)
   steer(edit director, vec(hoppers.places[2]), 1)
-  expect director.is_steered_to_belts(window) and not director.is_steered_to_display(window)
+  expect director.is_steered_to(:belts, window) and not director.is_steered_to(:display, window)
   steer(edit director, vec(hoppers.places[3]), 1.5)
   steer(edit director, vec(display.tile_middle(900)), 1)
-  expect director.is_steered_to_display(window) and not director.is_steered_to_belts(window)
+  expect director.is_steered_to(:display, window) and not director.is_steered_to(:belts, window)
 }
 
 test "a fitted camera follows its framing at once, until the viewer moves it or asks for a view" {
@@ -137,4 +137,24 @@ test "a fitted camera follows its framing at once, until the viewer moves it or 
   director.refit(camera.display)
   film(edit director, edit world, 2)
   expect director.framing == left_at
+}
+
+test "each tool has its cue, by who has the camera and where it is" {
+  (to_belts, to_display) = (Cue.show(:still(camera.belts)), Cue.fit(:display))
+  var on_belts = Director(false), on_display = Director(false)
+  steer(edit on_belts, vec(hoppers.places[2]), 8)
+  steer(edit on_display, vec(display.tile_middle(900)), 8)
+
+  // These are the cues for Arms, Reverse and Reroute, for Paint, and for Hoppers.
+  for (director, for_others, for_paint, for_hoppers) in [
+    (Director(true), to_belts, to_display, Cue.fit(:belts)),
+    (Director(false), Cue.hold, to_display, Cue.fit(:belts)),
+    (Director { framing: camera.everything }, Cue.hold, to_display, Cue.fit(:belts)),
+    (Director { framing: camera.display }, to_belts, to_display, Cue.fit(:belts)),
+    (on_belts, Cue.hold, to_display, Cue.carry_on),
+    (on_display, to_belts, Cue.carry_on, Cue.fit(:belts)),
+  ] {
+    expect Tool.all.map(tool => director.cue_for(tool, window))
+      == [:carry_on, for_others, for_others, for_others, for_paint, for_hoppers]
+  }
 }

@@ -1,6 +1,5 @@
 // How the controls share the window with each other and with the floor.
 import test_tabs { BoundingBox, css, wait }
-import ./camera
 import ./rules/display
 import ./rules/floor { Point }
 import ./rules/hoppers
@@ -139,8 +138,8 @@ test "in any window and with any tool, no control covers another, and the floor 
     viewer.tab.press(key)
     in_every_window(edit viewer, sized => {
       are_controls_apart(sized) and are_buttons_full_size(sized, has_touch) and match tool {
-        :paint => has_room_for(sized.fitted(camera.display_between), display_corners)
-        :hoppers => has_room_for(sized.fitted(camera.belts_between), belts_corners)
+        :paint => has_room_for(sized.fitted(:display), display_corners)
+        :hoppers => has_room_for(sized.fitted(:belts), belts_corners)
         else => true
       }
     })
@@ -190,7 +189,7 @@ test "the controls fold away again for the report, a tool or a view, but not for
   }
 
   wait(1500ms)
-  viewer = viewer.fitted(camera.belts_between)
+  viewer = viewer.fitted(:belts)
   expect has_room_for(viewer, belts_corners) and viewer.finds_hopper(7)
 }
 
@@ -200,7 +199,7 @@ test "the display is fitted again when a phone is turned or a notice comes" {
   viewer.choose_paint()
   viewer.resize(568, 320)
   wait(300ms)
-  viewer = viewer.fitted(camera.display_between)
+  viewer = viewer.fitted(:display)
   expect has_room_for(viewer, display_corners) and finds_display(viewer)
 
   viewer.store("nonsense")
@@ -208,7 +207,7 @@ test "the display is fitted again when a phone is turned or a notice comes" {
   viewer.tap(display.place_of(0, 0))
   wait(300ms)
   expect viewer.tab.is_visible("Keep this design")
-  viewer = viewer.fitted(camera.display_between)
+  viewer = viewer.fitted(:display)
   expect has_room_for(viewer, display_corners)
 
   // With nothing in its way, the next dab is kept.

@@ -5,11 +5,12 @@ import graphics { Texture }
 import shading { Vec2, vec2 }
 import extra/gestures { Motion }
 import ./camera { Framing }
-import ./director { Director }
+import ./director { Cue, Director, cue_for_belts, half_fitted_for }
 import ./draw/atlas
 import ./draw/marks
 import ./draw/scene
 import ./draw/shot { Shot }
+import ./halves { Half }
 import ./keeper
 import ./playback { Playback }
 import ./rules/design { Design }
@@ -31,7 +32,6 @@ pub table Speed | label: Str | rate: F64 {
   fast          | "4×"       | 4.0
 }
 
-type Half = display | belts
 type Touch = tap(Tool, Point) | stroke(from: Point, to: Point) | lift | adjust(HopperId, Adjustment)
 
 // Start over begins the next shift.
@@ -77,27 +77,26 @@ pub fn toggle_fold() { (@is_unfolded, @shows_report) = (not @is_unfolded, false)
 
 pub fn set_speed(chosen: Speed) { (@speed, @is_paused) = (chosen, false) }
 
-// The camera goes to where the tool is used, unless the viewer is already looking there.
 pub fn choose_tool(chosen: Tool) {
-  (@tool, @is_unfolded) = (chosen, false)
-  is_at_belts = (@director.framing.middle.x - camera.belts.middle.x).abs() < camera.belts.size.x / 2
-  match chosen {
-    :look => {}
-    :paint => if not @director.is_steered_to_display(@window) { show_between_controls(:display) }
-    :hoppers => if not @director.is_steered_to_belts(@window) { show_belts() }
-    else => if @is_touring or not is_at_belts { show_belts() } else { @director.hold() }
-  }
+  @tool = chosen
+  direct(@director.cue_for(chosen, @window))
 }
 
-// A hopper's panel would otherwise cover the lowest ones.
-pub fn show_belts() {
-  if @tool == :hoppers { show_between_controls(:belts) } else { show(camera.belts) }
+pub fn show_belts() { direct(cue_for_belts(@tool)) }
+
+fn direct(cue: Cue) {
+  @is_unfolded = false
+  match cue {
+    :carry_on => {}
+    :hold => @director.hold()
+    :tour => @director.start_tour()
+    :show(subject) => @director.cut_to(subject)
+    :fit(half) => show_between_controls(half)
+  }
 }
 
 action show_between_controls(half: Half) {
   restart if running
-
-  @is_unfolded = false
 
   // The tool's panel has to be drawn before the room that it leaves can be measured.
   await next_draw()
@@ -110,17 +109,13 @@ task keep_between_controls {
   restart on @window, keeper.trouble
 
   await next_draw()
-  if @tool == :paint { @director.refit(between_controls(:display)) }
-  if @tool == :hoppers { @director.refit(between_controls(:belts)) }
+  if half_fitted_for(@tool) is some(half) { @director.refit(between_controls(half)) }
 }
 
 fn between_controls(half: Half) -> Framing {
   top = F32(document.element("header.bar").get_bounding_client_rect().bottom)
   bottom = F32(document.element("footer.bar").get_bounding_client_rect().top)
-  match half {
-    :display => camera.display_between(top, bottom, window_size())
-    :belts => camera.belts_between(top, bottom, window_size())
-  }
+  camera.between(half, top, bottom, window_size())
 }
 
 pub fn choose_brush(chosen: Brush) { @brush = chosen }
@@ -160,15 +155,12 @@ pub fn move_camera(motion: Motion) {
   @director.move_by(motion, @window)
 }
 
-pub fn show(framing: Framing) {
-  @is_unfolded = false
-  @director.cut_to(:still(framing))
-}
+pub fn show(framing: Framing) { direct(:show(:still(framing))) }
 
 pub fn toggle_tour() {
   if @is_touring { return @director.hold() }
-  @director.start_tour()
-  (@tool, @is_paused, @is_unfolded) = (:look, false, false)
+  (@tool, @is_paused) = (:look, false)
+  direct(:tour)
 }
 
 // Puts everything back as it is on a first visit.

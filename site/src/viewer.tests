@@ -6,6 +6,7 @@ import extra/gestures { Motion }
 import ./camera { Framing, pixel_in }
 import ./draw/shot { Time, vec }
 import ./flights
+import ./halves { Half }
 import ./keeper
 import ./rules/arm { Arm }
 import ./rules/design { Design }
@@ -114,10 +115,11 @@ pub fn Viewer.resize(edit self, width: Int, height: Int) {
   @size = vec2(F32(width), F32(height))
 }
 
-// This viewer, supposing that the camera has fitted something between the controls.
-pub fn Viewer.fitted(self, between: fn(F32, F32, Vec2) -> Framing) -> Viewer {
+// This viewer, supposing that the camera has fitted a half of the floor between the controls.
+pub fn Viewer.fitted(self, half: Half) -> Viewer {
   (header, footer) = (@tab.bounding_box(css("header.bar")), @tab.bounding_box(css("footer.bar")))
-  framing = between(F32(header.y + header.height), F32(footer.y), @size).kept_inside(@size)
+  framing =
+    camera.between(half, F32(header.y + header.height), F32(footer.y), @size).kept_inside(@size)
   Viewer { ..self, framing }
 }
 
@@ -125,14 +127,14 @@ pub fn Viewer.fitted(self, between: fn(F32, F32, Vec2) -> Framing) -> Viewer {
 pub fn Viewer.choose_paint(edit self) {
   @tab.click("Paint")
   wait(1500ms)
-  self = @fitted(camera.display_between)
+  self = @fitted(:display)
 }
 
 // Chooses Hoppers, and waits for the camera to bring all the belts into view.
 pub fn Viewer.choose_hoppers(edit self) {
   @tab.click("Hoppers")
   wait(1500ms)
-  self = @fitted(camera.belts_between)
+  self = @fitted(:belts)
 }
 
 // Presses these buttons, all before the next frame.
