@@ -5,11 +5,14 @@ import shading { Vec2, vec2 }
 import extra/gestures
 import widgets/dialog
 import widgets/tooltips
+import ./controls
 import ./help
 import ./keeper
 import ./panels
 import ./report_panel
+import ./screen
 import ./stage
+import ./touches
 
 // What's kept is only forgotten or overruled after a yes. The one other way to write to the
 // browser's storage is `keep`, which leaves alone any design but this tab's own.
@@ -48,9 +51,9 @@ view Page() {
 
   <main
     class="dark"
-    class.unfolded={stage.is_unfolded}
+    class.unfolded={controls.is_unfolded}
     on.keydown={help.press_key(event)}
-    on.pointerdown={if is_extra_finger(event) { stage.stop_painting() }}
+    on.pointerdown={if is_extra_finger(event) { touches.stop_painting() }}
   >
     <Floor/>
     <header class="bar">
@@ -73,14 +76,14 @@ view Page() {
         </div>
       }
     </header>
-    if stage.shows_report { <report_panel.ReportPanel/> }
+    if controls.shows_report { <report_panel.ReportPanel/> }
     <footer class="bar">
       <div class="hint">
-        <p class="panel" class.folds={stage.tool is :paint | :hoppers} role="status">
-          {stage.tool.hint}
+        <p class="panel" class.folds={controls.tool is :paint | :hoppers} role="status">
+          {controls.tool.hint}
         </p>
-        if stage.tool == :paint { <panels.BrushPanel/> }
-        if stage.tool == :hoppers { <panels.HopperPanel/> }
+        if controls.tool == :paint { <panels.BrushPanel/> }
+        if controls.tool == :hoppers { <panels.HopperPanel/> }
       </div>
       <panels.ToolPanel/>
       <panels.MorePanel/>
@@ -92,7 +95,7 @@ view Page() {
     if @shows_help { <help.HelpDialog on.close={@shows_help = false}/> }
     <dialog.ConfirmDialog/>
     <tooltips.Tooltips/>
-    if stage.lacks_gpu {
+    if screen.lacks_gpu {
       <p class="panel notice" role="alert">"This page needs a browser with WebGPU."</p>
     }
   </main>
@@ -112,31 +115,31 @@ view Floor() {
     if event.button != 0 { return }
     @pointers.press(event)
     if @pointers.count() == 1 {
-      stage.begin_gesture(pixel_of(event))
+      touches.begin_gesture(pixel_of(event))
     } else {
-      stage.stop_painting()
+      touches.stop_painting()
     }
   }
 
   fn move(event: PointerEvent) {
-    stage.hover(pixel_of(event))
-    if @pointers.move(event) is some(motion) { stage.drag(motion) }
+    touches.hover(pixel_of(event))
+    if @pointers.move(event) is some(motion) { touches.drag(motion) }
   }
 
-  fn lift(event: PointerEvent) { stage.lift(pixel_of(event), is_tap: @pointers.lift(event)) }
+  fn lift(event: PointerEvent) { touches.lift(pixel_of(event), is_tap: @pointers.lift(event)) }
 
   fn cancel(event: PointerEvent) {
     @pointers.cancel(event)
-    stage.lift(pixel_of(event), is_tap: false)
+    touches.lift(pixel_of(event), is_tap: false)
   }
 
   fn press_key(event: KeyEvent) {
     (width, height) = Window.size()
     if event.key == "Enter" and not event.repeat and @pointers.count() == 0 {
-      stage.tap(vec2(F32(width), F32(height)) / 2)
+      touches.tap(vec2(F32(width), F32(height)) / 2)
     }
 
-    if gestures.key(event, F64(width), F64(height)) is some(motion) { stage.move_camera(motion) }
+    if gestures.key(event, F64(width), F64(height)) is some(motion) { touches.move_camera(motion) }
   }
 
   <canvas
@@ -144,12 +147,12 @@ view Floor() {
     aria-label="A chocolate factory, where arms pick sweets from belts into boxes that tile a display."
     tabindex="0"
     on.keydown={press_key(event)}
-    on.mount={stage.attach(element)}
+    on.mount={screen.attach(element)}
     on.pointerdown={press(event)}
     on.pointermove={move(event)}
     on.pointerup={lift(event)}
-    on.pointerleave={stage.hover(none)}
+    on.pointerleave={touches.hover(none)}
     on.pointercancel={cancel(event)}
-    on.wheel.prevent={stage.move_camera(gestures.wheel(event, always_zooms: true))}
+    on.wheel.prevent={touches.move_camera(gestures.wheel(event, always_zooms: true))}
   ></canvas>
 }

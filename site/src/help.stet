@@ -1,7 +1,7 @@
 // The keyboard's shortcuts, and the sheet that explains the factory.
 import widgets/dialog
 import widgets/shortcuts { Command }
-import ./stage
+import ./controls
 import ./tools { Tool }
 
 type Action = choose(Tool) | report | pause | tour
@@ -23,10 +23,10 @@ var listener = shortcuts.Listener()
 pub fn press_key(event: KeyEvent) {
   pressed = @listener.press(event, commands) else return
   match pressed {
-    :choose(tool) => stage.choose_tool(tool)
-    :report => stage.toggle_report()
-    :pause => stage.toggle_pause()
-    :tour => stage.toggle_tour()
+    :choose(tool) => controls.choose_tool(tool)
+    :report => controls.toggle_drawer(:report)
+    :pause => controls.toggle_pause()
+    :tour => controls.toggle_tour()
   }
 }
 

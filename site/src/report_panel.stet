@@ -1,9 +1,11 @@
 // The line report. It isn't a dialog, so the tools go on working while it's open.
 import extra/data_table { column }
+import ./controls
+import ./figures
 import ./panels { Swatch }
 import ./rules/kinds { Kind }
 import ./rules/report { LineReport }
-import ./stage
+import ./viewport
 
 const columns = [
   column("line", "Line", sortable: false),
@@ -25,12 +27,12 @@ table short_name(kind: Kind) -> Str {
 }
 
 pub view ReportPanel() {
-  live table = data_table.table(stage.lines, row => "{row.line}", columns)
+  live table = data_table.table(figures.lines, row => "{row.line}", columns)
 
   // It moves off the display for painting, but not onto the lines' numbers in the Belts view.
   <section
     class="panel report"
-    class.leaves-display={stage.tool == :paint and not stage.is_left_of_middle}
+    class.leaves-display={controls.tool == :paint and not viewport.is_left_of_middle}
     aria-label="Line report"
   >
     <data_table.Table table={@table} label="Lines, from the top" cards={false}>

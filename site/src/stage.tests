@@ -6,6 +6,9 @@ import ./rules/carton
 import ./rules/kinds { Kind }
 import ./rules/sockets
 import ./viewer { Viewer, canvas, open_undrawn }
+import ./rules/display
+import ./rules/floor { Point }
+import ./rules/hoppers
 
 with test_tabs
 
