@@ -4,8 +4,8 @@ import ./rules/display
 import ./rules/floor { Point }
 import ./rules/hoppers
 import ./rules/world { World }
-import ./tools { Tool }
-import ./viewer { Viewer, holds, open_undrawn }
+import ./tools { BrushSize, Tool }
+import ./viewer { Viewer, canvas, holds, open_paused, open_undrawn, open_without_gpu }
 
 with test_tabs
 
@@ -58,6 +58,52 @@ test "on a phone, Paint shows the whole display and Hoppers all the belts, clear
   viewer.choose_hoppers()
   expect are_controls_apart(viewer) and has_room_for(viewer, belts_corners)
   for id in 0..hoppers.count { expect viewer.finds_hopper(id) }
+}
+
+// The steps along a path of pixels at which it comes to something of brass.
+fn brass_along(viewer: Viewer, steps: Int, pixel: fn(Int) -> (Int, Int)) -> List<Int> {
+  var found = List<Int>(), was_brass = false
+  for step in 0..steps by 2 {
+    (x, y) = pixel(step)
+    color = viewer.tab.color_at(canvas, F64(x), F64(y))
+    is_brass = color.r > 150 and color.g > 110 and color.b < 120
+    if is_brass and not was_brass { found.push(step) }
+    was_brass = is_brass
+  }
+
+  found
+}
+
+test "on a phone, choosing Paint shows all four panels, and no control covers them" {
+  set_time_limit(15m)
+  (width, height) = each((390, 760), (320, 640))
+  viewer = open_paused(width: width, height: height)
+  viewer.tab.click("Paint")
+  wait(2s)
+  viewer.draw()
+
+  // The lower and right panels have no boxes yet, so only their frames are bright. There are four
+  // of those on the way down, and four that are as far apart on the way in from the right.
+  (top, bottom) = viewer.clear_band()
+  down = brass_along(viewer, bottom - top, step => (width * 7 / 10, top + step))
+  expect down.size == 4 and down[3] - down[0] > width * 2 / 3
+  across = brass_along(viewer, width, step => (width - 1 - step, top + down[3] - 40))
+  expect across.size >= 4 and ((across[3] - across[0]) - (down[3] - down[0])).abs() <= 4
+}
+
+test "on a phone, choosing Hoppers shows the top and bottom ones clear of the controls" {
+  set_time_limit(15m)
+  var viewer = open_paused(width: 320, height: 640)
+  viewer.choose_hoppers()
+  (top, bottom) = viewer.clear_band()
+  for id in [7, 0] {
+    pixel = viewer.pixel_of(hoppers.places[id])
+    expect F32(top + 5) < pixel.y < F32(bottom - 5)
+    viewer.tab.finger_down(canvas, F64(pixel.x), F64(pixel.y))
+    viewer.tab.finger_up()
+    wait(200ms)
+    expect viewer.hopper_panel()[0] == "Hopper {id + 1}"
+  }
 }
 
 test "on the smallest phone held sideways, fingers alone read the report and set a hopper" {
@@ -159,6 +205,13 @@ test "a window 1280 by 800 has all of its controls out, in rows that don't move"
     == rows
 }
 
+test "in a window 900 wide, the title and the figures share a row, and so do all the buttons" {
+  set_time_limit(15m)
+  tab = open_undrawn().tab
+  expect tab.bounding_box(css("header.bar")).height < 60
+  expect tab.bounding_box("Look").y == tab.bounding_box("4×").y
+}
+
 test "in any window, one tap brings out whatever is folded away, and it covers nothing" {
   set_time_limit(15m)
   has_touch = each(true, false)
@@ -215,4 +268,59 @@ test "the display is fitted again when a phone is turned or a notice comes" {
   viewer.tab.click("Cherry heart")
   viewer.tap(display.place_of(0, 0))
   expect viewer.kept()?.paint[0] == :cherry
+}
+
+test "every control and figure is in the window, whatever its size" {
+  set_time_limit(15m)
+  var viewer = open_without_gpu()
+  at_hand: List<Text> = ["Report", "Wipe paint off"]
+    + Tool.all.map(tool => "{tool.label}")
+    + Kind.all.map(kind => "{kind.label}")
+    + BrushSize.all.map(size => "{size.label}")
+  may_fold: List<Text> = ["Start over", "Help", "Tour", "All", "Pause", "4×"]
+    + [css(".hint p"), css(".ledger .total"), css(".ledger .gaps")]
+  for (width, height) in [(1280, 800), (801, 600), (568, 320), (390, 800), (360, 640), (280, 650)] {
+    viewer.resize(width, height)
+    viewer.tab.click("Paint")
+    for target in at_hand { expect viewer.has_in_window(target) }
+    if height < 800 { viewer.tab.click("More") }
+    for target in may_fold { expect viewer.has_in_window(target) }
+  }
+}
+
+test "the first and last brushes are on a narrow phone's screen" {
+  set_time_limit(15m)
+  viewer = open_without_gpu(width: 320, height: 640)
+  viewer.tab.click("Paint")
+  for label in ["Dark square", "Broad brush"] { expect viewer.has_in_window(label) }
+}
+
+test "the hopper's panel is in the window, whatever its size" {
+  set_time_limit(15m)
+  var viewer = open_without_gpu()
+  viewer.tab.click("Hoppers")
+  targets: List<Text> = [
+    "Previous hopper", "Next hopper", "Melt", "Give to all", "No kinds", "Every kind",
+  ] + Kind.all.map(kind => "{kind.label}")
+  for (width, height) in [(1280, 800), (801, 600), (568, 320), (390, 800), (320, 640), (280, 650)] {
+    viewer.resize(width, height)
+    for target in targets { expect viewer.has_in_window(target) }
+  }
+}
+
+test "Start over and its question fit a narrow phone" {
+  set_time_limit(15m)
+  viewer = open_without_gpu(width: 320, height: 640)
+  viewer.tab.click("More")
+  expect viewer.has_in_window("Start over")
+  viewer.tab.click("Start over")
+  for target in [css("dialog"), "Yes, start over", "No"] { expect viewer.has_in_window(target) }
+}
+
+test "on a narrow phone, the help opens at its top" {
+  set_time_limit(15m)
+  viewer = open_without_gpu(width: 320, height: 640)
+  viewer.tab.click("More")
+  viewer.tab.click("Help")
+  for target in [css("dialog"), css("dialog h2")] { expect viewer.has_in_window(target) }
 }

@@ -1,207 +1,87 @@
-// What fingers and the wheel do to the paint and the camera.
-import random { Rng }
+// That a tap or a press on the page reaches the world.
 import test_tabs { css, wait }
-import ./camera
-import ./rules/carton
-import ./rules/kinds { Kind }
-import ./rules/sockets
-import ./viewer { Viewer, canvas, open_undrawn }
-import ./rules/display
 import ./rules/floor { Point }
-import ./rules/hoppers
+import ./rules/helpers { first_visit, give_all, only }
+import ./rules/layout
+import ./rules/ledger { Ledger }
+import ./rules/sockets
+import ./viewer { open_paused, open_undrawn }
 
 with test_tabs
 
-fn swipe(viewer: Viewer, from: (F64, F64), to: (F64, F64)) {
-  viewer.tab.finger_down(canvas, from.0, from.1)
-  viewer.tab.finger_move(canvas, to.0, to.1)
-  viewer.tab.finger_up()
-}
-
-test "a drag from the belts paints nothing, though a second finger touches the display" {
+test "a tap on a socket puts an arm there, and another takes it away" {
   set_time_limit(15m)
-  var viewer = open_undrawn(width: 1280, height: 800, has_touch: true)
-  viewer.choose_paint()
-  viewer.tab.click("Cherry heart")
-  swipe(viewer, (700, 500), (900, 500))
-  expect viewer.painted([:cherry]) == 312
+  var viewer = open_paused()
+  base = sockets.all[sockets.per_line - 2].base
+  shoulder = Point { x: base.x - 88, y: base.y - 30 }
+  viewer.tab.click("Arms")
+  expect viewer.tab.has_text(css(".hint"), "Tap a socket")
+  viewer.zoom_in_on(base)
+  expect viewer.is_yellow(shoulder)
 
-  viewer.tab.click("White swirl")
-  viewer.tab.finger_down(canvas, 300, 500)
-  viewer.tab.finger_move(canvas, 330, 500)
-  viewer.tab.finger_down(canvas, 1000, 300, finger: 2)
-  viewer.tab.finger_up(finger: 2)
-  viewer.tab.finger_move(canvas, 900, 500)
-  viewer.tab.finger_up()
-  expect (viewer.painted([:cherry]), viewer.painted([:white])) == (312, 0)
-
-  // The camera has moved, so the display is no longer under the first stroke's start.
-  swipe(viewer, (700, 500), (700, 500))
-  expect viewer.painted([:white]) == 0
-  swipe(viewer, (1100, 500), (1200, 500))
-  expect viewer.painted([:white]) > 100
+  viewer.tap(base)
+  viewer.play_for(1s)
+  expect viewer.is_white(shoulder) and viewer.figures()[7] == 136
+  viewer.tap(base)
+  viewer.play_for(3s)
+  expect viewer.is_yellow(shoulder)
 }
 
-type Place = display | belts | control
-type Interruption = finger(Place) | wheel | key
-
-// These are in the Display view.
-fn land(viewer: Viewer, finger: Int, place: Place) {
-  match place {
-    :display => viewer.tab.finger_down(canvas, 500 + F64(finger) * 60, 200, finger: finger)
-    :belts => viewer.tab.finger_down(canvas, 100 + F64(finger) * 60, 200, finger: finger)
-    :control => viewer.tab.finger_down(css("h1"), F64(finger) * 30, 10, finger: finger)
-  }
-}
-
-// Fingers lift, land on the display and slide over it at random, until none is left.
-fn fumble(viewer: Viewer, take fingers: List<(Int, Place)>, edit rng: Rng) {
-  var down = fingers, next_finger = 3
-  while not down.is_empty() {
-    index = rng.below(down.size)
-    (finger, place) = copy down[index]
-    match rng.below(5) {
-      0 if next_finger < 5 => {
-        land(viewer, next_finger, :display)
-        down.push((next_finger, :display))
-        next_finger += 1
-      }
-      1 | 2 if place != :control => {
-        viewer.tab.finger_move(canvas, F64(600 + rng.below(200)), 350, finger: finger)
-      }
-      else => {
-        viewer.tab.finger_up(finger: finger)
-        _ = down.remove(index)
-      }
-    }
-  }
-}
-
-test "whatever a gesture does once it's interrupted, it leaves just the stroke that it began with" {
+test "a tap on a switch straightens belts that were turning back" {
   set_time_limit(15m)
-  var viewer = open_undrawn(), rng = random.new(26), kind = Kind.white
-  viewer.tab.click("Paint")
-  viewer.go_to("Display", camera.display)
-  swipe(viewer, (560, 200), (560, 240))
-  stroke = viewer.painted([kind])
-  expect stroke > 50
+  viewer = open_paused()
+  between_bends = Point { x: layout.switches[7].center().x, y: floor.row_y(1) - 100 }
+  expect viewer.is_bare_floor(between_bends)
 
-  for start in Place.all {
-    for slides in [false, true] {
-      for interruption in [
-        Interruption.finger(:display), :finger(:belts), :finger(:control), :wheel, :key,
-      ] {
-        if start == :control and (slides or interruption is not :finger(_)) { continue }
-        if viewer.painted([kind]) > 0 {
-          kind = if kind == :white { :rose } else { :white }
-          viewer.tab.click(kind.label)
-        }
-
-        viewer.go_to("Display", camera.display)
-        var down: List<(Int, Place)> = [(1, start)]
-        land(viewer, 1, start)
-        if slides { viewer.tab.finger_move(canvas, 560, 240) }
-        match interruption {
-          :finger(place) => {
-            land(viewer, 2, place)
-            down.push((2, place))
-          }
-          :wheel => viewer.tab.scroll_by(canvas, 0, -100)
-          :key => viewer.tab.press_in(canvas, "up")
-        }
-
-        fumble(viewer, down, edit rng)
-        expect (start, slides, interruption, viewer.painted([kind]))
-          == (start, slides, interruption, if start == :display and slides { stroke } else { 0 })
-      }
-    }
-  }
+  viewer.tab.click("Reroute")
+  viewer.tap(between_bends)
+  viewer.play_for(1s)
+  expect not viewer.is_bare_floor(between_bends)
 }
 
-test "a touch that lands just off the display paints nothing, though it lifts on it" {
+test "a tap on a belt turns its arrows around, and its chocolates go back the way they came" {
   set_time_limit(15m)
-  var viewer = open_undrawn()
-  viewer.choose_paint()
-  corner = display.tile_middle(0)
-  edge = viewer.pixel_of(Point { ..corner, x: corner.x - carton.width / 2 }).to_f64()
-  swipe(viewer, (edge.x - 3, edge.y), (edge.x + 3, edge.y))
-  expect viewer.painted([:white]) == 0
-  swipe(viewer, (edge.x + 3, edge.y), (edge.x + 3, edge.y))
-  expect viewer.painted([:white]) > 0
-}
+  factory = first_visit().factory
+  var viewer = open_paused()
+  viewer.tab.click("Reverse")
+  joint = Point { x: 21_600, y: -150 }
+  viewer.zoom_in_on(joint)
 
-test "after a small zoom on the display in a wide window, Hoppers shows all the belts" {
-  set_time_limit(15m)
-  var viewer = open_undrawn(width: 1366, height: 650)
-  viewer.choose_paint()
-  viewer.tab.finger_down(canvas, 960, 300, finger: 1)
-  viewer.tab.finger_down(canvas, 1160, 300, finger: 2)
-  viewer.tab.finger_move(canvas, 930, 300, finger: 1)
-  viewer.tab.finger_move(canvas, 1190, 300, finger: 2)
-  for finger in [1, 2] { viewer.tab.finger_up(finger: finger) }
-  viewer.choose_hoppers()
-  for id in 0..hoppers.count { expect viewer.finds_hopper(id) }
+  // An arrow's dark tip is on the side that the belt runs toward.
+  (left, right) = (Point { x: joint.x - 210, y: 0 }, Point { x: joint.x + 210, y: 0 })
+  expect viewer.is_yellow(left) and viewer.color_at(right).r < 70
 
-  // A close look at one of them holds the camera.
-  viewer.spread_on(hoppers.places[2], 5)
-  viewer.click_all(["Look", "Hoppers"])
-  wait(1500ms)
-  expect viewer.finds_hopper(2)
-}
-
-test "Hoppers shows all the belts after any zoom on the display, in any wide window" {
-  set_time_limit(15m)
-  (width, height) = each((1280, 800), (1920, 600))
-  var viewer = open_undrawn(width: width, height: height)
-  viewer.choose_hoppers()
-  for (x, scale) in [(28_700, 1.3), (28_700, 2.0), (28_700, 8.0), (34_000, 1.3), (40_000, 1.7)] {
-    viewer.spread_on(Point { x, y: 9000 }, scale)
-    viewer.choose_hoppers()
-    expect (x, scale, viewer.finds_hopper(0), viewer.finds_hopper(7)) == (x, scale, true, true)
-  }
-}
-
-// With Arms in hand, whether the first and last sockets are just where the viewer supposes.
-fn finds_sockets(viewer: Viewer) -> Bool {
-  var expected = (viewer.kept() else World(1).design()).has_arm
-  for id in [0, sockets.count - 1] {
-    viewer.tap(sockets.all[id].base)
-    expected[id] = not expected[id]
-  }
-
-  viewer.kept()?.has_arm == expected
-}
-
-test "Arms leaves the camera wherever it's over the belts, and otherwise goes to the Belts view" {
-  set_time_limit(15m)
-  var viewer = open_undrawn(width: 1280, height: 800)
-  viewer.go_to("All", camera.everything)
-  viewer.go_to("Arms", camera.everything)
-  expect finds_sockets(viewer)
-  viewer.choose_hoppers()
-  expect viewer.finds_hopper(0) and viewer.finds_hopper(7)
-
+  viewer.tap(joint)
+  viewer.play_for(1s)
+  expect viewer.is_white(right) and viewer.color_at(left).r < 70
   viewer.tab.click("Look")
-  viewer.go_to("Display", camera.display)
-  for button in ["Arms", "Belts"] {
-    viewer.go_to(button, camera.belts)
-    expect finds_sockets(viewer)
+  viewer.draw()
+  for pocket, held in factory.pockets {
+    place = factory.track.place_of(pocket, factory.now - 60)
+    if place.y < -100 and viewer.shows(place) { expect viewer.kind_at(place) == held }
   }
 }
 
-test "Enter doesn't tap while the mouse's button is down" {
+test "with keys alone, every hopper is told to melt everything, and the sum counts what's melted" {
   set_time_limit(15m)
   viewer = open_undrawn()
-  for key in ["2", "left", "left"] { viewer.tab.press_in(canvas, key) }
-  viewer.tab.point_at(canvas, 300, 300)
-  viewer.tab.pointer_down()
-  viewer.tab.press("enter")
-  wait(500ms)
-  expect viewer.figures()[7] == 135
+  opening = viewer.figures()
+  viewer.tab.press("6")
+  for label in ["Previous hopper", "No kinds", "Melt", "Give to all", "Previous hopper"] {
+    viewer.tab.press_in(label, "enter")
+  }
 
-  for x in [340.0, 300.0] { viewer.tab.point_at(canvas, x, 300) }
-  viewer.tab.pointer_up()
-  viewer.tab.press("enter")
   wait(500ms)
-  expect viewer.figures()[7] == 136
+  expect viewer.hopper_panel() == ["Hopper 7", "Melt"] and viewer.figures() == opening
+
+  var world = first_visit()
+  give_all(edit world, only([], is_melting: true))
+  world.run(480)
+  viewer.tab.click("4×")
+  wait(2s)
+  viewer.tab.click("Pause")
+  wait(500ms)
+  later = viewer.figures()
+  expect later[0] == 30_659 and later[1..7].sum() == 30_659
+  expect later[6] == Ledger.of(world.factory).melted and later[6] > 9000
 }
