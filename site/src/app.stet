@@ -66,8 +66,8 @@ view Page() {
       </div>
       <panels.LedgerPanel/>
       if keeper.trouble is some(trouble) {
-        <div class="hint">
-          <div class="panel trouble">
+        <div class="strip">
+          <div class="panel notice">
             <p role="alert">{trouble.notice}</p>
             if keeper.is_withholding {
               <button on.click={ask_to_keep()}>"Keep this design"</button>
@@ -78,8 +78,8 @@ view Page() {
     </header>
     if controls.shows_report { <report_panel.ReportPanel/> }
     <footer class="bar">
-      <div class="hint">
-        <p class="panel" class.folds={controls.tool is :paint | :hoppers} role="status">
+      <div class="strip">
+        <p class="panel hint" class.folds={controls.tool is :paint | :hoppers} role="status">
           {controls.tool.hint}
         </p>
         if controls.tool == :paint { <panels.BrushPanel/> }
@@ -96,7 +96,7 @@ view Page() {
     <dialog.ConfirmDialog/>
     <tooltips.Tooltips/>
     if screen.lacks_gpu {
-      <p class="panel notice" role="alert">"This page needs a browser with WebGPU."</p>
+      <p class="panel needs-gpu" role="alert">"This page needs a browser with WebGPU."</p>
     }
   </main>
 }

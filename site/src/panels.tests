@@ -278,7 +278,7 @@ test "every control and figure is in the window, whatever its size" {
     + Kind.all.map(kind => "{kind.label}")
     + BrushSize.all.map(size => "{size.label}")
   may_fold: List<Text> = ["Start over", "Help", "Tour", "All", "Pause", "4×"]
-    + [css(".hint p"), css(".ledger .total"), css(".ledger .gaps")]
+    + [css(".hint"), css(".ledger .total"), css(".ledger .gaps")]
   for (width, height) in [(1280, 800), (801, 600), (568, 320), (390, 800), (360, 640), (280, 650)] {
     viewer.resize(width, height)
     viewer.tab.click("Paint")
