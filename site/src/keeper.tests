@@ -6,7 +6,7 @@ import ./playback { Playback }
 import ./rules/design { kept_without_recipes, made_without_recipes, with_nine_hoppers }
 import ./rules/display
 import ./rules/floor { Point }
-import ./rules/helpers { corner_tile }
+import ./rules/helpers { empty_on_third_line }
 import ./rules/hoppers
 import ./rules/kinds { Kind }
 import ./rules/layout
@@ -29,16 +29,7 @@ fn use_tool(edit viewer: Viewer, tool: Tool, places: [Point]) {
 
 fn made_arms_and_gaps(viewer: Viewer) -> List<Int> { [0, 7, 8].map(i => viewer.figures()[i]) }
 
-fn fill_third_line(edit viewer: Viewer) {
-  posts = World(1).crew.posts
-  var empty = List<Point>()
-  for id, socket in sockets.all {
-    if socket.line == 2 and not posts[id].is_staffed { empty.push(socket.base) }
-  }
-
-  expect empty.size == 23
-  use_tool(edit viewer, :arms, empty)
-}
+fn fill_third_line(edit viewer: Viewer) { use_tool(edit viewer, :arms, empty_on_third_line()) }
 
 test "arms that are added while paused are there after a reload, on the same shift" {
   set_time_limit(15m)
@@ -254,13 +245,6 @@ test "a hopper's recipe and Melt are there after a reload, until Start over" {
   expect hopper_panels(viewer) == opening
 }
 
-fn dab_cherries(edit viewer: Viewer) {
-  viewer.choose_paint()
-  viewer.tab.click("Cherry heart")
-  viewer.tap(display.tile_middle(corner_tile))
-  wait(200ms)
-}
-
 fn cherries_and_melt(viewer: Viewer) -> (Int, Bool)? {
   design = try viewer.kept()
   (design.paint.count(kind => kind == :cherry), design.recipes[0].is_melting)
@@ -276,7 +260,7 @@ test "a second tab leaves the first one's painting alone, until it's told to kee
   set_time_limit(15m)
   var first = open_undrawn(width: 1280, height: 800)
   second = open_undrawn(width: 1280, height: 800)
-  dab_cherries(edit first)
+  first.dab_cherries()
   second.click_all(["Hoppers", "Melt"])
   expect cherries_and_melt(first) == (21, false)
   expect second.hopper_panel().has("Melt") and second.notices() == [blames_other_tab]
@@ -309,7 +293,7 @@ test "Keep this design keeps all of a tab's changes, and not just the first that
   set_time_limit(15m)
   var first = open_undrawn(width: 1280, height: 800)
   var second = open_undrawn(width: 1280, height: 800)
-  dab_cherries(edit first)
+  first.dab_cherries()
   for label in ["Hoppers", "Melt", "No kinds", "Rose cream"] { second.click_all([label]) }
   expect cherries_and_melt(second) == (21, false)
 
@@ -323,7 +307,7 @@ test "Start over in one tab forgets another's design, which that tab keeps again
   set_time_limit(15m)
   var first = open_undrawn(width: 1280, height: 800)
   second = open_undrawn(width: 1280, height: 800)
-  dab_cherries(edit first)
+  first.dab_cherries()
   second.click_all(["Hoppers", "Melt"])
   expect second.notices() == [blames_other_tab] and second.tab.is_visible("Keep this design")
 
@@ -338,7 +322,7 @@ test "Start over in one tab forgets another's design, which that tab keeps again
 test "a change leaves a design that couldn't be restored as it is, until a yes" {
   set_time_limit(15m)
   var viewer = open_undrawn(width: 1280, height: 800)
-  dab_cherries(edit viewer)
+  viewer.dab_cherries()
   whole = viewer.kept_text() else panic("nothing was kept")
   cut = whole.first_bytes(whole.size - 5)
   viewer.store(cut)

@@ -1,6 +1,6 @@
 import test_tabs { open_tab, wait }
 import ./rules/display
-import ./viewer { open_paused }
+import ./viewer { open_paused, open_undrawn }
 
 with test_tabs
 
@@ -24,4 +24,15 @@ test "the same world is drawn again after the GPU is lost" {
   viewer.draw()
   expect viewer.figures() == before
   expect viewer.color_at(display.tile_middle(11 * 16 + 8)).r > 150
+}
+
+test "a dab that's made while the GPU is away takes effect when it's back" {
+  set_time_limit(15m)
+  var viewer = open_undrawn()
+  viewer.choose_paint()
+  viewer.tab.lose_gpu(missing_for: 5s)
+  viewer.dab_cherries()
+  expect viewer.painted() == 0
+  wait(5s)
+  expect viewer.painted([:cherry]) == 21
 }

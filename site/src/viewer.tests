@@ -9,9 +9,12 @@ import ./flights
 import ./halves { Half }
 import ./keeper
 import ./rules/arm { Arm }
+import ./rules/carton
 import ./rules/design { Design }
+import ./rules/display
 import ./rules/factory { Factory }
 import ./rules/floor { Point }
+import ./rules/helpers { corner_tile }
 import ./rules/hoppers { HopperId }
 import ./rules/kinds { Kind }
 
@@ -21,14 +24,14 @@ pub const canvas = css("canvas")
 pub data Viewer { tab: BrowserTab, size: Vec2, framing: Framing = camera.opening }
 
 pub fn open_paused(width: Int = 900, height: Int = 640, has_touch: Bool = false) -> Viewer {
-  viewer = open(width, height, has_touch, is_drawn: true)
+  viewer = open(width, height, has_touch: has_touch, is_drawn: true)
   viewer.draw()
   viewer
 }
 
 // This is quicker, for a test that doesn't look at the picture.
 pub fn open_undrawn(width: Int = 900, height: Int = 640, has_touch: Bool = false) -> Viewer {
-  open(width, height, has_touch, is_drawn: false)
+  open(width, height, has_touch: has_touch, is_drawn: false)
 }
 
 // This is quicker still, for a test that needs only the controls. It opens on the tour.
@@ -38,12 +41,18 @@ pub fn open_without_gpu(width: Int = 1280, height: Int = 800) -> Viewer {
   viewer
 }
 
-fn open(width: Int, height: Int, has_touch: Bool, is_drawn: Bool) -> Viewer {
+pub fn open(
+  width: Int,
+  height: Int,
+  has_touch: Bool = false,
+  is_drawn: Bool = true,
+  is_paused: Bool = true,
+) -> Viewer {
   tab = open_blank_tab()
   if has_touch { tab.add_touch_screen() }
   tab.add_gpu()
   tab.set_gpu_drawing(is_drawn)
-  tab.set_reduced_motion(true)
+  tab.set_reduced_motion(is_paused)
   tab.resize(width, height)
   tab.visit("/")
   tab.set_frame_rate(10)
@@ -135,6 +144,13 @@ pub fn Viewer.choose_hoppers(edit self) {
   @tab.click("Hoppers")
   wait(1500ms)
   self = @fitted(:belts)
+}
+
+pub fn Viewer.dab_cherries(edit self) {
+  @choose_paint()
+  @tab.click("Cherry heart")
+  @tap(display.tile_middle(corner_tile))
+  wait(200ms)
 }
 
 // Presses these buttons, all before the next frame.
@@ -345,6 +361,13 @@ pub fn Viewer.is_yellow(self, place: Point) -> Bool {
 pub fn Viewer.is_pink(self, place: Point) -> Bool {
   color = @color_at(place)
   color.r > 220 and color.g < 120 and color.b > 180
+}
+
+// It's none if the lamp is neither lit nor dark, as when a carton is flying over it.
+pub fn Viewer.is_lamp_lit(self, line: floor.Line) -> Bool? {
+  color = @color_at(Point { x: carton.line_end_x + 760, y: floor.line_y(line) })
+  if color.r < 120 and color.g > 200 and color.b > 200 { return true }
+  if max(color.r, max(color.g, color.b)) < 80 { false } else { none }
 }
 
 // Two fingers either side of the window's middle go from one distance apart to another.

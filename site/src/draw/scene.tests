@@ -26,10 +26,7 @@ test "the first screen shows the floor, a line, a hopper, and a picture that's p
   hopper = viewer.color_at(Point { x: hoppers.places[1].x + 330, y: hoppers.places[1].y - 420 })
   expect hopper.r > 100 and hopper.g < 50
 
-  for number in 0..4 {
-    lamp = viewer.color_at(Point { x: carton.line_end_x + 760, y: floor.line_y(number) })
-    expect (lamp.r < 120 and lamp.b > 200) == (number == 2)
-  }
+  for number in 0..4 { expect viewer.is_lamp_lit(number) == (number == 2) }
 
   made = viewer.color_at(display.tile_middle(7 * 16 + 7))
   expect made.r > 170 and made.g < 100

@@ -2,7 +2,7 @@
 import ./carton { Carton, Tile }
 import ./display
 import ./factory { Factory }
-import ./floor { Tick }
+import ./floor { Point, Tick }
 import ./hoppers { HopperId }
 import ./kinds { Kind, kind_count }
 import ./layout { Setting }
@@ -43,6 +43,18 @@ pub fn busiest_world(seed: Int) -> World {
 }
 
 pub fn plain_track() -> Track { Track(Routes([Setting.through; 10])) }
+
+// Where the third line's empty sockets are on a first visit.
+pub fn empty_on_third_line() -> List<Point> {
+  posts = World(1).crew.posts
+  var empty = List<Point>()
+  for id, socket in sockets.all {
+    if socket.line == 2 and not posts[id].is_staffed { empty.push(socket.base) }
+  }
+
+  expect empty.size == 23
+  empty
+}
 
 pub fn run_to(edit factory: Factory, tick: Tick) {
   while factory.now < tick { factory.advance() }
