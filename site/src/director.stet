@@ -85,7 +85,7 @@ pub fn Director.move_by(edit self, motion: Motion, window: Vec2) {
   @set_off(:still(@framing), :steered(zoomed_on))
 }
 
-// These tools have panels that would cover a part of what they work on.
+// The half that a tool has fitted between the controls, since its panel would cover a part of it.
 pub table half_fitted_for(tool: Tool) -> Half? {
   :paint   => :display
   :hoppers => :belts

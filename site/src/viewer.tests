@@ -1,5 +1,5 @@
-// Helpers for tests of the page. A tab that asks for less motion opens paused, so a test
-// can run a world of its own to the same tick, and know what should be where.
+// Helpers for tests of the page. A tab that asks for less motion opens paused, so a test can run a
+// world of its own to the same tick, and know what should be where.
 import shading { Vec2, vec2 }
 import test_tabs { BoundingBox, BrowserTab, TestColor, css, open_blank_tab, open_tab, role, wait }
 import extra/gestures { Motion }
